@@ -1,0 +1,32 @@
+// Positions in a sketch. Distances are measured in columns, and bearings in degrees clockwise from
+// the top of the page, which is called north.
+
+// A typed character is about twice as tall as it's wide.
+pub const row_height = 2
+
+// A column and a row, both counted from 0.
+pub data Point { x: Int, y: Int }
+
+pub fn Point.shifted(self, dx: Int, dy: Int) -> Point { Point { x: @x + dx, y: @y + dy } }
+
+// The position as an editor shows it.
+pub fn Point.describe(self) -> Text { "line {@y + 1}, column {@x + 1}" }
+
+// The eight points that touch this one.
+pub fn Point.around(self) -> [Point; 8] {
+  [
+    @shifted(-1, -1),
+    @shifted(0, -1),
+    @shifted(1, -1),
+    @shifted(-1, 0),
+    @shifted(1, 0),
+    @shifted(-1, 1),
+    @shifted(0, 1),
+    @shifted(1, 1),
+  ]
+}
+
+// A rectangle that includes all four of its edges.
+pub data Bounds { left: Int, top: Int, right: Int, bottom: Int } where left <= right, top <= bottom
+
+pub fn Bounds.top_left(self) -> Point { Point { x: @left, y: @top } }

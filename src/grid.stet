@@ -1,0 +1,56 @@
+// Lays text out in rows and columns, as a fixed-width font shows it.
+import printf
+import unicode
+import ./geometry { Point }
+
+const tab_width = 8
+
+// One column of a character, and where that character's bytes are in its line.
+type Cell { glyph: Char, start: Size, end: Size }
+
+// Rows keep their own lengths, so that one long line doesn't make the whole grid wide.
+type Row { text: Text, cells: List<Cell> }
+
+pub type Grid { rows: List<Row> }
+
+pub fn Grid.new(text: Str) -> Grid { Grid { rows: text.lines().map(line => lay_out(line)) } }
+
+fn lay_out(line: Str) -> Row {
+  var cells = List<Cell>(), start = 0
+  for character in unicode.graphemes(line) {
+    first = character.char_list()[0]
+    is_tab = first == '\t'
+    width = if is_tab {
+      tab_width - cells.size % tab_width
+    } else {
+      unicode.display_width(character)
+    }
+
+    glyph: Char = if first.is_space() and not is_tab { ' ' } else { first }
+    cells.grow_by(width, Cell { glyph, start, end: start + character.size })
+    start += character.size
+  }
+
+  Row { text: line, cells }
+}
+
+pub fn Grid.height(self) -> Size { @rows.size }
+
+pub fn Grid.width(self, y: Int) -> Size { @rows[y].cells.size }
+
+// The page is blank beyond the text.
+pub fn Grid.glyph(self, at: Point) -> Char {
+  row = @rows.get(at.y) else return ' '
+  row.cells.get(at.x)?.glyph else ' '
+}
+
+// The text in columns `left` to `right` of a row, made safe to print.
+pub fn Grid.text(self, y: Int, left: Int, right: Int) -> Text {
+  row = @rows[y]
+  printf.replace_control_chars(row.text[row.cells[left].start..row.cells[right].end])
+}
+
+test "characters take the columns that they do on a screen" {
+  line = each("abcdefgh|", "ab\t|", "李明李明|", "Zoe\u{308}     |", "\u{feff}a\u{a0}      |")
+  expect Grid(line).glyph(Point { x: 8, y: 0 }) == '|'
+}

@@ -1,0 +1,32 @@
+fn found(sketch: Str) -> Text {
+  phrases = find_phrases(Grid(sketch))
+  phrases.map(phrase => if phrase.is_landmark { "<{phrase.text}>" } else { phrase.text }).join(";")
+}
+
+test found {
+  ""                                    => ""
+  "Aunt May  Bo\tCy"                    => "Aunt May;Bo;Cy"
+  "Annabel\tBo"                         => "Annabel;Bo"
+  "Al | Table #1 |Bo"                   => "Al;Table #1;Bo"
+  "Mary-Jo O'Neil  Dr. J.R. Lee Jr.|"   => "Mary-Jo O'Neil;Dr. J.R. Lee Jr."
+  "Al.---.Bo  Cy '---' Di"              => "Al;Bo;Cy;Di"
+  `Sam (cousin)  Rob "Bo" Lee  Al's +1` => `Sam (cousin);Rob "Bo" Lee;Al's +1`
+  "Al ( Roses ) Bo"                     => "Al;Roses;Bo"
+  "Zoë  李明  प्रिया"                    => "Zoë;李明;प्रिया"
+  "Al [ Dance floor ] [] [Bo"           => "Al;<Dance floor>;Bo"
+}
+
+test "brackets between a table's top and bottom are its sides" {
+  expect found("    .---.\nAl (Roses) Bo\n    '---'") == "Al;Roses;Bo"
+  expect found("Al (veg)\nBo (veg)\nCy (veg)") == "Al (veg);Bo (veg);Cy (veg)"
+}
+
+test "a phrase knows its columns" {
+  expect find_phrases(Grid("\n李  Al |"))[1].bounds
+    == Bounds { left: 4, top: 1, right: 5, bottom: 1 }
+}
+
+test "case, spacing and the style of an apostrophe don't change a name, but accents do" {
+  expect name_key(" ZOE\u{308}  O’Neil") == name_key("Zoë O'Neil")
+  expect name_key("Zoe") != name_key("Zoë")
+}
