@@ -12,21 +12,31 @@ pub fn Point.shifted(self, dx: Int, dy: Int) -> Point { Point { x: @x + dx, y: @
 // The position as an editor shows it.
 pub fn Point.describe(self) -> Text { "line {@y + 1}, column {@x + 1}" }
 
-// The eight points that touch this one.
-pub fn Point.around(self) -> [Point; 8] {
-  [
-    @shifted(-1, -1),
-    @shifted(0, -1),
-    @shifted(1, -1),
-    @shifted(-1, 0),
-    @shifted(1, 0),
-    @shifted(-1, 1),
-    @shifted(0, 1),
-    @shifted(1, 1),
-  ]
+// The four points that share a side with this one.
+pub fn Point.adjacent(self) -> List<Point> {
+  [@shifted(0, -1), @shifted(1, 0), @shifted(0, 1), @shifted(-1, 0)]
+}
+
+// The eight points that share a side or a corner with this one.
+pub fn Point.around(self) -> List<Point> {
+  @adjacent() + [@shifted(-1, -1), @shifted(1, -1), @shifted(1, 1), @shifted(-1, 1)]
 }
 
 // A rectangle that includes all four of its edges.
 pub data Bounds { left: Int, top: Int, right: Int, bottom: Int } where left <= right, top <= bottom
 
 pub fn Bounds.top_left(self) -> Point { Point { x: @left, y: @top } }
+
+pub fn Bounds.enclosing(points: [Point]) -> Bounds {
+  require not points.is_empty()
+
+  var left = points[0].x, top = points[0].y, right = left, bottom = top
+  for point in points {
+    left = min(left, point.x)
+    top = min(top, point.y)
+    right = max(right, point.x)
+    bottom = max(bottom, point.y)
+  }
+
+  Bounds { left, top, right, bottom }
+}

@@ -38,6 +38,18 @@ pub fn Grid.height(self) -> Size { @rows.size }
 
 pub fn Grid.width(self, y: Int) -> Size { @rows[y].cells.size }
 
+pub fn Grid.has(self, at: Point) -> Bool { 0 <= at.y < @height() and 0 <= at.x < @width(at.y) }
+
+// Every point that was typed, blank or not, in reading order.
+pub fn Grid.points(self) -> List<Point> {
+  var points = List<Point>()
+  for y, row in @rows {
+    for x in 0..row.cells.size { points.push(Point { x, y }) }
+  }
+
+  points
+}
+
 // The page is blank beyond the text.
 pub fn Grid.glyph(self, at: Point) -> Char {
   row = @rows.get(at.y) else return ' '

@@ -6,6 +6,12 @@ import ./grid { Grid }
 // Words on one line with single spaces between them, or a landmark's name in square brackets.
 pub data Phrase { text: Text, bounds: Bounds, is_landmark: Bool = false }
 
+pub fn Phrase.start(self) -> Point { @bounds.top_left() }
+
+pub fn Phrase.points(self) -> List<Point> {
+  List.filled_by(@bounds.right - @bounds.left + 1, dx => @start().shifted(dx, 0))
+}
+
 // Two spellings of a name are the same name if they have the same key.
 pub fn name_key(name: Str) -> Text {
   unicode.name_key(unicode.words(name).join(" ").replace("’", "'"))

@@ -1,0 +1,100 @@
+// Finds the shapes in a sketch. A stroke is any mark that isn't writing, and a figure is a group of
+// strokes that touch.
+import ./geometry { Point }
+import ./grid { Grid }
+import ./phrases { Phrase }
+
+// A closed shape. Two that share a side are still two outlines.
+pub data Outline { inside: List<Point>, rim: List<Point> }
+
+// A figure that encloses nothing. If it was meant to, the gap is likely to be at `loose_end`.
+pub data OpenLine { strokes: List<Point>, loose_end: Point }
+
+pub data Drawing {
+  outlines: List<Outline> = [],  // These are in reading order.
+  open_lines: List<OpenLine> = [],
+  walls: List<Point> = [],  // A shape with another inside it is a room, and its rim is a wall.
+}
+
+// A smaller figure is stray punctuation or a decoration.
+const min_line_strokes = 4
+
+pub fn find_drawing(grid: Grid, phrases: [Phrase]) -> Drawing {
+  strokes = with_gaps_closed(find_strokes(grid, phrases))
+  figures = connected_groups(strokes.keys().sorted_by(at => (at.y, at.x)), at => at.around())
+  areas = connected_groups(grid.points().filter(at => not strokes.has(at)), at => at.adjacent())
+  enclosed = areas.filter(area => area.all(at => at.adjacent().all(next => grid.has(next))))
+
+  // Each group starts at its top left, so the point above that belongs to whatever surrounds it.
+  above_areas = Set.of(enclosed.map(area => area[0].shifted(0, -1)))
+  var drawing = Drawing {}, above_closed_figures = Set<Point>()
+  for figure in figures {
+    if figure.any(at => above_areas.has(at)) {
+      above_closed_figures.add(figure[0].shifted(0, -1))
+    } else if figure.size >= min_line_strokes {
+      loose_end = figure.first_where(at => is_loose_end(strokes, at)) else figure[0]
+      drawing.open_lines.push(OpenLine { strokes: figure, loose_end })
+    }
+  }
+
+  for inside in enclosed {
+    rim = Set.of(inside.flat_map(at => at.around().filter(next => strokes.has(next)))).keys()
+    if inside.any(at => above_closed_figures.has(at)) {
+      drawing.walls.extend(rim)
+    } else {
+      drawing.outlines.push(Outline { inside, rim })
+    }
+  }
+
+  // A room's rim also runs around everything that stands in it.
+  rims = Set.of(drawing.outlines.flat_map(outline => outline.rim))
+  drawing.walls.retain(at => not rims.has(at))
+  drawing
+}
+
+fn find_strokes(grid: Grid, phrases: [Phrase]) -> Set<Point> {
+  writing = Set.of(phrases.flat_map(phrase => phrase.points()))
+  Set.of(grid.points().filter(at => not grid.glyph(at).is_space() and not writing.has(at)))
+}
+
+// Joins loose ends that miss each other by one column, as they often do in a typed circle.
+fn with_gaps_closed(strokes: Set<Point>) -> Set<Point> {
+  var joined = strokes
+  for end in strokes {
+    if not is_loose_end(strokes, end) { continue }
+    for dy in -1..=1 {
+      if is_loose_end(strokes, end.shifted(2, dy)) { joined.add(end.shifted(1, dy)) }
+    }
+  }
+
+  joined
+}
+
+fn is_loose_end(strokes: Set<Point>, at: Point) -> Bool {
+  if not strokes.has(at) { return false }
+  match at.around().filter(next => strokes.has(next)) {
+    [] | [_] => true
+    [one, other] => one.adjacent().has(other)  // The line ends just after turning a corner.
+    else => false
+  }
+}
+
+// Each group starts with the earliest of its members in `points`.
+fn connected_groups(points: [Point], touching: fn(Point) -> List<Point>) -> List<List<Point>> {
+  var groups = List<List<Point>>(), unvisited = Set.of(points)
+  for start in points {
+    if not unvisited.swap_remove(start) { continue }
+    var group: List<Point> = [start], done = 0
+    while done < group.size {
+      for next in touching(group[done]) {
+        if unvisited.swap_remove(next) { group.push(next) }
+      }
+
+      done += 1
+    }
+
+    groups.push(group)
+  }
+
+  groups
+}
