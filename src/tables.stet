@@ -1,0 +1,86 @@
+// A table's shape, and the way around its edge.
+import ./drawing { Outline }
+import ./geometry { Bounds, Point, Side, row_height }
+import ./grid { Grid }
+
+pub table Shape | text: Str {
+  round         | "round"
+  long          | "long"
+  u_shaped      | "U-shaped"
+}
+
+// One outward side of one character of a table's rim.
+pub data Edge { at: Point, side: Side }
+
+pub type Table {
+  pub name: Text,
+  pub readonly shape: Shape,
+  pub readonly bounds: Bounds,
+  pub readonly surface: Set<Point>,    // This includes the rim.
+  pub readonly edges: Map<Edge, Int>,  // How far each is from the top left, going clockwise.
+  pub readonly perimeter: Int,
+}
+
+pub fn Table.new(name: Str, outline: Outline, grid: Grid) -> Table {
+  surface = Set.of(outline.inside + outline.rim)
+  top_left = outline.rim.min_by(at => (at.y, at.x)) else panic("an outline has a rim")
+  var edges = Map<Edge, Int>(), perimeter = 0, edge = Edge { at: top_left, side: :north }
+  while not edges.has(edge) {
+    edges[edge] = perimeter
+    perimeter += if edge.side is :north | :south { 1 } else { row_height }
+    edge = next_clockwise(surface, edge)
+  }
+
+  bounds = Bounds.enclosing(outline.rim)
+  shape: Shape = if has_hollow(surface, bounds) {
+    :u_shaped
+  } else if is_round(outline.rim.map(at => grid.glyph(at)), bounds) {
+    :round
+  } else {
+    :long
+  }
+
+  Table { name, shape, bounds, surface, edges, perimeter }
+}
+
+fn next_clockwise(surface: Set<Point>, edge: Edge) -> Edge {
+  ahead = edge.at.step(edge.side.turned(1))
+  if not surface.has(ahead) {
+    Edge { at: edge.at, side: edge.side.turned(1) }
+  } else if surface.has(ahead.step(edge.side)) {
+    Edge { at: ahead.step(edge.side), side: edge.side.turned(-1) }
+  } else {
+    Edge { at: ahead, side: edge.side }
+  }
+}
+
+// Anything narrower is a dent in the rim.
+const min_hollow = 4
+
+// Whether there's floor with the table on both sides of it.
+fn has_hollow(surface: Set<Point>, bounds: Bounds) -> Bool {
+  surface.any(start => [Side.east, :south].any(toward => {
+    var at = start.step(toward)
+    while at.x <= bounds.right and at.y <= bounds.bottom and not surface.has(at) {
+      at = at.step(toward)
+    }
+
+    surface.has(at) and at.x - start.x + (at.y - start.y) * row_height >= min_hollow
+  }))
+}
+
+// People stretch a circle sideways to fit its label, by up to about this many columns.
+const label_stretch = 12
+
+fn is_round(rim: [Char], bounds: Bounds) -> Bool {
+  // The rim of a rectangle has exactly this many characters, and one with its corners cut has
+  // fewer.
+  rectangle_size = 2 * (bounds.right - bounds.left + bounds.bottom - bounds.top)
+  has_curved_sides = rim.size < rectangle_size - 4
+    or rim.any(glyph => glyph is '/' | '\\' | '(' | ')' | '\u{2571}' | '\u{2572}')
+  has_soft_corners = rim.any(glyph => glyph is '.' | ',' | '╭')
+  max_width = 2 * bounds.height() + if has_curved_sides { label_stretch } else { 0 }
+  (has_curved_sides or has_soft_corners)
+    and bounds.width() <= max_width
+    and bounds.height() <= 2 * bounds.width()
+}
