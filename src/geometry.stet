@@ -4,12 +4,30 @@
 // A typed character is about twice as tall as it's wide.
 pub const row_height = 2
 
+pub type Bearing = Int where 0 <= it < 360
+
+// The bearing of a move to the right by `dx` and down by `dy`.
+pub fn bearing_of(dx: F64, dy: F64) -> Bearing {
+  degrees = dx.atan2(-dy).to_degrees().round().to_int() else panic("an angle is finite")
+  degrees.floor_mod(360)
+}
+
+pub fn reverse_bearing(bearing: Bearing) -> Bearing { (bearing + 180) % 360 }
+
+const compass_points: List<Text> = [
+  "north", "northeast", "east", "southeast", "south", "southwest", "west", "northwest",
+]
+
+pub fn compass_point(bearing: Bearing) -> Text { compass_points[(bearing + 22) / 45 % 8] }
+
 pub table Side | dx: Int | dy: Int {
   north        | 0       | -1
   east         | 1       | 0
   south        | 0       | 1
   west         | -1      | 0
 }
+
+pub fn Side.bearing(self) -> Bearing { Int(self) * 90 }
 
 // The side that's this many quarter turns further clockwise.
 pub fn Side.turned(self, quarters: Int) -> Side { Side.all[(Int(self) + quarters).floor_mod(4)] }
@@ -54,3 +72,36 @@ pub fn Bounds.enclosing(points: [Point]) -> Bounds {
 pub fn Bounds.width(self) -> Int { @right - @left }
 
 pub fn Bounds.height(self) -> Int { (@bottom - @top) * row_height }
+
+pub fn Bounds.middle(self) -> Point { Point { x: (@left + @right) / 2, y: (@top + @bottom) / 2 } }
+
+pub fn Point.bounds(self) -> Bounds { Bounds { left: @x, top: @y, right: @x, bottom: @y } }
+
+// The distance between the nearest columns, which is 0 if the two have a column in common.
+pub fn Bounds.columns_to(self, other: Bounds) -> Int {
+  max(0, max(other.left - @right, @left - other.right))
+}
+
+pub fn Bounds.rows_to(self, other: Bounds) -> Int {
+  max(0, max(other.top - @bottom, @top - other.bottom))
+}
+
+// The distance between the nearest points.
+pub fn Bounds.distance_to(self, other: Bounds) -> F64 {
+  F64(@columns_to(other)).hypot(F64(@rows_to(other) * row_height))
+}
+
+// The points that a straight line passes through, without its two ends.
+pub fn points_between(start: Point, end: Point) -> List<Point> {
+  dx = end.x - start.x
+  dy = end.y - start.y
+  steps = max(dx.abs(), dy.abs())
+  var points = List<Point>()
+  for step in 1..steps {
+    points.push(start.shifted(rounded_div(dx * step, steps), rounded_div(dy * step, steps)))
+  }
+
+  points
+}
+
+fn rounded_div(amount: Int, divisor: Int) -> Int { (2 * amount + divisor).floor_div(2 * divisor) }

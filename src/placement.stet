@@ -1,0 +1,169 @@
+// Attaches a name to a table's edge, or says why that would be a guess.
+import ./geometry {
+  Bearing, Bounds, Point, bearing_of, points_between, reverse_bearing, row_height,
+}
+import ./room { Room }
+import ./tables { Edge, Table }
+
+// How far a name may be from its table.
+const reach_in_columns = 12
+const reach_in_rows = 2
+
+// A name has to be this much nearer to its table than to any other.
+const clear_margin = 2.0
+
+// Where a chair stands.
+pub data Spot {
+  table_index: Size,
+  edge: Point,
+  name_bounds: Bounds,
+  facing: Bearing,
+  clockwise: Int,  // How far around the table: a bearing if it's round, and otherwise a distance.
+}
+
+pub type Doubt =
+  | no_table
+  | on_table(Size)
+  | open_outline(Point)
+  | between_tables(Size, Size)
+  | at_corner(Size)
+  | behind_name
+
+// An ambiguous name comes with the spots that it may have been meant for, one for each table.
+pub type Placement = seated(Spot) | ambiguous(Doubt, List<Spot>)
+
+// How a name lines up with a table: with one of its edges, with two equally, or with none.
+type Fit = one_edge | two_edges | off_corner
+
+type Candidate { spot: Spot, distance: F64, fit: Fit }
+
+// `lettering` has every point that a name covers.
+pub fn place(room: Room, lettering: Set<Point>, name: Bounds) -> Placement {
+  var candidates = List<Candidate>()
+  for index, near in room.tables {
+    if name.distance_to(near.bounds) > F64(reach_in_columns) + 2.0 * clear_margin { continue }
+    if near.surface.has(name.top_left()) { return :ambiguous(:on_table(index), []) }
+    candidates.push(
+      if near.shape is :round {
+        at_round_table(near, index, name)
+      } else {
+        at_straight_table(near, index, name)
+      }
+    )
+  }
+
+  candidates.sort_by(candidate => (candidate.distance, Int(candidate.fit)))
+  best = candidates.first()
+  if rival_open_line(room, name, best?.distance else F64.infinity()) is some(gap) {
+    return :ambiguous(
+      :open_outline(gap),
+      candidates.first_items(1)
+        .map(first => first.spot)
+        .filter(spot => is_in_reach(name, spot.edge.bounds())),
+    )
+  }
+
+  Candidate { spot, distance, fit } = best else return :ambiguous(:no_table, [])
+  if not is_in_reach(name, spot.edge.bounds()) { return :ambiguous(:no_table, []) }
+  rivals = candidates[1..]
+    .filter(other => other.fit is not :off_corner and other.distance < distance + clear_margin)
+    .map(other => other.spot)
+    .filter(other => not is_behind_name(room, lettering, other))
+
+  if is_behind_name(room, lettering, spot) {
+    :ambiguous(:behind_name, [])
+  } else if rivals.first() is some(rival) {
+    :ambiguous(:between_tables(spot.table_index, rival.table_index), [spot] + rivals)
+  } else if fit is not :one_edge {
+    :ambiguous(:at_corner(spot.table_index), [spot])
+  } else {
+    :seated(spot)
+  }
+}
+
+fn is_in_reach(name: Bounds, other: Bounds) -> Bool {
+  name.columns_to(other) <= reach_in_columns and name.rows_to(other) <= reach_in_rows
+}
+
+// Returns the loose end of a line that may be the name's table, drawn with a gap.
+fn rival_open_line(room: Room, name: Bounds, table_distance: F64) -> Point? {
+  room.open_lines.first_where(line => line.strokes.any(at => {
+    is_in_reach(name, at.bounds()) and name.distance_to(at.bounds()) <= table_distance
+  }))?.loose_end
+}
+
+// Everyone faces the center. The drawing stands for a true circle, however squat it is, and only
+// the part of a name that's close to the table counts, so that its length doesn't turn the chair.
+fn at_round_table(round: Table, table_index: Size, name: Bounds) -> Candidate {
+  Bounds { left, top, right, bottom } = round.bounds
+  near_left = name.left.clamp(left - row_height, right + row_height)
+  near_right = name.right.clamp(left - row_height, right + row_height)
+  clockwise = bearing_of(
+    F64(near_left + near_right - left - right) / F64(right - left + 2 * row_height),
+    F64(name.top + name.bottom - top - bottom) / F64(bottom - top + 2),
+  )
+
+  edge = nearest_edge(round.edges.keys(), name).at
+  spot = Spot {
+    table_index,
+    edge,
+    name_bounds: name,
+    facing: reverse_bearing(clockwise),
+    clockwise,
+  }
+
+  Candidate { spot, distance: name.distance_to(edge.bounds()), fit: :one_edge }
+}
+
+// Everyone sits square to their edge.
+fn at_straight_table(straight: Table, table_index: Size, name: Bounds) -> Candidate {
+  edges = straight.edges.keys()
+  faced = edges.filter(edge => is_square_to(name, edge) and is_in_reach(name, edge.at.bounds()))
+  edge = nearest_edge(if faced.is_empty() { edges } else { faced }, name)
+  distance = name.distance_to(edge.at.bounds())
+  is_tied =
+    faced.any(other => other.side != edge.side and name.distance_to(other.at.bounds()) <= distance)
+  fit: Fit = if faced.is_empty() { :off_corner } else if is_tied { :two_edges } else { :one_edge }
+  facing = edge.side.turned(2).bearing()
+  spot = Spot {
+    table_index,
+    edge: edge.at,
+    name_bounds: name,
+    facing,
+    clockwise: straight.edges[edge],
+  }
+
+  Candidate { spot, distance, fit }
+}
+
+// Of equally near edges, this is the one at the middle of the name.
+fn nearest_edge(edges: [Edge], name: Bounds) -> Edge {
+  edges.min_by(edge => (name.distance_to(edge.at.bounds()), (edge.at.x - name.middle().x).abs()))
+    else panic("a table has edges")
+}
+
+fn is_square_to(name: Bounds, edge: Edge) -> Bool {
+  Point { x, y } = edge.at
+  match edge.side {
+    :north => name.top < y and name.left <= x <= name.right
+    :south => name.top > y and name.left <= x <= name.right
+    :west => name.top == y and name.right < x
+    :east => name.top == y and name.left > x
+  }
+}
+
+// Whether another name is in the way, as when one name is typed on two lines.
+fn is_behind_name(room: Room, lettering: Set<Point>, spot: Spot) -> Bool {
+  start = spot.name_bounds.middle()
+  near = room.tables[spot.table_index]
+  is_at_side =
+    start.y == spot.edge.y or (near.shape is :round and spot.name_bounds.rows_to(near.bounds) == 0)
+  end = if is_at_side {
+    Point { ..start, x: spot.edge.x }
+  } else {
+    Point { ..start, y: spot.edge.y }
+  }
+
+  points_between(start, end)
+    .any(at => lettering.has(at) and spot.name_bounds.distance_to(at.bounds()) > 0.0)
+}

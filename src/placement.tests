@@ -1,0 +1,109 @@
+import ./geometry { compass_point }
+import ./room { read_room }
+
+// Each name with its table and the way that it faces, or else its doubt.
+fn placed(sketch: Str) -> Text {
+  hall = read_room(sketch)
+  lettering = Set.of(hall.names.flat_map(name => name.points()))
+  described = hall.names.map(name => match place(hall, lettering, name.bounds) {
+    :seated(spot) => "{name.text} {hall.tables[spot.table_index].name} {compass_point(spot.facing)}"
+    :ambiguous(doubt, _) => "{name.text} {doubt}"
+  })
+
+  described.join(", ")
+}
+
+test "guests at a long table face their edge" {
+  expect placed(`
+        Al  Bartholomew
+       +------+
+    Cy |  T   | Di
+       +------+
+          Ed
+    `)
+    == "Al T south, Bartholomew T south, Cy T east, Di T west, Ed T north"
+}
+
+test "guests at a round table face its center" {
+  expect placed(`
+            Al
+      Bo  .----.  Cy
+         /      \
+     Di |   T    | Ed
+         \      /
+      Fi  '----'  Gil
+            Hy
+    `)
+    == "Al T south, Bo T southeast, Cy T southwest, Di T east, Ed T west, "
+      + "Fi T northeast, Gil T northwest, Hy T north"
+}
+
+test "guests inside a U face away from its middle" {
+  expect placed(`
+       +----------------------+
+       |          T           |
+       |  +----------------+  |
+       |  | Al    Bo       |  |
+    Cy |  | Di          Ed |  | Fi
+       +--+                +--+
+    `)
+    == "Al at_corner(0), Bo T north, Cy T east, Di T west, Ed T east, Fi T west"
+}
+
+test "a name between tables goes to the clearly nearer one" {
+  expect placed(`
+    +---+        +---+
+    | L | Al     | R |
+    |   |  Bo    |   |
+    |   |  Cyd   |   |
+    |   |   Di   |   |
+    |   |    Ed  |   |
+    |   | Fi  Jo |   |
+    +---+        +---+
+    `)
+    == "Al L west, Bo L west, Cyd between_tables(0, 1), Di between_tables(0, 1), Ed R east, "
+      + "Fi L west, Jo R east"
+}
+
+test "another table's corner is no rival to an edge" {
+  expect placed(`
+      Abe
+    +---+ +---+
+    | L | | R |
+    +---+ +---+
+    `)
+    == "Abe L south"
+}
+
+test "a name that's off a corner, too far away or on the table isn't seated" {
+  expect placed(`
+          Al
+
+    Bo
+       +--------+           Cy
+       | Di  Ed |            Fi
+       +--------+
+    `)
+    == "Al no_table, Bo at_corner(0), Cy Table at line 4, column 4 west, Di on_table(0), "
+      + "Ed on_table(0), Fi no_table"
+}
+
+test "names can be staggered, but not stacked" {
+  expect placed(`
+     Grandma   Al
+      Rose   Bo  Cy
+    +--------------+
+    |      T       | Di  Ed
+    +--------------+
+    `)
+    == "Grandma behind_name, Al T south, Rose T south, Bo T south, Cy T south, Di T west, Ed behind_name"
+}
+
+test "the guests of a table with a gap don't drift to the next table" {
+  expect placed(`
+    +--  --+        +---+
+    |      | Al     | T | Bo
+    +------+        +---+
+    `)
+    == "Al open_outline(Point \{ x: 2, y: 0 }), Bo T west"
+}
