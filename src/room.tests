@@ -1,52 +1,129 @@
-fn room_of(lines: [Str]) -> Room { read_room(lines.join("\n")) }
-
-fn tables_of(lines: [Str]) -> Text {
-  room_of(lines).tables.map(each_table => "{each_table.name}: {each_table.shape.text}").join("; ")
+fn tables_of(sketch: Str) -> Text {
+  read_room(sketch).tables
+    .map(each_table => "{each_table.name}: {each_table.shape.text}")
+    .join("; ")
 }
 
 test "a curved outline is a round table" {
-  expect tables_of([" .-.", "( 1 )", " '-'"]) == "Table 1: round"
-  expect tables_of([" .-----------.", "( Old friends )", " '-----------'"]) == "Old friends: round"
-  expect tables_of([`  ___`, ` /   \`, `|  A  |`, ` \___/`]) == "A: round"
-  expect tables_of(["  ***", " *   *", "*  A  *", " *   *", "  ***"]) == "A: round"
-  expect tables_of(["╭───╮", "│ A │", "╰───╯"]) == "A: round"
+  expect tables_of(`
+     .-.
+    ( 1 )
+     '-'
+    `)
+    == "Table 1: round"
+  expect tables_of(`
+     .-----------.
+    ( Old friends )
+     '-----------'
+    `)
+    == "Old friends: round"
+  expect tables_of(`
+      ___
+     /   \
+    |  A  |
+     \___/
+    `)
+    == "A: round"
+  expect tables_of(`
+      ***
+     *   *
+    *  A  *
+     *   *
+      ***
+    `)
+    == "A: round"
+  expect tables_of(`
+    ╭───╮
+    │ A │
+    ╰───╯
+    `)
+    == "A: round"
 }
 
 test "square corners or long sides make a long table" {
-  expect tables_of(["+---+", "| A |", "+---+"]) == "A: long"
-  expect tables_of([" ___", "| A |", "|___|"]) == "A: long"
-  expect tables_of(["╭───────────╮", "│ A         │", "╰───────────╯"]) == "A: long"
-  expect tables_of([
-    " .----------------------.",
-    "( A                      )",
-    " '----------------------'",
-  ]) == "A: long"
+  expect tables_of(`
+    +---+
+    | A |
+    +---+
+    `)
+    == "A: long"
+  expect tables_of(`
+     ___
+    | A |
+    |___|
+    `)
+    == "A: long"
+  expect tables_of(`
+    ╭───────────╮
+    │ A         │
+    ╰───────────╯
+    `)
+    == "A: long"
+  expect tables_of(`
+     .----------------------.
+    ( A                      )
+     '----------------------'
+    `)
+    == "A: long"
 }
 
 test "a U can open any way" {
-  down = ["+---------+", "|    A    |", "| +-----+ |", "| |     | |", "+-+     +-+"]
+  down = `
+    +---------+
+    |    A    |
+    | +-----+ |
+    | |     | |
+    +-+     +-+
+    `
   expect tables_of(down) == "A: U-shaped"
-  expect tables_of(down.reversed()) == "A: U-shaped"
-  sideways = ["+-----+", "| A   |", "| +---+", "| |", "| |", "| |", "| +---+", "|     |", "+-----+"]
+  expect tables_of(down.lines().reversed().join("\n")) == "A: U-shaped"
+  sideways = `
+    +-----+
+    | A   |
+    | +---+
+    | |
+    | |
+    | |
+    | +---+
+    |     |
+    +-----+
+    `
   expect tables_of(sideways) == "A: U-shaped"
 }
 
 test "edges are measured clockwise from the top left" {
-  small = room_of(["+-+", "| |", "+-+"]).tables[0]
+  small = read_room(`
+    +-+
+    | |
+    +-+
+    `).tables[0]
   expect small.edges.values() == [0, 1, 2, 3, 5, 7, 9, 10, 11, 12, 14, 16]
   expect small.edges.keys()[3].side == :east and small.perimeter == 18
   expect small.name == "Table at line 1, column 1"
 }
 
 test "a label can take several lines, but scattered writing is names" {
-  expect tables_of(["+-------+", "| Head  |", "| table |", "+-------+"]) == "Head table: long"
-  room = room_of(["+--------+", "| Al  Bo | Cy", "+--------+"])
+  expect tables_of(`
+    +-------+
+    | Head  |
+    | table |
+    +-------+
+    `)
+    == "Head table: long"
+  room = read_room(`
+    +--------+
+    | Al  Bo | Cy
+    +--------+
+    `)
   expect room.names.map(name => name.text) == ["Al", "Bo", "Cy"]
 }
 
 test "square brackets make a landmark, with or without an outline" {
-  room =
-    room_of(["+------+  +----------+", "| [DJ] |  | A [Cake] |  [Door]", "+------+  +----------+"])
+  room = read_room(`
+    +------+  +----------+
+    | [DJ] |  | A [Cake] |  [Door]
+    +------+  +----------+
+    `)
   expect room.landmarks.map(landmark => landmark.name) == ["DJ", "Cake", "Door"]
   expect room.tables.size == 1 and room.names.is_empty()
 }
