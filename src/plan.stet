@@ -1,0 +1,133 @@
+// The seating plan that a sketch shows: a chair or a doubt for each of its names.
+import ./phrases { name_key }
+import ./placement { Doubt, Placement, Spot, place }
+import ./room { Room }
+
+// `name` is an index into the room's names. A chair is held when its name is ambiguous: nobody is
+// seated there, but the guests on its two sides aren't taken to be beside each other.
+pub data Chair { name: Size, spot: Spot, is_held: Bool }
+
+pub type Reason = position(Doubt) | repeated | several_guests
+
+pub data Ambiguity { name: Size, reason: Reason }
+
+// A chair's identity: indexes into the room's tables and the plan's chairs.
+pub data Seat { table_index: Size, chair: Size }
+
+pub type Plan {
+  pub readonly room: Room,
+  pub readonly keys: List<Text>,  // The key of each of the room's names.
+  pub readonly chairs: List<Chair>,
+  pub readonly ambiguities: List<Ambiguity>,
+}
+  // Every name gets exactly one seat or is reported as ambiguous, and never both.
+  claim every name in 0..@room.names.size {
+    seat_count(@chairs, name) + report_count(@ambiguities, name) == 1
+  }
+  // A name that's typed twice isn't seated, or one guest could have two seats.
+  claim every chair in @chairs { chair.is_held or is_unique(@keys, chair.name) }
+
+spec fn is_unique(keys: [Text], name: Int) -> Bool {
+  0 <= name < keys.size and (keys[name] == empty_chair or keys.count(key => key == keys[name]) <= 1)
+}
+
+spec fn seat_count(chairs: [Chair], name: Int) -> Int {
+  chairs.count(chair => chair.name == name and not chair.is_held)
+}
+
+spec fn report_count(ambiguities: [Ambiguity], name: Int) -> Int {
+  ambiguities.count(ambiguity => ambiguity.name == name)
+}
+
+// This word is placed like a name, and stands for a chair that nobody has.
+const empty_chair = "empty"
+
+pub fn Plan.new(take room: Room) -> Plan {
+  keys = room.names.map(name => name_key(name.text))
+  repeated = repeated_keys(keys)
+  lettering = Set.of(room.names.flat_map(name => name.points()))
+  var chairs = List<Chair>(), ambiguities = List<Ambiguity>()
+  for name, phrase in room.names {
+    invariant every other in 0..room.names.size {
+      seat_count(chairs, other) + report_count(ambiguities, other)
+        == if other < name { 1 } else { 0 }
+    }
+
+    invariant every chair in chairs { chair.is_held or is_unique(keys, chair.name) }
+
+    placement = place(room, lettering, phrase.bounds)
+    match decide(placement, keys[name], repeated.has(keys[name])) {
+      :seat(spot) => chairs.push(Chair { name, spot, is_held: false })
+      :report(reason, spots) => {
+        ambiguities.push(Ambiguity { name, reason })
+        chairs.append(spots.map(spot => Chair { name, spot, is_held: true }))
+      }
+    }
+  }
+
+  Plan { room, keys, chairs, ambiguities }
+}
+
+type Decision = seat(Spot) | report(Reason, List<Spot>)
+
+fn decide(placement: Placement, key: Str, is_repeated: Bool) -> Decision {
+  match placement {
+    :ambiguous(doubt, spots) => :report(:position(doubt), spots)
+    :seated(spot) if is_repeated and key != empty_chair => :report(:repeated, [spot])
+    :seated(spot) if reads_as_several(key) => :report(:several_guests, [spot])
+    :seated(spot) => :seat(spot)
+  }
+}
+
+fn reads_as_several(key: Str) -> Bool {
+  ["&", ",", "/", " and "].any(joiner => key.contains(joiner))
+}
+
+fn repeated_keys(keys: [Text]) -> Set<Text> {
+  claim every key in keys { result.has(key) == (keys.count(other => other == key) > 1) }
+
+  var seen = Set<Text>(), repeated = Set<Text>()
+  for index, key in keys {
+    invariant every text: Text {
+      seen.has(text) == (keys[..index].count(other => other == text) > 0)
+    }
+
+    invariant every text: Text {
+      repeated.has(text) == (keys[..index].count(other => other == text) > 1)
+    }
+
+    if not seen.add(key) { repeated.add(key) }
+  }
+
+  repeated
+}
+
+pub fn Plan.seats(self) -> List<Seat> {
+  List.filled_by(@chairs.size, chair => Seat {
+    table_index: @chairs[chair].spot.table_index,
+    chair,
+  })
+}
+
+// A table's seats in walking order: clockwise from the top, and through the inside of a U.
+pub fn Plan.seats_around(self, table_index: Size) -> List<Seat> {
+  @seats().filter(seat => seat.table_index == table_index).sorted_by(seat => @spot(seat).clockwise)
+}
+
+pub fn Plan.spot(self, seat: Seat) -> Spot { @chairs[seat.chair].spot }
+
+pub type Occupant = guest | nobody | unknown
+
+pub fn Plan.occupant(self, seat: Seat) -> Occupant {
+  chair = @chairs[seat.chair]
+  if chair.is_held { :unknown } else if @keys[chair.name] == empty_chair { :nobody } else { :guest }
+}
+
+pub fn Plan.label(self, seat: Seat) -> Text {
+  name = @room.names[@chairs[seat.chair].name].text
+  match @occupant(seat) {
+    :guest => name
+    :nobody => "(empty)"
+    :unknown => "({name}?)"
+  }
+}

@@ -1,0 +1,42 @@
+import ./room { read_room }
+
+fn labels(plan: Plan, table_index: Size) -> Text {
+  plan.seats_around(table_index).map(seat => plan.label(seat)).join(" ")
+}
+
+test "the walk around a U passes through its inside" {
+  plan = Plan(read_room(`
+          A     B
+      +---------------+
+      |               |
+      |  +---------+  |
+      |  |         |  |
+    J |  | G     F |  | C
+    I |  | H     E |  | D
+      +--+         +--+
+    `))
+  expect labels(plan, 0) == "A B C D E F G H I J"
+}
+
+test "a name that's typed twice, or may be two people, is ambiguous" {
+  plan = Plan(read_room(`
+     Sam  empty  Al & Bo
+    +-------------------+
+    |                   |
+    +-------------------+
+     SAM  empty  Cy
+    `))
+  expect labels(plan, 0) == "(Sam?) (empty) (Al & Bo?) Cy (empty) (SAM?)"
+  expect plan.ambiguities.map(ambiguity => (ambiguity.name, ambiguity.reason))
+    == [(0, :repeated), (2, :several_guests), (3, :repeated)]
+}
+
+test "a name between two tables holds a place at each" {
+  plan = Plan(read_room(`
+    +-+    +-+
+    | | Al | |
+    +-+    +-+
+    `))
+  expect labels(plan, 0) == "(Al?)" and labels(plan, 1) == "(Al?)"
+  expect plan.ambiguities.size == 1
+}
