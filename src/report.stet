@@ -1,0 +1,68 @@
+// Puts what was worked out into words.
+import unicode
+import ./geometry { compass_point }
+import ./plan { Plan, Reason, Seat }
+
+// What a command prints, and whether it found nothing to mend.
+pub data Report { text: Text, is_settled: Bool }
+
+pub fn seats(plan: Plan) -> Report {
+  var sections = List<Text>()
+  for table_index in 0..plan.room.tables.size {
+    rows = plan.seats_around(table_index).map(seat => seat_row(plan, seat))
+    sections.push(section(table_heading(plan, table_index), rows))
+  }
+
+  finish(plan, sections)
+}
+
+fn seat_row(plan: Plan, seat: Seat) -> List<Text> {
+  [plan.label(seat), "faces {compass_point(plan.spot(seat).facing)}"]
+}
+
+fn table_heading(plan: Plan, table_index: Size) -> Text {
+  described = plan.room.tables[table_index]
+  guests = plan.seats_around(table_index).count(seat => plan.occupant(seat) is :guest)
+  "{described.name} ({described.shape.text}, {guests.with_noun("guest", "guests")})"
+}
+
+// Every report ends with the ambiguous names, so that no command drops a guest in silence.
+fn finish(plan: Plan, take sections: List<Text>) -> Report {
+  var rows = List<List<Text>>()
+  for ambiguity in plan.ambiguities {
+    name = plan.room.names[ambiguity.name]
+    rows.push([name.text, name.start().describe(), explain(plan, ambiguity.reason)])
+  }
+
+  if not rows.is_empty() { sections.push(section("Ambiguous names", rows)) }
+  if plan.room.tables.is_empty() {
+    sections.push("No tables were found. Draw each as a closed outline.\n")
+  }
+
+  Report {
+    text: sections.join("\n"),
+    is_settled: rows.is_empty() and not plan.room.tables.is_empty(),
+  }
+}
+
+fn explain(plan: Plan, reason: Reason) -> Text {
+  tables = plan.room.tables
+  match reason {
+    :repeated => "is in the sketch more than once"
+    :several_guests => "may be several guests: put just two spaces between names"
+    :position(:no_table) => "isn't near a table: if it's no guest, put it in [brackets]"
+    :position(:on_table(index)) => "is inside the outline of {tables[index].name}"
+    :position(:open_outline(gap)) => "is by an outline that doesn't close: see {gap.describe()}"
+    :position(:between_tables(one, other)) =>
+      "could be at {tables[one].name} or {tables[other].name}"
+    :position(:at_corner(index)) =>
+      "is at a corner of {tables[index].name}, and could face two ways"
+    :position(:behind_name) => "has another name between it and the table"
+  }
+}
+
+fn section(heading: Str, rows: [List<Text>]) -> Text {
+  var text = "{heading}\n"
+  for line in unicode.format_table(rows, []).lines() { text.add("  {line.trim_end()}\n") }
+  text
+}
