@@ -14,6 +14,11 @@ pub fn bearing_of(dx: F64, dy: F64) -> Bearing {
 
 pub fn reverse_bearing(bearing: Bearing) -> Bearing { (bearing + 180) % 360 }
 
+// The smaller turn from one bearing to the other, from 0 to 180 degrees.
+pub fn angle_between(one: Bearing, other: Bearing) -> Int {
+  180 - ((one - other).abs() - 180).abs()
+}
+
 const compass_points: List<Text> = [
   "north", "northeast", "east", "southeast", "south", "southwest", "west", "northwest",
 ]
@@ -38,6 +43,12 @@ pub data Point { x: Int, y: Int }
 pub fn Point.shifted(self, dx: Int, dy: Int) -> Point { Point { x: @x + dx, y: @y + dy } }
 
 pub fn Point.step(self, toward: Side) -> Point { @shifted(toward.dx, toward.dy) }
+
+pub fn Point.bearing_to(self, other: Point) -> Bearing {
+  bearing_of(F64(other.x - @x), F64((other.y - @y) * row_height))
+}
+
+pub fn Point.distance_to(self, other: Point) -> F64 { @bounds().distance_to(other.bounds()) }
 
 // The position as an editor shows it.
 pub fn Point.describe(self) -> Text { "line {@y + 1}, column {@x + 1}" }

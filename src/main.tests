@@ -16,10 +16,10 @@ fn with_tool(scene: fn()) {
 test "seats lists each table's guests" with scenarios {
   stdout = `
     Roses (long, 4 guests)
-      Al  faces south
-      Bo  faces south
-      Di  faces north
-      Cy  faces north
+      Al  faces south  beside Bo; opposite Cy
+      Bo  faces south  beside Al; opposite Di
+      Di  faces north  beside Cy; opposite Bo
+      Cy  faces north  beside Di; opposite Al
 
     `
   with_tool(() => {

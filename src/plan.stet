@@ -111,6 +111,15 @@ pub fn Plan.seats(self) -> List<Seat> {
 
 // A table's seats in walking order: clockwise from the top, and through the inside of a U.
 pub fn Plan.seats_around(self, table_index: Size) -> List<Seat> {
+  // The walk passes each of the table's chairs once, and no others.
+  claim every seat in result {
+    seat.table_index == table_index and @chairs[seat.chair].spot.table_index == table_index
+  }
+
+  claim every index, chair in @chairs {
+    if chair.spot.table_index == table_index { result.count(seat => seat.chair == index) == 1 }
+  }
+
   @seats().filter(seat => seat.table_index == table_index).sorted_by(seat => @spot(seat).clockwise)
 }
 

@@ -1,23 +1,33 @@
 // Puts what was worked out into words.
 import unicode
 import ./geometry { compass_point }
+import ./neighbors { Neighbors, Relation }
 import ./plan { Plan, Reason, Seat }
 
 // What a command prints, and whether it found nothing to mend.
 pub data Report { text: Text, is_settled: Bool }
 
 pub fn seats(plan: Plan) -> Report {
+  neighbors = Neighbors(plan)
   var sections = List<Text>()
   for table_index in 0..plan.room.tables.size {
-    rows = plan.seats_around(table_index).map(seat => seat_row(plan, seat))
+    rows = plan.seats_around(table_index).map(seat => seat_row(plan, neighbors, seat))
     sections.push(section(table_heading(plan, table_index), rows))
   }
 
   finish(plan, sections)
 }
 
-fn seat_row(plan: Plan, seat: Seat) -> List<Text> {
-  [plan.label(seat), "faces {compass_point(plan.spot(seat).facing)}"]
+fn seat_row(plan: Plan, neighbors: Neighbors, seat: Seat) -> List<Text> {
+  var company = List<Text>()
+  linked = neighbors.linked_to(seat)
+  for relation in [Relation.beside, :opposite, :back_to_back] {
+    names =
+      linked.filter(other => neighbors.are(relation, seat, other)).map(other => plan.label(other))
+    if not names.is_empty() { company.push("{relation.text} {names.join(" and ")}") }
+  }
+
+  [plan.label(seat), "faces {compass_point(plan.spot(seat).facing)}", company.join("; ")]
 }
 
 fn table_heading(plan: Plan, table_index: Size) -> Text {

@@ -1,6 +1,6 @@
 // Reads a sketch as a room: its tables, its landmarks and the names that still need seats.
 import ./drawing { OpenLine, Outline, find_drawing }
-import ./geometry { Bounds, Point }
+import ./geometry { Bounds, Point, points_between }
 import ./grid { Grid }
 import ./phrases { Phrase, find_phrases, name_key }
 import ./tables { Table }
@@ -8,19 +8,30 @@ import ./tables { Table }
 // Something to look at or to walk from, where nobody sits.
 pub data Landmark { name: Text, bounds: Bounds }
 
+pub type Obstacle = table_top(Size) | wall
+
 pub data Room {
   tables: List<Table> = [],
   landmarks: List<Landmark> = [],
   names: List<Phrase> = [],  // Every phrase that isn't a label or a landmark, in reading order.
   open_lines: List<OpenLine>,
-  walls: Set<Point>,
+  obstacles: Map<Point, Obstacle> = Map(),
+}
+
+// Whether a straight line meets no wall, no line and none but the given tables.
+pub fn Room.is_clear(self, start: Point, end: Point, own_tables: [Size]) -> Bool {
+  points_between(start, end).all(at => match @obstacles.get(at) {
+    none => true
+    some(:table_top(index)) => own_tables.has(index)
+    some(:wall) => false
+  })
 }
 
 pub fn read_room(sketch: Str) -> Room {
   grid = Grid(sketch)
   phrases = find_phrases(grid)
   drawing = find_drawing(grid, phrases)
-  var room = Room { open_lines: drawing.open_lines, walls: Set.of(drawing.walls) }
+  var room = Room { open_lines: drawing.open_lines }
   var unused = Map.of(phrases, phrase => (phrase.start(), phrase))
   for outline in drawing.outlines {
     writing = outline.inside.filter_map(at => unused.get(at))
@@ -35,6 +46,14 @@ pub fn read_room(sketch: Str) -> Room {
     } else {
       room.names.push(phrase)
     }
+  }
+
+  for at in drawing.walls + drawing.open_lines.flat_map(line => line.strokes) {
+    room.obstacles[at] = :wall
+  }
+
+  for index, each_table in room.tables {
+    for at in each_table.surface { room.obstacles[at] = :table_top(index) }
   }
 
   room

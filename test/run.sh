@@ -25,7 +25,7 @@ Al | L | Bo   Cy | R | Di
 END
 
 expect_exit 0 "$PROGRAM" seats sketch
-expect_text out 'Bo  faces west'
+expect_text out 'Bo  faces west  opposite Al; back to back with Cy'
 
 expect_exit 2 "$PROGRAM" seats missing
 expect_text err 'no such file or folder'

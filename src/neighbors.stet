@@ -1,0 +1,197 @@
+// Works out which chairs are beside, opposite and back to back with each other.
+import ./geometry { angle_between, points_between, reverse_bearing }
+import ./placement { Spot }
+import ./plan { Plan, Seat }
+import ./tables { Table }
+
+pub table Relation | text: Str {
+  companions       | "with"
+  beside           | "beside"
+  opposite         | "opposite"
+  back_to_back     | "back to back with"
+}
+
+data Pair { one: Seat, other: Seat }
+
+// Each pair is stored one way around.
+pub type Neighbors { beside: Set<Pair>, opposite: Set<Pair>, back_to_back: Set<Pair> }
+  claim every pair in @beside { pair.one.table_index == pair.other.table_index }
+  claim every pair in @opposite { pair.one.table_index == pair.other.table_index }
+
+pub fn Neighbors.are(self, relation: Relation, one: Seat, other: Seat) -> Bool {
+  // Guests at different tables may be back to back, but are never companions in any sense.
+  claim if result and one.table_index != other.table_index { relation is :back_to_back }
+  claim if relation is :companions and one.table_index == other.table_index { result }
+
+  match relation {
+    :companions => one.table_index == other.table_index
+    :beside => has_pair(@beside, one, other)
+    :opposite => has_pair(@opposite, one, other)
+    :back_to_back => has_pair(@back_to_back, one, other)
+  }
+}
+
+pub proof fn relations_are_mutual(
+  neighbors: Neighbors,
+  relation: Relation,
+  one: Seat,
+  other: Seat,
+) {
+  claim neighbors.are(relation, one, other) == neighbors.are(relation, other, one)
+}
+
+fn has_pair(pairs: Set<Pair>, one: Seat, other: Seat) -> Bool {
+  pairs.has(Pair { one, other }) or pairs.has(Pair { one: other, other: one })
+}
+
+// The seats that are beside, opposite or back to back with this one.
+pub fn Neighbors.linked_to(self, seat: Seat) -> List<Seat> {
+  partners(@beside, seat) + partners(@opposite, seat) + partners(@back_to_back, seat)
+}
+
+fn partners(pairs: Set<Pair>, seat: Seat) -> List<Seat> {
+  var found = List<Seat>()
+  for pair in pairs {
+    if pair.one == seat { found.push_unique(pair.other) }
+    if pair.other == seat { found.push_unique(pair.one) }
+  }
+
+  found
+}
+
+pub fn Neighbors.new(plan: Plan) -> Neighbors {
+  var beside = Set<Pair>(), opposite = Set<Pair>()
+  for table_index, each_table in plan.room.tables {
+    seats = plan.seats_around(table_index)
+    beside.extend(find_beside(plan, each_table, seats))
+    opposite.extend(find_opposite(plan, each_table, seats))
+  }
+
+  Neighbors { beside, opposite, back_to_back: Set.of(find_back_to_back(plan)) }
+}
+
+// At a round table, chairs this many degrees apart are across it, even with nobody between them.
+const across_angle = 150
+
+// At any other table, this much bare edge between two names parts them.
+const max_bare_edge = 16
+
+fn find_beside(plan: Plan, shared_table: Table, seats: [Seat]) -> List<Pair> {
+  claim every pair in result { seats.has(pair.one) and seats.has(pair.other) }
+
+  var pairs = List<Pair>()
+  for index, one in seats {
+    other = seats[(index + 1) % seats.size]
+    if one != other and is_next_to(shared_table, plan.spot(one), plan.spot(other)) {
+      pairs.push(Pair { one, other })
+    }
+  }
+
+  pairs
+}
+
+// `next` is the first chair clockwise from `spot`.
+fn is_next_to(shared_table: Table, spot: Spot, next: Spot) -> Bool {
+  along = next.clockwise - spot.clockwise
+  if shared_table.shape is :round { return along.floor_mod(360) < across_angle }
+  bare_edge = along.floor_mod(shared_table.perimeter) - (edge_taken(spot) + edge_taken(next)) / 2
+  angle_between(spot.facing, next.facing) <= 90 and bare_edge <= max_bare_edge
+}
+
+fn edge_taken(spot: Spot) -> Int {
+  if spot.facing is 0 | 180 { spot.name_bounds.width() } else { 0 }
+}
+
+fn find_opposite(plan: Plan, shared_table: Table, seats: [Seat]) -> List<Pair> {
+  claim every pair in result { seats.has(pair.one) and seats.has(pair.other) }
+
+  var candidates = List<Candidate>()
+  for index, one in seats {
+    for other in seats[index + 1..] {
+      if offset_across(shared_table, plan.spot(one), plan.spot(other)) is some(offset) {
+        candidates.push(Candidate { pair: Pair { one, other }, offset })
+      }
+    }
+  }
+
+  best_for_both(candidates)
+}
+
+// How far two chairs are from being exactly opposite, or none if they aren't nearly so.
+fn offset_across(shared_table: Table, one: Spot, other: Spot) -> F64? {
+  angle = angle_between(one.facing, other.facing)
+  if shared_table.shape is :round {
+    return if angle >= across_angle { F64(180 - angle) } else { none }
+  }
+
+  (is_lined_up, offset) = if one.facing is 0 | 180 {
+    (one.name_bounds.columns_to(other.name_bounds) <= 2, one.edge.x - other.edge.x)
+  } else {
+    (one.name_bounds.rows_to(other.name_bounds) <= 1, one.edge.y - other.edge.y)
+  }
+
+  if angle != 180 or not is_lined_up { return none }
+
+  // The two arms of a U have floor between them.
+  if not points_between(one.edge, other.edge).all(at => shared_table.surface.has(at)) {
+    return none
+  }
+
+  F64(offset.abs())
+}
+
+// Names that are further apart have an aisle between them.
+const back_to_back_columns = 12
+const back_to_back_rows = 3
+
+// How many degrees a chair may be from straight behind another.
+const behind_angle = 45
+
+fn find_back_to_back(plan: Plan) -> List<Pair> {
+  seats = plan.seats().sorted_by(seat => plan.spot(seat).name_bounds.top)
+  var candidates = List<Candidate>()
+  for index, one in seats {
+    spot = plan.spot(one)
+    for other in seats[index + 1..] {
+      other_spot = plan.spot(other)
+      if spot.name_bounds.rows_to(other_spot.name_bounds) > back_to_back_rows { break }
+      is_back_to_back = spot.name_bounds.columns_to(other_spot.name_bounds) <= back_to_back_columns
+        and has_back_to(spot, other_spot)
+        and has_back_to(other_spot, spot)
+        and plan.room.is_clear(spot.edge, other_spot.edge, [one.table_index, other.table_index])
+      if is_back_to_back {
+        offset = spot.edge.distance_to(other_spot.edge)
+        candidates.push(Candidate { pair: Pair { one, other }, offset })
+      }
+    }
+  }
+
+  best_for_both(candidates)
+}
+
+fn has_back_to(spot: Spot, other: Spot) -> Bool {
+  angle_between(reverse_bearing(spot.facing), spot.edge.bearing_to(other.edge)) <= behind_angle
+}
+
+data Candidate { pair: Pair, offset: F64 }
+
+// Keeps the pairs in which neither chair has a closer match. A tie keeps both.
+fn best_for_both(candidates: [Candidate]) -> List<Pair> {
+  claim every pair in result {
+    any found in candidates { found.pair == pair }
+  }
+
+  var best = Map<Seat, F64>()
+  for Candidate { pair, offset } in candidates {
+    for seat in [pair.one, pair.other] {
+      edit least = best.get_or_insert(seat, offset)
+      if offset < least { least = offset }
+    }
+  }
+
+  candidates
+    .filter(
+      found => found.offset <= best[found.pair.one] and found.offset <= best[found.pair.other]
+    )
+    .map(found => found.pair)
+}

@@ -1,0 +1,108 @@
+import ./room { read_room }
+
+// Every related pair, in alphabetical order.
+fn related(sketch: Str, relation: Relation) -> Text {
+  seating = Plan(read_room(sketch))
+  neighbors = Neighbors(seating)
+  var pairs = List<Text>()
+  for one in seating.seats() {
+    for other in seating.seats() {
+      if seating.label(one) < seating.label(other) and neighbors.are(relation, one, other) {
+        pairs.push(seating.label(one) + seating.label(other))
+      }
+    }
+  }
+
+  pairs.sorted().join(" ")
+}
+
+test "a long table's neighbors go around its corners, but not across a bare end" {
+  sketch = `
+        A    B    C
+      +-------------+
+    F |             |
+      +-------------+
+         E   D
+    `
+  expect related(sketch, :beside) == "AB AF BC DE EF"
+  expect related(sketch, :opposite) == "AE BD"
+}
+
+test "an empty chair, an ambiguous name or a long gap parts two guests" {
+  sketch = `
+     A  empty  B  X/Y  C                    D
+    +-----------------------------------------+
+    |                                         |
+    +-----------------------------------------+
+    `
+  expect related(sketch, :beside) == "(X/Y?)B (X/Y?)C (empty)A (empty)B"
+}
+
+test "a guest who faces the gap between two others is opposite both" {
+  sketch = `
+      +---+
+    A |   |
+      |   | C
+    B |   |
+      +---+
+    `
+  expect related(sketch, :opposite) == "AC BC"
+}
+
+test "a round table's neighbors make a ring, unless half of it is bare" {
+  sketch = `
+           A
+        .-----.
+     F /       \ B
+      |         |
+     E \       / C
+        '-----'
+           D
+    `
+  expect related(sketch, :beside) == "AB AF BC CD DE EF"
+  expect related(sketch, :opposite) == "AD BE CF"
+  expect related(sketch.replace("E", " ").replace("F", " "), :beside) == "AB BC CD"
+}
+
+test "inside a U, guests are back to back at the same table" {
+  sketch = `
+      +--------------+
+      |              |
+      |  +--------+  |
+      |  |        |  |
+    A |  | B    C |  | D
+    E |  |        |  | F
+      +--+        +--+
+    `
+  expect related(sketch, :beside) == "AE DF"
+  expect related(sketch, :opposite) == "AB CD"
+  expect related(sketch, :back_to_back) == "BC"
+  expect related(sketch, :companions).contains("BC")
+}
+
+test "guests back to back at different tables aren't companions, however close they're typed" {
+  sketch = `
+    +------------+
+    |            |
+    +------------+
+      A        B
+      C        D
+    +------------+
+    |            |
+    +------------+
+    `
+  expect related(sketch, :back_to_back) == "AC BD"
+  expect related(sketch, :companions) == "AB CD"
+  expect related(sketch, :beside) == "AB CD"
+  expect related(sketch, :opposite) == ""
+}
+
+test "a wide aisle or a wall keeps backs apart" {
+  sketch = `
+     .-.          .-.                    .-.      |      .-.
+    (   ) A    B (   ) C              D (   ) E   |   F (   )
+     '-'          '-'                    '-'      |      '-'
+                                                  |
+    `
+  expect related(sketch, :back_to_back) == "AB"
+}
