@@ -1,0 +1,186 @@
+// Reads the hosts' wishes, such as "Ana and Ben not with Uncle Ray", against a plan.
+import printf
+import unicode
+import ./phrases { name_key }
+import ./plan { Plan, Seat }
+import ./room { Room }
+import ./views { Sight }
+import ./wishes { Want, Wish }
+
+// A wish that names an ambiguous guest is unclear. It holds the seated guests that it also names.
+pub type Meaning = clear(Wish) | unclear(List<Seat>)
+
+// One guest's wish. A line about several guests makes an entry for each.
+pub data Entry { text: Text, meaning: Meaning }
+
+// Every line that couldn't be read. None is skipped, since a swap could then break its wish.
+pub data BadLines { messages: List<Text> }
+
+type Mistake { message: Text }
+
+table Verb     | spellings: Str {
+  beside       | "beside, next to"
+  opposite     | "opposite, across from"
+  back_to_back | "back to back with"
+  companions   | "with"
+  apart        | "apart from"
+  at           | "at"
+  sees         | "sees, see"
+  stays        | "stays, stay"
+}
+
+// Guests are looked up by the key of their name.
+type Guests = Map<Text, Whereabouts>
+type Whereabouts = seated(Seat) | ambiguous
+
+pub fn read_wishes(plan: Plan, text: Str) -> List<Entry> {
+  guests = list_guests(plan)
+  var entries = List<Entry>(), messages = List<Text>()
+  for index, line in text.lines() {
+    words = unicode.words(line).map(word => printf.replace_control_chars(word))
+    if words.is_empty() or words[0].starts_with("#") { continue }
+    found = read_line(plan.room, guests, words) catch mistake {
+      messages.push("line {index + 1}: {mistake.message}")
+      continue
+    }
+
+    entries.append(found)
+  }
+
+  if not messages.is_empty() { fail BadLines { messages } }
+  entries
+}
+
+fn list_guests(plan: Plan) -> Guests {
+  var guests: Guests = Map()
+  for ambiguity in plan.ambiguities { guests[plan.keys[ambiguity.name]] = :ambiguous }
+  for seat in plan.seats() {
+    if plan.occupant(seat) is :guest {
+      guests[plan.keys[plan.chairs[seat.chair].name]] = :seated(seat)
+    }
+  }
+
+  guests
+}
+
+// A line that's been cut around its verb. `link` is the verb as it was typed, with any "not".
+data Sentence { subjects: Text, link: Text, verb: Verb, is_negated: Bool, object: Text }
+
+// A verb can also be part of a name, as in "Lisa See", so this takes the first reading that works.
+fn read_line(room: Room, guests: Guests, words: [Text]) -> List<Entry> {
+  var mistakes = List<Mistake>()
+  for sentence in readings(words) {
+    return understand(room, guests, sentence) catch mistake {
+      mistakes.push(mistake)
+      continue
+    }
+  }
+
+  verbs = Verb.all.map(verb => verb.spellings.cut(',').0).join(", ")
+  fail mistakes.first() else Mistake { message: "expected a name and then one of: {verbs}" }
+}
+
+fn readings(words: [Text]) -> List<Sentence> {
+  var sentences = List<Sentence>()
+  lowered = words.map(word => word.lower_ascii())
+  for start in 1..words.size {
+    is_negated = start > 1 and lowered[start - 1] == "not"
+    link_start = if is_negated { start - 1 } else { start }
+    for verb in Verb.all {
+      for spelling in verb.spellings.split_text(", ") {
+        end = start + spelling.words().count()
+        if end > words.size or lowered[start..end].join(" ") != spelling { continue }
+        if (verb is :stays) != (end == words.size) { continue }
+        sentences.push(Sentence {
+          subjects: words[..link_start].join(" "),
+          link: words[link_start..end].join(" "),
+          verb,
+          is_negated,
+          object: words[end..].join(" "),
+        })
+      }
+    }
+  }
+
+  sentences
+}
+
+fn understand(room: Room, guests: Guests, sentence: Sentence) -> List<Entry> {
+  var entries = List<Entry>()
+  subjects = sentence.subjects.replace(", and ", ",").replace(" and ", ",").replace("&", ",")
+  for subject in subjects.split(',') {
+    guest = find_guest(guests, subject.trim())
+    want = read_want(room, guests, sentence, guest)
+    if name_key(subject) == name_key(sentence.object) and sentence.verb is not (:at | :sees) {
+      fail Mistake { message: "{sentence.object} is on both sides of this wish" }
+    }
+
+    meaning: Meaning = match (guest, want) {
+      (some(seat), some(known)) =>
+        :clear(Wish { guest: seat, want: known, is_negated: sentence.is_negated })
+      (some(seat), none) => :unclear([seat])
+      (none, some(:related(_, seat) | :apart_from(seat))) => :unclear([seat])
+      (none, _) => :unclear([])
+    }
+
+    entries.push(Entry {
+      text: "{subject.trim()} {sentence.link} {sentence.object}".trim(),
+      meaning,
+    })
+  }
+
+  entries
+}
+
+// Returns none if what's wanted depends on the seat of an ambiguous guest.
+fn read_want(room: Room, guests: Guests, sentence: Sentence, guest: Seat?) -> Want? {
+  object = sentence.object
+  match sentence.verb {
+    :beside => :related(:beside, try find_guest(guests, object))
+    :opposite => :related(:opposite, try find_guest(guests, object))
+    :back_to_back => :related(:back_to_back, try find_guest(guests, object))
+    :companions => :related(:companions, try find_guest(guests, object))
+    :apart => :apart_from(try find_guest(guests, object))
+    :sees => :view_of(find_sight(room, object))
+    :stays => :in_seat(try guest)
+    :at => match find_sight(room, object) {
+      :whole_table(index) => :at_table(index)
+      :landmark(_) => fail Mistake {
+        message: "nobody can sit at \"{object}\", which is a landmark",
+      }
+    }
+  }
+}
+
+// Returns none for an ambiguous name.
+fn find_guest(guests: Guests, name: Str) -> Seat? {
+  match guests.get(name_key(name)) {
+    some(:seated(seat)) => seat
+    some(:ambiguous) => none
+    none => fail Mistake { message: "the sketch has no guest called \"{name}\"" }
+  }
+}
+
+fn find_sight(room: Room, name: Str) -> Sight {
+  key = name_key(name)
+  exact = sights_called(room, key)
+  found = if exact.is_empty() { sights_called(room, key.trim_prefix("the ")) } else { exact }
+  match found {
+    [sight] => sight
+    [] => fail Mistake { message: "the sketch has no table or landmark called \"{name}\"" }
+    else => fail Mistake { message: "several tables or landmarks are called \"{name}\"" }
+  }
+}
+
+fn sights_called(room: Room, key: Str) -> List<Sight> {
+  var sights = List<Sight>()
+  for index, named in room.tables {
+    if name_key(named.name) == key { sights.push(:whole_table(index)) }
+  }
+
+  for index, named in room.landmarks {
+    if name_key(named.name) == key { sights.push(:landmark(index)) }
+  }
+
+  sights
+}
