@@ -5,6 +5,7 @@ import system
 import ./plan { Plan }
 import ./report { Report }
 import ./room { read_room }
+import ./wish_list { BadLines, read_wishes }
 
 // Reads names typed around drawings of tables, and works out who sits beside whom.
 data Options { command: Command }
@@ -12,21 +13,29 @@ data Options { command: Command }
 Options is cli.Cli { command as "COMMAND" }
 
 type Command =
-  | seats(sketch: cli.FileOrDash)  // show where each guest sits, and with whom
+  | seats(sketch: cli.FileOrDash)                    // show where each guest sits, and with whom
+  | check(sketch: cli.FileOrDash, wishes: cli.File)  // check the wishes
 
-fn read_text(file: cli.FileOrDash) -> Text {
-  bytes = io.reader_or_stdin(file.path()).read_all()
-  text = bytes.utf8() else fail NotText { file: file.text() }
+// Reads standard input if there's no path.
+fn read_text(path: Path?, file: Str) -> Text {
+  bytes = io.reader_or_stdin(path).read_all()
+  text = bytes.utf8() else fail NotText { file }
   text.trim_prefix("\u{feff}")
 }
 
 type NotText { file: Text }
 
-fn read_plan(sketch: cli.FileOrDash) -> Plan { Plan(read_room(read_text(sketch))) }
+fn read_plan(sketch: cli.FileOrDash) -> Plan {
+  Plan(read_room(read_text(sketch.path(), sketch.text())))
+}
 
 fn run(command: Command) -> Report {
   match command {
     :seats(sketch) => report.seats(read_plan(sketch))
+    :check(sketch, wishes) => {
+      seating = read_plan(sketch)
+      report.check(seating, read_wishes(seating, read_text(wishes.path(), wishes.text())))
+    }
   }
 }
 
@@ -40,6 +49,10 @@ fn main() -> u8 {
     return match e {
       io.Error(reason) => complain(2, "{reason}")
       NotText(bad) => complain(2, "{bad.file} has to be saved as plain text, in UTF-8")
+      BadLines(bad) => {
+        for message in bad.messages { io.print_error("whosits: wishes, {message}") }
+        2
+      }
     }
   }
 

@@ -29,6 +29,26 @@ test "seats lists each table's guests" with scenarios {
   })
 }
 
+fn check_wishes(sketch: Str, wishes: Str) -> CommandResult {
+  write_file("wishes", wishes)
+  run_command("check - wishes", input: sketch)
+}
+
+test "check succeeds when every wish is met" with scenarios {
+  with_tool(() => {
+    expect check_wishes(small, "Al beside Bo")
+      == CommandResult { stdout: "Wishes (1 of 1 met)\n  met  Al beside Bo\n" }
+    expect check_wishes(small, "Al beside Di").exit_code == 1
+  })
+}
+
+test "check refuses a list with a misspelled name" with scenarios {
+  stderr = "whosits: wishes, line 2: the sketch has no guest called \"Bob\"\n"
+  with_tool(() => {
+    expect check_wishes(small, "Al stays\nAl beside Bob") == CommandResult { exit_code: 2, stderr }
+  })
+}
+
 test "an ambiguous name is reported with its position and the reason" with scenarios {
   input = `
     Al         Great

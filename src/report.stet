@@ -3,6 +3,8 @@ import unicode
 import ./geometry { compass_point }
 import ./neighbors { Neighbors, Relation }
 import ./plan { Plan, Reason, Seat }
+import ./wish_list { Entry }
+import ./wishes { Layout, Wish }
 
 // What a command prints, and whether it found nothing to mend.
 pub data Report { text: Text, is_settled: Bool }
@@ -28,6 +30,38 @@ fn seat_row(plan: Plan, neighbors: Neighbors, seat: Seat) -> List<Text> {
   }
 
   [plan.label(seat), "faces {compass_point(plan.spot(seat).facing)}", company.join("; ")]
+}
+
+pub fn check(plan: Plan, entries: [Entry]) -> Report {
+  wishes = entries.filter_map(entry => entry.wish())
+  layout = Layout(plan, wishes)
+  met = wishes.count(wish => layout.meets(wish))
+  rows = entries.map(entry => wish_row(plan, layout, entry))
+  whole = finish(plan, [section("Wishes ({met} of {entries.size} met)", rows)])
+  Report { ..whole, is_settled: whole.is_settled and met == entries.size }
+}
+
+fn wish_row(plan: Plan, layout: Layout, entry: Entry) -> List<Text> {
+  match entry.meaning {
+    :clear(wish) if layout.meets(wish) => ["met", entry.text]
+    :clear(wish) => ["NOT MET", entry.text, situation(plan, layout, wish)]
+    :unclear(_) => ["UNCLEAR", entry.text, "a name is ambiguous"]
+  }
+}
+
+// How the guests of a wish sit at present.
+fn situation(plan: Plan, layout: Layout, wish: Wish) -> Text {
+  table_name = plan.room.tables[wish.guest.table_index].name
+  other = wish.other_guest()
+    else return "at {table_name}, facing {compass_point(plan.spot(wish.guest).facing)}"
+  tables = if other.table_index == wish.guest.table_index {
+    "both at {table_name}"
+  } else {
+    "at {table_name} and {plan.room.tables[other.table_index].name}"
+  }
+
+  is_back_to_back = layout.meets(Wish { guest: wish.guest, want: :related(:back_to_back, other) })
+  if is_back_to_back { "{tables}, back to back" } else { tables }
 }
 
 fn table_heading(plan: Plan, table_index: Size) -> Text {

@@ -13,6 +13,10 @@ pub type Meaning = clear(Wish) | unclear(List<Seat>)
 // One guest's wish. A line about several guests makes an entry for each.
 pub data Entry { text: Text, meaning: Meaning }
 
+pub fn Entry.wish(self) -> Wish? {
+  if @meaning is :clear(wish) { wish } else { none }
+}
+
 // Every line that couldn't be read. None is skipped, since a swap could then break its wish.
 pub data BadLines { messages: List<Text> }
 

@@ -12,6 +12,13 @@ pub type Want =
 
 pub data Wish { guest: Seat, want: Want, is_negated: Bool = false }
 
+pub fn Wish.other_guest(self) -> Seat? {
+  match @want {
+    :related(_, other) | :apart_from(other) => other
+    :at_table(_) | :view_of(_) | :in_seat(_) => none
+  }
+}
+
 // All that the wishes ask about the chairs. None of it depends on who sits in them.
 pub type Layout { neighbors: Neighbors, views: Set<(Seat, Sight)> }
 
