@@ -14,7 +14,7 @@ Options is cli.Cli { command as "COMMAND" }
 
 type Command =
   | seats(sketch: cli.FileOrDash)                    // show where each guest sits, and with whom
-  | check(sketch: cli.FileOrDash, wishes: cli.File)  // check the wishes
+  | check(sketch: cli.FileOrDash, wishes: cli.File)  // check the wishes, and suggest swaps
 
 // Reads standard input if there's no path.
 fn read_text(path: Path?, file: Str) -> Text {

@@ -42,6 +42,58 @@ test "check succeeds when every wish is met" with scenarios {
   })
 }
 
+test "check explains an unmet wish, and finds a swap that keeps the others" with scenarios {
+  stdout = `
+    Wishes (1 of 2 met)
+      met      Al stays
+      NOT MET  Al beside Di  both at Roses
+
+    Swaps that would help (take any or all)
+      Swap Di (Roses) and Bo (Roses)
+        grants: Al beside Di
+
+    `
+  with_tool(() => {
+    expect check_wishes(small, "Al stays\nAl beside Di") == CommandResult { exit_code: 1, stdout }
+  })
+}
+
+const no_swap = "No single swap helps without putting another wish at risk.\n"
+
+test "one met wish isn't traded for two unmet ones" with scenarios {
+  with_tool(() => {
+    outcome = check_wishes(small, "Al opposite Cy\nAl beside Cy\nCy not opposite Al")
+    expect outcome.stdout.ends_with(no_swap)
+  })
+}
+
+test "an empty chair is used before a guest is disturbed" with scenarios {
+  with_tool(() => {
+    outcome = check_wishes(small.replace("Bo", "empty"), "Al beside Di")
+    expect outcome.stdout.contains("Move Di (Roses) to the empty chair on line 1, column 9 (Roses)")
+  })
+}
+
+test "neither an ambiguous name nor the guest of an unclear wish is moved" with scenarios {
+  with_tool(() => {
+    outcome = check_wishes(small.replace("Bo", "Bo/Ed"), "Cy with Bo/Ed\nAl beside Di")
+    expect outcome.stdout.contains("UNCLEAR  Cy with Bo/Ed  a name is ambiguous")
+    expect outcome.stdout.contains(no_swap)
+  })
+}
+
+test "two swaps that are each safe, but not together, aren't both suggested" with scenarios {
+  sketch = `
+       +---+          +---+          +---+
+    Al | A |       Bo | B |       Cy | C | Di
+       +---+          +---+          +---+
+    `
+  with_tool(() => {
+    expect check_wishes(sketch, "Al and Bo at C").stdout.count("grants:") == 2
+    expect check_wishes(sketch, "Al and Bo at C\nAl not with Bo").stdout.count("grants:") == 1
+  })
+}
+
 test "check refuses a list with a misspelled name" with scenarios {
   stderr = "whosits: wishes, line 2: the sketch has no guest called \"Bob\"\n"
   with_tool(() => {

@@ -3,7 +3,9 @@ import unicode
 import ./geometry { compass_point }
 import ./neighbors { Neighbors, Relation }
 import ./plan { Plan, Reason, Seat }
-import ./wish_list { Entry }
+import ./suggestions { suggest }
+import ./swaps { Swap }
+import ./wish_list { Entry, movable_seats }
 import ./wishes { Layout, Wish }
 
 // What a command prints, and whether it found nothing to mend.
@@ -37,7 +39,13 @@ pub fn check(plan: Plan, entries: [Entry]) -> Report {
   layout = Layout(plan, wishes)
   met = wishes.count(wish => layout.meets(wish))
   rows = entries.map(entry => wish_row(plan, layout, entry))
-  whole = finish(plan, [section("Wishes ({met} of {entries.size} met)", rows)])
+  var sections: List<Text> = [section("Wishes ({met} of {entries.size} met)", rows)]
+  if met < wishes.size {
+    suggested = suggest(plan, layout, wishes, movable_seats(plan, entries))
+    sections.push(swaps_section(plan, layout, entries, suggested))
+  }
+
+  whole = finish(plan, sections)
   Report { ..whole, is_settled: whole.is_settled and met == entries.size }
 }
 
@@ -62,6 +70,35 @@ fn situation(plan: Plan, layout: Layout, wish: Wish) -> Text {
 
   is_back_to_back = layout.meets(Wish { guest: wish.guest, want: :related(:back_to_back, other) })
   if is_back_to_back { "{tables}, back to back" } else { tables }
+}
+
+fn swaps_section(plan: Plan, layout: Layout, entries: [Entry], suggested: [Swap]) -> Text {
+  if suggested.is_empty() {
+    return "No single swap helps without putting another wish at risk.\n"
+  }
+
+  var text = "Swaps that would help (take any or all)\n"
+  for swap in suggested {
+    text.add("  {describe_swap(plan, swap)}\n")
+    for entry in entries {
+      if entry.wish() is some(wish) and swap.grants(layout, wish) {
+        text.add("    grants: {entry.text}\n")
+      }
+    }
+  }
+
+  text
+}
+
+fn describe_swap(plan: Plan, swap: Swap) -> Text {
+  mover = "{plan.label(swap.one)} ({plan.room.tables[swap.one.table_index].name})"
+  destination = plan.room.tables[swap.other.table_index].name
+  if plan.occupant(swap.other) is :nobody {
+    typed_at = plan.spot(swap.other).name_bounds.top_left()
+    "Move {mover} to the empty chair on {typed_at.describe()} ({destination})"
+  } else {
+    "Swap {mover} and {plan.label(swap.other)} ({destination})"
+  }
 }
 
 fn table_heading(plan: Plan, table_index: Size) -> Text {

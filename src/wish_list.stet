@@ -17,6 +17,16 @@ pub fn Entry.wish(self) -> Wish? {
   if @meaning is :clear(wish) { wish } else { none }
 }
 
+// A wish that's unclear may be met already, so its guests stay put, and so do ambiguous names.
+pub fn movable_seats(plan: Plan, entries: [Entry]) -> Set<Seat> {
+  var pinned = Set<Seat>()
+  for entry in entries {
+    if entry.meaning is :unclear(seats) { pinned.extend(seats) }
+  }
+
+  Set.of(plan.seats().filter(seat => plan.occupant(seat) is not :unknown and not pinned.has(seat)))
+}
+
 // Every line that couldn't be read. None is skipped, since a swap could then break its wish.
 pub data BadLines { messages: List<Text> }
 
