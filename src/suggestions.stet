@@ -1,11 +1,18 @@
 // Searches for swaps that help. It only proposes them, and `can_add` decides which are safe.
 import ./plan { Plan, Seat }
-import ./swaps { Swap, can_add }
+import ./swaps { Swap, are_safe, can_add }
 import ./wishes { Layout, Wish }
 
 // Finds at most one swap for each unmet wish, and earlier wishes get first pick. Only the guests in
 // `movable` seats are moved.
 pub fn suggest(plan: Plan, layout: Layout, wishes: [Wish], movable: Set<Seat>) -> List<Swap> {
+  claim are_safe(layout, wishes, result)
+  claim every swap in result {
+    any wish in wishes { swap.grants(layout, wish) }
+  }
+
+  claim every swap in result { movable.has(swap.one) and movable.has(swap.other) }
+
   by_seat = wishes_by_seat(wishes)
   var suggested = List<Swap>()
   for wish in wishes {
@@ -45,6 +52,10 @@ fn proposals(
   wish: Wish,
   movable: Set<Seat>,
 ) -> List<Swap> {
+  claim every swap in result {
+    swap.grants(layout, wish) and movable.has(swap.one) and movable.has(swap.other)
+  }
+
   var found = List<Proposal>()
   for one in guests_of(wish).filter(seat => movable.has(seat)) {
     for other in movable {
