@@ -15,6 +15,7 @@ Options is cli.Cli { command as "COMMAND" }
 type Command =
   | seats(sketch: cli.FileOrDash)                    // show where each guest sits, and with whom
   | check(sketch: cli.FileOrDash, wishes: cli.File)  // check the wishes, and suggest swaps
+  | cards(sketch: cli.FileOrDash)                    // list the place cards in walking order
 
 // Reads standard input if there's no path.
 fn read_text(path: Path?, file: Str) -> Text {
@@ -32,6 +33,7 @@ fn read_plan(sketch: cli.FileOrDash) -> Plan {
 fn run(command: Command) -> Report {
   match command {
     :seats(sketch) => report.seats(read_plan(sketch))
+    :cards(sketch) => report.cards(read_plan(sketch))
     :check(sketch, wishes) => {
       seating = read_plan(sketch)
       report.check(seating, read_wishes(seating, read_text(wishes.path(), wishes.text())))

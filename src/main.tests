@@ -29,6 +29,20 @@ test "seats lists each table's guests" with scenarios {
   })
 }
 
+test "cards go clockwise, and an empty chair gets none" with scenarios {
+  stdout = `
+    Roses (long, 3 guests)
+        1.  Al       faces south
+         -  (empty)  faces south
+        2.  Di       faces north
+        3.  Cy       faces north
+
+    `
+  with_tool(() => {
+    expect run_command("cards -", input: small.replace("Bo", "empty")) == CommandResult { stdout }
+  })
+}
+
 fn check_wishes(sketch: Str, wishes: Str) -> CommandResult {
   write_file("wishes", wishes)
   run_command("check - wishes", input: sketch)

@@ -1,8 +1,9 @@
 // Puts what was worked out into words.
 import unicode
-import ./geometry { compass_point }
+import ./geometry { compass_point, reverse_bearing }
 import ./neighbors { Neighbors, Relation }
 import ./plan { Plan, Reason, Seat }
+import ./route { walking_order }
 import ./suggestions { suggest }
 import ./swaps { Swap }
 import ./wish_list { Entry, movable_seats }
@@ -31,7 +32,27 @@ fn seat_row(plan: Plan, neighbors: Neighbors, seat: Seat) -> List<Text> {
     if not names.is_empty() { company.push("{relation.text} {names.join(" and ")}") }
   }
 
-  [plan.label(seat), "faces {compass_point(plan.spot(seat).facing)}", company.join("; ")]
+  [plan.label(seat), facing(plan, seat), company.join("; ")]
+}
+
+fn facing(plan: Plan, seat: Seat) -> Text { "faces {compass_point(plan.spot(seat).facing)}" }
+
+// The cards are numbered through the whole room, so that they can be stacked in one pile.
+pub fn cards(plan: Plan) -> Report {
+  var sections = List<Text>(), card_count = 0
+  for table_index in walking_order(plan.room) {
+    var rows = List<List<Text>>()
+    for seat in plan.seats_around(table_index) {
+      needs_card = plan.occupant(seat) is :guest
+      if needs_card { card_count += 1 }
+      number = if needs_card { "{card_count}." } else { "-" }
+      rows.push([number.pad_start(4), plan.label(seat), facing(plan, seat)])
+    }
+
+    sections.push(section(table_heading(plan, table_index), rows))
+  }
+
+  finish(plan, sections)
 }
 
 pub fn check(plan: Plan, entries: [Entry]) -> Report {
