@@ -53,17 +53,13 @@ pub fn place(room: Room, lettering: Set<Point>, name: Bounds) -> Placement {
   }
 
   candidates.sort_by(candidate => (candidate.distance, Int(candidate.fit)))
-  best = candidates.first()
-  if rival_open_line(room, name, best?.distance else F64.infinity()) is some(gap) {
-    return :ambiguous(
-      :open_outline(gap),
-      candidates.first_items(1)
-        .map(first => first.spot)
-        .filter(spot => is_in_reach(name, spot.edge.bounds())),
-    )
+  if nearest_open_line(room, name) is some((line_distance, gap))
+      and candidates.all(candidate => line_distance <= candidate.distance) {
+    close = candidates.filter(candidate => candidate.distance < line_distance + clear_margin)
+    return :ambiguous(:open_outline(gap), close.map(candidate => candidate.spot))
   }
 
-  Candidate { spot, distance, fit } = best else return :ambiguous(:no_table, [])
+  Candidate { spot, distance, fit } = candidates.first() else return :ambiguous(:no_table, [])
   if not is_in_reach(name, spot.edge.bounds()) { return :ambiguous(:no_table, []) }
   rivals = candidates[1..]
     .filter(other => other.fit is not :off_corner and other.distance < distance + clear_margin)
@@ -85,11 +81,18 @@ fn is_in_reach(name: Bounds, other: Bounds) -> Bool {
   name.columns_to(other) <= reach_in_columns and name.rows_to(other) <= reach_in_rows
 }
 
-// Returns the loose end of a line that may be the name's table, drawn with a gap.
-fn rival_open_line(room: Room, name: Bounds, table_distance: F64) -> Point? {
-  room.open_lines.first_where(line => line.strokes.any(at => {
-    is_in_reach(name, at.bounds()) and name.distance_to(at.bounds()) <= table_distance
-  }))?.loose_end
+// The distance and the loose end of a line that may be the name's table, drawn with a gap.
+fn nearest_open_line(room: Room, name: Bounds) -> (F64, Point)? {
+  var in_reach = List<(F64, Point)>()
+  for line in room.open_lines {
+    for at in line.strokes {
+      if is_in_reach(name, at.bounds()) {
+        in_reach.push((name.distance_to(at.bounds()), line.loose_end))
+      }
+    }
+  }
+
+  in_reach.min_by(((distance, _)) => distance)
 }
 
 // Everyone faces the center. The drawing stands for a true circle, however squat it is, and only

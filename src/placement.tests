@@ -107,3 +107,7 @@ test "the guests of a table with a gap don't drift to the next table" {
     `)
     == "Al open_outline(Point \{ x: 2, y: 0 }), Bo T west"
 }
+
+test "a name is reported with the nearest of two open lines" {
+  expect placed("====      Al ====") == "Al open_outline(Point \{ x: 13, y: 0 })"
+}

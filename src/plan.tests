@@ -40,3 +40,12 @@ test "a name between two tables holds a place at each" {
   expect labels(plan, 0) == "(Al?)" and labels(plan, 1) == "(Al?)"
   expect plan.ambiguities.size == 1
 }
+
+test "a name at a broken table holds no place at a table that's clearly further off" {
+  plan = Plan(read_room(`
+    +-+         +--  --+
+    | |      Al |      |
+    +-+         +------+
+    `))
+  expect labels(plan, 0) == "" and plan.ambiguities.size == 1
+}
