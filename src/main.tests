@@ -133,8 +133,8 @@ test "an ambiguous name is reported with its position and the reason" with scena
       Al           line 1, column 1   is at a corner of L, and could face two ways
       Great        line 1, column 12  has another name between it and the table
       Bo           line 4, column 1   is in the sketch more than once
-      X            line 4, column 13  is inside the outline of Table at line 3, column 11
-      Y            line 4, column 16  is inside the outline of Table at line 3, column 11
+      X            line 4, column 13  is inside a table, which should hold just a one-line label
+      Y            line 4, column 16  is inside a table, which should hold just a one-line label
       Cy           line 4, column 20  could be at Table at line 3, column 11 or R
       Di & Ed      line 4, column 29  may be several guests: put just two spaces between names
       Bo           line 6, column 5   is in the sketch more than once

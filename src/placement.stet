@@ -23,7 +23,7 @@ pub data Spot {
 
 pub type Doubt =
   | no_table
-  | on_table(Size)
+  | on_table
   | open_outline(Point)
   | between_tables(Size, Size)
   | at_corner(Size)
@@ -42,7 +42,7 @@ pub fn place(room: Room, lettering: Set<Point>, name: Bounds) -> Placement {
   var candidates = List<Candidate>()
   for index, near in room.tables {
     if name.distance_to(near.bounds) > F64(reach_in_columns) + 2.0 * clear_margin { continue }
-    if near.surface.has(name.top_left()) { return :ambiguous(:on_table(index), []) }
+    if near.surface.has(name.top_left()) { return :ambiguous(:on_table, []) }
     candidates.push(
       if near.shape is :round {
         at_round_table(near, index, name)

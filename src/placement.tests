@@ -84,8 +84,8 @@ test "a name that's off a corner, too far away or on the table isn't seated" {
        | Di  Ed |            Fi
        +--------+
     `)
-    == "Al no_table, Bo at_corner(0), Cy Table at line 4, column 4 west, Di on_table(0), "
-      + "Ed on_table(0), Fi no_table"
+    == "Al no_table, Bo at_corner(0), Cy Table at line 4, column 4 west, Di on_table, "
+      + "Ed on_table, Fi no_table"
 }
 
 test "names can be staggered, but not stacked" {

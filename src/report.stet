@@ -153,7 +153,7 @@ fn explain(plan: Plan, reason: Reason) -> Text {
     :repeated => "is in the sketch more than once"
     :several_guests => "may be several guests: put just two spaces between names"
     :position(:no_table) => "isn't near a table: if it's no guest, put it in [brackets]"
-    :position(:on_table(index)) => "is inside the outline of {tables[index].name}"
+    :position(:on_table) => "is inside a table, which should hold just a one-line label"
     :position(:open_outline(gap)) => "is by an outline that doesn't close: see {gap.describe()}"
     :position(:between_tables(one, other)) =>
       "could be at {tables[one].name} or {tables[other].name}"

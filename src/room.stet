@@ -34,9 +34,8 @@ pub fn read_room(sketch: Str) -> Room {
   var room = Room { open_lines: drawing.open_lines }
   var unused = Map.of(phrases, phrase => (phrase.start(), phrase))
   for outline in drawing.outlines {
-    writing = outline.inside.filter_map(at => unused.get(at))
-    label = find_label(writing.sorted_by(phrase => phrase.bounds.top))
-    for phrase in label { _ = unused.swap_remove(phrase.start()) }
+    label = find_label(outline.inside.filter_map(at => unused.get(at)))
+    if label is some(phrase) { _ = unused.swap_remove(phrase.start()) }
     room.add_outline(outline, label, grid)
   }
 
@@ -59,32 +58,26 @@ pub fn read_room(sketch: Str) -> Room {
   room
 }
 
-// A label has one phrase on each of its lines. Writing that's scattered over a table is more likely
-// to be guests, who mustn't vanish into its name.
-fn find_label(writing: [Phrase]) -> List<Phrase> {
-  plain = writing.filter(phrase => not phrase.is_landmark)
-  if plain.is_empty() { return copy writing.first_items(1) }
-  for index, phrase in plain {
-    if phrase.bounds.top != plain[0].bounds.top + index { return [] }
+// A label is the only writing in its outline, apart from landmarks. If there's more, some of it may
+// be a guest, who mustn't vanish into the table's name.
+fn find_label(writing: [Phrase]) -> Phrase? {
+  match writing.filter(phrase => not phrase.is_landmark) {
+    [] => writing.first()
+    [label] => label
+    else => none
   }
-
-  plain
 }
 
-fn Room.add_outline(edit self, outline: Outline, label: [Phrase], grid: Grid) {
-  text = label.map(phrase => phrase.text).join(" ")
-  if label.any(phrase => phrase.is_landmark) {
-    @landmarks.push(Landmark { name: text, bounds: Bounds.enclosing(outline.rim) })
-    return
-  }
-
-  name = if text.is_empty() {
-    "Table at {Bounds.enclosing(outline.rim).top_left().describe()}"
-  } else if text.bytes.all(byte => byte.is_digit()) {
-    "Table {text}"
+fn Room.add_outline(edit self, outline: Outline, label: Phrase?, grid: Grid) {
+  bounds = Bounds.enclosing(outline.rim)
+  if label is some(phrase) and phrase.is_landmark {
+    @landmarks.push(Landmark { name: phrase.text, bounds })
   } else {
-    text
+    @tables.push(Table(table_name(label, bounds), outline, grid))
   }
+}
 
-  @tables.push(Table(name, outline, grid))
+fn table_name(label: Phrase?, bounds: Bounds) -> Text {
+  text = label?.text else return "Table at {bounds.top_left().describe()}"
+  if text.bytes.all(byte => byte.is_digit()) { "Table {text}" } else { text }
 }

@@ -102,14 +102,14 @@ test "edges are measured clockwise from the top left" {
   expect small.name == "Table at line 1, column 1"
 }
 
-test "a label can take several lines, but scattered writing is names" {
-  expect tables_of(`
+test "a guest who's typed inside a table doesn't vanish into its label" {
+  stacked = read_room(`
     +-------+
-    | Head  |
-    | table |
+    | Roses |
+    | Nell  |
     +-------+
     `)
-    == "Head table: long"
+  expect stacked.names.map(name => name.text) == ["Roses", "Nell"]
   room = read_room(`
     +--------+
     | Al  Bo | Cy

@@ -13,7 +13,7 @@ pub table Shape | text: Str {
 pub data Edge { at: Point, side: Side }
 
 pub type Table {
-  pub name: Text,
+  pub readonly name: Text,
   pub readonly shape: Shape,
   pub readonly bounds: Bounds,
   pub readonly surface: Set<Point>,    // This includes the rim.
