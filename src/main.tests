@@ -32,10 +32,10 @@ test "seats lists each table's guests" with scenarios {
 test "cards go clockwise, and an empty chair gets none" with scenarios {
   stdout = `
     Roses (long, 3 guests)
-        1.  Al       faces south
-         -  (empty)  faces south
-        2.  Di       faces north
-        3.  Cy       faces north
+      1.  Al       faces south
+       -  (empty)  faces south
+      2.  Di       faces north
+      3.  Cy       faces north
 
     `
   with_tool(() => {

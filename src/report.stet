@@ -39,6 +39,7 @@ fn facing(plan: Plan, seat: Seat) -> Text { "faces {compass_point(plan.spot(seat
 
 // The cards are numbered through the whole room, so that they can be stacked in one pile.
 pub fn cards(plan: Plan) -> Report {
+  number_width = "{plan.chairs.size}.".size
   var sections = List<Text>(), card_count = 0
   for table_index in walking_order(plan.room) {
     var rows = List<List<Text>>()
@@ -46,7 +47,7 @@ pub fn cards(plan: Plan) -> Report {
       needs_card = plan.occupant(seat) is :guest
       if needs_card { card_count += 1 }
       number = if needs_card { "{card_count}." } else { "-" }
-      rows.push([number.pad_start(4), plan.label(seat), facing(plan, seat)])
+      rows.push([number.pad_start(number_width), plan.label(seat), facing(plan, seat)])
     }
 
     sections.push(section(table_heading(plan, table_index), rows))
