@@ -1,10 +1,12 @@
 // Finds the shapes in a sketch. A stroke is any mark that isn't writing, and a figure is a group of
 // strokes that touch.
+import graph { UnionFind }
 import ./geometry { Point }
 import ./grid { Grid }
 import ./phrases { Phrase }
 
-// A closed shape. Two that share a side are still two outlines.
+// A closed shape, or several that share their sides. The rim is every stroke that touches the
+// inside.
 pub data Outline { inside: List<Point>, rim: List<Point> }
 
 // A figure that encloses nothing. If it was meant to, the gap is likely to be at `loose_end`.
@@ -46,10 +48,30 @@ pub fn find_drawing(grid: Grid, phrases: [Phrase]) -> Drawing {
     }
   }
 
+  drawing.outlines = join_sections(drawing.outlines)
+
   // A room's rim also runs around everything that stands in it.
   rims = Set.of(drawing.outlines.flat_map(outline => outline.rim))
   drawing.walls.retain(at => not rims.has(at))
   drawing
+}
+
+// Tables are pushed together to make a long one or a U. A mere "!" in a label can also cut a narrow
+// table in two, and mustn't part its guests.
+fn join_sections(sections: [Outline]) -> List<Outline> {
+  var groups = UnionFind(), first_at = Map<Point, Size>()
+  for index, section in sections {
+    for at in section.rim { _ = groups.union(index, first_at.get_or_insert(at, index)) }
+  }
+
+  var joined = Map<Size, Outline>()
+  for index, section in sections {
+    edit whole = joined.get_or_insert(groups.find(index), Outline { inside: [], rim: [] })
+    whole.inside.extend(section.inside)
+    whole.rim.extend(section.rim)
+  }
+
+  joined.values()
 }
 
 fn find_strokes(grid: Grid, phrases: [Phrase]) -> Set<Point> {

@@ -61,18 +61,21 @@ test "a wider gap leaves an open line, which points to the gap" {
 }
 
 test "shapes that are close, or touch, stay separate" {
-  expect areas(`
-    +-+ +--+
-    | | |  |
-    +-+ +--+
-    `)
-    == [1, 2]
-  expect areas(`
-    +-+--+
-    | |  |
-    +-+--+
-    `)
-    == [1, 2]
+  sketch = `
+    +-+ +--++---+
+    | | |  ||   |
+    +-+ +--++---+
+    `
+  expect areas(sketch) == [1, 2, 3]
+}
+
+test "shapes that share a side are one" {
+  sketch = `
+    +-+--+  +-----+
+    | |  |  | Hi! |
+    +-+--+  +-----+
+    `
+  expect areas(sketch) == [3, 4]
 }
 
 test "a shape around another is a room's wall" {

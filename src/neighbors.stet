@@ -158,7 +158,11 @@ fn find_back_to_back(plan: Plan) -> List<Pair> {
       is_back_to_back = spot.name_bounds.columns_to(other_spot.name_bounds) <= back_to_back_columns
         and has_back_to(spot, other_spot)
         and has_back_to(other_spot, spot)
-        and plan.room.is_clear(spot.edge, other_spot.edge, [one.table_index, other.table_index])
+        and plan.room.is_clear(
+          spot.edge,
+          other_spot.edge,
+          crossed => [one.table_index, other.table_index].has(crossed),
+        )
       if is_back_to_back {
         offset = spot.edge.distance_to(other_spot.edge)
         candidates.push(Candidate { pair: Pair { one, other }, offset })

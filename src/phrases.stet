@@ -60,7 +60,12 @@ fn continuation(grid: Grid, at: Point) -> Int? {
     '-' | '/' | '_' | '+' | '·' if is_letter(next) => 1
     // These end "Jr." and "Chris'", but before a line they're the corner of a round table.
     '.' | ',' | '\'' | '’' if next is not ('-' | '_' | '=' | '~' | '.' | '\'') => 1
+    ':' if next == ' ' and is_letter(grid.glyph(at.shifted(2, 0))) => 1
+    '(' => (try aside_end(grid, at)) - at.x + 1
     ' ' if is_letter(next) => 1
+    ' ' if next is '-' | '–' and grid.glyph(at.shifted(2, 0)) == ' ' => {
+      if is_letter(grid.glyph(at.shifted(3, 0))) { 3 } else { none }
+    }
     ' ' if next is '+' | '#' and grid.glyph(at.shifted(2, 0)).is_digit() => 2
     ' ' => (try aside_end(grid, at.shifted(1, 0))) - at.x + 1
     else => none
@@ -76,9 +81,10 @@ fn aside_end(grid: Grid, open: Point) -> Int? {
     else => return none
   }
 
-  if not is_letter(grid.glyph(open.shifted(1, 0))) or is_table_side(grid, open) { return none }
+  first = grid.glyph(open.shifted(1, 0))
+  if not (is_letter(first) or first == '+') or is_table_side(grid, open) { return none }
   find_closing(grid, open, closing, glyph => {
-    is_letter(glyph) or glyph is ' ' | '-' | '.' | ',' | '\'' | '’'
+    is_letter(glyph) or glyph is ' ' | '-' | '+' | '/' | '.' | ',' | '\'' | '’'
   })
 }
 

@@ -121,6 +121,8 @@ table Phrasing | text: Str {
   sees         | "sees the band"
 }
 
+const band = "\n\n                    [Band]"
+
 data DrawnWish { guest: u8, phrasing: Phrasing, other: u8, is_negated: Bool }
 
 fn write_wishes(names: [Text], drawn_wishes: [DrawnWish]) -> Text {
@@ -149,7 +151,7 @@ test "retyping any of the printed swaps keeps the met wishes, and grants the pro
   drawn_wishes: List<DrawnWish>,
   skipped: [Bool; 4],
 ) {
-  var sketch = draw(furnishings) + "\n\n                    [Band]"
+  var sketch = draw(furnishings) + band
   wishes = write_wishes(read_room(sketch).names.map(name => name.text), drawn_wishes)
   advice = checked(sketch, wishes)
   var promised = lines_after(advice, "met ")
@@ -163,6 +165,25 @@ test "retyping any of the printed swaps keeps the met wishes, and grants the pro
 
   met = lines_after(checked(sketch, wishes), "met ")
   expect promised.filter(wish => not met.has(wish)) == []
+}
+
+test "a swap is suggested whenever trying every pair finds a safe one that helps" (
+  furnishings: Furnishings,
+  drawn_wishes: List<DrawnWish>,
+) {
+  sketch = draw(furnishings) + band
+  seating = Plan(read_room(sketch))
+  text = write_wishes(seating.room.names.map(name => name.text), drawn_wishes)
+  wishes = read_wishes(seating, text).filter_map(entry => entry.wish())
+  layout = Layout(seating, wishes)
+  everyone = seating.seats()
+  can_help = everyone.any(one => everyone.any(other => {
+    swap = Swap { one, other }
+    wishes.any(wish => swap.grants(layout, wish))
+      and not wishes.any(wish => swap.breaks(layout, wish))
+  }))
+
+  expect checked(sketch, text).contains("  Swap ") == can_help
 }
 
 const example: [u8] = embed "../examples/reception.txt"

@@ -18,11 +18,11 @@ pub data Room {
   obstacles: Map<Point, Obstacle> = Map(),
 }
 
-// Whether a straight line meets no wall, no line and none but the given tables.
-pub fn Room.is_clear(self, start: Point, end: Point, own_tables: [Size]) -> Bool {
+// Whether a straight line meets no wall, no line and only tables that it may cross.
+pub fn Room.is_clear(self, start: Point, end: Point, may_cross: fn(Size) -> Bool) -> Bool {
   points_between(start, end).all(at => match @obstacles.get(at) {
     none => true
-    some(:table_top(index)) => own_tables.has(index)
+    some(:table_top(index)) => may_cross(index)
     some(:wall) => false
   })
 }

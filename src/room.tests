@@ -67,6 +67,15 @@ test "square corners or long sides make a long table" {
     == "A: long"
 }
 
+test "brackets in its label don't make a table round" {
+  expect tables_of(`
+    +--------+
+    | (Kids) |
+    +--------+
+    `)
+    == "Kids: long"
+}
+
 test "a U can open any way" {
   down = `
     +---------+

@@ -32,9 +32,10 @@ pub fn Table.new(name: Str, outline: Outline, grid: Grid) -> Table {
   }
 
   bounds = Bounds.enclosing(outline.rim)
+  outer_rim = Set.of(edges.map((outer, _) => outer.at))  // This leaves out a label's punctuation.
   shape: Shape = if has_hollow(surface, bounds) {
     :u_shaped
-  } else if is_round(outline.rim.map(at => grid.glyph(at)), bounds) {
+  } else if is_round(outer_rim.map(at => grid.glyph(at)), bounds) {
     :round
   } else {
     :long

@@ -3,7 +3,7 @@ import ./room { read_room }
 
 fn viewers(sketch: Str, sight: Sight) -> Text {
   seating = Plan(read_room(sketch))
-  seats = seating.seats().filter(seat => has_view(seating.room, seating.spot(seat), sight))
+  seats = seating.seats().filter(seat => has_view(seating, seating.spot(seat), sight))
   seats.map(seat => seating.label(seat)).join(" ")
 }
 
@@ -30,4 +30,5 @@ test "a pillar hides a landmark, but a dance floor doesn't" {
     `
   expect viewers(sketch, :landmark(1)) == ""
   expect viewers(sketch.replace("#", " "), :landmark(1)) == "Al"
+  expect viewers(sketch.replace("#", " ").replace("[Floor]", " Floor "), :landmark(0)) == "Al"
 }

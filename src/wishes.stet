@@ -29,7 +29,7 @@ pub fn Layout.new(plan: Plan, wishes: [Wish]) -> Layout {
     :view_of(sight) = wish.want else continue
     if not sights.add(sight) { continue }
     for seat in plan.seats() {
-      if has_view(plan.room, plan.spot(seat), sight) { views.add((seat, sight)) }
+      if has_view(plan, plan.spot(seat), sight) { views.add((seat, sight)) }
     }
   }
 
