@@ -106,3 +106,14 @@ test "a wide aisle or a wall keeps backs apart" {
     `
   expect related(sketch, :back_to_back) == "AB"
 }
+
+test "between round tables, each back is to the name on its own row" {
+  sketch = `
+      .---.             .---.
+     /     \  A   B    /     \
+    |       |         |       |
+     \     /  C   D    \     /
+      '---'             '---'
+    `
+  expect related(sketch, :back_to_back) == "AB CD"
+}

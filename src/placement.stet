@@ -106,7 +106,10 @@ fn at_round_table(round: Table, table_index: Size, name: Bounds) -> Candidate {
     F64(name.top + name.bottom - top - bottom) / F64(bottom - top + 2),
   )
 
-  edge = nearest_edge(round.edges.keys(), name).at
+  // The rim may bulge nearer on another row, but the chair stands in line with its name.
+  nearest = nearest_edge(round.edges.keys(), name).at
+  faced = faced_edges(round, name)
+  edge = if faced.is_empty() { nearest } else { nearest_edge(faced, name).at }
   spot = Spot {
     table_index,
     edge,
@@ -115,14 +118,13 @@ fn at_round_table(round: Table, table_index: Size, name: Bounds) -> Candidate {
     clockwise,
   }
 
-  Candidate { spot, distance: name.distance_to(edge.bounds()), fit: :one_edge }
+  Candidate { spot, distance: name.distance_to(nearest.bounds()), fit: :one_edge }
 }
 
 // Everyone sits square to their edge.
 fn at_straight_table(straight: Table, table_index: Size, name: Bounds) -> Candidate {
-  edges = straight.edges.keys()
-  faced = edges.filter(edge => is_square_to(name, edge) and is_in_reach(name, edge.at.bounds()))
-  edge = nearest_edge(if faced.is_empty() { edges } else { faced }, name)
+  faced = faced_edges(straight, name)
+  edge = nearest_edge(if faced.is_empty() { straight.edges.keys() } else { faced }, name)
   distance = name.distance_to(edge.at.bounds())
   is_tied =
     faced.any(other => other.side != edge.side and name.distance_to(other.at.bounds()) <= distance)
@@ -137,6 +139,10 @@ fn at_straight_table(straight: Table, table_index: Size, name: Bounds) -> Candid
   }
 
   Candidate { spot, distance, fit }
+}
+
+fn faced_edges(near: Table, name: Bounds) -> List<Edge> {
+  near.edges.keys().filter(edge => is_square_to(name, edge) and is_in_reach(name, edge.at.bounds()))
 }
 
 // Of equally near edges, this is the one at the middle of the name.
