@@ -1,12 +1,46 @@
 # Notes
 
 ## Open questions
-- SPEC.md gives no format for the sketch or the wishes, so README.md will define both.
+- SPEC.md gives no format for the sketch or the wishes. README.md defines both. Do they suit the sketches that people really pass around?
+- A name that's the only writing inside a table can't be told from a label, so it becomes the table's name and isn't reported. A name that's typed on two lines at a table's side reads as two guests. A separate guest list would catch both. Is one wanted?
+- A sketch has no scale, so the distances and angles below are our own choices.
+- Should the head table be left alone by default? Today a swap may move anyone who has no wish against it, such as `stays`.
 
 ## Rules that must always hold
 1. Every name gets exactly one seat, or is reported as ambiguous.
 2. Guests who sit back to back at different tables never count as table companions.
 3. A suggested swap never breaks a wish that was already met, whichever of the other suggestions I take.
 4. A suggested swap grants the wishes that it says it will.
-5. If you're beside me, opposite me or back to back with me, then I am with you.
+5. If you're beside me, opposite me or back to back with me, then the same goes the other way.
 6. Every seated guest gets one place card, in the order that I'd pass the chairs.
+
+## Other rules
+Text
+- Files are UTF-8. Tabs stop every 8 columns, wide characters take two, and a row is as tall as two columns.
+- Names match whatever their case, spacing or style of apostrophe. Accents count.
+- A name with "&", ",", "/" or "and" reads as two people. "Tom +1" and "Sam (cousin)" are one guest each.
+
+Tables
+- A gap of one column in an outline is closed. A wider one, or a label typed into the outline, leaves it open.
+- Shapes that share a side are one table. A shape with another inside it is a room's wall. One that holds only bracketed words is a landmark.
+- A table with curved sides or corners is round, unless it's more than about twice as long as wide. One with a hollow is U-shaped. Any other is long.
+- A table labeled 5 is "Table 5". One with no label is named by its line and column.
+- If a table holds several phrases, none is its label, and all are reported.
+
+Seats
+- A name has to be within 12 columns and 2 rows of its table, and 2 columns nearer to it than to another table's edge.
+- A name that's as near to an open line as to its table is ambiguous, even if the line is a wall with a doorway.
+- An ambiguous name holds a place, shown as "(Sam?)", at each table where it may belong. Like an empty chair, it parts the guests on its two sides, and gets no card.
+- At a round table, the next chair is beside you if it's less than 150 degrees around, and a chair that's 150 or more away can be opposite.
+- At other tables, the next chair is beside you, even around a corner, unless over 16 columns of bare edge lie between you or it faces the opposite way. Opposite chairs have only table between them.
+- Back to back means facing apart, with the names within 12 columns and 3 rows, and no wall or table between. That can happen inside a U, and those guests are companions.
+- Opposite and back to back pair the chairs that are each other's closest match. A tie counts for both.
+- A guest sees something if its middle is within 60 degrees of straight ahead, with no wall, line or other table that has chairs in the way. Everyone sees their own table.
+
+Wishes and swaps
+- A line that can't be read, or names someone or something unknown, stops the check. Every such line is listed.
+- A wish that names an ambiguous guest is unclear. No swap moves its other guest, or uses a held place.
+- Earlier wishes get first pick of swaps. The best swap grants the most wishes, then stays at one table, then uses an empty chair, and then is shortest.
+
+Cards
+- The walk starts at the first landmark with "entrance", "door" or "doors" in its name, or else at the top left, and always goes on to the nearest table.
