@@ -32,8 +32,9 @@ Seats
 - A name that's as near to an open line as to its table is ambiguous, even if the line is a wall with a doorway.
 - An ambiguous name holds a place, shown as "(Sam?)", at each table where it may belong. Like an empty chair, it parts the guests on its two sides, and gets no card.
 - At a round table, the next chair is beside you if it's less than 150 degrees around, and a chair that's 150 or more away can be opposite.
-- At other tables, the next chair is beside you, even around a corner, unless over 16 columns of bare edge lie between you or it faces the opposite way. Opposite chairs have only table between them.
-- Back to back means facing apart, with the names within 12 columns and 3 rows, and no wall or table between. That can happen inside a U, and those guests are companions.
+- At other tables, the next chair is beside you, even around a corner, unless it's over 20 columns along the edge or faces the opposite way. Opposite chairs have only table between them, and are within 6 columns or 1 row of straight across, or their names overlap.
+- Back to back means facing apart, with the table edges within 32 columns, the names within 3 rows, and no wall or table between. That can happen inside a U, and those guests are companions.
+- Names within 5 columns of each other are near enough to be beside or back to back, however long they are.
 - Opposite and back to back pair the chairs that are each other's closest match. A tie counts for both.
 - A guest sees something if its middle is within 60 degrees of straight ahead, with no wall, line or other table that has chairs in the way. Everyone sees their own table.
 

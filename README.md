@@ -54,7 +54,7 @@ was lost.
 Roses (round, 6 guests)
   Grandma  faces south  beside Aunt Jo and Omar; opposite Hugo
   Aunt Jo  faces west   beside Grandma and Carl; opposite Nell; back to back with Uncle Ray
-  Carl     faces west   beside Aunt Jo and Hugo; opposite Omar
+  Carl     faces west   beside Aunt Jo and Hugo; opposite Omar; back to back with Dee
   Hugo     faces north  beside Carl and Nell; opposite Grandma
   Nell     faces east   beside Hugo and Omar; opposite Aunt Jo
   Omar     faces east   beside Nell and Grandma; opposite Carl
@@ -115,7 +115,7 @@ Wishes (6 of 10 met)
   NOT MET  Priya beside Tess             both at Lilies
   NOT MET  Aunt Jo apart from Uncle Ray  at Roses and Lilies, back to back
   met      Kim opposite Lars
-  NOT MET  Carl with Dee                 at Roses and Lilies
+  NOT MET  Carl with Dee                 at Roses and Lilies, back to back
 
 Swaps that would help (take any or all)
   Swap Grandma (Roses) and Nell (Roses)

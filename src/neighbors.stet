@@ -73,8 +73,15 @@ pub fn Neighbors.new(plan: Plan) -> Neighbors {
 // At a round table, chairs this many degrees apart are across it, even with nobody between them.
 const across_angle = 150
 
-// At any other table, this much bare edge between two names parts them.
-const max_bare_edge = 16
+// Limits are measured between chairs, so that swapping in a shorter name doesn't change them. But
+// long names force their chairs apart, so names that all but touch are always close enough.
+const touching_names = 5
+
+// How far apart two chairs can be along the edge of a table that isn't round.
+const beside_distance = 20
+
+// How many columns a chair can be from straight across a table.
+const opposite_columns = 6
 
 fn find_beside(plan: Plan, shared_table: Table, seats: [Seat]) -> List<Pair> {
   claim every pair in result { seats.has(pair.one) and seats.has(pair.other) }
@@ -94,8 +101,10 @@ fn find_beside(plan: Plan, shared_table: Table, seats: [Seat]) -> List<Pair> {
 fn is_next_to(shared_table: Table, spot: Spot, next: Spot) -> Bool {
   along = next.clockwise - spot.clockwise
   if shared_table.shape is :round { return along.floor_mod(360) < across_angle }
-  bare_edge = along.floor_mod(shared_table.perimeter) - (edge_taken(spot) + edge_taken(next)) / 2
-  angle_between(spot.facing, next.facing) <= 90 and bare_edge <= max_bare_edge
+  distance = along.floor_mod(shared_table.perimeter)
+  bare_edge = distance - (edge_taken(spot) + edge_taken(next)) / 2
+  angle_between(spot.facing, next.facing) <= 90
+    and (distance <= beside_distance or bare_edge <= touching_names)
 }
 
 fn edge_taken(spot: Spot) -> Int {
@@ -125,7 +134,8 @@ fn offset_across(shared_table: Table, one: Spot, other: Spot) -> F64? {
   }
 
   (is_lined_up, offset) = if one.facing is 0 | 180 {
-    (one.name_bounds.columns_to(other.name_bounds) <= 2, one.edge.x - other.edge.x)
+    columns = (one.edge.x - other.edge.x).abs()
+    (columns <= opposite_columns or one.name_bounds.columns_to(other.name_bounds) == 0, columns)
   } else {
     (one.name_bounds.rows_to(other.name_bounds) <= 1, one.edge.y - other.edge.y)
   }
@@ -140,8 +150,8 @@ fn offset_across(shared_table: Table, one: Spot, other: Spot) -> F64? {
   F64(offset.abs())
 }
 
-// Names that are further apart have an aisle between them.
-const back_to_back_columns = 12
+// Table edges that are more columns apart, or names that are more rows apart, leave an aisle.
+const back_to_back_columns = 32
 const back_to_back_rows = 3
 
 // How many degrees a chair may be from straight behind another.
@@ -155,7 +165,9 @@ fn find_back_to_back(plan: Plan) -> List<Pair> {
     for other in seats[index + 1..] {
       other_spot = plan.spot(other)
       if spot.name_bounds.rows_to(other_spot.name_bounds) > back_to_back_rows { break }
-      is_back_to_back = spot.name_bounds.columns_to(other_spot.name_bounds) <= back_to_back_columns
+      is_close = (spot.edge.x - other_spot.edge.x).abs() <= back_to_back_columns
+        or spot.name_bounds.columns_to(other_spot.name_bounds) <= touching_names
+      is_back_to_back = is_close
         and has_back_to(spot, other_spot)
         and has_back_to(other_spot, spot)
         and plan.room.is_clear(

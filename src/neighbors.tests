@@ -99,10 +99,10 @@ test "guests back to back at different tables aren't companions, however close t
 
 test "a wide aisle or a wall keeps backs apart" {
   sketch = `
-     .-.          .-.                    .-.      |      .-.
-    (   ) A    B (   ) C              D (   ) E   |   F (   )
-     '-'          '-'                    '-'      |      '-'
-                                                  |
+     .-.          .-.                                  .-.      |      .-.
+    (   ) A    B (   ) C                            D (   ) E   |   F (   )
+     '-'          '-'                                  '-'      |      '-'
+                                                                |
     `
   expect related(sketch, :back_to_back) == "AB"
 }
@@ -116,4 +116,14 @@ test "between round tables, each back is to the name on its own row" {
       '---'             '---'
     `
   expect related(sketch, :back_to_back) == "AB CD"
+}
+
+test "the length of a name doesn't change who is behind it" {
+  name = each("B", "Bartholomew Fox Jr.")
+  sketch = """
+    +-+                          +-+
+    | | A  {name.pad_start(21)} | |
+    +-+                          +-+
+    """
+  expect related(sketch, :back_to_back) == "A{name}"
 }
