@@ -108,6 +108,143 @@ test "two swaps that are each safe, but not together, aren't both suggested" wit
   })
 }
 
+const underscored = `
+          Ann
+         _____
+    Hal /     \ Bob
+   Gus |   1   | Cy
+    Fay \_____/ Di
+          Ed
+  `
+
+// Expects `check` to call each of the wishes met.
+fn expect_all_met(sketch: Str, wishes: [Str]) {
+  rows = wishes.map(wish => "  met  {wish}\n").join("")
+  expect check_wishes(sketch, wishes.join("\n"))
+    == CommandResult { stdout: "Wishes ({wishes.size} of {wishes.size} met)\n{rows}" }
+}
+
+test "eight guests at a circle typed with underscores are opposite in pairs" with scenarios {
+  with_tool(() => expect_all_met(underscored, [
+    "Ann opposite Ed",
+    "Bob opposite Fay",
+    "Cy opposite Gus",
+    "Di opposite Hal",
+    "Gus not opposite Bob",
+    "Hal not opposite Cy",
+  ]))
+}
+
+test "six guests at a taller circle are opposite in pairs" with scenarios {
+  sketch = `
+            Ann
+           ______
+          /      \
+     Fay |   1    | Bob
+      Ed |        | Cy
+          \______/
+            Di
+    `
+  with_tool(() => expect_all_met(sketch, [
+    "Ann opposite Di",
+    "Bob opposite Ed",
+    "Cy opposite Fay",
+    "Bob not opposite Fay",
+    "Cy not opposite Ed",
+  ]))
+}
+
+test "eight guests with long names at a taller circle are opposite in pairs" with scenarios {
+  sketch = `
+              Nana Rose
+                _____
+     Al Green  /     \  Bea Green
+              |       |
+     Ed Moss  |   1   |  Flo Moss
+              |       |
+     Ian Poe   \_____/  Jo Poe
+               Max Day
+    `
+  with_tool(() => expect_all_met(sketch, [
+    "Nana Rose opposite Max Day",
+    "Bea Green opposite Ian Poe",
+    "Ed Moss opposite Flo Moss",
+    "Al Green opposite Jo Poe",
+    "Ed Moss not opposite Bea Green",
+  ]))
+}
+
+test "ten guests at a taller circle are opposite in pairs" with scenarios {
+  sketch = `
+            Ann
+           ______
+      Jo  /      \  Bob
+     Ivy |   1    |  Cy
+     Hal |        |  Di
+      Gus \______/  Ed
+            Fay
+    `
+  with_tool(() => expect_all_met(sketch, [
+    "Ann opposite Fay",
+    "Bob opposite Gus",
+    "Cy opposite Hal",
+    "Di opposite Ivy",
+    "Ed opposite Jo",
+    "Cy not opposite Ivy",
+    "Bob not opposite Hal",
+  ]))
+}
+
+test "six guests with nobody over or under the circle are opposite in pairs" with scenarios {
+  sketch = `
+           _____
+      Hal /     \ Bob
+     Gus |   1   | Cy
+      Fay \_____/ Di
+    `
+  with_tool(() => expect_all_met(sketch, [
+    "Bob opposite Fay",
+    "Cy opposite Gus",
+    "Di opposite Hal",
+    "Gus not opposite Bob",
+  ]))
+}
+
+test "a swap at a circle typed with underscores keeps the guests who are opposite" with scenarios {
+  stdout = `
+    Wishes (2 of 3 met)
+      met      Gus opposite Cy
+      met      Hal stays
+      NOT MET  Hal opposite Bob  both at Table 1
+
+    Swaps that would help (take any or all)
+      Swap Bob (Table 1) and Di (Table 1)
+        grants: Hal opposite Bob
+
+    `
+  with_tool(() => {
+    outcome = check_wishes(underscored, "Gus opposite Cy\nHal stays\nHal opposite Bob")
+    expect outcome == CommandResult { exit_code: 1, stdout }
+  })
+}
+
+test "a guest is moved to the empty chair that's halfway around" with scenarios {
+  stdout = `
+    Wishes (1 of 2 met)
+      met      Bob stays
+      NOT MET  Gus opposite Bob  both at Table 1
+
+    Swaps that would help (take any or all)
+      Move Gus (Table 1) to the empty chair on line 5, column 1 (Table 1)
+        grants: Gus opposite Bob
+
+    `
+  with_tool(() => {
+    outcome = check_wishes(underscored.replace("  Fay", "empty"), "Bob stays\nGus opposite Bob")
+    expect outcome == CommandResult { exit_code: 1, stdout }
+  })
+}
+
 test "check refuses a list with a misspelled name" with scenarios {
   stderr = "whosits: wishes, line 2: the sketch has no guest called \"Bob\"\n"
   with_tool(() => {
