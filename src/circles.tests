@@ -1,0 +1,227 @@
+// These tests type evenly seated round tables in many ways. They know who is opposite whom by
+// counting chairs, and use none of the program's geometry.
+import ./geometry { Point, reverse_bearing }
+import ./neighbors { Neighbors }
+import ./plan { Plan, Seat }
+import ./report { check }
+import ./room { read_room }
+import ./wish_list { read_wishes }
+
+// Ways to type a circle, in two rows of six. Each looks centered on the third of its five lines.
+const styles = `
+    _____       .---.       _____       .---.       _____       _____
+   /     \     /     \     /     \     /     \     /     \     /     \
+  |       |   |       |   |       |   |       |   |       |   |       |
+   \_____/     \     /     \     /     \_____/     \-----/     \     /
+                '---'       -----                               _____
+     ___        _..._       _____                   *****       _____
+   .'   '.     /     \     /     \     /‾‾‾‾‾\     *     *     /     \
+  |       |   |       |   |       |   |       |   |       |   (       )
+   '.___.'     '-...-'     \     /     \     /     *     *     \_____/
+                            ‾‾‾‾‾       ‾‾‾‾‾       *****
+  `
+
+type Style = Int where 0 <= it < 12
+type Stretch = Int where 0 <= it <= 5
+type Length = Int where 0 <= it <= 18
+type Gap = Int where 1 <= it <= 6
+
+// How a chair's name is typed. At a side, `gap` parts it from the rim. Over or under the circle,
+// `anchor` picks which of its letters is at the middle.
+data Typing { extra_letters: Length, gap: Gap, anchor: u8 }
+
+data Circle {
+  style: Style,
+  extra_columns: Stretch,
+  extra_lines: Stretch,
+  is_line_bare: [Bool; 4],  // These count from the middle, both up and down.
+  has_ends: Bool,           // Whether there's a chair over the middle and one under.
+  typings: [Typing; 18],
+}
+
+// The circle's lines, stretched by repeating its middle column and its middle line.
+fn Circle.outline(self) -> List<List<Char>> {
+  var lines = List<List<Char>>()
+  for y, line in styles.lines()[@style / 6 * 5..][..5] {
+    glyphs = line.pad_end(72).char_list()[@style % 6 * 12..][..9]
+    if glyphs.all(glyph => glyph == ' ') { continue }
+    stretched = glyphs[..4] + List.filled(@extra_columns, glyphs[4]) + glyphs[4..]
+    lines.grow_by(if y == 2 { 1 + @extra_lines } else { 1 }, stretched)
+  }
+
+  lines
+}
+
+// The lines of the outline that have a chair at each side, from the top down.
+fn Circle.seated_lines(self) -> List<Int> {
+  outline = @outline()
+  first_middle = outline.find_where(line => line[0] != ' ') else panic("a circle has a middle")
+  var lines = List<Int>()
+  for y in 0..outline.size {
+    mirrored = 2 * first_middle + @extra_lines - y
+    if 0 <= mirrored < outline.size and not @is_line_bare[(y - mirrored).abs() / 2 % 4] {
+      lines.push(y)
+    }
+  }
+
+  lines
+}
+
+type Place = over | east(Int) | under | west(Int)
+
+// The chairs in clockwise order.
+fn Circle.places(self) -> List<Place> {
+  var places = List<Place>()
+  if @has_ends { places.push(:over) }
+  for y in @seated_lines() { places.push(:east(y)) }
+  if @has_ends { places.push(:under) }
+  for y in @seated_lines().reversed() { places.push(:west(y)) }
+  places
+}
+
+fn Circle.names(self) -> List<Text> {
+  List.filled_by(
+    @places().size,
+    chair => "ABCDEFGHIJKLMNOPQRSTUV"[chair..chair + 1] + "x".repeat(@typing(chair).extra_letters),
+  )
+}
+
+fn Circle.typing(self, chair: Int) -> Typing { @typings[chair % @typings.size] }
+
+const margin = 30
+
+// Where a chair's name starts on the page, which has the circle's top on its second line.
+fn Circle.start(self, chair: Int, name: Str) -> Point {
+  outline = @outline()
+  Typing { gap, anchor, .. } = @typing(chair)
+  across_middle = margin + outline[0].size / 2 - Int(anchor) % name.size
+  match @places()[chair] {
+    :over => Point { x: across_middle, y: 0 }
+    :under => Point { x: across_middle, y: outline.size + 1 }
+    :east(y) => Point { x: margin + outline[y].size - indent(outline[y]) + gap, y: y + 1 }
+    :west(y) => Point { x: margin + indent(outline[y]) - gap - name.size, y: y + 1 }
+  }
+}
+
+fn indent(line: [Char]) -> Int { line.find_where(glyph => glyph != ' ') else panic("a rim") }
+
+fn Circle.draw(self, names: [Text]) -> Text {
+  outline = @outline()
+  var page = List.filled(outline.size + 2, List<Char>.filled(3 * margin, ' '))
+  for y, line in outline {
+    for x, glyph in line { page[y + 1][margin + x] = glyph }
+  }
+
+  for chair, name in names {
+    start = @start(chair, name)
+    for x, glyph in name.char_list() { page[start.y][start.x + x] = glyph }
+  }
+
+  page.map(line => line.map(glyph => "{glyph}").join("").trim_end() + "\n").join("")
+}
+
+type Sitter = guest | nobody | ambiguous
+
+// The seats that were read for the circle's chairs, in clockwise order.
+fn Circle.ring(self, names: [Text], seating: Plan) -> List<Seat> {
+  expect seating.chairs.size == names.size
+  by_start = Map.of(seating.seats(), seat => (seating.spot(seat).name_bounds.top_left(), seat))
+  List.filled_by(names.size, chair => by_start[@start(chair, names[chair])])
+}
+
+fn expect_opposite_halfway(circle: Circle, names: [Text]) {
+  seating = Plan(read_room(circle.draw(names)))
+  neighbors = Neighbors(seating)
+  ring = circle.ring(names, seating)
+  for chair, seat in ring {
+    expect ring.filter(other => neighbors.are(:opposite, seat, other))
+      == [ring[(chair + ring.size / 2) % ring.size]]
+  }
+}
+
+test "at an evenly seated circle, each chair is opposite the one halfway around and no other" (
+  circle: Circle,
+  sitters: [Sitter; 18],
+) {
+  var names = circle.names()
+  for chair, edit name in names {
+    match sitters[chair % sitters.size] {
+      :guest => {}
+      :nobody => name = "empty"
+      :ambiguous => name.add("/Y")
+    }
+  }
+
+  expect_opposite_halfway(circle, names)
+}
+
+test "every way to type a full circle pairs its chairs, with long names all on one side" {
+  short = Typing { extra_letters: 0, gap: 1, anchor: 0 }
+  long = Typing { extra_letters: 18, gap: 6, anchor: 0 }
+  var circle = Circle {
+    style: each(0..12),
+    extra_columns: 0,
+    extra_lines: each(0, 1, 4),
+    is_line_bare: [false; 4],
+    has_ends: true,
+    typings: [short; 18],
+  }
+
+  for chair in 0..=circle.places().size / 2 { circle.typings[chair] = long }
+  expect_opposite_halfway(circle, circle.names())
+}
+
+// This is what decides who is opposite once a chair is taken away.
+test "guests whose names are typed alike face each other across a circle's middle" (drawn: Circle) {
+  circle = Circle { ..drawn, has_ends: false, typings: [drawn.typings[0]; 18] }
+  names = circle.names()
+  seating = Plan(read_room(circle.draw(names)))
+  facings = circle.ring(names, seating).map(seat => seating.spot(seat).facing)
+  half = facings.size / 2
+  expect facings[..half].map(facing => reverse_bearing(facing)) == facings[half..]
+}
+
+data DrawnWish { guest: u8, other: u8, is_negated: Bool }
+data NamedWish { guest: Text, other: Text, is_negated: Bool }
+
+fn NamedWish.text(self) -> Text {
+  "{@guest} {if @is_negated { "not opposite" } else { "opposite" }} {@other}"
+}
+
+fn NamedWish.is_met(self, names: [Text]) -> Bool {
+  chairs_apart = (chair_of(names, @guest) - chair_of(names, @other)).abs()
+  (2 * chairs_apart == names.size) != @is_negated
+}
+
+fn chair_of(names: [Text], name: Str) -> Int {
+  names.find_where(other => other == name) else panic("the guest has a chair")
+}
+
+fn checked(sketch: Str, wishes: [NamedWish]) -> Text {
+  seating = Plan(read_room(sketch))
+  check(seating, read_wishes(seating, wishes.map(wish => wish.text()).join("\n"))).text
+}
+
+test "at an evenly seated circle, swapping names of any length keeps the wishes that were met" (
+  circle: Circle,
+  drawn_wishes: List<DrawnWish>,
+) {
+  var names = circle.names()
+  if names.is_empty() { return }
+  wishes = drawn_wishes.map(drawn => {
+    guest = Int(drawn.guest) % names.size
+    other = (guest + 1 + Int(drawn.other) % (names.size - 1)) % names.size
+    NamedWish { guest: names[guest], other: names[other], is_negated: drawn.is_negated }
+  })
+
+  advice = checked(circle.draw(names), wishes)
+  promised = wishes.filter(wish => wish.is_met(names) or advice.contains("grants: {wish.text()}\n"))
+  for suggestion in advice.split_text("  Swap ")[1..] {
+    one = chair_of(names, suggestion.cut(' ').0)
+    other = chair_of(names, suggestion.split_text(") and ")[1].cut(' ').0)
+    names.swap(one, other)
+  }
+
+  expect promised.filter(wish => not wish.is_met(names)) == []
+  expect not checked(circle.draw(names), promised).contains("NOT MET")
+}
