@@ -64,6 +64,18 @@ test "a round table's neighbors make a ring, unless half of it is bare" {
   expect related(sketch.replace("E", " ").replace("F", " "), :beside) == "AB BC CD"
 }
 
+test "guests across a circle of underscores are opposite, even if it isn't evenly seated" {
+  sketch = `
+          A
+        _____
+     H /     \ B
+    G |       | C
+     F \_____/ D
+    `
+  expect related(sketch, :opposite) == "BF CG DH"
+  expect related(sketch.replace("F", " ").replace("D", " "), :opposite) == "CG"
+}
+
 test "inside a U, guests are back to back at the same table" {
   sketch = `
       +--------------+

@@ -101,23 +101,20 @@ fn at_round_table(round: Table, table_index: Size, name: Bounds) -> Candidate {
   Bounds { left, top, right, bottom } = round.bounds
   near_left = name.left.clamp(left - row_height, right + row_height)
   near_right = name.right.clamp(left - row_height, right + row_height)
-  clockwise = bearing_of(
-    F64(near_left + near_right - left - right) / F64(right - left + 2 * row_height),
-    F64(name.top + name.bottom - top - bottom) / F64(bottom - top + 2),
-  )
+  across = F64(near_left + near_right - left - right) / F64(right - left + 2 * row_height)
+  half_rows_down = name.top + name.bottom - top - bottom
+  height = F64(bottom - top + 2)
+
+  // Guests face the middle as it looks, but the way around the table, which orders the cards and
+  // says who is beside whom, is measured from the middle of its bounds.
+  facing = reverse_bearing(bearing_of(across, F64(half_rows_down - round.sag.by_width) / height))
+  clockwise = bearing_of(across, F64(half_rows_down) / height)
 
   // The rim may bulge nearer on another row, but the chair stands in line with its name.
   nearest = nearest_edge(round.edges.keys(), name).at
   faced = faced_edges(round, name)
   edge = if faced.is_empty() { nearest } else { nearest_edge(faced, name).at }
-  spot = Spot {
-    table_index,
-    edge,
-    name_bounds: name,
-    facing: reverse_bearing(clockwise),
-    clockwise,
-  }
-
+  spot = Spot { table_index, edge, name_bounds: name, facing, clockwise }
   Candidate { spot, distance: name.distance_to(nearest.bounds()), fit: :one_edge }
 }
 

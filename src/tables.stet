@@ -12,6 +12,11 @@ pub table Shape | text: Str {
 // One outward side of one character of a table's rim.
 pub data Edge { at: Point, side: Side }
 
+// How many half rows a circle's middle looks to be below the middle of its bounds, judged by its
+// widest lines and by its highest and lowest ink. The two can differ if its top and bottom are
+// typed in different styles.
+pub data Sag { by_width: Int, by_ink: Int }
+
 pub type Table {
   pub readonly name: Text,
   pub readonly shape: Shape,
@@ -19,6 +24,7 @@ pub type Table {
   pub readonly surface: Set<Point>,    // This includes the rim.
   pub readonly edges: Map<Edge, Int>,  // How far each is from the top left, going clockwise.
   pub readonly perimeter: Int,
+  pub readonly sag: Sag,
 }
 
 pub fn Table.new(name: Str, outline: Outline, grid: Grid) -> Table {
@@ -41,7 +47,34 @@ pub fn Table.new(name: Str, outline: Outline, grid: Grid) -> Table {
     :long
   }
 
-  Table { name, shape, bounds, surface, edges, perimeter }
+  sag = find_sag(outer_rim.keys(), bounds, grid)
+  Table { name, shape, bounds, surface, edges, perimeter, sag }
+}
+
+fn find_sag(rim: [Point], bounds: Bounds, grid: Grid) -> Sag {
+  marks = rim.filter(at => not grid.glyph(at).is_space())
+  highest =
+    marks.map(at => 2 * at.y + ink_span(grid.glyph(at)).0).min() else panic("a rim is typed")
+  lowest = marks.map(at => 2 * at.y + ink_span(grid.glyph(at)).1).max() else panic("a rim is typed")
+  quarter_rows = highest + lowest - 2 * (bounds.top + bounds.bottom)
+
+  // A hand-drawn rim may bulge on any line, so its widest only count as far as the ink agrees.
+  widest = Bounds.enclosing(rim.filter(at => at.x == bounds.left or at.x == bounds.right))
+  half_rows = widest.top + widest.bottom - bounds.top - bounds.bottom
+  Sag {
+    by_width: if half_rows.sign() == quarter_rows.sign() { half_rows.sign() } else { 0 },
+    by_ink: quarter_rows / 2,
+  }
+}
+
+// The top and bottom of a mark, in half rows below the middle of its line.
+fn ink_span(glyph: Char) -> (Int, Int) {
+  match glyph {
+    '_' | '.' | ',' => (1, 1)
+    '‾' | '¯' | '\'' | '"' | '`' | '^' => (-1, -1)
+    '/' | '\\' | '|' | '(' | ')' | '\u{2571}' | '\u{2572}' => (-1, 1)
+    else => (0, 0)
+  }
 }
 
 fn next_clockwise(surface: Set<Point>, edge: Edge) -> Edge {
