@@ -4,6 +4,7 @@
 - SPEC.md gives no format for the sketch or the wishes. README.md defines both. Do they suit the sketches that people really pass around?
 - A name that's the only writing inside a table can't be told from a label, so it becomes the table's name and isn't reported. A name that's typed on two lines at a table's side reads as two guests. A separate guest list would catch both. Is one wanted?
 - A sketch has no scale, so the distances and angles below are our own choices.
+- A circle whose top and bottom are typed in different styles, such as `____` over `'--'`, may look centered between two choices half a line apart. Chairs that are spread equally around either count as evenly seated. Is that right?
 - Should the head table be left alone by default? Today a swap may move anyone who has no wish against it, such as `stays`.
 
 ## Rules that must always hold
@@ -13,6 +14,7 @@
 4. A suggested swap grants the wishes that it says it will.
 5. If you're beside me, opposite me or back to back with me, then the same goes the other way.
 6. Every seated guest gets one place card, in the order that I'd pass the chairs.
+7. At an evenly seated round table, I'm opposite the chair halfway around and no other, however the circle is typed and however long the names are.
 
 ## Other rules
 Text
@@ -32,11 +34,13 @@ Seats
 - A name has to be within 12 columns and 2 rows of its table, and 2 columns nearer to it than to another table's edge.
 - A name that's as near to an open line as to its table is ambiguous, even if the line is a wall with a doorway.
 - An ambiguous name holds a place, shown as "(Sam?)", at each table where it may belong. Like an empty chair, it parts the guests on its two sides, and gets no card.
-- At a round table, the next chair is beside you if it's less than 150 degrees around, and a chair that's 150 or more away can be opposite.
+- At a round table, the next chair is beside you if it's less than 150 degrees around. That and the order of the cards are measured from the middle of the lines that the circle is typed on, wherever its middle looks to be.
+- A name is over or under a circle's middle if it comes within a column of it.
+- At a round table that isn't evenly seated, chairs that face 150 or more degrees apart can be opposite.
 - At other tables, the next chair is beside you, even around a corner, unless it's over 20 columns along the edge or faces the opposite way. Opposite chairs have only table between them, and are within 6 columns or 1 row of straight across, or their names overlap.
 - Back to back means facing apart, with the table edges within 32 columns, the names within 3 rows, and no wall or table between. That can happen inside a U, and those guests are companions.
 - Names within 5 columns of each other are near enough to be beside or back to back, however long they are.
-- Opposite and back to back pair the chairs that are each other's closest match. A tie counts for both.
+- Back to back, and opposite except at an evenly seated round table, pair the chairs that are each other's closest match. A tie counts for both.
 - A guest sees something if its middle is within 60 degrees of straight ahead, with no wall, line or other table that has chairs in the way. Everyone sees their own table.
 
 Wishes and swaps

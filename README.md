@@ -60,6 +60,11 @@ Roses (round, 6 guests)
   Omar     faces east   beside Nell and Grandma; opposite Carl
 ```
 
+A round table is evenly seated if its two sides have chairs on the same lines, spread equally above
+and below its middle as it looks on the page, and it has one chair over its middle and one under, or
+neither. There each chair is opposite the one halfway around, and no other. Empty chairs and places
+held for ambiguous names count as chairs. At any other round table, it goes by the way guests face.
+
 `cards` starts at the entrance, and goes clockwise around each table from its top, and through the
 inside of a U. It begins:
 
@@ -142,10 +147,12 @@ Proved, for every input:
 - With, beside, opposite and back to back always go both ways.
 - Whichever of the suggested swaps you make, every wish that was met still is, and each swap still
   grants what it would alone, which is at least one wish. This takes the chairs to stay where they
-  are. Reading a retyped sketch is only tested, with names of equal length.
+  are. Reading a retyped sketch is only tested, with names of equal length, and with names of any
+  length for who is opposite at an evenly seated round table.
 - The walk visits each table once, and passes each of that table's chairs once. Its order is only
   tested.
 
 Also only tested: the tables' shapes, which way guests face, who is beside, opposite or back to back,
 views, reading the wishes, and that a swap is found whenever a single safe one would help. The tests
-use hand-drawn, generated and damaged sketches, and a hall of 3,200 guests.
+use hand-drawn, generated and damaged sketches, evenly seated circles typed in twelve styles, and a
+hall of 3,200 guests.

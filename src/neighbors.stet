@@ -1,5 +1,5 @@
 // Works out which chairs are beside, opposite and back to back with each other.
-import ./geometry { angle_between, points_between, reverse_bearing }
+import ./geometry { Bounds, angle_between, points_between, reverse_bearing }
 import ./placement { Spot }
 import ./plan { Plan, Seat }
 import ./tables { Table }
@@ -114,6 +114,10 @@ fn edge_taken(spot: Spot) -> Int {
 fn find_opposite(plan: Plan, shared_table: Table, seats: [Seat]) -> List<Pair> {
   claim every pair in result { seats.has(pair.one) and seats.has(pair.other) }
 
+  if shared_table.shape is :round and halfway_pairs(plan, shared_table, seats) is some(pairs) {
+    return pairs
+  }
+
   var candidates = List<Candidate>()
   for index, one in seats {
     for other in seats[index + 1..] {
@@ -124,6 +128,66 @@ fn find_opposite(plan: Plan, shared_table: Table, seats: [Seat]) -> List<Pair> {
   }
 
   best_for_both(candidates)
+}
+
+// Pairs each chair with the one halfway around, or returns none if the table isn't evenly seated.
+// This goes by the lines that the names are on, since their lengths skew their bearings.
+fn halfway_pairs(plan: Plan, round: Table, seats: [Seat]) -> List<Pair>? {
+  claim if result is some(pairs) {
+    every pair in pairs { seats.has(pair.one) and seats.has(pair.other) }
+  }
+
+  in_reading_order = seats.sorted_by(seat => {
+    name = plan.spot(seat).name_bounds
+    (name.top, name.left)
+  })
+
+  var west = List<Seat>(), ends = List<Seat>(), east = List<Seat>()
+  for line in in_reading_order.chunks_by(seat => plan.spot(seat).name_bounds.top) {
+    invariant every seat in west { seats.has(seat) }
+    invariant every seat in ends { seats.has(seat) }
+    invariant every seat in east { seats.has(seat) }
+
+    per_side = line.size / 2
+    west.extend(line[..per_side])
+    ends.extend(line[per_side..line.size - per_side])
+    east.extend(line[line.size - per_side..])
+  }
+
+  // Half a turn takes the first chair of one side to the last of the other.
+  var pairs = List.filled_by(west.size, index => Pair {
+    one: west[index],
+    other: east[east.size - 1 - index],
+  })
+
+  names = pairs.map(pair => (plan.spot(pair.one).name_bounds, plan.spot(pair.other).name_bounds))
+  if not are_sides_even(round, names) { return none }
+  match ends {
+    [] => {}
+    [one, other] if are_over_and_under(round, plan.spot(one), plan.spot(other)) =>
+      pairs.push(Pair { one, other })
+    else => return none
+  }
+
+  pairs
+}
+
+// Whether each pair has a name on either side, as far above the circle's middle as below it.
+fn are_sides_even(round: Table, names: [(Bounds, Bounds)]) -> Bool {
+  Bounds { left, top, right, bottom } = round.bounds
+  names.all(((west, east)) => 2 * west.right < left + right < 2 * east.left)
+    and [round.sag.by_width, round.sag.by_ink].any(sag => {
+      names.all(((west, east)) => west.top + east.top == top + bottom + sag)
+    })
+}
+
+// A name may stop a column short of the middle, since nobody centers one exactly.
+fn are_over_and_under(round: Table, over: Spot, under: Spot) -> Bool {
+  Bounds { left, top, right, bottom } = round.bounds
+  middle = Bounds { left: (left + right) / 2, top, right: (left + right + 1) / 2, bottom }
+  over.name_bounds.bottom < top
+    and under.name_bounds.top > bottom
+    and [over, under].all(spot => spot.name_bounds.columns_to(middle) <= 1)
 }
 
 // How far two chairs are from being exactly opposite, or none if they aren't nearly so.

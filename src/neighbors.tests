@@ -76,6 +76,53 @@ test "guests across a circle of underscores are opposite, even if it isn't evenl
   expect related(sketch.replace("F", " ").replace("D", " "), :opposite) == "CG"
 }
 
+test "chairs aren't counted where they're bunched above the middle, or off to one side" {
+  bunched = `
+          A
+        .---.
+     F /     \ B
+    E |       | C
+       \     /
+        '---'
+          D
+    `
+  expect related(bunched, :opposite) == "AD CE"
+  lopsided = `
+      A
+        .---.
+       /     \
+    D |       | B
+       \     /
+        '---'
+      C
+    `
+  expect related(lopsided, :opposite) == "BD"
+}
+
+test "a circle's sides can have chairs above and below it, and several on a line" {
+  sketch = `
+    Hxxxxxxx  A  B
+           .-----.
+          /       \
+       G |         | C
+          \       /
+           '-----'
+           F  E  Dxxxxxxxxxx
+    `
+  expect related(sketch, :opposite) == "AE BF CG DxxxxxxxxxxHxxxxxxx"
+}
+
+test "a circle that's typed in two styles is evenly seated around either of its middles" {
+  sketch = `
+        ____
+     D /    \ A
+    C |      | B
+       '----'
+    `
+  expect related(sketch, :opposite) == "AC BD"
+  expect related(sketch.replace("   '----'", " E '----' F"), :opposite) == "AE BC DF"
+}
+
 test "inside a U, guests are back to back at the same table" {
   sketch = `
       +--------------+
