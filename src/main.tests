@@ -29,6 +29,20 @@ test "seats lists each table's guests" with scenarios {
   })
 }
 
+test "seats names a neighbor once for each way that they're related" with scenarios {
+  input = `
+       Annabel
+     _____
+    /     \
+    \_____/
+       Barnaby
+    `
+  with_tool(() => {
+    expect run_command("seats -", input: input).stdout
+      .contains("beside Barnaby; opposite Barnaby\n")
+  })
+}
+
 test "cards go clockwise, and an empty chair gets none" with scenarios {
   stdout = `
     Roses (long, 3 guests)
