@@ -46,6 +46,9 @@ fn has_pair(pairs: Set<Pair>, one: Seat, other: Seat) -> Bool {
 
 // The seats that are beside, opposite or back to back with this one.
 pub fn Neighbors.linked_to(self, seat: Seat) -> List<Seat> {
+  // Nobody is listed twice.
+  claim every linked in result { result.count(other => other == linked) == 1 }
+
   partners(@beside, seat) + partners(@opposite, seat) + partners(@back_to_back, seat)
 }
 
