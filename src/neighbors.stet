@@ -49,17 +49,18 @@ pub fn Neighbors.linked_to(self, seat: Seat) -> List<Seat> {
   // Nobody is listed twice.
   claim every linked in result { result.count(other => other == linked) == 1 }
 
-  partners(@beside, seat) + partners(@opposite, seat) + partners(@back_to_back, seat)
+  var found = List<Seat>()
+  add_partners(edit found, @beside, seat)
+  add_partners(edit found, @opposite, seat)
+  add_partners(edit found, @back_to_back, seat)
+  found
 }
 
-fn partners(pairs: Set<Pair>, seat: Seat) -> List<Seat> {
-  var found = List<Seat>()
+fn add_partners(edit found: List<Seat>, pairs: Set<Pair>, seat: Seat) {
   for pair in pairs {
     if pair.one == seat { found.push_unique(pair.other) }
     if pair.other == seat { found.push_unique(pair.one) }
   }
-
-  found
 }
 
 pub fn Neighbors.new(plan: Plan) -> Neighbors {
