@@ -123,6 +123,20 @@ test "a circle that's typed in two styles is evenly seated around either of its 
   expect related(sketch.replace("   '----'", " E '----' F"), :opposite) == "AE BC DF"
 }
 
+test "two names that share a corner of a circle aren't back to back" {
+  sketch = `
+       .--.
+      /    \
+     /      \
+    |        |
+     \      /
+      \    /
+       '--' A
+         Bartholomew
+    `
+  expect related(sketch, :back_to_back) == ""
+}
+
 test "inside a U, guests are back to back at the same table" {
   sketch = `
       +--------------+
