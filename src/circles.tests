@@ -181,6 +181,26 @@ test "guests whose names are typed alike face each other across a circle's middl
   expect facings[..half].map(facing => reverse_bearing(facing)) == facings[half..]
 }
 
+test "guests at one circle are never back to back, wherever their names touch it" {
+  short = Typing { extra_letters: 0, gap: 1, anchor: 0 }
+  long = Typing { extra_letters: 12, gap: 1, anchor: each(0, 6, 12) }
+  var circle = Circle {
+    style: each(0..12),
+    extra_columns: 0,
+    extra_lines: each(0, 4),
+    is_line_bare: [false; 4],
+    has_ends: true,
+    typings: [short; 18],
+  }
+
+  for chair in [0, circle.places().size / 2] { circle.typings[chair] = long }
+  seating = Plan(read_room(circle.draw(circle.names())))
+  neighbors = Neighbors(seating)
+  for one in seating.seats() {
+    expect seating.seats().filter(other => neighbors.are(:back_to_back, one, other)) == []
+  }
+}
+
 data DrawnWish { guest: u8, other: u8, is_negated: Bool }
 data NamedWish { guest: Text, other: Text, is_negated: Bool }
 
