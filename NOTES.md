@@ -35,10 +35,11 @@ Seats
 - A name that's as near to an open line as to its table is ambiguous, even if the line is a wall with a doorway.
 - An ambiguous name holds a place, shown as "(Sam?)", at each table where it may belong. Like an empty chair, it parts the guests on its two sides, and gets no card.
 - At a round table, the next chair is beside you if it's less than 150 degrees around. That and the order of the cards are measured from the middle of the lines that the circle is typed on, wherever its middle looks to be.
+- At an evenly seated round table with few chairs, a guest can be both beside and opposite another.
 - A name is over or under a circle's middle if it comes within a column of it.
 - At a round table that isn't evenly seated, chairs that face 150 or more degrees apart can be opposite.
 - At other tables, the next chair is beside you, even around a corner, unless it's over 20 columns along the edge or faces the opposite way. Opposite chairs have only table between them, and are within 6 columns or 1 row of straight across, or their names overlap.
-- Back to back means facing apart, with the table edges within 32 columns, the names within 3 rows, and no wall or table between. That can happen inside a U, and those guests are companions.
+- Back to back means facing apart, with the table edges within 32 columns, the names within 3 rows, and no wall or table between. That can happen inside a U, and those guests are companions, but never within a round table.
 - Names within 5 columns of each other are near enough to be beside or back to back, however long they are.
 - Back to back, and opposite except at an evenly seated round table, pair the chairs that are each other's closest match. A tie counts for both.
 - A guest sees something if its middle is within 60 degrees of straight ahead, with no wall, line or other table that has chairs in the way. Everyone sees their own table.

@@ -233,6 +233,13 @@ fn find_back_to_back(plan: Plan) -> List<Pair> {
     for other in seats[index + 1..] {
       other_spot = plan.spot(other)
       if spot.name_bounds.rows_to(other_spot.name_bounds) > back_to_back_rows { break }
+
+      // Everyone at a round table faces its middle, even if their names share a point of its rim.
+      if one.table_index == other.table_index
+          and plan.room.tables[one.table_index].shape is :round {
+        continue
+      }
+
       is_close = (spot.edge.x - other_spot.edge.x).abs() <= back_to_back_columns
         or spot.name_bounds.columns_to(other_spot.name_bounds) <= touching_names
       is_back_to_back = is_close
