@@ -41,11 +41,13 @@ data Circle {
 
 // The circle's lines, stretched by repeating its middle column and its middle line.
 fn Circle.outline(self) -> List<List<Char>> {
+  // An outline that's more than twice as tall as it's wide would be a long table.
+  extra_columns = max(@extra_columns, @extra_lines - 4)
   var lines = List<List<Char>>()
   for y, line in styles.lines()[@style / 6 * 5..][..5] {
     glyphs = line.pad_end(72).char_list()[@style % 6 * 12..][..9]
     if glyphs.all(glyph => glyph == ' ') { continue }
-    stretched = glyphs[..4] + List.filled(@extra_columns, glyphs[4]) + glyphs[4..]
+    stretched = glyphs[..4] + List.filled(extra_columns, glyphs[4]) + glyphs[4..]
     lines.grow_by(if y == 2 { 1 + @extra_lines } else { 1 }, stretched)
   }
 
@@ -124,6 +126,7 @@ type Sitter = guest | nobody | ambiguous
 
 // The seats that were read for the circle's chairs, in clockwise order.
 fn Circle.ring(self, names: [Text], seating: Plan) -> List<Seat> {
+  expect seating.room.tables.map(each_table => each_table.shape) == [:round]
   expect seating.chairs.size == names.size
   by_start = Map.of(seating.seats(), seat => (seating.spot(seat).name_bounds.top_left(), seat))
   List.filled_by(names.size, chair => by_start[@start(chair, names[chair])])
