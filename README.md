@@ -132,9 +132,10 @@ Swaps that would help (take any or all)
     grants: Carl with Dee
 ```
 
-A swap exchanges two chairs, so retype each name where the other was, and check again. That may
-find more, since one run never moves a guest twice. A change that only works if several guests move
-at once, such as taking a couple to another table, isn't suggested.
+A swap exchanges two chairs, so retype each name where the other was, keeping one that's over or
+under a circle at its middle, and check again. That may find more, since one run never moves a guest
+twice. A change that only works if several guests move at once, such as taking a couple to another
+table, isn't suggested.
 
 ## What's proved, and what's only tested
 
