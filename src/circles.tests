@@ -1,28 +1,13 @@
 // These tests type evenly seated round tables in many ways. They know who is opposite whom by
 // counting chairs, and use none of the program's geometry.
 import ./geometry { Point, reverse_bearing }
+import ./halls { Stretch, Style, indent, typed_circle }
 import ./neighbors { Neighbors }
 import ./plan { Plan, Seat }
 import ./report { check }
 import ./room { read_room }
 import ./wish_list { read_wishes }
 
-// Ways to type a circle, in two rows of six. Each looks centered on the third of its five lines.
-const styles = `
-    _____       .---.       _____       .---.       _____       _____
-   /     \     /     \     /     \     /     \     /     \     /     \
-  |       |   |       |   |       |   |       |   |       |   |       |
-   \_____/     \     /     \     /     \_____/     \-----/     \     /
-                '---'       -----                               _____
-     ___        _..._       _____                   *****       _____
-   .'   '.     /     \     /     \     /‾‾‾‾‾\     *     *     /     \
-  |       |   |       |   |       |   |       |   |       |   (       )
-   '.___.'     '-...-'     \     /     \     /     *     *     \_____/
-                            ‾‾‾‾‾       ‾‾‾‾‾       *****
-  `
-
-type Style = Int where 0 <= it < 12
-type Stretch = Int where 0 <= it <= 5
 type Length = Int where 0 <= it <= 18
 type Gap = Int where 1 <= it <= 6
 
@@ -39,20 +24,7 @@ data Circle {
   typings: [Typing; 18],
 }
 
-// The circle's lines, stretched by repeating its middle column and its middle line.
-fn Circle.outline(self) -> List<List<Char>> {
-  // An outline that's more than twice as tall as it's wide would be a long table.
-  extra_columns = max(@extra_columns, @extra_lines - 4)
-  var lines = List<List<Char>>()
-  for y, line in styles.lines()[@style / 6 * 5..][..5] {
-    glyphs = line.pad_end(72).char_list()[@style % 6 * 12..][..9]
-    if glyphs.all(glyph => glyph == ' ') { continue }
-    stretched = glyphs[..4] + List.filled(extra_columns, glyphs[4]) + glyphs[4..]
-    lines.grow_by(if y == 2 { 1 + @extra_lines } else { 1 }, stretched)
-  }
-
-  lines
-}
+fn Circle.outline(self) -> List<List<Char>> { typed_circle(@style, @extra_columns, @extra_lines) }
 
 // The lines of the outline that have a chair at each side, from the top down.
 fn Circle.seated_lines(self) -> List<Int> {
@@ -104,8 +76,6 @@ fn Circle.start(self, chair: Int, name: Str) -> Point {
     :west(y) => Point { x: margin + indent(outline[y]) - gap - name.size, y: y + 1 }
   }
 }
-
-fn indent(line: [Char]) -> Int { line.find_where(glyph => glyph != ' ') else panic("a rim") }
 
 fn Circle.draw(self, names: [Text]) -> Text {
   outline = @outline()
