@@ -90,9 +90,12 @@ pub fn table_name(table_index: Int) -> Text { "Table {table_index}" }
 // There's room to the left of the first table for the longest name.
 const margin = 30
 
+// A test that calls this runs on twenty halls for each seed, since many slips show in only a few.
+pub fn each_hall(seed: u64) -> Hall { Hall(seed, each(0..20)) }
+
 // Up to three columns of tables in one or two rows, with a band, a door and maybe a wall.
-pub fn Hall.new(seed: u64) -> Hall {
-  var rng = random.new(seed), hall = Hall {}
+fn Hall.new(seed: u64, variant: Int) -> Hall {
+  var rng = random.stream(seed, variant), hall = Hall {}
   longest = [3, 7, 12, 22][rng.below(4)]
   columns = rng.between(1, 3)
   column_width = rng.between(40, 60)
@@ -335,4 +338,10 @@ pub fn Hall.seats_in(self, seating: Plan) -> List<Seat> {
   @chairs.map(
     chair => by_name.get(chair.name) else panic("{chair.name} has no seat in\n{@sketch()}")
   )
+}
+
+// A seed says little to a reader, so a test that's about to fail shows its sketch.
+pub fn Hall.show_if(self, has_failed: Bool) {
+  if not has_failed { return }
+  for line in @sketch().lines() { Console.print(line) }
 }

@@ -245,11 +245,7 @@ fn find_back_to_back(plan: Plan) -> List<Pair> {
       is_back_to_back = is_close
         and has_back_to(spot, other_spot)
         and has_back_to(other_spot, spot)
-        and plan.room.is_clear(
-          spot.edge,
-          other_spot.edge,
-          crossed => [one.table_index, other.table_index].has(crossed),
-        )
+        and plan.room.has_floor_between(spot.edge, other_spot.edge)
       if is_back_to_back {
         offset = spot.edge.distance_to(other_spot.edge)
         candidates.push(Candidate { pair: Pair { one, other }, offset })

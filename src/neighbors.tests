@@ -153,6 +153,18 @@ test "inside a U, guests are back to back at the same table" {
   expect related(sketch, :companions).contains("BC")
 }
 
+test "a U's other arm keeps backs apart" {
+  sketch = `
+    +------------+
+    |            |
+    |  +------+  |       +--+
+    |  |      |  |       |  |
+    |  | A    |  |     B |  |
+    +--+      +--+       +--+
+    `
+  expect related(sketch, :back_to_back) == ""
+}
+
 test "guests back to back at different tables aren't companions, however close they're typed" {
   sketch = `
     +------------+

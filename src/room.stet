@@ -27,6 +27,15 @@ pub fn Room.is_clear(self, start: Point, end: Point, may_cross: fn(Size) -> Bool
   })
 }
 
+// Whether there's only floor between two points of tables' rims. The line may graze each rim as it
+// leaves it, but it can't come back to that table, as it would by crossing a U's other arm.
+pub fn Room.has_floor_between(self, start: Point, end: Point) -> Bool {
+  met = points_between(start, end).map(at => @obstacles.get(at))
+  first = met.find_where(obstacle => obstacle != @obstacles.get(start)) else return true
+  last = met.find_last_where(obstacle => obstacle != @obstacles.get(end)) else return true
+  first > last or met[first..last + 1].all(obstacle => obstacle is none)
+}
+
 pub fn read_room(sketch: Str) -> Room {
   grid = Grid(sketch)
   phrases = find_phrases(grid)

@@ -1,13 +1,14 @@
 // These tests read generated halls, and compare what's found with what was drawn.
-import ./geometry { Bounds, angle_between }
-import ./halls { DrawnChair, Hall, table_name }
+import ./geometry { Bounds, Point }
+import ./halls { DrawnChair, DrawnTable, Hall, each_hall, table_name }
+import ./neighbors { Neighbors, Relation }
 import ./plan { Plan }
 import ./room { read_room }
 
 test "every table of a hall is found with its shape, and every guest is seated at theirs" (
   seed: u64,
 ) {
-  hall = Hall(seed)
+  hall = each_hall(seed)
   seating = Plan(read_room(hall.sketch()))
   expect seating.ambiguities == [] and seating.chairs.size == hall.chairs.size
   expect seating.room.tables
@@ -29,11 +30,19 @@ fn toward_middle(circle: Bounds, chair: DrawnChair) -> Int {
   edge = chair.place.edge.step(chair.place.side)
   across = F64(circle.left + circle.right - 2 * edge.x) / F64(circle.right - circle.left + 2)
   up = F64(2 * edge.y - circle.top - circle.bottom) / F64(circle.bottom - circle.top + 2)
+  degrees(across, up)
+}
+
+fn degrees(across: F64, up: F64) -> Int {
   (across.atan2(up).to_degrees().round().to_int() else panic("an angle")).floor_mod(360)
 }
 
+fn turn(one: Int, other: Int) -> Int {
+  min((one - other).floor_mod(360), (other - one).floor_mod(360))
+}
+
 test "guests sit square to a straight edge, and face a circle's middle" (seed: u64) {
-  hall = Hall(seed)
+  hall = each_hall(seed)
   seating = Plan(read_room(hall.sketch()))
   for index, seat in hall.seats_in(seating) {
     chair = hall.chairs[index]
@@ -41,7 +50,8 @@ test "guests sit square to a straight edge, and face a circle's middle" (seed: u
     facing = seating.spot(seat).facing
     if drawn.shape is :round {
       // A sketch is only good to about half a point of the compass.
-      expect angle_between(facing, toward_middle(drawn.bounds(), chair)) <= 23
+      expect turn(facing, toward_middle(drawn.bounds(), chair)) <= 23
+      expect turn(seating.spot(seat).clockwise, toward_middle(drawn.bounds(), chair) + 180) <= 30
     } else {
       expect facing == match chair.place.side {
         :north => 180
@@ -51,4 +61,175 @@ test "guests sit square to a straight edge, and face a circle's middle" (seed: u
       }
     }
   }
+}
+
+// NOTES.md's rules for neighbors, applied to the chairs as they were drawn. Chairs are known by
+// their indexes in the hall. Only the bearings come from the program, and they're tested above.
+data Model { hall: Hall, facings: List<Int>, clockwise: List<Int> }
+
+fn Model.ring(self, chair: Int) -> List<Int> {
+  @everyone().filter(other => @are_together(chair, other))
+}
+
+fn Model.everyone(self) -> List<Int> { List.filled_by(@hall.chairs.size, chair => chair) }
+
+fn Model.are_together(self, one: Int, other: Int) -> Bool {
+  @hall.chairs[one].table_index == @hall.chairs[other].table_index
+}
+
+fn Model.table_of(self, chair: Int) -> read DrawnTable {
+  @hall.tables[@hall.chairs[chair].table_index]
+}
+
+fn Model.edge(self, chair: Int) -> Point { @hall.chairs[chair].place.edge }
+
+fn Model.name(self, chair: Int) -> Bounds { @hall.chairs[chair].name_bounds() }
+
+fn Model.is_over_or_under(self, chair: Int) -> Bool {
+  @hall.chairs[chair].place.side is :north | :south
+}
+
+// Whether `next` is beside `chair`, on the clockwise side.
+fn Model.leads_to(self, chair: Int, next: Int) -> Bool {
+  ring = @ring(chair)
+  if next != if chair == ring[ring.size - 1] { ring[0] } else { chair + 1 } { return false }
+  drawn = @table_of(chair)
+  if drawn.shape is :round {
+    return (@clockwise[next] - @clockwise[chair]).floor_mod(360) < 150
+  }
+
+  along =
+    (@hall.chairs[next].place.along - @hall.chairs[chair].place.along).floor_mod(drawn.perimeter)
+  lettered = [chair, next].filter(end => @is_over_or_under(end)).sum(end => @name(end).width()) / 2
+  turn(@facings[chair], @facings[next]) < 180 and (along <= 20 or along - lettered <= 5)
+}
+
+// Twice the line that a circle's chairs are spread equally around, if it's evenly seated around
+// any.
+fn Model.axis(self, ring: [Int]) -> Int? {
+  east = ring.filter(chair => @hall.chairs[chair].place.side is :east).map(chair => @edge(chair).y)
+  west = ring.filter(chair => @hall.chairs[chair].place.side is :west).map(chair => @edge(chair).y)
+  if ring.count(chair => @is_over_or_under(chair)) == 1 or east != west.reversed() { return none }
+  if east.is_empty() { return @widest_axis(ring[0]) }
+  axis = east[0] + west[0]
+  if east.map(y => axis - y) == west { axis } else { none }
+}
+
+fn Model.widest_axis(self, chair: Int) -> Int {
+  drawn = @table_of(chair)
+  widest = Bounds.enclosing(drawn.rim.keys().filter(at => at.x == drawn.bounds().left))
+  widest.top + widest.bottom
+}
+
+// Returns none if the chairs are half a line off, since a circle may have a second middle there.
+fn Model.are_opposite(self, one: Int, other: Int) -> Bool? {
+  if not @are_together(one, other) { return false }
+  ring = @ring(one)
+  if @table_of(one).shape is :round and @axis(ring) is some(axis) {
+    if axis == @widest_axis(one) { return 2 * (one - other).abs() == ring.size }
+    if (axis - @widest_axis(one)).abs() == 1 { return none }
+  }
+
+  are_closest(ring, one, other, (a, b) => @offset_across(a, b))
+}
+
+fn Model.offset_across(self, one: Int, other: Int) -> Int? {
+  apart = turn(@facings[one], @facings[other])
+  if @table_of(one).shape is :round {
+    return if apart >= 150 { 180 - apart } else { none }
+  }
+
+  columns = (@edge(one).x - @edge(other).x).abs()
+  rows = (@edge(one).y - @edge(other).y).abs()
+  if apart != 180
+      or not line_between(@edge(one), @edge(other)).all(at => @table_of(one).covers(at)) {
+    none
+  } else if not @is_over_or_under(one) {
+    if rows <= 1 { rows } else { none }
+  } else if columns <= 6 or @name(one).columns_to(@name(other)) == 0 {
+    columns
+  } else {
+    none
+  }
+}
+
+// This is the square of the distance between the two chairs.
+fn Model.offset_behind(self, one: Int, other: Int) -> Int? {
+  dx = @edge(other).x - @edge(one).x
+  dy = 2 * (@edge(other).y - @edge(one).y)
+  toward_other = degrees(F64(dx), F64(-dy))
+  is_behind = @name(one).rows_to(@name(other)) <= 3
+    and (dx.abs() <= 32 or @name(one).columns_to(@name(other)) <= 5)
+    and turn(@facings[one] + 180, toward_other) <= 45
+    and turn(@facings[other], toward_other) <= 45
+    and not (@are_together(one, other) and @table_of(one).shape is :round)
+    and @is_one_stretch_of_floor(one, other)
+  if is_behind { dx * dx + dy * dy } else { none }
+}
+
+// The line between two chairs may graze their own rims at its ends, and meets nothing else.
+fn Model.is_one_stretch_of_floor(self, one: Int, other: Int) -> Bool {
+  line = line_between(@edge(one), @edge(other))
+  first = line.find_where(at => not @table_of(one).covers(at)) else return false
+  last = line.find_last_where(at => not @table_of(other).covers(at)) else return false
+  line[first..last + 1].all(
+    at => not @hall.wall.has(at) and not @hall.tables.any(drawn => drawn.covers(at))
+  )
+}
+
+fn line_between(start: Point, end: Point) -> List<Point> {
+  steps = max((end.x - start.x).abs(), (end.y - start.y).abs())
+  List.filled_by(max(0, steps - 1), index => Point {
+    x: (2 * (start.x * steps + (end.x - start.x) * (index + 1)) + steps) / (2 * steps),
+    y: (2 * (start.y * steps + (end.y - start.y) * (index + 1)) + steps) / (2 * steps),
+  })
+}
+
+// Whether two chairs match, and neither has a closer match.
+fn are_closest(chairs: [Int], one: Int, other: Int, offset_of: fn(Int, Int) -> Int?) -> Bool {
+  offset = offset_of(one, other) else return false
+  [one, other].all(chair => chairs.all(rival => {
+    rival == chair or (offset_of(chair, rival) else offset) >= offset
+  }))
+}
+
+fn Model.are(self, relation: Relation, one: Int, other: Int) -> Bool? {
+  match relation {
+    :companions => @are_together(one, other)
+    :beside => @are_together(one, other) and (@leads_to(one, other) or @leads_to(other, one))
+    :opposite => @are_opposite(one, other)
+    :back_to_back => are_closest(@everyone(), one, other, (a, b) => @offset_behind(a, b))
+  }
+}
+
+test "guests are with, beside, opposite and back to back with just those that the rules say" (
+  seed: u64,
+) {
+  hall = each_hall(seed)
+  seating = Plan(read_room(hall.sketch()))
+  neighbors = Neighbors(seating)
+  seats = hall.seats_in(seating)
+  spots = seats.map(seat => seating.spot(seat))
+  model = Model {
+    hall,
+    facings: spots.map(spot => spot.facing),
+    clockwise: spots.map(spot => spot.clockwise),
+  }
+
+  var mistakes = List<Text>()
+  for one in 0..seats.size {
+    for other in 0..one {
+      for relation in Relation.all {
+        found = neighbors.are(relation, seats[one], seats[other])
+        if model.are(relation, one, other) == some(not found) {
+          mistakes.push(
+            "{hall.chairs[one].name} {relation.text} {hall.chairs[other].name}: {found}"
+          )
+        }
+      }
+    }
+  }
+
+  hall.show_if(not mistakes.is_empty())
+  expect mistakes == []
 }
