@@ -120,6 +120,11 @@ pub fn Plan.seats_around(self, table_index: Size) -> List<Seat> {
     if chair.spot.table_index == table_index { result.count(seat => seat.chair == index) == 1 }
   }
 
+  // It never turns back.
+  claim every index in 1..result.size {
+    @spot(result[index - 1]).clockwise <= @spot(result[index]).clockwise
+  }
+
   @seats().filter(seat => seat.table_index == table_index).sorted_by(seat => @spot(seat).clockwise)
 }
 
