@@ -39,8 +39,15 @@ type Candidate { spot: Spot, distance: F64, fit: Fit }
 
 // `lettering` has every point that a name covers.
 pub fn place(room: Room, lettering: Set<Point>, name: Bounds) -> Placement {
+  claim match result {
+    :seated(spot) => spot.table_index < room.tables.size
+    :ambiguous(_, spots) => every spot in spots { spot.table_index < room.tables.size }
+  }
+
   var candidates = List<Candidate>()
   for index, near in room.tables {
+    invariant every candidate in candidates { candidate.spot.table_index < room.tables.size }
+
     if name.distance_to(near.bounds) > F64(reach_in_columns) + 2.0 * clear_margin { continue }
     if near.surface.has(name.top_left()) { return :ambiguous(:on_table, []) }
     candidates.push(

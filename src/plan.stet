@@ -26,6 +26,16 @@ pub type Plan {
   }
   // A name that's typed twice isn't seated, or one guest could have two seats.
   claim every chair in @chairs { chair.is_held or is_unique(@keys, chair.name) }
+  // Every chair is at one of the room's tables, so a walk past all of those misses nobody.
+  claim every chair in @chairs {
+    chair.spot.table_index < @room.tables.size and chair.name < @room.names.size
+  }
+  claim @keys.size == @room.names.size
+
+// Whether one of the room's names is neither reported as ambiguous nor the word for an empty chair.
+pub spec fn Plan.is_seated_guest(self, name: Int) -> Bool {
+  report_count(@ambiguities, name) == 0 and @keys.get(name) is some(key) and key != empty_chair
+}
 
 spec fn is_unique(keys: [Text], name: Int) -> Bool {
   0 <= name < keys.size and (keys[name] == empty_chair or keys.count(key => key == keys[name]) <= 1)
@@ -54,6 +64,9 @@ pub fn Plan.new(take room: Room) -> Plan {
     }
 
     invariant every chair in chairs { chair.is_held or is_unique(keys, chair.name) }
+    invariant every chair in chairs {
+      chair.spot.table_index < room.tables.size and chair.name < room.names.size
+    }
 
     placement = place(room, lettering, phrase.bounds)
     match decide(placement, keys[name], repeated.has(keys[name])) {
@@ -138,6 +151,8 @@ pub fn Plan.occupant(self, seat: Seat) -> Occupant {
 }
 
 pub fn Plan.label(self, seat: Seat) -> Text {
+  claim if @occupant(seat) is :guest { result == @room.names[@chairs[seat.chair].name].text }
+
   name = @room.names[@chairs[seat.chair].name].text
   match @occupant(seat) {
     :guest => name

@@ -2,8 +2,8 @@
 import unicode
 import ./geometry { compass_point, reverse_bearing }
 import ./neighbors { Neighbors, Relation }
+import ./place_cards { CardList, card_lists }
 import ./plan { Plan, Reason, Seat }
-import ./route { walking_order }
 import ./suggestions { suggest }
 import ./swaps { Swap }
 import ./wish_list { Entry, movable_seats }
@@ -37,23 +37,29 @@ fn seat_row(plan: Plan, neighbors: Neighbors, seat: Seat) -> List<Text> {
 
 fn facing(plan: Plan, seat: Seat) -> Text { "faces {compass_point(plan.spot(seat).facing)}" }
 
-// The cards are numbered through the whole room, so that they can be stacked in one pile.
 pub fn cards(plan: Plan) -> Report {
+  finish(
+    plan,
+    card_lists(plan)
+      .map(list => section(table_heading(plan, list.table_index), card_rows(plan, list))),
+  )
+}
+
+fn card_rows(plan: Plan, list: CardList) -> List<List<Text>> {
+  // Each stop gets its own row, with the name of whoever sits there.
+  claim result.size == list.stops.size
+  claim every index, stop in list.stops { result[index].get(1) == plan.label(stop.seat) }
+
   number_width = "{plan.chairs.size}.".size
-  var sections = List<Text>(), card_count = 0
-  for table_index in walking_order(plan.room) {
-    var rows = List<List<Text>>()
-    for seat in plan.seats_around(table_index) {
-      needs_card = plan.occupant(seat) is :guest
-      if needs_card { card_count += 1 }
-      number = if needs_card { "{card_count}." } else { "-" }
-      rows.push([number.pad_start(number_width), plan.label(seat), facing(plan, seat)])
-    }
-
-    sections.push(section(table_heading(plan, table_index), rows))
-  }
-
-  finish(plan, sections)
+  list.stops.map(stop => {
+    number = if stop.card is some(card) { "{card}." } else { "-" }
+    row: List<Text> = [
+      number.pad_start(number_width),
+      plan.label(stop.seat),
+      facing(plan, stop.seat),
+    ]
+    row
+  })
 }
 
 pub fn check(plan: Plan, entries: [Entry]) -> Report {
