@@ -31,6 +31,9 @@ fn read_plan(sketch: cli.FileOrDash) -> Plan {
 }
 
 fn run(command: Command) -> Report {
+  // The wishes that are checked are just those that were read.
+  claim before report.check(_, entries) { read_wishes returned entries }
+
   match command {
     :seats(sketch) => report.seats(read_plan(sketch))
     :cards(sketch) => report.cards(read_plan(sketch))

@@ -5,8 +5,8 @@ import ./neighbors { Neighbors, Relation }
 import ./place_cards { CardList, card_lists }
 import ./plan { Plan, Reason, Seat }
 import ./suggestions { suggest }
-import ./swaps { Swap }
-import ./wish_list { Entry, movable_seats }
+import ./swaps { Swap, any_choice_is_safe, is_promise_kept }
+import ./wish_list { Entry, may_move, movable_seats }
 import ./wishes { Layout, Wish }
 
 // What a command prints, and whether it found nothing to mend.
@@ -63,6 +63,8 @@ fn card_rows(plan: Plan, list: CardList) -> List<List<Text>> {
 }
 
 pub fn check(plan: Plan, entries: [Entry]) -> Report {
+  claim before swaps_section(_, _, covered, _) { covered == entries }
+
   wishes = entries.filter_map(entry => entry.wish())
   layout = Layout(plan, wishes)
   met = wishes.count(wish => layout.meets(wish))
@@ -70,6 +72,12 @@ pub fn check(plan: Plan, entries: [Entry]) -> Report {
   var sections: List<Text> = [section("Wishes ({met} of {entries.size} met)", rows)]
   if met < wishes.size {
     suggested = suggest(plan, layout, wishes, movable_seats(plan, entries))
+    prove every wish in wishes {
+      every taken: Set<Int> { is_promise_kept(layout, suggested, taken, wish) }
+    } by {
+      any_choice_is_safe(layout, wishes, suggested, taken, wish)
+    }
+
     sections.push(swaps_section(plan, layout, entries, suggested))
   }
 
@@ -101,6 +109,19 @@ fn situation(plan: Plan, layout: Layout, wish: Wish) -> Text {
 }
 
 fn swaps_section(plan: Plan, layout: Layout, entries: [Entry], suggested: [Swap]) -> Text {
+  // No swaps are printed unless every choice of them is safe for every wish that was read.
+  proved require every entry in entries {
+    if entry.meaning is :clear(wish) {
+      layout.can_judge(plan, wish)
+        and every taken: Set<Int> { is_promise_kept(layout, suggested, taken, wish) }
+    }
+  }
+
+  // An unclear wish can't be judged, so its guests aren't moved, and nor is an ambiguous name.
+  proved require every swap in suggested {
+    may_move(plan, entries, swap.one) and may_move(plan, entries, swap.other)
+  }
+
   if suggested.is_empty() {
     return "No single swap helps without putting another wish at risk.\n"
   }

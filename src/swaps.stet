@@ -97,6 +97,14 @@ spec fn final_wish(swaps: [Swap], taken: Set<Int>, wish: Wish) -> Wish {
   Wish { ..wish, guest: final_seat(swaps, taken, swaps.size, wish.guest), want }
 }
 
+// What the hosts are promised about a wish, if they make the swaps whose indexes are in `taken`.
+pub spec fn is_promise_kept(layout: Layout, swaps: [Swap], taken: Set<Int>, wish: Wish) -> Bool {
+  // A wish that was met still is, and so is one that any of those swaps would have granted alone.
+  is_promised = layout.meets(wish)
+    or any index, swap in swaps { taken.has(index) and swap.grants(layout, wish) }
+  not is_promised or layout.meets(final_wish(swaps, taken, wish))
+}
+
 pub proof fn any_choice_is_safe(
   layout: Layout,
   wishes: [Wish],
@@ -105,6 +113,8 @@ pub proof fn any_choice_is_safe(
   wish: Wish,
 ) {
   require are_safe(layout, wishes, swaps), wishes.has(wish)
+
+  claim is_promise_kept(layout, swaps, taken, wish)
 
   // Whichever swaps are taken, a wish that was met is still met.
   claim if layout.meets(wish) { layout.meets(final_wish(swaps, taken, wish)) }

@@ -19,12 +19,25 @@ pub fn Entry.wish(self) -> Wish? {
 
 // A wish that's unclear may be met already, so its guests stay put, and so do ambiguous names.
 pub fn movable_seats(plan: Plan, entries: [Entry]) -> Set<Seat> {
+  claim every seat in result { may_move(plan, entries, seat) }
+
   var pinned = Set<Seat>()
-  for entry in entries {
+  for done, entry in entries {
+    invariant every earlier in entries[..done] {
+      if earlier.meaning is :unclear(seats) {
+        every seat in seats { pinned.has(seat) }
+      }
+    }
+
     if entry.meaning is :unclear(seats) { pinned.extend(seats) }
   }
 
   Set.of(plan.seats().filter(seat => plan.occupant(seat) is not :unknown and not pinned.has(seat)))
+}
+
+pub spec fn may_move(plan: Plan, entries: [Entry], seat: Seat) -> Bool {
+  plan.chairs.get(seat.chair)?.is_held == false
+    and every entry in entries { not (entry.meaning is :unclear(seats) and seats.has(seat)) }
 }
 
 // Every line that couldn't be read. None is skipped, since a swap could then break its wish.
@@ -48,11 +61,28 @@ type Guests = Map<Text, Whereabouts>
 type Whereabouts = seated(Seat) | ambiguous
 
 pub fn read_wishes(plan: Plan, text: Str) -> List<Entry> {
+  // Unless the whole list is refused, it has every wish on every line, and only notes are skipped.
+  claim if succeeds {
+    every line in text.lines() {
+      is_note(words_of(line))
+        or (read_line(plan.room, list_guests(plan), words_of(line)) returns found
+          and has_all(result, found))
+    }
+  }
+
   guests = list_guests(plan)
   var entries = List<Entry>(), messages = List<Text>()
   for index, line in text.lines() {
-    words = unicode.words(line).map(word => printf.replace_control_chars(word))
-    if words.is_empty() or words[0].starts_with("#") { continue }
+    invariant if messages.is_empty() {
+      every earlier in text.lines()[..index] {
+        is_note(words_of(earlier))
+          or (read_line(plan.room, guests, words_of(earlier)) returns found
+            and has_all(entries, found))
+      }
+    }
+
+    words = words_of(line)
+    if is_note(words) { continue }
     found = read_line(plan.room, guests, words) catch mistake {
       messages.push("line {index + 1}: {mistake.message}")
       continue
@@ -64,6 +94,16 @@ pub fn read_wishes(plan: Plan, text: Str) -> List<Entry> {
   if not messages.is_empty() { fail BadLines { messages } }
   entries
 }
+
+spec fn has_all(entries: [Entry], found: [Entry]) -> Bool {
+  found.size > 0 and every entry in found { entries.has(entry) }
+}
+
+fn words_of(line: Str) -> List<Text> {
+  unicode.words(line).map(word => printf.replace_control_chars(word))
+}
+
+fn is_note(words: [Text]) -> Bool { words.is_empty() or words[0].starts_with("#") }
 
 fn list_guests(plan: Plan) -> Guests {
   var guests: Guests = Map()
@@ -82,6 +122,8 @@ data Sentence { subjects: Text, link: Text, verb: Verb, is_negated: Bool, object
 
 // A verb can also be part of a name, as in "Lisa See", so this takes the first reading that works.
 fn read_line(room: Room, guests: Guests, words: [Text]) -> List<Entry> {
+  claim if succeeds { result.size > 0 }
+
   var mistakes = List<Mistake>()
   for sentence in readings(words) {
     return understand(room, guests, sentence) catch mistake {
@@ -120,9 +162,13 @@ fn readings(words: [Text]) -> List<Sentence> {
 }
 
 fn understand(room: Room, guests: Guests, sentence: Sentence) -> List<Entry> {
+  // Each guest that the line begins with gets a wish.
+  claim if succeeds {
+    result.size == subjects_of(sentence).size and result.size > 0
+  }
+
   var entries = List<Entry>()
-  subjects = sentence.subjects.replace(", and ", ",").replace(" and ", ",").replace("&", ",")
-  for subject in subjects.split(',') {
+  for subject in subjects_of(sentence) {
     guest = find_guest(guests, subject.trim())
     want = read_want(room, guests, sentence, guest)
     if name_key(subject) == name_key(sentence.object) and sentence.verb is not (:at | :sees) {
@@ -144,6 +190,11 @@ fn understand(room: Room, guests: Guests, sentence: Sentence) -> List<Entry> {
   }
 
   entries
+}
+
+fn subjects_of(sentence: Sentence) -> List<Text> {
+  listed = sentence.subjects.replace(", and ", ",").replace(" and ", ",").replace("&", ",")
+  listed.split(',').map(subject => "{subject}")
 }
 
 // Returns none if what's wanted depends on the seat of an ambiguous guest.

@@ -20,20 +20,62 @@ pub fn Wish.other_guest(self) -> Seat? {
 }
 
 // All that the wishes ask about the chairs. None of it depends on who sits in them.
-pub type Layout { neighbors: Neighbors, views: Set<(Seat, Sight)> }
+pub type Layout { neighbors: Neighbors, views: Map<Sight, Set<Seat>> }
 
 // The layout knows the views of just those sights that `wishes` name, from every seat.
 pub fn Layout.new(plan: Plan, wishes: [Wish]) -> Layout {
-  var views = Set<(Seat, Sight)>(), sights = Set<Sight>()
-  for wish in wishes {
-    :view_of(sight) = wish.want else continue
-    if not sights.add(sight) { continue }
-    for seat in plan.seats() {
-      if has_view(plan, plan.spot(seat), sight) { views.add((seat, sight)) }
+  claim every wish in wishes { result.can_judge(plan, wish) }
+
+  var views = Map<Sight, Set<Seat>>()
+  for done, wish in wishes {
+    invariant every sight, seats in views { are_viewers(seats, plan, sight) }
+    invariant every earlier in wishes[..done] {
+      if earlier.want is :view_of(sight) { views.has(sight) }
     }
+
+    :view_of(sight) = wish.want else continue
+    if not views.has(sight) { views[sight] = viewers(plan, sight) }
   }
 
   Layout { neighbors: Neighbors(plan), views }
+}
+
+fn viewers(plan: Plan, sight: Sight) -> Set<Seat> {
+  claim are_viewers(result, plan, sight)
+
+  var seats = Set<Seat>()
+  for index, chair in plan.chairs {
+    invariant every seat in seats { seat.chair < index }
+    invariant every earlier in 0..index {
+      if has_view(plan, plan.chairs[earlier].spot, sight) returns is_seen {
+        seats.has(Seat { table_index: plan.chairs[earlier].spot.table_index, chair: earlier })
+          == is_seen
+      }
+    }
+
+    if has_view(plan, chair.spot, sight) {
+      seats.add(Seat { table_index: chair.spot.table_index, chair: index })
+    }
+  }
+
+  seats
+}
+
+// Whether the layout knows the view that a wish asks for, from any seat that its guest may move to.
+pub spec fn Layout.can_judge(self, plan: Plan, wish: Wish) -> Bool {
+  if wish.want is :view_of(sight) {
+    @views.get(sight) is some(seats) and are_viewers(seats, plan, sight)
+  } else {
+    true
+  }
+}
+
+spec fn are_viewers(seats: Set<Seat>, plan: Plan, sight: Sight) -> Bool {
+  every index, chair in plan.chairs {
+    if has_view(plan, chair.spot, sight) returns is_seen {
+      seats.has(Seat { table_index: chair.spot.table_index, chair: index }) == is_seen
+    }
+  }
 }
 
 pub fn Layout.meets(self, wish: Wish) -> Bool {
@@ -48,7 +90,7 @@ pub fn Layout.meets(self, wish: Wish) -> Bool {
     :apart_from(other) =>
       not (@neighbors.are(:companions, guest, other) or @neighbors.are(:back_to_back, guest, other))
     :at_table(index) => guest.table_index == index
-    :view_of(sight) => @views.has((guest, sight))
+    :view_of(sight) => @views.get(sight) is some(seats) and seats.has(guest)
     :in_seat(seat) => guest == seat
   }
 
