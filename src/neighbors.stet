@@ -2,6 +2,7 @@
 import ./geometry { Bounds, angle_between, points_between, reverse_bearing }
 import ./placement { Spot }
 import ./plan { Plan, Seat }
+import ./room { Room }
 import ./tables { Table }
 
 pub table Relation | text: Str {
@@ -176,22 +177,33 @@ fn halfway_pairs(plan: Plan, round: Table, seats: [Seat]) -> List<Pair>? {
   pairs
 }
 
+// Where a name lies across a circle. This and its line are all that evenness asks of it.
+data Stance { is_west: Bool, is_east: Bool, is_at_middle: Bool }
+
+fn stance(round: Table, name: Bounds) -> Stance {
+  Bounds { left, top, right, bottom } = round.bounds
+  middle = Bounds { left: (left + right) / 2, top, right: (left + right + 1) / 2, bottom }
+  Stance {
+    is_west: 2 * name.right < left + right,
+    is_east: 2 * name.left > left + right,
+    // A name may stop a column short of the middle, since nobody centers one exactly.
+    is_at_middle: name.columns_to(middle) <= 1,
+  }
+}
+
 // Whether each pair has a name on either side, as far above the circle's middle as below it.
 fn are_sides_even(round: Table, names: [(Bounds, Bounds)]) -> Bool {
-  Bounds { left, top, right, bottom } = round.bounds
-  names.all(((west, east)) => 2 * west.right < left + right < 2 * east.left)
+  Bounds { top, bottom, .. } = round.bounds
+  names.all(((west, east)) => stance(round, west).is_west and stance(round, east).is_east)
     and [round.sag.by_width, round.sag.by_ink].any(sag => {
       names.all(((west, east)) => west.top + east.top == top + bottom + sag)
     })
 }
 
-// A name may stop a column short of the middle, since nobody centers one exactly.
 fn are_over_and_under(round: Table, over: Spot, under: Spot) -> Bool {
-  Bounds { left, top, right, bottom } = round.bounds
-  middle = Bounds { left: (left + right) / 2, top, right: (left + right + 1) / 2, bottom }
-  over.name_bounds.bottom < top
-    and under.name_bounds.top > bottom
-    and [over, under].all(spot => spot.name_bounds.columns_to(middle) <= 1)
+  over.name_bounds.bottom < round.bounds.top
+    and under.name_bounds.top > round.bounds.bottom
+    and [over, under].all(spot => stance(round, spot.name_bounds).is_at_middle)
 }
 
 // How far two chairs are from being exactly opposite, or none if they aren't nearly so.
@@ -233,27 +245,31 @@ fn find_back_to_back(plan: Plan) -> List<Pair> {
     for other in seats[index + 1..] {
       other_spot = plan.spot(other)
       if spot.name_bounds.rows_to(other_spot.name_bounds) > back_to_back_rows { break }
-
-      // Everyone at a round table faces its middle, even if their names share a point of its rim.
-      if one.table_index == other.table_index
-          and plan.room.tables[one.table_index].shape is :round {
-        continue
-      }
-
-      is_close = (spot.edge.x - other_spot.edge.x).abs() <= back_to_back_columns
-        or spot.name_bounds.columns_to(other_spot.name_bounds) <= touching_names
-      is_back_to_back = is_close
-        and has_back_to(spot, other_spot)
-        and has_back_to(other_spot, spot)
-        and plan.room.has_floor_between(spot.edge, other_spot.edge)
-      if is_back_to_back {
-        offset = spot.edge.distance_to(other_spot.edge)
+      if offset_behind(plan.room, spot, other_spot) is some(offset) {
         candidates.push(Candidate { pair: Pair { one, other }, offset })
       }
     }
   }
 
   best_for_both(candidates)
+}
+
+// How far apart two chairs are, or none if they don't back onto each other.
+fn offset_behind(room: Room, one: Spot, other: Spot) -> F64? {
+  if one.name_bounds.rows_to(other.name_bounds) > back_to_back_rows { return none }
+
+  // Everyone at a round table faces its middle, even if their names share a point of its rim.
+  if one.table_index == other.table_index and room.tables[one.table_index].shape is :round {
+    return none
+  }
+
+  is_close = (one.edge.x - other.edge.x).abs() <= back_to_back_columns
+    or one.name_bounds.columns_to(other.name_bounds) <= touching_names
+  is_back_to_back = is_close
+    and has_back_to(one, other)
+    and has_back_to(other, one)
+    and room.has_floor_between(one.edge, other.edge)
+  if is_back_to_back { one.edge.distance_to(other.edge) } else { none }
 }
 
 fn has_back_to(spot: Spot, other: Spot) -> Bool {

@@ -37,8 +37,8 @@ type Fit = one_edge | two_edges | off_corner
 
 type Candidate { spot: Spot, distance: F64, fit: Fit }
 
-// `lettering` has every point that a name covers.
-pub fn place(room: Room, lettering: Set<Point>, name: Bounds) -> Placement {
+// `is_lettered` says whether any name covers a point.
+pub fn place(room: Room, name: Bounds, is_lettered: fn(Point) -> Bool) -> Placement {
   claim match result {
     :seated(spot) => spot.table_index < room.tables.size
     :ambiguous(_, spots) => every spot in spots { spot.table_index < room.tables.size }
@@ -71,9 +71,9 @@ pub fn place(room: Room, lettering: Set<Point>, name: Bounds) -> Placement {
   rivals = candidates[1..]
     .filter(other => other.fit is not :off_corner and other.distance < distance + clear_margin)
     .map(other => other.spot)
-    .filter(other => not is_behind_name(room, lettering, other))
+    .filter(other => not is_behind_name(room, other, is_lettered))
 
-  if is_behind_name(room, lettering, spot) {
+  if is_behind_name(room, spot, is_lettered) {
     :ambiguous(:behind_name, [])
   } else if rivals.first() is some(rival) {
     :ambiguous(:between_tables(spot.table_index, rival.table_index), [spot] + rivals)
@@ -166,7 +166,7 @@ fn is_square_to(name: Bounds, edge: Edge) -> Bool {
 }
 
 // Whether another name is in the way, as when one name is typed on two lines.
-fn is_behind_name(room: Room, lettering: Set<Point>, spot: Spot) -> Bool {
+fn is_behind_name(room: Room, spot: Spot, is_lettered: fn(Point) -> Bool) -> Bool {
   start = spot.name_bounds.middle()
   near = room.tables[spot.table_index]
   is_at_side =
@@ -178,5 +178,5 @@ fn is_behind_name(room: Room, lettering: Set<Point>, spot: Spot) -> Bool {
   }
 
   points_between(start, end)
-    .any(at => lettering.has(at) and spot.name_bounds.distance_to(at.bounds()) > 0.0)
+    .any(at => is_lettered(at) and spot.name_bounds.distance_to(at.bounds()) > 0.0)
 }

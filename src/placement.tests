@@ -5,7 +5,7 @@ import ./room { read_room }
 fn placed(sketch: Str) -> Text {
   hall = read_room(sketch)
   lettering = Set.of(hall.names.flat_map(name => name.points()))
-  described = hall.names.map(name => match place(hall, lettering, name.bounds) {
+  described = hall.names.map(name => match place(hall, name.bounds, at => lettering.has(at)) {
     :seated(spot) => "{name.text} {hall.tables[spot.table_index].name} {compass_point(spot.facing)}"
     :ambiguous(doubt, _) => "{name.text} {doubt}"
   })

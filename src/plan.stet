@@ -68,7 +68,7 @@ pub fn Plan.new(take room: Room) -> Plan {
       chair.spot.table_index < room.tables.size and chair.name < room.names.size
     }
 
-    placement = place(room, lettering, phrase.bounds)
+    placement = place(room, phrase.bounds, at => lettering.has(at))
     match decide(placement, keys[name], repeated.has(keys[name])) {
       :seat(spot) => chairs.push(Chair { name, spot, is_held: false })
       :report(reason, spots) => {
