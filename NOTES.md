@@ -5,12 +5,13 @@
 - A name that's the only writing inside a table can't be told from a label, so it becomes the table's name and isn't reported. A name that's typed on two lines at a table's side reads as two guests. A separate guest list would catch both. Is one wanted?
 - A sketch has no scale, so the distances and angles below are our own choices.
 - A circle whose top and bottom are typed in different styles, such as `____` over `'--'`, may look centered between two choices half a line apart. Chairs that are spread equally around either count as evenly seated. Is that right?
+- A swap that's right for the chairs is left out if the retyped sketch would read differently, as when a long name would reach midway to the next table. One whose name has no room at all is suggested, with no warning, and the redrawn sketch may not show its wishes. Should both be suggested, with a note on how to redraw?
 - Should the head table be left alone by default? Today a swap may move anyone who has no wish against it, such as `stays`.
 
 ## Rules that must always hold
 1. Every name gets exactly one seat, or is reported as ambiguous.
 2. Guests who sit back to back at different tables never count as table companions.
-3. A suggested swap never breaks a wish that was already met, whichever of the other suggestions I take.
+3. A suggested swap never breaks a wish that was already met, whichever of the other suggestions I take. The sketch still shows that once I've retyped the names as README.md says, however long they are.
 4. A suggested swap grants the wishes that it says it will.
 5. If you're beside me, opposite me or back to back with me, then the same goes the other way.
 6. Every seated guest gets one place card, in the order that I'd pass the chairs.
@@ -39,7 +40,7 @@ Seats
 - A name is over or under a circle's middle if it comes within a column of it.
 - At a round table that isn't evenly seated, chairs that face 150 or more degrees apart can be opposite.
 - At other tables, the next chair is beside you, even around a corner, unless it's over 20 columns along the edge or faces the opposite way. Opposite chairs have only table between them, and are within 6 columns or 1 row of straight across, or their names overlap.
-- Back to back means facing apart, with the table edges within 32 columns, the names within 3 rows, and no wall or table between. That can happen inside a U, and those guests are companions, but never within a round table.
+- Back to back means facing apart, with the table edges within 32 columns, the names within 3 rows, and no wall or table between, not even another arm of their own. That can happen inside a U, and those guests are companions, but never within a round table.
 - Names within 5 columns of each other are near enough to be beside or back to back, however long they are.
 - Back to back, and opposite except at an evenly seated round table, pair the chairs that are each other's closest match. A tie counts for both.
 - A guest sees something if its middle is within 60 degrees of straight ahead, with no wall, line or other table that has chairs in the way. Everyone sees their own table.
@@ -47,7 +48,9 @@ Seats
 Wishes and swaps
 - A line that can't be read, or names someone or something unknown, stops the check. Every such line is listed.
 - A wish that names an ambiguous guest is unclear. No swap moves its other guest, or uses a held place.
+- No swap is suggested whose retyped name would hide another from its table, or uncover one.
 - Earlier wishes get first pick of swaps. The best swap grants the most wishes, then stays at one table, then uses an empty chair, and then is shortest.
 
 Cards
-- The walk starts at the first landmark with "entrance", "door" or "doors" in its name, or else at the top left, and always goes on to the nearest table.
+- The walk starts at the first landmark with "entrance", "door" or "doors" in its name, or else at the top left, and always goes on to the nearest table. Of two that are equally near, it takes the one that's drawn first.
+- A name that's over a circle, but leans left of its middle, gets that table's last card.

@@ -132,10 +132,20 @@ Swaps that would help (take any or all)
     grants: Carl with Dee
 ```
 
-A swap exchanges two chairs, so retype each name where the other was, keeping one that's over or
-under a circle at its middle, and check again. That may find more, since one run never moves a guest
-twice. A change that only works if several guests move at once, such as taking a couple to another
-table, isn't suggested.
+A swap exchanges two chairs, so retype each name where the other was, and leave `empty` behind if a
+guest moves to an empty chair. If the two differ in length:
+
+- At a table's side, keep the end that's next to the table where it was.
+- Over or under a table, put the middle letter (the left one of two) where the old one's was. If
+  that's past the table's corner, use the corner. If the old name was over or under a circle's
+  middle, use that middle.
+
+A swap isn't suggested if retyping it this way would lose a wish, or make a name ambiguous. But one
+whose name has no room to be typed still is, since it's right for the chairs. Then you have to redraw
+that part, and keep the chairs in line yourself.
+
+Check again afterward. That may find more, since one run never moves a guest twice. A change that
+only works if several guests move at once, such as taking a couple to another table, isn't suggested.
 
 ## What's proved, and what's only tested
 

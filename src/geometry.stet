@@ -86,6 +86,12 @@ pub fn Bounds.height(self) -> Int { (@bottom - @top) * row_height }
 
 pub fn Bounds.middle(self) -> Point { Point { x: (@left + @right) / 2, y: (@top + @bottom) / 2 } }
 
+pub fn Bounds.has(self, at: Point) -> Bool { @left <= at.x <= @right and @top <= at.y <= @bottom }
+
+pub fn Bounds.top_row(self) -> List<Point> {
+  List.filled_by(@width() + 1, dx => @top_left().shifted(dx, 0))
+}
+
 pub fn Point.bounds(self) -> Bounds { Bounds { left: @x, top: @y, right: @x, bottom: @y } }
 
 // The distance between the nearest columns, which is 0 if the two have a column in common.
@@ -100,6 +106,12 @@ pub fn Bounds.rows_to(self, other: Bounds) -> Int {
 // The distance between the nearest points.
 pub fn Bounds.distance_to(self, other: Bounds) -> F64 {
   F64(@columns_to(other)).hypot(F64(@rows_to(other) * row_height))
+}
+
+// This is quicker than `distance_to` for the many things that are far apart.
+pub fn Bounds.is_within(self, distance: F64, other: Bounds) -> Bool {
+  F64(max(@columns_to(other), @rows_to(other) * row_height)) <= distance
+    and @distance_to(other) <= distance
 }
 
 // The points that a straight line passes through, without its two ends.

@@ -57,17 +57,17 @@ pub fn DrawnTable.covers(self, at: Point) -> Bool {
   @floor_space.any(area => area.left <= at.x <= area.right and area.top <= at.y <= area.bottom)
 }
 
-// `gap` is how many blank columns or lines part the name from the rim.
-pub data DrawnChair { table_index: Size, place: Place, gap: Int, name: Text }
+// `gap` is how many blank columns or lines part the name from the rim. One that's over or under its
+// table has its middle letter `slant` columns to the right of its place.
+pub data DrawnChair { table_index: Size, place: Place, gap: Int, name: Text, slant: Int = 0 }
 
-// A name at a table's side ends next to it, and any other has its middle letter at its chair.
 pub fn DrawnChair.name_bounds(self) -> Bounds {
   width = unicode.display_width(@name)
   near = @place.edge.shifted(@place.side.dx * (@gap + 1), @place.side.dy * (@gap + 1))
   left = match @place.side {
     :east => near.x
     :west => near.x - width + 1
-    :north | :south => near.x - (width - 1) / 2
+    :north | :south => near.x + @slant - (width - 1) / 2
   }
 
   Bounds { left, top: near.y, right: left + width - 1, bottom: near.y }
@@ -274,7 +274,7 @@ fn guest_name(edit rng: Rng, number: Int, width: Int) -> Text {
 }
 
 // Whether a chair's name would be clear of the others, and plainly nearest to its own edge.
-fn Hall.is_unmistakable(self, chair: DrawnChair) -> Bool {
+pub fn Hall.is_unmistakable(self, chair: DrawnChair) -> Bool {
   name = chair.name_bounds()
   too_near = name.distance_to(chair.place.edge.bounds()) + 2.0
   own = @tables[chair.table_index]
@@ -293,9 +293,10 @@ fn Hall.is_unmistakable(self, chair: DrawnChair) -> Bool {
 
   hazards.all(at => name.distance_to(at.bounds()) >= too_near) and @chairs.all(other => {
     other_name = other.name_bounds()
-    not do_collide(name, other_name)
-      and name.distance_to(other.path()) > 0.0
-      and other_name.distance_to(chair.path()) > 0.0
+    other.place == chair.place
+      or (not do_collide(name, other_name)
+        and name.distance_to(other.path()) > 0.0
+        and other_name.distance_to(chair.path()) > 0.0)
   })
 }
 

@@ -122,6 +122,67 @@ test "two swaps that are each safe, but not together, aren't both suggested" wit
   })
 }
 
+// Expects a swap to be suggested while `guest` has the name `harmless`, and not with their own.
+fn expect_swap_only_as(sketch: Str, wishes: Str, guest: Str, harmless: Str) {
+  expect check_wishes(sketch, wishes).stdout.ends_with(no_swap)
+  renamed = check_wishes(sketch.replace(guest, harmless), wishes.replace(guest, harmless))
+  expect renamed.stdout.contains("  Swap ")
+}
+
+test "a short name isn't swapped in where only a long one reaches its neighbor" with scenarios {
+  sketch = `
+      Bartholomew Fox Jr.   Alexandria Montague
+    +-------------------------------------------+
+    |                     T                     |
+    +-------------------------------------------+
+      Cy
+    `
+  wishes = "Alexandria Montague stays\nCy beside Alexandria Montague"
+  with_tool(() => expect_swap_only_as(sketch, wishes, "Cy", "Cyrus Fox-Smythe Jr."))
+}
+
+test "a long name isn't swapped in where it would be opposite the wrong guest" with scenarios {
+  sketch = `
+                Al       Bo
+         +--------------------------+          +---+
+         |            T             |          | U | Bartholomew Fox Jr.
+         +--------------------------+          +---+
+                                 Cy
+    `
+  wishes = "Al and Cy stay\nBartholomew Fox Jr. not opposite Cy\nBartholomew Fox Jr. at T"
+  with_tool(() => expect_swap_only_as(sketch, wishes, "Bartholomew Fox Jr.", "Bart"))
+}
+
+test "a long name isn't swapped in where it would be back to back with a foe" with scenarios {
+  sketch = `
+    +---+                                   +---+
+    | L | Al               Uncle Montgomery | R | Bartholomew Fox
+    +---+                                   +---+
+    `
+  wishes = "Bartholomew Fox not back to back with Uncle Montgomery\nBartholomew Fox at L"
+  with_tool(() => expect_swap_only_as(sketch, wishes, "Bartholomew Fox", "Bart"))
+}
+
+test "a long name isn't swapped in where it would be midway between tables" with scenarios {
+  sketch = `
+    +---+             +---+
+    | L | Al          | R | Bartholomew
+    +---+             +---+
+    `
+  with_tool(() => expect_swap_only_as(sketch, "Bartholomew at L", "Bartholomew", "Bart"))
+}
+
+test "a name with no room to be typed is still swapped, since the chair is right" with scenarios {
+  sketch = `
+    +---+         +---+
+    | L | Al   Bo | R | Rosalie
+    +---+         +---+
+    `
+  with_tool(() => {
+    expect check_wishes(sketch, "Rosalie at L").stdout.contains("Swap Rosalie (R) and Al (L)")
+  })
+}
+
 const underscored = `
           Ann
          _____

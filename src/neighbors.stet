@@ -24,10 +24,11 @@ pub fn Neighbors.are(self, relation: Relation, one: Seat, other: Seat) -> Bool {
   claim if result and one.table_index != other.table_index { relation is :back_to_back }
   claim if relation is :companions and one.table_index == other.table_index { result }
 
+  are_companions = one.table_index == other.table_index
   match relation {
-    :companions => one.table_index == other.table_index
-    :beside => has_pair(@beside, one, other)
-    :opposite => has_pair(@opposite, one, other)
+    :companions => are_companions
+    :beside => are_companions and has_pair(@beside, one, other)
+    :opposite => are_companions and has_pair(@opposite, one, other)
     :back_to_back => has_pair(@back_to_back, one, other)
   }
 }
@@ -78,8 +79,8 @@ pub fn Neighbors.new(plan: Plan) -> Neighbors {
 // At a round table, chairs this many degrees apart are across it, even with nobody between them.
 const across_angle = 150
 
-// Limits are measured between chairs, so that swapping in a shorter name doesn't change them. But
-// long names force their chairs apart, so names that all but touch are always close enough.
+// Limits are measured between chairs. But long names force their chairs apart, so names that all
+// but touch are always close enough.
 const touching_names = 5
 
 // How far apart two chairs can be along the edge of a table that isn't round.
@@ -103,7 +104,7 @@ fn find_beside(plan: Plan, shared_table: Table, seats: [Seat]) -> List<Pair> {
 }
 
 // `next` is the first chair clockwise from `spot`.
-fn is_next_to(shared_table: Table, spot: Spot, next: Spot) -> Bool {
+pub fn is_next_to(shared_table: Table, spot: Spot, next: Spot) -> Bool {
   along = next.clockwise - spot.clockwise
   if shared_table.shape is :round { return along.floor_mod(360) < across_angle }
   distance = along.floor_mod(shared_table.perimeter)
@@ -119,7 +120,13 @@ fn edge_taken(spot: Spot) -> Int {
 fn find_opposite(plan: Plan, shared_table: Table, seats: [Seat]) -> List<Pair> {
   claim every pair in result { seats.has(pair.one) and seats.has(pair.other) }
 
-  if shared_table.shape is :round and halfway_pairs(plan, shared_table, seats) is some(pairs) {
+  if shared_table.shape is :round
+      and halfway_pairs(
+        plan,
+        shared_table,
+        seats,
+        (seat, stance) => has_stance(shared_table, plan.spot(seat), stance),
+      ) is some(pairs) {
     return pairs
   }
 
@@ -135,9 +142,27 @@ fn find_opposite(plan: Plan, shared_table: Table, seats: [Seat]) -> List<Pair> {
   best_for_both(candidates)
 }
 
+// Whether two chairs are halfway around from each other, or none if the table isn't evenly seated.
+pub fn are_halfway(
+  plan: Plan,
+  round: Table,
+  seats: [Seat],
+  one: Seat,
+  other: Seat,
+  stands: fn(Seat, Stance) -> Bool,
+) -> Bool? {
+  has_pair(Set.of(try halfway_pairs(plan, round, seats, stands)), one, other)
+}
+
 // Pairs each chair with the one halfway around, or returns none if the table isn't evenly seated.
-// This goes by the lines that the names are on, since their lengths skew their bearings.
-fn halfway_pairs(plan: Plan, round: Table, seats: [Seat]) -> List<Pair>? {
+// This goes by the lines that the names are on, since their lengths skew their bearings. All
+// else that it asks of each is one stance.
+fn halfway_pairs(
+  plan: Plan,
+  round: Table,
+  seats: [Seat],
+  stands: fn(Seat, Stance) -> Bool,
+) -> List<Pair>? {
   claim if result is some(pairs) {
     every pair in pairs { seats.has(pair.one) and seats.has(pair.other) }
   }
@@ -165,49 +190,43 @@ fn halfway_pairs(plan: Plan, round: Table, seats: [Seat]) -> List<Pair>? {
     other: east[east.size - 1 - index],
   })
 
-  names = pairs.map(pair => (plan.spot(pair.one).name_bounds, plan.spot(pair.other).name_bounds))
-  if not are_sides_even(round, names) { return none }
+  // Each pair has a name on either side, as far above the circle's middle as below it.
+  are_sides_even = pairs.all(pair => stands(pair.one, :west) and stands(pair.other, :east))
+    and [round.sag.by_width, round.sag.by_ink].any(sag => pairs.all(pair => {
+      plan.spot(pair.one).name_bounds.top + plan.spot(pair.other).name_bounds.top
+        == round.bounds.top + round.bounds.bottom + sag
+    }))
+
+  if not are_sides_even { return none }
   match ends {
     [] => {}
-    [one, other] if are_over_and_under(round, plan.spot(one), plan.spot(other)) =>
-      pairs.push(Pair { one, other })
+    [one, other] if stands(one, :over) and stands(other, :under) => pairs.push(Pair { one, other })
     else => return none
   }
 
   pairs
 }
 
-// Where a name lies across a circle. This and its line are all that evenness asks of it.
-data Stance { is_west: Bool, is_east: Bool, is_at_middle: Bool }
+// Where a name can be, compared with a circle's middle. A short one can have two of these.
+pub type Stance = west | east | over | under
 
-fn stance(round: Table, name: Bounds) -> Stance {
+pub fn has_stance(round: Table, spot: Spot, stance: Stance) -> Bool {
   Bounds { left, top, right, bottom } = round.bounds
+  name = spot.name_bounds
   middle = Bounds { left: (left + right) / 2, top, right: (left + right + 1) / 2, bottom }
-  Stance {
-    is_west: 2 * name.right < left + right,
-    is_east: 2 * name.left > left + right,
-    // A name may stop a column short of the middle, since nobody centers one exactly.
-    is_at_middle: name.columns_to(middle) <= 1,
+
+  // A name may stop a column short of the middle, since nobody centers one exactly.
+  is_at_middle = name.columns_to(middle) <= 1
+  match stance {
+    :west => 2 * name.right < left + right
+    :east => 2 * name.left > left + right
+    :over => is_at_middle and name.bottom < top
+    :under => is_at_middle and name.top > bottom
   }
 }
 
-// Whether each pair has a name on either side, as far above the circle's middle as below it.
-fn are_sides_even(round: Table, names: [(Bounds, Bounds)]) -> Bool {
-  Bounds { top, bottom, .. } = round.bounds
-  names.all(((west, east)) => stance(round, west).is_west and stance(round, east).is_east)
-    and [round.sag.by_width, round.sag.by_ink].any(sag => {
-      names.all(((west, east)) => west.top + east.top == top + bottom + sag)
-    })
-}
-
-fn are_over_and_under(round: Table, over: Spot, under: Spot) -> Bool {
-  over.name_bounds.bottom < round.bounds.top
-    and under.name_bounds.top > round.bounds.bottom
-    and [over, under].all(spot => stance(round, spot.name_bounds).is_at_middle)
-}
-
 // How far two chairs are from being exactly opposite, or none if they aren't nearly so.
-fn offset_across(shared_table: Table, one: Spot, other: Spot) -> F64? {
+pub fn offset_across(shared_table: Table, one: Spot, other: Spot) -> F64? {
   angle = angle_between(one.facing, other.facing)
   if shared_table.shape is :round {
     return if angle >= across_angle { F64(180 - angle) } else { none }
@@ -244,7 +263,7 @@ fn find_back_to_back(plan: Plan) -> List<Pair> {
     spot = plan.spot(one)
     for other in seats[index + 1..] {
       other_spot = plan.spot(other)
-      if spot.name_bounds.rows_to(other_spot.name_bounds) > back_to_back_rows { break }
+      if not are_rows_near(spot, other_spot) { break }
       if offset_behind(plan.room, spot, other_spot) is some(offset) {
         candidates.push(Candidate { pair: Pair { one, other }, offset })
       }
@@ -254,9 +273,13 @@ fn find_back_to_back(plan: Plan) -> List<Pair> {
   best_for_both(candidates)
 }
 
+pub fn are_rows_near(one: Spot, other: Spot) -> Bool {
+  one.name_bounds.rows_to(other.name_bounds) <= back_to_back_rows
+}
+
 // How far apart two chairs are, or none if they don't back onto each other.
-fn offset_behind(room: Room, one: Spot, other: Spot) -> F64? {
-  if one.name_bounds.rows_to(other.name_bounds) > back_to_back_rows { return none }
+pub fn offset_behind(room: Room, one: Spot, other: Spot) -> F64? {
+  if not are_rows_near(one, other) { return none }
 
   // Everyone at a round table faces its middle, even if their names share a point of its rim.
   if one.table_index == other.table_index and room.tables[one.table_index].shape is :round {

@@ -8,9 +8,7 @@ pub data Phrase { text: Text, bounds: Bounds, is_landmark: Bool = false }
 
 pub fn Phrase.start(self) -> Point { @bounds.top_left() }
 
-pub fn Phrase.points(self) -> List<Point> {
-  List.filled_by(@bounds.right - @bounds.left + 1, dx => @start().shifted(dx, 0))
-}
+pub fn Phrase.points(self) -> List<Point> { @bounds.top_row() }
 
 // Two spellings of a name are the same name if they have the same key.
 pub fn name_key(name: Str) -> Text {

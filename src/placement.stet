@@ -12,6 +12,9 @@ const reach_in_rows = 2
 // A name has to be this much nearer to its table than to any other.
 const clear_margin = 2.0
 
+// A table that's further from a name than this has no bearing on it.
+const farthest_table = F64(reach_in_columns) + 2.0 * clear_margin
+
 // Where a chair stands.
 pub data Spot {
   table_index: Size,
@@ -48,7 +51,7 @@ pub fn place(room: Room, name: Bounds, is_lettered: fn(Point) -> Bool) -> Placem
   for index, near in room.tables {
     invariant every candidate in candidates { candidate.spot.table_index < room.tables.size }
 
-    if name.distance_to(near.bounds) > F64(reach_in_columns) + 2.0 * clear_margin { continue }
+    if not name.is_within(farthest_table, near.bounds) { continue }
     if near.surface.has(name.top_left()) { return :ambiguous(:on_table, []) }
     candidates.push(
       if near.shape is :round {
@@ -165,13 +168,23 @@ fn is_square_to(name: Bounds, edge: Edge) -> Bool {
   }
 }
 
+// Whether a name is to the left or right of its table, and not over or under it.
+pub fn Spot.is_at_side(self, room: Room) -> Bool {
+  near = room.tables[@table_index]
+  @name_bounds.top == @edge.y or (near.shape is :round and @name_bounds.rows_to(near.bounds) == 0)
+}
+
+// Whether some letters on one line are near enough to come between a name and any table that it
+// may be at.
+pub fn could_hide(letters: Bounds, name: Bounds) -> Bool {
+  (letters.top == name.top or letters.left <= name.middle().x <= letters.right)
+    and name.is_within(farthest_table, letters)
+}
+
 // Whether another name is in the way, as when one name is typed on two lines.
 fn is_behind_name(room: Room, spot: Spot, is_lettered: fn(Point) -> Bool) -> Bool {
   start = spot.name_bounds.middle()
-  near = room.tables[spot.table_index]
-  is_at_side =
-    start.y == spot.edge.y or (near.shape is :round and spot.name_bounds.rows_to(near.bounds) == 0)
-  end = if is_at_side {
+  end = if spot.is_at_side(room) {
     Point { ..start, x: spot.edge.x }
   } else {
     Point { ..start, y: spot.edge.y }

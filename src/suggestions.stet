@@ -1,7 +1,9 @@
-// Searches for swaps that help. It only proposes them, and `can_add` decides which are safe.
+// Searches for swaps that help. It only proposes them. `can_add` decides which are safe among the
+// chairs, and a `Retyping` whether the sketch will still show that.
 import ./plan { Plan, Seat }
+import ./retyping { Retyping }
 import ./swaps { Swap, are_safe, can_add }
-import ./wishes { Layout, Wish }
+import ./wishes { Layout, Wish, wishes_by_seat }
 
 // Finds at most one swap for each unmet wish, and earlier wishes get first pick. Only the guests in
 // `movable` seats are moved.
@@ -14,11 +16,12 @@ pub fn suggest(plan: Plan, layout: Layout, wishes: [Wish], movable: Set<Seat>) -
   claim every swap in result { movable.has(swap.one) and movable.has(swap.other) }
 
   by_seat = wishes_by_seat(wishes)
-  var suggested = List<Swap>()
+  var suggested = List<Swap>(), retyping = Retyping(plan)
   for wish in wishes {
     if layout.meets(wish) or suggested.any(swap => swap.grants(layout, wish)) { continue }
     for swap in proposals(plan, layout, by_seat, wish, movable) {
-      if can_add(layout, wishes, suggested, swap) {
+      if can_add(layout, wishes, suggested, swap)
+          and retyping.try_add(plan, layout, by_seat, swap) {
         suggested.push(swap)
         break
       }
@@ -26,19 +29,6 @@ pub fn suggest(plan: Plan, layout: Layout, wishes: [Wish], movable: Set<Seat>) -
   }
 
   suggested
-}
-
-fn guests_of(wish: Wish) -> List<Seat> {
-  if wish.other_guest() is some(other) { [wish.guest, other] } else { [wish.guest] }
-}
-
-fn wishes_by_seat(wishes: [Wish]) -> Map<Seat, List<Wish>> {
-  var by_seat = Map<Seat, List<Wish>>()
-  for wish in wishes {
-    for seat in guests_of(wish) { by_seat.get_or_insert(seat, []).push(wish) }
-  }
-
-  by_seat
 }
 
 data Proposal { swap: Swap, granted: Int, displaces_guest: Bool, distance: F64 }
@@ -57,12 +47,12 @@ fn proposals(
   }
 
   var found = List<Proposal>()
-  for one in guests_of(wish).filter(seat => movable.has(seat)) {
+  for one in wish.guests().filter(seat => movable.has(seat)) {
     for other in movable {
       swap = Swap { one, other }
       if not swap.grants(layout, wish) { continue }
       affected =
-        by_seat[one] + (by_seat.get(other) else []).filter(theirs => not guests_of(theirs).has(one))
+        by_seat[one] + (by_seat.get(other) else []).filter(theirs => not theirs.guests().has(one))
       if affected.any(kept => swap.breaks(layout, kept)) { continue }
       found.push(Proposal {
         swap,

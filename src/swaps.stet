@@ -7,7 +7,7 @@ pub data Swap { one: Seat, other: Seat }
 
 pub fn Swap.moves(self, seat: Seat) -> Bool { seat == @one or seat == @other }
 
-fn Swap.new_seat(self, seat: Seat) -> Seat {
+pub fn Swap.new_seat(self, seat: Seat) -> Seat {
   if seat == @one { @other } else if seat == @other { @one } else { seat }
 }
 

@@ -19,8 +19,21 @@ pub fn Wish.other_guest(self) -> Seat? {
   }
 }
 
-// All that the wishes ask about the chairs. None of it depends on who sits in them.
-pub type Layout { neighbors: Neighbors, views: Map<Sight, Set<Seat>> }
+pub fn Wish.guests(self) -> List<Seat> {
+  if @other_guest() is some(other) { [@guest, other] } else { [@guest] }
+}
+
+pub fn wishes_by_seat(wishes: [Wish]) -> Map<Seat, List<Wish>> {
+  var by_seat = Map<Seat, List<Wish>>()
+  for wish in wishes {
+    for seat in wish.guests() { by_seat.get_or_insert(seat, []).push(wish) }
+  }
+
+  by_seat
+}
+
+// All that the wishes ask about the chairs, as they stand in the sketch.
+pub type Layout { pub readonly neighbors: Neighbors, views: Map<Sight, Set<Seat>> }
 
 // The layout knows the views of just those sights that `wishes` name, from every seat.
 pub fn Layout.new(plan: Plan, wishes: [Wish]) -> Layout {

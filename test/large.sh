@@ -35,3 +35,12 @@ code=0
 "$PROGRAM" check hall wishes > checked || code=$?
 test "$code" -eq 1
 test "$(grep -c '^  Swap ' checked)" -ge $((guests / 8))
+
+# With the A and E guests' names cut short, swaps also change how a chair is typed.
+shorten='s/\([AE]\)0\([0-9]\{3\}\)/\1\2'
+sed "$shorten /g" hall > uneven
+sed "$shorten/g" wishes > uneven_wishes
+code=0
+"$PROGRAM" check uneven uneven_wishes > checked || code=$?
+test "$code" -eq 1
+test "$(grep -c '^  Swap ' checked)" -ge $((guests / 8))

@@ -1,0 +1,235 @@
+// These tests make the suggested swaps as a host would, by retyping the names in a generated hall,
+// and then check the new sketch from scratch.
+import random { Rng }
+import unicode
+import ./geometry { Point }
+import ./halls { DrawnChair, Hall, do_collide, each_hall, table_name }
+import ./neighbors { Neighbors, Relation }
+import ./plan { Plan, Seat }
+import ./report { check }
+import ./room { read_room }
+import ./wish_list { read_wishes }
+import ./wishes { Layout, wishes_by_seat }
+
+// Pushes names off their middles, empties some chairs and makes some names ambiguous.
+fn roughen(edit hall: Hall, edit rng: Rng) {
+  for index in 0..hall.chairs.size {
+    var chair = hall.chairs[index]
+    width = unicode.display_width(chair.name)
+    match rng.below(12) {
+      0 => chair.name = "empty"
+      1 => chair.name = "{chair.name[..2]}/Y"
+      2..=7 => chair.slant = rng.between(-(width / 2), (width - 1) / 2)
+      else => {}
+    }
+
+    if hall.is_unmistakable(chair) { hall.chairs[index] = chair }
+  }
+}
+
+// README.md's rule for typing a name in place of another.
+fn retyped(hall: Hall, chair: DrawnChair, name: Str) -> DrawnChair {
+  was = chair.name_bounds()
+  if chair.place.side is :east | :west or unicode.display_width(name) == was.width() + 1 {
+    return DrawnChair { ..chair, name }
+  }
+
+  drawn = hall.tables[chair.table_index]
+  circle = drawn.bounds()
+  middle = if drawn.shape is not :round {
+    List
+        .filled_by(was.width() + 1, x => Point { x: was.left + x, y: chair.place.edge.y })
+        .filter(at => drawn.covers(at) and not drawn.covers(at.step(chair.place.side)))
+        .min_by(at => (at.x - was.middle().x).abs())?.x
+      else panic("a name is over its table")
+  } else if 2 * was.left - 3 <= circle.left + circle.right <= 2 * was.right + 3 {
+    circle.middle().x
+  } else {
+    was.middle().x
+  }
+
+  DrawnChair { ..chair, name, slant: middle - chair.place.edge.x }
+}
+
+// Returns none if a name would run into something, so that the hall would have to be redrawn.
+fn swapped(hall: Hall, one: Int, other: Int) -> Hall? {
+  var after = hall
+  after.chairs[one] = retyped(hall, hall.chairs[one], hall.chairs[other].name)
+  after.chairs[other] = retyped(hall, hall.chairs[other], hall.chairs[one].name)
+  for index in [one, other] {
+    name = after.chairs[index].name_bounds()
+    drawing = after.wall + after.tables.flat_map(drawn => drawn.rim.keys())
+    if after.chairs.count(chair => do_collide(name, chair.name_bounds())) > 1
+        or drawing.any(at => name.distance_to(at.bounds()) == 0.0) {
+      return none
+    }
+  }
+
+  after
+}
+
+const verbs: List<Text> = ["beside", "opposite", "back to back with", "apart from", "with"]
+
+// Half of these wishes are about guests who are neighbors or nearly so, which retyping could upset.
+// The rest would put someone else in such a guest's place, and so call for swaps.
+fn make_wishes(hall: Hall, edit rng: Rng) -> List<Text> {
+  seating = Plan(read_room(hall.sketch()))
+  neighbors = Neighbors(seating)
+  guests = seating.seats().filter(seat => seating.occupant(seat) is :guest)
+  var wishes = List<Text>()
+  if guests.size < 2 { return wishes }
+  for _ in 0..rng.between(1, guests.size) {
+    seat = guests[rng.below(guests.size)]
+    nearest =
+      guests.sorted_by(other => seating.spot(seat).edge.distance_to(seating.spot(other).edge))
+    close = (neighbors.linked_to(seat) + nearest.first_items(4)).filter(
+      other => other != seat and guests.has(other)
+    )
+    other = seating.label(close[rng.below(close.size)])
+    sought = table_name(rng.below(hall.tables.size))
+    wanted = match rng.below(16) {
+      0..=10 => "{verbs[rng.below(9) / 2]} {other}"
+      11 | 12 => "sees the band"
+      13 => "sees {sought}"
+      14 => "at {sought}"
+      else => "stays"
+    }
+
+    wish = read_wishes(seating, "{seating.label(seat)} {wanted}")[0].wish() else panic("it's clear")
+    is_met = Layout(seating, [wish]).meets(wish)
+    guest = seating.label(if rng.below(2) == 0 { guests[rng.below(guests.size)] } else { seat })
+    if guest != other {
+      wishes.push("{guest} {if is_met { "" } else { "not " }}{wanted}")
+    }
+  }
+
+  wishes
+}
+
+fn checked(hall: Hall, wishes: [Text]) -> Text {
+  seating = Plan(read_room(hall.sketch()))
+  check(seating, read_wishes(seating, wishes.join("\n"))).text
+}
+
+fn lines_after(text: Str, prefix: Str) -> List<Text> {
+  text.lines().filter_map(line => line.trim().strip_prefix(prefix).map(rest => "{rest.trim()}"))
+}
+
+data Suggestion { one: Int, other: Int, grants: List<Text> }
+
+fn suggestions_in(hall: Hall, advice: Str) -> List<Suggestion> {
+  advice.replace("  Move ", "  Swap ").split_text("  Swap ")[1..].map(text => {
+    line = text.lines()[0]
+    one = hall.chairs.find_where(chair => line.starts_with("{chair.name} ("))
+    other = hall.chairs.find_where(chair => {
+      line.contains(" and {chair.name} (")
+        or line.contains(" on {chair.name_bounds().top_left().describe()} (")
+    })
+
+    Suggestion {
+      one: one else panic("a guest is moved"),
+      other: other else panic("a chair is named"),
+      grants: lines_after(text, "grants: "),
+    }
+  })
+}
+
+test "retyping any of the swaps, with names of any length, keeps the met and the promised wishes" (
+  seed: u64,
+) {
+  var hall = each_hall(seed), rng = random.new(hall.sketch().size)
+  roughen(edit hall, edit rng)
+  wishes = make_wishes(hall, edit rng)
+  advice = checked(hall, wishes)
+  suggestions = suggestions_in(hall, advice)
+  for quarters_taken in 1..=4 {
+    var after = hall, promised = lines_after(advice, "met ")
+    for suggestion in suggestions {
+      if rng.below(4) >= quarters_taken { continue }
+      after = swapped(after, suggestion.one, suggestion.other) else continue
+      promised.extend(suggestion.grants)
+    }
+
+    met = lines_after(checked(after, wishes), "met ")
+    lost = promised.filter(wish => not met.has(wish))
+    hall.show_if(not lost.is_empty())
+    after.show_if(not lost.is_empty())
+    expect lost == []
+  }
+}
+
+// The seats that a swap may use, each with its index in the hall.
+fn open_chairs(hall: Hall, seating: Plan) -> List<(Seat, Int)> {
+  seating.seats().filter(seat => seating.occupant(seat) is not :unknown).map(seat => {
+    index = hall.chairs.find_where(chair => chair.name_bounds() == seating.spot(seat).name_bounds)
+    (seat, index else panic("a seat was drawn"))
+  })
+}
+
+test "whichever accepted swaps are retyped, every chair and relation is read as was foreseen" (
+  seed: u64,
+) {
+  var hall = each_hall(seed), rng = random.new(hall.sketch().size)
+  roughen(edit hall, edit rng)
+  seating = Plan(read_room(hall.sketch()))
+  layout = Layout(seating, [])
+  var chairs = open_chairs(hall, seating), retyping = Retyping(seating)
+  var after = hall, taken = List<Swap>()
+  rng.shuffle(edit chairs)
+  for pair in chairs.chunks(2) {
+    [(one, one_index), (other, other_index)] = pair else continue
+    if retyping.try_add(seating, layout, Map(), Swap { one, other }) and rng.below(3) > 0 {
+      after = swapped(after, one_index, other_index) else continue
+      taken.push(Swap { one, other })
+    }
+  }
+
+  reread = Plan(read_room(after.sketch()))
+  foreseen = seating.seats().map(seat => retyping.reading(seating, seat, taken))
+  is_as_foreseen = reread.ambiguities == seating.ambiguities
+    and foreseen.all(reading => reread.spot(reading.seat) == reading.spot)
+  hall.show_if(not is_as_foreseen)
+  after.show_if(not is_as_foreseen)
+  expect is_as_foreseen
+
+  neighbors = Neighbors(reread)
+  for index, one in foreseen {
+    for other in foreseen[..index] {
+      for relation in Relation.all {
+        answer = retyping.readings.are(seating, relation, one, other) else continue
+        expect answer == neighbors.are(relation, one.seat, other.seat)
+      }
+    }
+  }
+}
+
+test "a swap that can be retyped is only refused if that loses a wish, or changes who is ambiguous" (
+  seed: u64,
+) {
+  var hall = each_hall(seed), rng = random.new(hall.sketch().size)
+  roughen(edit hall, edit rng)
+  seating = Plan(read_room(hall.sketch()))
+  text = make_wishes(hall, edit rng).join("\n")
+  wishes = read_wishes(seating, text).filter_map(entry => entry.wish())
+  layout = Layout(seating, wishes)
+  chairs = open_chairs(hall, seating)
+  if chairs.size < 2 { return }
+  for _ in 0..10 {
+    [(one, one_index), (other, other_index)] = rng.sample(chairs, 2) else panic("two were drawn")
+    swap = Swap { one, other }
+    after = swapped(hall, one_index, other_index) else continue
+    kept = wishes.filter(wish => not swap.breaks(layout, wish))
+    var retyping = Retyping(seating)
+    if retyping.try_add(seating, layout, wishes_by_seat(kept), swap) { continue }
+
+    reread = Plan(read_room(after.sketch()))
+    promised = kept.map(wish => swap.apply(wish)).filter(wish => layout.meets(wish))
+    new_layout = Layout(reread, promised)
+    is_justified = reread.ambiguities != seating.ambiguities
+      or reread.seats() != seating.seats()
+      or promised.any(wish => not new_layout.meets(wish))
+    hall.show_if(not is_justified)
+    after.show_if(not is_justified)
+    expect is_justified
+  }
+}
