@@ -18,6 +18,19 @@ test "the walk around a U passes through its inside" {
   expect labels(plan, 0) == "A B C D E F G H I J"
 }
 
+test "a name that's midway across both ends of a U sits at the one that the walk reaches first" {
+  plan = Plan(read_room(`
+    +-------------+
+    |             |
+    |  +-------+  |
+    |  |       |  |
+    |  | Al    |  |
+    +--+       +--+
+      Bartholomew
+    `))
+  expect labels(plan, 0) == "Bartholomew Al"
+}
+
 test "a name that's typed twice, or may be two people, is ambiguous" {
   plan = Plan(read_room(`
      Sam  empty  Al & Bo

@@ -2,7 +2,6 @@
 // and then check the new sketch from scratch.
 import random { Rng }
 import unicode
-import ./geometry { Point }
 import ./halls { DrawnChair, Hall, do_collide, each_hall, table_name }
 import ./neighbors { Neighbors, Relation }
 import ./plan { Plan, Seat }
@@ -37,11 +36,10 @@ fn retyped(hall: Hall, chair: DrawnChair, name: Str) -> DrawnChair {
   drawn = hall.tables[chair.table_index]
   circle = drawn.bounds()
   middle = if drawn.shape is not :round {
-    List
-        .filled_by(was.width() + 1, x => Point { x: was.left + x, y: chair.place.edge.y })
-        .filter(at => drawn.covers(at) and not drawn.covers(at.step(chair.place.side)))
-        .min_by(at => (at.x - was.middle().x).abs())?.x
-      else panic("a name is over its table")
+    edges = drawn.rim.keys()
+      .filter(at => at.y == chair.place.edge.y and was.left <= at.x <= was.right)
+      .filter(at => not drawn.covers(at.step(chair.place.side)))
+    edges.min_by(at => (at.x - was.middle().x).abs())?.x else panic("a name is over its table")
   } else if 2 * was.left - 3 <= circle.left + circle.right <= 2 * was.right + 3 {
     circle.middle().x
   } else {
