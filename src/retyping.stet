@@ -65,8 +65,9 @@ fn Retyping.try_retype(edit self, plan: Plan, seat: Seat, source: Seat) -> Bool 
 
   names = plan.room.names.map(name => name.bounds) + changes.map(change => change.after)
   spot.table_index == seat.table_index and names.all(name => {
-    not (could_hide(before, name) or could_hide(after, name))
-      or @sure_placement(plan, changes, name) is not none
+    is_exposed =
+      (could_hide(before, name) or could_hide(after, name)) and name != before and name != after
+    not is_exposed or @sure_placement(plan, changes, name) is not none
   })
 }
 
