@@ -172,6 +172,45 @@ test "a long name isn't swapped in where it would be midway between tables" with
   with_tool(() => expect_swap_only_as(sketch, "Bartholomew at L", "Bartholomew", "Bart"))
 }
 
+const overlapping = `
+                      Alan
+    +----------------------------------------+        +---+
+    |                   T                    |   Dana | U | Cyrus Fox-Smyth
+    +----------------------------------------+        +---+
+               Ed        Bartholomew Fox
+  `
+
+test "a long name isn't swapped in where it would come between two other guests" with scenarios {
+  wishes = "Alan opposite Bartholomew Fox\nCyrus Fox-Smyth at T"
+  with_tool(() => expect_swap_only_as(overlapping, wishes, "Cyrus Fox-Smyth", "Cyrus"))
+}
+
+test "a long name isn't swapped in where it would come between two other backs" with scenarios {
+  sketch = `
+                                            +---+
+    +---+                                Ed | R |
+    |   |                                   +---+
+    | L | Alan Smith
+    |   |                                   +---+
+    |   |                                   |   |
+    +---+              Bartholomew Fox-Holt | S | Cyrus Fox-Smythe III
+                                            +---+
+    `
+  wishes = "Alan Smith back to back with Bartholomew Fox-Holt\nCyrus Fox-Smythe III at R"
+  with_tool(() => expect_swap_only_as(sketch, wishes, "Cyrus Fox-Smythe III", "Cyrus"))
+}
+
+test "a long name isn't swapped in where it would undo what an earlier swap grants" with scenarios {
+  wishes = "Bartholomew Fox stays\nDana opposite Bartholomew Fox\nCyrus Fox-Smyth at T"
+  with_tool(() => {
+    expect check_wishes(overlapping, wishes).stdout.count("  Swap ") == 1
+    expect check_wishes(
+      overlapping.replace(" Fox-Smyth", ""),
+      wishes.replace(" Fox-Smyth", ""),
+    ).stdout.count("  Swap ") == 2
+  })
+}
+
 test "a name with no room to be typed is still swapped, since the chair is right" with scenarios {
   sketch = `
     +---+         +---+

@@ -176,7 +176,10 @@ test "whichever accepted swaps are retyped, every chair and relation is read as 
   rng.shuffle(edit chairs)
   for pair in chairs.chunks(2) {
     [(one, one_index), (other, other_index)] = pair else continue
-    if retyping.try_add(seating, layout, Map(), Swap { one, other }) and rng.below(3) > 0 {
+    before = (retyping.swaps, retyping.readings.retyped)
+    if not retyping.try_add(seating, layout, Map(), Swap { one, other }) {
+      expect (retyping.swaps, retyping.readings.retyped) == before
+    } else if rng.below(3) > 0 {
       after = swapped(after, one_index, other_index) else continue
       taken.push(Swap { one, other })
     }

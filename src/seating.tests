@@ -3,6 +3,7 @@ import ./geometry { Bounds, Point }
 import ./halls { DrawnChair, DrawnTable, Hall, each_hall, table_name }
 import ./neighbors { Neighbors, Relation }
 import ./plan { Plan }
+import ./report
 import ./room { read_room }
 
 test "every table of a hall is found with its shape, and every guest is seated at theirs" (
@@ -232,4 +233,40 @@ test "guests are with, beside, opposite and back to back with just those that th
 
   hall.show_if(not mistakes.is_empty())
   expect mistakes == []
+}
+
+const compass: List<Text> = [
+  "north", "northeast", "east", "southeast", "south", "southwest", "west", "northwest",
+]
+
+test "seats prints each guest once, with the way that they face and all of their neighbors" (
+  seed: u64,
+) {
+  hall = each_hall(seed)
+  seating = Plan(read_room(hall.sketch()))
+  neighbors = Neighbors(seating)
+  seats = hall.seats_in(seating)
+  rows = report.seats(seating).text
+    .lines()
+    .filter(line => line.starts_with("  "))
+    .map(
+      line => line.split_text("  ").map(cell => "{cell.trim()}").filter(cell => not cell.is_empty())
+    )
+  expect rows.size == seats.size
+  for index, seat in seats {
+    row = rows.first_where(cells => cells[0] == hall.chairs[index].name)
+      else panic("a guest has a row")
+    facing = compass.find(row[1].trim_prefix("faces ")) else panic("a point of the compass")
+    expect turn(45 * facing, seating.spot(seat).facing) <= 22
+    for relation in [Relation.beside, :opposite, :back_to_back] {
+      listed = row[2..]
+        .flat_map(cell => cell.split_text("; ").map(part => "{part}"))
+        .filter(part => part.starts_with(relation.text))
+        .flat_map(part => part[relation.text.size + 1..].split_text(" and ").map(name => "{name}"))
+      expected = seats
+        .filter(other => neighbors.are(relation, seat, other))
+        .map(other => seating.label(other))
+      expect listed.sorted() == expected.sorted()
+    }
+  }
 }
