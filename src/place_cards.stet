@@ -29,13 +29,8 @@ pub fn card_lists(plan: Plan) -> List<CardList> {
   var lists = List<CardList>(), card_count = 0
   for done, table_index in order {
     invariant lists.map(list => list.table_index) == order[..done]
-    invariant every list in lists {
-      list.stops.map(stop => stop.seat) == plan.seats_around(list.table_index)
-    }
 
     invariant card_count == count_cards(whole_walk(lists))
-    invariant are_numbered(whole_walk(lists), 0)
-    invariant every stop in whole_walk(lists) { is_right(plan, stop) }
     invariant every index, chair in plan.chairs {
       whole_walk(lists).count(stop => stop.seat.chair == index)
         == order[..done].count(visited => visited == chair.spot.table_index)
@@ -43,7 +38,6 @@ pub fn card_lists(plan: Plan) -> List<CardList> {
 
     stops = number_cards(plan, plan.seats_around(table_index), card_count)
     spec walked = whole_walk(lists)
-    spec added = stops
     proof numbering_goes_on(walked, stops)
     prove every index in 0..plan.chairs.size {
       stops.count(stop => stop.seat.chair == index)
@@ -54,10 +48,8 @@ pub fn card_lists(plan: Plan) -> List<CardList> {
 
     card_count += stops.count(stop => stop.card is not none)
     lists.push(CardList { table_index, stops })
-    prove whole_walk(lists) == walked + added
   }
 
-  prove order[..order.size] == order
   prove every index in 0..plan.chairs.size {
     whole_walk(lists).count(stop => stop.seat.chair == index) == 1
   }
@@ -78,10 +70,8 @@ fn number_cards(plan: Plan, seats: [Seat], earlier_cards: Size) -> List<Stop> {
   claim are_numbered(result, earlier_cards)
 
   var stops = List<Stop>(), card_count = earlier_cards
-  for done, seat in seats {
-    invariant stops.map(stop => stop.seat) == seats[..done]
+  for seat in seats {
     invariant card_count == earlier_cards + count_cards(stops)
-    invariant are_numbered(stops, earlier_cards)
 
     needs_card = plan.occupant(seat) is :guest
     if needs_card { card_count += 1 }
@@ -127,14 +117,6 @@ proof fn numbering_goes_on(walked: [Stop], stops: [Stop]) {
   require are_numbered(walked, 0), are_numbered(stops, count_cards(walked))
 
   claim are_numbered(walked + stops, 0)
-
-  prove every index in 0..walked.size { (walked + stops)[..index] == walked[..index] }
-  prove every index in walked.size..walked.size + stops.size {
-    count_cards((walked + stops)[..index])
-      == count_cards(walked) + count_cards(stops[..index - walked.size])
-  } by {
-    prove (walked + stops)[..index] == walked + stops[..index - walked.size]
-  }
 }
 
 proof fn passes_own_chairs(plan: Plan, table_index: Size, stops: [Stop], index: Int) {

@@ -63,11 +63,6 @@ pub fn Plan.new(take room: Room) -> Plan {
         == if other < name { 1 } else { 0 }
     }
 
-    invariant every chair in chairs { chair.is_held or is_unique(keys, chair.name) }
-    invariant every chair in chairs {
-      chair.spot.table_index < room.tables.size and chair.name < room.names.size
-    }
-
     placement = place(room, phrase.bounds, at => lettering.has(at))
     match decide(placement, keys[name], repeated.has(keys[name])) {
       :seat(spot) => chairs.push(Chair { name, spot, is_held: false })
