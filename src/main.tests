@@ -172,42 +172,55 @@ test "a long name isn't swapped in where it would be midway between tables" with
   with_tool(() => expect_swap_only_as(sketch, "Bartholomew at L", "Bartholomew", "Bart"))
 }
 
-const overlapping = `
-                      Alan
-    +----------------------------------------+        +---+
-    |                   T                    |   Dana | U | Cyrus Fox-Smyth
-    +----------------------------------------+        +---+
-               Ed        Bartholomew Fox
-  `
-
 test "a long name isn't swapped in where it would come between two other guests" with scenarios {
+  sketch = `
+                      Alan
+    +----------------------------------------+    +---+
+    |                   T                    |    | U | Cyrus Fox-Smyth
+    +----------------------------------------+    +---+
+               Ed        Bartholomew Fox
+    `
   wishes = "Alan opposite Bartholomew Fox\nCyrus Fox-Smyth at T"
-  with_tool(() => expect_swap_only_as(overlapping, wishes, "Cyrus Fox-Smyth", "Cyrus"))
+  with_tool(() => expect_swap_only_as(sketch, wishes, "Cyrus Fox-Smyth", "Cyrus"))
 }
 
-test "a long name isn't swapped in where it would come between two other backs" with scenarios {
+test "a long name isn't swapped in where it would change who else is opposite at a circle"
+    with scenarios {
   sketch = `
-                                            +---+
-    +---+                                Ed | R |
-    |   |                                   +---+
-    | L | Alan Smith
-    |   |                                   +---+
-    |   |                                   |   |
-    +---+              Bartholomew Fox-Holt | S | Cyrus Fox-Smythe III
-                                            +---+
+     Ed
+        ____          +---+
+     D /    \ A       | U | Cyrus Fox Jr.
+    C |  T   | B      +---+
+       '----'
+         Fi
     `
+  wishes = "A, D and Fi stay\nB opposite C\nCyrus Fox Jr. at T"
+  with_tool(() => expect_swap_only_as(sketch, wishes, "Cyrus Fox Jr.", "Cy"))
+}
+
+const backs = `
+                                          +---+
+  +---+                                Ed | R |
+  |   |                                   +---+    +---+
+  | L | Alan Smith                                 | U | Cyrus Fox-Smythe III
+  |   |                                   +---+    |   | Dana Smith
+  |   |                                   |   |    +---+
+  +---+              Bartholomew Fox-Holt | S |
+                                          +---+
+  `
+
+test "a long name isn't swapped in where it would come between two other backs" with scenarios {
   wishes = "Alan Smith back to back with Bartholomew Fox-Holt\nCyrus Fox-Smythe III at R"
-  with_tool(() => expect_swap_only_as(sketch, wishes, "Cyrus Fox-Smythe III", "Cyrus"))
+  with_tool(() => expect_swap_only_as(backs, wishes, "Cyrus Fox-Smythe III", "Cyrus"))
 }
 
 test "a long name isn't swapped in where it would undo what an earlier swap grants" with scenarios {
-  wishes = "Bartholomew Fox stays\nDana opposite Bartholomew Fox\nCyrus Fox-Smyth at T"
+  wishes = "Dana Smith back to back with Bartholomew Fox-Holt\nCyrus Fox-Smythe III at R"
   with_tool(() => {
-    expect check_wishes(overlapping, wishes).stdout.count("  Swap ") == 1
-    expect check_wishes(
-      overlapping.replace(" Fox-Smyth", ""),
-      wishes.replace(" Fox-Smyth", ""),
-    ).stdout.count("  Swap ") == 2
+    expect check_wishes(backs, wishes).stdout.count("  Swap ") == 1
+    shortened =
+      check_wishes(backs.replace(" Fox-Smythe III", ""), wishes.replace(" Fox-Smythe III", ""))
+    expect shortened.stdout.count("  Swap ") == 2
   })
 }
 
