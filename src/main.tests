@@ -203,9 +203,9 @@ const backs = `
   +---+                                Ed | R |
   |   |                                   +---+    +---+
   | L | Alan Smith                                 | U | Cyrus Fox-Smythe III
-  |   |                                   +---+    |   | Dana Smith
-  |   |                                   |   |    +---+
-  +---+              Bartholomew Fox-Holt | S |
+  |   |                                   +---+    +---+
+  |   |                                   |   |
+  +---+              Bartholomew Fox-Holt | S | Dana Smith
                                           +---+
   `
 
