@@ -141,29 +141,47 @@ guest moves to an empty chair. If the two differ in length:
   middle, use that middle.
 
 A swap isn't suggested if retyping it this way would lose a wish, or make a name ambiguous. But one
-whose name has no room to be typed still is, since it's right for the chairs. Then you have to redraw
-that part, and keep the chairs in line yourself.
+whose name has no room to be typed still is, since it's right for the chairs. Then you have to
+redraw that part, and keep the chairs in line yourself.
 
 Check again afterward. That may find more, since one run never moves a guest twice. A change that
-only works if several guests move at once, such as taking a couple to another table, isn't suggested.
+only works if several guests move at once, such as taking a couple to another table, isn't
+suggested.
 
 ## What's proved, and what's only tested
 
-Proved, for every input:
+Proved, for every input on which the command finishes:
 
 - Every name that was found gets exactly one seat or one entry among the ambiguous names, never
-  both. Finding the names, choosing their seats and printing them are only tested.
+  both. Finding the names and choosing their seats are only tested.
+- Each of those names is on exactly one place card, unless it's ambiguous or `empty`, and then it's
+  on none. The cards are numbered from 1 along the walk, with no gap. Each gets a row with the name
+  as it was typed. Putting the numbers in those rows, and joining the rows into the page, are only
+  tested.
+- The walk visits each table once, and never passes over a nearer table for a further one. It passes
+  each of a table's chairs once, in the order of their positions around it. Finding the entrance,
+  and measuring those distances and positions, are only tested.
 - Seats at different tables never count as with, beside or opposite each other, in a wish either.
   Telling one table from another in the drawing is only tested.
 - With, beside, opposite and back to back always go both ways.
-- Whichever of the suggested swaps you make, every wish that was met still is, and each swap still
-  grants what it would alone, which is at least one wish. This takes the chairs to stay where they
-  are. Reading a retyped sketch is only tested, with names of equal length, and with names of any
-  length for who is opposite at an evenly seated round table.
-- The walk visits each table once, and passes each of that table's chairs once. Its order is only
-  tested.
+- Unless the wishes are refused, every line but a blank one or a comment gives at least one wish,
+  and all that it gives reach the check. Telling a comment from a wish, and splitting a line into
+  its guests and what they want, are only tested.
+- Whichever of the suggested swaps you make, each of those wishes that was met still is, and each
+  swap still grants what it would alone, which is at least one wish. No swap moves the guest of an
+  unclear wish, or uses a held place. This takes the chairs to stay where they are, and stops where
+  the verdicts and the swaps are put into words.
 
-Also only tested: the tables' shapes, which way guests face, who is beside, opposite or back to back,
-views, reading the wishes, and that a swap is found whenever a single safe one would help. The tests
-use hand-drawn, generated and damaged sketches, evenly seated circles typed in twelve styles, and a
-hall of 3,200 guests.
+Checked on every run: that each swap's wishes survive retyping its names, along with any of the
+other swaps. That check isn't proved. It's tested by retyping names up to 22 columns wide and
+reading the sketch again, for every kind of wish. It can't cover a name that has no room, or one
+that's typed somewhere other than this page says.
+
+Also only tested: the tables' shapes, which way guests face, who is beside, opposite or back to
+back, views, all that `seats` prints, and that a swap is found whenever a single safe one would help
+and the names are of equal length. The tests use:
+
+- generated halls, which are compared with plain versions of the rules. They have circles in twelve
+  styles, long tables with chairs on all sides, Us that open any way, and walls
+- hand-drawn and damaged sketches, and evenly seated circles
+- a hall of 3,200 guests
