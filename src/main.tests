@@ -437,3 +437,12 @@ test "a reader that goes away ends the tool with 141" with scenarios {
     expect process.wait_for_exit(1m) == 141
   })
 }
+
+test "a flower in a table's label doesn't part its guests" with scenarios {
+  sketch = `
+       +----------+
+    Al | Roses 🌹 | Bo
+       +----------+
+    `
+  with_tool(() => expect_all_met(sketch, ["Al with Bo", "Al opposite Bo", "Bo at Roses"]))
+}
