@@ -25,6 +25,7 @@ Text
 
 Tables
 - A gap of one column in an outline is closed. A wider one, or a label typed into the outline, leaves it open.
+- Stars, dashes, emoji and the like around a label are ornaments, and no part of the table's name or outline.
 - Shapes that share a side are one table. A shape with another inside it is a room's wall. One that holds only bracketed words is a landmark.
 - A table with curved sides or corners is round, unless it's more than about twice as long as wide. One with a hollow is U-shaped. Any other is long.
 - A circle's middle is where it looks to be. Underscores and dots lie at the foot of their line, and overlines and quotes at its head, which can move the middle by half a line. Guests face that middle if the circle's widest lines lean the same way.

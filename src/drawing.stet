@@ -1,5 +1,5 @@
-// Finds the shapes in a sketch. A stroke is any mark that isn't writing, and a figure is a group of
-// strokes that touch.
+// Finds the shapes in a sketch. A stroke is any mark that isn't writing or an ornament, and a
+// figure is a group of strokes that touch.
 import graph { UnionFind }
 import ./geometry { Point }
 import ./grid { Grid }
@@ -56,7 +56,7 @@ pub fn find_drawing(grid: Grid, phrases: [Phrase]) -> Drawing {
   drawing
 }
 
-// Tables are pushed together to make a long one or a U. A mere "!" in a label can also cut a narrow
+// Tables are pushed together to make a long one or a U. A mere "(" in a label can also cut a narrow
 // table in two, and mustn't part its guests.
 fn join_sections(sections: [Outline]) -> List<Outline> {
   var groups = UnionFind(), first_at = Map<Point, Size>()
@@ -76,7 +76,29 @@ fn join_sections(sections: [Outline]) -> List<Outline> {
 
 fn find_strokes(grid: Grid, phrases: [Phrase]) -> Set<Point> {
   writing = Set.of(phrases.flat_map(phrase => phrase.points()))
-  Set.of(grid.points().filter(at => not grid.glyph(at).is_space() and not writing.has(at)))
+  marks = Set.of(grid.points().filter(at => not grid.glyph(at).is_space() and not writing.has(at)))
+  marks.filter(at => not is_ornament(grid, marks, at))
+}
+
+// Whether a mark is just squeezed between two lines, as a label's stars are in a narrow table. As a
+// stroke, it would cut the table in two.
+fn is_ornament(grid: Grid, marks: Set<Point>, at: Point) -> Bool {
+  [-1, 1].all(dy => {
+    line = grid.glyph(at.shifted(0, dy))
+    [-1, 1].all(dx => grid.glyph(at.shifted(dx, dy)) == line)
+      and marks.has(at.shifted(0, dy))
+      and not could_be_side(grid.glyph(at), line)
+  })
+}
+
+// Whether a mark could be the side of a shape whose top or bottom is drawn with `line`.
+fn could_be_side(mark: Char, line: Char) -> Bool {
+  match mark {
+    '-' | '_' | '=' | '~' | '─' | '━' | '═' => false
+    '|' | '¦' | ':' | '+' | '/' | '\\' | '(' | ')' | '[' | ']' | '{' | '}' => true
+    '\u{2500}'..='\u{259f}' => true  // These are the box-drawing characters and the blocks.
+    else => mark == line
+  }
 }
 
 // Joins loose ends that miss each other by one column, as they often do in a typed circle.

@@ -75,7 +75,8 @@ test "shapes that share a side are one" {
     | |  |  | Hi! |
     +-+--+  +-----+
     `
-  expect areas(sketch) == [3, 4]
+  expect areas(sketch) == [3, 5]
+  expect areas(sketch.replace("!", ")")) == [3, 4]
 }
 
 test "a shape around another is a room's wall" {
