@@ -446,3 +446,31 @@ test "a flower in a table's label doesn't part its guests" with scenarios {
     `
   with_tool(() => expect_all_met(sketch, ["Al with Bo", "Al opposite Bo", "Bo at Roses"]))
 }
+
+test "a wall is still a wall when a table stands against it" with scenarios {
+  sketch = `
+    +-----+-------+----------+------------------+
+    |     | Head  |          |                  |
+    |     +-------+          |                  |
+    |                        |                  |
+    |    +---+               |         +---+    |
+    |    | L | Al            |      Bo | R | Cy |
+    |    +---+               |         +---+    |
+    |                        |                  |
+    +------    --------------+------    --------+
+    `
+  with_tool(() => expect_all_met(sketch, ["Al apart from Bo", "Cy not sees L"]))
+}
+
+test "a star after a name isn't a wall, even in a closed room" with scenarios {
+  sketch = `
+    +-------------------------+
+    |                         |
+    |  +---+          +---+   |
+    |  | L | Jo*  Ray | R |   |
+    |  +---+          +---+   |
+    |                         |
+    +-------------------------+
+    `
+  with_tool(() => expect_all_met(sketch, ["Jo back to back with Ray"]))
+}
