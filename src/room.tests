@@ -1,4 +1,5 @@
 import unicode
+import ./halls { each_hall }
 
 fn tables_of(sketch: Str) -> Text {
   read_room(sketch).tables
@@ -173,4 +174,48 @@ test "tables that touch stay apart, whatever they're drawn with" {
       "##########\n# A ## B #\n##########",
     )
   ) == "A: long; B: long"
+}
+
+fn frame(around: Bounds) -> List<Point> {
+  rows = around.bottom - around.top
+  west = List.filled_by(rows, dy => around.top_left().shifted(0, dy))
+  around.top_row().flat_map(at => [at, at.shifted(0, rows)])
+    + west.flat_map(at => [at, at.shifted(around.width(), 0)])
+}
+
+test "a hall's walls are just those that were drawn, whatever touches them or stands in it" (
+  seed: u64,
+  has_doorway: Bool,
+  has_sideboard: Bool,
+) {
+  var hall = each_hall(seed)
+  hall.landmarks = []
+  tables = Bounds.enclosing(hall.tables.flat_map(drawn => drawn.rim.keys()))
+  outer = Bounds { left: 0, top: 0, right: tables.right + 30, bottom: tables.bottom + 9 }
+  hall.wall.extend(frame(outer).filter(at => not (has_doorway and at.y == 0 and 3 < at.x < 9)))
+  var expected = Set.of(hall.wall)
+  if has_sideboard {
+    sideboard = frame(Bounds { left: 3, top: outer.bottom - 2, right: 9, bottom: outer.bottom })
+    hall.wall.extend(sideboard)
+    expected.retain(at => not sideboard.has(at))
+  }
+
+  hall.wall.push(Point { x: 2, y: 3 })  // This one is only a stray mark.
+  room = read_room(hall.sketch())
+  found = Set.of(room.obstacles.keys().filter(at => room.obstacles[at] is :wall))
+  hall.show_if(found != expected)
+  expect (expected.difference(found).size, found.difference(expected).size) == (0, 0)
+}
+
+test "a table's thick sides, its chairs and a line from a name to it aren't walls" {
+  room = read_room(`
+              [_][_][_]
+            ++========++
+          []||        ||
+          []||   T    ||<------ Al
+          []||        ||
+          []||        ||
+            ++========++
+    `)
+  expect room.open_lines.is_empty() and not room.obstacles.values().has(:wall)
 }
