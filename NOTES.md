@@ -27,6 +27,7 @@ Tables
 - A gap of one column in an outline is closed. A wider one, or a label typed into the outline, leaves it open.
 - Stars, dashes, emoji and the like around a label are ornaments, and no part of the table's name or outline.
 - Shapes that share a side are one table. A shape with another inside it is a room's wall. One that holds only bracketed words is a landmark.
+- A line that touches a closed shape is a wall too, unless it stays within 12 columns and 1 row of one, as a drawn chair or a pointer from a name does. Fewer than four marks together are never a line.
 - A table with curved sides or corners is round, unless it's more than about twice as long as wide. One with a hollow is U-shaped. Any other is long.
 - A circle's middle is where it looks to be. Underscores and dots lie at the foot of their line, and overlines and quotes at its head, which can move the middle by half a line. Guests face that middle if the circle's widest lines lean the same way.
 - A table labeled 5 is "Table 5". One with no label is named by its line and column.

@@ -15,7 +15,7 @@ pub data OpenLine { strokes: List<Point>, loose_end: Point }
 pub data Drawing {
   outlines: List<Outline> = [],  // These are in reading order.
   open_lines: List<OpenLine> = [],
-  walls: List<Point> = [],  // A shape with another inside it is a room, and its rim is a wall.
+  walls: List<Point> = [],  // These go around a room, or lead away from an outline.
 }
 
 // A smaller figure is stray punctuation or a decoration.
@@ -29,9 +29,10 @@ pub fn find_drawing(grid: Grid, phrases: [Phrase]) -> Drawing {
 
   // Each group starts at its top left, so the point above that belongs to whatever surrounds it.
   above_areas = Set.of(enclosed.map(area => area[0].shifted(0, -1)))
-  var drawing = Drawing {}, above_closed_figures = Set<Point>()
+  var drawing = Drawing {}, closed_strokes = List<Point>(), above_closed_figures = Set<Point>()
   for figure in figures {
     if figure.any(at => above_areas.has(at)) {
+      closed_strokes.extend(figure)
       above_closed_figures.add(figure[0].shifted(0, -1))
     } else if figure.size >= min_line_strokes {
       loose_end = figure.first_where(at => is_loose_end(strokes, at)) else figure[0]
@@ -40,20 +41,41 @@ pub fn find_drawing(grid: Grid, phrases: [Phrase]) -> Drawing {
   }
 
   for inside in enclosed {
+    if inside.any(at => above_closed_figures.has(at)) { continue }  // It's a room.
     rim = Set.of(inside.flat_map(at => at.around().filter(next => strokes.has(next)))).keys()
-    if inside.any(at => above_closed_figures.has(at)) {
-      drawing.walls.extend(rim)
-    } else {
-      drawing.outlines.push(Outline { inside, rim })
-    }
+    drawing.outlines.push(Outline { inside, rim })
   }
 
   drawing.outlines = join_sections(drawing.outlines)
-
-  // A room's rim also runs around everything that stands in it.
-  rims = Set.of(drawing.outlines.flat_map(outline => outline.rim))
-  drawing.walls.retain(at => not rims.has(at))
+  drawing.walls = find_walls(closed_strokes, drawing.outlines)
   drawing
+}
+
+// A thick side, a drawn chair or a line from a name stays this near to its table.
+const trim_columns = 12
+const trim_rows = 1
+
+// A table may touch a wall, so a wall is any line that's left when the outlines are taken away.
+fn find_walls(strokes: [Point], outlines: [Outline]) -> List<Point> {
+  rims = Set.of(outlines.flat_map(outline => outline.rim))
+  var walls = List<Point>()
+  for line in connected_groups(strokes.filter(at => not rims.has(at)), at => at.around()) {
+    if line.size >= min_line_strokes and not line.all(at => is_trim(rims, at)) {
+      walls.extend(line)
+    }
+  }
+
+  walls
+}
+
+fn is_trim(rims: Set<Point>, at: Point) -> Bool {
+  for dy in -trim_rows..=trim_rows {
+    for dx in -trim_columns..=trim_columns {
+      if rims.has(at.shifted(dx, dy)) { return true }
+    }
+  }
+
+  false
 }
 
 // Tables are pushed together to make a long one or a U. A mere "(" in a label can also cut a narrow
