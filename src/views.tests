@@ -144,3 +144,16 @@ test "a wish for a view is met just if the line of sight is ahead and clear" (se
 }
 
 const brackets = ascii_set("[]")
+
+test "a slanted wall hides what's behind it" {
+  sketch = `
+       [X]  /
+           /
+          /
+         /
+        /     +-+
+       /      | | Al
+      /       +-+
+    `
+  expect viewers(sketch, :landmark(0)) == ""
+}
