@@ -219,3 +219,23 @@ test "a table's thick sides, its chairs and a line from a name to it aren't wall
     `)
   expect room.open_lines.is_empty() and not room.obstacles.values().has(:wall)
 }
+
+test "a line crosses a wall of any slope just if its ends are on different sides" {
+  (across, down) = each((1, 0), (0, 1), (1, 1), (1, -1), (2, 1), (1, -2), (3, -2))
+  height_over = List.filled_by(25, y => List.filled_by(25, x => {
+    ((x - 12) * down - (y - 12) * across).floor_div(max(across.abs(), down.abs()))
+  }))
+
+  lines = height_over.map(row => row.map(height => if height == 0 { "#" } else { " " }).join(""))
+  room = read_room(lines.join("\n"))
+  ends = List
+    .filled_by(121, index => Point { x: 7 + index % 11, y: 7 + index / 11 })
+    .filter(at => height_over[at.y][at.x].abs() >= 2)
+  for start in ends {
+    for end in ends {
+      is_one_side = height_over[start.y][start.x].sign() == height_over[end.y][end.x].sign()
+      expect room.is_clear(start, end, _ => true) == is_one_side
+      expect room.has_floor_between(start, end) == is_one_side
+    }
+  }
+}
