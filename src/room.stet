@@ -20,7 +20,7 @@ pub data Room {
 
 // Whether a straight line meets no wall, no line and only tables that it may cross.
 pub fn Room.is_clear(self, start: Point, end: Point, may_cross: fn(Size) -> Bool) -> Bool {
-  points_between(start, end).all(at => match @obstacles.get(at) {
+  @obstacles_between(start, end).all(obstacle => match obstacle {
     none => true
     some(:table_top(index)) => may_cross(index)
     some(:wall) => false
@@ -30,10 +30,24 @@ pub fn Room.is_clear(self, start: Point, end: Point, may_cross: fn(Size) -> Bool
 // Whether there's only floor between two points of tables' rims. The line may graze each rim as it
 // leaves it, but it can't come back to that table, as it would by crossing a U's other arm.
 pub fn Room.has_floor_between(self, start: Point, end: Point) -> Bool {
-  met = points_between(start, end).map(at => @obstacles.get(at))
+  met = @obstacles_between(start, end)
   first = met.find_where(obstacle => obstacle != @obstacles.get(start)) else return true
   last = met.find_last_where(obstacle => obstacle != @obstacles.get(end)) else return true
   first > last or met[first..last + 1].all(obstacle => obstacle is none)
+}
+
+// What a straight line meets at each step. It can't slip between two marks of a slanted wall.
+fn Room.obstacles_between(self, start: Point, end: Point) -> List<Obstacle?> {
+  var met = List<Obstacle?>(), last = start
+  for at in points_between(start, end) + [end] {
+    is_diagonal = at.x != last.x and at.y != last.y
+    corners = [Point { ..at, x: last.x }, Point { ..at, y: last.y }]
+    if is_diagonal and corners.all(corner => @obstacles.get(corner) == :wall) { met.push(:wall) }
+    if at != end { met.push(@obstacles.get(at)) }
+    last = at
+  }
+
+  met
 }
 
 pub fn read_room(sketch: Str) -> Room {
