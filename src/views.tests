@@ -157,3 +157,18 @@ test "a slanted wall hides what's behind it" {
     `
   expect viewers(sketch, :landmark(0)) == ""
 }
+
+test "a table doesn't hide the cake that stands on it" {
+  sketch = `
+       Bride   Groom
+    +----------------+
+    |  Head  [Cake]  |
+    +----------------+
+
+    +----------------+
+    |                |
+    +----------------+
+         Grandma
+    `
+  expect viewers(sketch, :landmark(0)) == "Groom Grandma"  // It's off to the bride's side.
+}
