@@ -172,3 +172,17 @@ test "a table doesn't hide the cake that stands on it" {
     `
   expect viewers(sketch, :landmark(0)) == "Groom Grandma"  // It's off to the bride's side.
 }
+
+test "a landmark on a table is hidden only by what would hide that table" (seed: u64) {
+  var hall = each_hall(seed)
+  holder = hall.tables.find_where(drawn => drawn.floor_space[0].width() >= 16) else return
+  cake = hall.tables[holder].floor_space[0].top_left().shifted(3, 1)
+  hall.landmarks = [("[C]", cake.shifted(-1, 0))]
+  seating = Plan(read_room(hall.sketch()))
+  for chair, seat in hall.seats_in(seating) {
+    spot = seating.spot(seat)
+    seen_table: Int? = if hall.chairs[chair].table_index == holder { none } else { holder }
+    expected = should_see(hall, chair, spot.facing, cake, seen_table) else continue
+    expect has_view(seating, spot, :landmark(0)) == expected
+  }
+}
