@@ -46,7 +46,7 @@ Seats
 - Back to back means facing apart, with the table edges within 32 columns, the names within 3 rows, and no wall or table between, not even another arm of their own. That can happen inside a U, and those guests are companions, but never within a round table.
 - Names within 5 columns of each other are near enough to be beside or back to back, however long they are.
 - Back to back, and opposite except at an evenly seated round table, pair the chairs that are each other's closest match. A tie counts for both.
-- A guest sees something if its middle is within 60 degrees of straight ahead, with no wall, line or other table that has chairs in the way. Everyone sees their own table.
+- A guest sees something if its middle is within 60 degrees of straight ahead, with no wall, line or other table that has chairs in the way. Everyone sees their own table, and no table hides a landmark that's on it.
 
 Wishes and swaps
 - A line that can't be read, or names someone or something unknown, stops the check. Every such line is listed.

@@ -20,7 +20,12 @@ pub fn has_view(plan: Plan, spot: Spot, sight: Sight) -> Bool {
 
   angle_between(spot.facing, spot.edge.bearing_to(target)) <= max_turn
     and plan.room.is_clear(spot.edge, target, index => {
-      index == spot.table_index or sight == :whole_table(index) or not has_chairs(plan, index)
+      holds_sight = match sight {
+        :whole_table(seen) => seen == index
+        :landmark(_) => plan.room.tables[index].surface.has(target)
+      }
+
+      index == spot.table_index or holds_sight or not has_chairs(plan, index)
     })
 }
 
