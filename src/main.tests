@@ -474,3 +474,60 @@ test "a star after a name isn't a wall, even in a closed room" with scenarios {
     `
   with_tool(() => expect_all_met(sketch, ["Jo back to back with Ray"]))
 }
+
+test "the guest of a table that's labeled in brackets isn't put at the next one" with scenarios {
+  sketch = `
+    +--------+          +---+
+    | [Kids] | Bo       | R |
+    |        |       Cy |   |
+    +--------+          +---+
+    `
+  stdout = `
+    Wishes (0 of 1 met)
+      UNCLEAR  Bo with Cy  a name is ambiguous
+
+    Ambiguous names
+      Bo  line 2, column 12  is nearest to the landmark Kids: if that's a table, remove its brackets
+
+    `
+  with_tool(() => {
+    expect check_wishes(sketch, "Bo with Cy") == CommandResult { exit_code: 1, stdout }
+  })
+}
+
+test "the guest of a table with a drawn centerpiece isn't put at the next one" with scenarios {
+  sketch = `
+    +-----------------+
+    |                 |         +---+
+    |       +-+       | Bo      | R |
+    |       | |       |      Cy |   |
+    |       +-+       |         +---+
+    |                 |
+    +-----------------+
+    `
+  stdout = `
+    Wishes (0 of 1 met)
+      UNCLEAR  Bo with Cy  a name is ambiguous
+
+    Ambiguous names
+      Bo  line 3, column 21  is outside a shape that has another inside it, and so is read as a room
+
+    `
+  with_tool(() => {
+    expect check_wishes(sketch, "Bo with Cy") == CommandResult { exit_code: 1, stdout }
+  })
+}
+
+test "nobody is seated through a wall" with scenarios {
+  sketch = `
+    +----------------+---------------+
+    |                |               |
+    |    +---+       | +---+         |
+    | Al | L |     Bo| | R | Cy      |
+    | Ed |   |       | |   | Di      |
+    |    +---+       | +---+         |
+    |                |               |
+    +----------------+---------------+
+    `
+  with_tool(() => expect_all_met(sketch, ["Bo with Al", "Bo apart from Cy"]))
+}
