@@ -111,3 +111,39 @@ test "the guests of a table with a gap don't drift to the next table" {
 test "a name is reported with the nearest of two open lines" {
   expect placed("====      Al ====") == "Al open_outline(Point \{ x: 13, y: 0 })"
 }
+
+// The table that a name is seated at, when it's typed that far into the gap marked with "@".
+fn table_of(sketch: Str, gap: Int, indent: Int) -> Text? {
+  hall = read_room(sketch.replace("@".pad_end(gap), (" ".repeat(indent) + "Al").pad_end(gap)))
+  name = hall.names.first_where(found => found.text == "Al") else panic("it was typed")
+  :seated(spot) = place(hall, name.bounds, _ => false) else return none
+  hall.tables[spot.table_index].name
+}
+
+test "wherever a name is in an aisle, it's only seated at a table on its own side of the wall" {
+  sketch = `
+    +-------------------+----------+
+    |                   |          |
+    | +---+             | +---+    |
+    | | L |@            | | R | Bo |
+    | +---+             | +---+    |
+    |  Di               |  Cy      |
+    +-------------------+----------+
+    `
+  expect table_of(sketch, 13, each(0..=11)) == "L"
+}
+
+test "wherever a name is in an aisle, it isn't seated if a table with a centerpiece is nearer" {
+  sketch = `
+    +-------+
+    | Label |            +---+
+    |  +-+  |@           | R |
+    |  | |  |            +---+
+    |  +-+  |
+    |       |
+    +-------+
+    `
+  indent = each(0..=10)
+  expected: Text? = if indent < 5 { none } else { "R" }
+  expect table_of(sketch.replace("Label", each("Label", "     ")), 12, indent) == expected
+}

@@ -270,3 +270,21 @@ test "seats prints each guest once, with the way that they face and all of their
     }
   }
 }
+
+test "if a table is read as a landmark, its guests are reported, and all others keep their tables" (
+  seed: u64,
+) {
+  var hall = each_hall(seed)
+  lost = hall.tables[0]
+  label = if lost.shape is :round { lost.bounds().middle() } else { lost.floor_space[0].middle() }
+  hall.landmarks.push(("[0]", label.shifted(-1, 0)))
+  seating = Plan(read_room(hall.sketch()))
+  seated = seating.seats()
+    .filter(seat => seating.occupant(seat) is :guest)
+    .map(seat => (seating.label(seat), seating.room.tables[seat.table_index].name))
+  expected = hall.chairs
+    .filter(chair => chair.table_index != 0)
+    .map(chair => (chair.name, table_name(chair.table_index)))
+  hall.show_if(seated.sorted() != expected.sorted())
+  expect seated.sorted() == expected.sorted()
+}
