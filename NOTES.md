@@ -37,6 +37,7 @@ Seats
 - A name has to be within 12 columns and 2 rows of its table, and 2 columns nearer to it than to another table's edge.
 - A name that's midway across both ends of a U sits at the one that the walk reaches first.
 - A name that's as near to an open line as to its table is ambiguous, even if the line is a wall with a doorway.
+- Nobody is seated through a wall. A name that's nearer to a landmark's outline than to any table is ambiguous, and so is one that's outside a room with no more than one name in it, and nearer to that. Either shape may have been meant as a table.
 - An ambiguous name holds a place, shown as "(Sam?)", at each table where it may belong. Like an empty chair, it parts the guests on its two sides, and gets no card.
 - At a round table, the next chair is beside you if it's less than 150 degrees around. That and the order of the cards are measured from the middle of the lines that the circle is typed on, wherever its middle looks to be.
 - At an evenly seated round table with few chairs, a guest can be both beside and opposite another.

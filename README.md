@@ -43,7 +43,7 @@ was lost.
 ```
 
 - Draw each table as a closed outline, with any punctuation or box-drawing characters, in a
-  fixed-width font. It may have a one-line label inside.
+  fixed-width font. It may have a one-line label inside, without square brackets, but no other shape.
 - Type each name on one line, next to its chair. Put two or more spaces between names.
 - Type `empty` for a spare chair.
 - Put anything that isn't a guest in square brackets, such as a title, `[Band]` or `[Entrance]`.
@@ -79,7 +79,7 @@ Friends (U-shaped, 10 guests)
 
 Each command ends by listing any ambiguous names, with their lines, columns and reasons. A name is
 ambiguous if it's midway between tables, at a corner, behind another name, inside a table, far from
-any, by an outline that doesn't close, typed twice, or reads as two people.
+any, by an outline that doesn't close or isn't read as a table, typed twice, or reads as two people.
 
 ## The wishes
 

@@ -15,7 +15,8 @@ pub data OpenLine { strokes: List<Point>, loose_end: Point }
 pub data Drawing {
   outlines: List<Outline> = [],  // These are in reading order.
   open_lines: List<OpenLine> = [],
-  walls: List<Point> = [],  // These go around a room, or lead away from an outline.
+  rooms: List<Outline> = [],  // These are the shapes that have another inside them.
+  walls: List<Point> = [],    // These go around a room, or lead away from an outline.
 }
 
 // A smaller figure is stray punctuation or a decoration.
@@ -41,9 +42,12 @@ pub fn find_drawing(grid: Grid, phrases: [Phrase]) -> Drawing {
   }
 
   for inside in enclosed {
-    if inside.any(at => above_closed_figures.has(at)) { continue }  // It's a room.
     rim = Set.of(inside.flat_map(at => at.around().filter(next => strokes.has(next)))).keys()
-    drawing.outlines.push(Outline { inside, rim })
+    if inside.any(at => above_closed_figures.has(at)) {
+      drawing.rooms.push(Outline { inside, rim })
+    } else {
+      drawing.outlines.push(Outline { inside, rim })
+    }
   }
 
   drawing.outlines = join_sections(drawing.outlines)

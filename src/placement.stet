@@ -2,7 +2,7 @@
 import ./geometry {
   Bearing, Bounds, Point, bearing_of, points_between, reverse_bearing, row_height,
 }
-import ./room { Room }
+import ./room { Lookalike, Room }
 import ./tables { Edge, Table }
 
 // How far a name may be from its table.
@@ -28,6 +28,8 @@ pub type Doubt =
   | no_table
   | on_table
   | open_outline(Point)
+  | by_landmark(Size)
+  | outside_room
   | between_tables(Size, Size)
   | at_corner(Size)
   | behind_name
@@ -62,11 +64,18 @@ pub fn place(room: Room, name: Bounds, is_lettered: fn(Point) -> Bool) -> Placem
     )
   }
 
+  candidates.retain(candidate => not is_behind_wall(room, candidate.spot))
   candidates.sort_by(candidate => (candidate.distance, Int(candidate.fit)))
   if nearest_open_line(room, name) is some((line_distance, gap))
       and candidates.all(candidate => line_distance <= candidate.distance) {
     close = candidates.filter(candidate => candidate.distance < line_distance + clear_margin)
     return :ambiguous(:open_outline(gap), close.map(candidate => candidate.spot))
+  }
+
+  if nearest_lookalike(room, name) is some((shape_distance, doubt))
+      and candidates.all(candidate => shape_distance < candidate.distance) {
+    nearest = candidates.first_items(1).map(candidate => candidate.spot)
+    return :ambiguous(doubt, nearest.filter(spot => is_in_reach(name, spot.edge.bounds())))
   }
 
   Candidate { spot, distance, fit } = candidates.first() else return :ambiguous(:no_table, [])
@@ -103,6 +112,27 @@ fn nearest_open_line(room: Room, name: Bounds) -> (F64, Point)? {
   }
 
   in_reach.min_by(((distance, _)) => distance)
+}
+
+// The distance to a shape that may be the name's table, and why it isn't read as one.
+fn nearest_lookalike(room: Room, name: Bounds) -> (F64, Doubt)? {
+  var in_reach = List<(F64, Doubt)>()
+  for shape in room.lookalikes {
+    if not is_in_reach(name, shape.bounds) or is_in_room(name, shape) { continue }
+    doubt: Doubt = if shape.landmark is some(index) { :by_landmark(index) } else { :outside_room }
+    for at in shape.rim {
+      if is_in_reach(name, at.bounds()) { in_reach.push((name.distance_to(at.bounds()), doubt)) }
+    }
+  }
+
+  in_reach.min_by(((distance, _)) => distance)
+}
+
+fn is_in_room(name: Bounds, shape: Lookalike) -> Bool {
+  sides = shape.rim.filter(at => at.y == name.top)
+  shape.landmark is none
+    and sides.any(at => at.x < name.left)
+    and sides.any(at => at.x > name.right)
 }
 
 // Everyone faces the center. The drawing stands for a true circle, however squat it is, and only
@@ -179,6 +209,12 @@ pub fn Spot.is_at_side(self, room: Room) -> Bool {
 pub fn could_hide(letters: Bounds, name: Bounds) -> Bool {
   (letters.top == name.top or letters.left <= name.middle().x <= letters.right)
     and name.is_within(farthest_table, letters)
+}
+
+fn is_behind_wall(room: Room, spot: Spot) -> Bool {
+  name = spot.name_bounds
+  nearest_letter = Point { x: spot.edge.x.clamp(name.left, name.right), y: name.top }
+  not room.is_clear(nearest_letter, spot.edge, _ => true)
 }
 
 // Whether another name is in the way, as when one name is typed on two lines.

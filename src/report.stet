@@ -183,6 +183,11 @@ fn explain(plan: Plan, reason: Reason) -> Text {
     :position(:no_table) => "isn't near a table: if it's no guest, put it in [brackets]"
     :position(:on_table) => "is inside a table, which should hold just a one-line label"
     :position(:open_outline(gap)) => "is by an outline that doesn't close: see {gap.describe()}"
+    :position(:by_landmark(index)) =>
+      "is nearest to the landmark {plan.room.landmarks[index].name}: "
+        + "if that's a table, remove its brackets"
+    :position(:outside_room) =>
+      "is outside a shape that has another inside it, and so is read as a room"
     :position(:between_tables(one, other)) =>
       "could be at {tables[one].name} or {tables[other].name}"
     :position(:at_corner(index)) =>

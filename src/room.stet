@@ -8,6 +8,10 @@ import ./tables { Table }
 // Something to look at or to walk from, where nobody sits.
 pub data Landmark { name: Text, bounds: Bounds }
 
+// A closed shape that isn't read as a table, but may have been meant as one. It's one of the
+// landmarks, or else a room that could be a table with a centerpiece.
+pub data Lookalike { rim: List<Point>, bounds: Bounds, landmark: Size? }
+
 pub type Obstacle = table_top(Size) | wall
 
 pub data Room {
@@ -15,6 +19,7 @@ pub data Room {
   landmarks: List<Landmark> = [],
   names: List<Phrase> = [],  // Every phrase that isn't a label or a landmark, in reading order.
   open_lines: List<OpenLine>,
+  lookalikes: List<Lookalike> = [],
   obstacles: Map<Point, Obstacle> = Map(),
 }
 
@@ -70,6 +75,13 @@ pub fn read_room(sketch: Str) -> Room {
     }
   }
 
+  for Outline { inside, rim } in drawing.rooms {
+    // A table would hold no more than its label.
+    if inside.count(at => unused.get(at)?.is_landmark == false) <= 1 {
+      room.lookalikes.push(Lookalike { rim, bounds: Bounds.enclosing(rim), landmark: none })
+    }
+  }
+
   for at in drawing.walls + drawing.open_lines.flat_map(line => line.strokes) {
     room.obstacles[at] = :wall
   }
@@ -94,6 +106,7 @@ fn find_label(writing: [Phrase]) -> Phrase? {
 fn Room.add_outline(edit self, outline: Outline, label: Phrase?, grid: Grid) {
   bounds = Bounds.enclosing(outline.rim)
   if label is some(phrase) and phrase.is_landmark {
+    @lookalikes.push(Lookalike { rim: outline.rim, bounds, landmark: @landmarks.size })
     @landmarks.push(Landmark { name: phrase.text, bounds })
   } else {
     @tables.push(Table(table_name(label, bounds), outline, grid))
