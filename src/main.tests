@@ -531,3 +531,36 @@ test "nobody is seated through a wall" with scenarios {
     `
   with_tool(() => expect_all_met(sketch, ["Bo with Al", "Bo apart from Cy"]))
 }
+
+test "punctuation in a name doesn't make a second guest" with scenarios {
+  input = `
+      Jo–Ann  Ka‘iulani  Sam (veg!)  Ed + 1
+    +---------------------------------------+
+    |                   T                   |
+    +---------------------------------------+
+    `
+  stdout = `
+    T (long, 4 guests)
+      1.  Jo–Ann      faces south
+      2.  Ka‘iulani   faces south
+      3.  Sam (veg!)  faces south
+      4.  Ed + 1      faces south
+
+    `
+  with_tool(() => {
+    expect run_command("cards -", input: input) == CommandResult { stdout }
+  })
+}
+
+test "an aside between a wall and a table isn't another table" with scenarios {
+  sketch = `
+    +--------------------------------+
+    |     Al (veg)  Bo               |
+    |  +---------------+     +---+   |
+    |  |               |     | R |   |
+    |  +---------------+     +---+   |
+    |                                |
+    +--------------------------------+
+    `
+  with_tool(() => expect_all_met(sketch, ["Al (veg) beside Bo"]))
+}
