@@ -21,7 +21,8 @@
 Text
 - Files are UTF-8. Tabs stop every 8 columns, wide characters take two, and a row is as tall as two columns.
 - Names match whatever their case, spacing or style of apostrophe. Accents count.
-- A name with "&", ",", "/" or "and" reads as two people. "Tom +1" and "Sam (cousin)" are one guest each.
+- A name with "&", ",", "/" or "and", or with "+" before a word, reads as two people. "Tom + 1" and "Sam (cousin)" are one guest each.
+- Any dash or apostrophe, and an aside in brackets or quotes, is part of a name. A bar, a star or a semicolon parts two names.
 
 Tables
 - A gap of one column in an outline is closed. A wider one, or a label typed into the outline, leaves it open.

@@ -56,6 +56,16 @@ pub fn Grid.glyph(self, at: Point) -> Char {
   row.cells.get(at.x)?.glyph else ' '
 }
 
+// Where the next character starts, which is further on if this one is wide.
+pub fn Grid.after(self, at: Point) -> Point {
+  var next = at.shifted(1, 0)
+  while @has(next) and @rows[at.y].cells[next.x].start == @rows[at.y].cells[at.x].start {
+    next = next.shifted(1, 0)
+  }
+
+  next
+}
+
 // The text in columns `left` to `right` of a row, made safe to print.
 pub fn Grid.text(self, y: Int, left: Int, right: Int) -> Text {
   row = @rows[y]

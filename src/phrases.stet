@@ -52,47 +52,75 @@ fn words_at(grid: Grid, start: Point) -> Phrase? {
 
 // How many columns from `at` on belong to the phrase before it, or none if the phrase has ended.
 fn continuation(grid: Grid, at: Point) -> Int? {
-  next = grid.glyph(at.shifted(1, 0))
-  match grid.glyph(at) {
-    glyph if is_letter(glyph) => 1
-    '-' | '/' | '_' | '+' | '·' if is_letter(next) => 1
-    // These end "Jr." and "Chris'", but before a line they're the corner of a round table.
-    '.' | ',' | '\'' | '’' if next is not ('-' | '_' | '=' | '~' | '.' | '\'') => 1
-    ':' if next == ' ' and is_letter(grid.glyph(at.shifted(2, 0))) => 1
-    '(' => (try aside_end(grid, at)) - at.x + 1
-    ' ' if is_letter(next) => 1
-    ' ' if next is '-' | '–' and grid.glyph(at.shifted(2, 0)) == ' ' => {
-      if is_letter(grid.glyph(at.shifted(3, 0))) { 3 } else { none }
-    }
-    ' ' if next is '+' | '#' and grid.glyph(at.shifted(2, 0)).is_digit() => 2
-    ' ' => (try aside_end(grid, at.shifted(1, 0))) - at.x + 1
-    else => none
+  glyph = grid.glyph(at)
+  if is_letter(glyph) { return 1 }
+
+  // These end "Jr." and "Chris'", but before a line they're the corner of a round table.
+  if glyph is '.' | ',' or is_apostrophe(glyph) {
+    is_corner = grid.glyph(at.shifted(1, 0)) is '-' | '_' | '=' | '~' | '.' | '\''
+      and not is_letter(grid.glyph(at.shifted(2, 0)))
+    return if is_corner { none } else { 1 }
   }
+
+  start = past_space(grid, at)
+  if is_letter(grid.glyph(start)) { return 1 }
+  (try (aside_end(grid, start) else link_end(grid, start))).x - at.x
 }
 
-// The last column of an aside that starts at `open`, as in `Sam (cousin)` or `Rob "Bo" Lee`.
-fn aside_end(grid: Grid, open: Point) -> Int? {
+// Where the next word starts, if `mark` links it to the last one, as in "Jo-Ann" or "Ed + 1".
+fn link_end(grid: Grid, mark: Point) -> Point? {
+  word = past_space(grid, grid.after(mark))
+  if not is_letter(grid.glyph(word)) { return none }
+  touches_last = grid.glyph(mark.shifted(-1, 0)) != ' '
+  touches_next = word == grid.after(mark)
+  is_link = match grid.glyph(mark) {
+    '/' | '+' => (touches_last and touches_next)
+      or (grid.glyph(mark) == '+' and touches_next and grid.glyph(word).is_digit())
+      or not is_table_side(grid, mark, [-2, -1, 0, 1, 2])
+    '_' | '·' | '・' | '\u{05f4}' => touches_last and touches_next
+    ':' => touches_last
+    '#' => not touches_last and touches_next and grid.glyph(word).is_digit()
+    glyph if is_apostrophe(glyph) => touches_next
+    glyph => unicode.category(glyph) is :dash_punctuation
+  }
+
+  if is_link { word } else { none }
+}
+
+// The point after an aside that starts at `open`, as in `Sam (cousin)` or `Rob "Bo" Lee`.
+fn aside_end(grid: Grid, open: Point) -> Point? {
   closing: Char = match grid.glyph(open) {
     '(' => ')'
+    '（' => '）'
     '"' => '"'
     '“' => '”'
+    '„' => '“'
+    '«' => '»'
     else => return none
   }
 
-  first = grid.glyph(open.shifted(1, 0))
-  if not (is_letter(first) or first == '+') or is_table_side(grid, open) { return none }
-  find_closing(grid, open, closing, glyph => {
-    is_letter(glyph) or glyph is ' ' | '-' | '+' | '/' | '.' | ',' | '\'' | '’'
+  inside = grid.after(open)
+  first = grid.glyph(inside)
+  if not (is_letter(first) or first == '+') { return none }
+  is_by_aside = [-1, 1].any(dy => grid.glyph(open.shifted(1, dy)) is '(' | ')' | '（' | '）')
+  if is_table_side(grid, open, [1]) and not is_by_aside { return none }
+  x = try find_closing(grid, inside, closing, glyph => {
+    glyph is not ('|' | '\\' | '(' | '[' | '\t' | '\u{2500}'..='\u{259f}')
+  })
+
+  grid.after(Point { ..open, x })
+}
+
+// Whether an outline goes on both above and below a mark, from one of these columns to its right.
+// A line that runs past the mark doesn't count, since a name may lie between a wall and a table.
+fn is_table_side(grid: Grid, mark: Point, columns: [Int]) -> Bool {
+  [-1, 1].all(dy => {
+    columns.any(dx => is_mark(grid.glyph(mark.shifted(dx, dy))))
+      and not [-3, -2, -1, 0, 1, 2, 3].all(dx => is_mark(grid.glyph(mark.shifted(dx, dy))))
   })
 }
 
-// Whether a round table's top and bottom both start from the bracket at `open`.
-fn is_table_side(grid: Grid, open: Point) -> Bool {
-  [-1, 1].all(dy => {
-    glyph = grid.glyph(open.shifted(1, dy))
-    not glyph.is_space() and not is_letter(glyph) and glyph is not ('(' | ')')
-  })
-}
+fn past_space(grid: Grid, at: Point) -> Point { at.shifted(Int(grid.glyph(at) == ' '), 0) }
 
 fn find_closing(grid: Grid, open: Point, closing: Char, may_enclose: fn(Char) -> Bool) -> Int? {
   for x in open.x + 1..grid.width(open.y) {
@@ -107,6 +135,12 @@ fn find_closing(grid: Grid, open: Point, closing: Char, may_enclose: fn(Char) ->
 // Nobody draws with "?" or "&", so they count as writing.
 fn is_letter(glyph: Char) -> Bool {
   unicode.is_letter(glyph) or unicode.is_digit(glyph) or glyph is '?' | '&'
+}
+
+fn is_mark(glyph: Char) -> Bool { not glyph.is_space() and not is_letter(glyph) }
+
+fn is_apostrophe(glyph: Char) -> Bool {
+  glyph is '\'' | '’' | '‘' | '´' | '`' | 'ʼ' | 'ʻ' | '′' | '׳'
 }
 
 fn span(start: Point, right: Int) -> Bounds {

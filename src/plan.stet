@@ -1,4 +1,5 @@
 // The seating plan that a sketch shows: a chair or a doubt for each of its names.
+import unicode
 import ./phrases { name_key }
 import ./placement { Doubt, Placement, Spot, place }
 import ./room { Room }
@@ -88,7 +89,16 @@ fn decide(placement: Placement, key: Str, is_repeated: Bool) -> Decision {
 }
 
 fn reads_as_several(key: Str) -> Bool {
-  ["&", ",", "/", " and "].any(joiner => key.contains(joiner))
+  ["&", ",", "/", " and "].any(joiner => key.contains(joiner)) or adds_name(key)
+}
+
+// "Fi + Gus" does, but "Tom +1" and "Tom (+guest)" only have a note.
+fn adds_name(key: Str) -> Bool {
+  (before, some(after)) = key.cut('+') else return false
+  before.char_list().last() is some(last)
+    and (last == ' ' or unicode.is_letter(last))
+    and after.trim().char_list().first() is some(next)
+    and unicode.is_letter(next)
 }
 
 fn repeated_keys(keys: [Text]) -> Set<Text> {

@@ -104,8 +104,18 @@ test "a name gets one seat, whatever its aside holds" {
 }
 
 test "a name gets one seat with a dot, a note or a number in it" {
-  name =
-    each("Gal·la", "山田・太郎", "李明（素）", "Ann:veg", "Ann: veg", "Ed+1", "Ed +1", "Ed + 1")
+  name = each(
+    "J.-P. Roy",
+    "Jr.'s date",
+    "Gal·la",
+    "山田・太郎",
+    "李明（素）",
+    "Ann:veg",
+    "Ann: veg",
+    "Ed+1",
+    "Ed +1",
+    "Ed + 1",
+  )
   expect plan_with(name).ambiguities == []
 }
 
