@@ -564,3 +564,14 @@ test "an aside between a wall and a table isn't another table" with scenarios {
     `
   with_tool(() => expect_all_met(sketch, ["Al (veg) beside Bo"]))
 }
+
+test "a guest who's typed twice with different apostrophes doesn't get two seats" with scenarios {
+  input = `
+           +---+
+    O'Neil | T | OʼNeil
+           +---+
+    `
+  with_tool(() => {
+    expect run_command("seats -", input: input).stdout.count("is in the sketch more than once") == 2
+  })
+}
