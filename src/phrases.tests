@@ -33,3 +33,8 @@ test "case, spacing and the style of an apostrophe don't change a name, but acce
   expect name_key(" ZOE\u{308}  O’Neil") == name_key("Zoë O'Neil")
   expect name_key("Zoe") != name_key("Zoë")
 }
+
+test "every style of apostrophe spells the same name" {
+  key = name_key("O{each("’", "‘", "´", "`", "ʼ", "ʻ", "′")}Neil")
+  expect key == name_key("O'Neil") and key != name_key("ONeil")
+}
