@@ -12,7 +12,8 @@ pub fn Phrase.points(self) -> List<Point> { @bounds.top_row() }
 
 // Two spellings of a name are the same name if they have the same key.
 pub fn name_key(name: Str) -> Text {
-  unicode.name_key(unicode.words(name).join(" ").replace("’", "'"))
+  spaced = unicode.words(name).join(" ")
+  unicode.name_key(unicode.split_where(spaced, glyph => is_apostrophe(glyph)).join("'"))
 }
 
 // Returns the phrases in reading order. Any other mark in the grid is part of a drawing.
