@@ -575,3 +575,10 @@ test "a guest who's typed twice with different apostrophes doesn't get two seats
     expect run_command("seats -", input: input).stdout.count("is in the sketch more than once") == 2
   })
 }
+
+test "a wish after a comment is kept, even if a word processor broke the line" with scenarios {
+  with_tool(() => {
+    outcome = check_wishes(small, "# The couple\u{2028}Al beside Bo\nAl beside Di")
+    expect outcome.stdout.contains("met      Al beside Bo") and outcome.stdout.ends_with(no_swap)
+  })
+}
