@@ -582,3 +582,13 @@ test "a wish after a comment is kept, even if a word processor broke the line" w
     expect outcome.stdout.contains("met      Al beside Bo") and outcome.stdout.ends_with(no_swap)
   })
 }
+
+test "however their lines end, a sketch and its wishes give the same answer" with scenarios {
+  end = each("\r\n", "\r", "\r\r\n", "\u{b}", "\u{c}", "\u{85}", "\u{2028}", "\u{2029}")
+  wishes = "# A note\nAl stays\n\n# Another\nAl beside {each("Di", "Zed")}\n"
+  sketch = small.replace("Bo", "empty")
+  with_tool(() => {
+    expect check_wishes(sketch.replace("\n", end), wishes.replace("\n", end))
+      == check_wishes(sketch, wishes)
+  })
+}
