@@ -2,6 +2,7 @@
 import cli
 import io
 import system
+import unicode
 import ./plan { Plan }
 import ./report { Report }
 import ./room { read_room }
@@ -21,7 +22,20 @@ type Command =
 fn read_text(path: Path?, file: Str) -> Text {
   bytes = io.reader_or_stdin(path).read_all()
   text = bytes.utf8() else fail NotText { file }
-  text.trim_prefix("\u{feff}")
+  with_plain_line_ends(text.trim_prefix("\u{feff}"))
+}
+
+// Word processors break lines in other ways too, and a comment mustn't run on over the next wish.
+fn with_plain_line_ends(text: Str) -> Text {
+  lines = text.lines().map(line => {
+    parts = unicode.split_where(line.trim_suffix("\r"), glyph => {
+      glyph is '\r' | '\u{b}' | '\u{c}' | '\u{85}' | '\u{2028}' | '\u{2029}'
+    })
+
+    parts.join("\n")
+  })
+
+  lines.join("\n")
 }
 
 type NotText { file: Text }
