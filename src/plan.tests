@@ -20,7 +20,7 @@ test "the walk around a U passes through its inside" {
   expect labels(plan, 0) == "A B C D E F G H I J"
 }
 
-test "a name that's midway across both ends of a U sits at the one that the walk reaches first" {
+test "a name that's midway across both ends of a U is ambiguous" {
   plan = Plan(read_room(`
     +-------------+
     |             |
@@ -30,7 +30,7 @@ test "a name that's midway across both ends of a U sits at the one that the walk
     +--+       +--+
       Bartholomew
     `))
-  expect labels(plan, 0) == "Bartholomew Al"
+  expect labels(plan, 0) == "(Bartholomew?) Al" and plan.ambiguities.size == 1
 }
 
 test "a name that's typed twice, or may be two people, is ambiguous" {
