@@ -147,3 +147,23 @@ test "wherever a name is in an aisle, it isn't seated if a table with a centerpi
   expected: Text? = if indent < 5 { none } else { "R" }
   expect table_of(sketch.replace("Label", each("Label", "     ")), 12, indent) == expected
 }
+
+test "a name across a U's ends sits at the one that it leans to by a column, or else at neither" {
+  u = [
+    "  +--+       +--+",
+    "  |  |       |  |",
+    "  |  +-------+  |",
+    "  |             |",
+    "  +-------------+",
+  ]
+
+  name = "x".repeat(each(9..=14))
+  left = each(0..=9)
+  lines = [" ".repeat(left) + name] + u.map(line => "{line}")
+  hall = read_room((if each(false, true) { lines.reversed() } else { lines }).join("\n"))
+  half_columns_right = 2 * left + name.size - 1 - 18
+  match place(hall, hall.names[0].bounds, _ => false) {
+    :seated(spot) => expect (spot.edge.x - 9).sign() == (half_columns_right / 2).sign()
+    :ambiguous(_, _) => expect half_columns_right.abs() < 2
+  }
+}
