@@ -36,7 +36,6 @@ Tables
 
 Seats
 - A name has to be within 12 columns and 2 rows of its table, and 2 columns nearer to it than to another table's edge.
-- A name that's midway across both ends of a U sits at the one that the walk reaches first.
 - A name that's as near to an open line as to its table is ambiguous, even if the line is a wall with a doorway.
 - Nobody is seated through a wall. A name that's nearer to a landmark's outline than to any table is ambiguous, and so is one that's outside a room with no more than one name in it, and nearer to that. Either shape may have been meant as a table.
 - An ambiguous name holds a place, shown as "(Sam?)", at each table where it may belong. Like an empty chair, it parts the guests on its two sides, and gets no card.

@@ -78,8 +78,9 @@ Friends (U-shaped, 10 guests)
 ```
 
 Each command ends by listing any ambiguous names, with their lines, columns and reasons. A name is
-ambiguous if it's midway between tables, at a corner, behind another name, inside a table, far from
-any, by an outline that doesn't close or isn't read as a table, typed twice, or reads as two people.
+ambiguous if it's midway between tables or the ends of a U, at a corner, behind another name, inside
+a table, far from any, by an outline that doesn't close or isn't read as a table, typed twice, or
+reads as two people.
 
 ## The wishes
 

@@ -413,6 +413,20 @@ test "an ambiguous name is reported with its position and the reason" with scena
   })
 }
 
+test "a name across both ends of a U is reported with that reason" with scenarios {
+  input = `
+    +---------+
+    |    U    |
+    | +-----+ |
+    | |     | |
+    +-+     +-+
+     Annabella
+    `
+  with_tool(() => {
+    expect run_command("cards -", input: input).stdout.ends_with("could be at either end of U\n")
+  })
+}
+
 test "input that isn't a sketch is refused" with scenarios {
   with_tool(() => {
     expect run_command("seats x")

@@ -31,14 +31,16 @@ pub type Doubt =
   | by_landmark(Size)
   | outside_room
   | between_tables(Size, Size)
+  | between_ends(Size)
   | at_corner(Size)
   | behind_name
 
 // An ambiguous name comes with the spots that it may have been meant for, one for each table.
 pub type Placement = seated(Spot) | ambiguous(Doubt, List<Spot>)
 
-// How a name lines up with a table: with one of its edges, with two equally, or with none.
-type Fit = one_edge | two_edges | off_corner
+// How a name lines up with a table: with one of its edges, with two equally, with both ends of a U,
+// or with none.
+type Fit = one_edge | two_edges | two_ends | off_corner
 
 type Candidate { spot: Spot, distance: F64, fit: Fit }
 
@@ -89,6 +91,8 @@ pub fn place(room: Room, name: Bounds, is_lettered: fn(Point) -> Bool) -> Placem
     :ambiguous(:behind_name, [])
   } else if rivals.first() is some(rival) {
     :ambiguous(:between_tables(spot.table_index, rival.table_index), [spot] + rivals)
+  } else if fit is :two_ends {
+    :ambiguous(:between_ends(spot.table_index), [spot])
   } else if fit is not :one_edge {
     :ambiguous(:at_corner(spot.table_index), [spot])
   } else {
@@ -165,7 +169,26 @@ fn at_straight_table(straight: Table, table_index: Size, name: Bounds) -> Candid
   distance = name.distance_to(edge.at.bounds())
   is_tied =
     faced.any(other => other.side != edge.side and name.distance_to(other.at.bounds()) <= distance)
-  fit: Fit = if faced.is_empty() { :off_corner } else if is_tied { :two_edges } else { :one_edge }
+
+  // Neighboring points of one edge are the same chair, and a name can only be centered to half a
+  // column.
+  is_midway = faced.any(other => {
+    other.at.y == edge.at.y
+      and other.side == edge.side
+      and (other.at.x - edge.at.x).abs() > 2
+      and (other.at.x + edge.at.x - name.left - name.right).abs() <= 1
+  })
+
+  fit: Fit = if faced.is_empty() {
+    :off_corner
+  } else if is_tied {
+    :two_edges
+  } else if is_midway {
+    :two_ends
+  } else {
+    :one_edge
+  }
+
   facing = edge.side.turned(2).bearing()
   spot = Spot {
     table_index,

@@ -190,6 +190,7 @@ fn explain(plan: Plan, reason: Reason) -> Text {
       "is outside a shape that has another inside it, and so is read as a room"
     :position(:between_tables(one, other)) =>
       "could be at {tables[one].name} or {tables[other].name}"
+    :position(:between_ends(index)) => "could be at either end of {tables[index].name}"
     :position(:at_corner(index)) =>
       "is at a corner of {tables[index].name}, and could face two ways"
     :position(:behind_name) => "has another name between it and the table"
