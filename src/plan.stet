@@ -32,6 +32,8 @@ pub type Plan {
     chair.spot.table_index < @room.tables.size and chair.name < @room.names.size
   }
   claim @keys.size == @room.names.size
+  // Each key is its own name's, or the wrong guest could be taken for an empty chair or a repeat.
+  claim every index, name in @room.names { @keys[index] == name_key(name.text) }
 
 // Whether one of the room's names is neither reported as ambiguous nor the word for an empty chair.
 pub spec fn Plan.is_seated_guest(self, name: Int) -> Bool {

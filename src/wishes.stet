@@ -97,6 +97,15 @@ pub fn Layout.meets(self, wish: Wish) -> Bool {
     if other.table_index != wish.guest.table_index { result == wish.is_negated }
   }
 
+  // No wish to be apart is met at one table or back to back, and one to stay is met in just one
+  // chair.
+  claim if wish.want is :apart_from(other) and result and not wish.is_negated {
+    other.table_index != wish.guest.table_index
+      and not @neighbors.are(:back_to_back, wish.guest, other)
+  }
+
+  claim if wish.want is :in_seat(seat) and not wish.is_negated { result == (wish.guest == seat) }
+
   guest = wish.guest
   holds = match wish.want {
     :related(relation, other) => @neighbors.are(relation, guest, other)
