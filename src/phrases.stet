@@ -116,9 +116,15 @@ fn aside_end(grid: Grid, open: Point) -> Point? {
 // A line that runs past the mark doesn't count, since a name may lie between a wall and a table.
 fn is_table_side(grid: Grid, mark: Point, columns: [Int]) -> Bool {
   [-1, 1].all(dy => {
-    columns.any(dx => is_mark(grid.glyph(mark.shifted(dx, dy))))
-      and not [-3, -2, -1, 0, 1, 2, 3].all(dx => is_mark(grid.glyph(mark.shifted(dx, dy))))
+    columns.any(dx => could_be_stroke(grid, mark.shifted(dx, dy)))
+      and not [-3, -2, -1, 0, 1, 2, 3].all(dx => could_be_stroke(grid, mark.shifted(dx, dy)))
   })
+}
+
+// A mark with words close on both its sides is likelier to be part of a name.
+fn could_be_stroke(grid: Grid, at: Point) -> Bool {
+  is_in_name = [-1, 1].all(way => [1, 2].any(dx => is_letter(grid.glyph(at.shifted(way * dx, 0)))))
+  not (grid.glyph(at).is_space() or is_letter(grid.glyph(at)) or is_in_name)
 }
 
 fn past_space(grid: Grid, at: Point) -> Point { at.shifted(Int(grid.glyph(at) == ' '), 0) }
@@ -137,8 +143,6 @@ fn find_closing(grid: Grid, open: Point, closing: Char, may_enclose: fn(Char) ->
 fn is_letter(glyph: Char) -> Bool {
   unicode.is_letter(glyph) or unicode.is_digit(glyph) or glyph is '?' | '&'
 }
-
-fn is_mark(glyph: Char) -> Bool { not glyph.is_space() and not is_letter(glyph) }
 
 fn is_apostrophe(glyph: Char) -> Bool {
   glyph is '\'' | '’' | '‘' | '´' | '`' | 'ʼ' | 'ʻ' | '′' | '׳'

@@ -38,3 +38,8 @@ test "every style of apostrophe spells the same name" {
   key = name_key("O{each("’", "‘", "´", "`", "ʼ", "ʻ", "′")}Neil")
   expect key == name_key("O'Neil") and key != name_key("ONeil")
 }
+
+test "the marks in a column of names aren't a table's side" {
+  names = ["Al", "Bo", "Cy"].map(name => name + each(" + 1", " / Di", "e-Jo", " (veg)"))
+  expect found(names.join("\n")) == names.join(";")
+}
