@@ -90,7 +90,8 @@ fn link_end(grid: Grid, mark: Point) -> Point? {
 
 // The point after an aside that starts at `open`, as in `Sam (cousin)` or `Rob "Bo" Lee`.
 fn aside_end(grid: Grid, open: Point) -> Point? {
-  closing: Char = match grid.glyph(open) {
+  opening = grid.glyph(open)
+  closing: Char = match opening {
     '(' => ')'
     '（' => '）'
     '"' => '"'
@@ -106,7 +107,7 @@ fn aside_end(grid: Grid, open: Point) -> Point? {
   is_by_aside = [-1, 1].any(dy => grid.glyph(open.shifted(1, dy)) is '(' | ')' | '（' | '）')
   if is_table_side(grid, open, [1]) and not is_by_aside { return none }
   x = try find_closing(grid, inside, closing, glyph => {
-    glyph is not ('|' | '\\' | '(' | '[' | '\t' | '\u{2500}'..='\u{259f}')
+    glyph != opening and glyph is not ('|' | '\\' | '(' | '[' | '\t' | '\u{2500}'..='\u{259f}')
   })
 
   grid.after(Point { ..open, x })

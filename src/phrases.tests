@@ -13,6 +13,7 @@ test found {
   `Sam (cousin)  Rob "Bo" Lee  Al's +1` => `Sam (cousin);Rob "Bo" Lee;Al's +1`
   "Al(veg)  Bo (+1)  Cy “Big C”"        => "Al(veg);Bo (+1);Cy “Big C”"
   "| 1: Kids |  | 2 - Work |"           => "1: Kids;2 - Work"
+  "Al “Bo  Cy “Di”"                     => "Al;Bo;Cy “Di”"
   "Al (Bo | Cy)"                        => "Al;Bo;Cy"
   "Al ( Roses ) Bo"                     => "Al;Roses;Bo"
   "Zoë  李明  प्रिया"                    => "Zoë;李明;प्रिया"
