@@ -25,34 +25,36 @@ pub data Room {
 
 // Whether a straight line meets no wall, no line and only tables that it may cross.
 pub fn Room.is_clear(self, start: Point, end: Point, may_cross: fn(Size) -> Bool) -> Bool {
-  @obstacles_between(start, end).all(obstacle => match obstacle {
+  is_open = points_between(start, end).all(at => match @obstacles.get(at) {
     none => true
     some(:table_top(index)) => may_cross(index)
     some(:wall) => false
   })
+
+  is_open and not @slips_through_wall(start, end)
 }
 
 // Whether there's only floor between two points of tables' rims. The line may graze each rim as it
 // leaves it, but it can't come back to that table, as it would by crossing a U's other arm.
 pub fn Room.has_floor_between(self, start: Point, end: Point) -> Bool {
-  met = @obstacles_between(start, end)
+  if @slips_through_wall(start, end) { return false }
+  met = points_between(start, end).map(at => @obstacles.get(at))
   first = met.find_where(obstacle => obstacle != @obstacles.get(start)) else return true
   last = met.find_last_where(obstacle => obstacle != @obstacles.get(end)) else return true
   first > last or met[first..last + 1].all(obstacle => obstacle is none)
 }
 
-// What a straight line meets at each step. It can't slip between two marks of a slanted wall.
-fn Room.obstacles_between(self, start: Point, end: Point) -> List<Obstacle?> {
-  var met = List<Obstacle?>(), last = start
+// Whether a straight line passes between two marks of a slanted wall, which only touch at a corner.
+fn Room.slips_through_wall(self, start: Point, end: Point) -> Bool {
+  var last = start
   for at in points_between(start, end) + [end] {
     is_diagonal = at.x != last.x and at.y != last.y
     corners = [Point { ..at, x: last.x }, Point { ..at, y: last.y }]
-    if is_diagonal and corners.all(corner => @obstacles.get(corner) == :wall) { met.push(:wall) }
-    if at != end { met.push(@obstacles.get(at)) }
+    if is_diagonal and corners.all(corner => @obstacles.get(corner) == :wall) { return true }
     last = at
   }
 
-  met
+  false
 }
 
 pub fn read_room(sketch: Str) -> Room {
