@@ -6,12 +6,19 @@
 - A sketch has no scale, so the distances and angles below are our own choices.
 - A circle whose top and bottom are typed in different styles, such as `____` over `'--'`, may look centered between two choices half a line apart. Chairs that are spread equally around either count as evenly seated. Is that right?
 - A swap that's right for the chairs is left out if the retyped sketch would read differently, as when a long name would reach midway to the next table. One whose name has no room at all is suggested, with no warning, and the redrawn sketch may not show its wishes. Should both be suggested, with a note on how to redraw?
+- If every helpful swap is left out because of retyping, `check` still says that none helps "without putting another wish at risk", even if there's no other wish. Should it give the real reason?
+- A table with a centerpiece drawn on it, a double outline or a hollow square is read as a room, and its guests are reported. A closed room whose tables all touch its wall is read as one table, and the names in it are reported. Should the program guess better, or should a sketch mark its walls?
+- Where a table's side is also the wall, it counts as the table's. So guests can see across it into the next room, and a name there can be seated at it. That's right for a table in an alcove, which is drawn the same way. Which should win?
+- Tables that share a side with each other, or with a dance floor, are one table, and all their guests are companions, even if each has a label. Should labeled sections be separate tables?
+- A short rectangle with dots or slashes at its corners is read as round, so its guests are opposite those diagonally across. Should straight sides make it long?
+- A wall with a doorway makes a name ambiguous if it's as near as the table, since it looks like a table with a gap. Should an `[Entrance]` in the gap close it?
+- A name over a circle that leans left, even by half a column, gets that table's last card. The order is still clockwise. Should it get the first?
 - Should the head table be left alone by default? Today a swap may move anyone who has no wish against it, such as `stays`.
 
 ## Rules that must always hold
 1. Every name gets exactly one seat, or is reported as ambiguous.
 2. Guests who sit back to back at different tables never count as table companions.
-3. A suggested swap never breaks a wish that was already met, whichever of the other suggestions I take. The sketch still shows that once I've retyped the names as README.md says, however long they are.
+3. A suggested swap never breaks a wish that was already met, whichever of the other suggestions I take. The sketch still shows that once I've retyped the names as README.md says, however long they are, if there's room to type them.
 4. A suggested swap grants the wishes that it says it will.
 5. If you're beside me, opposite me or back to back with me, then the same goes the other way.
 6. Every seated guest gets one place card, in the order that I'd pass the chairs.

@@ -164,10 +164,12 @@ Proved, for every input on which the command finishes:
   and measuring those distances and positions, are only tested.
 - Seats at different tables never count as with, beside or opposite each other, in a wish either.
   Telling one table from another in the drawing is only tested.
+- A wish to be apart is never met by seats that are at one table, or were found to be back to back.
+  A wish to stay is met in just one chair. That this is the guest's own is only tested.
 - With, beside, opposite and back to back always go both ways.
 - Unless the wishes are refused, every line but a blank one or a comment gives at least one wish,
-  and all that it gives reach the check. Telling a comment from a wish, and splitting a line into
-  its guests and what they want, are only tested.
+  and all that it gives reach the check. Finding where lines end, telling a comment from a wish,
+  splitting a line into its guests and what they want, and finding their seats are only tested.
 - Whichever of the suggested swaps you make, each of those wishes that was met still is, and each
   swap still grants what it would alone, which is at least one wish. No swap moves the guest of an
   unclear wish, or uses a held place. This takes the chairs to stay where they are, and stops where
@@ -178,11 +180,12 @@ other swaps. That check isn't proved. It's tested by retyping names up to 22 col
 reading the sketch again, for every kind of wish. It can't cover a name that has no room, or one
 that's typed somewhere other than this page says.
 
-Also only tested: the tables' shapes, which way guests face, who is beside, opposite or back to
-back, views, all that `seats` prints, and that a swap is found whenever a single safe one would help
-and the names are of equal length. The tests use:
+Also only tested: the tables' shapes, the walls, which way guests face, who is beside, opposite or
+back to back, views, all that `seats` prints, the exit codes, and that a swap is found whenever a
+single safe one would help and the names are of equal length. The tests use:
 
 - generated halls, which are compared with plain versions of the rules. They have circles in twelve
   styles, long tables with chairs on all sides, Us that open any way, and walls
 - hand-drawn and damaged sketches, and evenly seated circles
+- names and labels with many kinds of punctuation
 - a hall of 3,200 guests
