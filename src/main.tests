@@ -606,3 +606,54 @@ test "however their lines end, a sketch and its wishes give the same answer" wit
       == check_wishes(sketch, wishes)
   })
 }
+
+test "labeled tables that are butted against a top table are each their own" with scenarios {
+  sketch = `
+               Mia     Ana     Ben
+          +-----------------------------+
+          |          Top table          |
+          +-----+-----------------+-----+
+          |     |                 |     |
+          |  1  |                 |  2  |
+      Ann |     | Bob          Cy |     | Di
+       Ed |     | Flo         Gus |     | Hal
+          +-----+                 +-----+
+    `
+  with_tool(() => expect_all_met(sketch, [
+    "Bob not with Cy",
+    "Bob back to back with Cy",
+    "Ann apart from Di",
+    "Mia at Top table",
+    "Bob at Table 1",
+    "Mia not beside Ann",
+    "Ann opposite Bob",
+  ]))
+}
+
+test "a dance floor doesn't join the tables on its two sides" with scenarios {
+  sketch = `
+          +-----+---------------+-----+
+      Ann |     |               |     | Cy
+          |  1  | [Dance floor] |  2  |
+      Bob |     |               |     | Di
+          +-----+---------------+-----+
+    `
+  with_tool(() => expect_all_met(sketch, [
+    "Ann apart from Cy",
+    "Ann not opposite Cy",
+    "Ann beside Bob",
+    "Di at Table 2",
+    "Ann sees the dance floor",
+  ]))
+}
+
+test "tables that are pushed together under one label are one" with scenarios {
+  sketch = `
+       Ann   Bob    Cy    Di
+     +-----------+-----------+
+     |  Family   |           |
+     +-----------+-----------+
+       Ed    Flo    Gus   Hal
+    `
+  with_tool(() => expect_all_met(sketch, ["Bob beside Cy", "Ann with Hal", "Di at Family"]))
+}
