@@ -1,0 +1,111 @@
+// These tests draw a block of boxes that share their sides, with a guest over or under each box.
+import ./geometry { Bounds }
+import ./neighbors { Neighbors, Relation }
+import ./plan { Plan }
+import ./room { read_room }
+
+// What a box holds. "%" stands for its number.
+table Content | text: Str  | is_table: Bool {
+  nothing     | ""         | true
+  label       | "T%"       | true
+  in_brackets | "(T%)"     | true
+  with_cake   | "(T%) [C]" | true
+  landmark    | "[L%]"     | false
+}
+
+table Pen  | corner: Str | across: Str | down: Str {
+  plain    | "+"         | "-"         | "|"
+  unjoined | "-"         | "-"         | "|"
+  dotted   | "="         | "="         | ":"
+  hashes   | "#"         | "#"         | "#"
+  ruled    | "┼"         | "─"         | "│"
+}
+
+type Contents = List<Content> where 1 <= it.size <= 3
+
+data Block { pen: Pen, upper: Contents, lower: Contents?, is_tall: Bool }
+
+const box_width = 14
+
+fn Block.rows(self) -> List<List<Content>> {
+  if @lower is some(lower) { [@upper, lower] } else { [@upper] }
+}
+
+data DrawnBox { number: Int, content: Content, bounds: Bounds }
+
+// The boxes in reading order.
+fn Block.boxes(self) -> List<DrawnBox> {
+  height = 2 + Int(@is_tall)
+  var boxes = List<DrawnBox>()
+  for row, contents in @rows() {
+    for column, content in contents {
+      (left, top) = (column * box_width, 1 + row * height)
+      bounds = Bounds { left, top, right: left + box_width, bottom: top + height }
+      boxes.push(DrawnBox { number: boxes.size, content, bounds })
+    }
+  }
+
+  boxes
+}
+
+fn Block.sketch(self) -> Text {
+  var page = List.filled(9, List<Text>.filled(4 * box_width, " "))
+  for DrawnBox { number, content, bounds } in @boxes() {
+    Bounds { left, top, right, bottom } = bounds
+    for y in top..=bottom {
+      for x in left..=right {
+        page[y][x] = match (x == left or x == right, y == top or y == bottom) {
+          (true, true) => @pen.corner
+          (true, false) => @pen.down
+          (false, true) => @pen.across
+          (false, false) => " "
+        }
+      }
+    }
+
+    guest_line = if top == 1 { 0 } else { bottom + 1 }
+    for (y, text) in [(top + 1, content.text), (guest_line, "G%")] {
+      for dx, glyph in text.replace("%", "{number}").char_list() {
+        page[y][left + 4 + dx] = "{glyph}"
+      }
+    }
+  }
+
+  page.map(line => line.join("")).join("\n")
+}
+
+test "boxes that share sides stand alone if two hold writing, and are otherwise one shape" (
+  block: Block,
+) {
+  boxes = block.boxes()
+  written = boxes.filter(box => box.content is not :nothing)
+  seating = Plan(read_room(block.sketch()))
+  found = seating.room.tables.map(each_table => each_table.bounds)
+  if written.size < 2 {
+    expect found.size == Int(written.all(box => box.content.is_table))
+    return
+  }
+
+  tables = boxes.filter(box => box.content.is_table)
+  expect found == tables.map(box => box.bounds)
+  for box in written {
+    if box.content.is_table {
+      expect seating.room.tables[tables.find(box) else panic("a table")].name == "T{box.number}"
+    } else {
+      expect seating.room.landmarks.any(
+        landmark => landmark.name == "L{box.number}" and landmark.bounds == box.bounds
+      )
+    }
+  }
+
+  // Each table has its own guest, who is nobody's companion.
+  guests = seating.seats().filter(seat => seating.occupant(seat) is :guest)
+  expect guests.map(seat => (seating.label(seat), found[seat.table_index]))
+    == tables.map(box => ("G{box.number}", box.bounds))
+  neighbors = Neighbors(seating)
+  for index, one in guests {
+    for other in guests[..index] {
+      expect not Relation.all.any(relation => neighbors.are(relation, one, other))
+    }
+  }
+}
