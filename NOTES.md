@@ -9,7 +9,6 @@
 - If every helpful swap is left out because of retyping, `check` still says that none helps "without putting another wish at risk", even if there's no other wish. Should it give the real reason?
 - A table with a centerpiece drawn on it, a double outline or a hollow square is read as a room, and its guests are reported. A closed room whose tables all touch its wall is read as one table, and the names in it are reported. Should the program guess better, or should a sketch mark its walls?
 - Where a table's side is also the wall, it counts as the table's. So guests can see across it into the next room, and a name there can be seated at it. That's right for a table in an alcove, which is drawn the same way. Which should win?
-- Tables that share a side with each other, or with a dance floor, are one table, and all their guests are companions, even if each has a label. Should labeled sections be separate tables?
 - A short rectangle with dots or slashes at its corners is read as round, so its guests are opposite those diagonally across. Should straight sides make it long?
 - A wall with a doorway makes a name ambiguous if it's as near as the table, since it looks like a table with a gap. Should an `[Entrance]` in the gap close it?
 - A name over a circle that leans left, even by half a column, gets that table's last card. The order is still clockwise. Should it get the first?
@@ -17,7 +16,7 @@
 
 ## Rules that must always hold
 1. Every name gets exactly one seat, or is reported as ambiguous.
-2. Guests who sit back to back at different tables never count as table companions.
+2. Guests who sit back to back at different tables never count as table companions. Nor do any guests at two labeled tables, even if the tables touch.
 3. A suggested swap never breaks a wish that was already met, whichever of the other suggestions I take. The sketch still shows that once I've retyped the names as README.md says, however long they are, if there's room to type them.
 4. A suggested swap grants the wishes that it says it will.
 5. If you're beside me, opposite me or back to back with me, then the same goes the other way.
@@ -34,7 +33,9 @@ Text
 Tables
 - A gap of one column in an outline is closed. A wider one, or a label typed into the outline, leaves it open.
 - Stars, dashes, emoji and the like around a label are ornaments, and no part of the table's name or outline.
-- Shapes that share a side are one table. A shape with another inside it is a room's wall. One that holds only bracketed words is a landmark.
+- A shape with another inside it is a room's wall. One that holds only bracketed words is a landmark.
+- Where shapes that share sides stand alone, a blank one is a table too. A name that's across the joint of two tables is ambiguous.
+- A bracket, slash, colon or plus between two unbroken lines belongs to a label, and parts no tables, unless the outer sides are drawn with it too.
 - A line that touches a closed shape is a wall too, unless it stays within 12 columns and 1 row of one, as a drawn chair or a pointer from a name does. Fewer than four marks together are never a line.
 - A table with curved sides or corners is round, unless it's more than about twice as long as wide. One with a hollow is U-shaped. Any other is long.
 - A circle's middle is where it looks to be. Underscores and dots lie at the foot of their line, and overlines and quotes at its head, which can move the middle by half a line. Guests face that middle if the circle's widest lines lean the same way.

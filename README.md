@@ -44,6 +44,8 @@ was lost.
 
 - Draw each table as a closed outline, with any punctuation or box-drawing characters, in a
   fixed-width font. It may have a one-line label inside, without square brackets, but no other shape.
+- Shapes that share sides are one table if at most one of them holds writing. If two or more do, each
+  stands alone, as a table, or as a landmark if it holds only bracketed words.
 - Type each name on one line, next to its chair. Put two or more spaces between names.
 - Type `empty` for a spare chair.
 - Put anything that isn't a guest in square brackets, such as a title, `[Band]` or `[Entrance]`.

@@ -1,12 +1,12 @@
 // Finds the shapes in a sketch. A stroke is any mark that isn't writing or an ornament, and a
 // figure is a group of strokes that touch.
 import graph { UnionFind }
-import ./geometry { Point }
+import ./geometry { Bounds, Point }
 import ./grid { Grid }
 import ./phrases { Phrase }
 
-// A closed shape, or several that share their sides. The rim is every stroke that touches the
-// inside.
+// A closed shape, or several that share their sides and count as one. The rim is every stroke that
+// touches the inside.
 pub data Outline { inside: List<Point>, rim: List<Point> }
 
 // A figure that encloses nothing. If it was meant to, the gap is likely to be at `loose_end`.
@@ -50,7 +50,7 @@ pub fn find_drawing(grid: Grid, phrases: [Phrase]) -> Drawing {
     }
   }
 
-  drawing.outlines = join_sections(drawing.outlines)
+  drawing.outlines = join_sections(grid, phrases, drawing.outlines)
   drawing.walls = find_walls(closed_strokes, drawing.outlines)
   drawing
 }
@@ -82,22 +82,55 @@ fn is_trim(rims: Set<Point>, at: Point) -> Bool {
   false
 }
 
-// Tables are pushed together to make a long one or a U. A mere "(" in a label can also cut a narrow
-// table in two, and mustn't part its guests.
-fn join_sections(sections: [Outline]) -> List<Outline> {
+// Tables are pushed together to make a long one or a U. But if two of them hold writing, each is
+// meant to stand alone.
+fn join_sections(grid: Grid, phrases: [Phrase], sections: [Outline]) -> List<Outline> {
+  writing = Set.of(phrases.map(phrase => phrase.start()))
+  outlines: List<Outline> = sharing_rims(sections, _ => true).flat_map(block => {
+    whole = joined(block)
+    shapes = sharing_rims(block, at => is_in_label(grid, whole, at)).map(parts => joined(parts))
+    if shapes.count(shape => shape.inside.any(at => writing.has(at))) >= 2 {
+      shapes
+    } else {
+      [whole]
+    }
+  })
+
+  outlines.sorted_by(outline => (outline.inside[0].y, outline.inside[0].x))
+}
+
+// Groups the sections whose rims have a point in common that `joins` them.
+fn sharing_rims(sections: [Outline], joins: fn(Point) -> Bool) -> List<List<Outline>> {
   var groups = UnionFind(), first_at = Map<Point, Size>()
   for index, section in sections {
-    for at in section.rim { _ = groups.union(index, first_at.get_or_insert(at, index)) }
+    for at in section.rim {
+      first = first_at.get_or_insert(at, index)
+      if first != index and joins(at) { _ = groups.union(index, first) }
+    }
   }
 
-  var joined = Map<Size, Outline>()
-  for index, section in sections {
-    edit whole = joined.get_or_insert(groups.find(index), Outline { inside: [], rim: [] })
-    whole.inside.extend(section.inside)
-    whole.rim.extend(section.rim)
-  }
+  var members = Map<Size, List<Outline>>()
+  for index, section in sections { members.get_or_insert(groups.find(index), []).push(section) }
+  members.values()
+}
 
-  joined.values()
+fn joined(sections: [Outline]) -> Outline {
+  Outline {
+    inside: sections.flat_map(section => section.inside),
+    rim: sections.flat_map(section => section.rim),
+  }
+}
+
+// A mere "(" in a label can cut a narrow table in two, and mustn't part its guests. Such a mark is
+// only taken for a side if the block's outer sides are drawn with it too.
+fn is_in_label(grid: Grid, block: Outline, at: Point) -> Bool {
+  mark = grid.glyph(at)
+  is_between_lines = is_punctuation(mark)
+    and is_squeezed(grid, at)
+    and [-1, 1].all(dy => block.rim.has(at.shifted(0, dy)))
+  if not is_between_lines { return false }
+  row = Bounds.enclosing(block.rim.filter(other => other.y == at.y))
+  [row.left, row.right].all(x => grid.glyph(Point { ..at, x }) != mark)
 }
 
 fn find_strokes(grid: Grid, phrases: [Phrase]) -> Set<Point> {
@@ -109,11 +142,15 @@ fn find_strokes(grid: Grid, phrases: [Phrase]) -> Set<Point> {
 // Whether a mark is just squeezed between two lines, as a label's stars are in a narrow table. As a
 // stroke, it would cut the table in two.
 fn is_ornament(grid: Grid, marks: Set<Point>, at: Point) -> Bool {
+  is_squeezed(grid, at) and [at.shifted(0, -1), at.shifted(0, 1)].all(line => {
+    marks.has(line) and not could_be_side(grid.glyph(at), grid.glyph(line))
+  })
+}
+
+// Whether what's above and below a point runs straight past it, with no corner.
+fn is_squeezed(grid: Grid, at: Point) -> Bool {
   [-1, 1].all(dy => {
-    line = grid.glyph(at.shifted(0, dy))
-    [-1, 1].all(dx => grid.glyph(at.shifted(dx, dy)) == line)
-      and marks.has(at.shifted(0, dy))
-      and not could_be_side(grid.glyph(at), line)
+    [-1, 1].all(dx => grid.glyph(at.shifted(dx, dy)) == grid.glyph(at.shifted(0, dy)))
   })
 }
 
@@ -121,10 +158,15 @@ fn is_ornament(grid: Grid, marks: Set<Point>, at: Point) -> Bool {
 fn could_be_side(mark: Char, line: Char) -> Bool {
   match mark {
     '-' | '_' | '=' | '~' | '─' | '━' | '═' => false
-    '|' | '¦' | ':' | '+' | '/' | '\\' | '(' | ')' | '[' | ']' | '{' | '}' => true
+    '|' | '¦' => true
     '\u{2500}'..='\u{259f}' => true  // These are the box-drawing characters and the blocks.
-    else => mark == line
+    else => is_punctuation(mark) or mark == line
   }
+}
+
+// These marks are used both in labels and for sides.
+fn is_punctuation(mark: Char) -> Bool {
+  mark is ':' | '+' | '/' | '\\' | '(' | ')' | '[' | ']' | '{' | '}'
 }
 
 // Joins loose ends that miss each other by one column, as they often do in a typed circle.

@@ -69,7 +69,7 @@ test "shapes that are close, or touch, stay separate" {
   expect areas(sketch) == [1, 2, 3]
 }
 
-test "shapes that share a side are one" {
+test "blank shapes that share a side are one" {
   sketch = `
     +-+--+  +-----+
     | |  |  | Hi! |

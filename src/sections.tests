@@ -13,10 +13,12 @@ table Content | text: Str  | is_table: Bool {
   landmark    | "[L%]"     | false
 }
 
+// The marks that the boxes are drawn with.
 table Pen  | corner: Str | across: Str | down: Str {
   plain    | "+"         | "-"         | "|"
   unjoined | "-"         | "-"         | "|"
   dotted   | "="         | "="         | ":"
+  stippled | "+"         | ":"         | "|"
   hashes   | "#"         | "#"         | "#"
   ruled    | "┼"         | "─"         | "│"
 }
@@ -108,4 +110,14 @@ test "boxes that share sides stand alone if two hold writing, and are otherwise 
       expect not Relation.all.any(relation => neighbors.are(relation, one, other))
     }
   }
+}
+
+test "a name that's across the joint of two tables is seated at neither" {
+  seating = Plan(read_room(`
+       Annabel
+    +-----+-----+
+    |  1  |  2  |
+    +-----+-----+
+    `))
+  expect seating.ambiguities.map(found => found.reason) == [:position(:between_tables(0, 1))]
 }
