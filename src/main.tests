@@ -87,6 +87,7 @@ test "check explains an unmet wish, and finds a swap that keeps the others" with
 }
 
 const no_swap = "No single swap helps without putting another wish at risk.\n"
+const redraw = "    redraw: these names won't fit as drawn, so make room and check again\n"
 
 test "one met wish isn't traded for two unmet ones" with scenarios {
   with_tool(() => {
@@ -231,7 +232,65 @@ test "a name with no room to be typed is still swapped, since the chair is right
     +---+         +---+
     `
   with_tool(() => {
-    expect check_wishes(sketch, "Rosalie at L").stdout.contains("Swap Rosalie (R) and Al (L)")
+    expect check_wishes(sketch, "Rosalie at L").stdout
+      .ends_with("Swap Rosalie (R) and Al (L)\n    grants: Rosalie at L\n{redraw}")
+  })
+}
+
+test "a swap whose name would run off the left edge says to redraw" with scenarios {
+  sketch = `
+       +-----+
+    Bo |  1  | Cy
+    Al |     | Bartholomew Jones
+       +-----+
+    `
+  stdout = `
+    Wishes (2 of 3 met)
+      met      Al stays
+      met      Cy stays
+      NOT MET  Bartholomew Jones beside Al  both at Table 1
+
+    Swaps that would help (take any or all)
+      Swap Bartholomew Jones (Table 1) and Bo (Table 1)
+        grants: Bartholomew Jones beside Al
+        redraw: these names won't fit as drawn, so make room and check again
+
+    `
+  with_tool(() => {
+    expect check_wishes(sketch, "Al stays\nCy stays\nBartholomew Jones beside Al")
+      == CommandResult { exit_code: 1, stdout }
+  })
+}
+
+test "of two swaps that each fit, but not together, the later says to redraw" with scenarios {
+  sketch = `
+        Al     Bo
+    +---------------+      +---+
+    |       T       |      | U | Cyril F
+    |               |      |   | Diana G
+    +---------------+      +---+
+    `
+  with_tool(() => {
+    expect not check_wishes(sketch, "{each("Cyril F", "Diana G")} at T").stdout.contains(redraw)
+    both = check_wishes(sketch, "Cyril F and Diana G at T").stdout
+    expect both.count(redraw) == 1 and both.ends_with("grants: Diana G at T\n{redraw}")
+  })
+}
+
+test "a swap says to redraw if a name would be read differently in its new place" with scenarios {
+  sketch = `
+    +---+                  +---+
+    |   | Ann  *           |   |
+    | T | Bob              | U | Sam (veg)
+    |   | Cyd  *           |   |
+    +---+                  +---+
+    `
+  wishes = "Ann and Cyd stay\nSam (veg) at T"
+
+  // Between the stars, the aside's bracket would be taken for the side of a shape.
+  with_tool(() => {
+    expect check_wishes(sketch, wishes).stdout.ends_with(redraw)
+    expect check_wishes(sketch.replace("*", " "), wishes).stdout.ends_with("Sam (veg) at T\n")
   })
 }
 
@@ -364,6 +423,7 @@ test "a guest is moved to the empty chair that's halfway around" with scenarios 
     Swaps that would help (take any or all)
       Move Gus (Table 1) to the empty chair on line 5, column 1 (Table 1)
         grants: Gus opposite Bob
+        redraw: these names won't fit as drawn, so make room and check again
 
     `
   with_tool(() => {
