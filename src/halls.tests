@@ -305,6 +305,27 @@ pub fn do_collide(one: Bounds, other: Bounds) -> Bool {
   one.top == other.top and one.columns_to(other) <= 2
 }
 
+// Every point that's typed, apart from names and labels.
+pub fn Hall.drawing(self) -> List<Point> {
+  @wall
+    + @tables.flat_map(drawn => drawn.rim.keys())
+    + @landmarks.flat_map(((name, at)) => List.filled_by(name.size, dx => at.shifted(dx, 0)))
+}
+
+pub fn Hall.shift_left(edit self, columns: Int) {
+  for edit drawn in @tables {
+    drawn.rim = Map.of_pairs(drawn.rim.map((at, glyph) => (at.shifted(-columns, 0), glyph)))
+    for edit place in drawn.places { place.edge.x -= columns }
+    for edit area in drawn.floor_space {
+      area = Bounds { ..area, left: area.left - columns, right: area.right - columns }
+    }
+  }
+
+  for edit chair in @chairs { chair.place.edge.x -= columns }
+  for edit at in @wall { at.x -= columns }
+  for edit landmark in @landmarks { landmark.1.x -= columns }
+}
+
 pub fn Hall.sketch(self) -> Text {
   var page = List<List<Text>>()
   for index, drawn in @tables {

@@ -2,6 +2,7 @@
 // and then check the new sketch from scratch.
 import random { Rng }
 import unicode
+import ./geometry { Bounds }
 import ./halls { DrawnChair, Hall, do_collide, each_hall, table_name }
 import ./neighbors { Neighbors, Relation }
 import ./plan { Plan, Seat }
@@ -24,6 +25,26 @@ fn roughen(edit hall: Hall, edit rng: Rng) {
 
     if hall.is_unmistakable(chair) { hall.chairs[index] = chair }
   }
+}
+
+// Takes away the room that a longer name would need: the left margin, and some of the floor.
+fn cramp(edit hall: Hall, edit rng: Rng) {
+  hall.landmarks.retain(((name, _)) => name == "[Band]")
+  for index, chair in hall.chairs {
+    if rng.below(6) > 0 { continue }
+    (clutter, width) = if rng.below(2) == 0 { ("*", 1) } else { ("[L{index.zero_pad(3)}]", 6) }
+    name = chair.name_bounds()
+    gap = rng.between(2, 5)
+    left = if rng.below(2) == 0 { name.right + gap } else { name.left - gap - width + 1 }
+    taken = Bounds { ..name, left, right: left + width - 1 }
+    is_floor = hall.tables.all(drawn => taken.distance_to(drawn.bounds()) > 2.0)
+      and hall.drawing().all(at => taken.distance_to(at.bounds()) > 3.0)
+      and hall.chairs.all(other => taken.distance_to(other.name_bounds()) > 1.0)
+    if is_floor and left >= 0 { hall.landmarks.push((clutter, taken.top_left())) }
+  }
+
+  typed = hall.drawing() + hall.chairs.map(chair => chair.name_bounds().top_left())
+  hall.shift_left(Bounds.enclosing(typed).left)
 }
 
 // README.md's rule for typing a name in place of another.
@@ -56,9 +77,9 @@ fn swapped(hall: Hall, one: Int, other: Int) -> Hall? {
   after.chairs[other] = retyped(hall, hall.chairs[other], hall.chairs[one].name)
   for index in [one, other] {
     name = after.chairs[index].name_bounds()
-    drawing = after.wall + after.tables.flat_map(drawn => drawn.rim.keys())
-    if after.chairs.count(chair => do_collide(name, chair.name_bounds())) > 1
-        or drawing.any(at => name.distance_to(at.bounds()) == 0.0) {
+    if name.left < 0
+        or after.chairs.count(chair => do_collide(name, chair.name_bounds())) > 1
+        or after.drawing().any(at => name.has(at)) {
       return none
     }
   }
@@ -113,7 +134,7 @@ fn lines_after(text: Str, prefix: Str) -> List<Text> {
   text.lines().filter_map(line => line.trim().strip_prefix(prefix).map(rest => "{rest.trim()}"))
 }
 
-data Suggestion { one: Int, other: Int, grants: List<Text> }
+data Suggestion { one: Int, other: Int, grants: List<Text>, says_to_redraw: Bool }
 
 fn suggestions_in(hall: Hall, advice: Str) -> List<Suggestion> {
   advice.replace("  Move ", "  Swap ").split_text("  Swap ")[1..].map(text => {
@@ -128,31 +149,65 @@ fn suggestions_in(hall: Hall, advice: Str) -> List<Suggestion> {
       one: one else panic("a guest is moved"),
       other: other else panic("a chair is named"),
       grants: lines_after(text, "grants: "),
+      says_to_redraw: text.contains("    redraw: "),
     }
   })
 }
 
-test "retyping any of the swaps, with names of any length, keeps the met and the promised wishes" (
-  seed: u64,
-) {
+fn each_cramped_hall(seed: u64) -> (Hall, List<Text>) {
   var hall = each_hall(seed), rng = random.new(hall.sketch().size)
   roughen(edit hall, edit rng)
+  if rng.below(2) == 0 { cramp(edit hall, edit rng) }
   wishes = make_wishes(hall, edit rng)
+  (hall, wishes)
+}
+
+// Whether a retyped hall shows the promised wishes, and has the same chairs and ambiguous names.
+fn shows_all(hall: Hall, after: Hall, wishes: [Text], promised: [Text]) -> Bool {
+  (seating, reread) = (Plan(read_room(hall.sketch())), Plan(read_room(after.sketch())))
+  met = lines_after(checked(after, wishes), "met ")
+  promised.all(wish => met.has(wish))
+    and reread.ambiguities == seating.ambiguities
+    and reread.seats() == seating.seats()
+}
+
+test "any of the swaps that don't say to redraw can be retyped, and show all that was promised" (
+  seed: u64,
+) {
+  (hall, wishes) = each_cramped_hall(seed)
+  var rng = random.new(seed)
   advice = checked(hall, wishes)
-  suggestions = suggestions_in(hall, advice)
+  suggestions = suggestions_in(hall, advice).filter(suggestion => not suggestion.says_to_redraw)
   for quarters_taken in 1..=4 {
     var after = hall, promised = lines_after(advice, "met ")
     for suggestion in suggestions {
       if rng.below(4) >= quarters_taken { continue }
-      after = swapped(after, suggestion.one, suggestion.other) else continue
+      after = swapped(after, suggestion.one, suggestion.other)
+        else panic("no room for {suggestion.grants} in\n{after.sketch()}")
       promised.extend(suggestion.grants)
     }
 
-    met = lines_after(checked(after, wishes), "met ")
-    lost = promised.filter(wish => not met.has(wish))
-    hall.show_if(not lost.is_empty())
-    after.show_if(not lost.is_empty())
-    expect lost == []
+    is_kept = shows_all(hall, after, wishes, promised)
+    hall.show_if(not is_kept)
+    after.show_if(not is_kept)
+    expect is_kept
+  }
+}
+
+test "a swap only says to redraw if retyping it fails, alone or with an earlier one" (seed: u64) {
+  (hall, wishes) = each_cramped_hall(seed)
+  advice = checked(hall, wishes)
+  suggestions = suggestions_in(hall, advice)
+  for index, Suggestion { one, other, grants, says_to_redraw } in suggestions {
+    if not says_to_redraw { continue }
+    alone = swapped(hall, one, other) else continue
+    is_justified = not shows_all(hall, alone, wishes, lines_after(advice, "met ") + grants)
+      or suggestions[..index].any(earlier => {
+        not earlier.says_to_redraw and swapped(alone, earlier.one, earlier.other) is none
+      })
+
+    hall.show_if(not is_justified)
+    expect is_justified
   }
 }
 
