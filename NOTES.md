@@ -5,7 +5,7 @@
 - A name that's the only writing inside a table can't be told from a label, so it becomes the table's name and isn't reported. A name that's typed on two lines at a table's side reads as two guests. A separate guest list would catch both. Is one wanted?
 - A sketch has no scale, so the distances and angles below are our own choices.
 - A circle whose top and bottom are typed in different styles, such as `____` over `'--'`, may look centered between two choices half a line apart. Chairs that are spread equally around either count as evenly seated. Is that right?
-- A swap that's right for the chairs is left out if the retyped sketch would read differently, as when a long name would reach midway to the next table. One whose name has no room at all is suggested, with no warning, and the redrawn sketch may not show its wishes. Should both be suggested, with a note on how to redraw?
+- A swap that's right for the chairs is left out if the retyped sketch would read differently, as when a long name would reach midway to the next table. Should it be suggested, with a note on how to redraw?
 - If every helpful swap is left out because of retyping, `check` still says that none helps "without putting another wish at risk", even if there's no other wish. Should it give the real reason?
 - A table with a centerpiece drawn on it, a double outline or a hollow square is read as a room, and its guests are reported. A closed room whose tables all touch its wall is read as one table, and the names in it are reported. Should the program guess better, or should a sketch mark its walls?
 - Where a table's side is also the wall, it counts as the table's. So guests can see across it into the next room, and a name there can be seated at it. That's right for a table in an alcove, which is drawn the same way. Which should win?
@@ -17,7 +17,7 @@
 ## Rules that must always hold
 1. Every name gets exactly one seat, or is reported as ambiguous.
 2. Guests who sit back to back at different tables never count as table companions. Nor do any guests at two labeled tables, even if the tables touch.
-3. A suggested swap never breaks a wish that was already met, whichever of the other suggestions I take. The sketch still shows that once I've retyped the names as README.md says, however long they are, if there's room to type them.
+3. A suggested swap never breaks a wish that was already met, whichever of the other suggestions I take. If none of those that I take says to redraw, I can retype them as README.md says, and the sketch shows all that was promised.
 4. A suggested swap grants the wishes that it says it will.
 5. If you're beside me, opposite me or back to back with me, then the same goes the other way.
 6. Every seated guest gets one place card, in the order that I'd pass the chairs.
@@ -61,6 +61,7 @@ Wishes and swaps
 - A line that can't be read, or names someone or something unknown, stops the check. Every such line is listed.
 - A wish that names an ambiguous guest is unclear. No swap moves its other guest, or uses a held place.
 - No swap is suggested whose retyped name would hide another from its table, or uncover one.
+- Of two swaps that can each be retyped, but not together, the later says to redraw. Landmarks and stray marks count as the drawing.
 - Earlier wishes get first pick of swaps. The best swap grants the most wishes, then stays at one table, then uses an empty chair, and then is shortest.
 
 Cards

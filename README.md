@@ -143,9 +143,14 @@ guest moves to an empty chair. If the two differ in length:
   that's past the table's corner, use the corner. If the old name was over or under a circle's
   middle, use that middle.
 
-A swap isn't suggested if retyping it this way would lose a wish, or make a name ambiguous. But one
-whose name has no room to be typed still is, since it's right for the chairs. Then you have to
-redraw that part, and keep the chairs in line yourself.
+A swap isn't suggested if retyping it this way would lose a wish, or make a name ambiguous. One that
+would run a name, or `empty`, off the left edge, onto the drawing or within one space of another
+name ends with this line:
+
+    redraw: these names won't fit as drawn, so make room and check again
+
+It's still right for the chairs, but you have to redraw that part, and keep the chairs in line
+yourself. You can retype any or all of the others, and the sketch will show all that they promise.
 
 Check again afterward. That may find more, since one run never moves a guest twice. A change that
 only works if several guests move at once, such as taking a couple to another table, isn't
@@ -177,10 +182,10 @@ Proved, for every input on which the command finishes:
   unclear wish, or uses a held place. This takes the chairs to stay where they are, and stops where
   the verdicts and the swaps are put into words.
 
-Checked on every run: that each swap's wishes survive retyping its names, along with any of the
-other swaps. That check isn't proved. It's tested by retyping names up to 22 columns wide and
-reading the sketch again, for every kind of wish. It can't cover a name that has no room, or one
-that's typed somewhere other than this page says.
+Checked on every run: that each swap without a `redraw` line fits, and that its wishes survive
+retyping its names, along with any of the other such swaps. That check isn't proved. It's tested by
+retyping names up to 22 columns wide and reading the sketch again, for every kind of wish and in
+cramped halls too. It can't cover a name that's typed somewhere other than this page says.
 
 Also only tested: the tables' shapes, the walls, which way guests face, who is beside, opposite or
 back to back, views, all that `seats` prints, the exit codes, and that a swap is found whenever a

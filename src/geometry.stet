@@ -88,6 +88,39 @@ pub fn Bounds.middle(self) -> Point { Point { x: (@left + @right) / 2, y: (@top 
 
 pub fn Bounds.has(self, at: Point) -> Bool { @left <= at.x <= @right and @top <= at.y <= @bottom }
 
+pub fn Bounds.shared_with(self, other: Bounds) -> Bounds? {
+  if @rows_to(other) > 0 or @columns_to(other) > 0 { return none }
+  Bounds {
+    left: max(@left, other.left),
+    top: max(@top, other.top),
+    right: min(@right, other.right),
+    bottom: min(@bottom, other.bottom),
+  }
+}
+
+pub fn Bounds.shifted(self, dx: Int, dy: Int) -> Bounds {
+  Bounds { left: @left + dx, top: @top + dy, right: @right + dx, bottom: @bottom + dy }
+}
+
+pub fn Bounds.grown(self, columns: Size, rows: Size) -> Bounds {
+  Bounds {
+    left: @left - columns,
+    top: @top - rows,
+    right: @right + columns,
+    bottom: @bottom + rows,
+  }
+}
+
+// The smallest rectangle that holds both.
+pub fn Bounds.joined(self, other: Bounds) -> Bounds {
+  Bounds {
+    left: min(@left, other.left),
+    top: min(@top, other.top),
+    right: max(@right, other.right),
+    bottom: max(@bottom, other.bottom),
+  }
+}
+
 pub fn Bounds.top_row(self) -> List<Point> {
   List.filled_by(@width() + 1, dx => @top_left().shifted(dx, 0))
 }

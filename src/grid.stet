@@ -1,7 +1,7 @@
 // Lays text out in rows and columns, as a fixed-width font shows it.
 import printf
 import unicode
-import ./geometry { Point }
+import ./geometry { Bounds, Point }
 
 const tab_width = 8
 
@@ -70,6 +70,39 @@ pub fn Grid.after(self, at: Point) -> Point {
 pub fn Grid.text(self, y: Int, left: Int, right: Int) -> Text {
   row = @rows[y]
   printf.replace_control_chars(row.text[row.cells[left].start..row.cells[right].end])
+}
+
+// A grid the size of `area`. Each of the area's points is copied from its `source`, or left blank.
+pub fn Grid.collage(self, area: Bounds, source: fn(Point) -> Point?) -> Grid {
+  var rows = List<Row>()
+  for y in area.top..=area.bottom {
+    var row = Row { text: "", cells: [] }, last: Point? = none
+    for x in area.left..=area.right {
+      from = source(Point { x, y })
+      start = row.text.size
+      if from is some(at) and @has(at) {
+        cell = @rows[at.y].cells[at.x]
+        if last is some(left)
+            and @has(left)
+            and left.y == at.y
+            and @rows[at.y].cells[left.x] == cell {
+          row.cells.push(row.cells[row.cells.size - 1])  // It's the rest of a wide character.
+        } else {
+          row.text.add(@rows[at.y].text[cell.start..cell.end])
+          row.cells.push(Cell { ..cell, start, end: row.text.size })
+        }
+      } else {
+        row.text.add(" ")
+        row.cells.push(Cell { glyph: ' ', start, end: row.text.size })
+      }
+
+      last = from
+    }
+
+    rows.push(row)
+  }
+
+  Grid { rows }
 }
 
 test "characters take the columns that they do on a screen" {

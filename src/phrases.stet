@@ -16,6 +16,10 @@ pub fn name_key(name: Str) -> Text {
   unicode.name_key(unicode.split_where(spaced, glyph => is_apostrophe(glyph)).join("'"))
 }
 
+// Where a phrase ends can depend on what's this far from it.
+pub const context_columns = 7
+pub const context_rows = 1
+
 // Returns the phrases in reading order. Any other mark in the grid is part of a drawing.
 pub fn find_phrases(grid: Grid) -> List<Phrase> {
   var phrases = List<Phrase>()

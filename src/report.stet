@@ -4,7 +4,7 @@ import ./geometry { compass_point, reverse_bearing }
 import ./neighbors { Neighbors, Relation }
 import ./place_cards { CardList, card_lists }
 import ./plan { Plan, Reason, Seat }
-import ./suggestions { suggest }
+import ./suggestions { Advice, suggest }
 import ./swaps { Swap, any_choice_is_safe, is_promise_kept }
 import ./wish_list { Entry, may_move, movable_seats }
 import ./wishes { Layout, Wish }
@@ -71,14 +71,14 @@ pub fn check(plan: Plan, entries: [Entry]) -> Report {
   rows = entries.map(entry => wish_row(plan, layout, entry))
   var sections: List<Text> = [section("Wishes ({met} of {entries.size} met)", rows)]
   if met < wishes.size {
-    suggested = suggest(plan, layout, wishes, movable_seats(plan, entries))
+    advice = suggest(plan, layout, wishes, movable_seats(plan, entries))
     prove every wish in wishes {
-      every taken: Set<Int> { is_promise_kept(layout, suggested, taken, wish) }
+      every taken: Set<Int> { is_promise_kept(layout, advice.swaps, taken, wish) }
     } by {
-      any_choice_is_safe(layout, wishes, suggested, taken, wish)
+      any_choice_is_safe(layout, wishes, advice.swaps, taken, wish)
     }
 
-    sections.push(swaps_section(plan, layout, entries, suggested))
+    sections.push(swaps_section(plan, layout, entries, advice))
   }
 
   whole = finish(plan, sections)
@@ -108,31 +108,35 @@ fn situation(plan: Plan, layout: Layout, wish: Wish) -> Text {
   if is_back_to_back { "{tables}, back to back" } else { tables }
 }
 
-fn swaps_section(plan: Plan, layout: Layout, entries: [Entry], suggested: [Swap]) -> Text {
+fn swaps_section(plan: Plan, layout: Layout, entries: [Entry], advice: Advice) -> Text {
   // No swaps are printed unless every choice of them is safe for every wish that was read.
   proved require every entry in entries {
     if entry.meaning is :clear(wish) {
       layout.can_judge(plan, wish)
-        and every taken: Set<Int> { is_promise_kept(layout, suggested, taken, wish) }
+        and every taken: Set<Int> { is_promise_kept(layout, advice.swaps, taken, wish) }
     }
   }
 
   // An unclear wish can't be judged, so its guests aren't moved, and nor is an ambiguous name.
-  proved require every swap in suggested {
+  proved require every swap in advice.swaps {
     may_move(plan, entries, swap.one) and may_move(plan, entries, swap.other)
   }
 
-  if suggested.is_empty() {
+  if advice.swaps.is_empty() {
     return "No single swap helps without putting another wish at risk.\n"
   }
 
   var text = "Swaps that would help (take any or all)\n"
-  for swap in suggested {
+  for swap in advice.swaps {
     text.add("  {describe_swap(plan, swap)}\n")
     for entry in entries {
       if entry.wish() is some(wish) and swap.grants(layout, wish) {
         text.add("    grants: {entry.text}\n")
       }
+    }
+
+    if advice.to_redraw.has(swap) {
+      text.add("    redraw: these names won't fit as drawn, so make room and check again\n")
     }
   }
 

@@ -1,6 +1,7 @@
 // The hosts make a swap by retyping two names, and a name of another length can be read
 // differently. This finds out whether the retyped sketch would still show the wishes that were
 // promised.
+import ./fitting { Exchange, Overtyping, name_spacing }
 import ./geometry { Bounds, Point }
 import ./neighbors { Stance, has_stance }
 import ./placement { Placement, Spot, could_hide, place }
@@ -48,10 +49,9 @@ pub fn Retyping.try_add(
 // Notes how `seat` would be read with the name from `source`. Returns false if that name wouldn't
 // be seated at the same table, or if it would hide or uncover another.
 fn Retyping.try_retype(edit self, plan: Plan, seat: Seat, source: Seat) -> Bool {
-  before = plan.spot(seat).name_bounds
-  after = retyped_bounds(plan, plan.spot(seat), plan.spot(source).name_bounds.width())
+  Overtyping { before, after, .. } = overtyping(plan, seat, source)
 
-  // If there's no room, the hosts have to redraw, and all that we know is that the chair stays.
+  // If there's no room, the swap will say to redraw, and all that we know is that the chair stays.
   if after == before or not has_room(plan, seat, after) { return true }
 
   var changes = @readings.retyped.map((other, spot) => Change {
@@ -88,6 +88,22 @@ fn Retyping.sure_placement(self, plan: Plan, changes: [Change], name: Bounds) ->
   if with_fewest == with_most { with_most } else { none }
 }
 
+pub fn exchange(plan: Plan, swap: Swap) -> Exchange {
+  Exchange {
+    one: overtyping(plan, swap.one, swap.other),
+    other: overtyping(plan, swap.other, swap.one),
+  }
+}
+
+fn overtyping(plan: Plan, seat: Seat, source: Seat) -> Overtyping {
+  (spot, name) = (plan.spot(seat), plan.spot(source).name_bounds)
+  Overtyping {
+    before: spot.name_bounds,
+    after: retyped_bounds(plan, spot, name.width()),
+    source: name,
+  }
+}
+
 // Where README.md says to type a name that ends `width` columns after it starts.
 fn retyped_bounds(plan: Plan, spot: Spot, width: Int) -> Bounds {
   name = spot.name_bounds
@@ -107,11 +123,8 @@ fn retyped_bounds(plan: Plan, spot: Spot, width: Int) -> Bounds {
   Bounds { ..name, left, right: left + width }
 }
 
-// Names with fewer spaces between them are read as one.
-const name_spacing = 2
-
 // Whether a name stays clear of the drawing, and of the names across an aisle, however short those
-// become. One that only runs into a name over or under a table is judged as if it fit.
+// become. One that runs into anything else is judged as if it fit, and `fitting.fits` catches it.
 fn has_room(plan: Plan, seat: Seat, name: Bounds) -> Bool {
   name.top_row().all(at => not plan.room.obstacles.has(at)) and plan.chairs.all(chair => {
     chair.spot.name_bounds.top != name.top

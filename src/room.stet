@@ -15,6 +15,8 @@ pub data Lookalike { rim: List<Point>, bounds: Bounds, landmark: Size? }
 pub type Obstacle = table_top(Size) | wall
 
 pub data Room {
+  grid: Grid,
+  phrases: List<Phrase>,
   tables: List<Table> = [],
   landmarks: List<Landmark> = [],
   names: List<Phrase> = [],  // Every phrase that isn't a label or a landmark, in reading order.
@@ -61,7 +63,7 @@ pub fn read_room(sketch: Str) -> Room {
   grid = Grid(sketch)
   phrases = find_phrases(grid)
   drawing = find_drawing(grid, phrases)
-  var room = Room { open_lines: drawing.open_lines }
+  var room = Room { grid, phrases, open_lines: drawing.open_lines }
   var unused = Map.of(phrases, phrase => (phrase.start(), phrase))
   for outline in drawing.outlines {
     label = find_label(outline.inside.filter_map(at => unused.get(at)))

@@ -1,19 +1,23 @@
 // Searches for swaps that help. It only proposes them. `can_add` decides which are safe among the
-// chairs, and a `Retyping` whether the sketch will still show that.
+// chairs, a `Retyping` whether the sketch will still show that, and `fits` whether there's room.
+import ./fitting { Exchange, fits }
 import ./plan { Plan, Seat }
-import ./retyping { Retyping }
+import ./retyping { Retyping, exchange }
 import ./swaps { Swap, are_safe, can_add }
 import ./wishes { Layout, Wish, wishes_by_seat }
 
+// The swaps that aren't in `to_redraw` can be retyped in the sketch as it is.
+pub data Advice { swaps: List<Swap>, to_redraw: Set<Swap> }
+
 // Finds at most one swap for each unmet wish, and earlier wishes get first pick. Only the guests in
 // `movable` seats are moved.
-pub fn suggest(plan: Plan, layout: Layout, wishes: [Wish], movable: Set<Seat>) -> List<Swap> {
-  claim are_safe(layout, wishes, result)
-  claim every swap in result {
+pub fn suggest(plan: Plan, layout: Layout, wishes: [Wish], movable: Set<Seat>) -> Advice {
+  claim are_safe(layout, wishes, result.swaps)
+  claim every swap in result.swaps {
     any wish in wishes { swap.grants(layout, wish) }
   }
 
-  claim every swap in result { movable.has(swap.one) and movable.has(swap.other) }
+  claim every swap in result.swaps { movable.has(swap.one) and movable.has(swap.other) }
 
   by_seat = wishes_by_seat(wishes)
   var suggested = List<Swap>(), retyping = Retyping(plan)
@@ -28,7 +32,18 @@ pub fn suggest(plan: Plan, layout: Layout, wishes: [Wish], movable: Set<Seat>) -
     }
   }
 
-  suggested
+  Advice { swaps: suggested, to_redraw: misfits(plan, suggested) }
+}
+
+// The swaps whose names don't fit. Of two that only fit one at a time, this has the later.
+fn misfits(plan: Plan, swaps: [Swap]) -> Set<Swap> {
+  var fitted = List<Exchange>(), left_over = Set<Swap>()
+  for swap in swaps {
+    typing = exchange(plan, swap)
+    if fits(plan.room, fitted, typing) { fitted.push(typing) } else { left_over.add(swap) }
+  }
+
+  left_over
 }
 
 data Proposal { swap: Swap, granted: Int, displaces_guest: Bool, distance: F64 }

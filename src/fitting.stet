@@ -1,0 +1,94 @@
+// Finds out whether swapped names can be typed into the sketch as it's drawn.
+import ./geometry { Bounds, Point }
+import ./phrases { Phrase, context_columns, context_rows, find_phrases }
+import ./room { Room }
+
+// One name is rubbed out, and the one from `source` is typed in its place.
+pub data Overtyping { before: Bounds, after: Bounds, source: Bounds }
+
+// What it takes to make one swap.
+pub data Exchange { one: Overtyping, other: Overtyping }
+
+// Names with fewer spaces between them are read as one.
+pub const name_spacing = 2
+
+// Whether an exchange fits, whichever of the `earlier` ones are made too.
+pub fn fits(room: Room, earlier: [Exchange], exchange: Exchange) -> Bool {
+  exchange.both().all(typed => {
+    choices_near(earlier, typed).all(taken => {
+      made = exchange.both() + taken.flat_map(other => other.both())
+      has_space(room, made, typed) and reads_the_same(room, made, typed)
+    })
+  })
+}
+
+fn Exchange.both(self) -> List<Overtyping> { [@one, @other] }
+
+// The choices of exchanges that could matter to `typed`. Several can only spoil something together
+// if their surroundings have a point in common, so there are few.
+fn choices_near(exchanges: [Exchange], typed: Overtyping) -> List<List<Exchange>> {
+  var choices: List<(List<Exchange>, Bounds)> = [([], typed.surroundings())]
+  for next in exchanges {
+    for area in [next.one.surroundings(), next.other.surroundings()] {
+      for index in 0..choices.size {
+        common = choices[index].1.shared_with(area) else continue
+        if not choices[index].0.has(next) { choices.push((choices[index].0 + [next], common)) }
+      }
+    }
+  }
+
+  choices.map(((taken, _)) => taken)
+}
+
+// All that could be read differently because of this change.
+fn Overtyping.surroundings(self) -> Bounds { with_context(@before.joined(@after)) }
+
+fn with_context(area: Bounds) -> Bounds { area.grown(context_columns, context_rows) }
+
+// The phrases that are on the same lines as `area`. They have to be in reading order.
+fn level_with(phrases: [Phrase], area: Bounds) -> [Phrase] {
+  start = phrases.partition_point(phrase => phrase.bounds.top < area.top)
+  phrases[start..phrases.partition_point(phrase => phrase.bounds.top <= area.bottom)]
+}
+
+// Where a phrase is, once the changes are made.
+fn retyped(made: [Overtyping], phrase: Bounds) -> Bounds {
+  made.first_where(typed => typed.before == phrase)?.after else phrase
+}
+
+// Whether a name stays on the page, off the drawing and clear of the other names.
+fn has_space(room: Room, made: [Overtyping], typed: Overtyping) -> Bool {
+  name = typed.after
+  if name == typed.before { return true }
+  is_on_floor = name.top_row().all(at => {
+    at.x >= 0
+      and not room.obstacles.has(at)
+      and (room.grid.glyph(at).is_space() or made.any(other => other.before.has(at)))
+  })
+
+  is_on_floor and level_with(room.names, name).all(other => {
+    other.bounds == typed.before or name.columns_to(retyped(made, other.bounds)) > name_spacing
+  })
+}
+
+// Whether a name and the phrases around it are still read whole, and no further. A name can take in
+// a mark that it touches, and its own punctuation can line up with marks above and below.
+fn reads_the_same(room: Room, made: [Overtyping], typed: Overtyping) -> Bool {
+  near = typed.surroundings()
+  expected = level_with(room.phrases, near)
+    .map(phrase => retyped(made, phrase.bounds))
+    .filter(phrase => phrase.shared_with(near) is not none)
+  var area = near
+  for phrase in expected { area = area.joined(with_context(phrase)) }
+  found = find_phrases(room.grid.collage(area, at => source_of(made, at)))
+  expected.all(phrase => found.any(seen => seen.bounds.shifted(area.left, area.top) == phrase))
+}
+
+// Which point of the old sketch is shown at `at`, or none if that's been rubbed out.
+fn source_of(made: [Overtyping], at: Point) -> Point? {
+  if made.first_where(typed => typed.after.has(at)) is some(typed) {
+    return typed.source.top_left().shifted(at.x - typed.after.left, 0)
+  }
+
+  if made.any(typed => typed.before.has(at)) { none } else { at }
+}
