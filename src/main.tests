@@ -123,14 +123,15 @@ test "two swaps that are each safe, but not together, aren't both suggested" wit
   })
 }
 
-// Expects a swap to be suggested while `guest` has the name `harmless`, and not with their own.
-fn expect_swap_only_as(sketch: Str, wishes: Str, guest: Str, harmless: Str) {
-  expect check_wishes(sketch, wishes).stdout.ends_with(no_swap)
-  renamed = check_wishes(sketch.replace(guest, harmless), wishes.replace(guest, harmless))
-  expect renamed.stdout.contains("  Swap ")
+// Expects one swap, which says to redraw unless `guest` has the name `harmless`.
+fn expect_redraw_unless_as(sketch: Str, wishes: Str, guest: Str, harmless: Str) {
+  advice = check_wishes(sketch, wishes).stdout
+  expect advice.count("  Swap ") == 1 and advice.ends_with(redraw)
+  renamed = check_wishes(sketch.replace(guest, harmless), wishes.replace(guest, harmless)).stdout
+  expect renamed.contains("  Swap ") and not renamed.contains(redraw)
 }
 
-test "a short name isn't swapped in where only a long one reaches its neighbor" with scenarios {
+test "a short name needs redrawing where only a long one reaches its neighbor" with scenarios {
   sketch = `
       Bartholomew Fox Jr.   Alexandria Montague
     +-------------------------------------------+
@@ -139,10 +140,10 @@ test "a short name isn't swapped in where only a long one reaches its neighbor" 
       Cy
     `
   wishes = "Alexandria Montague stays\nCy beside Alexandria Montague"
-  with_tool(() => expect_swap_only_as(sketch, wishes, "Cy", "Cyrus Fox-Smythe Jr."))
+  with_tool(() => expect_redraw_unless_as(sketch, wishes, "Cy", "Cyrus Fox-Smythe Jr."))
 }
 
-test "a long name isn't swapped in where it would be opposite the wrong guest" with scenarios {
+test "a long name needs redrawing where it would be opposite the wrong guest" with scenarios {
   sketch = `
                 Al       Bo
          +--------------------------+          +---+
@@ -151,29 +152,29 @@ test "a long name isn't swapped in where it would be opposite the wrong guest" w
                                  Cy
     `
   wishes = "Al and Cy stay\nBartholomew Fox Jr. not opposite Cy\nBartholomew Fox Jr. at T"
-  with_tool(() => expect_swap_only_as(sketch, wishes, "Bartholomew Fox Jr.", "Bart"))
+  with_tool(() => expect_redraw_unless_as(sketch, wishes, "Bartholomew Fox Jr.", "Bart"))
 }
 
-test "a long name isn't swapped in where it would be back to back with a foe" with scenarios {
+test "a long name needs redrawing where it would be back to back with a foe" with scenarios {
   sketch = `
     +---+                                   +---+
     | L | Al               Uncle Montgomery | R | Bartholomew Fox
     +---+                                   +---+
     `
   wishes = "Bartholomew Fox not back to back with Uncle Montgomery\nBartholomew Fox at L"
-  with_tool(() => expect_swap_only_as(sketch, wishes, "Bartholomew Fox", "Bart"))
+  with_tool(() => expect_redraw_unless_as(sketch, wishes, "Bartholomew Fox", "Bart"))
 }
 
-test "a long name isn't swapped in where it would be midway between tables" with scenarios {
+test "a long name needs redrawing where it would be midway between tables" with scenarios {
   sketch = `
     +---+             +---+
     | L | Al          | R | Bartholomew
     +---+             +---+
     `
-  with_tool(() => expect_swap_only_as(sketch, "Bartholomew at L", "Bartholomew", "Bart"))
+  with_tool(() => expect_redraw_unless_as(sketch, "Bartholomew at L", "Bartholomew", "Bart"))
 }
 
-test "a long name isn't swapped in where it would come between two other guests" with scenarios {
+test "a long name needs redrawing where it would come between two other guests" with scenarios {
   sketch = `
                       Alan
     +----------------------------------------+    +---+
@@ -182,10 +183,10 @@ test "a long name isn't swapped in where it would come between two other guests"
                Ed        Bartholomew Fox
     `
   wishes = "Alan opposite Bartholomew Fox\nCyrus Fox-Smyth at T"
-  with_tool(() => expect_swap_only_as(sketch, wishes, "Cyrus Fox-Smyth", "Cyrus"))
+  with_tool(() => expect_redraw_unless_as(sketch, wishes, "Cyrus Fox-Smyth", "Cyrus"))
 }
 
-test "a long name isn't swapped in where it would change who else is opposite at a circle"
+test "a long name needs redrawing where it would change who else is opposite at a circle"
     with scenarios {
   sketch = `
      Ed
@@ -196,7 +197,7 @@ test "a long name isn't swapped in where it would change who else is opposite at
          Fi
     `
   wishes = "A, D and Fi stay\nB opposite C\nCyrus Fox Jr. at T"
-  with_tool(() => expect_swap_only_as(sketch, wishes, "Cyrus Fox Jr.", "Cy"))
+  with_tool(() => expect_redraw_unless_as(sketch, wishes, "Cyrus Fox Jr.", "Cy"))
 }
 
 const backs = `
@@ -210,18 +211,20 @@ const backs = `
                                           +---+
   `
 
-test "a long name isn't swapped in where it would come between two other backs" with scenarios {
+test "a long name needs redrawing where it would come between two other backs" with scenarios {
   wishes = "Alan Smith back to back with Bartholomew Fox-Holt\nCyrus Fox-Smythe III at R"
-  with_tool(() => expect_swap_only_as(backs, wishes, "Cyrus Fox-Smythe III", "Cyrus"))
+  with_tool(() => expect_redraw_unless_as(backs, wishes, "Cyrus Fox-Smythe III", "Cyrus"))
 }
 
-test "a long name isn't swapped in where it would undo what an earlier swap grants" with scenarios {
+test "a long name needs redrawing where it would undo what an earlier swap grants" with scenarios {
   wishes = "Dana Smith back to back with Bartholomew Fox-Holt\nCyrus Fox-Smythe III at R"
   with_tool(() => {
-    expect check_wishes(backs, wishes).stdout.count("  Swap ") == 1
+    advice = check_wishes(backs, wishes).stdout
+    expect advice.count("  Swap ") == 2 and advice.count(redraw) == 1
+    expect advice.ends_with("grants: Cyrus Fox-Smythe III at R\n{redraw}")
     shortened =
       check_wishes(backs.replace(" Fox-Smythe III", ""), wishes.replace(" Fox-Smythe III", ""))
-    expect shortened.stdout.count("  Swap ") == 2
+    expect shortened.stdout.count("  Swap ") == 2 and not shortened.stdout.contains(redraw)
   })
 }
 
@@ -260,6 +263,47 @@ test "a swap whose name would run off the left edge says to redraw" with scenari
     expect check_wishes(sketch, "Al stays\nCy stays\nBartholomew Jones beside Al")
       == CommandResult { exit_code: 1, stdout }
   })
+}
+
+test "a swap that only retyping would spoil is suggested, and says to redraw" with scenarios {
+  sketch = `
+    +-----+           +-----+
+    |  1  | Bo        |  2  | Christina
+    +-----+           +-----+
+    `
+  stdout = `
+    Wishes (0 of 1 met)
+      NOT MET  Christina at Table 1  at Table 2, facing west
+
+    Swaps that would help (take any or all)
+      Swap Christina (Table 2) and Bo (Table 1)
+        grants: Christina at Table 1
+        redraw: these names won't fit as drawn, so make room and check again
+
+    `
+  with_tool(() => {
+    expect check_wishes(sketch, "Christina at Table 1") == CommandResult { exit_code: 1, stdout }
+  })
+}
+
+test "a swap that only retyping would spoil comes last, and takes no other's chair" with scenarios {
+  sketch = `
+    +---+           +---+
+    | L | Bo        | R | Christina
+    |   |           |   | Di
+    +---+           +---+
+    `
+  with_tool(() => {
+    expect lines_with(check_wishes(sketch, "Christina and Di at L"), "  Swap ")
+      == ["  Swap Di (R) and Bo (L)"]
+    roomier = sketch.replace("|   |      ", "|   | Al   ")
+    expect lines_with(check_wishes(roomier, "Christina and Di at L"), "  Swap ")
+      == ["  Swap Di (R) and Al (L)", "  Swap Christina (R) and Bo (L)"]
+  })
+}
+
+fn lines_with(outcome: CommandResult, start: Str) -> List<Text> {
+  outcome.stdout.lines().filter(line => line.starts_with(start)).map(line => "{line}")
 }
 
 test "of two swaps that each fit, but not together, the later says to redraw" with scenarios {
