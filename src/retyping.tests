@@ -8,6 +8,7 @@ import ./neighbors { Neighbors, Relation }
 import ./plan { Plan, Seat }
 import ./report { check }
 import ./room { read_room }
+import ./swaps { can_add }
 import ./wish_list { read_wishes }
 import ./wishes { Layout, wishes_by_seat }
 
@@ -217,6 +218,26 @@ fn open_chairs(hall: Hall, seating: Plan) -> List<(Seat, Int)> {
     index = hall.chairs.find_where(chair => chair.name_bounds() == seating.spot(seat).name_bounds)
     (seat, index else panic("a seat was drawn"))
   })
+}
+
+test "a wish only goes without a swap if none is safe for the chairs, along with the others" (
+  seed: u64,
+) {
+  (hall, lines) = each_cramped_hall(seed)
+  seating = Plan(read_room(hall.sketch()))
+  wishes = read_wishes(seating, lines.join("\n")).filter_map(entry => entry.wish())
+  layout = Layout(seating, wishes)
+  seats = Map.of(open_chairs(hall, seating), ((seat, index)) => (index, seat))
+  suggested = suggestions_in(hall, checked(hall, lines))
+    .map(suggestion => Swap { one: seats[suggestion.one], other: seats[suggestion.other] })
+  for wish in wishes {
+    if suggested.any(swap => swap.grants(layout, wish)) { continue }
+    missed = wish.guests()
+      .flat_map(one => seats.values().map(other => Swap { one, other }))
+      .filter(swap => swap.grants(layout, wish) and can_add(layout, wishes, suggested, swap))
+    hall.show_if(not missed.is_empty())
+    expect missed == []
+  }
 }
 
 test "whichever accepted swaps are retyped, every chair and relation is read as was foreseen" (
