@@ -5,8 +5,6 @@
 - A name that's the only writing inside a table can't be told from a label, so it becomes the table's name and isn't reported. A name that's typed on two lines at a table's side reads as two guests. A separate guest list would catch both. Is one wanted?
 - A sketch has no scale, so the distances and angles below are our own choices.
 - A circle whose top and bottom are typed in different styles, such as `____` over `'--'`, may look centered between two choices half a line apart. Chairs that are spread equally around either count as evenly seated. Is that right?
-- A swap that's right for the chairs is left out if the retyped sketch would read differently, as when a long name would reach midway to the next table. Should it be suggested, with a note on how to redraw?
-- If every helpful swap is left out because of retyping, `check` still says that none helps "without putting another wish at risk", even if there's no other wish. Should it give the real reason?
 - A table with a centerpiece drawn on it, a double outline or a hollow square is read as a room, and its guests are reported. A closed room whose tables all touch its wall is read as one table, and the names in it are reported. Should the program guess better, or should a sketch mark its walls?
 - Where a table's side is also the wall, it counts as the table's. So guests can see across it into the next room, and a name there can be seated at it. That's right for a table in an alcove, which is drawn the same way. Which should win?
 - A short rectangle with dots or slashes at its corners is read as round, so its guests are opposite those diagonally across. Should straight sides make it long?
@@ -60,9 +58,10 @@ Seats
 Wishes and swaps
 - A line that can't be read, or names someone or something unknown, stops the check. Every such line is listed.
 - A wish that names an ambiguous guest is unclear. No swap moves its other guest, or uses a held place.
-- No swap is suggested whose retyped name would hide another from its table, or uncover one.
+- A swap also says to redraw if its retyped name would uncover one that's hidden from its table, or would be read as a different name.
 - Of two swaps that can each be retyped, but not together, the later says to redraw. Landmarks and stray marks count as the drawing.
 - Earlier wishes get first pick of swaps. The best swap grants the most wishes, then stays at one table, then uses an empty chair, and then is shortest.
+- A swap that would lose a wish, or unseat or hide a name, when it's retyped alone or with earlier ones, is a last resort. These come after all the others, for wishes that still have none, and always say to redraw.
 
 Cards
 - The walk starts at the first landmark with "entrance", "door" or "doors" in its name, or else at the top left, and always goes on to the nearest table. Of two that are equally near, it takes the one that's drawn first.

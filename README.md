@@ -143,9 +143,9 @@ guest moves to an empty chair. If the two differ in length:
   that's past the table's corner, use the corner. If the old name was over or under a circle's
   middle, use that middle.
 
-A swap isn't suggested if retyping it this way would lose a wish, or make a name ambiguous. One that
-would run a name, or `empty`, off the left edge, onto the drawing or within one space of another
-name ends with this line:
+A swap needs redrawing if retyping it this way would run a name, or `empty`, off the left edge, onto
+the drawing or within one space of another name, or would lose a wish or unseat or hide a name. It
+ends with this line:
 
     redraw: these names won't fit as drawn, so make room and check again
 
@@ -188,8 +188,8 @@ retyping names up to 22 columns wide and reading the sketch again, for every kin
 cramped halls too. It can't cover a name that's typed somewhere other than this page says.
 
 Also only tested: the tables' shapes, the walls, which way guests face, who is beside, opposite or
-back to back, views, all that `seats` prints, the exit codes, and that a swap is found whenever a
-single safe one would help and the names are of equal length. The tests use:
+back to back, views, all that `seats` prints, the exit codes, and which swaps say to redraw, and that a
+swap is found whenever a single safe one would help. The tests use:
 
 - generated halls, which are compared with plain versions of the rules. They have circles in twelve
   styles, long tables with chairs on all sides, Us that open any way, and walls

@@ -202,9 +202,12 @@ test "a swap only says to redraw if retyping it fails, alone or with an earlier 
   for index, Suggestion { one, other, grants, says_to_redraw } in suggestions {
     if not says_to_redraw { continue }
     alone = swapped(hall, one, other) else continue
-    is_justified = not shows_all(hall, alone, wishes, lines_after(advice, "met ") + grants)
+    promised = lines_after(advice, "met ") + grants
+    is_justified = not shows_all(hall, alone, wishes, promised)
       or suggestions[..index].any(earlier => {
-        not earlier.says_to_redraw and swapped(alone, earlier.one, earlier.other) is none
+        if earlier.says_to_redraw { return false }
+        both = swapped(alone, earlier.one, earlier.other) else return true
+        not shows_all(hall, both, wishes, promised + earlier.grants)
       })
 
     hall.show_if(not is_justified)

@@ -9,8 +9,8 @@ import ./wishes { Layout, Wish, wishes_by_seat }
 // The swaps that aren't in `to_redraw` can be retyped in the sketch as it is.
 pub data Advice { swaps: List<Swap>, to_redraw: Set<Swap> }
 
-// Finds at most one swap for each unmet wish, and earlier wishes get first pick. Only the guests in
-// `movable` seats are moved.
+// Finds at most one swap for each unmet wish, and earlier wishes get first pick. Swaps that
+// retyping would spoil are a last resort. Only the guests in `movable` seats are moved.
 pub fn suggest(plan: Plan, layout: Layout, wishes: [Wish], movable: Set<Seat>) -> Advice {
   claim are_safe(layout, wishes, result.swaps)
   claim every swap in result.swaps {
@@ -20,19 +20,33 @@ pub fn suggest(plan: Plan, layout: Layout, wishes: [Wish], movable: Set<Seat>) -
   claim every swap in result.swaps { movable.has(swap.one) and movable.has(swap.other) }
 
   by_seat = wishes_by_seat(wishes)
-  var suggested = List<Swap>(), retyping = Retyping(plan)
+  var suggested = List<Swap>(), spoiled = List<(Wish, Swap)>(), retyping = Retyping(plan)
   for wish in wishes {
-    if layout.meets(wish) or suggested.any(swap => swap.grants(layout, wish)) { continue }
+    if layout.meets(wish) or is_granted(layout, suggested, wish) { continue }
     for swap in proposals(plan, layout, by_seat, wish, movable) {
-      if can_add(layout, wishes, suggested, swap)
-          and retyping.try_add(plan, layout, by_seat, swap) {
+      if not can_add(layout, wishes, suggested, swap) { continue }
+      if retyping.try_add(plan, layout, by_seat, swap) {
         suggested.push(swap)
         break
       }
+
+      spoiled.push((wish, swap))
     }
   }
 
-  Advice { swaps: suggested, to_redraw: misfits(plan, suggested) }
+  var to_redraw = misfits(plan, suggested)
+  for (wish, swap) in spoiled {
+    if not is_granted(layout, suggested, wish) and can_add(layout, wishes, suggested, swap) {
+      suggested.push(swap)
+      to_redraw.add(swap)
+    }
+  }
+
+  Advice { swaps: suggested, to_redraw }
+}
+
+fn is_granted(layout: Layout, swaps: [Swap], wish: Wish) -> Bool {
+  swaps.any(swap => swap.grants(layout, wish))
 }
 
 // The swaps whose names don't fit. Of two that only fit one at a time, this has the later.
