@@ -761,3 +761,28 @@ test "tables that are pushed together under one label are one" with scenarios {
     `
   with_tool(() => expect_all_met(sketch, ["Bob beside Cy", "Ann with Hal", "Di at Family"]))
 }
+
+test "an entrance that's typed into the wall unseats nobody" with scenarios {
+  input = `
+    +------------------------------+
+    |       Ann   Bob   Cy         |
+    |     +----------------+       |
+    |     |       1        |       |
+    |     +----------------+       |
+    |       Di    Ed    Flo        |
+    +---------[Entrance]-----------+
+    `
+  stdout = `
+    Table 1 (long, 6 guests)
+      Ann  faces south  beside Bob; opposite Di
+      Bob  faces south  beside Ann and Cy; opposite Ed
+      Cy   faces south  beside Bob; opposite Flo
+      Flo  faces north  beside Ed; opposite Cy
+      Ed   faces north  beside Flo and Di; opposite Bob
+      Di   faces north  beside Ed; opposite Ann
+
+    `
+  with_tool(() => {
+    expect run_command("seats -", input: input) == CommandResult { stdout }
+  })
+}
