@@ -8,7 +8,6 @@
 - A table with a centerpiece drawn on it, a double outline or a hollow square is read as a room, and its guests are reported. A closed room whose tables all touch its wall is read as one table, and the names in it are reported. Should the program guess better, or should a sketch mark its walls?
 - Where a table's side is also the wall, it counts as the table's. So guests can see across it into the next room, and a name there can be seated at it. That's right for a table in an alcove, which is drawn the same way. Which should win?
 - A short rectangle with dots or slashes at its corners is read as round, so its guests are opposite those diagonally across. Should straight sides make it long?
-- A wall with a doorway makes a name ambiguous if it's as near as the table, since it looks like a table with a gap. Should an `[Entrance]` in the gap close it?
 - A name over a circle that leans left, even by half a column, gets that table's last card. The order is still clockwise. Should it get the first?
 - Should the head table be left alone by default? Today a swap may move anyone who has no wish against it, such as `stays`.
 
@@ -34,7 +33,9 @@ Tables
 - A shape with another inside it is a room's wall. One that holds only bracketed words is a landmark.
 - Where shapes that share sides stand alone, a blank one is a table too. A name that's across the joint of two tables is ambiguous.
 - A bracket, slash, colon or plus between two unbroken lines belongs to a label, and parts no tables, unless the outer sides are drawn with it too.
-- A line that touches a closed shape is a wall too, unless it stays within 12 columns and 1 row of one, as a drawn chair or a pointer from a name does. Fewer than four marks together are never a line.
+- A line that touches a closed shape is a wall too, unless it stays within 12 columns and 1 row of one, as a drawn chair or a pointer from a name does. Fewer than four marks together aren't a line, unless a door breaks them.
+- A line that's broken by a door is a wall, whether it runs across, down, at a slant or around a corner there. A door is a landmark with "entrance", "door" or "doors" in its name. The doorway itself blocks nothing.
+- Such a line stays open if it has another gap, where two loose ends point at each other or a corner is missing, unless it touches a closed shape or would close one without its doors.
 - A table with curved sides or corners is round, unless it's more than about twice as long as wide. One with a hollow is U-shaped. Any other is long.
 - A circle's middle is where it looks to be. Underscores and dots lie at the foot of their line, and overlines and quotes at its head, which can move the middle by half a line. Guests face that middle if the circle's widest lines lean the same way.
 - A table labeled 5 is "Table 5". One with no label is named by its line and column.
@@ -42,7 +43,7 @@ Tables
 
 Seats
 - A name has to be within 12 columns and 2 rows of its table, and 2 columns nearer to it than to another table's edge.
-- A name that's as near to an open line as to its table is ambiguous, even if the line is a wall with a doorway.
+- A name that's as near to an open line as to its table is ambiguous.
 - Nobody is seated through a wall. A name that's nearer to a landmark's outline than to any table is ambiguous, and so is one that's outside a room with no more than one name in it, and nearer to that. Either shape may have been meant as a table.
 - An ambiguous name holds a place, shown as "(Sam?)", at each table where it may belong. Like an empty chair, it parts the guests on its two sides, and gets no card.
 - At a round table, the next chair is beside you if it's less than 150 degrees around. That and the order of the cards are measured from the middle of the lines that the circle is typed on, wherever its middle looks to be.
@@ -64,5 +65,5 @@ Wishes and swaps
 - A swap that would lose a wish, or unseat or hide a name, when it's retyped alone or with earlier ones, is a last resort. These come after all the others, for wishes that still have none, and always say to redraw.
 
 Cards
-- The walk starts at the first landmark with "entrance", "door" or "doors" in its name, or else at the top left, and always goes on to the nearest table. Of two that are equally near, it takes the one that's drawn first.
+- The walk starts at the first door, or else at the top left, and always goes on to the nearest table. Of two that are equally near, it takes the one that's drawn first.
 - A name that's over a circle, but leans left of its middle, gets that table's last card.

@@ -49,6 +49,8 @@ was lost.
 - Type each name on one line, next to its chair. Put two or more spaces between names.
 - Type `empty` for a spare chair.
 - Put anything that isn't a guest in square brackets, such as a title, `[Band]` or `[Entrance]`.
+- For a doorway, type `[Entrance]` or `[Door]` into the wall, with nothing else but spaces in the gap.
+  A line with any other gap may be a table that doesn't close, so the names by it are reported.
 
 `seats` shows how the sketch was read. North is the top of the page. Here's one of its tables:
 

@@ -1,5 +1,4 @@
 // These tests type doors into walls, and compare the result with the unbroken wall's.
-import ./geometry { Point }
 import ./plan { Plan }
 import ./report { seats }
 import ./room { read_room }
@@ -23,6 +22,12 @@ const closed_room = `
 
 // The dots only keep the margin.
 fn unbroken() -> Text { closed_room.replace(".", " ") }
+
+fn one_room() -> Text {
+  var sketch = unbroken()
+  for y in 1..12 { sketch = overtyped(sketch, Point { x: 24, y }, " ") }
+  sketch
+}
 
 fn overtyped(sketch: Str, at: Point, text: Str) -> Text {
   var lines = sketch.lines().map(line => line.pad_end(at.x + text.size))
@@ -52,18 +57,31 @@ fn walls_of(sketch: Str) -> Set<Point> {
 // Whether all that's left of the walls still stands, and everyone sits as they did.
 fn is_read_as_unbroken(whole: Str, broken: Str) -> Bool {
   (before, after) = (read_room(whole).grid, read_room(broken).grid)
+  standing = walls_of(whole).filter(at => after.glyph(at) == before.glyph(at))
+  found = walls_of(broken)
+
+  // A door over a corner or a joint may leave a gap of one column, which is closed like any other.
   seating_of(broken) == seating_of(whole)
-    and walls_of(broken) == walls_of(whole).filter(at => after.glyph(at) == before.glyph(at))
+    and found.has_all(standing)
+    and found.difference(standing).all(at => {
+      [-1, 1].all(dx => [-1, 0, 1].any(dy => standing.has(at.shifted(dx, dy))))
+    })
 }
 
 test "a door anywhere in a room's walls changes nobody's seat, and the rest of each still stands" {
   expect not seating_of(unbroken()).contains("Ambiguous")
   door = each("[Entrance]", " [Door] ", "[MAIN DOORS]   ")
-  expect is_read_as_unbroken(unbroken(), with_gap(unbroken(), door))
+  whole = each(unbroken(), one_room())
+  expect is_read_as_unbroken(whole, with_gap(whole, door))
+}
+
+test "nor does a door in place of a corner" {
+  broken = overtyped(one_room(), Point { x: each(0, 3, 40, 44), y: each(0, 12) }, "[Door]")
+  expect is_read_as_unbroken(one_room(), broken)
 }
 
 test "nor do two doors, whatever the walls are drawn with" {
-  (corner, across, down) = each(("+", "-", "|"), ("#", "#", "#"), ("*", "=", ":"))
+  (corner, across, down) = each(("+", "-", "|"), ("#", "#", "#"), ("*", "=", "!"))
   var whole = unbroken()
   for at in walls_of(whole) {
     mark = whole.lines()[at.y][at.x]
@@ -77,8 +95,7 @@ test "nor do two doors, whatever the walls are drawn with" {
 
 test "any other gap in a room's wall is reported where it is, with or without a door elsewhere" {
   text = each("      ", "[Window]", "Entrance", "[Door]  Exit", "[Outdoor bar]")
-  var sketch = overtyped(unbroken(), Point { x: 8, y: 12 }, text)
-  for y in 1..12 { sketch = overtyped(sketch, Point { x: 24, y }, " ") }
+  var sketch = overtyped(one_room(), Point { x: 8, y: 12 }, text)
   if each(false, true) { sketch = overtyped(sketch, Point { x: 8, y: 0 }, "[Door]") }
   gaps = Plan(read_room(sketch)).ambiguities.filter_map(found => {
     if found.reason is :position(:open_outline(at)) { at } else { none }

@@ -1,6 +1,7 @@
 // Finds the shapes in a sketch. A stroke is any mark that isn't writing or an ornament, and a
 // figure is a group of strokes that touch.
 import graph { UnionFind }
+import ./doorways { find_doorways, judge_broken_lines }
 import ./geometry { Bounds, Point }
 import ./grid { Grid }
 import ./phrases { Phrase }
@@ -16,7 +17,7 @@ pub data Drawing {
   outlines: List<Outline> = [],  // These are in reading order.
   open_lines: List<OpenLine> = [],
   rooms: List<Outline> = [],  // These are the shapes that have another inside them.
-  walls: List<Point> = [],    // These go around a room, or lead away from an outline.
+  walls: List<Point> = [],    // These go around a room, lead away from an outline or have a door.
 }
 
 // A smaller figure is stray punctuation or a decoration.
@@ -30,13 +31,21 @@ pub fn find_drawing(grid: Grid, phrases: [Phrase]) -> Drawing {
 
   // Each group starts at its top left, so the point above that belongs to whatever surrounds it.
   above_areas = Set.of(enclosed.map(area => area[0].shifted(0, -1)))
+  is_closed = figures.map(figure => figure.any(at => above_areas.has(at)))
+  doorways = find_doorways(grid, phrases, strokes)
+  jambs = Set.of(doorways.flat_map(doorway => doorway.jambs))
+  broken_lines = judge_broken_lines(strokes, figures, doorways, index => is_closed[index])
   var drawing = Drawing {}, closed_strokes = List<Point>(), above_closed_figures = Set<Point>()
-  for figure in figures {
-    if figure.any(at => above_areas.has(at)) {
+  for index, figure in figures {
+    if is_closed[index] {
       closed_strokes.extend(figure)
       above_closed_figures.add(figure[0].shifted(0, -1))
+    } else if broken_lines.get(index) == :wall {
+      drawing.walls.extend(figure)
     } else if figure.size >= min_line_strokes {
-      loose_end = figure.first_where(at => is_loose_end(strokes, at)) else figure[0]
+      fallback = if broken_lines.get(index) is some(:with_gap(gap)) { gap } else { figure[0] }
+      loose_end =
+        figure.first_where(at => is_loose_end(strokes, at) and not jambs.has(at)) else fallback
       drawing.open_lines.push(OpenLine { strokes: figure, loose_end })
     }
   }
@@ -51,7 +60,7 @@ pub fn find_drawing(grid: Grid, phrases: [Phrase]) -> Drawing {
   }
 
   drawing.outlines = join_sections(grid, phrases, drawing.outlines)
-  drawing.walls = find_walls(closed_strokes, drawing.outlines)
+  drawing.walls.append(find_walls(closed_strokes, drawing.outlines, jambs))
   drawing
 }
 
@@ -60,13 +69,12 @@ const trim_columns = 12
 const trim_rows = 1
 
 // A table may touch a wall, so a wall is any line that's left when the outlines are taken away.
-fn find_walls(strokes: [Point], outlines: [Outline]) -> List<Point> {
+fn find_walls(strokes: [Point], outlines: [Outline], jambs: Set<Point>) -> List<Point> {
   rims = Set.of(outlines.flat_map(outline => outline.rim))
   var walls = List<Point>()
   for line in connected_groups(strokes.filter(at => not rims.has(at)), at => at.around()) {
-    if line.size >= min_line_strokes and not line.all(at => is_trim(rims, at)) {
-      walls.extend(line)
-    }
+    is_long = line.size >= min_line_strokes and not line.all(at => is_trim(rims, at))
+    if is_long or line.any(at => jambs.has(at)) { walls.extend(line) }
   }
 
   walls
@@ -182,7 +190,7 @@ fn with_gaps_closed(strokes: Set<Point>) -> Set<Point> {
   joined
 }
 
-fn is_loose_end(strokes: Set<Point>, at: Point) -> Bool {
+pub fn is_loose_end(strokes: Set<Point>, at: Point) -> Bool {
   if not strokes.has(at) { return false }
   match at.around().filter(next => strokes.has(next)) {
     [] | [_] => true

@@ -16,6 +16,11 @@ pub fn name_key(name: Str) -> Text {
   unicode.name_key(unicode.split_where(spaced, glyph => is_apostrophe(glyph)).join("'"))
 }
 
+// Whether a landmark's name has a word for a way in.
+pub fn is_entrance(name: Str) -> Bool {
+  name_key(name).words().any(word => word is "entrance" | "door" | "doors")
+}
+
 // Where a phrase ends can depend on what's this far from it.
 pub const context_columns = 7
 pub const context_rows = 1

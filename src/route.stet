@@ -1,6 +1,6 @@
 // The order in which to visit the tables when laying out place cards.
 import ./geometry { Bounds, Point }
-import ./phrases { name_key }
+import ./phrases { is_entrance }
 import ./room { Room }
 
 // Starts at the entrance, or else at the top left, and always goes on to the nearest table.
@@ -45,8 +45,4 @@ spec fn goes_to_nearest(room: Room, order: [Size], step: Int) -> Bool {
 fn start_of_walk(room: Room) -> Bounds {
   entrance = room.landmarks.first_where(landmark => is_entrance(landmark.name))
   entrance?.bounds else Point { x: 0, y: 0 }.bounds()
-}
-
-fn is_entrance(name: Str) -> Bool {
-  name_key(name).words().any(word => word is "entrance" | "door" | "doors")
 }
