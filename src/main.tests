@@ -786,3 +786,29 @@ test "an entrance that's typed into the wall unseats nobody" with scenarios {
     expect run_command("seats -", input: input) == CommandResult { stdout }
   })
 }
+
+test "the guest over a circle's middle gets the first card, even if the name leans left"
+    with scenarios {
+  input = `
+             Ann
+           .-------.
+      Fay /         \ Bob
+         |     1     |
+      Ed  \         / Cy
+           '-------'
+              Di
+    `
+  stdout = `
+    Table 1 (round, 6 guests)
+      1.  Ann  faces south
+      2.  Bob  faces west
+      3.  Cy   faces west
+      4.  Di   faces north
+      5.  Ed   faces east
+      6.  Fay  faces east
+
+    `
+  with_tool(() => {
+    expect run_command("cards -", input: input) == CommandResult { stdout }
+  })
+}
