@@ -4,7 +4,7 @@ import ./geometry { Point, reverse_bearing }
 import ./halls { Stretch, Style, indent, typed_circle }
 import ./neighbors { Neighbors }
 import ./plan { Plan, Seat }
-import ./report { check }
+import ./report { cards, check, seats }
 import ./room { read_room }
 import ./wish_list { read_wishes }
 
@@ -172,6 +172,34 @@ test "guests at one circle are never back to back, wherever their names touch it
   for one in seating.seats() {
     expect seating.seats().filter(other => neighbors.are(:back_to_back, one, other)) == []
   }
+}
+
+// The names in the order that a report lists them, given the column that they're in.
+fn listed(report: Str, column: Int) -> List<Text> {
+  report.lines()[1..].map(line => "{line.words().list()[column]}")
+}
+
+test "cards and seats start with the chair over a circle's middle, wherever its name leans" (
+  drawn: Circle,
+) {
+  circle = Circle { ..drawn, has_ends: true }
+  names = circle.names()
+  seating = Plan(read_room(circle.draw(names)))
+  for order in [listed(cards(seating).text, 1), listed(seats(seating).text, 0)] {
+    expect order.size == names.size and order[0] == names[0]
+  }
+}
+
+test "with two chairs over a circle's middle, or none, the cards start to the right of it" {
+  (top, first) = each(("Alan  Bo", "Bo"), (" Al", "Cy"))
+  sketch = `
+    .----------.
+    |          |
+    |    T     | Cy
+    |          |
+    '----------'
+    `
+  expect listed(cards(Plan(read_room(" {top}\n{sketch}"))).text, 1)[0] == first
 }
 
 data DrawnWish { guest: u8, other: u8, is_negated: Bool }

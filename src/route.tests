@@ -66,17 +66,7 @@ fn plain_walk(hall: Hall) -> List<Int> {
 
 // A table's guests, clockwise from its top.
 fn plain_round(hall: Hall, table_index: Int) -> List<Text> {
-  var chairs = hall.chairs.filter(chair => chair.table_index == table_index)
-  circle = hall.tables[table_index].bounds()
-  if hall.tables[table_index].shape is :round and chairs.first()?.place.side == :north {
-    // A name that's over a circle comes last if it leans to the left.
-    name = chairs[0].name_bounds()
-    left = max(name.left, circle.left - 2)
-    right = min(name.right, circle.right + 2)
-    if left + right < circle.left + circle.right { chairs.push(chairs.remove(0)) }
-  }
-
-  chairs.map(chair => chair.name)
+  hall.chairs.filter(chair => chair.table_index == table_index).map(chair => chair.name)
 }
 
 test "the printed cards number each guest of a hall once, in the order that a walk passes them" (
