@@ -8,7 +8,6 @@
 - A table with a centerpiece drawn on it, a double outline or a hollow square is read as a room, and its guests are reported. A closed room whose tables all touch its wall is read as one table, and the names in it are reported. Should the program guess better, or should a sketch mark its walls?
 - Where a table's side is also the wall, it counts as the table's. So guests can see across it into the next room, and a name there can be seated at it. That's right for a table in an alcove, which is drawn the same way. Which should win?
 - A short rectangle with dots or slashes at its corners is read as round, so its guests are opposite those diagonally across. Should straight sides make it long?
-- A name over a circle that leans left, even by half a column, gets that table's last card. The order is still clockwise. Should it get the first?
 - Should the head table be left alone by default? Today a swap may move anyone who has no wish against it, such as `stays`.
 
 ## Rules that must always hold
@@ -66,4 +65,4 @@ Wishes and swaps
 
 Cards
 - The walk starts at the first door, or else at the top left, and always goes on to the nearest table. Of two that are equally near, it takes the one that's drawn first.
-- A name that's over a circle, but leans left of its middle, gets that table's last card.
+- If just one chair is over a circle's middle, it comes first, in `cards` and `seats`, even if it's empty or held. Otherwise the order starts at the circle's very top, so a name that leans left of that comes last.

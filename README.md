@@ -169,8 +169,9 @@ Proved, for every input on which the command finishes:
   as it was typed. Putting the numbers in those rows, and joining the rows into the page, are only
   tested.
 - The walk visits each table once, and never passes over a nearer table for a further one. It passes
-  each of a table's chairs once, in the order of their positions around it. Finding the entrance,
-  and measuring those distances and positions, are only tested.
+  each of a table's chairs once, in the order of their positions around it, and starts with the one
+  over a circle's middle if just one was found there. Finding the entrance, and measuring those
+  distances and positions, are only tested.
 - Seats at different tables never count as with, beside or opposite each other, in a wish either.
   Telling one table from another in the drawing is only tested.
 - A wish to be apart is never met by seats that are at one table, or were found to be back to back.

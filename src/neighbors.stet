@@ -1,6 +1,6 @@
 // Works out which chairs are beside, opposite and back to back with each other.
-import ./geometry { Bounds, angle_between, points_between, reverse_bearing }
-import ./placement { Spot }
+import ./geometry { angle_between, points_between, reverse_bearing }
+import ./placement { Spot, Stance, has_stance }
 import ./plan { Plan, Seat }
 import ./room { Room }
 import ./tables { Table }
@@ -205,24 +205,6 @@ fn halfway_pairs(
   }
 
   pairs
-}
-
-// Where a name can be, compared with a circle's middle. A short one can have two of these.
-pub type Stance = west | east | over | under
-
-pub fn has_stance(round: Table, spot: Spot, stance: Stance) -> Bool {
-  Bounds { left, top, right, bottom } = round.bounds
-  name = spot.name_bounds
-  middle = Bounds { left: (left + right) / 2, top, right: (left + right + 1) / 2, bottom }
-
-  // A name may stop a column short of the middle, since nobody centers one exactly.
-  is_at_middle = name.columns_to(middle) <= 1
-  match stance {
-    :west => 2 * name.right < left + right
-    :east => 2 * name.left > left + right
-    :over => is_at_middle and name.bottom < top
-    :under => is_at_middle and name.top > bottom
-  }
 }
 
 // How far two chairs are from being exactly opposite, or none if they aren't nearly so.

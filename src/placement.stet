@@ -227,6 +227,24 @@ pub fn Spot.is_at_side(self, room: Room) -> Bool {
   @name_bounds.top == @edge.y or (near.shape is :round and @name_bounds.rows_to(near.bounds) == 0)
 }
 
+// Where a name can be, compared with a circle's middle. A short one can have two of these.
+pub type Stance = west | east | over | under
+
+pub fn has_stance(round: Table, spot: Spot, stance: Stance) -> Bool {
+  Bounds { left, top, right, bottom } = round.bounds
+  name = spot.name_bounds
+  middle = Bounds { left: (left + right) / 2, top, right: (left + right + 1) / 2, bottom }
+
+  // A name may stop a column short of the middle, since nobody centers one exactly.
+  is_at_middle = name.columns_to(middle) <= 1
+  match stance {
+    :west => 2 * name.right < left + right
+    :east => 2 * name.left > left + right
+    :over => is_at_middle and name.bottom < top
+    :under => is_at_middle and name.top > bottom
+  }
+}
+
 // Whether some letters on one line are near enough to come between a name and any table that it
 // may be at.
 pub fn could_hide(letters: Bounds, name: Bounds) -> Bool {

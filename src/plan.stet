@@ -1,7 +1,7 @@
 // The seating plan that a sketch shows: a chair or a doubt for each of its names.
 import unicode
 import ./phrases { name_key }
-import ./placement { Doubt, Placement, Spot, place }
+import ./placement { Doubt, Placement, Spot, has_stance, place }
 import ./room { Room }
 
 // `name` is an index into the room's names. A chair is held when its name is ambiguous: nobody is
@@ -140,12 +140,61 @@ pub fn Plan.seats_around(self, table_index: Size) -> List<Seat> {
     if chair.spot.table_index == table_index { result.count(seat => seat.chair == index) == 1 }
   }
 
+  // It keeps their clockwise order, though it may start partway around.
+  spec ring = @seats_clockwise(table_index)
+  claim any start in 0..=ring.size { result == ring[start..] + ring[..start] }
+
+  // A chair that's alone over a circle's middle comes first. Otherwise it starts at the very top.
+  claim if ring.count(seat => @is_over_middle(seat)) == 1 {
+    @is_over_middle(result[0])
+  } else {
+    result == ring
+  }
+
+  seats = @seats_clockwise(table_index)
+  is_one_on_top = seats.count(seat => @is_over_middle(seat)) == 1
+  first = if is_one_on_top {
+    seats.find_where(seat => @is_over_middle(seat)) else panic("one was counted")
+  } else {
+    0
+  }
+
+  starting_at(seats, first)
+}
+
+fn starting_at(ring: [Seat], first: Size) -> List<Seat> {
+  require first <= ring.size
+
+  claim result == ring[first..] + ring[..first]
+  claim every seat in result { ring.has(seat) }
+  claim every index: Int {
+    result.count(seat => seat.chair == index) == ring.count(seat => seat.chair == index)
+  }
+
+  prove ring == ring[..first] + ring[first..]
+  ring[first..] + ring[..first]
+}
+
+fn Plan.seats_clockwise(self, table_index: Size) -> List<Seat> {
+  claim every seat in result {
+    seat.table_index == table_index and @chairs[seat.chair].spot.table_index == table_index
+  }
+
+  claim every index, chair in @chairs {
+    if chair.spot.table_index == table_index { result.count(seat => seat.chair == index) == 1 }
+  }
+
   // It never turns back.
   claim every index in 1..result.size {
     @spot(result[index - 1]).clockwise <= @spot(result[index]).clockwise
   }
 
   @seats().filter(seat => seat.table_index == table_index).sorted_by(seat => @spot(seat).clockwise)
+}
+
+fn Plan.is_over_middle(self, seat: Seat) -> Bool {
+  near = @room.tables[seat.table_index]
+  near.shape is :round and has_stance(near, @spot(seat), :over)
 }
 
 pub fn Plan.spot(self, seat: Seat) -> Spot { @chairs[seat.chair].spot }

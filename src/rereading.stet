@@ -4,9 +4,9 @@
 // whether two chairs match, and then whether any third comes between them. So the third chairs can
 // be tried one at a time, and not in every combination.
 import ./neighbors {
-  Relation, are_halfway, are_rows_near, has_stance, is_next_to, offset_across, offset_behind,
+  Relation, are_halfway, are_rows_near, is_next_to, offset_across, offset_behind,
 }
-import ./placement { Spot }
+import ./placement { Spot, has_stance }
 import ./plan { Plan, Seat }
 
 // A chair, as it's read with one particular name in it.

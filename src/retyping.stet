@@ -3,8 +3,7 @@
 // promised.
 import ./fitting { Exchange, Overtyping, name_spacing }
 import ./geometry { Bounds, Point }
-import ./neighbors { Stance, has_stance }
-import ./placement { Placement, Spot, could_hide, place }
+import ./placement { Placement, Spot, Stance, could_hide, has_stance, place }
 import ./plan { Plan, Seat }
 import ./rereading { Reading, Readings }
 import ./swaps { Swap }
