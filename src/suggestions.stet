@@ -22,8 +22,12 @@ pub fn suggest(plan: Plan, layout: Layout, wishes: [Wish], movable: Set<Seat>) -
   by_seat = wishes_by_seat(wishes)
   var suggested = List<Swap>(), spoiled = List<(Wish, Swap)>(), retyping = Retyping(plan)
   for wish in wishes {
+    invariant every (_, swap) in spoiled { is_helpful(layout, wishes, movable, swap) }
+
     if layout.meets(wish) or is_granted(layout, suggested, wish) { continue }
     for swap in proposals(plan, layout, by_seat, wish, movable) {
+      invariant every (_, tried) in spoiled { is_helpful(layout, wishes, movable, tried) }
+
       if not can_add(layout, wishes, suggested, swap) { continue }
       if retyping.try_add(plan, layout, by_seat, swap) {
         suggested.push(swap)
@@ -43,6 +47,12 @@ pub fn suggest(plan: Plan, layout: Layout, wishes: [Wish], movable: Set<Seat>) -
   }
 
   Advice { swaps: suggested, to_redraw }
+}
+
+spec fn is_helpful(layout: Layout, wishes: [Wish], movable: Set<Seat>, swap: Swap) -> Bool {
+  movable.has(swap.one)
+    and movable.has(swap.other)
+    and any wish in wishes { swap.grants(layout, wish) }
 }
 
 fn is_granted(layout: Layout, swaps: [Swap], wish: Wish) -> Bool {
