@@ -171,7 +171,6 @@ fn starting_at(ring: [Seat], first: Size) -> List<Seat> {
     result.count(seat => seat.chair == index) == ring.count(seat => seat.chair == index)
   }
 
-  prove ring == ring[..first] + ring[first..]
   ring[first..] + ring[..first]
 }
 

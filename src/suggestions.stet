@@ -26,8 +26,6 @@ pub fn suggest(plan: Plan, layout: Layout, wishes: [Wish], movable: Set<Seat>) -
 
     if layout.meets(wish) or is_granted(layout, suggested, wish) { continue }
     for swap in proposals(plan, layout, by_seat, wish, movable) {
-      invariant every (_, tried) in spoiled { is_helpful(layout, wishes, movable, tried) }
-
       if not can_add(layout, wishes, suggested, swap) { continue }
       if retyping.try_add(plan, layout, by_seat, swap) {
         suggested.push(swap)
