@@ -1,14 +1,8 @@
 # Notes
 
 ## Open questions
-- SPEC.md gives no format for the sketch or the wishes. README.md defines both. Do they suit the sketches that people really pass around?
-- A name that's the only writing inside a table can't be told from a label, so it becomes the table's name and isn't reported. A name that's typed on two lines at a table's side reads as two guests. A separate guest list would catch both. Is one wanted?
-- A sketch has no scale, so the distances and angles below are our own choices.
-- A circle whose top and bottom are typed in different styles, such as `____` over `'--'`, may look centered between two choices half a line apart. Chairs that are spread equally around either count as evenly seated. Is that right?
-- A table with a centerpiece drawn on it, a double outline or a hollow square is read as a room, and its guests are reported. A closed room whose tables all touch its wall is read as one table, and the names in it are reported. Should the program guess better, or should a sketch mark its walls?
-- Where a table's side is also the wall, it counts as the table's. So guests can see across it into the next room, and a name there can be seated at it. That's right for a table in an alcove, which is drawn the same way. Which should win?
-- A short rectangle with dots or slashes at its corners is read as round, so its guests are opposite those diagonally across. Should straight sides make it long?
-- Should the head table be left alone by default? Today a swap may move anyone who has no wish against it, such as `stays`.
+- A doorway is left open, so a guest can see or be back to back through it, though not through the wall on either side. Should it block as if the door were shut?
+- A last-resort swap always says to redraw, as the ticket asks, even if it only fails along with an earlier swap that says so too. Is that right?
 
 ## Rules that must always hold
 1. Every name gets exactly one seat, or is reported as ambiguous.
@@ -65,4 +59,4 @@ Wishes and swaps
 
 Cards
 - The walk starts at the first door, or else at the top left, and always goes on to the nearest table. Of two that are equally near, it takes the one that's drawn first.
-- If just one chair is over a circle's middle, it comes first, in `cards` and `seats`, even if it's empty or held. Otherwise the order starts at the circle's very top, so a name that leans left of that comes last.
+- If just one chair is over a circle's middle, it comes first in `seats` as well as `cards`, even if it's empty or held. Otherwise the order starts at the circle's very top, so a name that leans left of that comes last.

@@ -43,7 +43,7 @@ was lost.
 ```
 
 - Draw each table as a closed outline, with any punctuation or box-drawing characters, in a
-  fixed-width font. It may have a one-line label inside, without square brackets, but no other shape.
+  fixed-width font. It may have a one-line label inside, without square brackets.
 - Shapes that share sides are one table if at most one of them holds writing. If two or more do, each
   stands alone, as a table, or as a landmark if it holds only bracketed words.
 - Type each name on one line, next to its chair. Put two or more spaces between names.
@@ -51,6 +51,16 @@ was lost.
 - Put anything that isn't a guest in square brackets, such as a title, `[Band]` or `[Entrance]`.
 - For a doorway, type `[Entrance]` or `[Door]` into the wall, with nothing else but spaces in the gap.
   A line with any other gap may be a table that doesn't close, so the names by it are reported.
+
+Some things can't be read as they may have been meant:
+
+| Limit | How it's read | Draw this instead |
+|-|-|-|
+| A shape drawn inside a table | The table is a room, and its guests are reported. | Use a single outline, and type `[Flowers]` for a centerpiece. Leave one side of a hollow square open, as a U. |
+| A table whose side is the wall | That side is the table's, and doesn't block views or seating. If all of a closed room's tables touch its wall, its floor is a table too. | Give the table its own four sides, with a space or a blank line between it and the wall. |
+| A short box with soft corners, such as `.` or `╭` | It's round. | Use `+` or `┌` for a long table's corners. |
+| A lone name inside a table | It's the table's label, and gets no seat or report. | Type every guest outside the outline. |
+| A name typed on two lines | It's two guests, or one line is reported. | Type it on one line, and shorten it if need be. |
 
 `seats` shows how the sketch was read. North is the top of the page. Here's one of its tables:
 
@@ -70,7 +80,7 @@ neither. There each chair is opposite the one halfway around, and no other. Empt
 held for ambiguous names count as chairs. At any other round table, it goes by the way guests face.
 
 `cards` starts at the entrance, and goes clockwise around each table from its top, and through the
-inside of a U. It begins:
+inside of a U. If just one chair is over a circle's middle, it comes first. The list begins:
 
 ```
 Friends (U-shaped, 10 guests)
@@ -130,6 +140,7 @@ Wishes (6 of 10 met)
 Swaps that would help (take any or all)
   Swap Grandma (Roses) and Nell (Roses)
     grants: Grandma sees the head table
+    redraw: these names won't fit as drawn, so make room and check again
   Swap Tess (Lilies) and Uncle Ray (Lilies)
     grants: Priya beside Tess
     grants: Aunt Jo apart from Uncle Ray
@@ -147,11 +158,8 @@ guest moves to an empty chair. If the two differ in length:
 
 A swap needs redrawing if retyping it this way would run a name, or `empty`, off the left edge, onto
 the drawing or within one space of another name, or would lose a wish or unseat or hide a name. It
-ends with this line:
-
-    redraw: these names won't fit as drawn, so make room and check again
-
-It's still right for the chairs, but you have to redraw that part, and keep the chairs in line
+gets a `redraw` line, as Grandma's does above, since her name is too long for the margin. Such a swap
+is still right for the chairs, but you have to redraw that part, and keep the chairs in line
 yourself. You can retype any or all of the others, and the sketch will show all that they promise.
 
 Check again afterward. That may find more, since one run never moves a guest twice. A change that
@@ -196,6 +204,7 @@ swap is found whenever a single safe one would help. The tests use:
 
 - generated halls, which are compared with plain versions of the rules. They have circles in twelve
   styles, long tables with chairs on all sides, Us that open any way, and walls
-- hand-drawn and damaged sketches, and evenly seated circles
+- hand-drawn and damaged sketches, evenly seated circles, tables that share sides, and doors in
+  every part of a wall
 - names and labels with many kinds of punctuation
 - a hall of 3,200 guests
