@@ -30,7 +30,7 @@ pub fn find_doorways(grid: Grid, phrases: [Phrase], strokes: Set<Point>) -> List
 
 fn straight_doorway(grid: Grid, strokes: Set<Point>, door: Phrase) -> Doorway? {
   for heading in wall_headings {
-    for start in door.points() {
+    for start in crossings(door, heading) {
       one = find_jamb(grid, strokes, door, start, heading) else continue
       other = find_jamb(grid, strokes, door, start, heading.reversed()) else continue
 
@@ -55,13 +55,18 @@ fn corner_doorway(grid: Grid, strokes: Set<Point>, door: Phrase) -> Doorway? {
 // The end of a line that comes up to a door along `heading`, from either side.
 fn wall_end(grid: Grid, strokes: Set<Point>, door: Phrase, heading: Heading) -> Point? {
   for away in [heading, heading.reversed()] {
-    for start in door.points() {
+    for start in crossings(door, heading) {
       jamb = find_jamb(grid, strokes, door, start, away) else continue
       if stops_at(grid, strokes, jamb, away) { return jamb }
     }
   }
 
   none
+}
+
+// One point of a door for each line that could run through it along `heading`.
+fn crossings(door: Phrase, heading: Heading) -> List<Point> {
+  if heading == rightward { [door.start()] } else { door.points() }
 }
 
 // The first thing that's typed beyond a door, if it's a line that leads on that way, or ends there.

@@ -44,3 +44,9 @@ code=0
 "$PROGRAM" check uneven uneven_wishes > checked || code=$?
 test "$code" -eq 1
 test "$(grep -c '^  Swap ' checked)" -ge $((guests / 8))
+
+# A door's name may be any length.
+awk 'BEGIN { printf "----[Door "; for (i = 0; i < 400000; i++) printf "x"; print "]" }' > door
+code=0
+"$PROGRAM" seats door > seats || code=$?
+test "$code" -eq 1
