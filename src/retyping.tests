@@ -126,8 +126,7 @@ fn make_wishes(hall: Hall, edit rng: Rng) -> List<Text> {
   wishes
 }
 
-fn checked(hall: Hall, wishes: [Text]) -> Text {
-  seating = Plan(read_room(hall.sketch()))
+fn checked(seating: Plan, wishes: [Text]) -> Text {
   check(seating, read_wishes(seating, wishes.join("\n"))).text
 }
 
@@ -164,9 +163,9 @@ fn each_cramped_hall(seed: u64) -> (Hall, List<Text>) {
 }
 
 // Whether a retyped hall shows the promised wishes, and has the same chairs and ambiguous names.
-fn shows_all(hall: Hall, after: Hall, wishes: [Text], promised: [Text]) -> Bool {
-  (seating, reread) = (Plan(read_room(hall.sketch())), Plan(read_room(after.sketch())))
-  met = lines_after(checked(after, wishes), "met ")
+fn shows_all(seating: Plan, after: Hall, wishes: [Text], promised: [Text]) -> Bool {
+  reread = Plan(read_room(after.sketch()))
+  met = lines_after(checked(reread, wishes), "met ")
   promised.all(wish => met.has(wish))
     and reread.ambiguities == seating.ambiguities
     and reread.seats() == seating.seats()
@@ -177,7 +176,8 @@ test "any of the swaps that don't say to redraw can be retyped, and show all tha
 ) {
   (hall, wishes) = each_cramped_hall(seed)
   var rng = random.new(seed)
-  advice = checked(hall, wishes)
+  seating = Plan(read_room(hall.sketch()))
+  advice = checked(seating, wishes)
   suggestions = suggestions_in(hall, advice).filter(suggestion => not suggestion.says_to_redraw)
   for quarters_taken in 1..=4 {
     var after = hall, promised = lines_after(advice, "met ")
@@ -188,7 +188,7 @@ test "any of the swaps that don't say to redraw can be retyped, and show all tha
       promised.extend(suggestion.grants)
     }
 
-    is_kept = shows_all(hall, after, wishes, promised)
+    is_kept = shows_all(seating, after, wishes, promised)
     hall.show_if(not is_kept)
     after.show_if(not is_kept)
     expect is_kept
@@ -197,17 +197,18 @@ test "any of the swaps that don't say to redraw can be retyped, and show all tha
 
 test "a swap only says to redraw if retyping it fails, alone or with an earlier one" (seed: u64) {
   (hall, wishes) = each_cramped_hall(seed)
-  advice = checked(hall, wishes)
+  seating = Plan(read_room(hall.sketch()))
+  advice = checked(seating, wishes)
   suggestions = suggestions_in(hall, advice)
   for index, Suggestion { one, other, grants, says_to_redraw } in suggestions {
     if not says_to_redraw { continue }
     alone = swapped(hall, one, other) else continue
     promised = lines_after(advice, "met ") + grants
-    is_justified = not shows_all(hall, alone, wishes, promised)
+    is_justified = not shows_all(seating, alone, wishes, promised)
       or suggestions[..index].any(earlier => {
         if earlier.says_to_redraw { return false }
         both = swapped(alone, earlier.one, earlier.other) else return true
-        not shows_all(hall, both, wishes, promised + earlier.grants)
+        not shows_all(seating, both, wishes, promised + earlier.grants)
       })
 
     hall.show_if(not is_justified)
@@ -231,7 +232,7 @@ test "a wish only goes without a swap if none is safe for the chairs, along with
   wishes = read_wishes(seating, lines.join("\n")).filter_map(entry => entry.wish())
   layout = Layout(seating, wishes)
   seats = Map.of(open_chairs(hall, seating), ((seat, index)) => (index, seat))
-  suggested = suggestions_in(hall, checked(hall, lines))
+  suggested = suggestions_in(hall, checked(seating, lines))
     .map(suggestion => Swap { one: seats[suggestion.one], other: seats[suggestion.other] })
   for wish in wishes {
     if suggested.any(swap => swap.grants(layout, wish)) { continue }
