@@ -44,13 +44,13 @@ was lost.
 
 - Draw each table as a closed outline, with any punctuation or box-drawing characters, in a
   fixed-width font. It may have a one-line label inside, without square brackets.
-- Shapes that share sides are one table if at most one of them holds writing. If two or more do, each
-  stands alone, as a table, or as a landmark if it holds only bracketed words.
+- Shapes that share sides are one table if at most one of them holds writing. If two or more do,
+  each stands alone, as a table, or as a landmark if it holds only bracketed words.
 - Type each name on one line, next to its chair. Put two or more spaces between names.
 - Type `empty` for a spare chair.
 - Put anything that isn't a guest in square brackets, such as a title, `[Band]` or `[Entrance]`.
-- For a doorway, type `[Entrance]` or `[Door]` into the wall, with nothing else but spaces in the gap.
-  A line with any other gap may be a table that doesn't close, so the names by it are reported.
+- For a doorway, type `[Entrance]` or `[Door]` into the wall, with nothing else but spaces in the
+  gap. A line with any other gap may be a table that doesn't close, so the names by it are reported.
 
 Some things can't be read as they may have been meant:
 
@@ -158,8 +158,8 @@ guest moves to an empty chair. If the two differ in length:
 
 A swap needs redrawing if retyping it this way would run a name, or `empty`, off the left edge, onto
 the drawing or within one space of another name, or would lose a wish or unseat or hide a name. It
-gets a `redraw` line, as Grandma's does above, since her name is too long for the margin. Such a swap
-is still right for the chairs, but you have to redraw that part, and keep the chairs in line
+gets a `redraw` line, as Grandma's does above, since her name is too long for the margin. Such a
+swap is still right for the chairs, but you have to redraw that part, and keep the chairs in line
 yourself. You can retype any or all of the others, and the sketch will show all that they promise.
 
 Check again afterward. That may find more, since one run never moves a guest twice. A change that
@@ -199,7 +199,7 @@ retyping names up to 22 columns wide and reading the sketch again, for every kin
 cramped halls too. It can't cover a name that's typed somewhere other than this page says.
 
 Also only tested: the tables' shapes, the walls, which way guests face, who is beside, opposite or
-back to back, views, all that `seats` prints, the exit codes, and which swaps say to redraw, and that a
+back to back, views, all that `seats` prints, the exit codes, which swaps say to redraw, and that a
 swap is found whenever a single safe one would help. The tests use:
 
 - generated halls, which are compared with plain versions of the rules. They have circles in twelve
