@@ -1,17 +1,18 @@
 # Notes
 
 ## Open questions
-- A doorway is left open, so a guest can see or be back to back through it, though not through the wall on either side. Should it block as if the door were shut?
-- A last-resort swap always says to redraw, as the ticket asks, even if it only fails along with an earlier swap that says so too. Is that right?
+- A group move "stays at one table" only if all of its chairs are at the same one. Should two swaps that each keep to a table of their own count too?
+- Two empty chairs that meet in an exchange of runs aren't swapped, so the move doesn't use them, and an earlier suggestion may fill one. Should that rule the move out?
 
 ## Rules that must always hold
 1. Every name gets exactly one seat, or is reported as ambiguous.
 2. Guests who sit back to back at different tables never count as table companions. Nor do any guests at two labeled tables, even if the tables touch.
-3. A suggested swap never breaks a wish that was already met, whichever of the other suggestions I take. If none of those that I take says to redraw, I can retype them as README.md says, and the sketch shows all that was promised.
-4. A suggested swap grants the wishes that it says it will.
+3. A suggested swap or group move never breaks a wish that was already met, whichever of the other suggestions I take, each one whole. If none of those that I take says to redraw, I can retype them as README.md says, and the sketch shows all that was promised.
+4. Each suggestion that I take grants the wishes that it says it will, whichever others I take.
 5. If you're beside me, opposite me or back to back with me, then the same goes the other way.
 6. Every seated guest gets one place card, in the order that I'd pass the chairs.
 7. At an evenly seated round table, I'm opposite the chair halfway around and no other, however the circle is typed and however long the names are.
+8. If a safe group move would grant a wish that has no suggestion yet, I'm offered one, with as few swaps as will do.
 
 ## Other rules
 Text
@@ -55,7 +56,15 @@ Wishes and swaps
 - A swap also says to redraw if its retyped name would uncover one that's hidden from its table, or would be read as a different name.
 - Of two swaps that can each be retyped, but not together, the later says to redraw. Landmarks and stray marks count as the drawing.
 - Earlier wishes get first pick of swaps. The best swap grants the most wishes, then stays at one table, then uses an empty chair, and then is shortest.
-- A swap that would lose a wish, or unseat or hide a name, when it's retyped alone or with earlier ones, is a last resort. These come after all the others, for wishes that still have none, and always say to redraw.
+- A swap that would lose a wish, or unseat or hide a name, when it's retyped alone or with earlier ones, is a last resort. These come after all the others, for wishes that still have none, and always say to redraw, even if they only fail along with a swap that says so too.
+
+Group moves
+- They come after all the single swaps, last resorts included. Each unmet wish that no suggestion grants yet gets its best safe one, and earlier wishes get first pick.
+- One is safe if it uses no chair of an earlier suggestion, no held place and no guest of an unclear wish, and keeps rules 3 and 4. It's judged only whole.
+- The best has the fewest swaps, then grants the most wishes, then stays at one table, then moves the fewest guests, and then is shortest, adding up its swaps' distances. Any other tie goes to the one whose chairs `seats` lists first.
+- Its `grants` lines give every unmet wish that it meets, in the order of the wishes, even one that an earlier suggestion grants too. All of those count toward the best.
+- Each of its swaps names first the guest that `seats` lists first, and the lines go in that order too.
+- It says to redraw if it can't be retyped with all of its swaps made, alone or along with earlier suggestions that don't say so. That plays no part in choosing it.
 
 Cards
 - The walk starts at the first door, or else at the top left, and always goes on to the nearest table. Of two that are equally near, it takes the one that's drawn first.
