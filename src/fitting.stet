@@ -6,30 +6,28 @@ import ./room { Room }
 // One name is rubbed out, and the one from `source` is typed in its place.
 pub data Overtyping { before: Bounds, after: Bounds, source: Bounds }
 
-// What it takes to make one swap.
-pub data Exchange { one: Overtyping, other: Overtyping }
+// What it takes to make one move. All of these are typed, or none.
+pub data Exchange { names: List<Overtyping> }
 
 // Names with fewer spaces between them are read as one.
 pub const name_spacing = 2
 
 // Whether an exchange fits, whichever of the `earlier` ones are made too.
 pub fn fits(room: Room, earlier: [Exchange], exchange: Exchange) -> Bool {
-  exchange.both().all(typed => {
+  exchange.names.all(typed => {
     choices_near(earlier, typed).all(taken => {
-      made = exchange.both() + taken.flat_map(other => other.both())
+      made = ([exchange] + taken).flat_map(chosen => chosen.names)
       has_space(room, made, typed) and reads_the_same(room, made, typed)
     })
   })
 }
-
-fn Exchange.both(self) -> List<Overtyping> { [@one, @other] }
 
 // The choices of exchanges that could matter to `typed`. Several can only spoil something together
 // if their surroundings have a point in common, so there are few.
 fn choices_near(exchanges: [Exchange], typed: Overtyping) -> List<List<Exchange>> {
   var choices: List<(List<Exchange>, Bounds)> = [([], typed.surroundings())]
   for next in exchanges {
-    for area in [next.one.surroundings(), next.other.surroundings()] {
+    for area in next.names.map(name => name.surroundings()) {
       for index in 0..choices.size {
         common = choices[index].1.shared_with(area) else continue
         if not choices[index].0.has(next) { choices.push((choices[index].0 + [next], common)) }

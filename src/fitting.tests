@@ -63,15 +63,21 @@ fn is_read_as_typed(room: Room, made: [Overtyping]) -> Bool {
 test "an exchange fits just if the page is read as it was typed, with each choice of the others" (
   seed: u64,
 ) {
-  var rng = random.stream(seed, each(0..10))
+  variant = each(0..15)
+  swaps_in_each = if variant < 10 { 1 } else { 2 + variant % 2 }
+  var rng = random.stream(seed, variant)
   room = read_room(scatter(edit rng))
   var unmoved = room.names.map(name => name.bounds), fitted = List<Exchange>()
   var choices: List<List<Overtyping>> = [[]]
   rng.shuffle(edit unmoved)
-  for pair in unmoved.chunks(2) {
-    [one, other] = pair else continue
-    next = Exchange { one: put(edit rng, one, other), other: put(edit rng, other, one) }
-    with_next = choices.map(made => made + [next.one, next.other])
+  for group in unmoved.chunks(2 * swaps_in_each) {
+    var next = Exchange { names: [] }
+    for pair in group.chunks(2) {
+      [one, other] = pair else continue
+      next.names.append([put(edit rng, one, other), put(edit rng, other, one)])
+    }
+
+    with_next = choices.map(made => made + next.names)
     is_fitted = fits(room, fitted, next)
     expect is_fitted == with_next.all(made => is_read_as_typed(room, made))
     if is_fitted {

@@ -73,9 +73,9 @@ pub fn check(plan: Plan, entries: [Entry]) -> Report {
   if met < wishes.size {
     advice = suggest(plan, layout, wishes, movable_seats(plan, entries))
     prove every wish in wishes {
-      every taken: Set<Int> { is_promise_kept(layout, advice.swaps, taken, wish) }
+      every taken: Set<Int> { is_promise_kept(layout, advice.moves, taken, wish) }
     } by {
-      any_choice_is_safe(layout, wishes, advice.swaps, taken, wish)
+      any_choice_is_safe(layout, wishes, advice.moves, taken, wish)
     }
 
     sections.push(swaps_section(plan, layout, entries, advice))
@@ -113,29 +113,31 @@ fn swaps_section(plan: Plan, layout: Layout, entries: [Entry], advice: Advice) -
   proved require every entry in entries {
     if entry.meaning is :clear(wish) {
       layout.can_judge(plan, wish)
-        and every taken: Set<Int> { is_promise_kept(layout, advice.swaps, taken, wish) }
+        and every taken: Set<Int> { is_promise_kept(layout, advice.moves, taken, wish) }
     }
   }
 
   // An unclear wish can't be judged, so its guests aren't moved, and nor is an ambiguous name.
-  proved require every swap in advice.swaps {
-    may_move(plan, entries, swap.one) and may_move(plan, entries, swap.other)
+  proved require every move in advice.moves {
+    every swap in move.swaps {
+      may_move(plan, entries, swap.one) and may_move(plan, entries, swap.other)
+    }
   }
 
-  if advice.swaps.is_empty() {
+  if advice.moves.is_empty() {
     return "No single swap helps without putting another wish at risk.\n"
   }
 
   var text = "Swaps that would help (take any or all)\n"
-  for swap in advice.swaps {
-    text.add("  {describe_swap(plan, swap)}\n")
+  for move in advice.moves {
+    for swap in move.swaps { text.add("  {describe_swap(plan, swap)}\n") }
     for entry in entries {
-      if entry.wish() is some(wish) and swap.grants(layout, wish) {
+      if entry.wish() is some(wish) and move.grants(layout, wish) {
         text.add("    grants: {entry.text}\n")
       }
     }
 
-    if advice.to_redraw.has(swap) {
+    if advice.to_redraw.has(move) {
       text.add("    redraw: these names won't fit as drawn, so make room and check again\n")
     }
   }

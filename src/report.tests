@@ -178,7 +178,7 @@ test "a swap is suggested whenever trying every pair finds a safe one that helps
   layout = Layout(seating, wishes)
   everyone = seating.seats()
   can_help = everyone.any(one => everyone.any(other => {
-    swap = Swap { one, other }
+    swap = Swap { one, other }.alone()
     wishes.any(wish => swap.grants(layout, wish))
       and not wishes.any(wish => swap.breaks(layout, wish))
   }))

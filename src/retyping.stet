@@ -6,13 +6,13 @@ import ./geometry { Bounds, Point }
 import ./placement { Placement, Spot, Stance, could_hide, has_stance, place }
 import ./plan { Plan, Seat }
 import ./rereading { Reading, Readings }
-import ./swaps { Swap }
+import ./swaps { Move }
 import ./views { has_view }
 import ./wishes { Layout, Wish }
 
-// The swaps that have been accepted so far, of which the hosts may make any.
+// The moves that have been accepted so far, of which the hosts may make any.
 pub type Retyping {
-  swaps: Map<Seat, Swap> = Map(),  // Each is here under both of its seats.
+  moves: Map<Seat, Move> = Map(),  // Each is here under all of its seats.
   readings: Readings,
   lettering: Set<Point>,  // Every point that a name covers now.
 }
@@ -22,22 +22,21 @@ pub fn Retyping.new(plan: Plan) -> Retyping {
   Retyping { readings: Readings(plan), lettering }
 }
 
-// Accepts a swap if retyping it, along with any of the others, would lose no promised wish and make
-// no name ambiguous. Neither of its seats may be in an earlier swap.
+// Accepts a move if retyping it, along with any of the others, would lose no promised wish and make
+// no name ambiguous. None of its seats may be in an earlier move.
 pub fn Retyping.try_add(
   edit self,
   plan: Plan,
   layout: Layout,
   by_seat: Map<Seat, List<Wish>>,
-  swap: Swap,
+  move: Move,
 ) -> Bool {
-  for seat in [swap.one, swap.other] { @swaps[seat] = swap }
-  is_safe = @try_retype(plan, swap.one, swap.other)
-    and @try_retype(plan, swap.other, swap.one)
-    and @wishes_at_stake(plan, by_seat, swap).all(wish => @keeps(plan, layout, wish))
+  for seat in move.seats() { @moves[seat] = move }
+  is_safe = move.seats().all(seat => @try_retype(plan, seat, move.new_seat(seat)))
+    and @wishes_at_stake(plan, by_seat, move).all(wish => @keeps(plan, layout, wish))
   if not is_safe {
-    for seat in [swap.one, swap.other] {
-      _ = @swaps.swap_remove(seat)
+    for seat in move.seats() {
+      _ = @moves.swap_remove(seat)
       _ = @readings.retyped.swap_remove(seat)
     }
   }
@@ -87,11 +86,8 @@ fn Retyping.sure_placement(self, plan: Plan, changes: [Change], name: Bounds) ->
   if with_fewest == with_most { with_most } else { none }
 }
 
-pub fn exchange(plan: Plan, swap: Swap) -> Exchange {
-  Exchange {
-    one: overtyping(plan, swap.one, swap.other),
-    other: overtyping(plan, swap.other, swap.one),
-  }
+pub fn exchange(plan: Plan, move: Move) -> Exchange {
+  Exchange { names: move.seats().map(seat => overtyping(plan, seat, move.new_seat(seat))) }
 }
 
 fn overtyping(plan: Plan, seat: Seat, source: Seat) -> Overtyping {
@@ -134,16 +130,16 @@ fn has_room(plan: Plan, seat: Seat, name: Bounds) -> Bool {
   })
 }
 
-// The wishes of everyone who may end up in a chair whose relations the swap could change.
+// The wishes of everyone who may end up in a chair whose relations the move could change.
 fn Retyping.wishes_at_stake(
   self,
   plan: Plan,
   by_seat: Map<Seat, List<Wish>>,
-  swap: Swap,
+  move: Move,
 ) -> Set<Wish> {
   var wishes = Set<Wish>()
-  for seat in @readings.swayed_by(plan, swap.one) + @readings.swayed_by(plan, swap.other) {
-    for guest in [seat, @swaps.get(seat)?.new_seat(seat) else seat] {
+  for seat in move.seats().flat_map(moved => @readings.swayed_by(plan, moved)) {
+    for guest in [seat, @moves.get(seat)?.new_seat(seat) else seat] {
       if by_seat.get(guest) is some(theirs) { wishes.extend(theirs) }
     }
   }
@@ -151,20 +147,20 @@ fn Retyping.wishes_at_stake(
   wishes
 }
 
-// Whether a wish is read as met for each choice of its guests' swaps that promises it.
+// Whether a wish is read as met for each choice of its guests' moves that promises it.
 fn Retyping.keeps(self, plan: Plan, layout: Layout, wish: Wish) -> Bool {
-  var choices: List<List<Swap>> = [[]]
-  for swap in Set.of(wish.guests().filter_map(seat => @swaps.get(seat))) {
-    choices.append(choices.map(taken => taken + [swap]))
+  var choices: List<List<Move>> = [[]]
+  for move in Set.of(wish.guests().filter_map(seat => @moves.get(seat))) {
+    choices.append(choices.map(taken => taken + [move]))
   }
 
   choices.all(taken => {
-    is_promised = layout.meets(wish) or taken.any(swap => swap.grants(layout, wish))
+    is_promised = layout.meets(wish) or taken.any(move => move.grants(layout, wish))
     not is_promised or @is_read_as_met(plan, wish, taken)
   })
 }
 
-fn Retyping.is_read_as_met(self, plan: Plan, wish: Wish, taken: [Swap]) -> Bool {
+fn Retyping.is_read_as_met(self, plan: Plan, wish: Wish, taken: [Move]) -> Bool {
   guest = @reading(plan, wish.guest, taken)
   holds: Bool? = match wish.want {
     :related(relation, other) => @readings.are(plan, relation, guest, @reading(plan, other, taken))
@@ -183,10 +179,10 @@ fn Retyping.is_read_as_met(self, plan: Plan, wish: Wish, taken: [Swap]) -> Bool 
   holds == some(not wish.is_negated)
 }
 
-// Where the guest from `seat` is read to be, once the swaps in `taken` are retyped.
-fn Retyping.reading(self, plan: Plan, seat: Seat, taken: [Swap]) -> Reading {
-  swap = taken.first_where(each_swap => each_swap.moves(seat))
+// Where the guest from `seat` is read to be, once the moves in `taken` are retyped.
+fn Retyping.reading(self, plan: Plan, seat: Seat, taken: [Move]) -> Reading {
+  move = taken.first_where(each_move => each_move.involves(seat))
     else return Reading { seat, spot: plan.spot(seat) }
-  new_seat = swap.new_seat(seat)
+  new_seat = move.new_seat(seat)
   Reading { seat: new_seat, spot: @readings.retyped.get(new_seat) else plan.spot(new_seat) }
 }

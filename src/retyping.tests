@@ -8,7 +8,7 @@ import ./neighbors { Neighbors, Relation }
 import ./plan { Plan, Seat }
 import ./report { check }
 import ./room { read_room }
-import ./swaps { can_add }
+import ./swaps { Swap, can_add }
 import ./wish_list { read_wishes }
 import ./wishes { Layout, wishes_by_seat }
 
@@ -233,11 +233,11 @@ test "a wish only goes without a swap if none is safe for the chairs, along with
   layout = Layout(seating, wishes)
   seats = Map.of(open_chairs(hall, seating), ((seat, index)) => (index, seat))
   suggested = suggestions_in(hall, checked(seating, lines))
-    .map(suggestion => Swap { one: seats[suggestion.one], other: seats[suggestion.other] })
+    .map(suggestion => Swap { one: seats[suggestion.one], other: seats[suggestion.other] }.alone())
   for wish in wishes {
     if suggested.any(swap => swap.grants(layout, wish)) { continue }
     missed = wish.guests()
-      .flat_map(one => seats.values().map(other => Swap { one, other }))
+      .flat_map(one => seats.values().map(other => Swap { one, other }.alone()))
       .filter(swap => swap.grants(layout, wish) and can_add(layout, wishes, suggested, swap))
     hall.show_if(not missed.is_empty())
     expect missed == []
@@ -252,16 +252,16 @@ test "whichever accepted swaps are retyped, every chair and relation is read as 
   seating = Plan(read_room(hall.sketch()))
   layout = Layout(seating, [])
   var chairs = open_chairs(hall, seating), retyping = Retyping(seating)
-  var after = hall, taken = List<Swap>()
+  var after = hall, taken = List<Move>()
   rng.shuffle(edit chairs)
   for pair in chairs.chunks(2) {
     [(one, one_index), (other, other_index)] = pair else continue
-    before = (retyping.swaps, retyping.readings.retyped)
-    if not retyping.try_add(seating, layout, Map(), Swap { one, other }) {
-      expect (retyping.swaps, retyping.readings.retyped) == before
+    before = (retyping.moves, retyping.readings.retyped)
+    if not retyping.try_add(seating, layout, Map(), Swap { one, other }.alone()) {
+      expect (retyping.moves, retyping.readings.retyped) == before
     } else if rng.below(3) > 0 {
       after = swapped(after, one_index, other_index) else continue
-      taken.push(Swap { one, other })
+      taken.push(Swap { one, other }.alone())
     }
   }
 
@@ -297,7 +297,7 @@ test "a swap that can be retyped is only refused if that loses a wish, or change
   if chairs.size < 2 { return }
   for _ in 0..10 {
     [(one, one_index), (other, other_index)] = rng.sample(chairs, 2) else panic("two were drawn")
-    swap = Swap { one, other }
+    swap = Swap { one, other }.alone()
     after = swapped(hall, one_index, other_index) else continue
     kept = wishes.filter(wish => not swap.breaks(layout, wish))
     var retyping = Retyping(seating)

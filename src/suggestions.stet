@@ -3,66 +3,64 @@
 import ./fitting { Exchange, fits }
 import ./plan { Plan, Seat }
 import ./retyping { Retyping, exchange }
-import ./swaps { Swap, are_safe, can_add }
+import ./swaps { Move, Swap, are_safe, can_add }
 import ./wishes { Layout, Wish, wishes_by_seat }
 
-// The swaps that aren't in `to_redraw` can be retyped in the sketch as it is.
-pub data Advice { swaps: List<Swap>, to_redraw: Set<Swap> }
+// The moves that aren't in `to_redraw` can be retyped in the sketch as it is.
+pub data Advice { moves: List<Move>, to_redraw: Set<Move> }
 
 // Finds at most one swap for each unmet wish, and earlier wishes get first pick. Swaps that
 // retyping would spoil are a last resort. Only the guests in `movable` seats are moved.
 pub fn suggest(plan: Plan, layout: Layout, wishes: [Wish], movable: Set<Seat>) -> Advice {
-  claim are_safe(layout, wishes, result.swaps)
-  claim every swap in result.swaps {
-    any wish in wishes { swap.grants(layout, wish) }
+  claim are_safe(layout, wishes, result.moves)
+  claim every move in result.moves {
+    any wish in wishes { move.grants(layout, wish) }
   }
 
-  claim every swap in result.swaps { movable.has(swap.one) and movable.has(swap.other) }
+  claim every move in result.moves { move.is_among(movable) }
 
   by_seat = wishes_by_seat(wishes)
-  var suggested = List<Swap>(), spoiled = List<(Wish, Swap)>(), retyping = Retyping(plan)
+  var suggested = List<Move>(), spoiled = List<(Wish, Move)>(), retyping = Retyping(plan)
   for wish in wishes {
-    invariant every (_, swap) in spoiled { is_helpful(layout, wishes, movable, swap) }
+    invariant every (_, move) in spoiled { is_helpful(layout, wishes, movable, move) }
 
     if layout.meets(wish) or is_granted(layout, suggested, wish) { continue }
-    for swap in proposals(plan, layout, by_seat, wish, movable) {
-      if not can_add(layout, wishes, suggested, swap) { continue }
-      if retyping.try_add(plan, layout, by_seat, swap) {
-        suggested.push(swap)
+    for move in proposals(plan, layout, by_seat, wish, movable) {
+      if not can_add(layout, wishes, suggested, move) { continue }
+      if retyping.try_add(plan, layout, by_seat, move) {
+        suggested.push(move)
         break
       }
 
-      spoiled.push((wish, swap))
+      spoiled.push((wish, move))
     }
   }
 
   var to_redraw = misfits(plan, suggested)
-  for (wish, swap) in spoiled {
-    if not is_granted(layout, suggested, wish) and can_add(layout, wishes, suggested, swap) {
-      suggested.push(swap)
-      to_redraw.add(swap)
+  for (wish, move) in spoiled {
+    if not is_granted(layout, suggested, wish) and can_add(layout, wishes, suggested, move) {
+      suggested.push(move)
+      to_redraw.add(move)
     }
   }
 
-  Advice { swaps: suggested, to_redraw }
+  Advice { moves: suggested, to_redraw }
 }
 
-spec fn is_helpful(layout: Layout, wishes: [Wish], movable: Set<Seat>, swap: Swap) -> Bool {
-  movable.has(swap.one)
-    and movable.has(swap.other)
-    and any wish in wishes { swap.grants(layout, wish) }
+spec fn is_helpful(layout: Layout, wishes: [Wish], movable: Set<Seat>, move: Move) -> Bool {
+  move.is_among(movable) and any wish in wishes { move.grants(layout, wish) }
 }
 
-fn is_granted(layout: Layout, swaps: [Swap], wish: Wish) -> Bool {
-  swaps.any(swap => swap.grants(layout, wish))
+fn is_granted(layout: Layout, moves: [Move], wish: Wish) -> Bool {
+  moves.any(move => move.grants(layout, wish))
 }
 
-// The swaps whose names don't fit. Of two that only fit one at a time, this has the later.
-fn misfits(plan: Plan, swaps: [Swap]) -> Set<Swap> {
-  var fitted = List<Exchange>(), left_over = Set<Swap>()
-  for swap in swaps {
-    typing = exchange(plan, swap)
-    if fits(plan.room, fitted, typing) { fitted.push(typing) } else { left_over.add(swap) }
+// The moves whose names don't fit. Of two that only fit one at a time, this has the later.
+fn misfits(plan: Plan, moves: [Move]) -> Set<Move> {
+  var fitted = List<Exchange>(), left_over = Set<Move>()
+  for move in moves {
+    typing = exchange(plan, move)
+    if fits(plan.room, fitted, typing) { fitted.push(typing) } else { left_over.add(move) }
   }
 
   left_over
@@ -70,30 +68,29 @@ fn misfits(plan: Plan, swaps: [Swap]) -> Set<Swap> {
 
 data Proposal { swap: Swap, granted: Int, displaces_guest: Bool, distance: F64 }
 
-// The swaps that would grant `wish`. Those that grant the most come first, and then those that
-// disturb least.
+// The single swaps that would grant `wish`. Those that grant the most come first, and then those
+// that disturb least.
 fn proposals(
   plan: Plan,
   layout: Layout,
   by_seat: Map<Seat, List<Wish>>,
   wish: Wish,
   movable: Set<Seat>,
-) -> List<Swap> {
-  claim every swap in result {
-    swap.grants(layout, wish) and movable.has(swap.one) and movable.has(swap.other)
-  }
+) -> List<Move> {
+  claim every move in result { move.grants(layout, wish) and move.is_among(movable) }
 
   var found = List<Proposal>()
   for one in wish.guests().filter(seat => movable.has(seat)) {
     for other in movable {
       swap = Swap { one, other }
-      if not swap.grants(layout, wish) { continue }
+      move = swap.alone()
+      if not move.grants(layout, wish) { continue }
       affected =
         by_seat[one] + (by_seat.get(other) else []).filter(theirs => not theirs.guests().has(one))
-      if affected.any(kept => swap.breaks(layout, kept)) { continue }
+      if affected.any(kept => move.breaks(layout, kept)) { continue }
       found.push(Proposal {
         swap,
-        granted: affected.count(unmet => swap.grants(layout, unmet)),
+        granted: affected.count(unmet => move.grants(layout, unmet)),
         displaces_guest: plan.occupant(other) is :guest,
         distance: plan.spot(one).edge.distance_to(plan.spot(other).edge),
       })
@@ -105,5 +102,5 @@ fn proposals(
     (-proposal.granted, changes_table, proposal.displaces_guest, proposal.distance)
   })
 
-  found.map(proposal => proposal.swap)
+  found.map(proposal => proposal.swap.alone())
 }
