@@ -16,7 +16,8 @@ pub const name_spacing = 2
 pub fn fits(room: Room, earlier: [Exchange], exchange: Exchange) -> Bool {
   exchange.names.all(typed => {
     choices_near(earlier, typed).all(taken => {
-      made = ([exchange] + taken).flat_map(chosen => chosen.names)
+      var made = taken.flat_map(other => other.names)
+      made.extend(exchange.names)
       has_space(room, made, typed) and reads_the_same(room, made, typed)
     })
   })

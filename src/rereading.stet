@@ -44,42 +44,57 @@ pub fn Readings.swayed_by(self, plan: Plan, seat: Seat) -> List<Seat> {
 }
 
 // Whether two chairs will be related, or none if that may depend on which others are retyped.
-pub fn Readings.are(self, plan: Plan, relation: Relation, one: Reading, other: Reading) -> Bool? {
+// The chairs in `known` are read in just that way.
+pub fn Readings.are(
+  self,
+  plan: Plan,
+  relation: Relation,
+  one: Reading,
+  other: Reading,
+  known: [Reading] = [],
+) -> Bool? {
   if relation is not :back_to_back and one.seat.table_index != other.seat.table_index {
     return false
   }
 
   match relation {
     :companions => true
-    :beside => match (@leads_to(plan, one, other), @leads_to(plan, other, one)) {
+    :beside => match (@leads_to(plan, one, other, known), @leads_to(plan, other, one, known)) {
       (some(true), _) | (_, some(true)) => true
       (some(false), some(false)) => false
       else => none
     }
-    :opposite => @are_opposite(plan, one, other)
+    :opposite => @are_opposite(plan, one, other, known)
     :back_to_back => @are_closest(
       plan,
       @all_seats,
       one,
       other,
+      known,
       (spot, behind) => offset_behind(plan.room, spot, behind),
     )
   }
 }
 
 // Whether `next` is beside `one`, on the clockwise side.
-fn Readings.leads_to(self, plan: Plan, one: Reading, next: Reading) -> Bool? {
+fn Readings.leads_to(self, plan: Plan, one: Reading, next: Reading, known: [Reading]) -> Bool? {
   table_index = one.seat.table_index
   if not is_next_to(plan.room.tables[table_index], one.spot, next.spot) { return false }
   start = (one.spot.clockwise, one.seat.chair)
   end = (next.spot.clockwise, next.seat.chair)
-  @does_none_intrude(plan, @by_table[table_index], one, next, third => {
+  @does_none_intrude(plan, @by_table[table_index], one, next, known, third => {
     at = (third.spot.clockwise, third.seat.chair)
     if start < end { start < at < end } else { start < at or at < end }
   })
 }
 
-fn Readings.are_opposite(self, plan: Plan, one: Reading, other: Reading) -> Bool? {
+fn Readings.are_opposite(
+  self,
+  plan: Plan,
+  one: Reading,
+  other: Reading,
+  known: [Reading],
+) -> Bool? {
   shared_table = plan.room.tables[one.seat.table_index]
   seats = @by_table[one.seat.table_index]
   by_facing = @are_closest(
@@ -87,18 +102,20 @@ fn Readings.are_opposite(self, plan: Plan, one: Reading, other: Reading) -> Bool
     seats,
     one,
     other,
+    known,
     (spot, across) => offset_across(shared_table, spot, across),
   )
   if shared_table.shape is not :round { return by_facing }
 
   // A circle may be evenly seated if each chair may have the stance that it needs, and it surely is
   // if none may lack that.
+  settled = [one, other] + known
   at_best = are_halfway(plan, shared_table, seats, one.seat, other.seat, (seat, stance) => {
-    @spots(plan, seat, [one, other]).any(spot => has_stance(shared_table, spot, stance))
+    @spots(plan, seat, settled).any(spot => has_stance(shared_table, spot, stance))
   })
 
   at_worst = are_halfway(plan, shared_table, seats, one.seat, other.seat, (seat, stance) => {
-    @spots(plan, seat, [one, other]).all(spot => has_stance(shared_table, spot, stance))
+    @spots(plan, seat, settled).all(spot => has_stance(shared_table, spot, stance))
   })
 
   if at_best is none or at_best == by_facing { by_facing } else { at_worst }
@@ -111,10 +128,11 @@ fn Readings.are_closest(
   seats: [Seat],
   one: Reading,
   other: Reading,
+  known: [Reading],
   offset_of: fn(Spot, Spot) -> F64?,
 ) -> Bool? {
   offset = offset_of(one.spot, other.spot) else return false
-  @does_none_intrude(plan, seats, one, other, third => {
+  @does_none_intrude(plan, seats, one, other, known, third => {
     (offset_of(one.spot, third.spot) else offset) < offset
       or (offset_of(other.spot, third.spot) else offset) < offset
   })
@@ -127,11 +145,17 @@ fn Readings.does_none_intrude(
   seats: [Seat],
   one: Reading,
   other: Reading,
+  known: [Reading],
   intrudes: fn(Reading) -> Bool,
 ) -> Bool? {
   var is_sure = true
   for seat in seats {
     if seat == one.seat or seat == other.seat { continue }
+    if known.first_where(reading => reading.seat == seat) is some(third) {
+      if intrudes(third) { return false }
+      continue
+    }
+
     before = intrudes(Reading { seat, spot: plan.spot(seat) })
     after = if @retyped.get(seat) is some(spot) { intrudes(Reading { seat, spot }) } else { before }
     if before and after { return false }

@@ -32,58 +32,117 @@ pub fn Retyping.try_add(
   move: Move,
 ) -> Bool {
   for seat in move.seats() { @moves[seat] = move }
-  is_safe = move.seats().all(seat => @try_retype(plan, seat, move.new_seat(seat)))
-    and @wishes_at_stake(plan, by_seat, move).all(wish => @keeps(plan, layout, wish))
-  if not is_safe {
-    for seat in move.seats() {
-      _ = @moves.swap_remove(seat)
-      _ = @readings.retyped.swap_remove(seat)
-    }
+  is_seated = if move.is_group() {
+    @try_retype_together(plan, move)
+  } else {
+    move.seats().all(seat => @try_retype(plan, seat, move.new_seat(seat)))
   }
 
+  is_safe = is_seated
+    and @wishes_at_stake(plan, by_seat, move).all(wish => @keeps(plan, layout, wish, move))
+  if not is_safe { @remove(move) }
   is_safe
+}
+
+// Takes a move out of those that the hosts may retype.
+fn Retyping.remove(edit self, move: Move) {
+  for seat in move.seats() {
+    _ = @moves.swap_remove(seat)
+    _ = @readings.retyped.swap_remove(seat)
+  }
 }
 
 // Notes how `seat` would be read with the name from `source`. Returns false if that name wouldn't
 // be seated at the same table, or if it would hide or uncover another.
 fn Retyping.try_retype(edit self, plan: Plan, seat: Seat, source: Seat) -> Bool {
-  Overtyping { before, after, .. } = overtyping(plan, seat, source)
-
-  // If there's no room, the swap will say to redraw, and all that we know is that the chair stays.
-  if after == before or not has_room(plan, seat, after) { return true }
-
-  var changes = @readings.retyped.map((other, spot) => Change {
-    before: plan.spot(other).name_bounds,
-    after: spot.name_bounds,
-  })
-
-  changes.push(Change { before, after })
-  some(:seated(spot)) = @sure_placement(plan, changes, after) else return false
-  @readings.retyped[seat] = spot
-
-  names = plan.room.names.map(name => name.bounds) + changes.map(change => change.after)
-  spot.table_index == seat.table_index and names.all(name => {
-    is_exposed =
-      (could_hide(before, name) or could_hide(after, name)) and name != before and name != after
-    not is_exposed or @sure_placement(plan, changes, name) is not none
+  own = change_at(plan, seat, source) else return true
+  changes = @changes(plan) + [own]
+  if not @try_seat(plan, [], changes, own) { return false }
+  names_in_any(plan, changes).all(name => {
+    is_exposed = own.could_hide(name) and name != own.before and name != own.after
+    not is_exposed or @sure_placement(plan, [], changes, name) is not none
   })
 }
 
-data Change { before: Bounds, after: Bounds }
+// The same for a group move's names, which are never read with only some of them retyped.
+fn Retyping.try_retype_together(edit self, plan: Plan, move: Move) -> Bool {
+  made = move.seats().filter_map(seat => change_at(plan, seat, move.new_seat(seat)))
+  earlier = @changes(plan)
+  if not made.all(own => @try_seat(plan, made, earlier, own)) { return false }
+  names_in_any(plan, earlier).all(name => {
+    is_exposed = made.any(own => own.could_hide(name)) and made.all(own => own.before != name)
+    not is_exposed
+      or (@sure_placement(plan, made, earlier, name) is some(placement)
+        and @sure_placement(plan, [], earlier, name) == placement)
+  })
+}
 
-// A name's placement, or none if that depends on which of the changes are made. Letters only matter
-// by being in the way, so it's enough to try the fewest that there can be, and the most.
-fn Retyping.sure_placement(self, plan: Plan, changes: [Change], name: Bounds) -> Placement? {
-  nearby =
-    changes.filter(change => could_hide(change.before, name) or could_hide(change.after, name))
+data Change { seat: Seat, before: Bounds, after: Bounds }
+
+fn Change.could_hide(self, name: Bounds) -> Bool {
+  could_hide(@before, name) or could_hide(@after, name)
+}
+
+// Returns none if the name from `source` covers the same columns, or has no room. Without room, the
+// move will say to redraw, and all that we know is that the chair stays.
+fn change_at(plan: Plan, seat: Seat, source: Seat) -> Change? {
+  Overtyping { before, after, .. } = overtyping(plan, seat, source)
+  if after == before or not has_room(plan, seat, after) { return none }
+  Change { seat, before, after }
+}
+
+fn Retyping.changes(self, plan: Plan) -> List<Change> {
+  @readings.retyped.map((seat, spot) => Change {
+    seat,
+    before: plan.spot(seat).name_bounds,
+    after: spot.name_bounds,
+  })
+}
+
+// Where there's a name in the sketch, with any choice of the changes.
+fn names_in_any(plan: Plan, changes: [Change]) -> List<Bounds> {
+  plan.room.names.map(name => name.bounds) + changes.map(change => change.after)
+}
+
+// Notes where a retyped name is seated. Returns false unless that's surely at its chair's table.
+fn Retyping.try_seat(
+  edit self,
+  plan: Plan,
+  made: [Change],
+  possible: [Change],
+  own: Change,
+) -> Bool {
+  some(:seated(spot)) = @sure_placement(plan, made, possible, own.after) else return false
+  @readings.retyped[own.seat] = spot
+  spot.table_index == own.seat.table_index
+}
+
+// A name's placement once the changes in `made` are, or none if that depends on which `possible`
+// ones are made too. Letters only matter by being in the way, so it's enough to try the fewest that
+// there can be, and the most.
+fn Retyping.sure_placement(
+  self,
+  plan: Plan,
+  made: [Change],
+  possible: [Change],
+  name: Bounds,
+) -> Placement? {
+  nearby = possible.filter(change => change.could_hide(name))
   with_fewest = place(plan.room, name, at => {
-    @lettering.has(at)
+    @is_lettered(made, at)
       and not nearby.any(change => change.before.has(at) and not change.after.has(at))
   })
 
-  with_most =
-    place(plan.room, name, at => @lettering.has(at) or nearby.any(change => change.after.has(at)))
+  with_most = place(plan.room, name, at => {
+    @is_lettered(made, at) or nearby.any(change => change.after.has(at))
+  })
+
   if with_fewest == with_most { with_most } else { none }
+}
+
+fn Retyping.is_lettered(self, made: [Change], at: Point) -> Bool {
+  made.any(change => change.after.has(at))
+    or (@lettering.has(at) and not made.any(change => change.before.has(at)))
 }
 
 pub fn exchange(plan: Plan, move: Move) -> Exchange {
@@ -147,29 +206,34 @@ fn Retyping.wishes_at_stake(
   wishes
 }
 
-// Whether a wish is read as met for each choice of its guests' moves that promises it.
-fn Retyping.keeps(self, plan: Plan, layout: Layout, wish: Wish) -> Bool {
+// Whether a wish is read as met for each choice of its guests' moves, and the one that's being
+// `added`, that promises it.
+fn Retyping.keeps(self, plan: Plan, layout: Layout, wish: Wish, added: Move) -> Bool {
+  var moves = Set.of(wish.guests().filter_map(seat => @moves.get(seat)))
+  if added.is_group() { moves.add(added) }
   var choices: List<List<Move>> = [[]]
-  for move in Set.of(wish.guests().filter_map(seat => @moves.get(seat))) {
-    choices.append(choices.map(taken => taken + [move]))
-  }
+  for move in moves { choices.append(choices.map(taken => taken + [move])) }
 
+  // A choice settles how all of a group move's chairs are read, and not only its guests' two.
+  grouped = moves.keys().filter(move => move.is_group()).flat_map(move => move.seats())
   choices.all(taken => {
     is_promised = layout.meets(wish) or taken.any(move => move.grants(layout, wish))
-    not is_promised or @is_read_as_met(plan, wish, taken)
+    not is_promised
+      or @is_read_as_met(plan, wish, taken, grouped.map(seat => @reading(plan, seat, taken)))
   })
 }
 
-fn Retyping.is_read_as_met(self, plan: Plan, wish: Wish, taken: [Move]) -> Bool {
+fn Retyping.is_read_as_met(self, plan: Plan, wish: Wish, taken: [Move], known: [Reading]) -> Bool {
   guest = @reading(plan, wish.guest, taken)
   holds: Bool? = match wish.want {
-    :related(relation, other) => @readings.are(plan, relation, guest, @reading(plan, other, taken))
+    :related(relation, other) =>
+      @readings.are(plan, relation, guest, @reading(plan, other, taken), known)
     :apart_from(seat) => {
       other = @reading(plan, seat, taken)
       if guest.seat.table_index == other.seat.table_index {
         false
       } else {
-        @readings.are(plan, :back_to_back, guest, other).map(is_behind => not is_behind)
+        @readings.are(plan, :back_to_back, guest, other, known).map(is_behind => not is_behind)
       }
     }
     :view_of(sight) => has_view(plan, guest.spot, sight)

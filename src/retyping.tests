@@ -72,11 +72,14 @@ fn retyped(hall: Hall, chair: DrawnChair, name: Str) -> DrawnChair {
 }
 
 // Returns none if a name would run into something, so that the hall would have to be redrawn.
-fn swapped(hall: Hall, one: Int, other: Int) -> Hall? {
+fn swapped(hall: Hall, swaps: [(Int, Int)]) -> Hall? {
   var after = hall
-  after.chairs[one] = retyped(hall, hall.chairs[one], hall.chairs[other].name)
-  after.chairs[other] = retyped(hall, hall.chairs[other], hall.chairs[one].name)
-  for index in [one, other] {
+  for (one, other) in swaps {
+    after.chairs[one] = retyped(hall, hall.chairs[one], hall.chairs[other].name)
+    after.chairs[other] = retyped(hall, hall.chairs[other], hall.chairs[one].name)
+  }
+
+  for index in swaps.flat_map(((one, other)) => [one, other]) {
     name = after.chairs[index].name_bounds()
     if name.left < 0
         or after.chairs.count(chair => do_collide(name, chair.name_bounds())) > 1
@@ -183,7 +186,7 @@ test "any of the swaps that don't say to redraw can be retyped, and show all tha
     var after = hall, promised = lines_after(advice, "met ")
     for suggestion in suggestions {
       if rng.below(4) >= quarters_taken { continue }
-      after = swapped(after, suggestion.one, suggestion.other)
+      after = swapped(after, [(suggestion.one, suggestion.other)])
         else panic("no room for {suggestion.grants} in\n{after.sketch()}")
       promised.extend(suggestion.grants)
     }
@@ -202,12 +205,12 @@ test "a swap only says to redraw if retyping it fails, alone or with an earlier 
   suggestions = suggestions_in(hall, advice)
   for index, Suggestion { one, other, grants, says_to_redraw } in suggestions {
     if not says_to_redraw { continue }
-    alone = swapped(hall, one, other) else continue
+    alone = swapped(hall, [(one, other)]) else continue
     promised = lines_after(advice, "met ") + grants
     is_justified = not shows_all(seating, alone, wishes, promised)
       or suggestions[..index].any(earlier => {
         if earlier.says_to_redraw { return false }
-        both = swapped(alone, earlier.one, earlier.other) else return true
+        both = swapped(alone, [(earlier.one, earlier.other)]) else return true
         not shows_all(seating, both, wishes, promised + earlier.grants)
       })
 
@@ -244,7 +247,20 @@ test "a wish only goes without a swap if none is safe for the chairs, along with
   }
 }
 
-test "whichever accepted swaps are retyped, every chair and relation is read as was foreseen" (
+// Pairs off some open chairs. Returns their move, and the hall as it is after that, if there's
+// room.
+fn pair_off(hall: Hall, chairs: [(Seat, Int)]) -> (Move, Hall?) {
+  var swaps = List<Swap>(), indexes = List<(Int, Int)>()
+  for pair in chairs.chunks(2) {
+    [(one, one_index), (other, other_index)] = pair else continue
+    swaps.push(Swap { one, other })
+    indexes.push((one_index, other_index))
+  }
+
+  (Move { swaps }, swapped(hall, indexes))
+}
+
+test "whichever accepted moves are retyped, every chair and relation is read as was foreseen" (
   seed: u64,
 ) {
   var hall = each_hall(seed), rng = random.new(hall.sketch().size)
@@ -254,14 +270,15 @@ test "whichever accepted swaps are retyped, every chair and relation is read as 
   var chairs = open_chairs(hall, seating), retyping = Retyping(seating)
   var after = hall, taken = List<Move>()
   rng.shuffle(edit chairs)
-  for pair in chairs.chunks(2) {
-    [(one, one_index), (other, other_index)] = pair else continue
+  for group in chairs.chunks(2 * [1, 1, 2, 3][rng.below(4)]) {
+    if group.size < 2 { continue }
+    (move, moved) = pair_off(after, group)
     before = (retyping.moves, retyping.readings.retyped)
-    if not retyping.try_add(seating, layout, Map(), Swap { one, other }.alone()) {
+    if not retyping.try_add(seating, layout, Map(), move) {
       expect (retyping.moves, retyping.readings.retyped) == before
     } else if rng.below(3) > 0 {
-      after = swapped(after, one_index, other_index) else continue
-      taken.push(Swap { one, other }.alone())
+      after = moved else continue
+      taken.push(move)
     }
   }
 
@@ -284,7 +301,7 @@ test "whichever accepted swaps are retyped, every chair and relation is read as 
   }
 }
 
-test "a swap that can be retyped is only refused if that loses a wish, or changes who is ambiguous" (
+test "a move that can be retyped is only refused if that loses a wish, or changes who is ambiguous" (
   seed: u64,
 ) {
   var hall = each_hall(seed), rng = random.new(hall.sketch().size)
@@ -295,16 +312,22 @@ test "a swap that can be retyped is only refused if that loses a wish, or change
   layout = Layout(seating, wishes)
   chairs = open_chairs(hall, seating)
   if chairs.size < 2 { return }
-  for _ in 0..10 {
-    [(one, one_index), (other, other_index)] = rng.sample(chairs, 2) else panic("two were drawn")
-    swap = Swap { one, other }.alone()
-    after = swapped(hall, one_index, other_index) else continue
-    kept = wishes.filter(wish => not swap.breaks(layout, wish))
+  for attempt in 0..15 {
+    // A group move's chairs are drawn from few, so that their names often bear on each other.
+    picked = if attempt < 10 {
+      rng.sample(chairs, 2)
+    } else {
+      near = chairs[rng.below(chairs.size - 1)..].first_items(10)
+      rng.sample(near, min(near.size, rng.between(4, 8)))
+    }
+
+    (move, some(after)) = pair_off(hall, picked) else continue
+    kept = wishes.filter(wish => not move.breaks(layout, wish))
     var retyping = Retyping(seating)
-    if retyping.try_add(seating, layout, wishes_by_seat(kept), swap) { continue }
+    if retyping.try_add(seating, layout, wishes_by_seat(kept), move) { continue }
 
     reread = Plan(read_room(after.sketch()))
-    promised = kept.map(wish => swap.apply(wish)).filter(wish => layout.meets(wish))
+    promised = kept.map(wish => move.apply(wish)).filter(wish => layout.meets(wish))
     new_layout = Layout(reread, promised)
     is_justified = reread.ambiguities != seating.ambiguities
       or reread.seats() != seating.seats()
@@ -313,4 +336,40 @@ test "a swap that can be retyped is only refused if that loses a wish, or change
     after.show_if(not is_justified)
     expect is_justified
   }
+}
+
+// Whether the swaps between these guests are accepted, as one move.
+fn is_accepted(sketch: Str, text: Str, names: [(Str, Str)]) -> Bool {
+  seating = Plan(read_room(sketch))
+  wishes = read_wishes(seating, text).filter_map(entry => entry.wish())
+  by_name = Map.of(seating.seats(), seat => (seating.label(seat), seat))
+  swaps = names.map(((one, other)) => Swap { one: by_name[one], other: by_name[other] })
+  var retyping = Retyping(seating)
+  retyping.try_add(seating, Layout(seating, wishes), wishes_by_seat(wishes), Move { swaps })
+}
+
+test "a group move may uncover a hidden name with one swap, and cover it with another" {
+  sketch = `
+               Zed
+      Bartholomew   Al                 Cy        Christopher
+    +---------------------+        +---------------------------+
+    |          T          |        |             U             |
+    +---------------------+        +---------------------------+
+    `
+  expect not is_accepted(sketch, "", [("Bartholomew", "Cy")])
+  expect is_accepted(sketch, "", [("Bartholomew", "Cy"), ("Al", "Christopher")])
+}
+
+test "a group move may keep a wish that one of its swaps would lose by itself" {
+  sketch = `
+                       Alan
+    +----------------------------------------+    +---+
+    |                   T                    |    | U | Bartholomew Fox
+    |                                        |    |   | Cyrus Fox-Smyth
+    +----------------------------------------+    +---+
+                Ed               Di
+    `
+  wish = "Cyrus Fox-Smyth not opposite Alan"
+  expect not is_accepted(sketch, wish, [("Cyrus Fox-Smyth", "Di")])
+  expect is_accepted(sketch, wish, [("Cyrus Fox-Smyth", "Di"), ("Bartholomew Fox", "Ed")])
 }

@@ -16,6 +16,8 @@ pub data Move { swaps: List<Swap> }
 
 pub fn Swap.alone(self) -> Move { Move { swaps: [self] } }
 
+pub fn Move.is_group(self) -> Bool { @swaps.size > 1 }
+
 pub fn Move.seats(self) -> List<Seat> { @swaps.flat_map(swap => [swap.one, swap.other]) }
 
 pub fn Move.is_among(self, seats: Set<Seat>) -> Bool {
