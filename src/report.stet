@@ -125,12 +125,14 @@ fn swaps_section(plan: Plan, layout: Layout, entries: [Entry], advice: Advice) -
   }
 
   if advice.moves.is_empty() {
-    return "No single swap helps without putting another wish at risk.\n"
+    return "No swap or group move helps without putting another wish at risk.\n"
   }
 
   var text = "Swaps that would help (take any or all)\n"
   for move in advice.moves {
-    for swap in move.swaps { text.add("  {describe_swap(plan, swap)}\n") }
+    if move.is_group() { text.add("  Make all of these together:\n") }
+    indent = if move.is_group() { "    " } else { "  " }
+    for swap in move.swaps { text.add("{indent}{describe_swap(plan, swap)}\n") }
     for entry in entries {
       if entry.wish() is some(wish) and move.grants(layout, wish) {
         text.add("    grants: {entry.text}\n")

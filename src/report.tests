@@ -1,5 +1,6 @@
 // These tests draw whole rooms from a description, so they know the right answers without any of
 // the program's geometry.
+import ./printed { printed_in }
 import ./room { read_room }
 import ./wish_list { read_wishes }
 
@@ -155,12 +156,15 @@ test "retyping any of the printed swaps keeps the met wishes, and grants the pro
   wishes = write_wishes(read_room(sketch).names.map(name => name.text), drawn_wishes)
   advice = checked(sketch, wishes)
   var promised = lines_after(advice, "met ")
-  for index, suggestion in advice.split_text("  Swap ")[1..] {
+  for index, suggestion in printed_in(advice) {
     if skipped[index % 4] { continue }
-    one = suggestion[..2]
-    other = suggestion.split_text(") and ")[1][..2]
-    sketch = sketch.replace(" {one}", " %").replace(" {other}", " {one}").replace("%", other)
-    promised.append(lines_after(suggestion, "grants: "))
+    for line in suggestion.swaps {
+      one = line[..2]
+      other = line.split_text(") and ")[1][..2]
+      sketch = sketch.replace(" {one}", " %").replace(" {other}", " {one}").replace("%", other)
+    }
+
+    promised.extend(suggestion.grants)
   }
 
   met = lines_after(checked(sketch, wishes), "met ")
@@ -183,7 +187,7 @@ test "a swap is suggested whenever trying every pair finds a safe one that helps
       and not wishes.any(wish => swap.breaks(layout, wish))
   }))
 
-  expect checked(sketch, text).contains("  Swap ") == can_help
+  expect checked(sketch, text).contains("\n  Swap ") == can_help
 }
 
 const example: [u8] = embed "../examples/reception.txt"

@@ -45,7 +45,7 @@ pub fn Retyping.try_add(
 }
 
 // Takes a move out of those that the hosts may retype.
-fn Retyping.remove(edit self, move: Move) {
+pub fn Retyping.remove(edit self, move: Move) {
   for seat in move.seats() {
     _ = @moves.swap_remove(seat)
     _ = @readings.retyped.swap_remove(seat)

@@ -6,6 +6,7 @@ import ./geometry { Bounds }
 import ./halls { DrawnChair, Hall, do_collide, each_hall, table_name }
 import ./neighbors { Neighbors, Relation }
 import ./plan { Plan, Seat }
+import ./printed { printed_in }
 import ./report { check }
 import ./room { read_room }
 import ./swaps { Swap, can_add }
@@ -137,24 +138,24 @@ fn lines_after(text: Str, prefix: Str) -> List<Text> {
   text.lines().filter_map(line => line.trim().strip_prefix(prefix).map(rest => "{rest.trim()}"))
 }
 
-data Suggestion { one: Int, other: Int, grants: List<Text>, says_to_redraw: Bool }
+data Suggestion { swaps: List<(Int, Int)>, grants: List<Text>, says_to_redraw: Bool }
 
 fn suggestions_in(hall: Hall, advice: Str) -> List<Suggestion> {
-  advice.replace("  Move ", "  Swap ").split_text("  Swap ")[1..].map(text => {
-    line = text.lines()[0]
-    one = hall.chairs.find_where(chair => line.starts_with("{chair.name} ("))
-    other = hall.chairs.find_where(chair => {
-      line.contains(" and {chair.name} (")
-        or line.contains(" on {chair.name_bounds().top_left().describe()} (")
-    })
-
-    Suggestion {
-      one: one else panic("a guest is moved"),
-      other: other else panic("a chair is named"),
-      grants: lines_after(text, "grants: "),
-      says_to_redraw: text.contains("    redraw: "),
-    }
+  printed_in(advice).map(printed => Suggestion {
+    swaps: printed.swaps.map(line => chairs_named(hall, line)),
+    grants: printed.grants,
+    says_to_redraw: printed.says_to_redraw,
   })
+}
+
+fn chairs_named(hall: Hall, line: Str) -> (Int, Int) {
+  one = hall.chairs.find_where(chair => line.starts_with("{chair.name} ("))
+  other = hall.chairs.find_where(chair => {
+    line.contains(" and {chair.name} (")
+      or line.contains(" on {chair.name_bounds().top_left().describe()} (")
+  })
+
+  (one else panic("a guest is moved"), other else panic("a chair is named"))
 }
 
 fn each_cramped_hall(seed: u64) -> (Hall, List<Text>) {
@@ -174,7 +175,7 @@ fn shows_all(seating: Plan, after: Hall, wishes: [Text], promised: [Text]) -> Bo
     and reread.seats() == seating.seats()
 }
 
-test "any of the swaps that don't say to redraw can be retyped, and show all that was promised" (
+test "any of the moves that don't say to redraw can be retyped, and show all that was promised" (
   seed: u64,
 ) {
   (hall, wishes) = each_cramped_hall(seed)
@@ -186,7 +187,7 @@ test "any of the swaps that don't say to redraw can be retyped, and show all tha
     var after = hall, promised = lines_after(advice, "met ")
     for suggestion in suggestions {
       if rng.below(4) >= quarters_taken { continue }
-      after = swapped(after, [(suggestion.one, suggestion.other)])
+      after = swapped(after, suggestion.swaps)
         else panic("no room for {suggestion.grants} in\n{after.sketch()}")
       promised.extend(suggestion.grants)
     }
@@ -198,19 +199,19 @@ test "any of the swaps that don't say to redraw can be retyped, and show all tha
   }
 }
 
-test "a swap only says to redraw if retyping it fails, alone or with an earlier one" (seed: u64) {
+test "a move only says to redraw if retyping it fails, alone or with an earlier one" (seed: u64) {
   (hall, wishes) = each_cramped_hall(seed)
   seating = Plan(read_room(hall.sketch()))
   advice = checked(seating, wishes)
   suggestions = suggestions_in(hall, advice)
-  for index, Suggestion { one, other, grants, says_to_redraw } in suggestions {
+  for index, Suggestion { swaps, grants, says_to_redraw } in suggestions {
     if not says_to_redraw { continue }
-    alone = swapped(hall, [(one, other)]) else continue
+    alone = swapped(hall, swaps) else continue
     promised = lines_after(advice, "met ") + grants
     is_justified = not shows_all(seating, alone, wishes, promised)
       or suggestions[..index].any(earlier => {
         if earlier.says_to_redraw { return false }
-        both = swapped(alone, [(earlier.one, earlier.other)]) else return true
+        both = swapped(alone, earlier.swaps) else return true
         not shows_all(seating, both, wishes, promised + earlier.grants)
       })
 
@@ -236,7 +237,9 @@ test "a wish only goes without a swap if none is safe for the chairs, along with
   layout = Layout(seating, wishes)
   seats = Map.of(open_chairs(hall, seating), ((seat, index)) => (index, seat))
   suggested = suggestions_in(hall, checked(seating, lines))
-    .map(suggestion => Swap { one: seats[suggestion.one], other: seats[suggestion.other] }.alone())
+    .filter(suggestion => suggestion.swaps.size == 1)
+    .flat_map(suggestion => suggestion.swaps)
+    .map(((one, other)) => Swap { one: seats[one], other: seats[other] }.alone())
   for wish in wishes {
     if suggested.any(swap => swap.grants(layout, wish)) { continue }
     missed = wish.guests()

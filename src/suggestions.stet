@@ -1,6 +1,7 @@
-// Searches for swaps that help. It only proposes them. `can_add` decides which are safe among the
+// Searches for moves that help. It only proposes them. `can_add` decides which are safe among the
 // chairs, a `Retyping` whether the sketch will still show that, and `fits` whether there's room.
 import ./fitting { Exchange, fits }
+import ./groups { GroupSearch }
 import ./plan { Plan, Seat }
 import ./retyping { Retyping, exchange }
 import ./swaps { Move, Swap, are_safe, can_add }
@@ -9,8 +10,9 @@ import ./wishes { Layout, Wish, wishes_by_seat }
 // The moves that aren't in `to_redraw` can be retyped in the sketch as it is.
 pub data Advice { moves: List<Move>, to_redraw: Set<Move> }
 
-// Finds at most one swap for each unmet wish, and earlier wishes get first pick. Swaps that
-// retyping would spoil are a last resort. Only the guests in `movable` seats are moved.
+// Finds at most one move for each unmet wish, and earlier wishes get first pick. Single swaps that
+// can be retyped come first, then those that retyping would spoil, and then group moves. Only the
+// guests in `movable` seats are moved.
 pub fn suggest(plan: Plan, layout: Layout, wishes: [Wish], movable: Set<Seat>) -> Advice {
   claim are_safe(layout, wishes, result.moves)
   claim every move in result.moves {
@@ -36,10 +38,40 @@ pub fn suggest(plan: Plan, layout: Layout, wishes: [Wish], movable: Set<Seat>) -
     }
   }
 
-  var to_redraw = misfits(plan, suggested)
+  var fitted = List<Exchange>(), to_redraw = Set<Move>()
+  for move in suggested {
+    typing = exchange(plan, move)
+    if fits(plan.room, fitted, typing) {
+      fitted.push(typing)
+    } else {
+      to_redraw.add(move)
+      retyping.remove(move)
+    }
+  }
+
   for (wish, move) in spoiled {
     if not is_granted(layout, suggested, wish) and can_add(layout, wishes, suggested, move) {
       suggested.push(move)
+      to_redraw.add(move)
+    }
+  }
+
+  var search = GroupSearch(plan, layout, by_seat, movable)
+  for move in suggested { search.allow_for(move) }
+  for wish in wishes {
+    if layout.meets(wish) or is_granted(layout, suggested, wish) { continue }
+    move = search.proposals(wish).first_where(group => {
+      group.grants(layout, wish)
+        and group.is_among(movable)
+        and can_add(layout, wishes, suggested, group)
+    }) else continue
+
+    search.allow_for(move)
+    suggested.push(move)
+    typing = exchange(plan, move)
+    if fits(plan.room, fitted, typing) and retyping.try_add(plan, layout, by_seat, move) {
+      fitted.push(typing)
+    } else {
       to_redraw.add(move)
     }
   }
@@ -53,17 +85,6 @@ spec fn is_helpful(layout: Layout, wishes: [Wish], movable: Set<Seat>, move: Mov
 
 fn is_granted(layout: Layout, moves: [Move], wish: Wish) -> Bool {
   moves.any(move => move.grants(layout, wish))
-}
-
-// The moves whose names don't fit. Of two that only fit one at a time, this has the later.
-fn misfits(plan: Plan, moves: [Move]) -> Set<Move> {
-  var fitted = List<Exchange>(), left_over = Set<Move>()
-  for move in moves {
-    typing = exchange(plan, move)
-    if fits(plan.room, fitted, typing) { fitted.push(typing) } else { left_over.add(move) }
-  }
-
-  left_over
 }
 
 data Proposal { swap: Swap, granted: Int, displaces_guest: Bool, distance: F64 }
@@ -92,7 +113,7 @@ fn proposals(
         swap,
         granted: affected.count(unmet => move.grants(layout, unmet)),
         displaces_guest: plan.occupant(other) is :guest,
-        distance: plan.spot(one).edge.distance_to(plan.spot(other).edge),
+        distance: swap.distance(plan),
       })
     }
   }

@@ -1,5 +1,5 @@
 // What a move does to a wish, and which moves are safe to suggest together.
-import ./plan { Seat }
+import ./plan { Plan, Seat }
 import ./wishes { Layout, Want, Wish }
 
 // Whoever is in each of these seats moves to the other.
@@ -9,6 +9,10 @@ fn Swap.moves(self, seat: Seat) -> Bool { seat == @one or seat == @other }
 
 fn Swap.new_seat(self, seat: Seat) -> Seat {
   if seat == @one { @other } else if seat == @other { @one } else { seat }
+}
+
+pub fn Swap.distance(self, plan: Plan) -> F64 {
+  plan.spot(@one).edge.distance_to(plan.spot(@other).edge)
 }
 
 // One suggestion: swaps that are made all together or not at all. With several, it's a group move.
@@ -58,7 +62,7 @@ fn Move.affects(self, wish: Wish) -> Bool {
 }
 
 // Whether two moves each take one of a wish's guests, and together lose what one alone would meet.
-fn clash(layout: Layout, wish: Wish, first: Move, second: Move) -> Bool {
+pub fn clash(layout: Layout, wish: Wish, first: Move, second: Move) -> Bool {
   first.affects(wish)
     and second.affects(wish)
     and (layout.meets(first.apply(wish)) or layout.meets(second.apply(wish)))
@@ -72,7 +76,7 @@ pub fn can_add(layout: Layout, wishes: [Wish], suggested: [Move], move: Move) ->
     are_safe(layout, wishes, suggested + [move])
   }
 
-  has_no_chair_twice(move.swaps)
+  move.has_no_chair_twice()
     and suggested.all(earlier => are_apart(earlier, move))
     and wishes.all(wish => {
       not move.affects(wish)
@@ -81,9 +85,10 @@ pub fn can_add(layout: Layout, wishes: [Wish], suggested: [Move], move: Move) ->
     })
 }
 
-fn has_no_chair_twice(swaps: [Swap]) -> Bool {
-  for index, later in swaps {
-    if swaps[..index].any(earlier => earlier.moves(later.one) or earlier.moves(later.other)) {
+pub fn Move.has_no_chair_twice(self) -> Bool {
+  for index, later in @swaps {
+    if later.one == later.other
+        or @swaps[..index].any(earlier => earlier.moves(later.one) or earlier.moves(later.other)) {
       return false
     }
   }
@@ -108,7 +113,7 @@ spec fn nobody_moves_twice(moves: [Move]) -> Bool {
 
 spec fn are_separate(swaps: [Swap]) -> Bool {
   every index, later in swaps {
-    every earlier in 0..index {
+    later.one != later.other and every earlier in 0..index {
       not swaps[earlier].moves(later.one) and not swaps[earlier].moves(later.other)
     }
   }
