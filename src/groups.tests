@@ -1,0 +1,253 @@
+// These tests compare the group moves that `check` prints with a model that tries every one, along
+// with every choice of the earlier suggestions. It uses none of the search, or of swaps.stet.
+import random { Rng }
+import ./printed { Printed, printed_in }
+import ./report { check }
+import ./room { read_room }
+import ./wish_list { Entry, read_wishes }
+import ./wishes { Want }
+
+// Each "@@@@@" is a chair, and "#" is the table's number.
+const furniture: List<Text> = [
+  `
+     @@@@@  @@@@@  @@@@@  @@@@@
+    +--------------------------+
+    |            #             |
+    +--------------------------+
+    `,
+  `
+     @@@@@  @@@@@  @@@@@  @@@@@  @@@@@  @@@@@  @@@@@
+    +-----------------------------------------------+
+    |                       #                       |
+    +-----------------------------------------------+
+    `,
+  `
+     @@@@@  @@@@@  @@@@@
+    +-------------------+
+    |         #         |
+    +-------------------+
+     @@@@@  @@@@@  @@@@@
+    `,
+  `
+             @@@@@
+            .-----.
+     @@@@@ /       \ @@@@@
+          |    #    |
+     @@@@@ \       / @@@@@
+            '-----'
+             @@@@@
+    `,
+  `
+             @@@@@
+            .-----.
+           /       \
+    @@@@@ |    #    | @@@@@
+           \       /
+            '-----'
+             @@@@@
+    `,
+]
+
+// Two or three tables, where some chairs may be empty, and some names ambiguous.
+fn draw(edit rng: Rng) -> Text {
+  var sketch = "             [Band]\n\n", number = 0
+  while sketch.count("@@@@@") < 9 {
+    number += 1
+    sketch.add(furniture[rng.below(furniture.size)].replace("#", "{number}"))
+    sketch.add("\n".repeat(rng.between(1, 3)))
+  }
+
+  empties = [0, 0, 2, 6][rng.below(4)]
+  while sketch.cut_text("@@@@@") is (before, some(after)) {
+    name = if rng.below(16) < empties {
+      "empty"
+    } else if rng.below(30) == 0 {
+      "Al/Bo"
+    } else {
+      "No {after.count("@@@@@").zero_pad(2)}"
+    }
+
+    sketch = before + name + after
+  }
+
+  sketch
+}
+
+const verbs: List<Text> = ["beside", "opposite", "with", "apart from", "back to back with"]
+
+// Ties most guests to their neighbors, in couples or families, and then adds wishes of any kind.
+fn make_wishes(plan: Plan, edit rng: Rng) -> Text {
+  layout = Layout(plan, [])
+  guests = plan.seats().filter(seat => plan.occupant(seat) is :guest)
+  var lines = List<Text>()
+  if guests.size < 2 { return "" }
+  closeness = rng.between(3, 8)
+  for index, one in guests {
+    for other in guests[..index] {
+      if layout.neighbors.are(:beside, one, other) and rng.below(8) < closeness {
+        verb = if rng.below(6) == 0 { "with" } else { "beside" }
+        lines.push("{plan.label(one)} {verb} {plan.label(other)}")
+      }
+    }
+  }
+
+  for _ in 0..rng.between(2, 6) {
+    [one, other] = rng.sample(guests, 2).map(seat => plan.label(seat)) else panic("two were drawn")
+    wanted = match rng.below(16) {
+      0..=7 => "{verbs[rng.below(verbs.size)]} {other}"
+      8..=12 => "at Table {rng.between(1, plan.room.tables.size)}"
+      13 => "sees the band"
+      14 if plan.keys.has("al/bo") => "with Al/Bo"
+      else => "stays"
+    }
+
+    lines.push("{one} {if rng.below(5) == 0 { "not " } else { "" }}{wanted}")
+    if rng.below(8) == 0 { lines.push(lines[lines.size - 1]) }
+  }
+
+  rng.shuffle(edit lines)
+  lines.join("\n")
+}
+
+// Pairs of chairs, each known by its place in the list that `seats` prints.
+type Swaps = List<(Int, Int)>
+
+data Model { plan: read Plan, entries: [Entry], layout: Layout, seats: List<Seat> }
+
+fn Model.is_empty(self, chair: Int) -> Bool { @plan.occupant(@seats[chair]) is :nobody }
+
+fn Model.may_use(self, chair: Int) -> Bool {
+  @plan.occupant(@seats[chair]) is not :unknown
+    and not @entries.any(entry => entry.meaning is :unclear(seats) and seats.has(@seats[chair]))
+}
+
+fn chairs_of(swaps: Swaps) -> List<Int> { swaps.flat_map(((one, other)) => [one, other]) }
+
+fn Model.seat_after(self, swaps: Swaps, start: Seat) -> Seat {
+  var seat = start
+  for (one, other) in swaps {
+    if seat == @seats[one] {
+      seat = @seats[other]
+    } else if seat == @seats[other] {
+      seat = @seats[one]
+    }
+  }
+
+  seat
+}
+
+fn Model.is_met(self, entry: Entry, swaps: Swaps) -> Bool {
+  wish = entry.wish() else return false
+  want: Want = match wish.want {
+    :related(relation, other) => :related(relation, @seat_after(swaps, other))
+    :apart_from(other) => :apart_from(@seat_after(swaps, other))
+    else => wish.want
+  }
+
+  @layout.meets(Wish { ..wish, guest: @seat_after(swaps, wish.guest), want })
+}
+
+fn Model.grants(self, swaps: Swaps) -> List<Entry> {
+  @entries.filter(entry => not @is_met(entry, []) and @is_met(entry, swaps))
+}
+
+// Every swap that may be made, written as it's printed.
+fn Model.all_swaps(self) -> Swaps {
+  var swaps: Swaps = []
+  for one in 0..@seats.size {
+    for other in 0..@seats.size {
+      if not @is_empty(one) and (one < other or @is_empty(other)) { swaps.push((one, other)) }
+    }
+  }
+
+  swaps
+}
+
+fn Model.group_moves(self) -> List<Swaps> {
+  var found = List<Swaps>()
+  swaps = @all_swaps()
+  for index, later in swaps {
+    for earlier in swaps[..index] { found.push([earlier, later]) }
+  }
+
+  found.filter(move => Set.of(chairs_of(move)).size == 2 * move.size)
+}
+
+fn Model.is_safe(self, earlier: [Swaps], move: Swaps) -> Bool {
+  used = earlier.flat_map(swaps => chairs_of(swaps))
+  if chairs_of(move).any(chair => used.has(chair) or not @may_use(chair)) { return false }
+  var choices: List<List<Swaps>> = [[move]]
+  for swaps in earlier { choices.append(choices.map(taken => taken + [swaps])) }
+  choices.all(taken => {
+    promised =
+      @entries.filter(entry => @is_met(entry, [])) + taken.flat_map(swaps => @grants(swaps))
+    promised.all(entry => @is_met(entry, taken.join([])))
+  })
+}
+
+fn Model.best(self, moves: [Swaps]) -> Swaps? {
+  moves.min_by(move => {
+    chairs = chairs_of(move)
+    tables = Set.of(chairs.map(chair => @seats[chair].table_index))
+    distance = move.sum(((one, other)) => {
+      @plan.spot(@seats[one]).edge.distance_to(@plan.spot(@seats[other]).edge)
+    })
+
+    guests = chairs.count(chair => not @is_empty(chair))
+    (move.size, -@grants(move).size, tables.size > 1, guests, distance, chairs)
+  })
+}
+
+fn Model.describe(self, one: Int, other: Int) -> Text {
+  [from, to] =
+    [one, other].map(chair => "(Table {@seats[chair].table_index + 1})") else panic("there are two")
+  if @is_empty(other) {
+    at = @plan.spot(@seats[other]).name_bounds.top_left().describe()
+    "{@plan.label(@seats[one])} {from} to the empty chair on {at} {to}"
+  } else {
+    "{@plan.label(@seats[one])} {from} and {@plan.label(@seats[other])} {to}"
+  }
+}
+
+// The group moves that should follow some single swaps.
+fn Model.after(self, singles: [Printed]) -> List<Printed> {
+  var suggested = singles.map(single => {
+    @all_swaps().filter(((one, other)) => {
+      single.swaps[0] == @describe(one, other) or single.swaps[0] == @describe(other, one)
+    })
+  })
+
+  met = @entries.filter(entry => @is_met(entry, []))
+  harmless = @group_moves().filter(move => met.all(entry => @is_met(entry, move)))
+  for entry in @entries {
+    if met.has(entry) or suggested.any(swaps => @is_met(entry, swaps)) { continue }
+    safe = harmless.filter(move => @is_met(entry, move) and @is_safe(suggested, move))
+    suggested.push(@best(safe) else continue)
+  }
+
+  suggested[singles.size..].map(move => Printed {
+    swaps: move.map(((one, other)) => @describe(one, other)),
+    grants: @grants(move).map(entry => entry.text),
+  })
+}
+
+// Returns the group moves, less their `redraw` lines.
+fn expect_as_modeled(sketch: Str, text: Str) -> List<Printed> {
+  plan = Plan(read_room(sketch))
+  entries = read_wishes(plan, text)
+  layout = Layout(plan, entries.filter_map(entry => entry.wish()))
+  seats = List.filled_by(plan.room.tables.size, index => plan.seats_around(index)).join([])
+  printed = printed_in(check(plan, entries).text)
+  singles = printed.count(move => move.swaps.size == 1)
+  groups = printed[singles..].map(move => Printed { ..move, says_to_redraw: false })
+  expected = Model { plan, entries, layout, seats }.after(printed[..singles])
+  if groups != expected { Console.print("{sketch}\n{text}") }
+  expect groups == expected
+  groups
+}
+
+test "each wish that's left gets the best of all the safe group moves, if it has one" (seed: u64) {
+  var rng = random.stream(seed, each(0..5))
+  sketch = draw(edit rng)
+  _ = expect_as_modeled(sketch, make_wishes(Plan(read_room(sketch)), edit rng))
+}
