@@ -6,6 +6,10 @@ import ./plan { Plan, Seat }
 import ./swaps { Move, Swap, clash }
 import ./wishes { Layout, Wish }
 
+// How many chairs a run may have.
+const shortest_run = 3
+const longest_run = 6
+
 pub type GroupSearch {
   plan: read Plan,
   layout: read Layout,
@@ -14,8 +18,12 @@ pub type GroupSearch {
   tables: List<List<Seat>>,   // Each table's seats, in the order that `seats` lists them.
   positions: Map<Seat, Int>,  // Where each seat comes in the whole of that list.
   linked: Map<Seat, List<Seat>>,
+  rows: Map<Seat, Row>,
   taken: Map<Seat, Move> = Map(),  // The suggestions so far, each under all of its seats.
 }
+
+// The chairs on each side of a seat that a run through it could reach, with the nearest first.
+data Row { behind: List<Seat>, ahead: List<Seat> }
 
 pub fn GroupSearch.new(
   plan: Plan,
@@ -27,7 +35,29 @@ pub fn GroupSearch.new(
   var positions = Map<Seat, Int>()
   for position, seat in tables.join([]) { positions[seat] = position }
   linked = Map.of(plan.seats(), seat => (seat, layout.neighbors.linked_to(seat)))
-  GroupSearch { plan, layout, by_seat, movable, tables, positions, linked }
+  var rows = Map<Seat, Row>()
+  for ring in tables {
+    for start, seat in ring {
+      rows[seat] = Row {
+        behind: reach(layout, ring, start, -1),
+        ahead: reach(layout, ring, start, 1),
+      }
+    }
+  }
+
+  GroupSearch { plan, layout, by_seat, movable, tables, positions, linked, rows }
+}
+
+// Goes around a table from `start`, for as long as each chair is beside the last.
+fn reach(layout: Layout, ring: [Seat], start: Int, step: Int) -> List<Seat> {
+  var seats = List<Seat>()
+  for distance in 1..min(longest_run, ring.size) {
+    seat = ring[(start + step * distance).floor_mod(ring.size)]
+    if not layout.neighbors.are(:beside, seats.last() else ring[start], seat) { break }
+    seats.push(seat)
+  }
+
+  seats
 }
 
 // Later proposals keep off this suggestion's chairs, and are safe whether or not it's taken.
@@ -37,7 +67,11 @@ pub fn GroupSearch.allow_for(edit self, move: Move) {
 
 // The safe group moves that would grant `wish`, with the best first. It must have no safe swap.
 pub fn GroupSearch.proposals(self, wish: Wish) -> List<Move> {
-  found = @openings(wish).flat_map(opening => @pairs(opening, wish))
+  openings = @openings(wish)
+  var found = openings.flat_map(opening => @pairs(opening, wish))
+
+  // Runs that come to only two swaps are among the pairs, and any others have more.
+  if found.is_empty() { found = openings.flat_map(opening => @runs(opening, wish)) }
   ranked = found.map(move => @arranged(move)).map(move => (@rank(move), move))
   ranked.sorted_by(((rank, _)) => rank).map(((_, move)) => move)
 }
@@ -102,6 +136,43 @@ fn GroupSearch.destinations(self, follower: Follower) -> List<Seat> {
     else => @movable.keys()
   }
 }
+
+// The exchanges of two runs that have `opening` among their swaps, and work.
+fn GroupSearch.runs(self, opening: Opening, wish: Wish) -> List<Move> {
+  Swap { one, other } = opening.swap
+  (ours, theirs) = (@rows[one], @rows[other])
+  var found = List<Move>()
+  for is_reversed in [false, true] {
+    behind = @side_by_side(ours.behind, if is_reversed { theirs.ahead } else { theirs.behind })
+    ahead = @side_by_side(ours.ahead, if is_reversed { theirs.behind } else { theirs.ahead })
+    line = behind.reversed() + [opening.swap] + ahead
+    for start in 0..=behind.size {
+      for end in max(start + shortest_run, behind.size + 1)..=min(start + longest_run, line.size) {
+        // Two empty chairs change no wish, so they can be left out last.
+        whole = Move { swaps: copy line[start..end] }
+        if @works(whole, wish) and whole.has_no_chair_twice() {
+          found.push(Move { swaps: whole.swaps.filter(swap => not @is_idle(swap)) })
+        }
+      }
+    }
+  }
+
+  found
+}
+
+// Pairs the chairs of two rows, as far as they may be exchanged.
+fn GroupSearch.side_by_side(self, ours: [Seat], theirs: [Seat]) -> List<Swap> {
+  var swaps = List<Swap>()
+  for index in 0..min(ours.size, theirs.size) {
+    swap = Swap { one: ours[index], other: theirs[index] }
+    if not (@is_idle(swap) or (@is_free(swap.one) and @is_free(swap.other))) { break }
+    swaps.push(swap)
+  }
+
+  swaps
+}
+
+fn GroupSearch.is_idle(self, swap: Swap) -> Bool { @is_empty(swap.one) and @is_empty(swap.other) }
 
 fn GroupSearch.is_free(self, seat: Seat) -> Bool { @movable.has(seat) and not @taken.has(seat) }
 

@@ -170,7 +170,34 @@ fn Model.group_moves(self) -> List<Swaps> {
     for earlier in swaps[..index] { found.push([earlier, later]) }
   }
 
-  found.filter(move => Set.of(chairs_of(move)).size == 2 * move.size)
+  runs = @runs()
+  for ours in runs {
+    for theirs in runs {
+      if ours.size != theirs.size or ours.any(chair => theirs.has(chair)) { continue }
+      found.push(swaps.filter(((one, other)) => {
+        (ours.find(one) is some(index) and theirs[index] == other)
+          or (ours.find(other) is some(index) and theirs[index] == one)
+      }))
+    }
+  }
+
+  found.filter(move => move.size >= 2 and Set.of(chairs_of(move)).size == 2 * move.size)
+}
+
+// Every run of three to six chairs, each way around.
+fn Model.runs(self) -> List<List<Int>> {
+  var runs = List<List<Int>>.filled_by(@seats.size, chair => [chair])
+  for length in 1..6 {
+    for run in runs.filter(shorter => shorter.size == length) {
+      for next, seat in @seats {
+        if not run.has(next) and @layout.neighbors.are(:beside, @seats[run[length - 1]], seat) {
+          runs.push(run + [next])
+        }
+      }
+    }
+  }
+
+  runs.filter(run => run.size >= 3)
 }
 
 fn Model.is_safe(self, earlier: [Swaps], move: Swaps) -> Bool {
@@ -250,4 +277,39 @@ test "each wish that's left gets the best of all the safe group moves, if it has
   var rng = random.stream(seed, each(0..5))
   sketch = draw(edit rng)
   _ = expect_as_modeled(sketch, make_wishes(Plan(read_room(sketch)), edit rng))
+}
+
+// Two tables with a row of chairs each, under these names.
+fn two_rows(first: [Text], second: [Text]) -> Text {
+  var sketch = ""
+  for index, names in [first, second] {
+    rim = "+{"-".repeat(7 * names.size)}+"
+    sketch.add("  {names.map(name => name.pad_end(7)).join("")}\n{rim}\n")
+    sketch.add("{"| {index + 1}".pad_end(rim.size - 1)}|\n{rim}\n\n\n")
+  }
+
+  sketch
+}
+
+fn names_in(text: Str) -> List<Text> { text.words().map(name => "{name}") }
+
+test "a family of up to six is moved, and no larger one" {
+  size = each(2..=7)
+  family = names_in("Ann Bob Cat Dan Eve Fay Gus")[..size]
+  ties = List.filled_by(size - 1, index => "{family[index]} beside {family[index + 1]}\n").join("")
+  sketch = two_rows(family, names_in("Hal Ivy Jon Kay Lou Max Nan"))
+  moves = expect_as_modeled(sketch, "{ties}{family[each(0..size)]} at Table 2")
+  expect moves.map(move => move.swaps.size) == if size <= 6 { [size] } else { [] }
+}
+
+test "two empty chairs in a run aren't swapped, even if an earlier suggestion fills one" {
+  sketch = two_rows(names_in("Ann Bob empty Cat Zed"), names_in("Eve Fay empty Gus"))
+  wishes = "Ann beside Bob\nBob with Cat\nAnn at Table 2{each("", "\nZed at Table 2")}"
+  expect expect_as_modeled(sketch, wishes).map(move => move.swaps) == [
+    [
+      "Ann (Table 1) and Eve (Table 2)",
+      "Bob (Table 1) and Fay (Table 2)",
+      "Cat (Table 1) and Gus (Table 2)",
+    ],
+  ]
 }

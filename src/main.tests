@@ -1112,3 +1112,42 @@ test "a group move lists every wish that it grants, in the order of the wishes" 
     expect check_wishes(sketch, wishes) == CommandResult { exit_code: 1, stdout }
   })
 }
+
+test "a family is moved as a run of chairs, even reversed" with scenarios {
+  sketch = `
+          Mum    Kit    Dad    Ann
+        +--------------------------+
+        |            1             |
+        +--------------------------+
+
+
+          Eve    Fay    Gus    Nan
+        +--------------------------+
+        |            2             |
+        +--------------------------+
+    `
+  wishes = `
+    Mum and Dad beside Kit
+    Ann and Nan stay
+    Mum beside Nan
+    `
+  stdout = `
+    Wishes (4 of 5 met)
+      met      Mum beside Kit
+      met      Dad beside Kit
+      met      Ann stay
+      met      Nan stay
+      NOT MET  Mum beside Nan  at Table 1 and Table 2
+
+    Swaps that would help (take any or all)
+      Make all of these together:
+        Swap Mum (Table 1) and Gus (Table 2)
+        Swap Kit (Table 1) and Fay (Table 2)
+        Swap Dad (Table 1) and Eve (Table 2)
+        grants: Mum beside Nan
+
+    `
+  with_tool(() => {
+    expect check_wishes(sketch, wishes) == CommandResult { exit_code: 1, stdout }
+  })
+}
