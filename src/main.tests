@@ -1151,3 +1151,49 @@ test "a family is moved as a run of chairs, even reversed" with scenarios {
     expect check_wishes(sketch, wishes) == CommandResult { exit_code: 1, stdout }
   })
 }
+
+test "a group move's long name may take the room that another of its names leaves" with scenarios {
+  sketch = `
+         Al   Bartholomew
+    +---------------------+      +---+
+    |          T          |      | U | Di
+    |                     |      |   | Christine
+    +---------------------+      +---+
+    `
+  wishes = "Christine beside Di\nChristine at T"
+  with_tool(() => {
+    expect check_wishes(sketch, "Bartholomew stays\nChristine at T").stdout.ends_with(redraw)
+    expect check_wishes(sketch, wishes).stdout
+      .ends_with("Swap Bartholomew (T) and Di (U)\n    grants: Christine at T\n")
+  })
+}
+
+test "a group move says to redraw if it doesn't fit with an earlier swap, unless that says so"
+    with scenarios {
+  sketch = `
+       Al     Bo     Cy
+    +---------------------+      +---+                +---+
+    |          T          |      | U | Ed             | V | Cyril F
+    |                     |      |   | Diana G        +---+
+    +---------------------+      +---+
+    `
+
+  couple = "Diana G beside Ed\nBo and Cy not at V\nAl not at U\nDiana G at T"
+  both = couple + "\nCyril F at T"
+  group = `
+      Make all of these together:
+        Swap Bo (T) and Diana G (U)
+        Swap Cy (T) and Ed (U)
+        grants: Diana G at T
+
+    `
+  with_tool(() => {
+    expect check_wishes(sketch, couple).stdout.ends_with(group)
+    expect check_wishes(sketch, both).stdout.ends_with("grants: Cyril F at T\n{group}{redraw}")
+
+    // This name runs off the left edge by itself.
+    longer =
+      check_wishes(sketch.replace("Cyril F", "Cyril Fox"), both.replace("Cyril F", "Cyril Fox"))
+    expect longer.stdout.ends_with("grants: Cyril Fox at T\n{redraw}{group}")
+  })
+}

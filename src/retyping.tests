@@ -179,9 +179,12 @@ test "any of the moves that don't say to redraw can be retyped, and show all tha
   seed: u64,
 ) {
   (hall, wishes) = each_cramped_hall(seed)
-  var rng = random.new(seed)
   seating = Plan(read_room(hall.sketch()))
-  advice = checked(seating, wishes)
+  expect_promises_kept(hall, seating, wishes, checked(seating, wishes), seed)
+}
+
+fn expect_promises_kept(hall: Hall, seating: Plan, wishes: [Text], advice: Str, seed: u64) {
+  var rng = random.new(seed)
   suggestions = suggestions_in(hall, advice).filter(suggestion => not suggestion.says_to_redraw)
   for quarters_taken in 1..=4 {
     var after = hall, promised = lines_after(advice, "met ")
@@ -202,7 +205,10 @@ test "any of the moves that don't say to redraw can be retyped, and show all tha
 test "a move only says to redraw if retyping it fails, alone or with an earlier one" (seed: u64) {
   (hall, wishes) = each_cramped_hall(seed)
   seating = Plan(read_room(hall.sketch()))
-  advice = checked(seating, wishes)
+  expect_no_needless_redraw(hall, seating, wishes, checked(seating, wishes))
+}
+
+fn expect_no_needless_redraw(hall: Hall, seating: Plan, wishes: [Text], advice: Str) {
   suggestions = suggestions_in(hall, advice)
   for index, Suggestion { swaps, grants, says_to_redraw } in suggestions {
     if not says_to_redraw { continue }
@@ -218,6 +224,32 @@ test "a move only says to redraw if retyping it fails, alone or with an earlier 
     hall.show_if(not is_justified)
     expect is_justified
   }
+}
+
+// Wishes most guests beside a neighbor, so that few single swaps are safe.
+fn couples_in(seating: Plan) -> List<Text> {
+  neighbors = Neighbors(seating)
+  var wishes = List<Text>()
+  for table_index in 0..seating.room.tables.size {
+    for pair in seating.seats_around(table_index).chunks(2) {
+      [one, other] = pair else continue
+      if pair.all(seat => seating.occupant(seat) is :guest) and neighbors.are(:beside, one, other) {
+        wishes.push("{seating.label(one)} beside {seating.label(other)}")
+      }
+    }
+  }
+
+  wishes
+}
+
+test "in a hall of couples, just the moves that can't be retyped say to redraw" (seed: u64) {
+  (hall, others) = each_cramped_hall(seed)
+  seating = Plan(read_room(hall.sketch()))
+  wishes = couples_in(seating) + others.first_items(12)
+  advice = checked(seating, wishes)
+  if not advice.contains("Make all of these together") { return }
+  expect_promises_kept(hall, seating, wishes, advice, seed)
+  expect_no_needless_redraw(hall, seating, wishes, advice)
 }
 
 // The seats that a swap may use, each with its index in the hall.
