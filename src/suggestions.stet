@@ -87,7 +87,13 @@ fn is_granted(layout: Layout, moves: [Move], wish: Wish) -> Bool {
   moves.any(move => move.grants(layout, wish))
 }
 
-data Proposal { swap: Swap, granted: Int, displaces_guest: Bool, distance: F64 }
+data Proposal {
+  move: Move,
+  granted: Int,
+  changes_table: Bool,
+  displaces_guest: Bool,
+  distance: F64,
+}
 
 // The single swaps that would grant `wish`. Those that grant the most come first, and then those
 // that disturb least.
@@ -102,16 +108,26 @@ fn proposals(
 
   var found = List<Proposal>()
   for one in wish.guests().filter(seat => movable.has(seat)) {
+    invariant every proposal in found {
+      proposal.move.grants(layout, wish) and proposal.move.is_among(movable)
+    }
+
     for other in movable {
+      invariant every proposal in found {
+        proposal.move.grants(layout, wish) and proposal.move.is_among(movable)
+      }
+
       swap = Swap { one, other }
       move = swap.alone()
       if not move.grants(layout, wish) { continue }
       affected =
         by_seat[one] + (by_seat.get(other) else []).filter(theirs => not theirs.guests().has(one))
       if affected.any(kept => move.breaks(layout, kept)) { continue }
+      granted = affected.count(unmet => move.grants(layout, unmet))
       found.push(Proposal {
-        swap,
-        granted: affected.count(unmet => move.grants(layout, unmet)),
+        move,
+        granted,
+        changes_table: one.table_index != other.table_index,
         displaces_guest: plan.occupant(other) is :guest,
         distance: swap.distance(plan),
       })
@@ -119,9 +135,8 @@ fn proposals(
   }
 
   found.sort_by(proposal => {
-    changes_table = proposal.swap.one.table_index != proposal.swap.other.table_index
-    (-proposal.granted, changes_table, proposal.displaces_guest, proposal.distance)
+    (-proposal.granted, proposal.changes_table, proposal.displaces_guest, proposal.distance)
   })
 
-  found.map(proposal => proposal.swap.alone())
+  found.map(proposal => proposal.move)
 }

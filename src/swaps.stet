@@ -31,6 +31,8 @@ pub fn Move.is_among(self, seats: Set<Seat>) -> Bool {
 pub fn Move.involves(self, seat: Seat) -> Bool { @swaps.any(swap => swap.moves(seat)) }
 
 pub fn Move.new_seat(self, seat: Seat) -> Seat {
+  claim if @involves(seat) { @involves(result) } else { result == seat }
+
   if @swaps.first_where(swap => swap.moves(seat)) is some(swap) {
     swap.new_seat(seat)
   } else {
@@ -86,7 +88,11 @@ pub fn can_add(layout: Layout, wishes: [Wish], suggested: [Move], move: Move) ->
 }
 
 pub fn Move.has_no_chair_twice(self) -> Bool {
+  claim if result { are_separate(@swaps) }
+
   for index, later in @swaps {
+    invariant are_separate(@swaps[..index])
+
     if later.one == later.other
         or @swaps[..index].any(earlier => earlier.moves(later.one) or earlier.moves(later.other)) {
       return false
@@ -97,6 +103,8 @@ pub fn Move.has_no_chair_twice(self) -> Bool {
 }
 
 fn are_apart(earlier: Move, later: Move) -> Bool {
+  claim if result { share_no_chair(earlier, later) }
+
   later.swaps.all(swap => not earlier.involves(swap.one) and not earlier.involves(swap.other))
 }
 
@@ -107,8 +115,13 @@ pub spec fn are_safe(layout: Layout, wishes: [Wish], moves: [Move]) -> Bool {
 
 spec fn nobody_moves_twice(moves: [Move]) -> Bool {
   every index, later in moves {
-    are_separate(later.swaps) and every earlier in 0..index { are_apart(moves[earlier], later) }
+    are_separate(later.swaps)
+      and every earlier in 0..index { share_no_chair(moves[earlier], later) }
   }
+}
+
+spec fn share_no_chair(earlier: Move, later: Move) -> Bool {
+  every seat: Seat { not (earlier.involves(seat) and later.involves(seat)) }
 }
 
 spec fn are_separate(swaps: [Swap]) -> Bool {
@@ -213,5 +226,30 @@ proof fn moved_at_most_once(moves: [Move], taken: Set<Int>, count: Int, seat: Se
     }
   }
 
-  if count > 0 { moved_at_most_once(moves, taken, count - 1, seat) }
+  if count > 0 {
+    moved_at_most_once(moves, taken, count - 1, seat)
+    made_in_turn(moves[count - 1], final_seat(moves, taken, count - 1, seat))
+  }
+}
+
+// Making a move's swaps one after another puts each guest where `new_seat` says.
+proof fn made_in_turn(move: Move, seat: Seat) {
+  require are_separate(move.swaps)
+
+  claim seat_after(move.swaps, move.swaps.size, seat) == move.new_seat(seat)
+
+  swapped_at_most_once(move.swaps, move.swaps.size, seat)
+}
+
+proof fn swapped_at_most_once(swaps: [Swap], count: Int, seat: Seat) {
+  require are_separate(swaps), 0 <= count <= swaps.size
+
+  claim seat_after(swaps, count, seat) == seat or any index in 0..count { swaps[index].moves(seat) }
+  claim every index in 0..count {
+    if swaps[index].moves(seat) {
+      seat_after(swaps, count, seat) == swaps[index].new_seat(seat)
+    }
+  }
+
+  if count > 0 { swapped_at_most_once(swaps, count - 1, seat) }
 }
