@@ -91,8 +91,6 @@ pub fn Move.has_no_chair_twice(self) -> Bool {
   claim if result { are_separate(@swaps) }
 
   for index, later in @swaps {
-    invariant are_separate(@swaps[..index])
-
     if later.one == later.other
         or @swaps[..index].any(earlier => earlier.moves(later.one) or earlier.moves(later.other)) {
       return false
