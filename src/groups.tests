@@ -274,7 +274,7 @@ fn expect_as_modeled(sketch: Str, text: Str) -> List<Printed> {
 }
 
 test "each wish that's left gets the best of all the safe group moves, if it has one" (seed: u64) {
-  var rng = random.stream(seed, each(0..5))
+  var rng = random.stream(seed, each(0..20))
   sketch = draw(edit rng)
   _ = expect_as_modeled(sketch, make_wishes(Plan(read_room(sketch)), edit rng))
 }
@@ -312,4 +312,42 @@ test "two empty chairs in a run aren't swapped, even if an earlier suggestion fi
       "Cat (Table 1) and Gus (Table 2)",
     ],
   ]
+}
+
+// The first word of each swap's two halves, as in "Ann-Eve Bob-Fay", for each group move.
+fn briefly(sketch: Str, wishes: [Str]) -> List<Text> {
+  expect_as_modeled(sketch, wishes.join("\n")).map(move => {
+    move.swaps.map(line => "{line.cut(' ').0}-{line.split_text(" and ")[1].cut(' ').0}").join(" ")
+  })
+}
+
+test "a move at one table is better than a shorter one between two" {
+  sketch = two_rows(names_in("Ann Bob Xi Yu Cat Dan"), names_in("Eve Fay"))
+  expect briefly(sketch, ["Ann beside Bob", "Xi and Yu stay", "Ann and Bob not beside Xi"])
+    == ["Ann-Cat Bob-Dan"]
+}
+
+test "a short run is better than a longer one that grants more" {
+  sketch = two_rows(names_in("Ann Bob Cat Dan Eve"), names_in("Hal Ivy Jon Kay Lou"))
+  expect briefly(sketch, ["Ann and Cat beside Bob", "Dan beside Eve", "Ann and Dan at Table 2"])
+    == ["Ann-Hal Bob-Ivy Cat-Jon", "Dan-Kay Eve-Lou"]
+}
+
+test "a second swap may take a foe out of the way" {
+  sketch = two_rows(names_in("Ann"), names_in("Fay Eve Gus Hal"))
+  expect briefly(sketch, ["Eve, Gus and Hal at Table 2", "Ann not beside Eve", "Ann at Table 2"])
+    == ["Ann-Fay Eve-Gus"]
+}
+
+test "a guest who mustn't be apart from another follows to any chair at their table, or behind" {
+  wishes = ["Ann not apart from Bob", "Fay stays", "Ann at Table 2"]
+  expect briefly(two_rows(names_in("Ann Bob"), names_in("Eve Fay Gus")), wishes)
+    == ["Ann-Eve Bob-Gus"]
+  backs = `
+        +---+           +---+
+    Ann | 1 | Cy    Eve | 2 | Fay
+    Bob |   |           +---+
+        +---+
+    `
+  expect briefly(backs, wishes) == ["Cy-Bob Ann-Eve"]
 }
