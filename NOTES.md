@@ -52,7 +52,7 @@ Seats
 
 Wishes and swaps
 - A line that can't be read, or names someone or something unknown, stops the check. Every such line is listed.
-- A wish that names an ambiguous guest is unclear. No swap moves its other guest, or uses a held place.
+- A wish that names an ambiguous guest is unclear. No suggestion moves its other guest, or uses a held place.
 - A swap also says to redraw if its retyped name would uncover one that's hidden from its table, or would be read as a different name.
 - Of two swaps that can each be retyped, but not together, the later says to redraw. Landmarks and stray marks count as the drawing.
 - Earlier wishes get first pick of swaps. The best swap grants the most wishes, then stays at one table, then uses an empty chair, and then is shortest.

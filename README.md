@@ -1,8 +1,8 @@
 # Who Sits Beside Whom
 
 `whosits` reads names typed around drawings of tables, and works out who is beside, opposite or back
-to back with whom. It checks the hosts' wishes, suggests swaps, and lists the place cards in walking
-order.
+to back with whom. It checks the hosts' wishes, suggests swaps and group moves, and lists the place
+cards in walking order.
 
 Build it with `stet build -o tmp/whosits`, and then run:
 
@@ -119,7 +119,7 @@ Carl with Dee
 | `Al apart from Bo` | They're at different tables, and not back to back. |
 | `Al at Roses` | Al is at that table. |
 | `Al sees the band` | Al has a clear view of that table or landmark, without turning around. |
-| `Al stays` | No swap moves Al. |
+| `Al stays` | No suggestion moves Al. |
 
 `not` reverses a wish, as in `Al not beside Bo`. A line can begin with several guests, as in
 `Al, Bo and Cy at Roses`, which is a wish for each. `check` prints:
@@ -162,9 +162,33 @@ gets a `redraw` line, as Grandma's does above, since her name is too long for th
 swap is still right for the chairs, but you have to redraw that part, and keep the chairs in line
 yourself. You can retype any or all of the others, and the sketch will show all that they promise.
 
-Check again afterward. That may find more, since one run never moves a guest twice. A change that
-only works if several guests move at once, such as taking a couple to another table, isn't
-suggested.
+Check again afterward. That may find more, since one run never moves a guest twice.
+
+### Group moves
+
+If no single swap can safely grant a wish, `check` looks for a group move, such as taking a couple
+to another table. That's several swaps that you make all together or not at all, and it's listed
+after the single swaps:
+
+```
+  Make all of these together:
+    Swap Ann (Table 1) and Eve (Table 2)
+    Move Bob (Table 1) to the empty chair on line 7, column 14 (Table 2)
+    grants: Ann at Table 2
+```
+
+It's one of these, with no chair in it twice:
+
+- Any two swaps, at any tables.
+- A run of three to six chairs, exchanged chair for chair with another run as long, in the same
+  order or reversed, at the same table or another. In a run, each chair is beside the next, as
+  `seats` shows. Empty chairs count, but two empty ones are never swapped.
+
+Other rearrangements aren't tried, such as three guests who each take the next one's chair, or a
+whole table of eight. Of the safe moves, you get one with the fewest swaps.
+
+Retype each of its swaps as above. It gets one `redraw` line if its names won't fit once they're all
+retyped, or won't along with an earlier suggestion that has no such line.
 
 ## What's proved, and what's only tested
 
@@ -188,23 +212,27 @@ Proved, for every input on which the command finishes:
 - Unless the wishes are refused, every line but a blank one or a comment gives at least one wish,
   and all that it gives reach the check. Finding where lines end, telling a comment from a wish,
   splitting a line into its guests and what they want, and finding their seats are only tested.
-- Whichever of the suggested swaps you make, each of those wishes that was met still is, and each
-  swap still grants what it would alone, which is at least one wish. No swap moves the guest of an
-  unclear wish, or uses a held place. This takes the chairs to stay where they are, and stops where
-  the verdicts and the swaps are put into words.
+- Whichever of the suggested swaps and group moves you make, each one whole, each of those wishes
+  that was met still is, and each suggestion still grants what it would alone, which is at least one
+  wish. No chair is in two swaps. No suggestion moves the guest of an unclear wish, or uses a held
+  place. This takes the chairs to stay where they are, and stops where the verdicts and the swaps
+  are put into words.
 
-Checked on every run: that each swap without a `redraw` line fits, and that its wishes survive
-retyping its names, along with any of the other such swaps. That check isn't proved. It's tested by
-retyping names up to 22 columns wide and reading the sketch again, for every kind of wish and in
-cramped halls too. It can't cover a name that's typed somewhere other than this page says.
+Checked on every run: that each suggestion without a `redraw` line fits, and that its wishes survive
+retyping its names, along with any of the other such suggestions. That check isn't proved. It's
+tested by retyping names up to 22 columns wide and reading the sketch again, for every kind of wish
+and in cramped halls too. It can't cover a name that's typed somewhere other than this page says.
 
 Also only tested: the tables' shapes, the walls, which way guests face, who is beside, opposite or
-back to back, views, all that `seats` prints, the exit codes, which swaps say to redraw, and that a
-swap is found whenever a single safe one would help. The tests use:
+back to back, views, all that `seats` prints, the exit codes, which suggestions say to redraw, that
+a swap is found whenever a single safe one would help, and that a wish that's left gets the best
+safe group move, if it has one. The tests use:
 
 - generated halls, which are compared with plain versions of the rules. They have circles in twelve
   styles, long tables with chairs on all sides, Us that open any way, and walls
 - hand-drawn and damaged sketches, evenly seated circles, tables that share sides, and doors in
   every part of a wall
 - names and labels with many kinds of punctuation
-- a hall of 3,200 guests
+- small generated weddings, where every group move is tried with every choice of the earlier
+  suggestions
+- a hall of 3,200 guests, and one of 304 in couples with 30 wishes that can't be granted
