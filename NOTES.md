@@ -1,8 +1,7 @@
 # Notes
 
 ## Open questions
-- A group move "stays at one table" only if all of its chairs are at the same one. Should two swaps that each keep to a table of their own count too?
-- Two empty chairs that meet in an exchange of runs aren't swapped, so the move doesn't use them, and an earlier suggestion may fill one. Should that rule the move out?
+None.
 
 ## Rules that must always hold
 1. Every name gets exactly one seat, or is reported as ambiguous.
@@ -13,6 +12,8 @@
 6. Every seated guest gets one place card, in the order that I'd pass the chairs.
 7. At an evenly seated round table, I'm opposite the chair halfway around and no other, however the circle is typed and however long the names are.
 8. If a safe group move would grant a wish that has no suggestion yet, I'm offered one, with as few swaps as will do.
+9. A wish with `or` is met just when at least one of its choices would be met as a wish by itself. Rules 3 and 4 are about the whole wish, so the choice that meets it may change.
+10. A line that can be read without choices is read that way, even if a guest's name has "or" in it.
 
 ## Other rules
 Text
@@ -52,7 +53,10 @@ Seats
 
 Wishes and swaps
 - A line that can't be read, or names someone or something unknown, stops the check. Every such line is listed.
-- A wish that names an ambiguous guest is unclear. No suggestion moves its other guest, or uses a held place.
+- A wish that names an ambiguous guest is unclear. No suggestion moves its other guests, or uses a held place. That goes for a wish with `or` too, even if another choice meets it.
+- `or` may be in any case. A choice's own name may have "or" or a comma in it. If the choices can be split into guests in several ways, the earlier names are as long as they can be.
+- A line with `or` can't be read if it has an unknown choice, more than six, a guest twice, or no `or` before the last, or if the choices come after `not` or in another kind of wish. So `Mum and Dad beside Dad or Pip` is refused, since Dad's own wish names him twice.
+- The row of a wish with `or` that isn't met ends with its first guest's table, and the way that they face.
 - A swap also says to redraw if its retyped name would uncover one that's hidden from its table, or would be read as a different name.
 - Of two swaps that can each be retyped, but not together, the later says to redraw. Landmarks and stray marks count as the drawing.
 - Earlier wishes get first pick of swaps. The best swap grants the most wishes, then stays at one table, then uses an empty chair, and then is shortest.
@@ -62,6 +66,8 @@ Group moves
 - They come after all the single swaps, last resorts included. Each unmet wish that no suggestion grants yet gets its best safe one, and earlier wishes get first pick.
 - One is safe if it uses no chair of an earlier suggestion, no held place and no guest of an unclear wish, and keeps rules 3 and 4. It's judged only whole.
 - The best has the fewest swaps, then grants the most wishes, then stays at one table, then moves the fewest guests, and then is shortest, adding up its swaps' distances. Any other tie goes to the one whose chairs `seats` lists first.
+- It stays at one table only if all of its chairs are at the same one.
+- Two empty chairs that meet in an exchange of runs aren't swapped, and rule nothing out, even if an earlier suggestion fills one.
 - Its `grants` lines give every unmet wish that it meets, in the order of the wishes, even one that an earlier suggestion grants too. All of those count toward the best.
 - Each of its swaps names first the guest that `seats` lists first, and the lines go in that order too.
 - It says to redraw if it can't be retyped with all of its swaps made, alone or along with earlier suggestions that don't say so. That plays no part in choosing it.
