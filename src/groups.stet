@@ -148,10 +148,10 @@ fn GroupSearch.runs(self, opening: Opening, wish: Wish) -> List<Move> {
     line = behind.reversed() + [opening.swap] + ahead
     for start in 0..=behind.size {
       for end in max(start + shortest_run, behind.size + 1)..=min(start + longest_run, line.size) {
-        // Two empty chairs change no wish, so they can be left out last.
-        whole = Move { swaps: copy line[start..end] }
-        if @works(whole, wish) and whole.has_no_chair_twice() {
-          found.push(Move { swaps: whole.swaps.filter(swap => not @is_idle(swap)) })
+        // Two empty chairs are left out first, since an earlier suggestion may fill one.
+        move = Move { swaps: line[start..end].filter(swap => not @is_idle(swap)) }
+        if @works(move, wish) and Move { swaps: copy line[start..end] }.has_no_chair_twice() {
+          found.push(move)
         }
       }
     }

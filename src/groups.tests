@@ -314,6 +314,26 @@ test "two empty chairs in a run aren't swapped, even if an earlier suggestion fi
   ]
 }
 
+test "a guest who's moved to an empty chair in a run isn't taken to move with the run" {
+  sketch = `
+             Ann
+           .-----.
+          /       \
+     Cat |    1    | Bob
+          \       /
+           '-----'
+            empty
+
+
+      Eve    Fay    empty  Gus
+    +----------------------------+       +---+
+    | 2                          |       | 3 | Zed
+    +----------------------------+       +---+
+    `
+  wishes = "Zed and Ann at Table 2\nAnn beside Bob\nBob with Cat\nZed not opposite Eve"
+  expect expect_as_modeled(sketch, wishes).map(move => move.swaps.size) == [3]
+}
+
 // The first word of each swap's two halves, as in "Ann-Eve Bob-Fay", for each group move.
 fn briefly(sketch: Str, wishes: [Str]) -> List<Text> {
   expect_as_modeled(sketch, wishes.join("\n")).map(move => {
