@@ -3,7 +3,7 @@
 // Every such move has a swap that takes one of the wish's guests, so the search opens with each of
 // those. That swap alone leaves some wishes short, and they say who else has to move, and where to.
 import ./plan { Plan, Seat }
-import ./swaps { Move, Swap, clash }
+import ./swaps { Move, Outcome, Swap, add_outcomes, outcomes }
 import ./wishes { Layout, Wish }
 
 // How many chairs a run may have.
@@ -13,14 +13,16 @@ const longest_run = 6
 pub type GroupSearch {
   plan: read Plan,
   layout: read Layout,
-  by_seat: read Map<Seat, List<Wish>>,
-  movable: read Set<Seat>,
   tables: List<List<Seat>>,   // Each table's seats, in the order that `seats` lists them.
   positions: Map<Seat, Int>,  // Where each seat comes in the whole of that list.
   linked: Map<Seat, List<Seat>>,
   rows: Map<Seat, Row>,
-  taken: Map<Seat, Move> = Map(),  // The suggestions so far, each under all of its seats.
+  free: Set<Seat>,                 // The movable seats that no suggestion uses yet.
+  stakes: Map<Seat, List<Stake>>,  // The wishes that name the guest in each seat.
 }
+
+// A wish, and what becomes of it with each choice of the suggestions so far.
+data Stake { wish: Wish, outcomes: List<Outcome> }
 
 // The chairs on each side of a seat that a run through it could reach, with the nearest first.
 data Row { behind: List<Seat>, ahead: List<Seat> }
@@ -45,7 +47,12 @@ pub fn GroupSearch.new(
     }
   }
 
-  GroupSearch { plan, layout, by_seat, movable, tables, positions, linked, rows }
+  var stakes = Map<Seat, List<Stake>>()
+  for seat, wishes in by_seat {
+    stakes[seat] = wishes.map(wish => Stake { wish, outcomes: outcomes(layout, wish, []) })
+  }
+
+  GroupSearch { plan, layout, tables, positions, linked, rows, free: movable, stakes }
 }
 
 // Goes around a table from `start`, for as long as each chair is beside the last.
@@ -62,7 +69,17 @@ fn reach(layout: Layout, ring: [Seat], start: Int, step: Int) -> List<Seat> {
 
 // Later proposals keep off this suggestion's chairs, and are safe whether or not it's taken.
 pub fn GroupSearch.allow_for(edit self, move: Move) {
-  for seat in move.seats() { @taken[seat] = move }
+  var guests = Set<Seat>()
+  for seat in move.seats() {
+    _ = @free.swap_remove(seat)
+    for stake in @stakes_of(seat) { guests.extend(stake.wish.guests()) }
+  }
+
+  for guest in guests {
+    for edit stake in @stakes[guest] {
+      add_outcomes(edit stake.outcomes, @layout, stake.wish, move)
+    }
+  }
 }
 
 // The safe group moves that would grant `wish`, with the best first. It must have no safe swap.
@@ -76,14 +93,12 @@ pub fn GroupSearch.proposals(self, wish: Wish) -> List<Move> {
   ranked.sorted_by(((rank, _)) => rank).map(((_, move)) => move)
 }
 
-// A first swap, and the guests that it leaves behind.
-data Opening { swap: Swap, followers: List<Follower> }
-
-// A guest who has to move as well if `wish` is to be met, now that its other guest is in `partner`.
-data Follower { seat: Seat, wish: Wish, partner: Seat }
+// A first swap, and the wishes that it leaves short, with their guests where it puts them. For each
+// of those, one of its other guests has to move as well.
+data Opening { swap: Swap, shortfalls: List<Wish> }
 
 fn GroupSearch.openings(self, wish: Wish) -> List<Opening> {
-  free = @movable.keys().filter(seat => @is_free(seat))
+  free = @free.keys()
   wish.guests().filter(one => @is_free(one)).flat_map(one => {
     free.filter_map(other => if other == one { none } else { @opening(Swap { one, other }, wish) })
   })
@@ -92,49 +107,56 @@ fn GroupSearch.openings(self, wish: Wish) -> List<Opening> {
 // Returns none if the swap leaves a wish short, and no other swap could make up for that.
 fn GroupSearch.opening(self, swap: Swap, wish: Wish) -> Opening? {
   move = swap.alone()
-  var followers = List<Follower>()
-  if not move.grants(@layout, wish) { followers.push(try @follower(move, wish)) }
+  var shortfalls = List<Wish>()
+  if not move.grants(@layout, wish) {
+    if not @has_follower(move, wish) { return none }
+    shortfalls.push(move.apply(wish))
+  }
+
   for seat in [swap.one, swap.other] {
-    for theirs in @wishes_of(seat) {
-      if @harms(move, theirs) { followers.push(try @follower(move, theirs)) }
+    for stake in @stakes_of(seat) {
+      lost = stake.loss(@layout, move) else continue
+      if not @has_follower(move, stake.wish) { return none }
+      shortfalls.push(move.apply(lost.moved))
     }
   }
 
-  Opening { swap, followers }
+  Opening { swap, shortfalls }
 }
 
-fn GroupSearch.follower(self, move: Move, wish: Wish) -> Follower? {
-  other = try wish.other_guest()
-  (moved, seat) = if move.involves(other) { (other, wish.guest) } else { (wish.guest, other) }
-  if move.involves(seat) or not @is_free(seat) { return none }
-  Follower { seat, wish, partner: move.new_seat(moved) }
+// Whether another swap could still move the guest in `seat`, after `move`.
+fn GroupSearch.can_follow(self, move: Move, seat: Seat) -> Bool {
+  not move.involves(seat) and @is_free(seat)
+}
+
+fn GroupSearch.has_follower(self, move: Move, wish: Wish) -> Bool {
+  wish.guests().any(seat => @can_follow(move, seat))
 }
 
 // The moves of two swaps that begin with `opening`, and work.
 fn GroupSearch.pairs(self, opening: Opening, wish: Wish) -> List<Move> {
-  follower = opening.followers.first() else panic("a swap that works alone has been suggested")
-  destinations: List<Seat> = match opening.followers.first_where(
-    second => second.seat != follower.seat
-  ) {
-    some(second) => [second.seat]
-    none => @destinations(follower)
-  }
-
-  destinations
-    .filter(other => @is_free(other))
-    .map(other => Move { swaps: [opening.swap, Swap { one: follower.seat, other }] })
-    .filter(move => @works(move, wish) and move.has_no_chair_twice())
+  short = opening.shortfalls.first() else panic("a swap that works alone has been suggested")
+  first = opening.swap.alone()
+  short.guests().filter(seat => @can_follow(first, seat)).flat_map(follower => {
+    // If the follower has no part in another shortfall, they have to swap with someone who has.
+    unserved = opening.shortfalls.first_where(second => not second.guests().has(follower))
+    destinations = unserved?.guests() else @destinations(short, follower)
+    destinations
+      .filter(other => @is_free(other))
+      .map(other => Move { swaps: [opening.swap, Swap { one: follower, other }] })
+      .filter(move => @works(move, wish) and move.has_no_chair_twice())
+  })
 }
 
-// Seats that include all those where the follower's wish would be met.
-fn GroupSearch.destinations(self, follower: Follower) -> List<Seat> {
-  Follower { wish, partner, .. } = follower
-  match (wish.want, wish.is_negated) {
+// Seats that include all those where a wish would be met, if its guest in `follower` moved there.
+fn GroupSearch.destinations(self, wish: Wish, follower: Seat) -> List<Seat> {
+  partners = if follower == wish.guest { copy wish.guests()[1..] } else { [wish.guest] }
+  partners.flat_map(partner => match (wish.want, wish.is_negated) {
     (:related(:companions, _), false) => @tables[partner.table_index]
     (:related(_, _), false) => @linked[partner]
     (:apart_from(_), true) => @tables[partner.table_index] + @linked[partner]
-    else => @movable.keys()
-  }
+    else => @free.keys()
+  })
 }
 
 // The exchanges of two runs that have `opening` among their swaps, and work.
@@ -174,21 +196,19 @@ fn GroupSearch.side_by_side(self, ours: [Seat], theirs: [Seat]) -> List<Swap> {
 
 fn GroupSearch.is_idle(self, swap: Swap) -> Bool { @is_empty(swap.one) and @is_empty(swap.other) }
 
-fn GroupSearch.is_free(self, seat: Seat) -> Bool { @movable.has(seat) and not @taken.has(seat) }
+fn GroupSearch.is_free(self, seat: Seat) -> Bool { @free.has(seat) }
 
-fn GroupSearch.wishes_of(self, seat: Seat) -> [Wish] { @by_seat.get(seat) else [] }
+fn GroupSearch.stakes_of(self, seat: Seat) -> [Stake] { @stakes.get(seat) else [] }
 
 // Whether a move grants `wish`, and harms no other.
 fn GroupSearch.works(self, move: Move, wish: Wish) -> Bool {
   move.grants(@layout, wish)
-    and move.seats().all(seat => @wishes_of(seat).all(theirs => not @harms(move, theirs)))
+    and move.seats().all(seat => @stakes_of(seat).all(stake => stake.loss(@layout, move) is none))
 }
 
-// Whether a move loses a wish, alone or along with an earlier suggestion.
-fn GroupSearch.harms(self, move: Move, wish: Wish) -> Bool {
-  move.breaks(@layout, wish) or wish.guests().any(seat => {
-    @taken.get(seat) is some(earlier) and clash(@layout, wish, earlier, move)
-  })
+// An outcome in which a move would lose the wish, if there is one.
+fn Stake.loss(self, layout: Layout, move: Move) -> read Outcome? {
+  @outcomes.first_where(outcome => outcome.is_lost_by(layout, @wish, move))
 }
 
 // The same move as it's printed: guests before empty chairs, and otherwise in the order of `seats`.
@@ -208,8 +228,9 @@ fn GroupSearch.rank(self, move: Move) -> (Int, Int, Bool, Int, F64, List<Int>) {
   seats = move.seats()
 
   // A wish is counted under the first of its guests that moves.
-  granted = seats.sum(seat => @wishes_of(seat).count(wish => {
-    (seat == wish.guest or not move.involves(wish.guest)) and move.grants(@layout, wish)
+  granted = seats.sum(seat => @stakes_of(seat).count(stake => {
+    move.grants(@layout, stake.wish)
+      and stake.wish.guests().first_where(guest => move.involves(guest)) == seat
   }))
 
   changes_table = seats.any(seat => seat.table_index != seats[0].table_index)

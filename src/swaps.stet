@@ -63,16 +63,35 @@ fn Move.affects(self, wish: Wish) -> Bool {
   @involves(wish.guest) or (wish.other_guest() is some(other) and @involves(other))
 }
 
-// Whether two moves each take one of a wish's guests, and together lose what one alone would meet.
-pub fn clash(layout: Layout, wish: Wish, first: Move, second: Move) -> Bool {
-  first.affects(wish)
-    and second.affects(wish)
-    and (layout.meets(first.apply(wish)) or layout.meets(second.apply(wish)))
-    and not layout.meets(second.apply(first.apply(wish)))
+// What becomes of a wish if the hosts take some of the suggestions. `moved` has its guests in their
+// new seats. It's promised if it was met, or if one of those suggestions grants it.
+pub data Outcome { moved: Wish, is_promised: Bool }
+
+// Whether the hosts would lose a wish that they're promised, if they made `move` as well.
+pub fn Outcome.is_lost_by(self, layout: Layout, wish: Wish, move: Move) -> Bool {
+  (@is_promised or move.grants(layout, wish)) and not layout.meets(move.apply(@moved))
 }
 
-// The hosts may take any of the suggestions, and leave the rest. Nobody moves twice and a wish has
-// at most two guests, so it's enough to try each move alone and with each of the others.
+// A wish's outcome for each choice of `moves`.
+pub fn outcomes(layout: Layout, wish: Wish, moves: [Move]) -> List<Outcome> {
+  var found: List<Outcome> = [Outcome { moved: wish, is_promised: layout.meets(wish) }]
+  for move in moves { add_outcomes(edit found, layout, wish, move) }
+  found
+}
+
+// Adds the outcomes in which one more move is taken. Nobody moves twice, so the list doubles at
+// most once for each of the wish's guests.
+pub fn add_outcomes(edit found: List<Outcome>, layout: Layout, wish: Wish, move: Move) {
+  if not move.affects(wish) { return }
+  is_granted = move.grants(layout, wish)
+  found.append(found.map(without => Outcome {
+    moved: move.apply(without.moved),
+    is_promised: without.is_promised or is_granted,
+  }))
+}
+
+// The hosts may take any of the suggestions and leave the rest, so this tries `move` with each
+// choice of the others.
 pub fn can_add(layout: Layout, wishes: [Wish], suggested: [Move], move: Move) -> Bool {
   claim if result and are_safe(layout, wishes, suggested) {
     are_safe(layout, wishes, suggested + [move])
@@ -82,8 +101,8 @@ pub fn can_add(layout: Layout, wishes: [Wish], suggested: [Move], move: Move) ->
     and suggested.all(earlier => are_apart(earlier, move))
     and wishes.all(wish => {
       not move.affects(wish)
-        or (not move.breaks(layout, wish)
-          and suggested.all(earlier => not clash(layout, wish, earlier, move)))
+        or outcomes(layout, wish, suggested)
+          .all(outcome => not outcome.is_lost_by(layout, wish, move))
     })
 }
 
@@ -131,10 +150,7 @@ spec fn are_separate(swaps: [Swap]) -> Bool {
 }
 
 spec fn are_safe_for(layout: Layout, wish: Wish, moves: [Move]) -> Bool {
-  every index, later in moves {
-    not later.breaks(layout, wish)
-      and every earlier in 0..index { not clash(layout, wish, moves[earlier], later) }
-  }
+  every taken: Set<Int> { is_promise_kept(layout, moves, taken, wish) }
 }
 
 // Where the guest from `seat` ends up when the first `count` swaps are made, one after another.
