@@ -2,6 +2,7 @@
 //
 // Every such move has a swap that takes one of the wish's guests, so the search opens with each of
 // those. That swap alone leaves some wishes short, and they say who else has to move, and where to.
+// A wish with "or" is searched for one choice at a time, and is kept by any of them.
 import ./plan { Plan, Seat }
 import ./swaps { Move, Outcome, Swap, add_outcomes, outcomes }
 import ./wishes { Layout, Wish }
@@ -84,18 +85,18 @@ pub fn GroupSearch.allow_for(edit self, move: Move) {
 
 // The safe group moves that would grant `wish`, with the best first. It must have no safe swap.
 pub fn GroupSearch.proposals(self, wish: Wish) -> List<Move> {
-  openings = @openings(wish)
-  var found = openings.flat_map(opening => @pairs(opening, wish))
+  openings = wish.alternatives().flat_map(target => @openings(target))
+  var found = openings.flat_map(opening => @pairs(opening))
 
   // Runs that come to only two swaps are among the pairs, and any others have more.
-  if found.is_empty() { found = openings.flat_map(opening => @runs(opening, wish)) }
+  if found.is_empty() { found = openings.flat_map(opening => @runs(opening)) }
   ranked = found.map(move => @arranged(move)).map(move => (@rank(move), move))
   ranked.sorted_by(((rank, _)) => rank).map(((_, move)) => move)
 }
 
-// A first swap, and the wishes that it leaves short, with their guests where it puts them. For each
-// of those, one of its other guests has to move as well.
-data Opening { swap: Swap, shortfalls: List<Wish> }
+// A first swap toward `target`, and the wishes that it leaves short, with their guests where it
+// puts them. For each of those, one of its other guests has to move as well.
+data Opening { swap: Swap, target: Wish, shortfalls: List<Wish> }
 
 fn GroupSearch.openings(self, wish: Wish) -> List<Opening> {
   free = @free.keys()
@@ -121,7 +122,7 @@ fn GroupSearch.opening(self, swap: Swap, wish: Wish) -> Opening? {
     }
   }
 
-  Opening { swap, shortfalls }
+  Opening { swap, target: wish, shortfalls }
 }
 
 // Whether another swap could still move the guest in `seat`, after `move`.
@@ -130,11 +131,11 @@ fn GroupSearch.can_follow(self, move: Move, seat: Seat) -> Bool {
 }
 
 fn GroupSearch.has_follower(self, move: Move, wish: Wish) -> Bool {
-  wish.guests().any(seat => @can_follow(move, seat))
+  wish.has_guest_where(seat => @can_follow(move, seat))
 }
 
 // The moves of two swaps that begin with `opening`, and work.
-fn GroupSearch.pairs(self, opening: Opening, wish: Wish) -> List<Move> {
+fn GroupSearch.pairs(self, opening: Opening) -> List<Move> {
   short = opening.shortfalls.first() else panic("a swap that works alone has been suggested")
   first = opening.swap.alone()
   short.guests().filter(seat => @can_follow(first, seat)).flat_map(follower => {
@@ -144,7 +145,7 @@ fn GroupSearch.pairs(self, opening: Opening, wish: Wish) -> List<Move> {
     destinations
       .filter(other => @is_free(other))
       .map(other => Move { swaps: [opening.swap, Swap { one: follower, other }] })
-      .filter(move => @works(move, wish) and move.has_no_chair_twice())
+      .filter(move => @works(move, opening.target) and move.has_no_chair_twice())
   })
 }
 
@@ -152,15 +153,16 @@ fn GroupSearch.pairs(self, opening: Opening, wish: Wish) -> List<Move> {
 fn GroupSearch.destinations(self, wish: Wish, follower: Seat) -> List<Seat> {
   partners = if follower == wish.guest { copy wish.guests()[1..] } else { [wish.guest] }
   partners.flat_map(partner => match (wish.want, wish.is_negated) {
-    (:related(:companions, _), false) => @tables[partner.table_index]
-    (:related(_, _), false) => @linked[partner]
+    (:related(:companions, _) | :related_to_any(:companions, _), false) =>
+      @tables[partner.table_index]
+    (:related(_, _) | :related_to_any(_, _), false) => @linked[partner]
     (:apart_from(_), true) => @tables[partner.table_index] + @linked[partner]
     else => @free.keys()
   })
 }
 
 // The exchanges of two runs that have `opening` among their swaps, and work.
-fn GroupSearch.runs(self, opening: Opening, wish: Wish) -> List<Move> {
+fn GroupSearch.runs(self, opening: Opening) -> List<Move> {
   Swap { one, other } = opening.swap
   (ours, theirs) = (@rows[one], @rows[other])
   var found = List<Move>()
@@ -172,7 +174,8 @@ fn GroupSearch.runs(self, opening: Opening, wish: Wish) -> List<Move> {
       for end in max(start + shortest_run, behind.size + 1)..=min(start + longest_run, line.size) {
         // Two empty chairs are left out first, since an earlier suggestion may fill one.
         move = Move { swaps: line[start..end].filter(swap => not @is_idle(swap)) }
-        if @works(move, wish) and Move { swaps: copy line[start..end] }.has_no_chair_twice() {
+        if @works(move, opening.target)
+            and Move { swaps: copy line[start..end] }.has_no_chair_twice() {
           found.push(move)
         }
       }

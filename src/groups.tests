@@ -141,6 +141,9 @@ fn Model.is_met(self, entry: Entry, swaps: Swaps) -> Bool {
   want: Want = match wish.want {
     :related(relation, other) => :related(relation, @seat_after(swaps, other))
     :apart_from(other) => :apart_from(@seat_after(swaps, other))
+    :related_to_any(relation, choices) => return choices.any(choice => {
+      @layout.neighbors.are(relation, @seat_after(swaps, wish.guest), @seat_after(swaps, choice))
+    })
     else => wish.want
   }
 

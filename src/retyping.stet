@@ -228,6 +228,8 @@ fn Retyping.is_read_as_met(self, plan: Plan, wish: Wish, taken: [Move], known: [
   holds: Bool? = match wish.want {
     :related(relation, other) =>
       @readings.are(plan, relation, guest, @reading(plan, other, taken), known)
+    :related_to_any(_, _) =>
+      wish.alternatives().any(alternative => @is_read_as_met(plan, alternative, taken, known))
     :apart_from(seat) => {
       other = @reading(plan, seat, taken)
       if guest.seat.table_index == other.seat.table_index {

@@ -44,6 +44,8 @@ pub fn Move.new_seat(self, seat: Seat) -> Seat {
 pub fn Move.apply(self, wish: Wish) -> Wish {
   want: Want = match wish.want {
     :related(relation, other) => :related(relation, @new_seat(other))
+    :related_to_any(relation, choices) =>
+      :related_to_any(relation, choices.map(choice => @new_seat(choice)))
     :apart_from(other) => :apart_from(@new_seat(other))
     :at_table(_) | :view_of(_) | :in_seat(_) => wish.want
   }
@@ -59,9 +61,7 @@ pub fn Move.breaks(self, layout: Layout, wish: Wish) -> Bool {
   layout.meets(wish) and not layout.meets(@apply(wish))
 }
 
-fn Move.affects(self, wish: Wish) -> Bool {
-  @involves(wish.guest) or (wish.other_guest() is some(other) and @involves(other))
-}
+fn Move.affects(self, wish: Wish) -> Bool { wish.has_guest_where(seat => @involves(seat)) }
 
 // What becomes of a wish if the hosts take some of the suggestions. `moved` has its guests in their
 // new seats. It's promised if it was met, or if one of those suggestions grants it.
@@ -174,6 +174,8 @@ spec fn final_seat(moves: [Move], taken: Set<Int>, count: Int, seat: Seat) -> Se
 spec fn final_wish(moves: [Move], taken: Set<Int>, wish: Wish) -> Wish {
   want: Want = match wish.want {
     :related(relation, other) => :related(relation, final_seat(moves, taken, moves.size, other))
+    :related_to_any(relation, choices) =>
+      :related_to_any(relation, choices.map(choice => final_seat(moves, taken, moves.size, choice)))
     :apart_from(other) => :apart_from(final_seat(moves, taken, moves.size, other))
     :at_table(_) | :view_of(_) | :in_seat(_) => wish.want
   }

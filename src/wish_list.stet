@@ -1,6 +1,8 @@
 // Reads the hosts' wishes, such as "Ana and Ben not with Uncle Ray", against a plan.
 import printf
 import unicode
+import ./choices { has_or, max_choices, split_choices }
+import ./neighbors { Relation }
 import ./phrases { name_key }
 import ./plan { Plan, Seat }
 import ./room { Room }
@@ -118,22 +120,38 @@ fn list_guests(plan: Plan) -> Guests {
 }
 
 // A line that's been cut around its verb. `link` is the verb as it was typed, with any "not".
-data Sentence { subjects: Text, link: Text, verb: Verb, is_negated: Bool, object: Text }
+data Sentence {
+  subjects: Text,
+  link: Text,
+  verb: Verb,
+  is_negated: Bool,
+  object: Text,
+  has_choices: Bool = false,  // Whether to read the object as a list, and not as one name.
+}
 
 // A verb can also be part of a name, as in "Lisa See", so this takes the first reading that works.
 fn read_line(room: Room, guests: Guests, words: [Text]) -> List<Entry> {
   claim if succeeds { result.size > 0 }
 
-  var mistakes = List<Mistake>()
+  var mistakes = List<(Sentence, Mistake)>()
   for sentence in readings(words) {
     return understand(room, guests, sentence) catch mistake {
-      mistakes.push(mistake)
+      mistakes.push((sentence, mistake))
       continue
     }
   }
 
   verbs = Verb.all.map(verb => verb.spellings.cut(',').0).join(", ")
-  fail mistakes.first() else Mistake { message: "expected a name and then one of: {verbs}" }
+  (_, likeliest) = mistakes.min_by(((sentence, _)) => -likelihood(guests, sentence))
+    else fail Mistake { message: "expected a name and then one of: {verbs}" }
+  fail likeliest
+}
+
+// Ranks the readings of a bad line, so that its message names the choice that's at fault. A reading
+// with choices is likelier than any other, and more so the more of its start is guests' names.
+fn likelihood(guests: Guests, sentence: Sentence) -> Int {
+  if not sentence.has_choices { return 0 }
+  1 + subjects_of(sentence).filter(name => guests.has(name_key(name))).sum(name => name.size)
 }
 
 fn readings(words: [Text]) -> List<Sentence> {
@@ -158,7 +176,9 @@ fn readings(words: [Text]) -> List<Sentence> {
     }
   }
 
-  sentences
+  // A name may have "or" in it, so the readings with choices come after all the others.
+  listing = sentences.filter(sentence => has_or(sentence.object))
+  sentences + listing.map(sentence => Sentence { ..sentence, has_choices: true })
 }
 
 fn understand(room: Room, guests: Guests, sentence: Sentence) -> List<Entry> {
@@ -169,18 +189,10 @@ fn understand(room: Room, guests: Guests, sentence: Sentence) -> List<Entry> {
 
   var entries = List<Entry>()
   for subject in subjects_of(sentence) {
-    guest = find_guest(guests, subject.trim())
-    want = read_want(room, guests, sentence, guest)
-    if name_key(subject) == name_key(sentence.object) and sentence.verb is not (:at | :sees) {
-      fail Mistake { message: "{sentence.object} is on both sides of this wish" }
-    }
-
-    meaning: Meaning = match (guest, want) {
-      (some(seat), some(known)) =>
-        :clear(Wish { guest: seat, want: known, is_negated: sentence.is_negated })
-      (some(seat), none) => :unclear([seat])
-      (none, some(:related(_, seat) | :apart_from(seat))) => :unclear([seat])
-      (none, _) => :unclear([])
+    meaning = if sentence.has_choices {
+      meaning_with_choices(guests, sentence, subject.trim())
+    } else {
+      plain_meaning(room, guests, sentence, subject.trim())
     }
 
     entries.push(Entry {
@@ -190,6 +202,57 @@ fn understand(room: Room, guests: Guests, sentence: Sentence) -> List<Entry> {
   }
 
   entries
+}
+
+fn plain_meaning(room: Room, guests: Guests, sentence: Sentence, subject: Str) -> Meaning {
+  guest = find_guest(guests, subject)
+  want = read_want(room, guests, sentence, guest)
+  if name_key(subject) == name_key(sentence.object) and sentence.verb is not (:at | :sees) {
+    fail Mistake { message: "{sentence.object} is on both sides of this wish" }
+  }
+
+  match (guest, want) {
+    (some(seat), some(known)) =>
+      :clear(Wish { guest: seat, want: known, is_negated: sentence.is_negated })
+    (some(seat), none) => :unclear([seat])
+    (none, some(:related(_, seat) | :apart_from(seat))) => :unclear([seat])
+    (none, _) => :unclear([])
+  }
+}
+
+fn meaning_with_choices(guests: Guests, sentence: Sentence, subject: Str) -> Meaning {
+  _ = find_guest(guests, subject)
+  relation: Relation = match (sentence.verb, sentence.is_negated) {
+    (:beside, false) => :beside
+    (:companions, false) => :companions
+    else => fail Mistake {
+      message: "\"{sentence.object}\" reads as choices, "
+        + "which can only follow with, beside or next to, without \"not\"",
+    }
+  }
+
+  var names: List<Text> = [subject]
+  for choice in read_choices(guests, sentence.object) {
+    if names.any(name => name_key(name) == name_key(choice)) {
+      fail Mistake { message: "{choice} is named twice in this wish" }
+    }
+
+    names.push(choice)
+  }
+
+  seats = names.filter_map(name => find_guest(guests, name))
+  if seats.size < names.size { return :unclear(seats) }
+  :clear(Wish { guest: seats[0], want: :related_to_any(relation, seats[1..]) })
+}
+
+fn read_choices(guests: Guests, text: Str) -> List<Text> {
+  split_choices(text, name => guests.has(name_key(name))) catch bad {
+    fail match bad {
+      :unknown(name) => no_such_guest(name)
+      :too_many => Mistake { message: "a wish can have at most {max_choices} choices" }
+      :no_final_or => Mistake { message: "expected \"or\" before the last choice" }
+    }
+  }
 }
 
 fn subjects_of(sentence: Sentence) -> List<Text> {
@@ -222,8 +285,12 @@ fn find_guest(guests: Guests, name: Str) -> Seat? {
   match guests.get(name_key(name)) {
     some(:seated(seat)) => seat
     some(:ambiguous) => none
-    none => fail Mistake { message: "the sketch has no guest called \"{name}\"" }
+    none => fail no_such_guest(name)
   }
+}
+
+fn no_such_guest(name: Str) -> Mistake {
+  Mistake { message: "the sketch has no guest called \"{name}\"" }
 }
 
 fn find_sight(room: Room, name: Str) -> Sight {

@@ -5,6 +5,7 @@ import ./views { Sight, has_view }
 
 pub type Want =
   | related(Relation, Seat)
+  | related_to_any(Relation, List<Seat>)  // The choices of a wish with "or", which has no "not".
   | apart_from(Seat)
   | at_table(Size)
   | view_of(Sight)
@@ -12,15 +13,34 @@ pub type Want =
 
 pub data Wish { guest: Seat, want: Want, is_negated: Bool = false }
 
+// Returns none unless the wish is between just two guests.
 pub fn Wish.other_guest(self) -> Seat? {
   match @want {
     :related(_, other) | :apart_from(other) => other
-    :at_table(_) | :view_of(_) | :in_seat(_) => none
+    :related_to_any(_, _) | :at_table(_) | :view_of(_) | :in_seat(_) => none
   }
 }
 
 pub fn Wish.guests(self) -> List<Seat> {
-  if @other_guest() is some(other) { [@guest, other] } else { [@guest] }
+  match @want {
+    :related(_, other) | :apart_from(other) => [@guest, other]
+    :related_to_any(_, choices) => [@guest] + choices
+    :at_table(_) | :view_of(_) | :in_seat(_) => [@guest]
+  }
+}
+
+pub fn Wish.has_guest_where(self, is_sought: fn(Seat) -> Bool) -> Bool {
+  is_sought(@guest) or match @want {
+    :related(_, other) | :apart_from(other) => is_sought(other)
+    :related_to_any(_, choices) => choices.any(choice => is_sought(choice))
+    :at_table(_) | :view_of(_) | :in_seat(_) => false
+  }
+}
+
+// The wishes without "or" of which any one would do. That's just this one, unless it has choices.
+pub fn Wish.alternatives(self) -> List<Wish> {
+  :related_to_any(relation, choices) = @want else return [self]
+  choices.map(choice => Wish { guest: @guest, want: :related(relation, choice) })
 }
 
 pub fn wishes_by_seat(wishes: [Wish]) -> Map<Seat, List<Wish>> {
@@ -109,6 +129,8 @@ pub fn Layout.meets(self, wish: Wish) -> Bool {
   guest = wish.guest
   holds = match wish.want {
     :related(relation, other) => @neighbors.are(relation, guest, other)
+    :related_to_any(relation, choices) =>
+      choices.any(choice => @neighbors.are(relation, guest, choice))
     :apart_from(other) =>
       not (@neighbors.are(:companions, guest, other) or @neighbors.are(:back_to_back, guest, other))
     :at_table(index) => guest.table_index == index
