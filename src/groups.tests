@@ -109,6 +109,26 @@ fn make_wishes(plan: Plan, edit rng: Rng) -> Text {
   lines.join("\n")
 }
 
+// Wishes with "or". Half choose among table companions, and so tend to be met, by several at once.
+fn make_choices(plan: Plan, edit rng: Rng) -> Text {
+  guests = plan.seats().filter(seat => plan.occupant(seat) is :guest)
+  var text = ""
+  if guests.size < 3 { return text }
+  for _ in 0..rng.between(1, 5) {
+    one = guests[rng.below(guests.size)]
+    is_near = rng.below(2) == 0
+    others =
+      guests.filter(seat => seat != one and (not is_near or seat.table_index == one.table_index))
+    if others.size < 2 { continue }
+    count = min(others.size, [2, 2, 2, 3, 3, 6][rng.below(6)])
+    var names = rng.sample(others, count).map(seat => plan.label(seat))
+    if rng.below(16) == 0 and plan.keys.has("al/bo") { names[0] = "Al/Bo" }
+    text.add("{plan.label(one)} {["with", "beside"][rng.below(2)]} {names.join(" or ")}\n")
+  }
+
+  text
+}
+
 // Pairs of chairs, each known by its place in the list that `seats` prints.
 type Swaps = List<(Int, Int)>
 
@@ -239,13 +259,23 @@ fn Model.describe(self, one: Int, other: Int) -> Text {
   }
 }
 
-// The group moves that should follow some single swaps.
+// The group moves that should follow some single swaps. Those have to be safe, and leave out none.
 fn Model.after(self, singles: [Printed]) -> List<Printed> {
   var suggested = singles.map(single => {
     @all_swaps().filter(((one, other)) => {
       single.swaps[0] == @describe(one, other) or single.swaps[0] == @describe(other, one)
     })
   })
+
+  for index, single in suggested {
+    expect @is_safe(suggested[..index], single)
+    expect @grants(single).map(entry => entry.text) == singles[index].grants
+  }
+
+  for swap in @all_swaps() {
+    is_needed = @grants([swap]).any(entry => not suggested.any(swaps => @is_met(entry, swaps)))
+    expect not (is_needed and @is_safe(suggested, [swap]))
+  }
 
   met = @entries.filter(entry => @is_met(entry, []))
   harmless = @group_moves().filter(move => met.all(entry => @is_met(entry, move)))
@@ -280,6 +310,16 @@ test "each wish that's left gets the best of all the safe group moves, if it has
   var rng = random.stream(seed, each(0..20))
   sketch = draw(edit rng)
   _ = expect_as_modeled(sketch, make_wishes(Plan(read_room(sketch)), edit rng))
+}
+
+test "with wishes that say \"or\", the moves are still safe, and still the best" (seed: u64) {
+  var rng = random.stream(seed, each(0..20))
+  sketch = draw(edit rng)
+  plan = Plan(read_room(sketch))
+  var lines =
+    (make_choices(plan, edit rng) + make_wishes(plan, edit rng)).lines().map(line => "{line}")
+  rng.shuffle(edit lines)
+  _ = expect_as_modeled(sketch, lines.join("\n"))
 }
 
 // Two tables with a row of chairs each, under these names.
@@ -373,4 +413,21 @@ test "a guest who mustn't be apart from another follows to any chair at their ta
         +---+
     `
   expect briefly(backs, wishes) == ["Cy-Bob Ann-Eve"]
+}
+
+test "of the swaps that each take a choice away, all are suggested but the last" {
+  size = each(2..=6)
+  choices = names_in("Ann Bob Cat Dan Eve Fay")[..size]
+  sketch = two_rows(names_in("Gus") + choices, names_in("Hal Ivy Jon Kay Lou Max"))
+  wishes = "Gus stays\nGus with {choices.join(" or ")}\n{choices.join(", ")} at Table 2"
+  expect expect_as_modeled(sketch, wishes) == []
+  plan = Plan(read_room(sketch))
+  expect printed_in(check(plan, read_wishes(plan, wishes)).text).flat_map(move => move.grants)
+    == choices[..size - 1].map(name => "{name} at Table 2")
+}
+
+test "a second swap may bring another choice in place of one who leaves" {
+  sketch = two_rows(names_in("Mum Pip Ann Dad"), names_in("Eve"))
+  expect briefly(sketch, ["Pip stays", "Pip beside Mum or Dad", "Mum at Table 2"])
+    == ["Mum-Eve Ann-Dad"]
 }
