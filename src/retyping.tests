@@ -252,6 +252,35 @@ test "in a hall of couples, just the moves that can't be retyped say to redraw" 
   expect_no_needless_redraw(hall, seating, wishes, advice)
 }
 
+// Wishes guests beside any of a few others, who are often their neighbors or nearly so.
+fn choices_in(seating: Plan, edit rng: Rng) -> List<Text> {
+  guests = seating.seats().filter(seat => seating.occupant(seat) is :guest)
+  var wishes = List<Text>()
+  if guests.size < 3 { return wishes }
+  for seat in rng.sample(guests, rng.between(1, min(guests.size, 12))) {
+    others = guests
+      .filter(other => other != seat)
+      .sorted_by(other => seating.spot(seat).edge.distance_to(seating.spot(other).edge))
+    pool = others.first_items([3, 6, others.size][rng.below(3)])
+    names = rng.sample(pool, min(pool.size, rng.between(2, 4))).map(other => seating.label(other))
+    verb = if rng.below(6) == 0 { "with" } else { "beside" }
+    wishes.push("{seating.label(seat)} {verb} {names.join(" or ")}")
+  }
+
+  wishes
+}
+
+test "with wishes that say \"or\", just the moves that can't be retyped say to redraw" (seed: u64) {
+  (hall, others) = each_cramped_hall(seed)
+  seating = Plan(read_room(hall.sketch()))
+  var rng = random.new(seed)
+  couples = if rng.below(3) == 0 { couples_in(seating) } else { [] }
+  wishes = choices_in(seating, edit rng) + others.first_items(6) + couples
+  advice = checked(seating, wishes)
+  expect_promises_kept(hall, seating, wishes, advice, seed)
+  expect_no_needless_redraw(hall, seating, wishes, advice)
+}
+
 // The seats that a swap may use, each with its index in the hall.
 fn open_chairs(hall: Hall, seating: Plan) -> List<(Seat, Int)> {
   seating.seats().filter(seat => seating.occupant(seat) is not :unknown).map(seat => {
@@ -407,4 +436,17 @@ test "a group move may keep a wish that one of its swaps would lose by itself" {
   wish = "Cyrus Fox-Smyth not opposite Alan"
   expect not is_accepted(sketch, wish, [("Cyrus Fox-Smyth", "Di")])
   expect is_accepted(sketch, wish, [("Cyrus Fox-Smyth", "Di"), ("Bartholomew Fox", "Ed")])
+}
+
+test "retyping may lose one choice of a wish with \"or\", so long as another is left" {
+  sketch = `
+      Al   Bartholomew Fox Jr.   Alexandria Montague
+    +------------------------------------------------+      +---+
+    |                       T                        |      | U | Di
+    +------------------------------------------------+      +---+
+      Cy
+    `
+  swap = [("Cy", "Bartholomew Fox Jr.")]
+  expect is_accepted(sketch, "Cy beside Alexandria Montague or Al", swap)
+  expect not is_accepted(sketch, "Cy beside Di or Alexandria Montague", swap)
 }
