@@ -17,6 +17,11 @@ awk 'BEGIN {
     # Each of these would part a couple, so that the whole search is in vain.
     against = table % 3 == 0 ? "apart from" : table % 3 == 1 ? "opposite" : "back to back with"
     print "A" n " " against " B" n > "impossible"
+
+    # Any of six guests at other tables would do, but each has to bring a partner.
+    wish = "A" n " and E" n " with"
+    for (i = 0; i < 6; i++) wish = wish (i > 0 ? " or G" : " G") (table + 15 + i)
+    if (table < 15) print wish > "choices"
   }
 }' > hall
 
@@ -33,3 +38,6 @@ test "$(grep '^    grants: ' checked | sort -u | wc -l)" -eq 30
 
 check impossible
 grep -qx 'No swap or group move helps without putting another wish at risk.' checked
+
+check choices
+test "$(grep '^    grants: ' checked | sort -u | wc -l)" -eq 30

@@ -36,6 +36,20 @@ code=0
 test "$code" -eq 1
 test "$(grep -c '^  Swap ' checked)" -ge $((guests / 8))
 
+# Each D guest also wishes to be beside any of six guests at other tables.
+awk -v tables=$((guests / 8)) 'BEGIN {
+  for (table = 0; table < tables; table++) {
+    printf "D%04d beside", table
+    for (i = 1; i <= 6; i++) printf "%s C%04d", (i > 1 ? " or" : ""), (table + i) % tables
+    print ""
+  }
+}' > choices
+code=0
+"$PROGRAM" check hall choices > checked || code=$?
+test "$code" -eq 1
+test "$(grep -c '^  NOT MET' checked)" -eq $((guests / 8))
+grep -q '^    grants: D0000 beside C0001 or ' checked
+
 # With the A and E guests' names cut short, swaps also change how a chair is typed.
 shorten='s/\([AE]\)0\([0-9]\{3\}\)/\1\2'
 sed "$shorten /g" hall > uneven
