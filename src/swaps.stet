@@ -67,6 +67,10 @@ fn Move.affects(self, wish: Wish) -> Bool { wish.has_guest_where(seat => @involv
 // new seats. It's promised if it was met, or if one of those suggestions grants it.
 pub data Outcome { moved: Wish, is_promised: Bool }
 
+fn Outcome.after(self, layout: Layout, wish: Wish, move: Move) -> Outcome {
+  Outcome { moved: move.apply(@moved), is_promised: @is_promised or move.grants(layout, wish) }
+}
+
 // Whether the hosts would lose a wish that they're promised, if they made `move` as well.
 pub fn Outcome.is_lost_by(self, layout: Layout, wish: Wish, move: Move) -> Bool {
   (@is_promised or move.grants(layout, wish)) and not layout.meets(move.apply(@moved))
@@ -74,20 +78,40 @@ pub fn Outcome.is_lost_by(self, layout: Layout, wish: Wish, move: Move) -> Bool 
 
 // A wish's outcome for each choice of `moves`.
 pub fn outcomes(layout: Layout, wish: Wish, moves: [Move]) -> List<Outcome> {
+  claim if nobody_moves_twice(moves) {
+    every taken: Set<Int> {
+      result.has(outcome_after(layout, moves, taken, moves.size, wish))
+    }
+  }
+
   var found: List<Outcome> = [Outcome { moved: wish, is_promised: layout.meets(wish) }]
-  for move in moves { add_outcomes(edit found, layout, wish, move) }
+  for done, move in moves {
+    invariant if nobody_moves_twice(moves) {
+      every taken: Set<Int> { found.has(outcome_after(layout, moves, taken, done, wish)) }
+    }
+
+    prove every taken: Set<Int> {
+      if nobody_moves_twice(moves) { is_next_outcome(layout, moves, taken, done, wish) }
+    } by {
+      if nobody_moves_twice(moves) { one_more_move(layout, moves, taken, done, wish) }
+    }
+
+    add_outcomes(edit found, layout, wish, move)
+  }
+
   found
 }
 
 // Adds the outcomes in which one more move is taken. Nobody moves twice, so the list doubles at
 // most once for each of the wish's guests.
 pub fn add_outcomes(edit found: List<Outcome>, layout: Layout, wish: Wish, move: Move) {
-  if not move.affects(wish) { return }
-  is_granted = move.grants(layout, wish)
-  found.append(found.map(without => Outcome {
-    moved: move.apply(without.moved),
-    is_promised: without.is_promised or is_granted,
-  }))
+  claim every outcome in old found {
+    found.has(outcome) and (not move.affects(wish) or found.has(outcome.after(layout, wish, move)))
+  }
+
+  if move.affects(wish) {
+    found.append(found.map(outcome => outcome.after(layout, wish, move)))
+  }
 }
 
 // The hosts may take any of the suggestions and leave the rest, so this tries `move` with each
@@ -99,11 +123,25 @@ pub fn can_add(layout: Layout, wishes: [Wish], suggested: [Move], move: Move) ->
 
   move.has_no_chair_twice()
     and suggested.all(earlier => are_apart(earlier, move))
-    and wishes.all(wish => {
-      not move.affects(wish)
-        or outcomes(layout, wish, suggested)
-          .all(outcome => not outcome.is_lost_by(layout, wish, move))
-    })
+    and wishes.all(wish => is_harmless(layout, wish, suggested, move))
+}
+
+fn is_harmless(layout: Layout, wish: Wish, suggested: [Move], move: Move) -> Bool {
+  claim if result
+      and nobody_moves_twice(suggested + [move])
+      and are_safe_for(layout, wish, suggested) {
+    are_safe_for(layout, wish, suggested + [move])
+  }
+
+  prove if nobody_moves_twice(suggested + [move]) { nobody_moves_twice(suggested) }
+  prove every taken: Set<Int> {
+    if nobody_moves_twice(suggested + [move]) { is_extended(layout, suggested, move, taken, wish) }
+  } by {
+    if nobody_moves_twice(suggested + [move]) { extended(layout, suggested, move, taken, wish) }
+  }
+
+  not move.affects(wish)
+    or outcomes(layout, wish, suggested).all(outcome => not outcome.is_lost_by(layout, wish, move))
 }
 
 pub fn Move.has_no_chair_twice(self) -> Bool {
@@ -171,16 +209,16 @@ spec fn final_seat(moves: [Move], taken: Set<Int>, count: Int, seat: Seat) -> Se
   seat_after(swaps, swaps.size, current)
 }
 
-spec fn final_wish(moves: [Move], taken: Set<Int>, wish: Wish) -> Wish {
+spec fn final_wish(moves: [Move], taken: Set<Int>, count: Int, wish: Wish) -> Wish {
   want: Want = match wish.want {
-    :related(relation, other) => :related(relation, final_seat(moves, taken, moves.size, other))
+    :related(relation, other) => :related(relation, final_seat(moves, taken, count, other))
     :related_to_any(relation, choices) =>
-      :related_to_any(relation, choices.map(choice => final_seat(moves, taken, moves.size, choice)))
-    :apart_from(other) => :apart_from(final_seat(moves, taken, moves.size, other))
+      :related_to_any(relation, choices.map(choice => final_seat(moves, taken, count, choice)))
+    :apart_from(other) => :apart_from(final_seat(moves, taken, count, other))
     :at_table(_) | :view_of(_) | :in_seat(_) => wish.want
   }
 
-  Wish { ..wish, guest: final_seat(moves, taken, moves.size, wish.guest), want }
+  Wish { ..wish, guest: final_seat(moves, taken, count, wish.guest), want }
 }
 
 // What the hosts are promised about a wish, if they make the moves whose indexes are in `taken`.
@@ -188,7 +226,7 @@ pub spec fn is_promise_kept(layout: Layout, moves: [Move], taken: Set<Int>, wish
   // A wish that was met still is, and so is one that any of those moves would have granted alone.
   is_promised = layout.meets(wish)
     or any index, move in moves { taken.has(index) and move.grants(layout, wish) }
-  not is_promised or layout.meets(final_wish(moves, taken, wish))
+  not is_promised or layout.meets(final_wish(moves, taken, moves.size, wish))
 }
 
 pub proof fn any_choice_is_safe(
@@ -203,20 +241,113 @@ pub proof fn any_choice_is_safe(
   claim is_promise_kept(layout, moves, taken, wish)
 
   // Whichever moves are taken, a wish that was met is still met.
-  claim if layout.meets(wish) { layout.meets(final_wish(moves, taken, wish)) }
+  claim if layout.meets(wish) { layout.meets(final_wish(moves, taken, moves.size, wish)) }
 
   // Each move that's taken still grants all that it would have granted alone.
   claim every index, move in moves {
     if taken.has(index) and move.grants(layout, wish) {
-      layout.meets(final_wish(moves, taken, wish))
+      layout.meets(final_wish(moves, taken, moves.size, wish))
     }
   }
+}
 
-  prove are_safe_for(layout, wish, moves)
+// The outcome that the hosts reach after the first `count` moves.
+spec fn outcome_after(
+  layout: Layout,
+  moves: [Move],
+  taken: Set<Int>,
+  count: Int,
+  wish: Wish,
+) -> Outcome {
+  Outcome {
+    moved: final_wish(moves, taken, count, wish),
+    is_promised: layout.meets(wish) or any index, move in moves {
+      index < count and taken.has(index) and move.grants(layout, wish)
+    },
+  }
+}
 
-  other = wish.other_guest() else wish.guest
-  moved_at_most_once(moves, taken, moves.size, wish.guest)
-  moved_at_most_once(moves, taken, moves.size, other)
+spec fn is_next_outcome(
+  layout: Layout,
+  moves: [Move],
+  taken: Set<Int>,
+  count: Int,
+  wish: Wish,
+) -> Bool {
+  move = moves.get(count) else return false
+  before = outcome_after(layout, moves, taken, count, wish)
+  outcome_after(layout, moves, taken, count + 1, wish)
+    == if taken.has(count) and move.affects(wish) {
+      before.after(layout, wish, move)
+    } else {
+      before
+    }
+}
+
+// A move only changes a wish's outcome if it's taken, and involves the seat where a guest began.
+proof fn one_more_move(layout: Layout, moves: [Move], taken: Set<Int>, count: Int, wish: Wish) {
+  require nobody_moves_twice(moves), 0 <= count < moves.size
+
+  claim is_next_outcome(layout, moves, taken, count, wish)
+
+  move = moves[count]
+  prove every seat: Seat {
+    move.involves(final_seat(moves, taken, count, seat)) == move.involves(seat)
+  } by {
+    moved_at_most_once(moves, taken, count, seat)
+  }
+
+  prove every seat: Seat {
+    seat_after(move.swaps, move.swaps.size, seat) == move.new_seat(seat)
+  } by {
+    made_in_turn(move, seat)
+  }
+
+  before = final_wish(moves, taken, count, wish)
+  prove final_wish(moves, taken, count + 1, wish)
+    == if taken.has(count) { move.apply(before) } else { before }
+  prove if not move.affects(wish) { move.apply(before) == before and move.apply(wish) == wish }
+}
+
+spec fn is_extended(
+  layout: Layout,
+  moves: [Move],
+  move: Move,
+  taken: Set<Int>,
+  wish: Wish,
+) -> Bool {
+  is_promise_kept(layout, moves + [move], taken, wish)
+    == if taken.has(moves.size) and move.affects(wish) {
+      not outcome_after(layout, moves, taken, moves.size, wish).is_lost_by(layout, wish, move)
+    } else {
+      is_promise_kept(layout, moves, taken, wish)
+    }
+}
+
+proof fn extended(layout: Layout, moves: [Move], move: Move, taken: Set<Int>, wish: Wish) {
+  require nobody_moves_twice(moves + [move])
+
+  claim is_extended(layout, moves, move, taken, wish)
+
+  prove every seat: Seat {
+    final_seat(moves + [move], taken, moves.size, seat)
+      == final_seat(moves, taken, moves.size, seat)
+  } by {
+    later_move_is_ignored(moves, move, taken, moves.size, seat)
+  }
+
+  prove outcome_after(layout, moves + [move], taken, moves.size, wish)
+    == outcome_after(layout, moves, taken, moves.size, wish)
+
+  one_more_move(layout, moves + [move], taken, moves.size, wish)
+}
+
+proof fn later_move_is_ignored(moves: [Move], move: Move, taken: Set<Int>, count: Int, seat: Seat) {
+  require 0 <= count <= moves.size
+
+  claim final_seat(moves + [move], taken, count, seat) == final_seat(moves, taken, count, seat)
+
+  if count > 0 { later_move_is_ignored(moves, move, taken, count - 1, seat) }
 }
 
 // The index of the last move that's taken and involves `seat`, among the first `count`.

@@ -117,6 +117,13 @@ pub fn Layout.meets(self, wish: Wish) -> Bool {
     if other.table_index != wish.guest.table_index { result == wish.is_negated }
   }
 
+  // Nor is one with "or", if all of its choices are at other tables.
+  claim if wish.want is :related_to_any(relation, choices) and relation is not :back_to_back {
+    if choices.all(choice => choice.table_index != wish.guest.table_index) {
+      result == wish.is_negated
+    }
+  }
+
   // No wish to be apart is met at one table or back to back, and one to stay is met in just one
   // chair.
   claim if wish.want is :apart_from(other) and result and not wish.is_negated {
@@ -139,4 +146,17 @@ pub fn Layout.meets(self, wish: Wish) -> Bool {
   }
 
   holds != wish.is_negated
+}
+
+// A wish with "or" is met just when one of its choices would be met as a wish by itself.
+pub proof fn any_choice_will_do(
+  layout: Layout,
+  guest: Seat,
+  relation: Relation,
+  choices: List<Seat>,
+) {
+  claim layout.meets(Wish { guest, want: :related_to_any(relation, choices) })
+    == any choice in choices {
+      layout.meets(Wish { guest, want: :related(relation, choice) })
+    }
 }
