@@ -72,6 +72,8 @@ pub fn check(plan: Plan, entries: [Entry]) -> Report {
   var sections: List<Text> = [section("Wishes ({met} of {entries.size} met)", rows)]
   if met < wishes.size {
     advice = suggest(plan, layout, wishes, movable_seats(plan, entries))
+
+    // This is the step from safe moves to what the hosts are promised.
     prove every wish in wishes {
       every taken: Set<Int> { is_promise_kept(layout, advice.moves, taken, wish) }
     } by {

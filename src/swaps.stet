@@ -126,6 +126,7 @@ pub fn can_add(layout: Layout, wishes: [Wish], suggested: [Move], move: Move) ->
     and wishes.all(wish => is_harmless(layout, wish, suggested, move))
 }
 
+// Whether `move` keeps what's promised about one wish, with each choice of the others.
 fn is_harmless(layout: Layout, wish: Wish, suggested: [Move], move: Move) -> Bool {
   claim if result
       and nobody_moves_twice(suggested + [move])
@@ -133,7 +134,6 @@ fn is_harmless(layout: Layout, wish: Wish, suggested: [Move], move: Move) -> Boo
     are_safe_for(layout, wish, suggested + [move])
   }
 
-  prove if nobody_moves_twice(suggested + [move]) { nobody_moves_twice(suggested) }
   prove every taken: Set<Int> {
     if nobody_moves_twice(suggested + [move]) { is_extended(layout, suggested, move, taken, wish) }
   } by {
@@ -309,6 +309,7 @@ proof fn one_more_move(layout: Layout, moves: [Move], taken: Set<Int>, count: In
   prove if not move.affects(wish) { move.apply(before) == before and move.apply(wish) == wish }
 }
 
+// What a new move does to the promise about a wish, for one choice of the moves.
 spec fn is_extended(
   layout: Layout,
   moves: [Move],
@@ -332,22 +333,12 @@ proof fn extended(layout: Layout, moves: [Move], move: Move, taken: Set<Int>, wi
   prove every seat: Seat {
     final_seat(moves + [move], taken, moves.size, seat)
       == final_seat(moves, taken, moves.size, seat)
-  } by {
-    later_move_is_ignored(moves, move, taken, moves.size, seat)
   }
 
   prove outcome_after(layout, moves + [move], taken, moves.size, wish)
     == outcome_after(layout, moves, taken, moves.size, wish)
 
   one_more_move(layout, moves + [move], taken, moves.size, wish)
-}
-
-proof fn later_move_is_ignored(moves: [Move], move: Move, taken: Set<Int>, count: Int, seat: Seat) {
-  require 0 <= count <= moves.size
-
-  claim final_seat(moves + [move], taken, count, seat) == final_seat(moves, taken, count, seat)
-
-  if count > 0 { later_move_is_ignored(moves, move, taken, count - 1, seat) }
 }
 
 // The index of the last move that's taken and involves `seat`, among the first `count`.
