@@ -114,6 +114,7 @@ Carl with Dee
 |-|-|
 | `Al with Bo` | They're table companions. |
 | `Al beside Bo`, or `next to` | They have neighboring chairs at one table. |
+| `Al beside Bo or Cy`, `Al with Bo, Cy or Di` | Any one of those choices will do. |
 | `Al opposite Bo`, or `across from` | They face each other across one table. |
 | `Al back to back with Bo` | Their chairs back onto each other. |
 | `Al apart from Bo` | They're at different tables, and not back to back. |
@@ -164,6 +165,23 @@ yourself. You can retype any or all of the others, and the sketch will show all 
 
 Check again afterward. That may find more, since one run never moves a guest twice.
 
+### Wishes with "or"
+
+After `with`, `beside` or `next to`, you can give two to six guests as choices:
+
+```
+Pip beside Mum or Dad
+Gus with Ann, Bob or Cat
+```
+
+Part them with commas or `or`, and put `or` before the last. It's one wish, which is met if any of
+its choices is. A suggestion may move its first guest or any choice, and may change which choice
+meets it, so Mum can go to another table while Pip still has Dad. If any of its guests is ambiguous,
+it's unclear, and none of them is moved.
+
+Choices can't follow `not`, or be in any other kind of wish, and no guest may be named twice. If the
+sketch has a guest called `Sam or Samuel`, those words mean that guest.
+
 ### Group moves
 
 If no single swap can safely grant a wish, `check` looks for a group move, such as taking a couple
@@ -208,6 +226,9 @@ Proved, for every input on which the command finishes:
   Telling one table from another in the drawing is only tested.
 - A wish to be apart is never met by seats that are at one table, or were found to be back to back.
   A wish to stay is met in just one chair. That this is the guest's own is only tested.
+- A wish with `or` is met just when at least one of its choices would be met as a wish by itself.
+  Reading its choices from the line is only tested, and so is that a name with "or" in it is still
+  read as one guest.
 - With, beside, opposite and back to back always go both ways.
 - Unless the wishes are refused, every line but a blank one or a comment gives at least one wish,
   and all that it gives reach the check. Finding where lines end, telling a comment from a wish,
@@ -233,6 +254,7 @@ safe group move, if it has one. The tests use:
 - hand-drawn and damaged sketches, evenly seated circles, tables that share sides, and doors in
   every part of a wall
 - names and labels with many kinds of punctuation
-- small generated weddings, where every group move is tried with every choice of the earlier
-  suggestions
-- a hall of 3,200 guests, and one of 304 in couples with 30 wishes that can't be granted
+- small generated weddings, with and without `or` in their wishes, where every swap and group move
+  is tried with every choice of the earlier suggestions
+- a hall of 3,200 guests, and one of 304 in couples with 30 wishes that can't be granted, each also
+  with wishes of six choices
