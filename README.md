@@ -210,44 +210,48 @@ retyped, or won't along with an earlier suggestion that has no such line.
 
 ## What's proved, and what's only tested
 
-Proved, for every input on which the command finishes:
+These rules are proved, for every input on which the command finishes:
 
-- Every name that was found gets exactly one seat or one entry among the ambiguous names, never
-  both. Finding the names and choosing their seats are only tested.
-- Each of those names is on exactly one place card, unless it's ambiguous or `empty`, and then it's
-  on none. The cards are numbered from 1 along the walk, with no gap. Each gets a row with the name
-  as it was typed. Putting the numbers in those rows, and joining the rows into the page, are only
-  tested.
-- The walk visits each table once, and never passes over a nearer table for a further one. It passes
-  each of a table's chairs once, in the order of their positions around it, and starts with the one
-  over a circle's middle if just one was found there. Finding the entrance, and measuring those
-  distances and positions, are only tested.
-- Seats at different tables never count as with, beside or opposite each other, in a wish either.
-  Telling one table from another in the drawing is only tested.
-- A wish to be apart is never met by seats that are at one table, or were found to be back to back.
-  A wish to stay is met in just one chair. That this is the guest's own is only tested.
-- A wish with `or` is met just when at least one of its choices would be met as a wish by itself.
-  Reading its choices from the line is only tested, and so is that a name with "or" in it is still
-  read as one guest.
+- Every name that was found gets exactly one seat or is listed once as ambiguous, never both.
+- Each seated guest gets exactly one place card, with the name as it was found. An ambiguous name or
+  an `empty` chair gets none. The cards are numbered from 1 along the walk, with no gap.
+- The walk visits each table once, and always goes on to the nearest one that's left. It passes each
+  chair once, in order around its table. If just one chair is over a circle's middle, it comes first.
+- Guests at different tables never count as with, beside or opposite each other, even in a wish.
 - With, beside, opposite and back to back always go both ways.
-- Unless the wishes are refused, every line but a blank one or a comment gives at least one wish,
-  and all that it gives reach the check. Finding where lines end, telling a comment from a wish,
-  splitting a line into its guests and what they want, and finding their seats are only tested.
-- Whichever of the suggested swaps and group moves you make, each one whole, each of those wishes
-  that was met still is, and each suggestion still grants what it would alone, which is at least one
-  wish. No chair is in two swaps. No suggestion moves the guest of an unclear wish, or uses a held
-  place. This takes the chairs to stay where they are, and stops where the verdicts and the swaps
-  are put into words.
+- A wish to be apart is never met by guests who are at one table, or were found to be back to back.
+- A wish to stay is met in just one chair. That it's the guest's own chair is only tested.
+- A wish with `or` is met just when at least one of its choices would be met as a wish by itself.
+- No line of wishes is dropped. Unless the list is refused, every line but a blank one or a comment
+  gives at least one wish, and all of its wishes reach the check.
+- You can take any of the suggested swaps and group moves, each one whole. Every wish that was met
+  stays met, and each suggestion still grants what it would alone, which is at least one wish. This
+  is about guests changing chairs, and not about retyping the sketch.
+- No chair is in two swaps. No suggestion uses a place that's held for an ambiguous name, or moves a
+  guest of an unclear wish.
 
-Checked on every run: that each suggestion without a `redraw` line fits, and that its wishes survive
-retyping its names, along with any of the other such suggestions. That check isn't proved. It's
+The proofs start from what the program has read, and stop before it prints. These steps are only
+tested, so a mistake in one could still give you a wrong answer:
+
+- Reading the sketch: finding the names, the tables and their shapes, the walls and the entrance,
+  measuring distances, and working out where each guest sits and faces, what they see, and who is
+  beside, opposite or back to back.
+- Reading the wishes: finding the lines and the comments, and each wish's guests, its choices and
+  what it asks. That includes finding all the guests of an unclear wish, and reading a name with "or"
+  in it as one guest.
+- Judging whether a wish is met, beyond the rules above, as for `at` and `sees`. The proof about
+  suggestions takes those verdicts as right.
+- Finding suggestions: that you get a swap whenever a safe one would help, and otherwise the best
+  safe group move, if there is one.
+- Printing: all that `seats` shows, the words for verdicts and suggestions, the cards' numbers and
+  layout on the page, and the exit codes.
+
+Retyping is checked on every run, but that check isn't proved. It looks at whether a suggestion's
+names fit and its wishes still hold, alone and along with the others that have no `redraw` line. It's
 tested by retyping names up to 22 columns wide and reading the sketch again, for every kind of wish
 and in cramped halls too. It can't cover a name that's typed somewhere other than this page says.
 
-Also only tested: the tables' shapes, the walls, which way guests face, who is beside, opposite or
-back to back, views, all that `seats` prints, the exit codes, which suggestions say to redraw, that
-a swap is found whenever a single safe one would help, and that a wish that's left gets the best
-safe group move, if it has one. The tests use:
+The tests use:
 
 - generated halls, which are compared with plain versions of the rules. They have circles in twelve
   styles, long tables with chairs on all sides, Us that open any way, and walls
