@@ -1373,3 +1373,68 @@ test "an unknown choice stops the check, and so do choices in another kind of wi
       }
   })
 }
+
+test "names that are lined up on the left are back to back, however long" with scenarios {
+  sketch = `
+    +------------------------------+
+    |              1               |
+    +------------------------------+
+      Jo                   Al
+      Great Aunt Margaret  Bob
+    +------------------------------+
+    |              2               |
+    +------------------------------+
+    `
+  wishes = `
+    Jo apart from Great Aunt Margaret
+    Jo apart from Bob
+    Jo, Al and Great Aunt Margaret stay
+    `
+  stdout = `
+    Wishes (4 of 5 met)
+      NOT MET  Jo apart from Great Aunt Margaret  at Table 1 and Table 2, back to back
+      met      Jo apart from Bob
+      met      Jo stay
+      met      Al stay
+      met      Great Aunt Margaret stay
+
+    No swap or group move helps without putting another wish at risk.
+
+    `
+  with_tool(() => {
+    expect check_wishes(sketch, wishes) == CommandResult { exit_code: 1, stdout }
+  })
+}
+
+test "so are names that are lined up on the right, even with a short one nearby" with scenarios {
+  sketch = `
+    +---------------------------------------------------+
+    |                         1                         |
+    +---------------------------------------------------+
+      Alexandra Richardson                      Di  Ann
+
+                       Flo  Reverend Thomas Greene   Ed
+    +---------------------------------------------------+
+    |                         2                         |
+    +---------------------------------------------------+
+    `
+  wishes = `
+    Flo back to back with Alexandra Richardson
+    Di back to back with Reverend Thomas Greene
+    Ann back to back with Ed
+    Di apart from Ed
+    Flo apart from Di
+    `
+  stdout = `
+    Wishes (5 of 5 met)
+      met  Flo back to back with Alexandra Richardson
+      met  Di back to back with Reverend Thomas Greene
+      met  Ann back to back with Ed
+      met  Di apart from Ed
+      met  Flo apart from Di
+
+    `
+  with_tool(() => {
+    expect check_wishes(sketch, wishes) == CommandResult { stdout }
+  })
+}
