@@ -212,3 +212,53 @@ test "the length of a name doesn't change who is behind it" {
     """
   expect related(sketch, :back_to_back) == "A{name}"
 }
+
+type Length = Int where 1 <= it <= 24
+type Slide = Int where 0 <= it <= 24
+
+// Two names, one over the other. The shorter is `slide` columns into the longer, or at its end.
+data Stack { upper: Length, lower: Length, slide: Slide }
+type Stacks = List<Stack> where 1 <= it.size <= 4
+
+// The two lines of names, which have a capital for their line and then a letter for their stack.
+fn stacked_names(stacks: [Stack]) -> List<Text> {
+  ["A", "B"].map(capital => {
+    var line = ""
+    for index, Stack { upper, lower, slide } in stacks {
+      length = if capital == "A" { upper } else { lower }
+      width = max(upper, lower)
+      name = capital + "wxyz"[index..index + 1].repeat(length)
+      line.add("  " + (" ".repeat(min(slide, width - length)) + name).pad_end(width + 1))
+    }
+
+    line
+  })
+}
+
+test "across an aisle, each name is back to back with the one under it, whatever their lengths" (
+  stacks: Stacks,
+  has_blank_line: Bool,
+) {
+  lines = stacked_names(stacks)
+  edge = "+{"-".repeat(lines[0].size)}+"
+  long_table = "{edge}\n|{" ".repeat(lines[0].size)}|\n{edge}"
+  aisle = lines.join(if has_blank_line { "\n\n" } else { "\n" })
+  (upper, lower) = (lines[0].words().list(), lines[1].words().list())
+  expect related("{long_table}\n{aisle}\n{long_table}", :back_to_back)
+    == List.filled_by(stacks.size, index => upper[index] + lower[index]).join(" ")
+}
+
+test "a name under a circle is back to back with the one under it, whatever their lengths" {
+  long = "Bartholomew Fox-Smythe"[..each(1, 5, 11, 22)]
+  (upper, lower) = each(("A", long), (long, "A"))
+  start = 24 + each(1..=7)
+  is_lined_up_left = each(true, false)
+  names = [upper, lower].map(name => {
+    if is_lined_up_left { " ".repeat(start) + name } else { name.pad_start(start + 1) }
+  })
+
+  circle = [" .-----.", "(       )", " '-----'"].map(line => " ".repeat(24) + line)
+  box = ["+-------+", "|       |", "+-------+"].map(line => " ".repeat(24) + line)
+  sketch = (circle + names + if each(true, false) { circle } else { box }).join("\n")
+  expect related(sketch, :back_to_back) == "A{long}"
+}
