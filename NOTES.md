@@ -48,6 +48,7 @@ Seats
 - At other tables, the next chair is beside you, even around a corner, unless it's over 20 columns along the edge or faces the opposite way. Opposite chairs have only table between them, and are within 6 columns or 1 row of straight across, or their names overlap.
 - Back to back means facing apart, with the table edges within 32 columns, the names within 3 rows, and no wall or table between, not even another arm of their own. That can happen inside a U, and those guests are companions, but never within a round table.
 - Names within 5 columns of each other are near enough to be beside or back to back, however long they are.
+- If one name is over another, they're straight behind each other at the columns that they share, so they're a closer match than names that share none. Of several that are over one name, the closest is the one whose chair is nearest to that name's middle.
 - Back to back, and opposite except at an evenly seated round table, pair the chairs that are each other's closest match. A tie counts for both.
 - A guest sees something if its middle is within 60 degrees of straight ahead, with no wall, line or other table that has chairs in the way. Everyone sees their own table, and no table hides a landmark that's on it.
 

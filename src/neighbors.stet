@@ -1,5 +1,5 @@
 // Works out which chairs are beside, opposite and back to back with each other.
-import ./geometry { angle_between, points_between, reverse_bearing }
+import ./geometry { Point, angle_between, points_between, reverse_bearing }
 import ./placement { Spot, Stance, has_stance }
 import ./plan { Plan, Seat }
 import ./room { Room }
@@ -207,11 +207,16 @@ fn halfway_pairs(
   pairs
 }
 
+// How far two chairs are from a perfect match. The closest match is the least.
+pub data Offset { amount: F64, tie_break: F64 = 0.0 }
+
+pub Offset is Ordered
+
 // How far two chairs are from being exactly opposite, or none if they aren't nearly so.
-pub fn offset_across(shared_table: Table, one: Spot, other: Spot) -> F64? {
+pub fn offset_across(shared_table: Table, one: Spot, other: Spot) -> Offset? {
   angle = angle_between(one.facing, other.facing)
   if shared_table.shape is :round {
-    return if angle >= across_angle { F64(180 - angle) } else { none }
+    return if angle >= across_angle { Offset { amount: F64(180 - angle) } } else { none }
   }
 
   (is_lined_up, offset) = if one.facing is 0 | 180 {
@@ -228,7 +233,7 @@ pub fn offset_across(shared_table: Table, one: Spot, other: Spot) -> F64? {
     return none
   }
 
-  F64(offset.abs())
+  Offset { amount: F64(offset.abs()) }
 }
 
 // Table edges that are more columns apart, or names that are more rows apart, leave an aisle.
@@ -260,7 +265,7 @@ pub fn are_rows_near(one: Spot, other: Spot) -> Bool {
 }
 
 // How far apart two chairs are, or none if they don't back onto each other.
-pub fn offset_behind(room: Room, one: Spot, other: Spot) -> F64? {
+pub fn offset_behind(room: Room, one: Spot, other: Spot) -> Offset? {
   if not are_rows_near(one, other) { return none }
 
   // Everyone at a round table faces its middle, even if their names share a point of its rim.
@@ -270,18 +275,42 @@ pub fn offset_behind(room: Room, one: Spot, other: Spot) -> F64? {
 
   is_close = (one.edge.x - other.edge.x).abs() <= back_to_back_columns
     or one.name_bounds.columns_to(other.name_bounds) <= touching_names
-  is_back_to_back = is_close
-    and has_back_to(one, other)
-    and has_back_to(other, one)
-    and room.has_floor_between(one.edge, other.edge)
-  if is_back_to_back { one.edge.distance_to(other.edge) } else { none }
+  if not is_close { return none }
+  distance = try backing_lines(room, one, other)
+    .filter(((start, end)) => {
+      has_back_to(one, start, end)
+        and has_back_to(other, end, start)
+        and room.has_floor_between(start, end)
+    })
+    .map(((start, end)) => start.distance_to(end))
+    .min()
+
+  // A long name may be over several others, and the one that's nearest its middle is closest.
+  Offset { amount: distance, tie_break: one.edge.distance_to(other.edge) }
 }
 
-fn has_back_to(spot: Spot, other: Spot) -> Bool {
-  angle_between(reverse_bearing(spot.facing), spot.edge.bearing_to(other.edge)) <= behind_angle
+// The lines along which two chairs may back onto each other. A chair that's over or under its table
+// is put at the middle of its name, but it could stand anywhere along it. So if one name is over
+// the other, there's also a line through the columns that they share.
+fn backing_lines(room: Room, one: Spot, other: Spot) -> List<(Point, Point)> {
+  (name, other_name) = (one.name_bounds, other.name_bounds)
+  if name.columns_to(other_name) > 0 or angle_between(one.facing, other.facing) <= 90 {
+    return [(one.edge, other.edge)]
+  }
+
+  x = (max(name.left, other_name.left) + min(name.right, other_name.right)) / 2
+  [(one.edge, other.edge), (slid_to(room, one, x), slid_to(room, other, x))]
 }
 
-data Candidate { pair: Pair, offset: F64 }
+fn slid_to(room: Room, spot: Spot, x: Int) -> Point {
+  if spot.is_at_side(room) { spot.edge } else { Point { ..spot.edge, x } }
+}
+
+fn has_back_to(spot: Spot, start: Point, end: Point) -> Bool {
+  angle_between(reverse_bearing(spot.facing), start.bearing_to(end)) <= behind_angle
+}
+
+data Candidate { pair: Pair, offset: Offset }
 
 // Keeps the pairs in which neither chair has a closer match. A tie keeps both.
 fn best_for_both(candidates: [Candidate]) -> List<Pair> {
@@ -289,7 +318,7 @@ fn best_for_both(candidates: [Candidate]) -> List<Pair> {
     any found in candidates { found.pair == pair }
   }
 
-  var best = Map<Seat, F64>()
+  var best = Map<Seat, Offset>()
   for Candidate { pair, offset } in candidates {
     for seat in [pair.one, pair.other] {
       edit least = best.get_or_insert(seat, offset)

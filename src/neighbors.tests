@@ -262,3 +262,21 @@ test "a name under a circle is back to back with the one under it, whatever thei
   sketch = (circle + names + if each(true, false) { circle } else { box }).join("\n")
   expect related(sketch, :back_to_back) == "A{long}"
 }
+
+test "a long name's closest match is the one that's nearest its middle, unless a wall parts them" {
+  sketch = `
+    +----------------------+
+    |                      |
+    +----------------------+
+      A       B        C
+
+      Bartholomew Fox Jr.
+    +----------------------+
+    |                      |
+    +----------------------+
+    `
+  expect related(sketch, :back_to_back) == "BBartholomew Fox Jr."
+  alone = sketch.replace("B        C", "")
+  expect related(alone, :back_to_back) == "ABartholomew Fox Jr."
+  expect related(alone.replace("\n\n", "\n{"=".repeat(24)}\n"), :back_to_back) == ""
+}

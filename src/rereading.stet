@@ -4,7 +4,7 @@
 // whether two chairs match, and then whether any third comes between them. So the third chairs can
 // be tried one at a time, and not in every combination.
 import ./neighbors {
-  Relation, are_halfway, are_rows_near, is_next_to, offset_across, offset_behind,
+  Offset, Relation, are_halfway, are_rows_near, is_next_to, offset_across, offset_behind,
 }
 import ./placement { Spot, has_stance }
 import ./plan { Plan, Seat }
@@ -129,7 +129,7 @@ fn Readings.are_closest(
   one: Reading,
   other: Reading,
   known: [Reading],
-  offset_of: fn(Spot, Spot) -> F64?,
+  offset_of: fn(Spot, Spot) -> Offset?,
 ) -> Bool? {
   offset = offset_of(one.spot, other.spot) else return false
   @does_none_intrude(plan, seats, one, other, known, third => {

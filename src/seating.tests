@@ -154,23 +154,42 @@ fn Model.offset_across(self, one: Int, other: Int) -> Int? {
   }
 }
 
-// This is the square of the distance between the two chairs.
-fn Model.offset_behind(self, one: Int, other: Int) -> Int? {
-  dx = @edge(other).x - @edge(one).x
-  dy = 2 * (@edge(other).y - @edge(one).y)
-  toward_other = degrees(F64(dx), F64(-dy))
-  is_behind = @name(one).rows_to(@name(other)) <= 3
-    and (dx.abs() <= 32 or @name(one).columns_to(@name(other)) <= 5)
-    and turn(@facings[one] + 180, toward_other) <= 45
-    and turn(@facings[other], toward_other) <= 45
+// This is the square of the distance between the two chairs, which is less if one name is over the
+// other, and then of that between the chairs as they were drawn.
+fn Model.offset_behind(self, one: Int, other: Int) -> (Int, Int)? {
+  drawn = (@edge(one), @edge(other))
+  is_near = @name(one).rows_to(@name(other)) <= 3
+    and ((drawn.0.x - drawn.1.x).abs() <= 32 or @name(one).columns_to(@name(other)) <= 5)
     and not (@are_together(one, other) and @table_of(one).shape is :round)
-    and @is_one_stretch_of_floor(one, other)
-  if is_behind { dx * dx + dy * dy } else { none }
+  if not is_near { return none }
+  var lines: List<(Point, Point)> = [drawn]
+  shared =
+    @name(one).top_row().map(at => at.x).filter(x => @name(other).left <= x <= @name(other).right)
+  if not shared.is_empty() and turn(@facings[one], @facings[other]) > 90 {
+    x = shared[(shared.size - 1) / 2]
+    ends = [one, other].map(chair => {
+      if @is_over_or_under(chair) { Point { x, y: @edge(chair).y } } else { @edge(chair) }
+    })
+
+    lines.push((ends[0], ends[1]))
+  }
+
+  behind = lines.filter(((start, end)) => {
+    toward_other = degrees(F64(end.x - start.x), F64(2 * (start.y - end.y)))
+    turn(@facings[one] + 180, toward_other) <= 45
+      and turn(@facings[other], toward_other) <= 45
+      and @is_one_stretch_of_floor(one, other, line_between(start, end))
+  })
+
+  (try behind.map(line => squared_length(line)).min(), squared_length(drawn))
+}
+
+fn squared_length(line: (Point, Point)) -> Int {
+  (line.1.x - line.0.x).pow(2) + (2 * (line.1.y - line.0.y)).pow(2)
 }
 
 // The line between two chairs may graze their own rims at its ends, and meets nothing else.
-fn Model.is_one_stretch_of_floor(self, one: Int, other: Int) -> Bool {
-  line = line_between(@edge(one), @edge(other))
+fn Model.is_one_stretch_of_floor(self, one: Int, other: Int, line: [Point]) -> Bool {
   first = line.find_where(at => not @table_of(one).covers(at)) else return false
   last = line.find_last_where(at => not @table_of(other).covers(at)) else return false
   line[first..last + 1].all(
@@ -187,7 +206,12 @@ fn line_between(start: Point, end: Point) -> List<Point> {
 }
 
 // Whether two chairs match, and neither has a closer match.
-fn are_closest(chairs: [Int], one: Int, other: Int, offset_of: fn(Int, Int) -> Int?) -> Bool {
+fn are_closest<T: Ordered + Plain>(
+  chairs: [Int],
+  one: Int,
+  other: Int,
+  offset_of: fn(Int, Int) -> T?,
+) -> Bool {
   offset = offset_of(one, other) else return false
   [one, other].all(chair => chairs.all(rival => {
     rival == chair or (offset_of(chair, rival) else offset) >= offset
