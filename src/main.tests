@@ -1438,3 +1438,74 @@ test "so are names that are lined up on the right, even with a short one nearby"
     expect check_wishes(sketch, wishes) == CommandResult { stdout }
   })
 }
+
+test "a swap at a circle's upper right says to redraw if retyping it would lose the wish"
+    with scenarios {
+  sketch = `
+                       Grace
+          Jo .-----. Bob
+           /         \
+          |     1     |
+           \         /
+          Di '-----'  Hugo
+               Flo
+    `
+  wishes = `
+    Hugo opposite Di
+    Grace, Jo, Di and Flo stay
+    `
+  stdout = `
+    Wishes (4 of 5 met)
+      NOT MET  Hugo opposite Di  both at Table 1
+      met      Grace stay
+      met      Jo stay
+      met      Di stay
+      met      Flo stay
+
+    Swaps that would help (take any or all)
+      Swap Hugo (Table 1) and Bob (Table 1)
+        grants: Hugo opposite Di
+        redraw: these names won't fit as drawn, so make room and check again
+
+    `
+  with_tool(() => {
+    expect check_wishes(sketch, wishes) == CommandResult { exit_code: 1, stdout }
+
+    // Here it would hide Ann.
+    expect check_wishes(sketch.replace("Grace", "Ann"), wishes.replace("Grace", "Ann")).stdout
+      .ends_with("grants: Hugo opposite Di\n{redraw}")
+  })
+}
+
+test "a long name at a circle's upper right runs away from it, and needs no redrawing"
+    with scenarios {
+  sketch = `
+                   Ann
+             Jo  .-----. Bob
+               /         \
+              |     1     |
+               \         /
+      Nathaniel  '-----'  Cy
+                   Flo
+    `
+  wishes = `
+    Nathaniel beside Ann
+    Ann, Jo, Flo, Cy stay
+    `
+  stdout = `
+    Wishes (4 of 5 met)
+      NOT MET  Nathaniel beside Ann  both at Table 1
+      met      Ann stay
+      met      Jo stay
+      met      Flo stay
+      met      Cy stay
+
+    Swaps that would help (take any or all)
+      Swap Nathaniel (Table 1) and Bob (Table 1)
+        grants: Nathaniel beside Ann
+
+    `
+  with_tool(() => {
+    expect check_wishes(sketch, wishes) == CommandResult { exit_code: 1, stdout }
+  })
+}
