@@ -450,3 +450,82 @@ test "retyping may lose one choice of a wish with \"or\", so long as another is 
   expect is_accepted(sketch, "Cy beside Alexandria Montague or Al", swap)
   expect not is_accepted(sketch, "Cy beside Di or Alexandria Montague", swap)
 }
+
+// Outlines whose lines step in by more than one column, so that a name at a side can be over or
+// under the rim too. Some are lopsided, and some close by a gap.
+const flat_outlines = `
+     .-----.       _.---._         ___        .--.         .-------.
+   /         \   .'       '.    .-'   '-.    /    '--.    /         \
+  |           | |           | (           ) |         \  /           \
+   \         /   '._     _.'    '-.___.-'    \        |  '-.       .-'
+     '-----'        '---'                     '------'      '-----'
+  `
+
+// A name that's typed beside line `y` of an outline, `gap` columns from its rim.
+data SideName { y: Int, is_east: Bool, gap: Int, name: Text }
+
+// The outline has a guest over it, who may be hidden, and its names keep the end that's next to it.
+fn typed_beside(outline: [Text], heading: Str, names: [SideName]) -> Text {
+  var lines = outline.map(line => " ".repeat(30) + line)
+  for SideName { y, is_east, gap, name } in names {
+    rim = lines[y].trim_start()
+    lines[y] = if is_east {
+      lines[y] + " ".repeat(gap) + name
+    } else {
+      (name + " ".repeat(gap)).pad_start(lines[y].size - rim.size) + rim
+    }
+  }
+
+  "{heading}\n{lines.join("\n")}"
+}
+
+test "beside any outline, just the moves that can't be retyped say to redraw" (seed: u64) {
+  var rng = random.stream(seed, each(0..20))
+  starts = [0, 14, 28, 42, 55, 69]
+  style = rng.below(5)
+  outline: List<Text> = flat_outlines.lines()
+    .map(line => "{line.pad_end(69)[starts[style]..starts[style + 1]].trim_end()}")
+    .filter(line => not line.is_empty())
+  heading = " ".repeat(rng.between(26, 50)) + "Zelda"
+  var names = List<SideName>()
+  for y in 0..outline.size {
+    for is_east in [false, true] {
+      name = "ABCDEFGHIJ"[names.size..][..1] + "x".repeat(rng.below(9))
+      if rng.below(3) > 0 {
+        names.push(SideName { y, is_east, gap: rng.between(1, 2), name })
+      }
+    }
+  }
+
+  if names.size < 2 { return }
+  seating = Plan(read_room(typed_beside(outline, heading, names)))
+  expect seating.room.tables.map(found => found.shape) == [:round]
+  wishes = List.filled_by(4, _ => {
+    rng.sample(names, 2).map(typed => typed.name).join([" beside ", " opposite "][rng.below(2)])
+  })
+
+  // Couples leave few single swaps, and so call for group moves.
+  all_wishes = if rng.below(2) == 0 { wishes[..1] + couples_in(seating) } else { wishes }
+  is_heading_seated = seating.seats().any(seat => seating.label(seat) == "Zelda")
+  asked = if is_heading_seated { all_wishes + ["Zelda stays"] } else { all_wishes }
+  advice = checked(seating, asked)
+  for index, suggestion in printed_in(advice) {
+    var after = copy names
+    for line in suggestion.swaps {
+      ends = [line.cut(' ').0, line.split_text(") and ").list()[1].cut(' ').0].map(name => {
+        names.find_where(typed => typed.name == name) else panic("a guest is moved")
+      })
+
+      after[ends[0]].name = names[ends[1]].name
+      after[ends[1]].name = names[ends[0]].name
+    }
+
+    reread = Plan(read_room(typed_beside(outline, heading, after)))
+    met = lines_after(checked(reread, asked), "met ")
+    is_kept = (lines_after(advice, "met ") + suggestion.grants).all(wish => met.has(wish))
+      and reread.ambiguities == seating.ambiguities
+
+    // A later move may also say to redraw because of an earlier one.
+    if index == 0 or not is_kept { expect suggestion.says_to_redraw == not is_kept }
+  }
+}
