@@ -58,6 +58,7 @@ Wishes and swaps
 - `or` may be in any case. A choice's own name may have "or" or a comma in it. If the choices can be split into guests in several ways, the earlier names are as long as they can be.
 - A line with `or` can't be read if it has an unknown choice, more than six, a guest twice, or no `or` before the last, or if the choices come after `not` or in another kind of wish. So `Mum and Dad beside Dad or Pip` is refused, since Dad's own wish names him twice.
 - The row of a wish with `or` that isn't met ends with its first guest's table, and the way that they face.
+- For retyping, a name that's on any of a circle's lines is at its side, even if it's over or under the rim as well.
 - A swap also says to redraw if its retyped name would uncover one that's hidden from its table, or would be read as a different name.
 - Of two swaps that can each be retyped, but not together, the later says to redraw. Landmarks and stray marks count as the drawing.
 - Earlier wishes get first pick of swaps. The best swap grants the most wishes, then stays at one table, then uses an empty chair, and then is shortest.

@@ -7,6 +7,7 @@ import ./placement { Placement, Spot, Stance, could_hide, has_stance, place }
 import ./plan { Plan, Seat }
 import ./rereading { Reading, Readings }
 import ./swaps { Move }
+import ./tables { Table }
 import ./views { has_view }
 import ./wishes { Layout, Wish }
 
@@ -165,7 +166,7 @@ fn retyped_bounds(plan: Plan, spot: Spot, width: Int) -> Bounds {
   left = if width == name.width() {
     name.left
   } else if spot.is_at_side(plan.room) {
-    if name.left > spot.edge.x { name.left } else { name.right - width }
+    if is_right_of(near, spot) { name.left } else { name.right - width }
   } else if near.shape is not :round {
     spot.edge.x - width / 2
   } else if [Stance.over, :under].any(stance => has_stance(near, spot, stance)) {
@@ -175,6 +176,14 @@ fn retyped_bounds(plan: Plan, spot: Spot, width: Int) -> Bounds {
   }
 
   Bounds { ..name, left, right: left + width }
+}
+
+// Whether a name at a table's side has the table on its left. At a circle, the chair's own point of
+// the rim can't tell us, since that may be over or under the name.
+fn is_right_of(near: Table, spot: Spot) -> Bool {
+  name = spot.name_bounds
+  if spot.edge.y == name.top { return spot.edge.x < name.left }
+  near.surface.any(at => at.y == name.top and at.x < name.left)
 }
 
 // Whether a name stays clear of the drawing, and of the names across an aisle, however short those
