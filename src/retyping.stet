@@ -223,12 +223,12 @@ fn Retyping.keeps(self, plan: Plan, layout: Layout, wish: Wish, added: Move) -> 
   var choices: List<List<Move>> = [[]]
   for move in moves { choices.append(choices.map(taken => taken + [move])) }
 
-  // A choice settles how all of a group move's chairs are read, and not only its guests' two.
-  grouped = moves.keys().filter(move => move.is_group()).flat_map(move => move.seats())
+  // A choice settles how all of its moves' chairs are read, and not only the wish's guests' own.
+  settled = moves.keys().flat_map(move => move.seats())
   choices.all(taken => {
     is_promised = layout.meets(wish) or taken.any(move => move.grants(layout, wish))
     not is_promised
-      or @is_read_as_met(plan, wish, taken, grouped.map(seat => @reading(plan, seat, taken)))
+      or @is_read_as_met(plan, wish, taken, settled.map(seat => @reading(plan, seat, taken)))
   })
 }
 

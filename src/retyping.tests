@@ -529,3 +529,14 @@ test "beside any outline, just the moves that can't be retyped say to redraw" (s
     if index == 0 or not is_kept { expect suggestion.says_to_redraw == not is_kept }
   }
 }
+
+test "a swap's two names are never read with only one of them retyped" {
+  sketch = `
+    Zelda
+          A  ___ Bartlet
+      Cyd .-'   '-.
+        (           )  Dora
+     Eve  '-.___.-' Florence
+    `
+  expect is_accepted(sketch, "Cyd beside Zelda", [("A", "Cyd")])
+}
