@@ -1509,3 +1509,75 @@ test "a long name at a circle's upper right runs away from it, and needs no redr
     expect check_wishes(sketch, wishes) == CommandResult { exit_code: 1, stdout }
   })
 }
+
+test "a name that begins with an aside or an apostrophe gets one card, as typed" with scenarios {
+  input = `
+       Ann   "Big" Jim   (Aunt) Jo   'Iolani   “Doc” Lee
+     +---------------------------------------------------+
+     |                         1                         |
+     +---------------------------------------------------+
+    `
+  stdout = `
+    Table 1 (long, 5 guests)
+      1.  Ann        faces south
+      2.  "Big" Jim  faces south
+      3.  (Aunt) Jo  faces south
+      4.  'Iolani    faces south
+      5.  “Doc” Lee  faces south
+
+    `
+  with_tool(() => {
+    expect run_command("cards -", input: input) == CommandResult { stdout }
+  })
+}
+
+test "a wish can name such a guest, and a circle keeps its brackets" with scenarios {
+  sketch = `
+                 Ann
+               .-----.
+    (Aunt) Jo ( Roses ) "Big" Jim
+               '-----'
+                 Flo
+    `
+  wishes = `
+    (Aunt) Jo opposite "Big" Jim
+    "Big" Jim and Flo at Roses
+    Ann beside "Big" Jim
+    `
+  stdout = `
+    Wishes (4 of 4 met)
+      met  (Aunt) Jo opposite "Big" Jim
+      met  "Big" Jim at Roses
+      met  Flo at Roses
+      met  Ann beside "Big" Jim
+
+    `
+  with_tool(() => {
+    expect check_wishes(sketch, wishes) == CommandResult { stdout }
+  })
+}
+
+// Each "␣" stands for a wide space.
+test "a name gets one card whatever its aside opens with, or with a wide space" with scenarios {
+  input = `
+       Robert ("Bob") Smith   Jo (🌱 vegan)   Al ( child )
+     +-----------------------------------------------------+
+     |                          1                          |
+     +-----------------------------------------------------+
+       Jan „Bo” Nowak   山田␣太郎␣␣Di (*veg)
+    `
+  stdout = `
+    Table 1 (long, 6 guests)
+      1.  Robert ("Bob") Smith  faces south
+      2.  Jo (🌱 vegan)         faces south
+      3.  Al ( child )          faces south
+      4.  Di (*veg)             faces north
+      5.  山田␣太郎            faces north
+      6.  Jan „Bo” Nowak        faces north
+
+    `
+  with_tool(() => {
+    expect run_command("cards -", input: input.replace("␣", "\u{3000}"))
+      == CommandResult { stdout: stdout.replace("␣", "\u{3000}") }
+  })
+}
