@@ -4,7 +4,7 @@
 None.
 
 ## Rules that must always hold
-1. Every name gets exactly one seat, or is reported as ambiguous.
+1. Every name gets exactly one seat, or is reported as ambiguous. That goes for a name with an aside in round brackets or quotes, anywhere in it, which is printed as typed.
 2. Guests who sit back to back at different tables never count as table companions. Nor do any guests at two labeled tables, even if the tables touch.
 3. A suggested swap or group move never breaks a wish that was already met, whichever of the other suggestions I take, each one whole. If none of those that I take says to redraw, I can retype them as README.md says, and the sketch shows all that was promised.
 4. Each suggestion that I take grants the wishes that it says it will, whichever others I take.
@@ -20,7 +20,10 @@ Text
 - Files are UTF-8. Tabs stop every 8 columns, wide characters take two, and a row is as tall as two columns.
 - Names match whatever their case, spacing or style of apostrophe. Accents count.
 - A name with "&", ",", "/" or "and", or with "+" before a word, reads as two people. "Tom + 1" and "Sam (cousin)" are one guest each.
-- Any dash or apostrophe, and an aside in brackets or quotes, is part of a name. A bar, a star or a semicolon parts two names.
+- Any dash or apostrophe, and an aside in round brackets or quotes, is part of a name, wherever it is. Outside an aside, a bar, a star or a semicolon parts two names.
+- Brackets or quotes around a whole name or label are left out. So are those around nothing but a line, as in the drawn chair `(_)`, and quotes around nothing but punctuation.
+- A pair of brackets or quotes draws a table if an outline goes on from both of them, above and below. A line that runs past them doesn't count. Brackets with a space or no words just inside need only one such curve, and any mark on the other side.
+- One space of any kind, even a wide one, is inside a name. A tab parts two names.
 
 Tables
 - A gap of one column in an outline is closed. A wider one, or a label typed into the outline, leaves it open.

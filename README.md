@@ -46,7 +46,10 @@ was lost.
   fixed-width font. It may have a one-line label inside, without square brackets.
 - Shapes that share sides are one table if at most one of them holds writing. If two or more do,
   each stands alone, as a table, or as a landmark if it holds only bracketed words.
-- Type each name on one line, next to its chair. Put two or more spaces between names.
+- Type each name on one line, next to its chair. Put two or more spaces between names. A wide space
+  counts as one.
+- A name may have an aside in round brackets or quotes anywhere in it, as `"Big" Jim` and
+  `Jo (🌱 vegan)` do. Type it the same way in the wishes.
 - Type `empty` for a spare chair.
 - Put anything that isn't a guest in square brackets, such as a title, `[Band]` or `[Entrance]`.
 - For a doorway, type `[Entrance]` or `[Door]` into the wall, with nothing else but spaces in the

@@ -324,14 +324,14 @@ test "of two swaps that each fit, but not together, the later says to redraw" wi
 test "a swap says to redraw if a name would be read differently in its new place" with scenarios {
   sketch = `
     +---+                  +---+
-    |   | Ann  *           |   |
+    |   | Ann  * *         |   |
     | T | Bob              | U | Sam (veg)
-    |   | Cyd  *           |   |
+    |   | Cyd  * *         |   |
     +---+                  +---+
     `
   wishes = "Ann and Cyd stay\nSam (veg) at T"
 
-  // Between the stars, the aside's bracket would be taken for the side of a shape.
+  // Between the stars, the aside's brackets would be taken for the sides of a shape.
   with_tool(() => {
     expect check_wishes(sketch, wishes).stdout.ends_with(redraw)
     expect check_wishes(sketch.replace("*", " "), wishes).stdout.ends_with("Sam (veg) at T\n")

@@ -1,5 +1,6 @@
 // Tells a sketch's writing from its drawing.
 import unicode
+import ./asides { aside_at, draws_line, enclosure_of }
 import ./geometry { Bounds, Point }
 import ./grid { Grid }
 
@@ -46,18 +47,68 @@ pub fn find_phrases(grid: Grid) -> List<Phrase> {
 
 fn landmark_at(grid: Grid, start: Point) -> Phrase? {
   if grid.glyph(start) != '[' { return none }
-  right = try find_closing(grid, start, ']', glyph => glyph != '[')
+  right = try landmark_end(grid, start)
   text = grid.text(start.y, start.x, right)
   name = unicode.trim(text.trim_prefix("[").trim_suffix("]"))
   if not name.char_list().any(glyph => is_letter(glyph)) { return none }
   Phrase { text: name, bounds: span(start, right), is_landmark: true }
 }
 
+fn landmark_end(grid: Grid, open: Point) -> Int? {
+  for x in open.x + 1..grid.width(open.y) {
+    glyph = grid.glyph(Point { ..open, x })
+    if glyph == ']' { return x }
+    if glyph == '[' { return none }
+  }
+
+  none
+}
+
 fn words_at(grid: Grid, start: Point) -> Phrase? {
-  if not is_letter(grid.glyph(start)) { return none }
+  end = if is_letter(grid.glyph(start)) {
+    phrase_end(grid, start)
+  } else {
+    try end_from_mark(grid, start)
+  }
+
+  Phrase { text: grid.text(start.y, start.x, end.x - 1), bounds: span(start, end.x - 1) }
+}
+
+// The point after a phrase that begins with an aside, as in `"Big" Jim`, or with an apostrophe.
+fn end_from_mark(grid: Grid, start: Point) -> Point? {
+  kind = try enclosure_of(grid.glyph(start))
+  is_single_quote = kind is :single_quotes
+  if is_single_quote and draws_line(grid.glyph(start.shifted(-1, 0))) { return none }
+  aside = aside_at(grid, start) else {
+    is_in_word =
+      is_single_quote and is_letter(grid.glyph(grid.after(start))) and not is_lone_side(grid, start)
+    return if is_in_word { phrase_end(grid, grid.after(start)) } else { none }
+  }
+
+  // Marks that are around the whole of a name or a label aren't part of it.
+  rest = grid.after(aside.close)
+  end = phrase_end(grid, rest)
+  has_more = List.filled_by(end.x - rest.x, dx => rest.shifted(dx, 0)).any(at => {
+    is_letter(grid.glyph(at)) or (aside.has_words and aside_at(grid, at) is not none)
+  })
+
+  if has_more { end } else { none }
+}
+
+// Whether an apostrophe draws a circle's side, though a name touches it.
+fn is_lone_side(grid: Grid, at: Point) -> Bool {
+  is_table_side(grid, at, [-1, 0, 1]) and at.around().any(next => {
+    grid.glyph(next) is '.' | ':' | '|' | '/' | '\\'
+      and [at.shifted(-1, 0), at.shifted(-2, 0), next.shifted(-1, 0), next.shifted(1, 0)].all(
+        beside => grid.glyph(beside) == ' '
+      )
+  })
+}
+
+fn phrase_end(grid: Grid, start: Point) -> Point {
   var next = start
   while continuation(grid, next) is some(columns) { next = next.shifted(columns, 0) }
-  Phrase { text: grid.text(start.y, start.x, next.x - 1), bounds: span(start, next.x - 1) }
+  next
 }
 
 // How many columns from `at` on belong to the phrase before it, or none if the phrase has ended.
@@ -65,22 +116,27 @@ fn continuation(grid: Grid, at: Point) -> Int? {
   glyph = grid.glyph(at)
   if is_letter(glyph) { return 1 }
 
-  // These end "Jr." and "Chris'", but before a line they're the corner of a round table.
+  // These end "Jr." and "Chris'".
   if glyph is '.' | ',' or is_apostrophe(glyph) {
-    is_corner = grid.glyph(at.shifted(1, 0)) is '-' | '_' | '=' | '~' | '.' | '\''
-      and not is_letter(grid.glyph(at.shifted(2, 0)))
-    return if is_corner { none } else { 1 }
+    return if is_corner(grid, at) { none } else { 1 }
   }
 
   start = past_space(grid, at)
-  if is_letter(grid.glyph(start)) { return 1 }
-  (try (aside_end(grid, start) else link_end(grid, start))).x - at.x
+  if is_letter(grid.glyph(start)) { return start.x - at.x }
+  (try (aside_at(grid, start).map(aside => grid.after(aside.close)) else link_end(grid, start))).x
+    - at.x
+}
+
+// Before a line, a dot or a quote is the corner of a round table.
+pub fn is_corner(grid: Grid, at: Point) -> Bool {
+  grid.glyph(at.shifted(1, 0)) is '-' | '_' | '=' | '~' | '.' | '\''
+    and not is_letter(grid.glyph(at.shifted(2, 0)))
 }
 
 // Where the next word starts, if `mark` links it to the last one, as in "Jo-Ann" or "Ed + 1".
 fn link_end(grid: Grid, mark: Point) -> Point? {
   word = past_space(grid, grid.after(mark))
-  if not is_letter(grid.glyph(word)) { return none }
+  if not (is_letter(grid.glyph(word)) or aside_at(grid, word)?.has_words == true) { return none }
   touches_last = grid.glyph(mark.shifted(-1, 0)) != ' '
   touches_next = word == grid.after(mark)
   is_link = match grid.glyph(mark) {
@@ -97,64 +153,34 @@ fn link_end(grid: Grid, mark: Point) -> Point? {
   if is_link { word } else { none }
 }
 
-// The point after an aside that starts at `open`, as in `Sam (cousin)` or `Rob "Bo" Lee`.
-fn aside_end(grid: Grid, open: Point) -> Point? {
-  opening = grid.glyph(open)
-  closing: Char = match opening {
-    '(' => ')'
-    '（' => '）'
-    '"' => '"'
-    '“' => '”'
-    '„' => '“'
-    '«' => '»'
-    else => return none
-  }
-
-  inside = grid.after(open)
-  first = grid.glyph(inside)
-  if not (is_letter(first) or first == '+') { return none }
-  is_by_aside = [-1, 1].any(dy => grid.glyph(open.shifted(1, dy)) is '(' | ')' | '（' | '）')
-  if is_table_side(grid, open, [1]) and not is_by_aside { return none }
-  x = try find_closing(grid, inside, closing, glyph => {
-    glyph != opening and glyph is not ('|' | '\\' | '(' | '[' | '\t' | '\u{2500}'..='\u{259f}')
-  })
-
-  grid.after(Point { ..open, x })
-}
-
 // Whether an outline goes on both above and below a mark, from one of these columns to its right.
 // A line that runs past the mark doesn't count, since a name may lie between a wall and a table.
-fn is_table_side(grid: Grid, mark: Point, columns: [Int]) -> Bool {
+pub fn is_table_side(grid: Grid, mark: Point, columns: [Int]) -> Bool {
   [-1, 1].all(dy => {
     columns.any(dx => could_be_stroke(grid, mark.shifted(dx, dy)))
       and not [-3, -2, -1, 0, 1, 2, 3].all(dx => could_be_stroke(grid, mark.shifted(dx, dy)))
   })
 }
 
-// A mark with words close on both its sides is likelier to be part of a name.
+// A mark with words close on both its sides is likelier to be part of a name, and so is a bracket
+// or a quote that opens one.
 fn could_be_stroke(grid: Grid, at: Point) -> Bool {
   is_in_name = [-1, 1].all(way => [1, 2].any(dx => is_letter(grid.glyph(at.shifted(way * dx, 0)))))
+    or (enclosure_of(grid.glyph(at)) is not none and is_letter(grid.glyph(at.shifted(1, 0))))
   not (grid.glyph(at).is_space() or is_letter(grid.glyph(at)) or is_in_name)
 }
 
-fn past_space(grid: Grid, at: Point) -> Point { at.shifted(Int(grid.glyph(at) == ' '), 0) }
-
-fn find_closing(grid: Grid, open: Point, closing: Char, may_enclose: fn(Char) -> Bool) -> Int? {
-  for x in open.x + 1..grid.width(open.y) {
-    glyph = grid.glyph(Point { x, y: open.y })
-    if glyph == closing { return x }
-    if not may_enclose(glyph) { return none }
-  }
-
-  none
+// A wide space is one space, though it takes two columns.
+fn past_space(grid: Grid, at: Point) -> Point {
+  if grid.glyph(at) == ' ' { grid.after(at) } else { at }
 }
 
 // Nobody draws with "?" or "&", so they count as writing.
-fn is_letter(glyph: Char) -> Bool {
+pub fn is_letter(glyph: Char) -> Bool {
   unicode.is_letter(glyph) or unicode.is_digit(glyph) or glyph is '?' | '&'
 }
 
-fn is_apostrophe(glyph: Char) -> Bool {
+pub fn is_apostrophe(glyph: Char) -> Bool {
   glyph is '\'' | '’' | '‘' | '´' | '`' | 'ʼ' | 'ʻ' | '′' | '׳'
 }
 

@@ -4,25 +4,49 @@ fn found(sketch: Str) -> Text {
 }
 
 test found {
-  ""                                    => ""
-  "Aunt May  Bo\tCy"                    => "Aunt May;Bo;Cy"
-  "Annabel\tBo"                         => "Annabel;Bo"
-  "Al | Table #1 |Bo"                   => "Al;Table #1;Bo"
-  "Mary-Jo O'Neil  Dr. J.R. Lee Jr.|"   => "Mary-Jo O'Neil;Dr. J.R. Lee Jr."
-  "Al.---.Bo  Cy '---' Di"              => "Al;Bo;Cy;Di"
-  `Sam (cousin)  Rob "Bo" Lee  Al's +1` => `Sam (cousin);Rob "Bo" Lee;Al's +1`
-  "Al(veg)  Bo (+1)  Cy “Big C”"        => "Al(veg);Bo (+1);Cy “Big C”"
-  "| 1: Kids |  | 2 - Work |"           => "1: Kids;2 - Work"
-  "Al “Bo  Cy “Di”"                     => "Al;Bo;Cy “Di”"
-  "Al (Bo | Cy)"                        => "Al;Bo;Cy"
-  "Al ( Roses ) Bo"                     => "Al;Roses;Bo"
-  "Zoë  李明  प्रिया"                    => "Zoë;李明;प्रिया"
-  "Al [ Dance floor ] [] [Bo"           => "Al;<Dance floor>;Bo"
+  ""                                         => ""
+  "Aunt May  Bo\tCy"                         => "Aunt May;Bo;Cy"
+  "Annabel\tBo"                              => "Annabel;Bo"
+  "Al | Table #1 |Bo"                        => "Al;Table #1;Bo"
+  "Mary-Jo O'Neil  Dr. J.R. Lee Jr.|"        => "Mary-Jo O'Neil;Dr. J.R. Lee Jr."
+  "Al.---.Bo  Cy '---' Di"                   => "Al;Bo;Cy;Di"
+  `Sam (cousin)  Rob "Bo" Lee  Al's +1`      => `Sam (cousin);Rob "Bo" Lee;Al's +1`
+  "Al(veg)  Bo (+1)  Cy “Big C”"             => "Al(veg);Bo (+1);Cy “Big C”"
+  "| 1: Kids |  | 2 - Work |"                => "1: Kids;2 - Work"
+  "Al “Bo  Cy “Di”"                          => "Al;Bo;Cy “Di”"
+  "Al (Bo | Cy)"                             => "Al (Bo | Cy)"
+  "Al ( child ) Bo"                          => "Al ( child ) Bo"
+  `(Al)  "Bo"  ( Cy )  'Di'  " Ed "  " Fi "` => "Al;Bo;Cy;Di';Ed;Fi"
+  `"Al" (veg)  (Great) (Aunt) Jo  Cy - (veg)` => `"Al" (veg);(Great) (Aunt) Jo;Cy - (veg)`
+  "'Iolani  Chris'  'Ana '---'Cy"            => "'Iolani;Chris';'Ana;Cy"
+  `Al (_) Bo  Cy '***' Di  Ed "---" Fi`      => "Al;Bo;Cy;Di;Ed;Fi"
+  "Al\u{3000}Bo\u{3000}\u{3000}Cy \u{3000}Di" => "Al\u{3000}Bo;Cy;Di"
+  "Zoë  李明  प्रिया"                         => "Zoë;李明;प्रिया"
+  "Al [ Dance floor ] [] [Bo"                => "Al;<Dance floor>;Bo"
 }
 
 test "brackets between a table's top and bottom are its sides" {
   expect found("    .---.\nAl (Roses) Bo\n    '---'") == "Al;Roses;Bo"
+  expect found("    .-----.\nAl ( Roses ) Bo\n    '-----'") == "Al;Roses;Bo"
+  expect found("---------------\nAl ( Roses ) Bo\n    '-----'") == "Al;Roses;Bo"
   expect found("Al (veg)\nBo (veg)\nCy (veg)") == "Al (veg);Bo (veg);Cy (veg)"
+}
+
+test "an aside doesn't run on through a table, or take in its rim" {
+  expect found("       +-----+\nAl (Bo | Cy) |\n       +-----+") == "Al;Bo;Cy"
+  expect found("         .-.\n'Iolani ( 1 ) Chris'\n         '-'") == "'Iolani;1;Chris'"
+  expect found("  (       )\nAl '--1--' Bo") == "Al;1;Bo"
+  expect found(".   .\n'   'Al\n '-'") == "Al"
+}
+
+test "marks in the names above and below aren't a table's rim" {
+  names = each(
+    ["»veg!« Al", "Bo (+1)", `("Cy") Di`],
+    ["「...Al」 Bo", `"+1" Cy`, "«...Di» Ed"],
+    ["Al (🌱)", "Bo (veg)", "Cy (🌱)"],
+    [`"Big" Jim`, "'Iolani", "(Aunt) Jo"],
+  )
+  expect found(names.join("\n")) == names.join(";")
 }
 
 test "a phrase knows its columns" {

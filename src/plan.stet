@@ -1,5 +1,6 @@
 // The seating plan that a sketch shows: a chair or a doubt for each of its names.
 import unicode
+import ./asides { enclosure_of }
 import ./phrases { name_key }
 import ./placement { Doubt, Placement, Spot, has_stance, place }
 import ./room { Room }
@@ -99,7 +100,8 @@ fn adds_name(key: Str) -> Bool {
   (before, some(after)) = key.cut('+') else return false
   before.char_list().last() is some(last)
     and (last == ' ' or unicode.is_letter(last))
-    and after.trim().char_list().first() is some(next)
+    and after.char_list().first_where(glyph => glyph != ' ' and enclosure_of(glyph) is none)
+      is some(next)
     and unicode.is_letter(next)
 }
 

@@ -120,7 +120,7 @@ test "a name gets one seat with a dot, a note or a number in it" {
 }
 
 test "two names that are joined are reported, however that's spaced" {
-  plan = plan_with("Al{each("", " ")}{each("/", "+", "&")}{each("", " ")}Bo")
+  plan = plan_with("Al{each("", " ")}{each("/", "+", "&")}{each("", " ")}{each("Bo", `"Big" Bo`)}")
   expect plan.ambiguities == [Ambiguity { name: 0, reason: :several_guests }]
 }
 
