@@ -1581,3 +1581,56 @@ test "a name gets one card whatever its aside opens with, or with a wide space" 
       == CommandResult { stdout: stdout.replace("␣", "\u{3000}") }
   })
 }
+
+test "a label's underline, stars and emoji don't change its table" with scenarios {
+  input = `
+              Ann
+           .-------.
+     Flo  /         \  Bob
+         |   Roses   |
+      Ed  \  -----  /  Cy
+           '-------'
+              Di
+
+
+
+              Gus
+           .-------.
+     Jan  (**Pinks**)  Hal
+           '-------'
+              Ivy
+
+
+
+              Kim
+        +-------------+
+        |   🌹🌹🌹    |
+        |   Lilies    |
+        |   ======    |
+        +-------------+
+              Lee
+    `
+  stdout = `
+    Roses (round, 6 guests)
+      Ann  faces south  beside Bob and Flo; opposite Di
+      Bob  faces west   beside Ann and Cy; opposite Ed
+      Cy   faces west   beside Bob and Di; opposite Flo
+      Di   faces north  beside Cy and Ed; opposite Ann
+      Ed   faces east   beside Di and Flo; opposite Bob
+      Flo  faces east   beside Ed and Ann; opposite Cy
+
+    Pinks (round, 4 guests)
+      Gus  faces south  beside Hal and Jan; opposite Ivy
+      Hal  faces west   beside Gus and Ivy; opposite Jan
+      Ivy  faces north  beside Hal and Jan; opposite Gus
+      Jan  faces east   beside Ivy and Gus; opposite Hal
+
+    Lilies (long, 2 guests)
+      Kim  faces south  opposite Lee
+      Lee  faces north  opposite Kim
+
+    `
+  with_tool(() => {
+    expect run_command("seats -", input: input) == CommandResult { stdout }
+  })
+}
