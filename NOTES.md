@@ -14,6 +14,7 @@ None.
 8. If a safe group move would grant a wish that has no suggestion yet, I'm offered one, with as few swaps as will do.
 9. A wish with `or` is met just when at least one of its choices would be met as a wish by itself. Rules 3 and 4 are about the whole wish, so the choice that meets it may change.
 10. A line that can be read without choices is read that way, even if a guest's name has "or" in it.
+11. Ornaments around a label never change an answer.
 
 ## Other rules
 Text
@@ -27,7 +28,9 @@ Text
 
 Tables
 - A gap of one column in an outline is closed. A wider one, or a label typed into the outline, leaves it open.
-- Stars, dashes, emoji and the like around a label are ornaments, and no part of the table's name or outline.
+- Stars, dashes, emoji and the like over, under or beside a label are ornaments, and are read as spaces. So is an aside with no words at either end of it, as in `(*) Roses (*)`.
+- A line that joins a table's two sides is no ornament. Nor is a bar that runs from its top to its bottom, or a mark that's drawn there as its sides are.
+- A ring all around a label is an ornament, unless it has a bar, a slash, a round bracket or the table's own mark in it. Then it's a shape inside the table.
 - A shape with another inside it is a room's wall. One that holds only bracketed words is a landmark.
 - Where shapes that share sides stand alone, a blank one is a table too. A name that's across the joint of two tables is ambiguous.
 - A bracket, slash, colon or plus between two unbroken lines belongs to a label, and parts no tables, unless the outer sides are drawn with it too.

@@ -43,7 +43,8 @@ was lost.
 ```
 
 - Draw each table as a closed outline, with any punctuation or box-drawing characters, in a
-  fixed-width font. It may have a one-line label inside, without square brackets.
+  fixed-width font. It may have a one-line label inside, without square brackets. An underline,
+  stars or emoji around the label change nothing.
 - Shapes that share sides are one table if at most one of them holds writing. If two or more do,
   each stands alone, as a table, or as a landmark if it holds only bracketed words.
 - Type each name on one line, next to its chair. Put two or more spaces between names. A wide space

@@ -26,8 +26,7 @@ const min_line_strokes = 4
 pub fn find_drawing(grid: Grid, phrases: [Phrase]) -> Drawing {
   strokes = with_gaps_closed(find_strokes(grid, phrases))
   figures = connected_groups(strokes.keys().sorted_by(at => (at.y, at.x)), at => at.around())
-  areas = connected_groups(grid.points().filter(at => not strokes.has(at)), at => at.adjacent())
-  enclosed = areas.filter(area => area.all(at => at.adjacent().all(next => grid.has(next))))
+  enclosed = enclosed_areas(grid, strokes)
 
   // Each group starts at its top left, so the point above that belongs to whatever surrounds it.
   above_areas = Set.of(enclosed.map(area => area[0].shifted(0, -1)))
@@ -62,6 +61,12 @@ pub fn find_drawing(grid: Grid, phrases: [Phrase]) -> Drawing {
   drawing.outlines = join_sections(grid, phrases, drawing.outlines)
   drawing.walls.append(find_walls(closed_strokes, drawing.outlines, jambs))
   drawing
+}
+
+// The areas that have strokes all around them, in reading order.
+pub fn enclosed_areas(grid: Grid, strokes: Set<Point>) -> List<List<Point>> {
+  areas = connected_groups(grid.points().filter(at => not strokes.has(at)), at => at.adjacent())
+  areas.filter(area => area.all(at => at.adjacent().all(next => grid.has(next))))
 }
 
 // A thick side, a drawn chair or a line from a name stays this near to its table.
@@ -141,9 +146,14 @@ fn is_in_label(grid: Grid, block: Outline, at: Point) -> Bool {
   [row.left, row.right].all(x => grid.glyph(Point { ..at, x }) != mark)
 }
 
-fn find_strokes(grid: Grid, phrases: [Phrase]) -> Set<Point> {
+// All that's typed and isn't writing, in reading order.
+pub fn find_marks(grid: Grid, phrases: [Phrase]) -> Set<Point> {
   writing = Set.of(phrases.flat_map(phrase => phrase.points()))
-  marks = Set.of(grid.points().filter(at => not grid.glyph(at).is_space() and not writing.has(at)))
+  Set.of(grid.points().filter(at => not grid.glyph(at).is_space() and not writing.has(at)))
+}
+
+fn find_strokes(grid: Grid, phrases: [Phrase]) -> Set<Point> {
+  marks = find_marks(grid, phrases)
   marks.filter(at => not is_ornament(grid, marks, at))
 }
 
@@ -178,7 +188,7 @@ fn is_punctuation(mark: Char) -> Bool {
 }
 
 // Joins loose ends that miss each other by one column, as they often do in a typed circle.
-fn with_gaps_closed(strokes: Set<Point>) -> Set<Point> {
+pub fn with_gaps_closed(strokes: Set<Point>) -> Set<Point> {
   var joined = strokes
   for end in strokes {
     if not is_loose_end(strokes, end) { continue }
@@ -200,7 +210,7 @@ pub fn is_loose_end(strokes: Set<Point>, at: Point) -> Bool {
 }
 
 // Each group starts with the earliest of its members in `points`.
-fn connected_groups(points: [Point], touching: fn(Point) -> List<Point>) -> List<List<Point>> {
+pub fn connected_groups(points: [Point], touching: fn(Point) -> List<Point>) -> List<List<Point>> {
   var groups = List<List<Point>>(), unvisited = Set.of(points)
   for start in points {
     if not unvisited.swap_remove(start) { continue }

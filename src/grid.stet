@@ -56,6 +56,8 @@ pub fn Grid.glyph(self, at: Point) -> Char {
   row.cells.get(at.x)?.glyph else ' '
 }
 
+pub fn Grid.erase(edit self, at: Point) { @rows[at.y].cells[at.x].glyph = ' ' }
+
 // Where the next character starts, which is further on if this one is wide.
 pub fn Grid.after(self, at: Point) -> Point {
   var next = at.shifted(1, 0)

@@ -22,6 +22,30 @@ pub fn is_entrance(name: Str) -> Bool {
   name_key(name).words().any(word => word is "entrance" | "door" | "doors")
 }
 
+// A label is the only writing in its outline, apart from landmarks. If there's more, some of it may
+// be a guest, who mustn't vanish into the table's name.
+pub fn find_label(writing: [Phrase]) -> Phrase? {
+  match writing.filter(phrase => not phrase.is_landmark) {
+    [] => writing.first()
+    [label] => label
+    else => none
+  }
+}
+
+// Where a label is, less any asides with no words at its ends, as in "(*) Roses (*)".
+pub fn without_signs(grid: Grid, label: Phrase) -> Bounds {
+  if label.is_landmark { return label.bounds }
+  var start = label.start()
+  while aside_at(grid, start) is some(aside) and not aside.has_words {
+    start = past_space(grid, grid.after(aside.close))
+  }
+
+  points = label.points()
+  last_letter = points.find_last_where(at => is_letter(grid.glyph(at))) else panic("it has words")
+  end = points[last_letter..].first_where(at => aside_at(grid, at) is not none)
+  span(start, if end is some(sign) { sign.x - 1 } else { label.bounds.right })
+}
+
 // Where a phrase ends can depend on what's this far from it.
 pub const context_columns = 7
 pub const context_rows = 1
@@ -155,8 +179,11 @@ fn link_end(grid: Grid, mark: Point) -> Point? {
 
 // Whether an outline goes on both above and below a mark, from one of these columns to its right.
 // A line that runs past the mark doesn't count, since a name may lie between a wall and a table.
+// Nor do two short ones, as over and under a label.
 pub fn is_table_side(grid: Grid, mark: Point, columns: [Int]) -> Bool {
-  [-1, 1].all(dy => {
+  is_between_lines =
+    [-1, 1].all(dy => [-1, 0, 1].all(dx => could_be_stroke(grid, mark.shifted(dx, dy))))
+  not is_between_lines and [-1, 1].all(dy => {
     columns.any(dx => could_be_stroke(grid, mark.shifted(dx, dy)))
       and not [-3, -2, -1, 0, 1, 2, 3].all(dx => could_be_stroke(grid, mark.shifted(dx, dy)))
   })

@@ -2,7 +2,8 @@
 import ./drawing { OpenLine, Outline, find_drawing }
 import ./geometry { Bounds, Point, points_between }
 import ./grid { Grid }
-import ./phrases { Phrase, find_phrases, name_key }
+import ./ornaments { find_ornaments }
+import ./phrases { Phrase, find_label, find_phrases, name_key }
 import ./tables { Table }
 
 // Something to look at or to walk from, where nobody sits.
@@ -60,9 +61,14 @@ fn Room.slips_through_wall(self, start: Point, end: Point) -> Bool {
 }
 
 pub fn read_room(sketch: Str) -> Room {
-  grid = Grid(sketch)
-  phrases = find_phrases(grid)
-  drawing = find_drawing(grid, phrases)
+  var grid = Grid(sketch), phrases = find_phrases(grid), drawing = find_drawing(grid, phrases)
+  ornaments = find_ornaments(grid, phrases, drawing.rooms)
+  if not ornaments.is_empty() {
+    for at in ornaments { grid.erase(at) }
+    phrases = find_phrases(grid)
+    drawing = find_drawing(grid, phrases)
+  }
+
   var room = Room { grid, phrases, open_lines: drawing.open_lines }
   var unused = Map.of(phrases, phrase => (phrase.start(), phrase))
   for outline in drawing.outlines {
@@ -95,16 +101,6 @@ pub fn read_room(sketch: Str) -> Room {
   }
 
   room
-}
-
-// A label is the only writing in its outline, apart from landmarks. If there's more, some of it may
-// be a guest, who mustn't vanish into the table's name.
-fn find_label(writing: [Phrase]) -> Phrase? {
-  match writing.filter(phrase => not phrase.is_landmark) {
-    [] => writing.first()
-    [label] => label
-    else => none
-  }
 }
 
 fn Room.add_outline(edit self, outline: Outline, label: Phrase?, grid: Grid) {
