@@ -1634,3 +1634,27 @@ test "a label's underline, stars and emoji don't change its table" with scenario
     expect run_command("seats -", input: input) == CommandResult { stdout }
   })
 }
+
+test "a name is foreseen at the middle or the corner that the hosts can see" with scenarios {
+  // This circle's right side is beyond a gap, and Dee would come within a space of Ann.
+  gapped = `
+         Eleanor .---.
+          Dee  (   T   )
+          Fiona  '---'
+             Candice  Ann
+    `
+
+  // Cy would start at the outer of the two corner marks, which is past the table's edge.
+  thick = `
+              Benjamin
+    Al   ++=====++
+         ||  T  ||
+         ||     || Cy
+         ++=====++
+    `
+  with_tool(() => {
+    expect check_wishes(gapped, "Eleanor, Fiona and Ann stay\nDee beside Ann").stdout
+      .ends_with(redraw)
+    expect check_wishes(thick, "Al stays\nAl not beside Benjamin").stdout.ends_with(redraw)
+  })
+}
