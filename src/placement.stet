@@ -233,16 +233,18 @@ pub type Stance = west | east | over | under
 pub fn has_stance(round: Table, spot: Spot, stance: Stance) -> Bool {
   Bounds { left, top, right, bottom } = round.bounds
   name = spot.name_bounds
-  middle = Bounds { left: (left + right) / 2, top, right: (left + right + 1) / 2, bottom }
-
-  // A name may stop a column short of the middle, since nobody centers one exactly.
-  is_at_middle = name.columns_to(middle) <= 1
   match stance {
     :west => 2 * name.right < left + right
     :east => 2 * name.left > left + right
-    :over => is_at_middle and name.bottom < top
-    :under => is_at_middle and name.top > bottom
+    :over => is_at_middle(round.bounds, name) and name.bottom < top
+    :under => is_at_middle(round.bounds, name) and name.top > bottom
   }
+}
+
+// A name may stop a column short of a circle's middle, since nobody centers one exactly.
+pub fn is_at_middle(circle: Bounds, name: Bounds) -> Bool {
+  sum = circle.left + circle.right
+  name.columns_to(Bounds { ..circle, left: sum / 2, right: (sum + 1) / 2 }) <= 1
 }
 
 // Whether some letters on one line are near enough to come between a name and any table that it

@@ -3,9 +3,10 @@
 // promised.
 import ./fitting { Exchange, Overtyping, name_spacing }
 import ./geometry { Bounds, Point }
-import ./placement { Placement, Spot, Stance, could_hide, has_stance, place }
+import ./placement { Placement, Spot, could_hide, is_at_middle, place }
 import ./plan { Plan, Seat }
 import ./rereading { Reading, Readings }
+import ./room { Room }
 import ./swaps { Move }
 import ./tables { Table }
 import ./views { has_view }
@@ -168,14 +169,34 @@ fn retyped_bounds(plan: Plan, spot: Spot, width: Int) -> Bounds {
   } else if spot.is_at_side(plan.room) {
     if is_right_of(near, spot) { name.left } else { name.right - width }
   } else if near.shape is not :round {
-    spot.edge.x - width / 2
-  } else if [Stance.over, :under].any(stance => has_stance(near, spot, stance)) {
-    near.bounds.middle().x - width / 2
+    middle_or_corner(plan.room, spot) - width / 2
   } else {
-    name.middle().x - width / 2
+    circle = typed_bounds(plan.room, near)
+    (if is_at_middle(circle, name) { circle } else { name }).middle().x - width / 2
   }
 
   Bounds { ..name, left, right: left + width }
+}
+
+// The column of a name's middle, or of the corner that it's past. A thick corner goes on beyond the
+// rim, in the same mark.
+fn middle_or_corner(room: Room, spot: Spot) -> Int {
+  middle = spot.name_bounds.middle().x
+  var at = spot.edge
+  while at.x != middle and not room.grid.glyph(at).is_space() {
+    next = at.shifted((middle - at.x).sign(), 0)
+    if room.grid.glyph(next) != room.grid.glyph(at) or room.obstacles.has(next) { break }
+    at = next
+  }
+
+  at.x
+}
+
+// If a circle's rim ends in a closed gap, its side is typed one column further on.
+fn typed_bounds(room: Room, round: Table) -> Bounds {
+  right = round.bounds.right
+  ends_in_gap = round.surface.all(at => at.x < right or room.grid.glyph(at).is_space())
+  Bounds { ..round.bounds, right: right + Int(ends_in_gap) }
 }
 
 // Whether a name at a table's side has the table on its left. At a circle, the chair's own point of
