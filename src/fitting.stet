@@ -1,4 +1,5 @@
 // Finds out whether swapped names can be typed into the sketch as it's drawn.
+import ./asides { enclosure_of }
 import ./geometry { Bounds, Point }
 import ./phrases { Phrase, context_columns, context_rows, find_phrases }
 import ./room { Room }
@@ -79,8 +80,22 @@ fn reads_the_same(room: Room, made: [Overtyping], typed: Overtyping) -> Bool {
     .filter(phrase => phrase.shared_with(near) is not none)
   var area = near
   for phrase in expected { area = area.joined(with_context(phrase)) }
+  area = with_whole_asides(room, area)
   found = find_phrases(room.grid.collage(area, at => source_of(made, at)))
   expected.all(phrase => found.any(seen => seen.bounds.shifted(area.left, area.top) == phrase))
+}
+
+// A bracket or a quote may pair with one that's anywhere on its line.
+fn with_whole_asides(room: Room, area: Bounds) -> Bounds {
+  var whole = area
+  for y in max(0, area.top)..min(area.bottom + 1, room.grid.height()) {
+    if area.top_row().any(at => enclosure_of(room.grid.glyph(Point { ..at, y })) is not none) {
+      line = Bounds { left: 0, top: y, right: room.grid.width(y), bottom: y }
+      whole = whole.joined(line)
+    }
+  }
+
+  whole
 }
 
 // Which point of the old sketch is shown at `at`, or none if that's been rubbed out.

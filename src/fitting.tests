@@ -3,8 +3,24 @@ import random { Rng }
 import ./grid { Grid }
 import ./room { read_room }
 
-const names: List<Text> = ["Al", "Bob", "Cyril", "Di Jr.", "Ed + 1", "Fi (v)", "李明", "G-H"]
-const marks: List<Text> = ["*", ".", "-", "'", "/", "|", ":", "(", ")", "+", "[X]"]
+const names: List<Text> = [
+  "Al",
+  "Bob",
+  "Cyril",
+  "Di Jr.",
+  "Ed + 1",
+  "Fi (v)",
+  "李明",
+  "G-H",
+  "(H) I",
+  `"J" K`,
+  "'Lu",
+  "M ( n )",
+  "O (*)",
+  "山\u{3000}田",
+]
+
+const marks: List<Text> = ["*", ".", "-", "'", "/", "|", ":", "(", ")", "+", "[X]", `"`]
 
 fn scatter(edit rng: Rng) -> Text {
   var page = ""
@@ -85,4 +101,11 @@ test "an exchange fits just if the page is read as it was typed, with each choic
       choices.append(with_next)
     }
   }
+}
+
+test "a name doesn't fit next to a bracket that pairs with a distant one" {
+  room = read_room("(    Annabel     Bartholomew    Cy    )  Di\n\n\nEve")
+  (di, eve) = (room.names[3].bounds, room.names[4].bounds)
+  after = Bounds { ..di, left: di.left - 1 }
+  expect not fits(room, [], Exchange { names: [Overtyping { before: di, after, source: eve }] })
 }
