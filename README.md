@@ -62,6 +62,7 @@ Some things can't be read as they may have been meant:
 |-|-|-|
 | A shape drawn inside a table | The table is a room, and its guests are reported. | Use a single outline, and type `[Flowers]` for a centerpiece. Leave one side of a hollow square open, as a U. |
 | A table whose side is the wall | That side is the table's, and doesn't block views or seating. If all of a closed room's tables touch its wall, its floor is a table too. | Give the table its own four sides, with a space or a blank line between it and the wall. |
+| A side room that holds only bracketed words, such as `[Kitchen]` | It's a landmark, like a dance floor, and guests see through its walls. | Leave off its outer wall, or type `[Door]` into one of its walls. |
 | A short box with soft corners, such as `.` or `╭` | It's round. | Use `+` or `┌` for a long table's corners. |
 | A lone name inside a table | It's the table's label, and gets no seat or report. | Type every guest outside the outline. |
 | A name typed on two lines | It's two guests, or one line is reported. | Type it on one line, and shorten it if need be. |

@@ -186,3 +186,23 @@ test "a landmark on a table is hidden only by what would hide that table" (seed:
     expect has_view(seating, spot, :landmark(0)) == expected
   }
 }
+
+test "a side room of bracketed words hides nothing, unless its outer wall is left off" {
+  sketch = `
+    +-----------------+
+    |     [Band]      |
+    |   +-------------+
+    |   |  [Kitchen]  |
+    |   +-------------+
+    |                 |
+    |     +-----+     |
+    |     |  1  |     |
+    |     +-----+     |
+    |       Ann       |
+    +-----------------+
+    `
+  is_open = each(false, true)
+  seating = Plan(read_room(if is_open { sketch.replace("]  |", "]") } else { sketch }))
+  band = seating.room.landmarks.find_where(found => found.name == "Band") else panic("it's typed")
+  expect has_view(seating, seating.spot(seating.seats()[0]), :landmark(band)) == not is_open
+}
