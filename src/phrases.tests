@@ -28,6 +28,7 @@ test found {
 test "brackets between a table's top and bottom are its sides" {
   expect found("    .---.\nAl (Roses) Bo\n    '---'") == "Al;Roses;Bo"
   expect found("    .-----.\nAl ( Roses ) Bo\n    '-----'") == "Al;Roses;Bo"
+  expect found("    _\nAl (1) Bo\n    -") == "Al;1;Bo"
   expect found("---------------\nAl ( Roses ) Bo\n    '-----'") == "Al;Roses;Bo"
   expect found("Al (veg)\nBo (veg)\nCy (veg)") == "Al (veg);Bo (veg);Cy (veg)"
 }
