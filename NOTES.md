@@ -1,12 +1,13 @@
 # Notes
 
 ## Open questions
-None.
+- A closed ring of stars around a label is both an ornament and a shape inside a table. It's read as an ornament, under rule 11, unless it's drawn like a table (see Tables). Should every ring be one or the other?
+- Where several names are over one long one, only the nearest to its middle is back to back with it, since the rule on the closest match stays. Should a wish to be apart count them all?
 
 ## Rules that must always hold
 1. Every name gets exactly one seat, or is reported as ambiguous. That goes for a name with an aside in round brackets or quotes, anywhere in it, which is printed as typed.
 2. Guests who sit back to back at different tables never count as table companions. Nor do any guests at two labeled tables, even if the tables touch.
-3. A suggested swap or group move never breaks a wish that was already met, whichever of the other suggestions I take, each one whole. If none of those that I take says to redraw, I can retype them as README.md says, and the sketch shows all that was promised.
+3. A suggested swap or group move never breaks a wish that was already met, whichever of the other suggestions I take, each one whole. If none of those that I take says to redraw, I can retype them as README.md says, at any chair of any table, and the sketch shows all that was promised.
 4. Each suggestion that I take grants the wishes that it says it will, whichever others I take.
 5. If you're beside me, opposite me or back to back with me, then the same goes the other way.
 6. Every seated guest gets one place card, in the order that I'd pass the chairs.
@@ -24,7 +25,7 @@ Text
 - Any dash or apostrophe, and an aside in round brackets or quotes, is part of a name, wherever it is. Outside an aside, a bar, a star or a semicolon parts two names.
 - Brackets or quotes around a whole name or label are left out. So are those around nothing but a line, as in the drawn chair `(_)`, and quotes around nothing but punctuation.
 - A pair of brackets or quotes draws a table if an outline goes on from both of them, above and below. A line that runs past them doesn't count. Brackets with a space or no words just inside need only one such curve, and any mark on the other side.
-- One space of any kind, even a wide one, is inside a name. A tab parts two names.
+- A tab parts two names. So do two spaces inside single quotes, or inside double quotes that open with a space.
 
 Tables
 - A gap of one column in an outline is closed. A wider one, or a label typed into the outline, leaves it open.
@@ -64,7 +65,6 @@ Wishes and swaps
 - `or` may be in any case. A choice's own name may have "or" or a comma in it. If the choices can be split into guests in several ways, the earlier names are as long as they can be.
 - A line with `or` can't be read if it has an unknown choice, more than six, a guest twice, or no `or` before the last, or if the choices come after `not` or in another kind of wish. So `Mum and Dad beside Dad or Pip` is refused, since Dad's own wish names him twice.
 - The row of a wish with `or` that isn't met ends with its first guest's table, and the way that they face.
-- For retyping, a name that's on any of a circle's lines is at its side, even if it's over or under the rim as well.
 - A swap also says to redraw if its retyped name would uncover one that's hidden from its table, or would be read as a different name.
 - Of two swaps that can each be retyped, but not together, the later says to redraw. Landmarks and stray marks count as the drawing.
 - Earlier wishes get first pick of swaps. The best swap grants the most wishes, then stays at one table, then uses an empty chair, and then is shortest.

@@ -157,7 +157,8 @@ Swaps that would help (take any or all)
 A swap exchanges two chairs, so retype each name where the other was, and leave `empty` behind if a
 guest moves to an empty chair. If the two differ in length:
 
-- At a table's side, keep the end that's next to the table where it was.
+- At a table's side, keep the end that's next to the table where it was. That goes for a name on any
+  of a circle's lines, even the top or bottom one.
 - Over or under a table, put the middle letter (the left one of two) where the old one's was. If
   that's past the table's corner, use the corner. If the old name was over or under a circle's
   middle, use that middle.
@@ -238,9 +239,9 @@ These rules are proved, for every input on which the command finishes:
 The proofs start from what the program has read, and stop before it prints. These steps are only
 tested, so a mistake in one could still give you a wrong answer:
 
-- Reading the sketch: finding the names, the tables and their shapes, the walls and the entrance,
-  measuring distances, and working out where each guest sits and faces, what they see, and who is
-  beside, opposite or back to back.
+- Reading the sketch: finding the names with their asides, the tables and their shapes, a label's
+  ornaments, the walls and the entrance, measuring distances, and working out where each guest sits
+  and faces, what they see, and who is beside, opposite or back to back.
 - Reading the wishes: finding the lines and the comments, and each wish's guests, its choices and
   what it asks. That includes finding all the guests of an unclear wish, and reading a name with "or"
   in it as one guest.
@@ -262,7 +263,9 @@ The tests use:
   styles, long tables with chairs on all sides, Us that open any way, and walls
 - hand-drawn and damaged sketches, evenly seated circles, tables that share sides, and doors in
   every part of a wall
-- names and labels with many kinds of punctuation
+- names and labels with many kinds of punctuation, asides anywhere in a name, and ornaments around a
+  label, which are compared with the same table left plain
+- names of any lengths that are one over the other, and retyping beside flat and lopsided circles
 - small generated weddings, with and without `or` in their wishes, where every swap and group move
   is tried with every choice of the earlier suggestions
 - a hall of 3,200 guests, and one of 304 in couples with 30 wishes that can't be granted, each also

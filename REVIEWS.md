@@ -1,5 +1,8 @@
 # Reviews
 
+Still open: bugs 4 and 5 of the first review, and 3 to 6 of the second. The others are fixed, and the
+side room is now one of README.md's limits.
+
 ## 2027-01-08, at 2fad92e
 
 Five bugs were found. None is in the new wishes with `or`.

@@ -46,7 +46,8 @@ pub fn without_signs(grid: Grid, label: Phrase) -> Bounds {
   span(start, if end is some(sign) { sign.x - 1 } else { label.bounds.right })
 }
 
-// Where a phrase ends can depend on what's this far from it.
+// Where a phrase ends can depend on what's this far from it, and on any bracket or quote in its
+// line.
 pub const context_columns = 7
 pub const context_rows = 1
 
