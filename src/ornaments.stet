@@ -157,14 +157,21 @@ fn Page.between_sides(self, label: Phrase, start: Point) -> List<Point> {
   var west = start, east = start
   while not @is_exposed(label, west) { west.x -= 1 }
   while not @is_exposed(label, east) { east.x += 1 }
-  pens = [@grid.glyph(west), @grid.glyph(east)]
+  pens = [west, east, @edge_of_block(west, -1), @edge_of_block(east, 1)].map(at => @grid.glyph(at))
   var left = start, right = start
   while left != west and not @is_side(label, left, pens, -1) { left.x -= 1 }
   while right != east and not @is_side(label, right, pens, 1) { right.x += 1 }
   List.filled_by(max(0, right.x - left.x - 1), dx => left.shifted(dx + 1, 0))
 }
 
-// `pens` are the marks that the line's two ends are drawn with, and `outward` leads away from the
+// The next point on a line that touches the floor, past any tables that share their sides.
+fn Page.edge_of_block(self, start: Point, dx: Int) -> Point {
+  var at = start
+  while at.adjacent().all(next => @contents.has(next) or @barriers.has(next)) { at.x += dx }
+  at
+}
+
+// `pens` are the marks that the line's ends are drawn with, and `outward` leads away from the
 // label. A side's corner is just above or below its upright part.
 fn Page.is_side(self, label: Phrase, at: Point, pens: [Char], outward: Int) -> Bool {
   @marks.has(at)

@@ -112,6 +112,15 @@ test "boxes that share sides stand alone if two hold writing, and are otherwise 
   }
 }
 
+test "a dotted side between two tables isn't an ornament of a landmark on one" {
+  room = read_room(`
+    =============================
+    :   (T1) [C]  :   (T2) [C]  :
+    =============================
+    `)
+  expect room.tables.map(found => found.name) == ["T1", "T2"]
+}
+
 test "a name that's across the joint of two tables is seated at neither" {
   seating = Plan(read_room(`
        Annabel
