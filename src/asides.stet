@@ -142,7 +142,10 @@ fn Aside.rim_ends(self, grid: Grid, dy: Int) -> (Point, Point)? {
   (open, close) = (@open.shifted(0, dy), @close.shifted(0, dy))
   (west, east) = (try rim_mark(grid, open, 1), try rim_mark(grid, close, -1))
   between = glyphs_between(grid, west, east)
-  is_rim = (grid.after(west).x <= east.x or (west == east and draws_line(grid.glyph(west))))
+  is_tip = west == east
+    and draws_line(grid.glyph(west))
+    and [open, close].all(end => grid.glyph(end) == ' ')
+  is_rim = (grid.after(west).x <= east.x or is_tip)
     and not (between + glyphs_between(grid, open, close)).any(glyph => is_letter(glyph))
     and (between.any(glyph => draws_line(glyph) and glyph is not ('.' | '\''))
       or are_sides(grid, west, east, between))

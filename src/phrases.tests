@@ -44,6 +44,7 @@ test "marks in the names above and below aren't a table's rim" {
   names = each(
     ["»veg!« Al", "Bo (+1)", `("Cy") Di`],
     ["「...Al」 Bo", `"+1" Cy`, "«...Di» Ed"],
+    ["A-B", "(C) Di", "E-F"],
     ["Al (🌱)", "Bo (veg)", "Cy (🌱)"],
     [`"Big" Jim`, "'Iolani", "(Aunt) Jo"],
   )
