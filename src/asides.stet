@@ -1,21 +1,11 @@
 // Finds the asides in names, as in `Sam (cousin)` or `"Big" Jim`. Round brackets and quotes also
 // draw tables, so this looks at the lines above and below them.
 import ./geometry { Point }
-import ./grid { Grid }
-import ./phrases { is_apostrophe, is_corner, is_letter, is_table_side }
-
-// Languages pair their quotes in many ways, so any quote closes another of its kind.
-pub type Enclosure = brackets | double_quotes | single_quotes
-
-pub fn enclosure_of(glyph: Char) -> Enclosure? {
-  match glyph {
-    '(' | ')' | '（' | '）' => :brackets
-    '"' | '\u{ff02}' | '“' | '”' | '„' | '«' | '»' | '‹' | '›' | '「' | '」' | '『' | '』' =>
-      :double_quotes
-    _ if is_apostrophe(glyph) or glyph == '‚' => :single_quotes
-    else => none
-  }
+import ./glyphs {
+  Enclosure, draws_line, enclosure_of, is_box_drawing, is_letter, is_sign, is_square_cut, is_symbol,
 }
+import ./grid { Grid }
+import ./phrases { is_corner, is_table_side }
 
 pub data Aside {
   open: Point,
@@ -99,23 +89,10 @@ fn parts_names(grid: Grid, at: Point) -> Bool {
     '\t' => true
     '(' => aside_at(grid, at) is none
     '\\' => is_table_side(grid, at, [-2, -1, 0, 1, 2])
-    '|' | '\u{2500}'..='\u{259f}' => is_table_side(grid, at, [-1, 0, 1])
+    glyph if glyph == '|' or is_box_drawing(glyph) => is_table_side(grid, at, [-1, 0, 1])
       and not [-1, 1].all(dx => is_letter(grid.glyph(at.shifted(dx, 0))))
     else => false
   }
-}
-
-// Whether marks with no words say something, and aren't a chair, "(_)", or a rim, "'*****'".
-fn is_sign(kind: Enclosure, inside: [Char]) -> Bool {
-  if kind is :brackets {
-    return inside.any(glyph => glyph != ' ' and not draws_line(glyph))
-  }
-
-  inside.any(glyph => Int(glyph) > 127) and not inside.any(glyph => draws_line(glyph))
-}
-
-pub fn draws_line(glyph: Char) -> Bool {
-  glyph is '-' | '_' | '=' | '~' | '.' | '\'' | '‾' | '¯' | '\u{2500}'..='\u{259f}'
 }
 
 // Whether an aside's two ends are really a table's, as in a circle's "( Roses )".
@@ -131,7 +108,9 @@ fn Aside.draws_table(self, grid: Grid) -> Bool {
   }
 
   (@is_padded or not @has_words) and [-1, 1].all(dy => {
-    [@open, @close].any(end => [-2, -1, 0, 1, 2].any(dx => is_mark(grid, end.shifted(dx, dy))))
+    [@open, @close].any(
+      end => [-2, -1, 0, 1, 2].any(dx => is_symbol(grid.glyph(end.shifted(dx, dy))))
+    )
   })
 }
 
@@ -154,7 +133,7 @@ fn Aside.rim_ends(self, grid: Grid, dy: Int) -> (Point, Point)? {
 
 // A box's corners are square, and marks that touch a letter or hold a sign may be part of a name.
 fn is_curve(grid: Grid, west: Point, east: Point) -> Bool {
-  grid.glyph(west) is not ('+' | '\u{2500}'..='\u{256c}')
+  not is_square_cut(grid.glyph(west))
     and not is_letter(grid.glyph(west.shifted(-1, 0)))
     and not is_letter(grid.glyph(grid.after(east)))
     and (enclosure_of(grid.glyph(west)) is none
@@ -174,17 +153,15 @@ fn are_sides(grid: Grid, west: Point, east: Point, between: [Char]) -> Bool {
 
 fn rim_mark(grid: Grid, at: Point, inward: Int) -> Point? {
   runs_past = [at, at.shifted(-inward, 0)].any(middle => {
-    is_mark(grid, middle)
+    is_symbol(grid.glyph(middle))
       and enclosure_of(grid.glyph(middle)) is none
       and [-2, 2].all(dx => grid.glyph(middle.shifted(dx, 0)) == grid.glyph(middle))
   })
 
   if runs_past { return none }
-  [0, 1, 2, -1].map(steps => at.shifted(steps * inward, 0)).first_where(near => is_mark(grid, near))
-}
-
-fn is_mark(grid: Grid, at: Point) -> Bool {
-  not (grid.glyph(at).is_space() or is_letter(grid.glyph(at)))
+  [0, 1, 2, -1]
+    .map(steps => at.shifted(steps * inward, 0))
+    .first_where(near => is_symbol(grid.glyph(near)))
 }
 
 fn glyphs_between(grid: Grid, start: Point, end: Point) -> List<Char> {

@@ -3,6 +3,7 @@
 import graph { UnionFind }
 import ./doorways { find_doorways, judge_broken_lines }
 import ./geometry { Bounds, Point }
+import ./glyphs { could_be_side, is_label_or_side_mark }
 import ./grid { Grid }
 import ./phrases { Phrase }
 
@@ -138,7 +139,7 @@ fn joined(sections: [Outline]) -> Outline {
 // only taken for a side if the block's outer sides are drawn with it too.
 fn is_in_label(grid: Grid, block: Outline, at: Point) -> Bool {
   mark = grid.glyph(at)
-  is_between_lines = is_punctuation(mark)
+  is_between_lines = is_label_or_side_mark(mark)
     and is_squeezed(grid, at)
     and [-1, 1].all(dy => block.rim.has(at.shifted(0, dy)))
   if not is_between_lines { return false }
@@ -170,21 +171,6 @@ fn is_squeezed(grid: Grid, at: Point) -> Bool {
   [-1, 1].all(dy => {
     [-1, 1].all(dx => grid.glyph(at.shifted(dx, dy)) == grid.glyph(at.shifted(0, dy)))
   })
-}
-
-// Whether a mark could be the side of a shape whose top or bottom is drawn with `line`.
-fn could_be_side(mark: Char, line: Char) -> Bool {
-  match mark {
-    '-' | '_' | '=' | '~' | '─' | '━' | '═' => false
-    '|' | '¦' => true
-    '\u{2500}'..='\u{259f}' => true  // These are the box-drawing characters and the blocks.
-    else => is_punctuation(mark) or mark == line
-  }
-}
-
-// These marks are used both in labels and for sides.
-fn is_punctuation(mark: Char) -> Bool {
-  mark is ':' | '+' | '/' | '\\' | '(' | ')' | '[' | ']' | '{' | '}'
 }
 
 // Joins loose ends that miss each other by one column, as they often do in a typed circle.

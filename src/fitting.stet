@@ -1,6 +1,6 @@
 // Finds out whether swapped names can be typed into the sketch as it's drawn.
-import ./asides { enclosure_of }
 import ./geometry { Bounds, Point }
+import ./glyphs { enclosure_of }
 import ./phrases { Phrase, context_columns, context_rows, find_phrases }
 import ./room { Room }
 

@@ -2,11 +2,11 @@
 //
 // From each label, this sweeps the inside of its table a line at a time, from side to side. A line
 // that joins the two sides has no blank to start from, so it stays.
-import ./asides { draws_line }
 import ./drawing {
   Outline, connected_groups, enclosed_areas, find_marks, is_loose_end, with_gaps_closed,
 }
 import ./geometry { Bounds, Point }
+import ./glyphs { draws_line, is_bar }
 import ./grid { Grid }
 import ./phrases { Phrase, find_label, without_signs }
 
@@ -208,8 +208,4 @@ fn Page.is_thick(self, at: Point, pens: [Char], outward: Int) -> Bool {
 
 fn is_joint(grid: Grid, at: Point) -> Bool {
   grid.glyph(at) == '+' and [-1, 1].any(dx => draws_line(grid.glyph(at.shifted(dx, 0))))
-}
-
-fn is_bar(glyph: Char) -> Bool {
-  glyph is '|' | '¦' | '│' | '┃' | '║' | '┆' | '┇' | '┊' | '┋' | '╎' | '╏'
 }

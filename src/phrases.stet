@@ -1,7 +1,10 @@
 // Tells a sketch's writing from its drawing.
 import unicode
-import ./asides { aside_at, draws_line, enclosure_of }
+import ./asides { aside_at }
 import ./geometry { Bounds, Point }
+import ./glyphs {
+  draws_keyboard_line, draws_line, enclosure_of, is_apostrophe, is_letter, is_symbol,
+}
 import ./grid { Grid }
 
 // Words on one line with single spaces between them, or a landmark's name in square brackets.
@@ -154,8 +157,7 @@ fn continuation(grid: Grid, at: Point) -> Int? {
 
 // Before a line, a dot or a quote is the corner of a round table.
 pub fn is_corner(grid: Grid, at: Point) -> Bool {
-  grid.glyph(at.shifted(1, 0)) is '-' | '_' | '=' | '~' | '.' | '\''
-    and not is_letter(grid.glyph(at.shifted(2, 0)))
+  draws_keyboard_line(grid.glyph(at.shifted(1, 0))) and not is_letter(grid.glyph(at.shifted(2, 0)))
 }
 
 // Where the next word starts, if `mark` links it to the last one, as in "Jo-Ann" or "Ed + 1".
@@ -195,21 +197,12 @@ pub fn is_table_side(grid: Grid, mark: Point, columns: [Int]) -> Bool {
 fn could_be_stroke(grid: Grid, at: Point) -> Bool {
   is_in_name = [-1, 1].all(way => [1, 2].any(dx => is_letter(grid.glyph(at.shifted(way * dx, 0)))))
     or (enclosure_of(grid.glyph(at)) is not none and is_letter(grid.glyph(at.shifted(1, 0))))
-  not (grid.glyph(at).is_space() or is_letter(grid.glyph(at)) or is_in_name)
+  is_symbol(grid.glyph(at)) and not is_in_name
 }
 
 // A wide space is one space, though it takes two columns.
 fn past_space(grid: Grid, at: Point) -> Point {
   if grid.glyph(at) == ' ' { grid.after(at) } else { at }
-}
-
-// Nobody draws with "?" or "&", so they count as writing.
-pub fn is_letter(glyph: Char) -> Bool {
-  unicode.is_letter(glyph) or unicode.is_digit(glyph) or glyph is '?' | '&'
-}
-
-pub fn is_apostrophe(glyph: Char) -> Bool {
-  glyph is '\'' | '’' | '‘' | '´' | '`' | 'ʼ' | 'ʻ' | '′' | '׳'
 }
 
 fn span(start: Point, right: Int) -> Bounds {

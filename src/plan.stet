@@ -1,6 +1,6 @@
 // The seating plan that a sketch shows: a chair or a doubt for each of its names.
 import unicode
-import ./asides { enclosure_of }
+import ./glyphs { enclosure_of }
 import ./phrases { name_key }
 import ./placement { Doubt, Placement, Spot, has_stance, place }
 import ./room { Room }
