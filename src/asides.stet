@@ -1,11 +1,11 @@
 // Finds the asides in names, as in `Sam (cousin)` or `"Big" Jim`. Round brackets and quotes also
-// draw tables, so this looks at the lines above and below them.
+// draw tables, so this asks rims.stet about the lines above and below them.
 import ./geometry { Point }
 import ./glyphs {
-  Enclosure, draws_line, enclosure_of, is_box_drawing, is_letter, is_sign, is_square_cut, is_symbol,
+  Enclosure, draws_line, enclosure_of, is_box_drawing, is_letter, is_sign, is_symbol,
 }
 import ./grid { Grid }
-import ./phrases { is_corner, is_table_side }
+import ./rims { find_rim, is_corner, is_table_side, slanted_steps, upright_steps }
 
 pub data Aside {
   open: Point,
@@ -19,7 +19,7 @@ pub fn aside_at(grid: Grid, open: Point) -> Aside? {
   kind = try enclosure_of(grid.glyph(open))
   if not could_open(grid, open, kind) { return none }
   close = try find_close(grid, open, kind)
-  inside = glyphs_between(grid, open, close)
+  inside = grid.glyphs_between(open, close)
   has_words = inside.any(glyph => is_letter(glyph))
   is_padded = inside.first() == ' ' or inside.last() == ' '
   aside = Aside { open, close, kind, has_words, is_padded }
@@ -88,8 +88,8 @@ fn parts_names(grid: Grid, at: Point) -> Bool {
   match grid.glyph(at) {
     '\t' => true
     '(' => aside_at(grid, at) is none
-    '\\' => is_table_side(grid, at, [-2, -1, 0, 1, 2])
-    glyph if glyph == '|' or is_box_drawing(glyph) => is_table_side(grid, at, [-1, 0, 1])
+    '\\' => is_table_side(grid, at, slanted_steps)
+    glyph if glyph == '|' or is_box_drawing(glyph) => is_table_side(grid, at, upright_steps)
       and not [-1, 1].all(dx => is_letter(grid.glyph(at.shifted(dx, 0))))
     else => false
   }
@@ -97,74 +97,17 @@ fn parts_names(grid: Grid, at: Point) -> Bool {
 
 // Whether an aside's two ends are really a table's, as in a circle's "( Roses )".
 fn Aside.draws_table(self, grid: Grid) -> Bool {
-  rims = [-1, 1].filter_map(dy => @rim_ends(grid, dy))
+  rims = [-1, 1].filter_map(dy => find_rim(grid, @open.shifted(0, dy), @close.shifted(0, dy)))
   if rims.size == 2 { return true }
 
   // Marks that don't look much like an aside need only one curve next to them. On their other side
   // there may be a wall, a label or the floor.
-  if not rims.any(((west, east)) => is_curve(grid, west, east)) { return false }
+  if not rims.any(rim => rim.is_curve(grid)) { return false }
   if @kind is not :brackets {
     return is_corner(grid, @open) and draws_line(grid.glyph(@close.shifted(-1, 0)))
   }
 
   (@is_padded or not @has_words) and [-1, 1].all(dy => {
-    [@open, @close].any(
-      end => [-2, -1, 0, 1, 2].any(dx => is_symbol(grid.glyph(end.shifted(dx, dy))))
-    )
+    [@open, @close].any(end => slanted_steps.any(dx => is_symbol(grid.glyph(end.shifted(dx, dy)))))
   })
-}
-
-// If the line above or below could go on with an outline from both ends, these are its marks. A
-// line that runs past doesn't count, since a name may lie between a wall and a table, and nor does
-// another name.
-fn Aside.rim_ends(self, grid: Grid, dy: Int) -> (Point, Point)? {
-  (open, close) = (@open.shifted(0, dy), @close.shifted(0, dy))
-  (west, east) = (try rim_mark(grid, open, 1), try rim_mark(grid, close, -1))
-  between = glyphs_between(grid, west, east)
-  is_tip = west == east
-    and draws_line(grid.glyph(west))
-    and [open, close].all(end => grid.glyph(end) == ' ')
-  is_rim = (grid.after(west).x <= east.x or is_tip)
-    and not (between + glyphs_between(grid, open, close)).any(glyph => is_letter(glyph))
-    and (between.any(glyph => draws_line(glyph) and glyph is not ('.' | '\''))
-      or are_sides(grid, west, east, between))
-  if is_rim { (west, east) } else { none }
-}
-
-// A box's corners are square, and marks that touch a letter or hold a sign may be part of a name.
-fn is_curve(grid: Grid, west: Point, east: Point) -> Bool {
-  not is_square_cut(grid.glyph(west))
-    and not is_letter(grid.glyph(west.shifted(-1, 0)))
-    and not is_letter(grid.glyph(grid.after(east)))
-    and (enclosure_of(grid.glyph(west)) is none
-      or not is_sign(:brackets, glyphs_between(grid, west, east)))
-}
-
-// Brackets and quotes are only an outline's in a pair, and not if they hug a sign, as in "(🌱)".
-fn are_sides(grid: Grid, west: Point, east: Point, between: [Char]) -> Bool {
-  kind = enclosure_of(grid.glyph(west))
-  kind == enclosure_of(grid.glyph(east)) and match kind {
-    none => grid.glyph(west) != '.' or between.size > 1  // Fewer dots may be an ellipsis.
-    some(:brackets) =>
-      grid.glyph(west) == '(' and (between.first() == ' ' or not is_sign(:brackets, between))
-    some(quotes) => not (between.is_empty() or between.has(' ') or is_sign(quotes, between))
-  }
-}
-
-fn rim_mark(grid: Grid, at: Point, inward: Int) -> Point? {
-  runs_past = [at, at.shifted(-inward, 0)].any(middle => {
-    is_symbol(grid.glyph(middle))
-      and enclosure_of(grid.glyph(middle)) is none
-      and [-2, 2].all(dx => grid.glyph(middle.shifted(dx, 0)) == grid.glyph(middle))
-  })
-
-  if runs_past { return none }
-  [0, 1, 2, -1]
-    .map(steps => at.shifted(steps * inward, 0))
-    .first_where(near => is_symbol(grid.glyph(near)))
-}
-
-fn glyphs_between(grid: Grid, start: Point, end: Point) -> List<Char> {
-  first = grid.after(start)
-  List.filled_by(max(0, end.x - first.x), dx => grid.glyph(first.shifted(dx, 0)))
 }

@@ -68,6 +68,12 @@ pub fn Grid.after(self, at: Point) -> Point {
   next
 }
 
+// What's in each column between two characters of a row.
+pub fn Grid.glyphs_between(self, start: Point, end: Point) -> List<Char> {
+  first = @after(start)
+  List.filled_by(max(0, end.x - first.x), dx => @glyph(first.shifted(dx, 0)))
+}
+
 // The text in columns `left` to `right` of a row, made safe to print.
 pub fn Grid.text(self, y: Int, left: Int, right: Int) -> Text {
   row = @rows[y]

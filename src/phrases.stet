@@ -2,10 +2,9 @@
 import unicode
 import ./asides { aside_at }
 import ./geometry { Bounds, Point }
-import ./glyphs {
-  draws_keyboard_line, draws_line, enclosure_of, is_apostrophe, is_letter, is_symbol,
-}
+import ./glyphs { draws_line, enclosure_of, is_apostrophe, is_letter }
 import ./grid { Grid }
+import ./rims { is_corner, is_lone_side, is_table_side, slanted_steps }
 
 // Words on one line with single spaces between them, or a landmark's name in square brackets.
 pub data Phrase { text: Text, bounds: Bounds, is_landmark: Bool = false }
@@ -123,16 +122,6 @@ fn end_from_mark(grid: Grid, start: Point) -> Point? {
   if has_more { end } else { none }
 }
 
-// Whether an apostrophe draws a circle's side, though a name touches it.
-fn is_lone_side(grid: Grid, at: Point) -> Bool {
-  is_table_side(grid, at, [-1, 0, 1]) and at.around().any(next => {
-    grid.glyph(next) is '.' | ':' | '|' | '/' | '\\'
-      and [at.shifted(-1, 0), at.shifted(-2, 0), next.shifted(-1, 0), next.shifted(1, 0)].all(
-        beside => grid.glyph(beside) == ' '
-      )
-  })
-}
-
 fn phrase_end(grid: Grid, start: Point) -> Point {
   var next = start
   while continuation(grid, next) is some(columns) { next = next.shifted(columns, 0) }
@@ -155,11 +144,6 @@ fn continuation(grid: Grid, at: Point) -> Int? {
     - at.x
 }
 
-// Before a line, a dot or a quote is the corner of a round table.
-pub fn is_corner(grid: Grid, at: Point) -> Bool {
-  draws_keyboard_line(grid.glyph(at.shifted(1, 0))) and not is_letter(grid.glyph(at.shifted(2, 0)))
-}
-
 // Where the next word starts, if `mark` links it to the last one, as in "Jo-Ann" or "Ed + 1".
 fn link_end(grid: Grid, mark: Point) -> Point? {
   word = past_space(grid, grid.after(mark))
@@ -169,7 +153,7 @@ fn link_end(grid: Grid, mark: Point) -> Point? {
   is_link = match grid.glyph(mark) {
     '/' | '+' => (touches_last and touches_next)
       or (grid.glyph(mark) == '+' and touches_next and grid.glyph(word).is_digit())
-      or not is_table_side(grid, mark, [-2, -1, 0, 1, 2])
+      or not is_table_side(grid, mark, slanted_steps)
     '_' | '·' | '・' | '\u{05f4}' => touches_last and touches_next
     ':' => touches_last
     '#' => not touches_last and touches_next and grid.glyph(word).is_digit()
@@ -178,26 +162,6 @@ fn link_end(grid: Grid, mark: Point) -> Point? {
   }
 
   if is_link { word } else { none }
-}
-
-// Whether an outline goes on both above and below a mark, from one of these columns to its right.
-// A line that runs past the mark doesn't count, since a name may lie between a wall and a table.
-// Nor do two short ones, as over and under a label.
-pub fn is_table_side(grid: Grid, mark: Point, columns: [Int]) -> Bool {
-  is_between_lines =
-    [-1, 1].all(dy => [-1, 0, 1].all(dx => could_be_stroke(grid, mark.shifted(dx, dy))))
-  not is_between_lines and [-1, 1].all(dy => {
-    columns.any(dx => could_be_stroke(grid, mark.shifted(dx, dy)))
-      and not [-3, -2, -1, 0, 1, 2, 3].all(dx => could_be_stroke(grid, mark.shifted(dx, dy)))
-  })
-}
-
-// A mark with words close on both its sides is likelier to be part of a name, and so is a bracket
-// or a quote that opens one.
-fn could_be_stroke(grid: Grid, at: Point) -> Bool {
-  is_in_name = [-1, 1].all(way => [1, 2].any(dx => is_letter(grid.glyph(at.shifted(way * dx, 0)))))
-    or (enclosure_of(grid.glyph(at)) is not none and is_letter(grid.glyph(at.shifted(1, 0))))
-  is_symbol(grid.glyph(at)) and not is_in_name
 }
 
 // A wide space is one space, though it takes two columns.
