@@ -1,5 +1,5 @@
-// Finds the shapes in a sketch. A stroke is any mark that isn't writing or an ornament, and a
-// figure is a group of strokes that touch.
+// Finds the shapes in a sketch. A mark is anything that's typed outside the phrases. It's a stroke
+// unless it's just wedged between two lines, and a figure is a group of strokes that touch.
 import graph { UnionFind }
 import ./doorways { find_doorways, judge_broken_lines }
 import ./geometry { Bounds, Point }
@@ -140,34 +140,40 @@ fn joined(sections: [Outline]) -> Outline {
 fn is_in_label(grid: Grid, block: Outline, at: Point) -> Bool {
   mark = grid.glyph(at)
   is_between_lines = is_label_or_side_mark(mark)
-    and is_squeezed(grid, at)
+    and is_between_straight_lines(grid, at)
     and [-1, 1].all(dy => block.rim.has(at.shifted(0, dy)))
   if not is_between_lines { return false }
   row = Bounds.enclosing(block.rim.filter(other => other.y == at.y))
   [row.left, row.right].all(x => grid.glyph(Point { ..at, x }) != mark)
 }
 
-// All that's typed and isn't writing, in reading order.
-pub fn find_marks(grid: Grid, phrases: [Phrase]) -> Set<Point> {
+// All that's typed and isn't in a phrase, in reading order.
+pub fn marks_outside(grid: Grid, phrases: [Phrase]) -> Set<Point> {
   writing = Set.of(phrases.flat_map(phrase => phrase.points()))
   Set.of(grid.points().filter(at => not grid.glyph(at).is_space() and not writing.has(at)))
 }
 
 fn find_strokes(grid: Grid, phrases: [Phrase]) -> Set<Point> {
-  marks = find_marks(grid, phrases)
-  marks.filter(at => not is_ornament(grid, marks, at))
+  marks = marks_outside(grid, phrases)
+  marks.filter(at => not is_wedged(grid, marks, at))
 }
 
-// Whether a mark is just squeezed between two lines, as a label's stars are in a narrow table. As a
-// stroke, it would cut the table in two.
-fn is_ornament(grid: Grid, marks: Set<Point>, at: Point) -> Bool {
-  is_squeezed(grid, at) and [at.shifted(0, -1), at.shifted(0, 1)].all(line => {
+// Whether a mark only fills the gap between two lines. As a stroke, this star would cut its table
+// in two:
+//
+//     +-----------+
+//     |  Al * Bo  |
+//     +-----------+
+//
+// ornaments.stet can't see to this, since it only clears the tables that have a label.
+fn is_wedged(grid: Grid, marks: Set<Point>, at: Point) -> Bool {
+  is_between_straight_lines(grid, at) and [at.shifted(0, -1), at.shifted(0, 1)].all(line => {
     marks.has(line) and not could_be_side(grid.glyph(at), grid.glyph(line))
   })
 }
 
 // Whether what's above and below a point runs straight past it, with no corner.
-fn is_squeezed(grid: Grid, at: Point) -> Bool {
+fn is_between_straight_lines(grid: Grid, at: Point) -> Bool {
   [-1, 1].all(dy => {
     [-1, 1].all(dx => grid.glyph(at.shifted(dx, dy)) == grid.glyph(at.shifted(0, dy)))
   })

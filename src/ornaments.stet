@@ -1,9 +1,10 @@
-// Rubs out the ornaments around labels, so that every later step reads a table as if it had none.
+// Finds the ornaments around labels, such as an underline or stars. They're rubbed out, so that
+// every later step reads a table as if it had none.
 //
 // From each label, this sweeps the inside of its table a line at a time, from side to side. A line
 // that joins the two sides has no blank to start from, so it stays.
 import ./drawing {
-  Outline, connected_groups, enclosed_areas, find_marks, is_loose_end, with_gaps_closed,
+  Outline, connected_groups, enclosed_areas, is_loose_end, marks_outside, with_gaps_closed,
 }
 import ./geometry { Bounds, Point }
 import ./glyphs { draws_line, is_bar }
@@ -54,7 +55,7 @@ data Page {
 }
 
 fn Page.new(grid: Grid, phrases: [Phrase], rooms: [Outline]) -> Page {
-  marks = find_marks(grid, phrases)
+  marks = marks_outside(grid, phrases)
   var page = Page { grid, marks, barriers: with_likely_gaps_closed(grid, marks) }
   phrase_at = Map.of(phrases, phrase => (phrase.start(), phrase))
   floors = Set.of(
@@ -172,26 +173,48 @@ fn Page.edge_of_block(self, start: Point, dx: Int) -> Point {
 }
 
 // `pens` are the marks that the line's ends are drawn with, and `outward` leads away from the
-// label. A side's corner is just above or below its upright part.
+// label. A side's corner is just above or below its upright part, so those two lines are tried too.
 fn Page.is_side(self, label: Phrase, at: Point, pens: [Char], outward: Int) -> Bool {
   @marks.has(at)
     and (@is_thick(at, pens, outward)
       or [0, -1, 1].any(dy => @is_upright(label, at.shifted(0, dy), pens, outward)))
 }
 
-// Whether a mark has others above and below it, and is drawn as a side would be.
+// Whether a mark has others above and below it, and is drawn as a side would be. A bar always is.
+// To the right of each A here, the first column is drawn like its line's ends, the second spans its
+// table, and the third does neither, and so is an ornament:
+//
+//     #############     +-----+-----+     +-----------+
+//     #     #     #     |     :     |     |     :     |
+//     #  A  #     #     |  A  :     |     |  A  :     |
+//     #     #     #     |     :     |     |     :     |
+//     #############     +-----+-----+     +-----------+
 fn Page.is_upright(self, label: Phrase, at: Point, pens: [Char], outward: Int) -> Bool {
   if not [0, -1, 1].all(dy => @marks.has(at.shifted(0, dy))) { return false }
   glyph = @grid.glyph(at)
   if is_bar(glyph) { return true }
   if draws_line(glyph) or glyph is '/' | '\\' { return false }
-  is_like_ends = match glyph {
+  @is_like_ends(at, pens, outward) or @spans_table(label, at)
+}
+
+// Whether a mark is drawn with one of `pens`, and has no other on the label's side of it. A bracket
+// has to curve around the label, and may also hang from a circle's corner.
+fn Page.is_like_ends(self, at: Point, pens: [Char], outward: Int) -> Bool {
+  glyph = @grid.glyph(at)
+  is_same_pen = match glyph {
     '(' | ')' => (glyph == ')') == (outward > 0)
       and (pens.any(pen => pen is '(' | ')') or @grid.glyph(at.shifted(0, -1)) == '.')
     else => pens.has(glyph)
   }
 
-  (is_like_ends and not @marks.has(at.shifted(-outward, 0))) or [-1, 1].all(dy => {
+  is_same_pen and not @marks.has(at.shifted(-outward, 0))
+}
+
+// Whether a column of one mark goes right through the table's top and bottom, or ends at joints in
+// them.
+fn Page.spans_table(self, label: Phrase, at: Point) -> Bool {
+  glyph = @grid.glyph(at)
+  [-1, 1].all(dy => {
     var end = at
     while @grid.glyph(end.shifted(0, dy)) == glyph { end.y += dy }
     @is_exposed(label, end) or is_joint(@grid, end.shifted(0, dy))

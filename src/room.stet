@@ -1,9 +1,18 @@
 // Reads a sketch as a room: its tables, its landmarks and the names that still need seats.
+//
+// Writing is told from drawing in these steps, and each uses only the ones before it:
+// - glyphs.stet says what one character can be.
+// - rims.stet guesses from a mark's surroundings whether it's on a table's rim.
+// - asides.stet pairs the brackets and quotes that are in names.
+// - phrases.stet finds the names, labels and landmarks.
+// - drawing.stet traces the shapes in all that's left.
+// - ornaments.stet finds the marks that only adorn a label. Those are rubbed out, and the phrases
+//   and shapes are found again.
 import ./drawing { OpenLine, Outline, find_drawing }
 import ./geometry { Bounds, Point, points_between }
 import ./grid { Grid }
 import ./ornaments { find_ornaments }
-import ./phrases { Phrase, find_label, find_phrases, name_key }
+import ./phrases { Phrase, find_label, find_phrases }
 import ./tables { Table }
 
 // Something to look at or to walk from, where nobody sits.
