@@ -1,17 +1,13 @@
 // Finds out whether swapped names can be typed into the sketch as it's drawn.
 import ./geometry { Bounds, Point }
 import ./glyphs { enclosure_of }
+import ./overtyping { Exchange, Overtyping, where_to_type }
 import ./phrases { Phrase, context_columns, context_rows, find_phrases }
+import ./plan { Plan, Seat }
 import ./room { Room }
 
-// One name is rubbed out, and the one from `source` is typed in its place.
-pub data Overtyping { before: Bounds, after: Bounds, source: Bounds }
-
-// What it takes to make one move. All of these are typed, or none.
-pub data Exchange { names: List<Overtyping> }
-
 // Names with fewer spaces between them are read as one.
-pub const name_spacing = 2
+const name_spacing = 2
 
 // Whether an exchange fits, whichever of the `earlier` ones are made too.
 pub fn fits(room: Room, earlier: [Exchange], exchange: Exchange) -> Bool {
@@ -19,17 +15,30 @@ pub fn fits(room: Room, earlier: [Exchange], exchange: Exchange) -> Bool {
     choices_near(earlier, typed).all(taken => {
       var made = taken.flat_map(other => other.names)
       made.extend(exchange.names)
-      has_space(room, made, typed) and reads_the_same(room, made, typed)
+      lands_on_free_floor(room, made, typed) and reads_the_same(room, made, typed)
     })
+  })
+}
+
+// Whether a name stays clear of the drawing, and of the names across an aisle, however short those
+// become. If it doesn't, no other move could make room for it. This is only a first test, and a
+// name that passes may still not fit.
+pub fn could_ever_fit(plan: Plan, seat: Seat, name: Bounds) -> Bool {
+  name.top_row().all(at => not plan.room.obstacles.has(at)) and plan.chairs.all(chair => {
+    chair.spot.name_bounds.top != name.top
+      or chair.name == plan.chairs[seat.chair].name
+      or chair.is_held
+      or not chair.spot.is_at_side(plan.room)
+      or name.columns_to(where_to_type(plan, chair.spot, 0)) > name_spacing
   })
 }
 
 // The choices of exchanges that could matter to `typed`. Several can only spoil something together
 // if their surroundings have a point in common, so there are few.
 fn choices_near(exchanges: [Exchange], typed: Overtyping) -> List<List<Exchange>> {
-  var choices: List<(List<Exchange>, Bounds)> = [([], typed.surroundings())]
+  var choices: List<(List<Exchange>, Bounds)> = [([], surroundings(typed))]
   for next in exchanges {
-    for area in next.names.map(name => name.surroundings()) {
+    for area in next.names.map(name => surroundings(name)) {
       for index in 0..choices.size {
         common = choices[index].1.shared_with(area) else continue
         if not choices[index].0.has(next) { choices.push((choices[index].0 + [next], common)) }
@@ -41,7 +50,7 @@ fn choices_near(exchanges: [Exchange], typed: Overtyping) -> List<List<Exchange>
 }
 
 // All that could be read differently because of this change.
-fn Overtyping.surroundings(self) -> Bounds { with_context(@before.joined(@after)) }
+fn surroundings(typed: Overtyping) -> Bounds { with_context(typed.before.joined(typed.after)) }
 
 fn with_context(area: Bounds) -> Bounds { area.grown(context_columns, context_rows) }
 
@@ -52,12 +61,13 @@ fn level_with(phrases: [Phrase], area: Bounds) -> [Phrase] {
 }
 
 // Where a phrase is, once the changes are made.
-fn retyped(made: [Overtyping], phrase: Bounds) -> Bounds {
+fn bounds_after(made: [Overtyping], phrase: Bounds) -> Bounds {
   made.first_where(typed => typed.before == phrase)?.after else phrase
 }
 
-// Whether a name stays on the page, off the drawing and clear of the other names.
-fn has_space(room: Room, made: [Overtyping], typed: Overtyping) -> Bool {
+// Whether a name stays on the page, off the drawing and clear of the other names, once just the
+// changes in `made` are typed.
+fn lands_on_free_floor(room: Room, made: [Overtyping], typed: Overtyping) -> Bool {
   name = typed.after
   if name == typed.before { return true }
   is_on_floor = name.top_row().all(at => {
@@ -67,16 +77,16 @@ fn has_space(room: Room, made: [Overtyping], typed: Overtyping) -> Bool {
   })
 
   is_on_floor and level_with(room.names, name).all(other => {
-    other.bounds == typed.before or name.columns_to(retyped(made, other.bounds)) > name_spacing
+    other.bounds == typed.before or name.columns_to(bounds_after(made, other.bounds)) > name_spacing
   })
 }
 
 // Whether a name and the phrases around it are still read whole, and no further. A name can take in
 // a mark that it touches, and its own punctuation can line up with marks above and below.
 fn reads_the_same(room: Room, made: [Overtyping], typed: Overtyping) -> Bool {
-  near = typed.surroundings()
+  near = surroundings(typed)
   expected = level_with(room.phrases, near)
-    .map(phrase => retyped(made, phrase.bounds))
+    .map(phrase => bounds_after(made, phrase.bounds))
     .filter(phrase => phrase.shared_with(near) is not none)
   var area = near
   for phrase in expected { area = area.joined(with_context(phrase)) }

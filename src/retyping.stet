@@ -1,14 +1,13 @@
 // The hosts make a swap by retyping two names, and a name of another length can be read
 // differently. This finds out whether the retyped sketch would still show the wishes that were
 // promised.
-import ./fitting { Exchange, Overtyping, name_spacing }
+import ./fitting { could_ever_fit }
 import ./geometry { Bounds, Point }
-import ./placement { Placement, Spot, could_hide, is_at_middle, place }
+import ./overtyping { Overtyping }
+import ./placement { Placement, could_hide, place }
 import ./plan { Plan, Seat }
 import ./rereading { Reading, Readings }
-import ./room { Room }
 import ./swaps { Move }
-import ./tables { Table }
 import ./views { has_view }
 import ./wishes { Layout, Wish }
 
@@ -37,7 +36,7 @@ pub fn Retyping.try_add(
   is_seated = if move.is_group() {
     @try_retype_together(plan, move)
   } else {
-    move.seats().all(seat => @try_retype(plan, seat, move.new_seat(seat)))
+    move.seats().all(seat => @try_retype(plan, move, seat))
   }
 
   is_safe = is_seated
@@ -54,10 +53,10 @@ pub fn Retyping.remove(edit self, move: Move) {
   }
 }
 
-// Notes how `seat` would be read with the name from `source`. Returns false if that name wouldn't
+// Notes how `seat` would be read with its new name. Returns false if that name wouldn't
 // be seated at the same table, or if it would hide or uncover another.
-fn Retyping.try_retype(edit self, plan: Plan, seat: Seat, source: Seat) -> Bool {
-  own = change_at(plan, seat, source) else return true
+fn Retyping.try_retype(edit self, plan: Plan, move: Move, seat: Seat) -> Bool {
+  own = change_at(plan, move, seat) else return true
   changes = @changes(plan) + [own]
   if not @try_seat(plan, [], changes, own) { return false }
   names_in_any(plan, changes).all(name => {
@@ -68,7 +67,7 @@ fn Retyping.try_retype(edit self, plan: Plan, seat: Seat, source: Seat) -> Bool 
 
 // The same for a group move's names, which are never read with only some of them retyped.
 fn Retyping.try_retype_together(edit self, plan: Plan, move: Move) -> Bool {
-  made = move.seats().filter_map(seat => change_at(plan, seat, move.new_seat(seat)))
+  made = move.seats().filter_map(seat => change_at(plan, move, seat))
   earlier = @changes(plan)
   if not made.all(own => @try_seat(plan, made, earlier, own)) { return false }
   names_in_any(plan, earlier).all(name => {
@@ -85,11 +84,11 @@ fn Change.could_hide(self, name: Bounds) -> Bool {
   could_hide(@before, name) or could_hide(@after, name)
 }
 
-// Returns none if the name from `source` covers the same columns, or has no room. Without room, the
+// Returns none if its new name covers the same columns, or has no room. Without room, the
 // move will say to redraw, and all that we know is that the chair stays.
-fn change_at(plan: Plan, seat: Seat, source: Seat) -> Change? {
-  Overtyping { before, after, .. } = overtyping(plan, seat, source)
-  if after == before or not has_room(plan, seat, after) { return none }
+fn change_at(plan: Plan, move: Move, seat: Seat) -> Change? {
+  Overtyping { before, after, .. } = Overtyping(plan, move, seat)
+  if after == before or not could_ever_fit(plan, seat, after) { return none }
   Change { seat, before, after }
 }
 
@@ -145,78 +144,6 @@ fn Retyping.sure_placement(
 fn Retyping.is_lettered(self, made: [Change], at: Point) -> Bool {
   made.any(change => change.after.has(at))
     or (@lettering.has(at) and not made.any(change => change.before.has(at)))
-}
-
-pub fn exchange(plan: Plan, move: Move) -> Exchange {
-  Exchange { names: move.seats().map(seat => overtyping(plan, seat, move.new_seat(seat))) }
-}
-
-fn overtyping(plan: Plan, seat: Seat, source: Seat) -> Overtyping {
-  (spot, name) = (plan.spot(seat), plan.spot(source).name_bounds)
-  Overtyping {
-    before: spot.name_bounds,
-    after: retyped_bounds(plan, spot, name.width()),
-    source: name,
-  }
-}
-
-// Where README.md says to type a name that ends `width` columns after it starts.
-fn retyped_bounds(plan: Plan, spot: Spot, width: Int) -> Bounds {
-  name = spot.name_bounds
-  near = plan.room.tables[spot.table_index]
-  left = if width == name.width() {
-    name.left
-  } else if spot.is_at_side(plan.room) {
-    if is_right_of(near, spot) { name.left } else { name.right - width }
-  } else if near.shape is not :round {
-    middle_or_corner(plan.room, spot) - width / 2
-  } else {
-    circle = typed_bounds(plan.room, near)
-    (if is_at_middle(circle, name) { circle } else { name }).middle().x - width / 2
-  }
-
-  Bounds { ..name, left, right: left + width }
-}
-
-// The column of a name's middle, or of the corner that it's past. A thick corner goes on beyond the
-// rim, in the same mark.
-fn middle_or_corner(room: Room, spot: Spot) -> Int {
-  middle = spot.name_bounds.middle().x
-  var at = spot.edge
-  while at.x != middle and not room.grid.glyph(at).is_space() {
-    next = at.shifted((middle - at.x).sign(), 0)
-    if room.grid.glyph(next) != room.grid.glyph(at) or room.obstacles.has(next) { break }
-    at = next
-  }
-
-  at.x
-}
-
-// If a circle's rim ends in a closed gap, its side is typed one column further on.
-fn typed_bounds(room: Room, round: Table) -> Bounds {
-  right = round.bounds.right
-  ends_in_gap = round.surface.all(at => at.x < right or room.grid.glyph(at).is_space())
-  Bounds { ..round.bounds, right: right + Int(ends_in_gap) }
-}
-
-// Whether a name at a table's side has the table on its left. At a circle, the chair's own point of
-// the rim can't tell us, since that may be over or under the name.
-fn is_right_of(near: Table, spot: Spot) -> Bool {
-  name = spot.name_bounds
-  if spot.edge.y == name.top { return spot.edge.x < name.left }
-  near.surface.any(at => at.y == name.top and at.x < name.left)
-}
-
-// Whether a name stays clear of the drawing, and of the names across an aisle, however short those
-// become. One that runs into anything else is judged as if it fit, and `fitting.fits` catches it.
-fn has_room(plan: Plan, seat: Seat, name: Bounds) -> Bool {
-  name.top_row().all(at => not plan.room.obstacles.has(at)) and plan.chairs.all(chair => {
-    chair.spot.name_bounds.top != name.top
-      or chair.name == plan.chairs[seat.chair].name
-      or chair.is_held
-      or not chair.spot.is_at_side(plan.room)
-      or name.columns_to(retyped_bounds(plan, chair.spot, 0)) > name_spacing
-  })
 }
 
 // The wishes of everyone who may end up in a chair whose relations the move could change.

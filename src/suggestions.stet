@@ -1,9 +1,10 @@
 // Searches for moves that help. It only proposes them. `can_add` decides which are safe among the
 // chairs, a `Retyping` whether the sketch will still show that, and `fits` whether there's room.
-import ./fitting { Exchange, fits }
+import ./fitting { fits }
 import ./groups { GroupSearch }
+import ./overtyping { Exchange, exchange }
 import ./plan { Plan, Seat }
-import ./retyping { Retyping, exchange }
+import ./retyping { Retyping }
 import ./swaps { Move, Swap, are_safe, can_add }
 import ./wishes { Layout, Wish, wishes_by_seat }
 
