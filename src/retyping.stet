@@ -13,7 +13,8 @@ import ./wishes { Layout, Wish }
 
 // The moves that have been accepted so far, of which the hosts may make any.
 pub type Retyping {
-  moves: Map<Seat, Move> = Map(),  // Each is here under all of its seats.
+  moves: Map<Seat, Move> = Map(),          // Each is here under all of its seats.
+  changes: Map<Seat, Overtyping> = Map(),  // What's typed at each seat that `readings` has retyped.
   readings: Readings,
   lettering: Set<Point>,  // Every point that a name covers now.
 }
@@ -34,9 +35,9 @@ pub fn Retyping.try_add(
 ) -> Bool {
   for seat in move.seats() { @moves[seat] = move }
   is_seated = if move.is_group() {
-    @try_retype_together(plan, move)
+    @try_retype(plan, move, move.seats())
   } else {
-    move.seats().all(seat => @try_retype(plan, move, seat))
+    move.seats().all(seat => @try_retype(plan, move, [seat]))
   }
 
   is_safe = is_seated
@@ -49,73 +50,73 @@ pub fn Retyping.try_add(
 pub fn Retyping.remove(edit self, move: Move) {
   for seat in move.seats() {
     _ = @moves.swap_remove(seat)
+    _ = @changes.swap_remove(seat)
     _ = @readings.retyped.swap_remove(seat)
   }
 }
 
-// Notes how `seat` would be read with its new name. Returns false if that name wouldn't
-// be seated at the same table, or if it would hide or uncover another.
-fn Retyping.try_retype(edit self, plan: Plan, move: Move, seat: Seat) -> Bool {
-  own = change_at(plan, move, seat) else return true
-  changes = @changes(plan) + [own]
-  if not @try_seat(plan, [], changes, own) { return false }
-  names_in_any(plan, changes).all(name => {
-    is_exposed = own.could_hide(name) and name != own.before and name != own.after
-    not is_exposed or @sure_placement(plan, [], changes, name) is not none
-  })
+// Notes how `seats` would be read with their new names. Returns false if one of those wouldn't be
+// seated at the same table, or if they would hide or uncover another name.
+fn Retyping.try_retype(edit self, plan: Plan, move: Move, seats: [Seat]) -> Bool {
+  at_seats = seats.filter_map(seat => (seat, try change_at(plan, move, seat)))
+  if at_seats.is_empty() { return true }
+  own = at_seats.map(((_, change)) => change)
+
+  // A group move's names are never read with only some of them retyped. A single swap is held to a
+  // stricter test, in which each of its names may or may not have been.
+  var made = List<Overtyping>(), possible = @changes.values()
+  if move.is_group() { made.extend(own) } else { possible.extend(own) }
+  at_seats.all(((seat, change)) => @try_seat(plan, made, possible, seat, change))
+    and exposed_names(plan, own, possible).all(name => @is_undisturbed(plan, made, possible, name))
 }
 
-// The same for a group move's names, which are never read with only some of them retyped.
-fn Retyping.try_retype_together(edit self, plan: Plan, move: Move) -> Bool {
-  made = move.seats().filter_map(seat => change_at(plan, move, seat))
-  earlier = @changes(plan)
-  if not made.all(own => @try_seat(plan, made, earlier, own)) { return false }
-  names_in_any(plan, earlier).all(name => {
-    is_exposed = made.any(own => own.could_hide(name)) and made.all(own => own.before != name)
-    not is_exposed
-      or (@sure_placement(plan, made, earlier, name) is some(placement)
-        and @sure_placement(plan, [], earlier, name) == placement)
-  })
+fn could_sway(change: Overtyping, name: Bounds) -> Bool {
+  could_hide(change.before, name) or could_hide(change.after, name)
 }
 
-data Change { seat: Seat, before: Bounds, after: Bounds }
-
-fn Change.could_hide(self, name: Bounds) -> Bool {
-  could_hide(@before, name) or could_hide(@after, name)
-}
-
-// Returns none if its new name covers the same columns, or has no room. Without room, the
+// Returns none if the seat's new name covers the same columns, or has no room. Without room, the
 // move will say to redraw, and all that we know is that the chair stays.
-fn change_at(plan: Plan, move: Move, seat: Seat) -> Change? {
-  Overtyping { before, after, .. } = Overtyping(plan, move, seat)
-  if after == before or not could_ever_fit(plan, seat, after) { return none }
-  Change { seat, before, after }
+fn change_at(plan: Plan, move: Move, seat: Seat) -> Overtyping? {
+  change = Overtyping(plan, move, seat)
+  if change.after == change.before or not could_ever_fit(plan, seat, change.after) { return none }
+  change
 }
 
-fn Retyping.changes(self, plan: Plan) -> List<Change> {
-  @readings.retyped.map((seat, spot) => Change {
-    seat,
-    before: plan.spot(seat).name_bounds,
-    after: spot.name_bounds,
+// The other names that the changes in `own` could hide or uncover, with any choice of the
+// `possible` ones.
+fn exposed_names(plan: Plan, own: [Overtyping], possible: [Overtyping]) -> List<Bounds> {
+  names = plan.room.names.map(name => name.bounds) + possible.map(change => change.after)
+  names.filter(name => {
+    own.any(change => could_sway(change, name))
+      and own.all(change => name != change.before and name != change.after)
   })
 }
 
-// Where there's a name in the sketch, with any choice of the changes.
-fn names_in_any(plan: Plan, changes: [Change]) -> List<Bounds> {
-  plan.room.names.map(name => name.bounds) + changes.map(change => change.after)
+// Whether a name has one placement, whichever of the changes the hosts make.
+fn Retyping.is_undisturbed(
+  self,
+  plan: Plan,
+  made: [Overtyping],
+  possible: [Overtyping],
+  name: Bounds,
+) -> Bool {
+  placement = @sure_placement(plan, made, possible, name) else return false
+  made.is_empty() or @sure_placement(plan, [], possible, name) == placement
 }
 
 // Notes where a retyped name is seated. Returns false unless that's surely at its chair's table.
 fn Retyping.try_seat(
   edit self,
   plan: Plan,
-  made: [Change],
-  possible: [Change],
-  own: Change,
+  made: [Overtyping],
+  possible: [Overtyping],
+  seat: Seat,
+  change: Overtyping,
 ) -> Bool {
-  some(:seated(spot)) = @sure_placement(plan, made, possible, own.after) else return false
-  @readings.retyped[own.seat] = spot
-  spot.table_index == own.seat.table_index
+  some(:seated(spot)) = @sure_placement(plan, made, possible, change.after) else return false
+  @changes[seat] = change
+  @readings.retyped[seat] = spot
+  spot.table_index == seat.table_index
 }
 
 // A name's placement once the changes in `made` are, or none if that depends on which `possible`
@@ -124,11 +125,11 @@ fn Retyping.try_seat(
 fn Retyping.sure_placement(
   self,
   plan: Plan,
-  made: [Change],
-  possible: [Change],
+  made: [Overtyping],
+  possible: [Overtyping],
   name: Bounds,
 ) -> Placement? {
-  nearby = possible.filter(change => change.could_hide(name))
+  nearby = possible.filter(change => could_sway(change, name))
   with_fewest = place(plan.room, name, at => {
     @is_lettered(made, at)
       and not nearby.any(change => change.before.has(at) and not change.after.has(at))
@@ -141,7 +142,7 @@ fn Retyping.sure_placement(
   if with_fewest == with_most { with_most } else { none }
 }
 
-fn Retyping.is_lettered(self, made: [Change], at: Point) -> Bool {
+fn Retyping.is_lettered(self, made: [Overtyping], at: Point) -> Bool {
   made.any(change => change.after.has(at))
     or (@lettering.has(at) and not made.any(change => change.before.has(at)))
 }

@@ -337,9 +337,9 @@ test "whichever accepted moves are retyped, every chair and relation is read as 
   for group in chairs.chunks(2 * [1, 1, 2, 3][rng.below(4)]) {
     if group.size < 2 { continue }
     (move, moved) = pair_off(after, group)
-    before = (retyping.moves, retyping.readings.retyped)
+    before = (retyping.moves, retyping.changes, retyping.readings.retyped)
     if not retyping.try_add(seating, layout, Map(), move) {
-      expect (retyping.moves, retyping.readings.retyped) == before
+      expect (retyping.moves, retyping.changes, retyping.readings.retyped) == before
     } else if rng.below(3) > 0 {
       after = moved else continue
       taken.push(move)
