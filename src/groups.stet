@@ -90,8 +90,29 @@ pub fn GroupSearch.proposals(self, wish: Wish) -> List<Move> {
 
   // Runs that come to only two swaps are among the pairs, and any others have more.
   if found.is_empty() { found = openings.flat_map(opening => @runs(opening)) }
-  ranked = found.map(move => @arranged(move)).map(move => (@rank(move), move))
-  ranked.sorted_by(((rank, _)) => rank).map(((_, move)) => move)
+  var ranked = found.map(move => @proposal(@arranged(move)))
+  ranked.sort_by(
+    proposal => (
+      proposal.move.swaps.size,
+      -proposal.granted,
+      proposal.changes_table,
+      proposal.guests_moved,
+      proposal.distance,
+      proposal.positions[..],
+    )
+  )
+
+  ranked.map(proposal => proposal.move)
+}
+
+// A move, and all that it's ranked by.
+data GroupProposal {
+  move: Move,
+  granted: Int,
+  changes_table: Bool,
+  guests_moved: Int,
+  distance: F64,
+  positions: List<Int>,  // Where `seats` lists its chairs, which settles any tie.
 }
 
 // A first swap toward `target`, and the wishes that it leaves short, with their guests where it
@@ -226,8 +247,7 @@ fn GroupSearch.arranged(self, move: Move) -> Move {
 
 fn GroupSearch.is_empty(self, seat: Seat) -> Bool { @plan.occupant(seat) is :nobody }
 
-// The best move has the least rank. The positions of its seats settle any tie.
-fn GroupSearch.rank(self, move: Move) -> (Int, Int, Bool, Int, F64, List<Int>) {
+fn GroupSearch.proposal(self, take move: Move) -> GroupProposal {
   seats = move.seats()
 
   // A wish is counted under the first of its guests that moves.
@@ -236,8 +256,12 @@ fn GroupSearch.rank(self, move: Move) -> (Int, Int, Bool, Int, F64, List<Int>) {
       and stake.wish.guests().first_where(guest => move.involves(guest)) == seat
   }))
 
-  changes_table = seats.any(seat => seat.table_index != seats[0].table_index)
-  guests = seats.count(seat => not @is_empty(seat))
-  distance = move.swaps.sum(swap => swap.distance(@plan))
-  (move.swaps.size, -granted, changes_table, guests, distance, seats.map(seat => @positions[seat]))
+  GroupProposal {
+    granted,
+    changes_table: seats.any(seat => seat.table_index != seats[0].table_index),
+    guests_moved: seats.count(seat => not @is_empty(seat)),
+    distance: move.swaps.sum(swap => swap.distance(@plan)),
+    positions: seats.map(seat => @positions[seat]),
+    move,
+  }
 }

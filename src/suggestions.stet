@@ -22,16 +22,49 @@ pub fn suggest(plan: Plan, layout: Layout, wishes: [Wish], movable: Set<Seat>) -
 
   claim every move in result.moves { move.is_among(movable) }
 
-  by_seat = wishes_by_seat(wishes)
-  var suggested = List<Move>(), spoiled = List<(Wish, Move)>(), retyping = Retyping(plan)
-  for wish in wishes {
-    invariant every (_, move) in spoiled { is_helpful(layout, wishes, movable, move) }
+  request = Request { plan, layout, wishes, by_seat: wishes_by_seat(wishes), movable }
+  var draft = Draft { retyping: Retyping(plan) }
+  spoiled = draft.choose_swaps(request)
+  draft.mark_misfits(plan)
+  draft.add_last_resorts(request, spoiled)
+  draft.add_group_moves(request)
+  Advice { moves: draft.moves, to_redraw: draft.to_redraw }
+}
 
-    if layout.meets(wish) or is_granted(layout, suggested, wish) { continue }
-    for move in proposals(plan, layout, by_seat, wish, movable) {
-      if not can_add(layout, wishes, suggested, move) { continue }
-      if retyping.try_add(plan, layout, by_seat, move) {
-        suggested.push(move)
+data Request {
+  plan: read Plan,
+  layout: read Layout,
+  wishes: [Wish],
+  by_seat: Map<Seat, List<Wish>>,
+  movable: read Set<Seat>,
+}
+
+// The advice so far. Once the misfits are marked, `retyping` and `fitted` both hold just the moves
+// that aren't in `to_redraw`.
+data Draft {
+  moves: List<Move> = [],
+  to_redraw: Set<Move> = Set(),
+  retyping: Retyping,
+  fitted: List<Exchange> = [],
+}
+
+// Gives each unmet wish the best safe swap that retyping wouldn't spoil. Returns the safe ones that
+// were passed over, each with its wish.
+fn Draft.choose_swaps(edit self, request: Request) -> List<(Wish, Move)> {
+  proved require is_sound(request, @moves)
+
+  claim is_sound(request, @moves)
+  claim every (_, move) in result { is_helpful(request, move) }
+
+  var spoiled = List<(Wish, Move)>()
+  for wish in request.wishes {
+    invariant every (_, move) in spoiled { is_helpful(request, move) }
+
+    if not @is_wanting(request.layout, wish) { continue }
+    for move in proposals(request.plan, request.layout, request.by_seat, wish, request.movable) {
+      if not can_add(request.layout, request.wishes, @moves, move) { continue }
+      if @retyping.try_add(request.plan, request.layout, request.by_seat, move) {
+        @moves.push(move)
         break
       }
 
@@ -39,53 +72,83 @@ pub fn suggest(plan: Plan, layout: Layout, wishes: [Wish], movable: Set<Seat>) -
     }
   }
 
-  var fitted = List<Exchange>(), to_redraw = Set<Move>()
-  for move in suggested {
+  spoiled
+}
+
+// Marks the swaps whose names have no room. That's no reason to choose another swap, since the
+// hosts can make room, so `fits` is only asked once `try_add` has had its say on all of them.
+fn Draft.mark_misfits(edit self, plan: Plan) {
+  for move in @moves {
     typing = exchange(plan, move)
-    if fits(plan.room, fitted, typing) {
-      fitted.push(typing)
+    if fits(plan.room, @fitted, typing) {
+      @fitted.push(typing)
     } else {
-      to_redraw.add(move)
-      retyping.remove(move)
+      @to_redraw.add(move)
+      @retyping.remove(move)
     }
   }
+}
+
+// Falls back on the spoiled swaps, for the wishes that still have none.
+fn Draft.add_last_resorts(edit self, request: Request, spoiled: [(Wish, Move)]) {
+  proved require is_sound(request, @moves)
+  proved require every (_, move) in spoiled { is_helpful(request, move) }
+
+  claim is_sound(request, @moves)
 
   for (wish, move) in spoiled {
-    if not is_granted(layout, suggested, wish) and can_add(layout, wishes, suggested, move) {
-      suggested.push(move)
-      to_redraw.add(move)
+    if @is_wanting(request.layout, wish) and can_add(request.layout, request.wishes, @moves, move) {
+      @moves.push(move)
+      @to_redraw.add(move)
     }
   }
+}
 
-  var search = GroupSearch(plan, layout, by_seat, movable)
-  for move in suggested { search.allow_for(move) }
-  for wish in wishes {
-    if layout.meets(wish) or is_granted(layout, suggested, wish) { continue }
+// Gives each wish that's left its best safe group move, whether or not that can be retyped.
+fn Draft.add_group_moves(edit self, request: Request) {
+  proved require is_sound(request, @moves)
+
+  claim is_sound(request, @moves)
+
+  var search = GroupSearch(request.plan, request.layout, request.by_seat, request.movable)
+  for move in @moves { search.allow_for(move) }
+  for wish in request.wishes {
+    if not @is_wanting(request.layout, wish) { continue }
     move = search.proposals(wish).first_where(group => {
-      group.grants(layout, wish)
-        and group.is_among(movable)
-        and can_add(layout, wishes, suggested, group)
+      group.grants(request.layout, wish)
+        and group.is_among(request.movable)
+        and can_add(request.layout, request.wishes, @moves, group)
     }) else continue
 
     search.allow_for(move)
-    suggested.push(move)
-    typing = exchange(plan, move)
-    if fits(plan.room, fitted, typing) and retyping.try_add(plan, layout, by_seat, move) {
-      fitted.push(typing)
+    @moves.push(move)
+
+    // Unlike a swap, this is chosen already, and both tests only decide whether it says to redraw.
+    // `fits` goes first because it changes nothing, while `try_add` keeps a move that it accepts.
+    typing = exchange(request.plan, move)
+    if fits(request.plan.room, @fitted, typing)
+        and @retyping.try_add(request.plan, request.layout, request.by_seat, move) {
+      @fitted.push(typing)
     } else {
-      to_redraw.add(move)
+      @to_redraw.add(move)
     }
   }
-
-  Advice { moves: suggested, to_redraw }
 }
 
-spec fn is_helpful(layout: Layout, wishes: [Wish], movable: Set<Seat>, move: Move) -> Bool {
-  move.is_among(movable) and any wish in wishes { move.grants(layout, wish) }
+// Whether a wish isn't met, and no move grants it yet.
+fn Draft.is_wanting(self, layout: Layout, wish: Wish) -> Bool {
+  not layout.meets(wish) and not @moves.any(move => move.grants(layout, wish))
 }
 
-fn is_granted(layout: Layout, moves: [Move], wish: Wish) -> Bool {
-  moves.any(move => move.grants(layout, wish))
+// What each pass keeps true.
+spec fn is_sound(request: Request, moves: [Move]) -> Bool {
+  are_safe(request.layout, request.wishes, moves)
+    and every move in moves { is_helpful(request, move) }
+}
+
+spec fn is_helpful(request: Request, move: Move) -> Bool {
+  move.is_among(request.movable)
+    and any wish in request.wishes { move.grants(request.layout, wish) }
 }
 
 data Proposal {
