@@ -43,7 +43,7 @@ pub fn draws_keyboard_line(glyph: Char) -> Bool { is_keyboard_dash(glyph) or gly
 
 // The marks that never draw a side. Dots and quotes are left out, since a dotted outline has them
 // all around, and so are the box-drawing characters that turn or stand upright.
-pub fn only_runs_across(glyph: Char) -> Bool { is_keyboard_dash(glyph) or glyph is '─' | '━' | '═' }
+fn only_runs_across(glyph: Char) -> Bool { is_keyboard_dash(glyph) or glyph is '─' | '━' | '═' }
 
 // The marks that never draw a top or a bottom.
 pub fn is_bar(glyph: Char) -> Bool {

@@ -1,12 +1,12 @@
 // Puts what was worked out into words.
 import unicode
-import ./geometry { compass_point, reverse_bearing }
+import ./geometry { compass_point }
 import ./neighbors { Neighbors, Relation }
 import ./place_cards { CardList, card_lists }
 import ./plan { Plan, Reason, Seat }
-import ./suggestions { Advice, suggest }
+import ./suggestions { Advice, may_move, movable_seats, suggest }
 import ./swaps { Swap, any_choice_is_safe, is_promise_kept }
-import ./wish_list { Entry, may_move, movable_seats }
+import ./wish_list { Entry }
 import ./wishes { Layout, Wish }
 
 // What a command prints, and whether it found nothing to mend.

@@ -6,10 +6,34 @@ import ./overtyping { Exchange, exchange }
 import ./plan { Plan, Seat }
 import ./retyping { Retyping }
 import ./swaps { Move, Swap, are_safe, can_add }
+import ./wish_list { Entry }
 import ./wishes { Layout, Wish, wishes_by_seat }
 
 // The moves that aren't in `to_redraw` can be retyped in the sketch as it is.
 pub data Advice { moves: List<Move>, to_redraw: Set<Move> }
+
+// A wish that's unclear may be met already, so its guests stay put, and so do ambiguous names.
+pub fn movable_seats(plan: Plan, entries: [Entry]) -> Set<Seat> {
+  claim every seat in result { may_move(plan, entries, seat) }
+
+  var pinned = Set<Seat>()
+  for done, entry in entries {
+    invariant every earlier in entries[..done] {
+      if earlier.meaning is :unclear(seats) {
+        every seat in seats { pinned.has(seat) }
+      }
+    }
+
+    if entry.meaning is :unclear(seats) { pinned.extend(seats) }
+  }
+
+  Set.of(plan.seats().filter(seat => plan.occupant(seat) is not :unknown and not pinned.has(seat)))
+}
+
+pub spec fn may_move(plan: Plan, entries: [Entry], seat: Seat) -> Bool {
+  plan.chairs.get(seat.chair)?.is_held == false
+    and every entry in entries { not (entry.meaning is :unclear(seats) and seats.has(seat)) }
+}
 
 // Finds at most one move for each unmet wish, and earlier wishes get first pick. Single swaps that
 // can be retyped come first, then those that retyping would spoil, and then group moves. Only the

@@ -1,5 +1,5 @@
 // Decides what can be seen from a chair.
-import ./geometry { Bounds, angle_between }
+import ./geometry { angle_between }
 import ./placement { Spot }
 import ./plan { Plan }
 

@@ -1,4 +1,4 @@
-import ./geometry { Point }
+import ./geometry { Bounds, Point }
 import ./halls { Hall, each_hall, table_name }
 import ./plan { Plan }
 import ./room { read_room }

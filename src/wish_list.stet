@@ -19,44 +19,24 @@ pub fn Entry.wish(self) -> Wish? {
   if @meaning is :clear(wish) { wish } else { none }
 }
 
-// A wish that's unclear may be met already, so its guests stay put, and so do ambiguous names.
-pub fn movable_seats(plan: Plan, entries: [Entry]) -> Set<Seat> {
-  claim every seat in result { may_move(plan, entries, seat) }
-
-  var pinned = Set<Seat>()
-  for done, entry in entries {
-    invariant every earlier in entries[..done] {
-      if earlier.meaning is :unclear(seats) {
-        every seat in seats { pinned.has(seat) }
-      }
-    }
-
-    if entry.meaning is :unclear(seats) { pinned.extend(seats) }
-  }
-
-  Set.of(plan.seats().filter(seat => plan.occupant(seat) is not :unknown and not pinned.has(seat)))
-}
-
-pub spec fn may_move(plan: Plan, entries: [Entry], seat: Seat) -> Bool {
-  plan.chairs.get(seat.chair)?.is_held == false
-    and every entry in entries { not (entry.meaning is :unclear(seats) and seats.has(seat)) }
-}
-
 // Every line that couldn't be read. None is skipped, since a swap could then break its wish.
 pub data BadLines { messages: List<Text> }
 
 type Mistake { message: Text }
 
-table Verb     | spellings: Str {
-  beside       | "beside, next to"
-  opposite     | "opposite, across from"
-  back_to_back | "back to back with"
-  companions   | "with"
-  apart        | "apart from"
-  at           | "at"
-  sees         | "sees, see"
-  stays        | "stays, stay"
-}
+type Verb = related(Relation) | apart | at | sees | stays
+
+// The message for a line that has no verb lists each one's first spelling, in this order.
+const verb_spellings: List<(Verb, List<Text>)> = [
+  (:related(:beside), ["beside", "next to"]),
+  (:related(:opposite), ["opposite", "across from"]),
+  (:related(:back_to_back), ["back to back with"]),
+  (:related(:companions), ["with"]),
+  (:apart, ["apart from"]),
+  (:at, ["at"]),
+  (:sees, ["sees", "see"]),
+  (:stays, ["stays", "stay"]),
+]
 
 // Guests are looked up by the key of their name.
 type Guests = Map<Text, Whereabouts>
@@ -141,7 +121,7 @@ fn read_line(room: Room, guests: Guests, words: [Text]) -> List<Entry> {
     }
   }
 
-  verbs = Verb.all.map(verb => verb.spellings.cut(',').0).join(", ")
+  verbs = verb_spellings.map(((_, spellings)) => spellings[0]).join(", ")
   (_, likeliest) = mistakes.min_by(((sentence, _)) => -likelihood(guests, sentence))
     else fail Mistake { message: "expected a name and then one of: {verbs}" }
   fail likeliest
@@ -160,8 +140,8 @@ fn readings(words: [Text]) -> List<Sentence> {
   for start in 1..words.size {
     is_negated = start > 1 and lowered[start - 1] == "not"
     link_start = if is_negated { start - 1 } else { start }
-    for verb in Verb.all {
-      for spelling in verb.spellings.split_text(", ") {
+    for (verb, spellings) in verb_spellings {
+      for spelling in spellings {
         end = start + spelling.words().count()
         if end > words.size or lowered[start..end].join(" ") != spelling { continue }
         if (verb is :stays) != (end == words.size) { continue }
@@ -189,10 +169,12 @@ fn understand(room: Room, guests: Guests, sentence: Sentence) -> List<Entry> {
 
   var entries = List<Entry>()
   for subject in subjects_of(sentence) {
+    // This is looked up first, so that an unknown guest is reported before any later mistake.
+    guest = find_guest(guests, subject.trim())
     meaning = if sentence.has_choices {
-      meaning_with_choices(guests, sentence, subject.trim())
+      meaning_with_choices(guests, sentence, subject.trim(), guest)
     } else {
-      plain_meaning(room, guests, sentence, subject.trim())
+      plain_meaning(room, guests, sentence, subject.trim(), guest)
     }
 
     entries.push(Entry {
@@ -204,8 +186,13 @@ fn understand(room: Room, guests: Guests, sentence: Sentence) -> List<Entry> {
   entries
 }
 
-fn plain_meaning(room: Room, guests: Guests, sentence: Sentence, subject: Str) -> Meaning {
-  guest = find_guest(guests, subject)
+fn plain_meaning(
+  room: Room,
+  guests: Guests,
+  sentence: Sentence,
+  subject: Str,
+  guest: Seat?,
+) -> Meaning {
   want = read_want(room, guests, sentence, guest)
   if name_key(subject) == name_key(sentence.object) and sentence.verb is not (:at | :sees) {
     fail Mistake { message: "{sentence.object} is on both sides of this wish" }
@@ -220,11 +207,9 @@ fn plain_meaning(room: Room, guests: Guests, sentence: Sentence, subject: Str) -
   }
 }
 
-fn meaning_with_choices(guests: Guests, sentence: Sentence, subject: Str) -> Meaning {
-  _ = find_guest(guests, subject)
-  relation: Relation = match (sentence.verb, sentence.is_negated) {
-    (:beside, false) => :beside
-    (:companions, false) => :companions
+fn meaning_with_choices(guests: Guests, sentence: Sentence, subject: Str, guest: Seat?) -> Meaning {
+  relation = match sentence.verb {
+    :related(asked) if asked is :beside | :companions and not sentence.is_negated => asked
     else => fail Mistake {
       message: "\"{sentence.object}\" reads as choices, "
         + "which can only follow with, beside or next to, without \"not\"",
@@ -240,7 +225,8 @@ fn meaning_with_choices(guests: Guests, sentence: Sentence, subject: Str) -> Mea
     names.push(choice)
   }
 
-  seats = names.filter_map(name => find_guest(guests, name))
+  var seats = names[1..].filter_map(name => find_guest(guests, name))
+  if guest is some(seat) { seats.insert(0, seat) }
   if seats.size < names.size { return :unclear(seats) }
   :clear(Wish { guest: seats[0], want: :related_to_any(relation, seats[1..]) })
 }
@@ -264,10 +250,7 @@ fn subjects_of(sentence: Sentence) -> List<Text> {
 fn read_want(room: Room, guests: Guests, sentence: Sentence, guest: Seat?) -> Want? {
   object = sentence.object
   match sentence.verb {
-    :beside => :related(:beside, try find_guest(guests, object))
-    :opposite => :related(:opposite, try find_guest(guests, object))
-    :back_to_back => :related(:back_to_back, try find_guest(guests, object))
-    :companions => :related(:companions, try find_guest(guests, object))
+    :related(relation) => :related(relation, try find_guest(guests, object))
     :apart => :apart_from(try find_guest(guests, object))
     :sees => :view_of(find_sight(room, object))
     :stays => :in_seat(try guest)

@@ -56,6 +56,7 @@ test "an ambiguous guest makes a wish with choices unclear, and it holds all the
 test "choices that can't be read are reported" {
   line = each("Al with Zed or Bo", "Lisa See with Al, Bo or Zed", "Al and Zed with Bo or Cy")
   expect judged(line) == `line 1: the sketch has no guest called "Zed"`
+  expect judged("Zed opposite Bo or Cy") == `line 1: the sketch has no guest called "Zed"`
   expect judged(each("Al with Bo or bo", "Bo with Al or bo", "Al and Bo with Cy or bo"))
     == "line 1: bo is named twice in this wish"
   expect judged("Al with Sam or Sam") == "line 1: Sam is named twice in this wish"
