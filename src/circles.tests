@@ -4,9 +4,9 @@ import ./geometry { Point, reverse_bearing }
 import ./halls { Stretch, Style, indent, typed_circle }
 import ./neighbors { Neighbors }
 import ./plan { Plan, Seat }
-import ./report { cards, check, seats }
-import ./room { read_room }
-import ./wish_list { read_wishes }
+import ./printed { checked, names_in_swap, printed_in }
+import ./report { cards, seats }
+import ./sketches { plan_of }
 
 type Length = Int where 0 <= it <= 18
 type Gap = Int where 1 <= it <= 6
@@ -103,7 +103,7 @@ fn Circle.ring(self, names: [Text], seating: Plan) -> List<Seat> {
 }
 
 fn expect_opposite_halfway(circle: Circle, names: [Text]) {
-  seating = Plan(read_room(circle.draw(names)))
+  seating = plan_of(circle.draw(names))
   neighbors = Neighbors(seating)
   ring = circle.ring(names, seating)
   for chair, seat in ring {
@@ -148,7 +148,7 @@ test "every way to type a full circle pairs its chairs, with long names all on o
 test "guests whose names are typed alike face each other across a circle's middle" (drawn: Circle) {
   circle = Circle { ..drawn, has_ends: false, typings: [drawn.typings[0]; 18] }
   names = circle.names()
-  seating = Plan(read_room(circle.draw(names)))
+  seating = plan_of(circle.draw(names))
   facings = circle.ring(names, seating).map(seat => seating.spot(seat).facing)
   half = facings.size / 2
   expect facings[..half].map(facing => reverse_bearing(facing)) == facings[half..]
@@ -167,7 +167,7 @@ test "guests at one circle are never back to back, wherever their names touch it
   }
 
   for chair in [0, circle.places().size / 2] { circle.typings[chair] = long }
-  seating = Plan(read_room(circle.draw(circle.names())))
+  seating = plan_of(circle.draw(circle.names()))
   neighbors = Neighbors(seating)
   for one in seating.seats() {
     expect seating.seats().filter(other => neighbors.are(:back_to_back, one, other)) == []
@@ -184,7 +184,7 @@ test "cards and seats start with the chair over a circle's middle, wherever its 
 ) {
   circle = Circle { ..drawn, has_ends: true }
   names = circle.names()
-  seating = Plan(read_room(circle.draw(names)))
+  seating = plan_of(circle.draw(names))
   for order in [listed(cards(seating).text, 1), listed(seats(seating).text, 0)] {
     expect order.size == names.size and order[0] == names[0]
   }
@@ -199,7 +199,7 @@ test "with two chairs over a circle's middle, or none, the cards start to the ri
     |          |
     '----------'
     `
-  expect listed(cards(Plan(read_room(" {top}\n{sketch}"))).text, 1)[0] == first
+  expect listed(cards(plan_of(" {top}\n{sketch}")).text, 1)[0] == first
 }
 
 data DrawnWish { guest: u8, other: u8, is_negated: Bool }
@@ -218,11 +218,6 @@ fn chair_of(names: [Text], name: Str) -> Int {
   names.find_where(other => other == name) else panic("the guest has a chair")
 }
 
-fn checked(sketch: Str, wishes: [NamedWish]) -> Text {
-  seating = Plan(read_room(sketch))
-  check(seating, read_wishes(seating, wishes.map(wish => wish.text()).join("\n"))).text
-}
-
 test "at an evenly seated circle, swapping names of any length keeps the wishes that were met" (
   circle: Circle,
   drawn_wishes: List<DrawnWish>,
@@ -235,14 +230,14 @@ test "at an evenly seated circle, swapping names of any length keeps the wishes 
     NamedWish { guest: names[guest], other: names[other], is_negated: drawn.is_negated }
   })
 
-  advice = checked(circle.draw(names), wishes)
+  advice = checked(plan_of(circle.draw(names)), wishes.map(wish => wish.text()))
   promised = wishes.filter(wish => wish.is_met(names) or advice.contains("grants: {wish.text()}\n"))
-  for suggestion in advice.split_text("  Swap ")[1..] {
-    one = chair_of(names, suggestion.cut(' ').0)
-    other = chair_of(names, suggestion.split_text(") and ")[1].cut(' ').0)
-    names.swap(one, other)
+  for line in printed_in(advice).flat_map(suggestion => suggestion.swaps) {
+    (one, other) = names_in_swap(line)
+    names.swap(chair_of(names, one), chair_of(names, other))
   }
 
   expect promised.filter(wish => not wish.is_met(names)) == []
-  expect not checked(circle.draw(names), promised).contains("NOT MET")
+  expect not checked(plan_of(circle.draw(names)), promised.map(wish => wish.text()))
+    .contains("NOT MET")
 }

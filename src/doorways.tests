@@ -1,7 +1,7 @@
 // These tests type doors into walls, and compare the result with the unbroken wall's.
-import ./plan { Plan }
 import ./report { seats }
 import ./room { read_room }
+import ./sketches { plan_of }
 
 // Every name is at least as near to a wall as to its table.
 const closed_room = `
@@ -47,7 +47,7 @@ fn with_gap(sketch: Str, text: Str) -> Text {
   overtyped(broken, Point { x: x - each(0, 3), y: 9 }, text.trim())
 }
 
-fn seating_of(sketch: Str) -> Text { seats(Plan(read_room(sketch))).text }
+fn seating_of(sketch: Str) -> Text { seats(plan_of(sketch)).text }
 
 fn walls_of(sketch: Str) -> Set<Point> {
   room = read_room(sketch)
@@ -97,7 +97,7 @@ test "any other gap in a room's wall is reported where it is, with or without a 
   text = each("      ", "[Window]", "Entrance", "[Door]  Exit", "[Outdoor bar]")
   var sketch = overtyped(one_room(), Point { x: 8, y: 12 }, text)
   if each(false, true) { sketch = overtyped(sketch, Point { x: 8, y: 0 }, "[Door]") }
-  gaps = Plan(read_room(sketch)).ambiguities.filter_map(found => {
+  gaps = plan_of(sketch).ambiguities.filter_map(found => {
     if found.reason is :position(:open_outline(at)) { at } else { none }
   })
 

@@ -1,9 +1,9 @@
 // These tests compare the group moves that `check` prints with a model that tries every one, along
 // with every choice of the earlier suggestions. It uses none of the search, or of swaps.stet.
 import random { Rng }
-import ./printed { Printed, printed_in }
+import ./printed { Printed, checked, names_in_swap, printed_in }
 import ./report { check }
-import ./room { read_room }
+import ./sketches { plan_of, show }
 import ./wish_list { Entry, read_wishes }
 import ./wishes { Want }
 
@@ -293,7 +293,7 @@ fn Model.after(self, singles: [Printed]) -> List<Printed> {
 
 // Returns the group moves, less their `redraw` lines.
 fn expect_as_modeled(sketch: Str, text: Str) -> List<Printed> {
-  plan = Plan(read_room(sketch))
+  plan = plan_of(sketch)
   entries = read_wishes(plan, text)
   layout = Layout(plan, entries.filter_map(entry => entry.wish()))
   seats = List.filled_by(plan.room.tables.size, index => plan.seats_around(index)).join([])
@@ -301,7 +301,7 @@ fn expect_as_modeled(sketch: Str, text: Str) -> List<Printed> {
   singles = printed.count(move => move.swaps.size == 1)
   groups = printed[singles..].map(move => Printed { ..move, says_to_redraw: false })
   expected = Model { plan, entries, layout, seats }.after(printed[..singles])
-  if groups != expected { Console.print("{sketch}\n{text}") }
+  if groups != expected { show("{sketch}\n{text}") }
   expect groups == expected
   groups
 }
@@ -309,13 +309,13 @@ fn expect_as_modeled(sketch: Str, text: Str) -> List<Printed> {
 test "each wish that's left gets the best of all the safe group moves, if it has one" (seed: u64) {
   var rng = random.stream(seed, each(0..20))
   sketch = draw(edit rng)
-  _ = expect_as_modeled(sketch, make_wishes(Plan(read_room(sketch)), edit rng))
+  _ = expect_as_modeled(sketch, make_wishes(plan_of(sketch), edit rng))
 }
 
 test "with wishes that say \"or\", the moves are still safe, and still the best" (seed: u64) {
   var rng = random.stream(seed, each(0..20))
   sketch = draw(edit rng)
-  plan = Plan(read_room(sketch))
+  plan = plan_of(sketch)
   var lines =
     (make_choices(plan, edit rng) + make_wishes(plan, edit rng)).lines().map(line => "{line}")
   rng.shuffle(edit lines)
@@ -377,10 +377,10 @@ test "a guest who's moved to an empty chair in a run isn't taken to move with th
   expect expect_as_modeled(sketch, wishes).map(move => move.swaps.size) == [3]
 }
 
-// The first word of each swap's two halves, as in "Ann-Eve Bob-Fay", for each group move.
+// The two names of each swap, as in "Ann-Eve Bob-Fay", for each group move.
 fn briefly(sketch: Str, wishes: [Str]) -> List<Text> {
   expect_as_modeled(sketch, wishes.join("\n")).map(move => {
-    move.swaps.map(line => "{line.cut(' ').0}-{line.split_text(" and ")[1].cut(' ').0}").join(" ")
+    move.swaps.map(line => names_in_swap(line)).map(((one, other)) => "{one}-{other}").join(" ")
   })
 }
 
@@ -421,8 +421,7 @@ test "of the swaps that each take a choice away, all are suggested but the last"
   sketch = two_rows(names_in("Gus") + choices, names_in("Hal Ivy Jon Kay Lou Max"))
   wishes = "Gus stays\nGus with {choices.join(" or ")}\n{choices.join(", ")} at Table 2"
   expect expect_as_modeled(sketch, wishes) == []
-  plan = Plan(read_room(sketch))
-  expect printed_in(check(plan, read_wishes(plan, wishes)).text).flat_map(move => move.grants)
+  expect printed_in(checked(plan_of(sketch), [wishes])).flat_map(move => move.grants)
     == choices[..size - 1].map(name => "{name} at Table 2")
 }
 

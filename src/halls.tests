@@ -4,6 +4,7 @@ import random { Rng }
 import unicode
 import ./geometry { Bounds, Point, Side }
 import ./plan { Plan, Seat }
+import ./sketches { show }
 import ./tables { Shape }
 
 // Ways to type a circle, in two rows of six. Each looks centered on the third of its five lines.
@@ -362,8 +363,6 @@ pub fn Hall.seats_in(self, seating: Plan) -> List<Seat> {
   )
 }
 
-// A seed says little to a reader, so a test that's about to fail shows its sketch.
 pub fn Hall.show_if(self, has_failed: Bool) {
-  if not has_failed { return }
-  for line in @sketch().lines() { Console.print(line) }
+  if has_failed { show(@sketch()) }
 }

@@ -3,8 +3,7 @@
 import random { Rng }
 import unicode
 import ./halls { indent, typed_circle }
-import ./plan { Plan }
-import ./room { read_room }
+import ./sketches { plan_of, show }
 import ./wish_list { read_wishes }
 
 const pairs: List<Text> = [
@@ -46,13 +45,11 @@ fn odd_name(edit rng: Rng, word: Str) -> Text {
 }
 
 fn expect_seated_as_typed(sketch: Str, names: [Text], tables: [Text]) {
-  seating = Plan(read_room(sketch))
+  seating = plan_of(sketch)
   found = seating.seats().map(seat => seating.label(seat))
   is_right = found.sorted() == names.sorted()
     and seating.room.tables.map(each_table => each_table.name) == tables
-  if not is_right {
-    for line in sketch.lines() { Console.print(line) }
-  }
+  if not is_right { show(sketch) }
 
   expect found.sorted() == names.sorted()
   expect is_right and seating.ambiguities == []

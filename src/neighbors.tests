@@ -1,8 +1,8 @@
-import ./room { read_room }
+import ./sketches { plan_of }
 
 // Every related pair, in alphabetical order.
 fn related(sketch: Str, relation: Relation) -> Text {
-  seating = Plan(read_room(sketch))
+  seating = plan_of(sketch)
   neighbors = Neighbors(seating)
   var pairs = List<Text>()
   for one in seating.seats() {

@@ -2,13 +2,11 @@
 import random { Rng }
 import unicode
 import ./drawing { find_drawing }
-import ./geometry { Point }
-import ./grid { Grid }
 import ./halls { typed_circle }
 import ./phrases { find_phrases }
-import ./plan { Plan }
 import ./report { seats }
 import ./room { read_room }
+import ./sketches { plan_of, show }
 
 // Each outline has "T" for its label, and "@" wherever else an ornament could go.
 const outlines = `
@@ -134,7 +132,7 @@ fn sketch_of(outline: Str, label: Str, fill: fn(Int) -> Text) -> Text {
 
 // All that the commands go by.
 fn reading_of(sketch: Str) -> (Text, List<Set<Point>>, Set<Point>) {
-  seating = Plan(read_room(sketch))
+  seating = plan_of(sketch)
   room = seating.room
   (seats(seating).text, room.tables.map(found => found.surface), Set.of(room.obstacles.keys()))
 }
@@ -151,9 +149,7 @@ test "a table with ornaments around its label is read just as it is with spaces"
   grid = Grid(sketch)
   if not find_drawing(grid, find_phrases(grid)).rooms.is_empty() { return }
   is_same = reading_of(sketch) == reading_of(plain)
-  if not is_same {
-    for line in sketch.lines() { Console.print(line) }
-  }
+  if not is_same { show(sketch) }
 
   expect is_same
 }

@@ -1,13 +1,12 @@
-import unicode
 import ./halls { typed_circle }
-import ./room { read_room }
+import ./sketches { plan_of }
 
 fn labels(plan: Plan, table_index: Size) -> Text {
   plan.seats_around(table_index).map(seat => plan.label(seat)).join(" ")
 }
 
 test "the walk around a U passes through its inside" {
-  plan = Plan(read_room(`
+  plan = plan_of(`
           A     B
       +---------------+
       |               |
@@ -16,12 +15,12 @@ test "the walk around a U passes through its inside" {
     J |  | G     F |  | C
     I |  | H     E |  | D
       +--+         +--+
-    `))
+    `)
   expect labels(plan, 0) == "A B C D E F G H I J"
 }
 
 test "a name that's midway across both ends of a U is ambiguous" {
-  plan = Plan(read_room(`
+  plan = plan_of(`
     +-------------+
     |             |
     |  +-------+  |
@@ -29,39 +28,39 @@ test "a name that's midway across both ends of a U is ambiguous" {
     |  | Al    |  |
     +--+       +--+
       Bartholomew
-    `))
+    `)
   expect labels(plan, 0) == "(Bartholomew?) Al" and plan.ambiguities.size == 1
 }
 
 test "a name that's typed twice, or may be two people, is ambiguous" {
-  plan = Plan(read_room(`
+  plan = plan_of(`
      Sam  empty  Al & Bo
     +-------------------+
     |                   |
     +-------------------+
      SAM  empty  Cy
-    `))
+    `)
   expect labels(plan, 0) == "(Sam?) (empty) (Al & Bo?) Cy (empty) (SAM?)"
   expect plan.ambiguities.map(ambiguity => (ambiguity.name, ambiguity.reason))
     == [(0, :repeated), (2, :several_guests), (3, :repeated)]
 }
 
 test "a name between two tables holds a place at each" {
-  plan = Plan(read_room(`
+  plan = plan_of(`
     +-+    +-+
     | | Al | |
     +-+    +-+
-    `))
+    `)
   expect labels(plan, 0) == "(Al?)" and labels(plan, 1) == "(Al?)"
   expect plan.ambiguities.size == 1
 }
 
 test "a name at a broken table holds no place at a table that's clearly further off" {
-  plan = Plan(read_room(`
+  plan = plan_of(`
     +-+         +--  --+
     | |      Al |      |
     +-+         +------+
-    `))
+    `)
   expect labels(plan, 0) == "" and plan.ambiguities.size == 1
 }
 
@@ -81,7 +80,7 @@ fn plan_with(name: Str) -> Plan {
     `
   var typed = sketch.replace("{each(1..=5)}", "@")
   for other in 1..=5 { typed = typed.replace("{other}", " ") }
-  plan = Plan(read_room(typed.replace("@".pad_end(unicode.display_width(name)), name)))
+  plan = plan_of(typed.replace("@".pad_end(unicode.display_width(name)), name))
   expect plan.room.tables.map(found => found.shape) == [:long, :round]
   expect plan.room.names.map(found => found.text) == [name] and plan.chairs.size == 1
   plan
@@ -132,6 +131,6 @@ test "a circle's side never joins a name to its label" {
   [west, east] = sides else return
   label = "T".repeat(line.trim().size - west.size - east.size - 2)
   line = "{" ".repeat(line.size - line.trim_start().size - 3)}Al {west} {label} {east} Bo"
-  plan = Plan(read_room(lines.join("\n")))
+  plan = plan_of(lines.join("\n"))
   expect plan.room.tables.map(found => found.name) == [label] and labels(plan, 0) == "Bo Al"
 }

@@ -1,7 +1,8 @@
 // These tests draw whole rooms from a description, so they know the right answers without any of
 // the program's geometry.
-import ./printed { printed_in }
+import ./printed { checked, met_in, names_in_swap, printed_in }
 import ./room { read_room }
+import ./sketches { plan_of }
 import ./wish_list { read_wishes }
 
 type Count = Int where 1 <= it <= 4
@@ -90,7 +91,7 @@ fn draw(furnishings: [Furniture]) -> Text {
 }
 
 test "a drawn room is read back as it was described" (furnishings: Furnishings) {
-  seating = Plan(read_room(draw(furnishings)))
+  seating = plan_of(draw(furnishings))
   neighbors = Neighbors(seating)
   expect seating.ambiguities.is_empty() and seating.room.tables.size == furnishings.size
   by_name = Map.of(seating.seats(), seat => (seating.label(seat), seat))
@@ -126,25 +127,16 @@ const band = "\n\n                    [Band]"
 
 data DrawnWish { guest: u8, phrasing: Phrasing, other: u8, is_negated: Bool }
 
-fn write_wishes(names: [Text], drawn_wishes: [DrawnWish]) -> Text {
-  var text = ""
+fn write_wishes(names: [Text], drawn_wishes: [DrawnWish]) -> List<Text> {
+  var lines = List<Text>()
   for wish in drawn_wishes {
     guest = Int(wish.guest) % names.size
     other = (guest + 1 + Int(wish.other) % (names.size - 1)) % names.size
     negation = if wish.is_negated { "not" } else { "" }
-    text.add("{names[guest]} {negation} {wish.phrasing.text.replace("%", names[other])}\n")
+    lines.push("{names[guest]} {negation} {wish.phrasing.text.replace("%", names[other])}")
   }
 
-  text
-}
-
-fn checked(sketch: Str, wishes: Str) -> Text {
-  seating = Plan(read_room(sketch))
-  check(seating, read_wishes(seating, wishes)).text
-}
-
-fn lines_after(text: Str, prefix: Str) -> List<Text> {
-  text.lines().filter_map(line => line.trim().strip_prefix(prefix).map(rest => "{rest.trim()}"))
+  lines
 }
 
 test "retyping any of the printed swaps keeps the met wishes, and grants the promised ones" (
@@ -154,20 +146,19 @@ test "retyping any of the printed swaps keeps the met wishes, and grants the pro
 ) {
   var sketch = draw(furnishings) + band
   wishes = write_wishes(read_room(sketch).names.map(name => name.text), drawn_wishes)
-  advice = checked(sketch, wishes)
-  var promised = lines_after(advice, "met ")
+  advice = checked(plan_of(sketch), wishes)
+  var promised = met_in(advice)
   for index, suggestion in printed_in(advice) {
     if skipped[index % 4] { continue }
     for line in suggestion.swaps {
-      one = line[..2]
-      other = line.split_text(") and ")[1][..2]
+      (one, other) = names_in_swap(line)
       sketch = sketch.replace(" {one}", " %").replace(" {other}", " {one}").replace("%", other)
     }
 
     promised.extend(suggestion.grants)
   }
 
-  met = lines_after(checked(sketch, wishes), "met ")
+  met = met_in(checked(plan_of(sketch), wishes))
   expect promised.filter(wish => not met.has(wish)) == []
 }
 
@@ -175,10 +166,9 @@ test "a swap is suggested whenever trying every pair finds a safe one that helps
   furnishings: Furnishings,
   drawn_wishes: List<DrawnWish>,
 ) {
-  sketch = draw(furnishings) + band
-  seating = Plan(read_room(sketch))
-  text = write_wishes(seating.room.names.map(name => name.text), drawn_wishes)
-  wishes = read_wishes(seating, text).filter_map(entry => entry.wish())
+  seating = plan_of(draw(furnishings) + band)
+  lines = write_wishes(seating.room.names.map(name => name.text), drawn_wishes)
+  wishes = read_wishes(seating, lines.join("\n")).filter_map(entry => entry.wish())
   layout = Layout(seating, wishes)
   everyone = seating.seats()
   can_help = everyone.any(one => everyone.any(other => {
@@ -187,7 +177,7 @@ test "a swap is suggested whenever trying every pair finds a safe one that helps
       and not wishes.any(wish => swap.breaks(layout, wish))
   }))
 
-  expect checked(sketch, text).contains("\n  Swap ") == can_help
+  expect checked(seating, lines).contains("\n  Swap ") == can_help
 }
 
 const example: [u8] = embed "../examples/reception.txt"
@@ -216,7 +206,7 @@ test "however the drawing is damaged, each guest gets one seat or is reported" (
     }
   }
 
-  seating = Plan(read_room(characters.join("")))
+  seating = plan_of(characters.join(""))
   expect not seats(seating).text.contains("\u{1b}")
   seated = seating.seats()
     .filter(seat => seating.occupant(seat) is :guest)

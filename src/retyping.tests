@@ -2,16 +2,13 @@
 // and then check the new sketch from scratch.
 import random { Rng }
 import unicode
-import ./geometry { Bounds }
 import ./halls { DrawnChair, Hall, do_collide, each_hall, table_name }
 import ./neighbors { Neighbors, Relation }
-import ./plan { Plan, Seat }
-import ./printed { printed_in }
-import ./report { check }
-import ./room { read_room }
+import ./printed { checked, met_in, names_in_swap, printed_in }
+import ./sketches { plan_of }
 import ./swaps { Swap, can_add }
 import ./wish_list { read_wishes }
-import ./wishes { Layout, wishes_by_seat }
+import ./wishes { wishes_by_seat }
 
 // Pushes names off their middles, empties some chairs and makes some names ambiguous.
 fn roughen(edit hall: Hall, edit rng: Rng) {
@@ -97,7 +94,7 @@ const verbs: List<Text> = ["beside", "opposite", "back to back with", "apart fro
 // Half of these wishes are about guests who are neighbors or nearly so, which retyping could upset.
 // The rest would put someone else in such a guest's place, and so call for swaps.
 fn make_wishes(hall: Hall, edit rng: Rng) -> List<Text> {
-  seating = Plan(read_room(hall.sketch()))
+  seating = plan_of(hall.sketch())
   neighbors = Neighbors(seating)
   guests = seating.seats().filter(seat => seating.occupant(seat) is :guest)
   var wishes = List<Text>()
@@ -130,14 +127,6 @@ fn make_wishes(hall: Hall, edit rng: Rng) -> List<Text> {
   wishes
 }
 
-fn checked(seating: Plan, wishes: [Text]) -> Text {
-  check(seating, read_wishes(seating, wishes.join("\n"))).text
-}
-
-fn lines_after(text: Str, prefix: Str) -> List<Text> {
-  text.lines().filter_map(line => line.trim().strip_prefix(prefix).map(rest => "{rest.trim()}"))
-}
-
 data Suggestion { swaps: List<(Int, Int)>, grants: List<Text>, says_to_redraw: Bool }
 
 fn suggestions_in(hall: Hall, advice: Str) -> List<Suggestion> {
@@ -149,10 +138,10 @@ fn suggestions_in(hall: Hall, advice: Str) -> List<Suggestion> {
 }
 
 fn chairs_named(hall: Hall, line: Str) -> (Int, Int) {
-  one = hall.chairs.find_where(chair => line.starts_with("{chair.name} ("))
+  (mover, target) = names_in_swap(line)
+  one = hall.chairs.find_where(chair => chair.name == mover)
   other = hall.chairs.find_where(chair => {
-    line.contains(" and {chair.name} (")
-      or line.contains(" on {chair.name_bounds().top_left().describe()} (")
+    chair.name == target or chair.name_bounds().top_left().describe() == target
   })
 
   (one else panic("a guest is moved"), other else panic("a chair is named"))
@@ -168,8 +157,8 @@ fn each_cramped_hall(seed: u64) -> (Hall, List<Text>) {
 
 // Whether a retyped hall shows the promised wishes, and has the same chairs and ambiguous names.
 fn shows_all(seating: Plan, after: Hall, wishes: [Text], promised: [Text]) -> Bool {
-  reread = Plan(read_room(after.sketch()))
-  met = lines_after(checked(reread, wishes), "met ")
+  reread = plan_of(after.sketch())
+  met = met_in(checked(reread, wishes))
   promised.all(wish => met.has(wish))
     and reread.ambiguities == seating.ambiguities
     and reread.seats() == seating.seats()
@@ -179,7 +168,7 @@ test "any of the moves that don't say to redraw can be retyped, and show all tha
   seed: u64,
 ) {
   (hall, wishes) = each_cramped_hall(seed)
-  seating = Plan(read_room(hall.sketch()))
+  seating = plan_of(hall.sketch())
   expect_promises_kept(hall, seating, wishes, checked(seating, wishes), seed)
 }
 
@@ -187,7 +176,7 @@ fn expect_promises_kept(hall: Hall, seating: Plan, wishes: [Text], advice: Str, 
   var rng = random.new(seed)
   suggestions = suggestions_in(hall, advice).filter(suggestion => not suggestion.says_to_redraw)
   for quarters_taken in 1..=4 {
-    var after = hall, promised = lines_after(advice, "met ")
+    var after = hall, promised = met_in(advice)
     for suggestion in suggestions {
       if rng.below(4) >= quarters_taken { continue }
       after = swapped(after, suggestion.swaps)
@@ -204,7 +193,7 @@ fn expect_promises_kept(hall: Hall, seating: Plan, wishes: [Text], advice: Str, 
 
 test "a move only says to redraw if retyping it fails, alone or with an earlier one" (seed: u64) {
   (hall, wishes) = each_cramped_hall(seed)
-  seating = Plan(read_room(hall.sketch()))
+  seating = plan_of(hall.sketch())
   expect_no_needless_redraw(hall, seating, wishes, checked(seating, wishes))
 }
 
@@ -213,7 +202,7 @@ fn expect_no_needless_redraw(hall: Hall, seating: Plan, wishes: [Text], advice: 
   for index, Suggestion { swaps, grants, says_to_redraw } in suggestions {
     if not says_to_redraw { continue }
     alone = swapped(hall, swaps) else continue
-    promised = lines_after(advice, "met ") + grants
+    promised = met_in(advice) + grants
     is_justified = not shows_all(seating, alone, wishes, promised)
       or suggestions[..index].any(earlier => {
         if earlier.says_to_redraw { return false }
@@ -244,7 +233,7 @@ fn couples_in(seating: Plan) -> List<Text> {
 
 test "in a hall of couples, just the moves that can't be retyped say to redraw" (seed: u64) {
   (hall, others) = each_cramped_hall(seed)
-  seating = Plan(read_room(hall.sketch()))
+  seating = plan_of(hall.sketch())
   wishes = couples_in(seating) + others.first_items(12)
   advice = checked(seating, wishes)
   if not advice.contains("Make all of these together") { return }
@@ -272,7 +261,7 @@ fn choices_in(seating: Plan, edit rng: Rng) -> List<Text> {
 
 test "with wishes that say \"or\", just the moves that can't be retyped say to redraw" (seed: u64) {
   (hall, others) = each_cramped_hall(seed)
-  seating = Plan(read_room(hall.sketch()))
+  seating = plan_of(hall.sketch())
   var rng = random.new(seed)
   couples = if rng.below(3) == 0 { couples_in(seating) } else { [] }
   wishes = choices_in(seating, edit rng) + others.first_items(6) + couples
@@ -293,7 +282,7 @@ test "a wish only goes without a swap if none is safe for the chairs, along with
   seed: u64,
 ) {
   (hall, lines) = each_cramped_hall(seed)
-  seating = Plan(read_room(hall.sketch()))
+  seating = plan_of(hall.sketch())
   wishes = read_wishes(seating, lines.join("\n")).filter_map(entry => entry.wish())
   layout = Layout(seating, wishes)
   seats = Map.of(open_chairs(hall, seating), ((seat, index)) => (index, seat))
@@ -329,7 +318,7 @@ test "whichever accepted moves are retyped, every chair and relation is read as 
 ) {
   var hall = each_hall(seed), rng = random.new(hall.sketch().size)
   roughen(edit hall, edit rng)
-  seating = Plan(read_room(hall.sketch()))
+  seating = plan_of(hall.sketch())
   layout = Layout(seating, [])
   var chairs = open_chairs(hall, seating), retyping = Retyping(seating)
   var after = hall, taken = List<Move>()
@@ -346,7 +335,7 @@ test "whichever accepted moves are retyped, every chair and relation is read as 
     }
   }
 
-  reread = Plan(read_room(after.sketch()))
+  reread = plan_of(after.sketch())
   foreseen = seating.seats().map(seat => retyping.reading(seating, seat, taken))
   is_as_foreseen = reread.ambiguities == seating.ambiguities
     and foreseen.all(reading => reread.spot(reading.seat) == reading.spot)
@@ -370,7 +359,7 @@ test "a move that can be retyped is only refused if that loses a wish, or change
 ) {
   var hall = each_hall(seed), rng = random.new(hall.sketch().size)
   roughen(edit hall, edit rng)
-  seating = Plan(read_room(hall.sketch()))
+  seating = plan_of(hall.sketch())
   text = make_wishes(hall, edit rng).join("\n")
   wishes = read_wishes(seating, text).filter_map(entry => entry.wish())
   layout = Layout(seating, wishes)
@@ -390,7 +379,7 @@ test "a move that can be retyped is only refused if that loses a wish, or change
     var retyping = Retyping(seating)
     if retyping.try_add(seating, layout, wishes_by_seat(kept), move) { continue }
 
-    reread = Plan(read_room(after.sketch()))
+    reread = plan_of(after.sketch())
     promised = kept.map(wish => move.apply(wish)).filter(wish => layout.meets(wish))
     new_layout = Layout(reread, promised)
     is_justified = reread.ambiguities != seating.ambiguities
@@ -404,7 +393,7 @@ test "a move that can be retyped is only refused if that loses a wish, or change
 
 // Whether the swaps between these guests are accepted, as one move.
 fn is_accepted(sketch: Str, text: Str, names: [(Str, Str)]) -> Bool {
-  seating = Plan(read_room(sketch))
+  seating = plan_of(sketch)
   wishes = read_wishes(seating, text).filter_map(entry => entry.wish())
   by_name = Map.of(seating.seats(), seat => (seating.label(seat), seat))
   swaps = names.map(((one, other)) => Swap { one: by_name[one], other: by_name[other] })
@@ -498,7 +487,7 @@ test "beside any outline, just the moves that can't be retyped say to redraw" (s
   }
 
   if names.size < 2 { return }
-  seating = Plan(read_room(typed_beside(outline, heading, names)))
+  seating = plan_of(typed_beside(outline, heading, names))
   expect seating.room.tables.map(found => found.shape) == [:round]
   wishes = List.filled_by(4, _ => {
     rng.sample(names, 2).map(typed => typed.name).join([" beside ", " opposite "][rng.below(2)])
@@ -512,7 +501,8 @@ test "beside any outline, just the moves that can't be retyped say to redraw" (s
   for index, suggestion in printed_in(advice) {
     var after = copy names
     for line in suggestion.swaps {
-      ends = [line.cut(' ').0, line.split_text(") and ").list()[1].cut(' ').0].map(name => {
+      (one, other) = names_in_swap(line)
+      ends = [one, other].map(name => {
         names.find_where(typed => typed.name == name) else panic("a guest is moved")
       })
 
@@ -520,9 +510,9 @@ test "beside any outline, just the moves that can't be retyped say to redraw" (s
       after[ends[1]].name = names[ends[0]].name
     }
 
-    reread = Plan(read_room(typed_beside(outline, heading, after)))
-    met = lines_after(checked(reread, asked), "met ")
-    is_kept = (lines_after(advice, "met ") + suggestion.grants).all(wish => met.has(wish))
+    reread = plan_of(typed_beside(outline, heading, after))
+    met = met_in(checked(reread, asked))
+    is_kept = (met_in(advice) + suggestion.grants).all(wish => met.has(wish))
       and reread.ambiguities == seating.ambiguities
 
     // A later move may also say to redraw because of an earlier one.

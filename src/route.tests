@@ -1,7 +1,7 @@
 import ./halls { Hall, each_hall, table_name }
-import ./plan { Plan }
 import ./report { cards }
 import ./room { read_room }
+import ./sketches { plan_of }
 
 const sketch = `
   +-+   +-+   +-+
@@ -84,7 +84,7 @@ test "the printed cards number each guest of a hall once, in the order that a wa
     }
   }
 
-  printed = cards(Plan(read_room(hall.sketch()))).text
+  printed = cards(plan_of(hall.sketch())).text
     .lines()
     .filter(line => not line.is_empty())
     .map(line => line.cut_text("  faces ").0.words().list().join(" "))

@@ -2,15 +2,14 @@
 import ./geometry { Bounds, Point }
 import ./halls { DrawnChair, DrawnTable, Hall, each_hall, table_name }
 import ./neighbors { Neighbors, Relation }
-import ./plan { Plan }
 import ./report
-import ./room { read_room }
+import ./sketches { plan_of }
 
 test "every table of a hall is found with its shape, and every guest is seated at theirs" (
   seed: u64,
 ) {
   hall = each_hall(seed)
-  seating = Plan(read_room(hall.sketch()))
+  seating = plan_of(hall.sketch())
   expect seating.ambiguities == [] and seating.chairs.size == hall.chairs.size
   expect seating.room.tables
       .map(found => (found.name, found.shape, found.bounds))
@@ -44,7 +43,7 @@ fn turn(one: Int, other: Int) -> Int {
 
 test "guests sit square to a straight edge, and face a circle's middle" (seed: u64) {
   hall = each_hall(seed)
-  seating = Plan(read_room(hall.sketch()))
+  seating = plan_of(hall.sketch())
   for index, seat in hall.seats_in(seating) {
     chair = hall.chairs[index]
     drawn = hall.tables[chair.table_index]
@@ -231,7 +230,7 @@ test "guests are with, beside, opposite and back to back with just those that th
   seed: u64,
 ) {
   hall = each_hall(seed)
-  seating = Plan(read_room(hall.sketch()))
+  seating = plan_of(hall.sketch())
   neighbors = Neighbors(seating)
   seats = hall.seats_in(seating)
   spots = seats.map(seat => seating.spot(seat))
@@ -267,7 +266,7 @@ test "seats prints each guest once, with the way that they face and all of their
   seed: u64,
 ) {
   hall = each_hall(seed)
-  seating = Plan(read_room(hall.sketch()))
+  seating = plan_of(hall.sketch())
   neighbors = Neighbors(seating)
   seats = hall.seats_in(seating)
   rows = report.seats(seating).text
@@ -302,7 +301,7 @@ test "if a table is read as a landmark, its guests are reported, and all others 
   lost = hall.tables[0]
   label = if lost.shape is :round { lost.bounds().middle() } else { lost.floor_space[0].middle() }
   hall.landmarks.push(("[0]", label.shifted(-1, 0)))
-  seating = Plan(read_room(hall.sketch()))
+  seating = plan_of(hall.sketch())
   seated = seating.seats()
     .filter(seat => seating.occupant(seat) is :guest)
     .map(seat => (seating.label(seat), seating.room.tables[seat.table_index].name))

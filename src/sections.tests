@@ -1,8 +1,8 @@
 // These tests draw a block of boxes that share their sides, with a guest over or under each box.
 import ./geometry { Bounds }
 import ./neighbors { Neighbors, Relation }
-import ./plan { Plan }
 import ./room { read_room }
+import ./sketches { plan_of }
 
 // What a box holds. "%" stands for its number.
 table Content | text: Str  | is_table: Bool {
@@ -81,7 +81,7 @@ test "boxes that share sides stand alone if two hold writing, and are otherwise 
 ) {
   boxes = block.boxes()
   written = boxes.filter(box => box.content is not :nothing)
-  seating = Plan(read_room(block.sketch()))
+  seating = plan_of(block.sketch())
   found = seating.room.tables.map(each_table => each_table.bounds)
   if written.size < 2 {
     expect found.size == Int(written.all(box => box.content.is_table))
@@ -122,11 +122,11 @@ test "a dotted side between two tables isn't an ornament of a landmark on one" {
 }
 
 test "a name that's across the joint of two tables is seated at neither" {
-  seating = Plan(read_room(`
+  seating = plan_of(`
        Annabel
     +-----+-----+
     |  1  |  2  |
     +-----+-----+
-    `))
+    `)
   expect seating.ambiguities.map(found => found.reason) == [:position(:between_tables(0, 1))]
 }

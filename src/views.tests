@@ -1,12 +1,11 @@
 import ./geometry { Bounds, Point }
 import ./halls { Hall, each_hall, table_name }
-import ./plan { Plan }
-import ./room { read_room }
+import ./sketches { plan_of }
 import ./wish_list { read_wishes }
 import ./wishes { Layout }
 
 fn viewers(sketch: Str, sight: Sight) -> Text {
-  seating = Plan(read_room(sketch))
+  seating = plan_of(sketch)
   seats = seating.seats().filter(seat => has_view(seating, seating.spot(seat), sight))
   seats.map(seat => seating.label(seat)).join(" ")
 }
@@ -114,7 +113,7 @@ fn does_cross(start: Point, end: Point, area: Bounds, margin: F64) -> Bool {
 
 test "a wish for a view is met just if the line of sight is ahead and clear" (seed: u64) {
   hall = each_hall(seed)
-  seating = Plan(read_room(hall.sketch()))
+  seating = plan_of(hall.sketch())
   var sights = List<(Text, Point, Int?)>()
   for (name, at) in hall.landmarks {
     sights.push((name.trim_chars(brackets), at.shifted((name.size - 1) / 2, 0), none))
@@ -178,7 +177,7 @@ test "a landmark on a table is hidden only by what would hide that table" (seed:
   holder = hall.tables.find_where(drawn => drawn.floor_space[0].width() >= 16) else return
   cake = hall.tables[holder].floor_space[0].top_left().shifted(3, 1)
   hall.landmarks = [("[C]", cake.shifted(-1, 0))]
-  seating = Plan(read_room(hall.sketch()))
+  seating = plan_of(hall.sketch())
   for chair, seat in hall.seats_in(seating) {
     spot = seating.spot(seat)
     seen_table: Int? = if hall.chairs[chair].table_index == holder { none } else { holder }
@@ -202,7 +201,7 @@ test "a side room of bracketed words hides nothing, unless its outer wall is lef
     +-----------------+
     `
   is_open = each(false, true)
-  seating = Plan(read_room(if is_open { sketch.replace("]  |", "]") } else { sketch }))
+  seating = plan_of(if is_open { sketch.replace("]  |", "]") } else { sketch })
   band = seating.room.landmarks.find_where(found => found.name == "Band") else panic("it's typed")
   expect has_view(seating, seating.spot(seating.seats()[0]), :landmark(band)) == not is_open
 }

@@ -1,4 +1,4 @@
-import ./room { read_room }
+import ./sketches { plan_of }
 import ./wishes { Layout }
 
 const sketch = `
@@ -9,7 +9,7 @@ const sketch = `
   `
 
 fn judged(text: Str, drawn: Str = sketch) -> Text {
-  seating = Plan(read_room(drawn))
+  seating = plan_of(drawn)
   entries = read_wishes(seating, text) catch bad { return bad.messages.join("; ") }
   verdicts = entries.map(entry => match entry.meaning {
     :clear(wish) => "{Layout(seating, [wish]).meets(wish)}"
