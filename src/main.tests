@@ -1,7 +1,8 @@
-// These tests run the real main on a simulated machine.
+// Runs the real main on a simulated machine. The tests here are of the command line itself, and of
+// how it takes its input. Each other subject's tests are in its own file, and use these helpers.
 import server/scenarios { CommandResult, run_command, start_command, write_file }
 
-const small = `
+pub const four_guests = `
      Al   Bo
    +---------+
    |  Roses  |
@@ -9,8 +10,22 @@ const small = `
      Cy   Di
   `
 
-fn with_tool(scene: fn()) {
-  scenarios.run(main, autostart: false, files: [("small", small)], scene)
+pub const no_swap = "No swap or group move helps without putting another wish at risk.\n"
+
+pub fn with_tool(scene: fn()) {
+  scenarios.run(main, autostart: false, files: [("small", four_guests)], scene)
+}
+
+pub fn check_wishes(sketch: Str, wishes: Str) -> CommandResult {
+  write_file("wishes", wishes)
+  run_command("check - wishes", input: sketch)
+}
+
+// Expects `check` to call each of the wishes met.
+pub fn expect_all_met(sketch: Str, wishes: [Str]) {
+  rows = wishes.map(wish => "  met  {wish}\n").join("")
+  expect check_wishes(sketch, wishes.join("\n"))
+    == CommandResult { stdout: "Wishes ({wishes.size} of {wishes.size} met)\n{rows}" }
 }
 
 test "seats lists each table's guests" with scenarios {
@@ -24,7 +39,7 @@ test "seats lists each table's guests" with scenarios {
     `
   with_tool(() => {
     expect run_command("seats small") == CommandResult { stdout }
-    from_windows = "\u{feff}" + small.replace("\n", "\r\n")
+    from_windows = "\u{feff}" + four_guests.replace("\n", "\r\n")
     expect run_command("seats -", input: from_windows) == CommandResult { stdout }
   })
 }
@@ -53,20 +68,16 @@ test "cards go clockwise, and an empty chair gets none" with scenarios {
 
     `
   with_tool(() => {
-    expect run_command("cards -", input: small.replace("Bo", "empty")) == CommandResult { stdout }
+    expect run_command("cards -", input: four_guests.replace("Bo", "empty"))
+      == CommandResult { stdout }
   })
-}
-
-fn check_wishes(sketch: Str, wishes: Str) -> CommandResult {
-  write_file("wishes", wishes)
-  run_command("check - wishes", input: sketch)
 }
 
 test "check succeeds when every wish is met" with scenarios {
   with_tool(() => {
-    expect check_wishes(small, "Al beside Bo")
+    expect check_wishes(four_guests, "Al beside Bo")
       == CommandResult { stdout: "Wishes (1 of 1 met)\n  met  Al beside Bo\n" }
-    expect check_wishes(small, "Al beside Di").exit_code == 1
+    expect check_wishes(four_guests, "Al beside Di").exit_code == 1
   })
 }
 
@@ -82,30 +93,28 @@ test "check explains an unmet wish, and finds a swap that keeps the others" with
 
     `
   with_tool(() => {
-    expect check_wishes(small, "Al stays\nAl beside Di") == CommandResult { exit_code: 1, stdout }
+    expect check_wishes(four_guests, "Al stays\nAl beside Di")
+      == CommandResult { exit_code: 1, stdout }
   })
 }
 
-const no_swap = "No swap or group move helps without putting another wish at risk.\n"
-const redraw = "    redraw: these names won't fit as drawn, so make room and check again\n"
-
 test "one met wish isn't traded for two unmet ones" with scenarios {
   with_tool(() => {
-    outcome = check_wishes(small, "Al opposite Cy\nAl beside Cy\nCy not opposite Al")
+    outcome = check_wishes(four_guests, "Al opposite Cy\nAl beside Cy\nCy not opposite Al")
     expect outcome.stdout.ends_with(no_swap)
   })
 }
 
 test "an empty chair is used before a guest is disturbed" with scenarios {
   with_tool(() => {
-    outcome = check_wishes(small.replace("Bo", "empty"), "Al beside Di")
+    outcome = check_wishes(four_guests.replace("Bo", "empty"), "Al beside Di")
     expect outcome.stdout.contains("Move Di (Roses) to the empty chair on line 1, column 9 (Roses)")
   })
 }
 
 test "neither an ambiguous name nor the guest of an unclear wish is moved" with scenarios {
   with_tool(() => {
-    outcome = check_wishes(small.replace("Bo", "Bo/Ed"), "Cy with Bo/Ed\nAl beside Di")
+    outcome = check_wishes(four_guests.replace("Bo", "Bo/Ed"), "Cy with Bo/Ed\nAl beside Di")
     expect outcome.stdout.contains("UNCLEAR  Cy with Bo/Ed  a name is ambiguous")
     expect outcome.stdout.contains(no_swap)
   })
@@ -123,221 +132,6 @@ test "two swaps that are each safe, but not together, aren't both suggested" wit
   })
 }
 
-// Expects one swap, which says to redraw unless `guest` has the name `harmless`.
-fn expect_redraw_unless_as(sketch: Str, wishes: Str, guest: Str, harmless: Str) {
-  advice = check_wishes(sketch, wishes).stdout
-  expect advice.count("  Swap ") == 1 and advice.ends_with(redraw)
-  renamed = check_wishes(sketch.replace(guest, harmless), wishes.replace(guest, harmless)).stdout
-  expect renamed.contains("  Swap ") and not renamed.contains(redraw)
-}
-
-test "a short name needs redrawing where only a long one reaches its neighbor" with scenarios {
-  sketch = `
-      Bartholomew Fox Jr.   Alexandria Montague
-    +-------------------------------------------+
-    |                     T                     |
-    +-------------------------------------------+
-      Cy
-    `
-  wishes = "Alexandria Montague stays\nCy beside Alexandria Montague"
-  with_tool(() => expect_redraw_unless_as(sketch, wishes, "Cy", "Cyrus Fox-Smythe Jr."))
-}
-
-test "a long name needs redrawing where it would be opposite the wrong guest" with scenarios {
-  sketch = `
-                Al       Bo
-         +--------------------------+          +---+
-         |            T             |          | U | Bartholomew Fox Jr.
-         +--------------------------+          +---+
-                                 Cy
-    `
-  wishes = "Al and Cy stay\nBartholomew Fox Jr. not opposite Cy\nBartholomew Fox Jr. at T"
-  with_tool(() => expect_redraw_unless_as(sketch, wishes, "Bartholomew Fox Jr.", "Bart"))
-}
-
-test "a long name needs redrawing where it would be back to back with a foe" with scenarios {
-  sketch = `
-    +---+                                   +---+
-    | L | Al               Uncle Montgomery | R | Bartholomew Fox
-    +---+                                   +---+
-    `
-  wishes = "Bartholomew Fox not back to back with Uncle Montgomery\nBartholomew Fox at L"
-  with_tool(() => expect_redraw_unless_as(sketch, wishes, "Bartholomew Fox", "Bart"))
-}
-
-test "a long name needs redrawing where it would be midway between tables" with scenarios {
-  sketch = `
-    +---+             +---+
-    | L | Al          | R | Bartholomew
-    +---+             +---+
-    `
-  with_tool(() => expect_redraw_unless_as(sketch, "Bartholomew at L", "Bartholomew", "Bart"))
-}
-
-test "a long name needs redrawing where it would come between two other guests" with scenarios {
-  sketch = `
-                      Alan
-    +----------------------------------------+    +---+
-    |                   T                    |    | U | Cyrus Fox-Smyth
-    +----------------------------------------+    +---+
-               Ed        Bartholomew Fox
-    `
-  wishes = "Alan opposite Bartholomew Fox\nCyrus Fox-Smyth at T"
-  with_tool(() => expect_redraw_unless_as(sketch, wishes, "Cyrus Fox-Smyth", "Cyrus"))
-}
-
-test "a long name needs redrawing where it would change who else is opposite at a circle"
-    with scenarios {
-  sketch = `
-     Ed
-        ____          +---+
-     D /    \ A       | U | Cyrus Fox Jr.
-    C |  T   | B      +---+
-       '----'
-         Fi
-    `
-  wishes = "A, D and Fi stay\nB opposite C\nCyrus Fox Jr. at T"
-  with_tool(() => expect_redraw_unless_as(sketch, wishes, "Cyrus Fox Jr.", "Cy"))
-}
-
-const backs = `
-                                          +---+
-  +---+                                Ed | R |
-  |   |                                   +---+    +---+
-  | L | Alan Smith                                 | U | Cyrus Fox-Smythe III
-  |   |                                   +---+    +---+
-  |   |                                   |   |
-  +---+              Bartholomew Fox-Holt | S | Dana Smith
-                                          +---+
-  `
-
-test "a long name needs redrawing where it would come between two other backs" with scenarios {
-  wishes = "Alan Smith back to back with Bartholomew Fox-Holt\nCyrus Fox-Smythe III at R"
-  with_tool(() => expect_redraw_unless_as(backs, wishes, "Cyrus Fox-Smythe III", "Cyrus"))
-}
-
-test "a long name needs redrawing where it would undo what an earlier swap grants" with scenarios {
-  wishes = "Dana Smith back to back with Bartholomew Fox-Holt\nCyrus Fox-Smythe III at R"
-  with_tool(() => {
-    advice = check_wishes(backs, wishes).stdout
-    expect advice.count("  Swap ") == 2 and advice.count(redraw) == 1
-    expect advice.ends_with("grants: Cyrus Fox-Smythe III at R\n{redraw}")
-    shortened =
-      check_wishes(backs.replace(" Fox-Smythe III", ""), wishes.replace(" Fox-Smythe III", ""))
-    expect shortened.stdout.count("  Swap ") == 2 and not shortened.stdout.contains(redraw)
-  })
-}
-
-test "a name with no room to be typed is still swapped, since the chair is right" with scenarios {
-  sketch = `
-    +---+         +---+
-    | L | Al   Bo | R | Rosalie
-    +---+         +---+
-    `
-  with_tool(() => {
-    expect check_wishes(sketch, "Rosalie at L").stdout
-      .ends_with("Swap Rosalie (R) and Al (L)\n    grants: Rosalie at L\n{redraw}")
-  })
-}
-
-test "a swap whose name would run off the left edge says to redraw" with scenarios {
-  sketch = `
-       +-----+
-    Bo |  1  | Cy
-    Al |     | Bartholomew Jones
-       +-----+
-    `
-  stdout = `
-    Wishes (2 of 3 met)
-      met      Al stays
-      met      Cy stays
-      NOT MET  Bartholomew Jones beside Al  both at Table 1
-
-    Swaps that would help (take any or all)
-      Swap Bartholomew Jones (Table 1) and Bo (Table 1)
-        grants: Bartholomew Jones beside Al
-        redraw: these names won't fit as drawn, so make room and check again
-
-    `
-  with_tool(() => {
-    expect check_wishes(sketch, "Al stays\nCy stays\nBartholomew Jones beside Al")
-      == CommandResult { exit_code: 1, stdout }
-  })
-}
-
-test "a swap that only retyping would spoil is suggested, and says to redraw" with scenarios {
-  sketch = `
-    +-----+           +-----+
-    |  1  | Bo        |  2  | Christina
-    +-----+           +-----+
-    `
-  stdout = `
-    Wishes (0 of 1 met)
-      NOT MET  Christina at Table 1  at Table 2, facing west
-
-    Swaps that would help (take any or all)
-      Swap Christina (Table 2) and Bo (Table 1)
-        grants: Christina at Table 1
-        redraw: these names won't fit as drawn, so make room and check again
-
-    `
-  with_tool(() => {
-    expect check_wishes(sketch, "Christina at Table 1") == CommandResult { exit_code: 1, stdout }
-  })
-}
-
-test "a swap that only retyping would spoil comes last, and takes no other's chair" with scenarios {
-  sketch = `
-    +---+           +---+
-    | L | Bo        | R | Christina
-    |   |           |   | Di
-    +---+           +---+
-    `
-  with_tool(() => {
-    expect lines_with(check_wishes(sketch, "Christina and Di at L"), "  Swap ")
-      == ["  Swap Di (R) and Bo (L)"]
-    roomier = sketch.replace("|   |      ", "|   | Al   ")
-    expect lines_with(check_wishes(roomier, "Christina and Di at L"), "  Swap ")
-      == ["  Swap Di (R) and Al (L)", "  Swap Christina (R) and Bo (L)"]
-  })
-}
-
-fn lines_with(outcome: CommandResult, start: Str) -> List<Text> {
-  outcome.stdout.lines().filter(line => line.starts_with(start)).map(line => "{line}")
-}
-
-test "of two swaps that each fit, but not together, the later says to redraw" with scenarios {
-  sketch = `
-        Al     Bo
-    +---------------+      +---+
-    |       T       |      | U | Cyril F
-    |               |      |   | Diana G
-    +---------------+      +---+
-    `
-  with_tool(() => {
-    expect not check_wishes(sketch, "{each("Cyril F", "Diana G")} at T").stdout.contains(redraw)
-    both = check_wishes(sketch, "Cyril F and Diana G at T").stdout
-    expect both.count(redraw) == 1 and both.ends_with("grants: Diana G at T\n{redraw}")
-  })
-}
-
-test "a swap says to redraw if a name would be read differently in its new place" with scenarios {
-  sketch = `
-    +---+                  +---+
-    |   | Ann  * *         |   |
-    | T | Bob              | U | Sam (veg)
-    |   | Cyd  * *         |   |
-    +---+                  +---+
-    `
-  wishes = "Ann and Cyd stay\nSam (veg) at T"
-
-  // Between the stars, the aside's brackets would be taken for the sides of a shape.
-  with_tool(() => {
-    expect check_wishes(sketch, wishes).stdout.ends_with(redraw)
-    expect check_wishes(sketch.replace("*", " "), wishes).stdout.ends_with("Sam (veg) at T\n")
-  })
-}
-
 const underscored = `
           Ann
          _____
@@ -346,13 +140,6 @@ const underscored = `
     Fay \_____/ Di
           Ed
   `
-
-// Expects `check` to call each of the wishes met.
-fn expect_all_met(sketch: Str, wishes: [Str]) {
-  rows = wishes.map(wish => "  met  {wish}\n").join("")
-  expect check_wishes(sketch, wishes.join("\n"))
-    == CommandResult { stdout: "Wishes ({wishes.size} of {wishes.size} met)\n{rows}" }
-}
 
 test "eight guests at a circle typed with underscores are opposite in pairs" with scenarios {
   with_tool(() => expect_all_met(underscored, [
@@ -479,7 +266,8 @@ test "a guest is moved to the empty chair that's halfway around" with scenarios 
 test "check refuses a list with a misspelled name" with scenarios {
   stderr = "whosits: wishes, line 2: the sketch has no guest called \"Bob\"\n"
   with_tool(() => {
-    expect check_wishes(small, "Al stays\nAl beside Bob") == CommandResult { exit_code: 2, stderr }
+    expect check_wishes(four_guests, "Al stays\nAl beside Bob")
+      == CommandResult { exit_code: 2, stderr }
   })
 }
 
@@ -696,7 +484,7 @@ test "a guest who's typed twice with different apostrophes doesn't get two seats
 
 test "a wish after a comment is kept, even if a word processor broke the line" with scenarios {
   with_tool(() => {
-    outcome = check_wishes(small, "# The couple\u{2028}Al beside Bo\nAl beside Di")
+    outcome = check_wishes(four_guests, "# The couple\u{2028}Al beside Bo\nAl beside Di")
     expect outcome.stdout.contains("met      Al beside Bo") and outcome.stdout.ends_with(no_swap)
   })
 }
@@ -704,7 +492,7 @@ test "a wish after a comment is kept, even if a word processor broke the line" w
 test "however their lines end, a sketch and its wishes give the same answer" with scenarios {
   end = each("\r\n", "\r", "\r\r\n", "\u{b}", "\u{c}", "\u{85}", "\u{2028}", "\u{2029}")
   wishes = "# A note\nAl stays\n\n# Another\nAl beside {each("Di", "Zed")}\n"
-  sketch = small.replace("Bo", "empty")
+  sketch = four_guests.replace("Bo", "empty")
   with_tool(() => {
     expect check_wishes(sketch.replace("\n", end), wishes.replace("\n", end))
       == check_wishes(sketch, wishes)
@@ -1025,40 +813,6 @@ test "a group move comes after the single swaps, and keeps off their chairs" wit
   })
 }
 
-test "a group move whose names won't fit says to redraw, once and last" with scenarios {
-  sketch = `
-        +-------+               +-------+
-     Al |   1   | Bo         Cy |   2   | Christina
-     Di |       | Ed        Flo |       | Gus
-        +-------+               +-------+
-    `
-  wishes = `
-    Bo, Ed, Cy and Flo stay
-    Christina beside Gus
-    Christina opposite Bo
-    `
-  stdout = `
-    Wishes (5 of 6 met)
-      met      Bo stay
-      met      Ed stay
-      met      Cy stay
-      met      Flo stay
-      met      Christina beside Gus
-      NOT MET  Christina opposite Bo  at Table 2 and Table 1
-
-    Swaps that would help (take any or all)
-      Make all of these together:
-        Swap Di (Table 1) and Gus (Table 2)
-        Swap Al (Table 1) and Christina (Table 2)
-        grants: Christina opposite Bo
-        redraw: these names won't fit as drawn, so make room and check again
-
-    `
-  with_tool(() => {
-    expect check_wishes(sketch, wishes) == CommandResult { exit_code: 1, stdout }
-  })
-}
-
 test "a group move lists every wish that it grants, in the order of the wishes" with scenarios {
   sketch = `
           Ann    Bob    Cat
@@ -1149,52 +903,6 @@ test "a family is moved as a run of chairs, even reversed" with scenarios {
     `
   with_tool(() => {
     expect check_wishes(sketch, wishes) == CommandResult { exit_code: 1, stdout }
-  })
-}
-
-test "a group move's long name may take the room that another of its names leaves" with scenarios {
-  sketch = `
-         Al   Bartholomew
-    +---------------------+      +---+
-    |          T          |      | U | Di
-    |                     |      |   | Christine
-    +---------------------+      +---+
-    `
-  wishes = "Christine beside Di\nChristine at T"
-  with_tool(() => {
-    expect check_wishes(sketch, "Bartholomew stays\nChristine at T").stdout.ends_with(redraw)
-    expect check_wishes(sketch, wishes).stdout
-      .ends_with("Swap Bartholomew (T) and Di (U)\n    grants: Christine at T\n")
-  })
-}
-
-test "a group move says to redraw if it doesn't fit with an earlier swap, unless that says so"
-    with scenarios {
-  sketch = `
-       Al     Bo     Cy
-    +---------------------+      +---+                +---+
-    |          T          |      | U | Ed             | V | Cyril F
-    |                     |      |   | Diana G        +---+
-    +---------------------+      +---+
-    `
-
-  couple = "Diana G beside Ed\nBo and Cy not at V\nAl not at U\nDiana G at T"
-  both = couple + "\nCyril F at T"
-  group = `
-      Make all of these together:
-        Swap Bo (T) and Diana G (U)
-        Swap Cy (T) and Ed (U)
-        grants: Diana G at T
-
-    `
-  with_tool(() => {
-    expect check_wishes(sketch, couple).stdout.ends_with(group)
-    expect check_wishes(sketch, both).stdout.ends_with("grants: Cyril F at T\n{group}{redraw}")
-
-    // This name runs off the left edge by itself.
-    longer =
-      check_wishes(sketch.replace("Cyril F", "Cyril Fox"), both.replace("Cyril F", "Cyril Fox"))
-    expect longer.stdout.ends_with("grants: Cyril Fox at T\n{redraw}{group}")
   })
 }
 
@@ -1439,77 +1147,6 @@ test "so are names that are lined up on the right, even with a short one nearby"
   })
 }
 
-test "a swap at a circle's upper right says to redraw if retyping it would lose the wish"
-    with scenarios {
-  sketch = `
-                       Grace
-          Jo .-----. Bob
-           /         \
-          |     1     |
-           \         /
-          Di '-----'  Hugo
-               Flo
-    `
-  wishes = `
-    Hugo opposite Di
-    Grace, Jo, Di and Flo stay
-    `
-  stdout = `
-    Wishes (4 of 5 met)
-      NOT MET  Hugo opposite Di  both at Table 1
-      met      Grace stay
-      met      Jo stay
-      met      Di stay
-      met      Flo stay
-
-    Swaps that would help (take any or all)
-      Swap Hugo (Table 1) and Bob (Table 1)
-        grants: Hugo opposite Di
-        redraw: these names won't fit as drawn, so make room and check again
-
-    `
-  with_tool(() => {
-    expect check_wishes(sketch, wishes) == CommandResult { exit_code: 1, stdout }
-
-    // Here it would hide Ann.
-    expect check_wishes(sketch.replace("Grace", "Ann"), wishes.replace("Grace", "Ann")).stdout
-      .ends_with("grants: Hugo opposite Di\n{redraw}")
-  })
-}
-
-test "a long name at a circle's upper right runs away from it, and needs no redrawing"
-    with scenarios {
-  sketch = `
-                   Ann
-             Jo  .-----. Bob
-               /         \
-              |     1     |
-               \         /
-      Nathaniel  '-----'  Cy
-                   Flo
-    `
-  wishes = `
-    Nathaniel beside Ann
-    Ann, Jo, Flo, Cy stay
-    `
-  stdout = `
-    Wishes (4 of 5 met)
-      NOT MET  Nathaniel beside Ann  both at Table 1
-      met      Ann stay
-      met      Jo stay
-      met      Flo stay
-      met      Cy stay
-
-    Swaps that would help (take any or all)
-      Swap Nathaniel (Table 1) and Bob (Table 1)
-        grants: Nathaniel beside Ann
-
-    `
-  with_tool(() => {
-    expect check_wishes(sketch, wishes) == CommandResult { exit_code: 1, stdout }
-  })
-}
-
 test "a name that begins with an aside or an apostrophe gets one card, as typed" with scenarios {
   input = `
        Ann   "Big" Jim   (Aunt) Jo   'Iolani   “Doc” Lee
@@ -1632,29 +1269,5 @@ test "a label's underline, stars and emoji don't change its table" with scenario
     `
   with_tool(() => {
     expect run_command("seats -", input: input) == CommandResult { stdout }
-  })
-}
-
-test "a name is foreseen at the middle or the corner that the hosts can see" with scenarios {
-  // This circle's right side is beyond a gap, and Dee would come within a space of Ann.
-  gapped = `
-         Eleanor .---.
-          Dee  (   T   )
-          Fiona  '---'
-             Candice  Ann
-    `
-
-  // Cy would start at the outer of the two corner marks, which is past the table's edge.
-  thick = `
-              Benjamin
-    Al   ++=====++
-         ||  T  ||
-         ||     || Cy
-         ++=====++
-    `
-  with_tool(() => {
-    expect check_wishes(gapped, "Eleanor, Fiona and Ann stay\nDee beside Ann").stdout
-      .ends_with(redraw)
-    expect check_wishes(thick, "Al stays\nAl not beside Benjamin").stdout.ends_with(redraw)
   })
 }
