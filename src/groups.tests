@@ -1,6 +1,9 @@
-// These tests compare the group moves that `check` prints with a model that tries every one, along
-// with every choice of the earlier suggestions. It uses none of the search, or of swaps.stet.
+// Most of these tests compare the group moves that `check` prints with a model that tries every
+// one, along with every choice of the earlier suggestions. It uses none of the search, or of
+// swaps.stet. The last few give the command's whole output.
 import random { Rng }
+import server/scenarios { CommandResult }
+import ./main { check_wishes, with_tool }
 import ./printed { Printed, checked, names_in_swap, printed_in }
 import ./report { check }
 import ./sketches { plan_of, show }
@@ -429,4 +432,309 @@ test "a second swap may bring another choice in place of one who leaves" {
   sketch = two_rows(names_in("Mum Pip Ann Dad"), names_in("Eve"))
   expect briefly(sketch, ["Pip stays", "Pip beside Mum or Dad", "Mum at Table 2"])
     == ["Mum-Eve Ann-Dad"]
+}
+
+test "a couple is moved to another table together" with scenarios {
+  sketch = `
+          Ann    Bob    Cat    Dan
+        +--------------------------+
+        |            1             |
+        +--------------------------+
+
+
+          Eve    Fay    Gus    Hal
+        +--------------------------+
+        |            2             |
+        +--------------------------+
+    `
+  wishes = `
+    Ann beside Bob
+    Cat beside Dan
+    Eve beside Fay
+    Gus beside Hal
+    Ann at Table 2
+    `
+  stdout = `
+    Wishes (4 of 5 met)
+      met      Ann beside Bob
+      met      Cat beside Dan
+      met      Eve beside Fay
+      met      Gus beside Hal
+      NOT MET  Ann at Table 2  at Table 1, facing south
+
+    Swaps that would help (take any or all)
+      Make all of these together:
+        Swap Ann (Table 1) and Eve (Table 2)
+        Swap Bob (Table 1) and Fay (Table 2)
+        grants: Ann at Table 2
+
+    `
+  with_tool(() => {
+    expect check_wishes(sketch, wishes) == CommandResult { exit_code: 1, stdout }
+  })
+}
+
+test "a couple is moved around a circle together" with scenarios {
+  sketch = `
+               Emma    Jack
+            +----------------+
+            |   Top table    |
+            +----------------+
+
+
+                   Nan
+                  _____
+                 /     \
+          Tom   |       |   Pop
+                |   1   |
+          Sue   |       |   Liv
+                 \_____/
+                   Max
+    `
+  wishes = `
+    Emma and Jack stay
+    Nan beside Pop
+    Liv beside Max
+    Sue beside Tom
+    Tom stays
+    Nan sees the top table
+    `
+  stdout = `
+    Wishes (6 of 7 met)
+      met      Emma stay
+      met      Jack stay
+      met      Nan beside Pop
+      met      Liv beside Max
+      met      Sue beside Tom
+      met      Tom stays
+      NOT MET  Nan sees the top table  at Table 1, facing south
+
+    Swaps that would help (take any or all)
+      Make all of these together:
+        Swap Nan (Table 1) and Max (Table 1)
+        Swap Pop (Table 1) and Liv (Table 1)
+        grants: Nan sees the top table
+
+    `
+  with_tool(() => {
+    expect check_wishes(sketch, wishes) == CommandResult { exit_code: 1, stdout }
+  })
+}
+
+test "a couple is moved to empty chairs, the way around that grants the most" with scenarios {
+  sketch = `
+           Ann       Bob       Cat       Dan
+        +---------------------------------------+
+        |                   1                   |
+        +---------------------------------------+
+
+
+           Eve       Fay      empty     empty
+        +---------------------------------------+
+        |                   2                   |
+        +---------------------------------------+
+    `
+  wishes = `
+    Ann beside Bob
+    Cat and Dan stay
+    Ann at Table 2
+    Bob beside Fay
+    `
+  stdout = `
+    Wishes (3 of 5 met)
+      met      Ann beside Bob
+      met      Cat stay
+      met      Dan stay
+      NOT MET  Ann at Table 2  at Table 1, facing south
+      NOT MET  Bob beside Fay  at Table 1 and Table 2
+
+    Swaps that would help (take any or all)
+      Make all of these together:
+        Move Ann (Table 1) to the empty chair on line 7, column 37 (Table 2)
+        Move Bob (Table 1) to the empty chair on line 7, column 27 (Table 2)
+        grants: Ann at Table 2
+        grants: Bob beside Fay
+
+    `
+  with_tool(() => {
+    expect check_wishes(sketch, wishes) == CommandResult { exit_code: 1, stdout }
+  })
+}
+
+test "a family is moved as a run of chairs, even reversed" with scenarios {
+  sketch = `
+          Mum    Kit    Dad    Ann
+        +--------------------------+
+        |            1             |
+        +--------------------------+
+
+
+          Eve    Fay    Gus    Nan
+        +--------------------------+
+        |            2             |
+        +--------------------------+
+    `
+  wishes = `
+    Mum and Dad beside Kit
+    Ann and Nan stay
+    Mum beside Nan
+    `
+  stdout = `
+    Wishes (4 of 5 met)
+      met      Mum beside Kit
+      met      Dad beside Kit
+      met      Ann stay
+      met      Nan stay
+      NOT MET  Mum beside Nan  at Table 1 and Table 2
+
+    Swaps that would help (take any or all)
+      Make all of these together:
+        Swap Mum (Table 1) and Gus (Table 2)
+        Swap Kit (Table 1) and Fay (Table 2)
+        Swap Dad (Table 1) and Eve (Table 2)
+        grants: Mum beside Nan
+
+    `
+  with_tool(() => {
+    expect check_wishes(sketch, wishes) == CommandResult { exit_code: 1, stdout }
+  })
+}
+
+test "a group move takes no held place, nor the guest of an unclear wish" with scenarios {
+  sketch = `
+          Ann    Bob    Cat    Dan
+        +--------------------------+
+        |            1             |
+        +--------------------------+
+
+
+          Eve    Fay    Gus    Hal    Sam    Sam
+        +----------------------------------------+
+        |                   2                    |
+        +----------------------------------------+
+    `
+  wishes = `
+    Ann beside Bob
+    Fay stays
+    Hal beside Sam
+    Ann at Table 2
+    `
+  stdout = `
+    Wishes (2 of 4 met)
+      met      Ann beside Bob
+      met      Fay stays
+      UNCLEAR  Hal beside Sam  a name is ambiguous
+      NOT MET  Ann at Table 2  at Table 1, facing south
+
+    No swap or group move helps without putting another wish at risk.
+
+    Ambiguous names
+      Sam  line 7, column 35  is in the sketch more than once
+      Sam  line 7, column 42  is in the sketch more than once
+
+    `
+  with_tool(() => {
+    expect check_wishes(sketch, wishes) == CommandResult { exit_code: 1, stdout }
+  })
+}
+
+test "a group move comes after the single swaps, and keeps off their chairs" with scenarios {
+  sketch = `
+          Ann    Bob    Cat    Dan
+        +--------------------------+
+        |            1             |
+        +--------------------------+
+
+
+          Eve    Fay    Gus    Hal    Ivy
+        +---------------------------------+
+        |                2                |
+        +---------------------------------+
+    `
+  wishes = `
+    Ann beside Bob
+    Eve beside Fay
+    Gus beside Hal
+    Cat stays
+    Ann at Table 2
+    Dan at Table 2
+    Eve not with Ivy
+    `
+  stdout = `
+    Wishes (4 of 7 met)
+      met      Ann beside Bob
+      met      Eve beside Fay
+      met      Gus beside Hal
+      met      Cat stays
+      NOT MET  Ann at Table 2    at Table 1, facing south
+      NOT MET  Dan at Table 2    at Table 1, facing south
+      NOT MET  Eve not with Ivy  both at Table 2
+
+    Swaps that would help (take any or all)
+      Swap Dan (Table 1) and Ivy (Table 2)
+        grants: Dan at Table 2
+        grants: Eve not with Ivy
+      Make all of these together:
+        Swap Ann (Table 1) and Gus (Table 2)
+        Swap Bob (Table 1) and Hal (Table 2)
+        grants: Ann at Table 2
+
+    `
+  with_tool(() => {
+    expect check_wishes(sketch, wishes) == CommandResult { exit_code: 1, stdout }
+  })
+}
+
+test "a group move lists every wish that it grants, in the order of the wishes" with scenarios {
+  sketch = `
+          Ann    Bob    Cat
+        +-------------------+
+        |         1         |
+        +-------------------+
+          Dan    Eve    Fay
+
+
+          Gus    Hal    Ivy
+        +-------------------+
+        |         2         |
+        +-------------------+
+          Jon    Kay    Lou
+    `
+  wishes = `
+    Ann opposite Dan
+    Bob opposite Eve
+    Cat opposite Fay
+    Gus opposite Jon
+    Hal opposite Kay
+    Ivy opposite Lou
+    Kay stays
+    Ann at Table 2
+    Lou at Table 1
+    Dan beside Kay
+    `
+  stdout = `
+    Wishes (7 of 10 met)
+      met      Ann opposite Dan
+      met      Bob opposite Eve
+      met      Cat opposite Fay
+      met      Gus opposite Jon
+      met      Hal opposite Kay
+      met      Ivy opposite Lou
+      met      Kay stays
+      NOT MET  Ann at Table 2    at Table 1, facing south
+      NOT MET  Lou at Table 1    at Table 2, facing north
+      NOT MET  Dan beside Kay    at Table 1 and Table 2
+
+    Swaps that would help (take any or all)
+      Make all of these together:
+        Swap Ann (Table 1) and Ivy (Table 2)
+        Swap Dan (Table 1) and Lou (Table 2)
+        grants: Ann at Table 2
+        grants: Lou at Table 1
+        grants: Dan beside Kay
+
+    `
+  with_tool(() => {
+    expect check_wishes(sketch, wishes) == CommandResult { exit_code: 1, stdout }
+  })
 }

@@ -81,57 +81,6 @@ test "check succeeds when every wish is met" with scenarios {
   })
 }
 
-test "check explains an unmet wish, and finds a swap that keeps the others" with scenarios {
-  stdout = `
-    Wishes (1 of 2 met)
-      met      Al stays
-      NOT MET  Al beside Di  both at Roses
-
-    Swaps that would help (take any or all)
-      Swap Di (Roses) and Bo (Roses)
-        grants: Al beside Di
-
-    `
-  with_tool(() => {
-    expect check_wishes(four_guests, "Al stays\nAl beside Di")
-      == CommandResult { exit_code: 1, stdout }
-  })
-}
-
-test "one met wish isn't traded for two unmet ones" with scenarios {
-  with_tool(() => {
-    outcome = check_wishes(four_guests, "Al opposite Cy\nAl beside Cy\nCy not opposite Al")
-    expect outcome.stdout.ends_with(no_swap)
-  })
-}
-
-test "an empty chair is used before a guest is disturbed" with scenarios {
-  with_tool(() => {
-    outcome = check_wishes(four_guests.replace("Bo", "empty"), "Al beside Di")
-    expect outcome.stdout.contains("Move Di (Roses) to the empty chair on line 1, column 9 (Roses)")
-  })
-}
-
-test "neither an ambiguous name nor the guest of an unclear wish is moved" with scenarios {
-  with_tool(() => {
-    outcome = check_wishes(four_guests.replace("Bo", "Bo/Ed"), "Cy with Bo/Ed\nAl beside Di")
-    expect outcome.stdout.contains("UNCLEAR  Cy with Bo/Ed  a name is ambiguous")
-    expect outcome.stdout.contains(no_swap)
-  })
-}
-
-test "two swaps that are each safe, but not together, aren't both suggested" with scenarios {
-  sketch = `
-       +---+          +---+          +---+
-    Al | A |       Bo | B |       Cy | C | Di
-       +---+          +---+          +---+
-    `
-  with_tool(() => {
-    expect check_wishes(sketch, "Al and Bo at C").stdout.count("grants:") == 2
-    expect check_wishes(sketch, "Al and Bo at C\nAl not with Bo").stdout.count("grants:") == 1
-  })
-}
-
 const underscored = `
           Ann
          _____
@@ -260,14 +209,6 @@ test "a guest is moved to the empty chair that's halfway around" with scenarios 
   with_tool(() => {
     outcome = check_wishes(underscored.replace("  Fay", "empty"), "Bob stays\nGus opposite Bob")
     expect outcome == CommandResult { exit_code: 1, stdout }
-  })
-}
-
-test "check refuses a list with a misspelled name" with scenarios {
-  stderr = "whosits: wishes, line 2: the sketch has no guest called \"Bob\"\n"
-  with_tool(() => {
-    expect check_wishes(four_guests, "Al stays\nAl beside Bob")
-      == CommandResult { exit_code: 2, stderr }
   })
 }
 
@@ -598,487 +539,6 @@ test "the guest over a circle's middle gets the first card, even if the name lea
     `
   with_tool(() => {
     expect run_command("cards -", input: input) == CommandResult { stdout }
-  })
-}
-
-test "a couple is moved to another table together" with scenarios {
-  sketch = `
-          Ann    Bob    Cat    Dan
-        +--------------------------+
-        |            1             |
-        +--------------------------+
-
-
-          Eve    Fay    Gus    Hal
-        +--------------------------+
-        |            2             |
-        +--------------------------+
-    `
-  wishes = `
-    Ann beside Bob
-    Cat beside Dan
-    Eve beside Fay
-    Gus beside Hal
-    Ann at Table 2
-    `
-  stdout = `
-    Wishes (4 of 5 met)
-      met      Ann beside Bob
-      met      Cat beside Dan
-      met      Eve beside Fay
-      met      Gus beside Hal
-      NOT MET  Ann at Table 2  at Table 1, facing south
-
-    Swaps that would help (take any or all)
-      Make all of these together:
-        Swap Ann (Table 1) and Eve (Table 2)
-        Swap Bob (Table 1) and Fay (Table 2)
-        grants: Ann at Table 2
-
-    `
-  with_tool(() => {
-    expect check_wishes(sketch, wishes) == CommandResult { exit_code: 1, stdout }
-  })
-}
-
-test "a couple is moved around a circle together" with scenarios {
-  sketch = `
-               Emma    Jack
-            +----------------+
-            |   Top table    |
-            +----------------+
-
-
-                   Nan
-                  _____
-                 /     \
-          Tom   |       |   Pop
-                |   1   |
-          Sue   |       |   Liv
-                 \_____/
-                   Max
-    `
-  wishes = `
-    Emma and Jack stay
-    Nan beside Pop
-    Liv beside Max
-    Sue beside Tom
-    Tom stays
-    Nan sees the top table
-    `
-  stdout = `
-    Wishes (6 of 7 met)
-      met      Emma stay
-      met      Jack stay
-      met      Nan beside Pop
-      met      Liv beside Max
-      met      Sue beside Tom
-      met      Tom stays
-      NOT MET  Nan sees the top table  at Table 1, facing south
-
-    Swaps that would help (take any or all)
-      Make all of these together:
-        Swap Nan (Table 1) and Max (Table 1)
-        Swap Pop (Table 1) and Liv (Table 1)
-        grants: Nan sees the top table
-
-    `
-  with_tool(() => {
-    expect check_wishes(sketch, wishes) == CommandResult { exit_code: 1, stdout }
-  })
-}
-
-test "a couple is moved to empty chairs, the way around that grants the most" with scenarios {
-  sketch = `
-           Ann       Bob       Cat       Dan
-        +---------------------------------------+
-        |                   1                   |
-        +---------------------------------------+
-
-
-           Eve       Fay      empty     empty
-        +---------------------------------------+
-        |                   2                   |
-        +---------------------------------------+
-    `
-  wishes = `
-    Ann beside Bob
-    Cat and Dan stay
-    Ann at Table 2
-    Bob beside Fay
-    `
-  stdout = `
-    Wishes (3 of 5 met)
-      met      Ann beside Bob
-      met      Cat stay
-      met      Dan stay
-      NOT MET  Ann at Table 2  at Table 1, facing south
-      NOT MET  Bob beside Fay  at Table 1 and Table 2
-
-    Swaps that would help (take any or all)
-      Make all of these together:
-        Move Ann (Table 1) to the empty chair on line 7, column 37 (Table 2)
-        Move Bob (Table 1) to the empty chair on line 7, column 27 (Table 2)
-        grants: Ann at Table 2
-        grants: Bob beside Fay
-
-    `
-  with_tool(() => {
-    expect check_wishes(sketch, wishes) == CommandResult { exit_code: 1, stdout }
-  })
-}
-
-test "a group move takes no held place, nor the guest of an unclear wish" with scenarios {
-  sketch = `
-          Ann    Bob    Cat    Dan
-        +--------------------------+
-        |            1             |
-        +--------------------------+
-
-
-          Eve    Fay    Gus    Hal    Sam    Sam
-        +----------------------------------------+
-        |                   2                    |
-        +----------------------------------------+
-    `
-  wishes = `
-    Ann beside Bob
-    Fay stays
-    Hal beside Sam
-    Ann at Table 2
-    `
-  stdout = `
-    Wishes (2 of 4 met)
-      met      Ann beside Bob
-      met      Fay stays
-      UNCLEAR  Hal beside Sam  a name is ambiguous
-      NOT MET  Ann at Table 2  at Table 1, facing south
-
-    No swap or group move helps without putting another wish at risk.
-
-    Ambiguous names
-      Sam  line 7, column 35  is in the sketch more than once
-      Sam  line 7, column 42  is in the sketch more than once
-
-    `
-  with_tool(() => {
-    expect check_wishes(sketch, wishes) == CommandResult { exit_code: 1, stdout }
-  })
-}
-
-test "a group move comes after the single swaps, and keeps off their chairs" with scenarios {
-  sketch = `
-          Ann    Bob    Cat    Dan
-        +--------------------------+
-        |            1             |
-        +--------------------------+
-
-
-          Eve    Fay    Gus    Hal    Ivy
-        +---------------------------------+
-        |                2                |
-        +---------------------------------+
-    `
-  wishes = `
-    Ann beside Bob
-    Eve beside Fay
-    Gus beside Hal
-    Cat stays
-    Ann at Table 2
-    Dan at Table 2
-    Eve not with Ivy
-    `
-  stdout = `
-    Wishes (4 of 7 met)
-      met      Ann beside Bob
-      met      Eve beside Fay
-      met      Gus beside Hal
-      met      Cat stays
-      NOT MET  Ann at Table 2    at Table 1, facing south
-      NOT MET  Dan at Table 2    at Table 1, facing south
-      NOT MET  Eve not with Ivy  both at Table 2
-
-    Swaps that would help (take any or all)
-      Swap Dan (Table 1) and Ivy (Table 2)
-        grants: Dan at Table 2
-        grants: Eve not with Ivy
-      Make all of these together:
-        Swap Ann (Table 1) and Gus (Table 2)
-        Swap Bob (Table 1) and Hal (Table 2)
-        grants: Ann at Table 2
-
-    `
-  with_tool(() => {
-    expect check_wishes(sketch, wishes) == CommandResult { exit_code: 1, stdout }
-  })
-}
-
-test "a group move lists every wish that it grants, in the order of the wishes" with scenarios {
-  sketch = `
-          Ann    Bob    Cat
-        +-------------------+
-        |         1         |
-        +-------------------+
-          Dan    Eve    Fay
-
-
-          Gus    Hal    Ivy
-        +-------------------+
-        |         2         |
-        +-------------------+
-          Jon    Kay    Lou
-    `
-  wishes = `
-    Ann opposite Dan
-    Bob opposite Eve
-    Cat opposite Fay
-    Gus opposite Jon
-    Hal opposite Kay
-    Ivy opposite Lou
-    Kay stays
-    Ann at Table 2
-    Lou at Table 1
-    Dan beside Kay
-    `
-  stdout = `
-    Wishes (7 of 10 met)
-      met      Ann opposite Dan
-      met      Bob opposite Eve
-      met      Cat opposite Fay
-      met      Gus opposite Jon
-      met      Hal opposite Kay
-      met      Ivy opposite Lou
-      met      Kay stays
-      NOT MET  Ann at Table 2    at Table 1, facing south
-      NOT MET  Lou at Table 1    at Table 2, facing north
-      NOT MET  Dan beside Kay    at Table 1 and Table 2
-
-    Swaps that would help (take any or all)
-      Make all of these together:
-        Swap Ann (Table 1) and Ivy (Table 2)
-        Swap Dan (Table 1) and Lou (Table 2)
-        grants: Ann at Table 2
-        grants: Lou at Table 1
-        grants: Dan beside Kay
-
-    `
-  with_tool(() => {
-    expect check_wishes(sketch, wishes) == CommandResult { exit_code: 1, stdout }
-  })
-}
-
-test "a family is moved as a run of chairs, even reversed" with scenarios {
-  sketch = `
-          Mum    Kit    Dad    Ann
-        +--------------------------+
-        |            1             |
-        +--------------------------+
-
-
-          Eve    Fay    Gus    Nan
-        +--------------------------+
-        |            2             |
-        +--------------------------+
-    `
-  wishes = `
-    Mum and Dad beside Kit
-    Ann and Nan stay
-    Mum beside Nan
-    `
-  stdout = `
-    Wishes (4 of 5 met)
-      met      Mum beside Kit
-      met      Dad beside Kit
-      met      Ann stay
-      met      Nan stay
-      NOT MET  Mum beside Nan  at Table 1 and Table 2
-
-    Swaps that would help (take any or all)
-      Make all of these together:
-        Swap Mum (Table 1) and Gus (Table 2)
-        Swap Kit (Table 1) and Fay (Table 2)
-        Swap Dad (Table 1) and Eve (Table 2)
-        grants: Mum beside Nan
-
-    `
-  with_tool(() => {
-    expect check_wishes(sketch, wishes) == CommandResult { exit_code: 1, stdout }
-  })
-}
-
-// The sketch is indented, since a row gives the column of an empty chair.
-const two_fives = `
-        Mum    Pip    Dad    Ann    Bob
-      +----------------------------------+
-      |                1                 |
-      +----------------------------------+
-
-
-        Cat    Dan    Eve    Fay    Gus
-      +----------------------------------+
-      |                2                 |
-      +----------------------------------+
-  `
-
-test "a wish with \"or\" is met by any of its choices, and counted once" with scenarios {
-  wishes = `
-    Pip beside Mum or Dad
-    Ann next to Mum or Dad
-    Cat with Dan, Ann or Bob
-    Mum and Dad beside Gus or Pip
-    Eve with Ann, Bob, or Gus
-    Fay beside Cat or Dan or Eve
-    `
-  stdout = `
-    Wishes (7 of 7 met)
-      met  Pip beside Mum or Dad
-      met  Ann next to Mum or Dad
-      met  Cat with Dan, Ann or Bob
-      met  Mum beside Gus or Pip
-      met  Dad beside Gus or Pip
-      met  Eve with Ann, Bob, or Gus
-      met  Fay beside Cat or Dan or Eve
-
-    `
-  with_tool(() => {
-    expect check_wishes(two_fives, wishes) == CommandResult { stdout }
-  })
-}
-
-test "a wish with \"or\" is granted by moving its first guest" with scenarios {
-  wishes = "Mum stays\nPip stays\nDad stays\nCat beside Mum or Dad\n"
-  stdout = `
-    Wishes (3 of 4 met)
-      met      Mum stays
-      met      Pip stays
-      met      Dad stays
-      NOT MET  Cat beside Mum or Dad  at Table 2, facing south
-
-    Swaps that would help (take any or all)
-      Swap Cat (Table 2) and Ann (Table 1)
-        grants: Cat beside Mum or Dad
-
-    `
-  with_tool(() => {
-    expect check_wishes(two_fives, wishes) == CommandResult { exit_code: 1, stdout }
-  })
-}
-
-test "a wish with \"or\" is granted by moving any of its choices" with scenarios {
-  sketch = two_fives.replace("Eve  ", "empty")
-  wishes = "Gus stays\nMum stays\nDad stays\nGus with Mum, Dad or Ann\n"
-  stdout = `
-    Wishes (3 of 4 met)
-      met      Gus stays
-      met      Mum stays
-      met      Dad stays
-      NOT MET  Gus with Mum, Dad or Ann  at Table 2, facing south
-
-    Swaps that would help (take any or all)
-      Move Ann (Table 1) to the empty chair on line 7, column 21 (Table 2)
-        grants: Gus with Mum, Dad or Ann
-
-    `
-  with_tool(() => {
-    expect check_wishes(sketch, wishes) == CommandResult { exit_code: 1, stdout }
-  })
-}
-
-test "a choice may be moved away while another still meets the wish" with scenarios {
-  sketch = two_fives.replace("Eve  ", "empty")
-  wishes = "Pip beside Mum or Dad\nMum at Table 2\n"
-  stdout = `
-    Wishes (1 of 2 met)
-      met      Pip beside Mum or Dad
-      NOT MET  Mum at Table 2         at Table 1, facing south
-
-    Swaps that would help (take any or all)
-      Move Mum (Table 1) to the empty chair on line 7, column 21 (Table 2)
-        grants: Mum at Table 2
-
-    `
-  with_tool(() => {
-    expect check_wishes(sketch, wishes) == CommandResult { exit_code: 1, stdout }
-  })
-}
-
-test "a wish with \"or\" gets a group move" with scenarios {
-  sketch = `
-          Ann    Bob    Cat    Dan
-        +---------------------------+
-        |             1             |
-        +---------------------------+
-
-
-          Eve    Fay    Gus    Hal
-        +---------------------------+
-        |             2             |
-        +---------------------------+
-    `
-  wishes = `
-    Ann beside Bob
-    Cat beside Dan
-    Eve beside Fay
-    Gus beside Hal
-    Cat stays
-    Gus stays
-    Dan with Fay or Hal
-    `
-  stdout = `
-    Wishes (6 of 7 met)
-      met      Ann beside Bob
-      met      Cat beside Dan
-      met      Eve beside Fay
-      met      Gus beside Hal
-      met      Cat stays
-      met      Gus stays
-      NOT MET  Dan with Fay or Hal  at Table 1, facing south
-
-    Swaps that would help (take any or all)
-      Make all of these together:
-        Swap Ann (Table 1) and Eve (Table 2)
-        Swap Bob (Table 1) and Fay (Table 2)
-        grants: Dan with Fay or Hal
-
-    `
-  with_tool(() => {
-    expect check_wishes(sketch, wishes) == CommandResult { exit_code: 1, stdout }
-  })
-}
-
-test "one ambiguous choice makes a wish unclear, and none of its guests is moved" with scenarios {
-  sketch = two_fives.replace("Dad", "Sam").replace("Gus", "Sam")
-  wishes = "Pip beside Mum or Sam\nMum at Table 2\n"
-  stdout = `
-    Wishes (0 of 2 met)
-      UNCLEAR  Pip beside Mum or Sam  a name is ambiguous
-      NOT MET  Mum at Table 2         at Table 1, facing south
-
-    No swap or group move helps without putting another wish at risk.
-
-    Ambiguous names
-      Sam  line 1, column 21  is in the sketch more than once
-      Sam  line 7, column 35  is in the sketch more than once
-
-    `
-  with_tool(() => {
-    expect check_wishes(sketch, wishes) == CommandResult { exit_code: 1, stdout }
-  })
-}
-
-test "an unknown choice stops the check, and so do choices in another kind of wish" with scenarios {
-  with_tool(() => {
-    expect check_wishes(two_fives, "Pip beside Mum or Zed\n") == CommandResult {
-      exit_code: 2,
-      stderr: "whosits: wishes, line 1: the sketch has no guest called \"Zed\"\n",
-    }
-
-    expect check_wishes(two_fives, "Pip beside Mum or Dad\nGus apart from Ann or Bob\n")
-      == CommandResult {
-        exit_code: 2,
-        stderr: "whosits: wishes, line 2: \"Ann or Bob\" reads as choices, "
-          + "which can only follow with, beside or next to, without \"not\"\n",
-      }
   })
 }
 

@@ -1,13 +1,10 @@
 // These tests draw whole rooms from a description, so they know the right answers without any of
 // the program's geometry.
-import ./printed { checked, met_in, names_in_swap, printed_in }
-import ./room { read_room }
 import ./sketches { plan_of }
-import ./wish_list { read_wishes }
 
-type Count = Int where 1 <= it <= 4
-type Furniture = round | long(Count) | u_shaped(Count)
-type Furnishings = List<Furniture> where 1 <= it.size <= 4
+pub type Count = Int where 1 <= it <= 4
+pub type Furniture = round | long(Count) | u_shaped(Count)
+pub type Furnishings = List<Furniture> where 1 <= it.size <= 4
 
 // In the lines, "@" stands for the table's letter. It's followed by a letter for the chair, and
 // those are alphabetical in walking order. Pairs are of chair numbers.
@@ -78,7 +75,7 @@ fn banquet(lines: [Text], rows: Int, arms: Int = 1) -> Model {
 }
 
 // Sets the tables side by side, as close as their names allow.
-fn draw(furnishings: [Furniture]) -> Text {
+pub fn draw_room(furnishings: [Furniture]) -> Text {
   var page = List<Text>.filled(9, "")
   for table_index, furniture in furnishings {
     left = 2 + (page.map(line => line.size).max() else 0)
@@ -91,7 +88,7 @@ fn draw(furnishings: [Furniture]) -> Text {
 }
 
 test "a drawn room is read back as it was described" (furnishings: Furnishings) {
-  seating = plan_of(draw(furnishings))
+  seating = plan_of(draw_room(furnishings))
   neighbors = Neighbors(seating)
   expect seating.ambiguities.is_empty() and seating.room.tables.size == furnishings.size
   by_name = Map.of(seating.seats(), seat => (seating.label(seat), seat))
@@ -112,72 +109,6 @@ test "a drawn room is read back as it was described" (furnishings: Furnishings) 
       }
     }
   }
-}
-
-table Phrasing | text: Str {
-  beside       | "beside %"
-  opposite     | "opposite %"
-  companions   | "with %"
-  apart        | "apart from %"
-  back_to_back | "back to back with %"
-  sees         | "sees the band"
-}
-
-const band = "\n\n                    [Band]"
-
-data DrawnWish { guest: u8, phrasing: Phrasing, other: u8, is_negated: Bool }
-
-fn write_wishes(names: [Text], drawn_wishes: [DrawnWish]) -> List<Text> {
-  var lines = List<Text>()
-  for wish in drawn_wishes {
-    guest = Int(wish.guest) % names.size
-    other = (guest + 1 + Int(wish.other) % (names.size - 1)) % names.size
-    negation = if wish.is_negated { "not" } else { "" }
-    lines.push("{names[guest]} {negation} {wish.phrasing.text.replace("%", names[other])}")
-  }
-
-  lines
-}
-
-test "retyping any of the printed swaps keeps the met wishes, and grants the promised ones" (
-  furnishings: Furnishings,
-  drawn_wishes: List<DrawnWish>,
-  skipped: [Bool; 4],
-) {
-  var sketch = draw(furnishings) + band
-  wishes = write_wishes(read_room(sketch).names.map(name => name.text), drawn_wishes)
-  advice = checked(plan_of(sketch), wishes)
-  var promised = met_in(advice)
-  for index, suggestion in printed_in(advice) {
-    if skipped[index % 4] { continue }
-    for line in suggestion.swaps {
-      (one, other) = names_in_swap(line)
-      sketch = sketch.replace(" {one}", " %").replace(" {other}", " {one}").replace("%", other)
-    }
-
-    promised.extend(suggestion.grants)
-  }
-
-  met = met_in(checked(plan_of(sketch), wishes))
-  expect promised.filter(wish => not met.has(wish)) == []
-}
-
-test "a swap is suggested whenever trying every pair finds a safe one that helps" (
-  furnishings: Furnishings,
-  drawn_wishes: List<DrawnWish>,
-) {
-  seating = plan_of(draw(furnishings) + band)
-  lines = write_wishes(seating.room.names.map(name => name.text), drawn_wishes)
-  wishes = read_wishes(seating, lines.join("\n")).filter_map(entry => entry.wish())
-  layout = Layout(seating, wishes)
-  everyone = seating.seats()
-  can_help = everyone.any(one => everyone.any(other => {
-    swap = Swap { one, other }.alone()
-    wishes.any(wish => swap.grants(layout, wish))
-      and not wishes.any(wish => swap.breaks(layout, wish))
-  }))
-
-  expect checked(seating, lines).contains("\n  Swap ") == can_help
 }
 
 const example: [u8] = embed "../examples/reception.txt"

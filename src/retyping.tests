@@ -2,35 +2,12 @@
 // has the tests of what `check` then prints.
 import random
 import ./halls { Hall, each_hall }
-import ./hosts { each_cramped_hall, make_wishes, open_chairs, roughen, suggestions_in, swapped }
+import ./hosts { make_wishes, open_chairs, roughen, swapped }
 import ./neighbors { Neighbors, Relation }
-import ./printed { checked }
 import ./sketches { plan_of }
-import ./swaps { Swap, can_add }
+import ./swaps { Swap }
 import ./wish_list { read_wishes }
 import ./wishes { wishes_by_seat }
-
-test "a wish only goes without a swap if none is safe for the chairs, along with the others" (
-  seed: u64,
-) {
-  (hall, lines) = each_cramped_hall(seed)
-  seating = plan_of(hall.sketch())
-  wishes = read_wishes(seating, lines.join("\n")).filter_map(entry => entry.wish())
-  layout = Layout(seating, wishes)
-  seats = Map.of(open_chairs(hall, seating), ((seat, index)) => (index, seat))
-  suggested = suggestions_in(hall, checked(seating, lines))
-    .filter(suggestion => suggestion.swaps.size == 1)
-    .flat_map(suggestion => suggestion.swaps)
-    .map(((one, other)) => Swap { one: seats[one], other: seats[other] }.alone())
-  for wish in wishes {
-    if suggested.any(swap => swap.grants(layout, wish)) { continue }
-    missed = wish.guests()
-      .flat_map(one => seats.values().map(other => Swap { one, other }.alone()))
-      .filter(swap => swap.grants(layout, wish) and can_add(layout, wishes, suggested, swap))
-    hall.show_if(not missed.is_empty())
-    expect missed == []
-  }
-}
 
 // Pairs off some open chairs. Returns their move, and the hall as it is after that, if there's
 // room.
