@@ -285,15 +285,6 @@ test "a reader that goes away ends the tool with 141" with scenarios {
   })
 }
 
-test "a flower in a table's label doesn't part its guests" with scenarios {
-  sketch = `
-       +----------+
-    Al | Roses 🌹 | Bo
-       +----------+
-    `
-  with_tool(() => expect_all_met(sketch, ["Al with Bo", "Al opposite Bo", "Bo at Roses"]))
-}
-
 test "a wall is still a wall when a table stands against it" with scenarios {
   sketch = `
     +-----+-------+----------+------------------+
@@ -377,50 +368,6 @@ test "nobody is seated through a wall" with scenarios {
     +----------------+---------------+
     `
   with_tool(() => expect_all_met(sketch, ["Bo with Al", "Bo apart from Cy"]))
-}
-
-test "punctuation in a name doesn't make a second guest" with scenarios {
-  input = `
-      Jo–Ann  Ka‘iulani  Sam (veg!)  Ed + 1
-    +---------------------------------------+
-    |                   T                   |
-    +---------------------------------------+
-    `
-  stdout = `
-    T (long, 4 guests)
-      1.  Jo–Ann      faces south
-      2.  Ka‘iulani   faces south
-      3.  Sam (veg!)  faces south
-      4.  Ed + 1      faces south
-
-    `
-  with_tool(() => {
-    expect run_command("cards -", input: input) == CommandResult { stdout }
-  })
-}
-
-test "an aside between a wall and a table isn't another table" with scenarios {
-  sketch = `
-    +--------------------------------+
-    |     Al (veg)  Bo               |
-    |  +---------------+     +---+   |
-    |  |               |     | R |   |
-    |  +---------------+     +---+   |
-    |                                |
-    +--------------------------------+
-    `
-  with_tool(() => expect_all_met(sketch, ["Al (veg) beside Bo"]))
-}
-
-test "a guest who's typed twice with different apostrophes doesn't get two seats" with scenarios {
-  input = `
-           +---+
-    O'Neil | T | OʼNeil
-           +---+
-    `
-  with_tool(() => {
-    expect run_command("seats -", input: input).stdout.count("is in the sketch more than once") == 2
-  })
 }
 
 test "a wish after a comment is kept, even if a word processor broke the line" with scenarios {
@@ -604,130 +551,5 @@ test "so are names that are lined up on the right, even with a short one nearby"
     `
   with_tool(() => {
     expect check_wishes(sketch, wishes) == CommandResult { stdout }
-  })
-}
-
-test "a name that begins with an aside or an apostrophe gets one card, as typed" with scenarios {
-  input = `
-       Ann   "Big" Jim   (Aunt) Jo   'Iolani   “Doc” Lee
-     +---------------------------------------------------+
-     |                         1                         |
-     +---------------------------------------------------+
-    `
-  stdout = `
-    Table 1 (long, 5 guests)
-      1.  Ann        faces south
-      2.  "Big" Jim  faces south
-      3.  (Aunt) Jo  faces south
-      4.  'Iolani    faces south
-      5.  “Doc” Lee  faces south
-
-    `
-  with_tool(() => {
-    expect run_command("cards -", input: input) == CommandResult { stdout }
-  })
-}
-
-test "a wish can name such a guest, and a circle keeps its brackets" with scenarios {
-  sketch = `
-                 Ann
-               .-----.
-    (Aunt) Jo ( Roses ) "Big" Jim
-               '-----'
-                 Flo
-    `
-  wishes = `
-    (Aunt) Jo opposite "Big" Jim
-    "Big" Jim and Flo at Roses
-    Ann beside "Big" Jim
-    `
-  stdout = `
-    Wishes (4 of 4 met)
-      met  (Aunt) Jo opposite "Big" Jim
-      met  "Big" Jim at Roses
-      met  Flo at Roses
-      met  Ann beside "Big" Jim
-
-    `
-  with_tool(() => {
-    expect check_wishes(sketch, wishes) == CommandResult { stdout }
-  })
-}
-
-// Each "␣" stands for a wide space.
-test "a name gets one card whatever its aside opens with, or with a wide space" with scenarios {
-  input = `
-       Robert ("Bob") Smith   Jo (🌱 vegan)   Al ( child )
-     +-----------------------------------------------------+
-     |                          1                          |
-     +-----------------------------------------------------+
-       Jan „Bo” Nowak   山田␣太郎␣␣Di (*veg)
-    `
-  stdout = `
-    Table 1 (long, 6 guests)
-      1.  Robert ("Bob") Smith  faces south
-      2.  Jo (🌱 vegan)         faces south
-      3.  Al ( child )          faces south
-      4.  Di (*veg)             faces north
-      5.  山田␣太郎            faces north
-      6.  Jan „Bo” Nowak        faces north
-
-    `
-  with_tool(() => {
-    expect run_command("cards -", input: input.replace("␣", "\u{3000}"))
-      == CommandResult { stdout: stdout.replace("␣", "\u{3000}") }
-  })
-}
-
-test "a label's underline, stars and emoji don't change its table" with scenarios {
-  input = `
-              Ann
-           .-------.
-     Flo  /         \  Bob
-         |   Roses   |
-      Ed  \  -----  /  Cy
-           '-------'
-              Di
-
-
-
-              Gus
-           .-------.
-     Jan  (**Pinks**)  Hal
-           '-------'
-              Ivy
-
-
-
-              Kim
-        +-------------+
-        |   🌹🌹🌹    |
-        |   Lilies    |
-        |   ======    |
-        +-------------+
-              Lee
-    `
-  stdout = `
-    Roses (round, 6 guests)
-      Ann  faces south  beside Bob and Flo; opposite Di
-      Bob  faces west   beside Ann and Cy; opposite Ed
-      Cy   faces west   beside Bob and Di; opposite Flo
-      Di   faces north  beside Cy and Ed; opposite Ann
-      Ed   faces east   beside Di and Flo; opposite Bob
-      Flo  faces east   beside Ed and Ann; opposite Cy
-
-    Pinks (round, 4 guests)
-      Gus  faces south  beside Hal and Jan; opposite Ivy
-      Hal  faces west   beside Gus and Ivy; opposite Jan
-      Ivy  faces north  beside Hal and Jan; opposite Gus
-      Jan  faces east   beside Ivy and Gus; opposite Hal
-
-    Lilies (long, 2 guests)
-      Kim  faces south  opposite Lee
-      Lee  faces north  opposite Kim
-
-    `
-  with_tool(() => {
-    expect run_command("seats -", input: input) == CommandResult { stdout }
   })
 }

@@ -1,8 +1,10 @@
 // These tests type ornaments around a label, and compare the table with the same one left plain.
 import random { Rng }
 import unicode
+import server/scenarios { CommandResult, run_command }
 import ./drawing { find_drawing }
 import ./halls { typed_circle }
+import ./main { expect_all_met, with_tool }
 import ./phrases { find_phrases }
 import ./report { seats }
 import ./room { read_room }
@@ -154,7 +156,7 @@ test "a table with ornaments around its label is read just as it is with spaces"
   expect is_same
 }
 
-test "so is a circle of any style, whatever is over, under and beside its label" {
+test "a circle of any style is read the same, whatever is over, under and beside its label" {
   var lines = typed_circle(each(0..12), 5, 2).map(line => line.map(glyph => "{glyph}").join(""))
   middle = 1 + (lines.find_where(line => line[0] != ' ') else panic("a circle has a middle"))
   (west, east) = (copy lines[middle][..1], copy lines[middle][13..])
@@ -180,7 +182,7 @@ test "ornaments over and under a label don't cut it at its own punctuation" {
   expect reading_of(sketch) == reading_of(sketch_of(outline, label, width => " ".repeat(width)))
 }
 
-test "a ring of stars, dashes or emoji all around a label is an ornament too" {
+test "a ring of stars, dashes or emoji all around a label is an ornament" {
   sketch = `
        +------------------+
        |                  |
@@ -230,4 +232,99 @@ test "a line that joins a table's two sides still parts it, and a shape in it st
     +-----------+
     `
   expect read_room(nested).tables.map(found => found.bounds.width()) == [6]
+}
+
+test "no ornament around its label changes a table" {
+  (top, sides, bottom) = each(
+    ("+-+", "||", "+-+"),
+    ("┌─┐", "││", "└─┘"),
+    (" _ ", "||", "|_|"),
+    ("###", "##", "###"),
+    (".-.", "()", "'-'"),
+  )
+
+  ornament = each("*", "-", "=", "~", "!", ".", "<", "─", "♥", "🌹").repeat(each(1, 2, 3, 5))
+  label = each("{ornament} Roses {ornament}", "{ornament}Roses")
+  width = unicode.display_width(label) + 2
+  frame = [top, bottom].map(line => {
+    marks = line.char_list()
+    "{marks[0]}{"{marks[1]}".repeat(width)}{marks[2]}"
+  })
+
+  sketch = "{frame[0]}\n{sides.char_list()[0]} @ {sides.char_list()[1]}\n{frame[1]}"
+  plain = read_room(sketch.replace("@", "Roses".pad_end(width - 2))).tables[0]
+  adorned = read_room(sketch.replace("@", label))
+  expect adorned.tables.map(found => (found.name, found.shape, found.surface))
+    == [(plain.name, plain.shape, plain.surface)]
+}
+
+test "a dotted side between two tables isn't an ornament of a landmark on one" {
+  room = read_room(`
+    =============================
+    :   (T1) [C]  :   (T2) [C]  :
+    =============================
+    `)
+  expect room.tables.map(found => found.name) == ["T1", "T2"]
+}
+
+test "a flower in a table's label doesn't part its guests" with scenarios {
+  sketch = `
+       +----------+
+    Al | Roses 🌹 | Bo
+       +----------+
+    `
+  with_tool(() => expect_all_met(sketch, ["Al with Bo", "Al opposite Bo", "Bo at Roses"]))
+}
+
+test "a label's underline, stars and emoji don't change its table" with scenarios {
+  input = `
+              Ann
+           .-------.
+     Flo  /         \  Bob
+         |   Roses   |
+      Ed  \  -----  /  Cy
+           '-------'
+              Di
+
+
+
+              Gus
+           .-------.
+     Jan  (**Pinks**)  Hal
+           '-------'
+              Ivy
+
+
+
+              Kim
+        +-------------+
+        |   🌹🌹🌹    |
+        |   Lilies    |
+        |   ======    |
+        +-------------+
+              Lee
+    `
+  stdout = `
+    Roses (round, 6 guests)
+      Ann  faces south  beside Bob and Flo; opposite Di
+      Bob  faces west   beside Ann and Cy; opposite Ed
+      Cy   faces west   beside Bob and Di; opposite Flo
+      Di   faces north  beside Cy and Ed; opposite Ann
+      Ed   faces east   beside Di and Flo; opposite Bob
+      Flo  faces east   beside Ed and Ann; opposite Cy
+
+    Pinks (round, 4 guests)
+      Gus  faces south  beside Hal and Jan; opposite Ivy
+      Hal  faces west   beside Gus and Ivy; opposite Jan
+      Ivy  faces north  beside Hal and Jan; opposite Gus
+      Jan  faces east   beside Ivy and Gus; opposite Hal
+
+    Lilies (long, 2 guests)
+      Kim  faces south  opposite Lee
+      Lee  faces north  opposite Kim
+
+    `
+  with_tool(() => {
+    expect run_command("seats -", input: input) == CommandResult { stdout }
+  })
 }

@@ -1,4 +1,3 @@
-import unicode
 import ./halls { each_hall }
 
 fn tables_of(sketch: Str) -> Text {
@@ -138,30 +137,6 @@ test "square brackets make a landmark, with or without an outline" {
     `)
   expect room.landmarks.map(landmark => landmark.name) == ["DJ", "Cake", "Door"]
   expect room.tables.size == 1 and room.names.is_empty()
-}
-
-test "no ornament around its label changes a table" {
-  (top, sides, bottom) = each(
-    ("+-+", "||", "+-+"),
-    ("┌─┐", "││", "└─┘"),
-    (" _ ", "||", "|_|"),
-    ("###", "##", "###"),
-    (".-.", "()", "'-'"),
-  )
-
-  ornament = each("*", "-", "=", "~", "!", ".", "<", "─", "♥", "🌹").repeat(each(1, 2, 3, 5))
-  label = each("{ornament} Roses {ornament}", "{ornament}Roses")
-  width = unicode.display_width(label) + 2
-  frame = [top, bottom].map(line => {
-    marks = line.char_list()
-    "{marks[0]}{"{marks[1]}".repeat(width)}{marks[2]}"
-  })
-
-  sketch = "{frame[0]}\n{sides.char_list()[0]} @ {sides.char_list()[1]}\n{frame[1]}"
-  plain = read_room(sketch.replace("@", "Roses".pad_end(width - 2))).tables[0]
-  adorned = read_room(sketch.replace("@", label))
-  expect adorned.tables.map(found => (found.name, found.shape, found.surface))
-    == [(plain.name, plain.shape, plain.surface)]
 }
 
 test "tables that touch stay apart, whatever they're drawn with" {

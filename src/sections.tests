@@ -1,7 +1,6 @@
 // These tests draw a block of boxes that share their sides, with a guest over or under each box.
 import ./geometry { Bounds }
 import ./neighbors { Neighbors, Relation }
-import ./room { read_room }
 import ./sketches { plan_of }
 
 // What a box holds. "%" stands for its number.
@@ -110,15 +109,6 @@ test "boxes that share sides stand alone if two hold writing, and are otherwise 
       expect not Relation.all.any(relation => neighbors.are(relation, one, other))
     }
   }
-}
-
-test "a dotted side between two tables isn't an ornament of a landmark on one" {
-  room = read_room(`
-    =============================
-    :   (T1) [C]  :   (T2) [C]  :
-    =============================
-    `)
-  expect room.tables.map(found => found.name) == ["T1", "T2"]
 }
 
 test "a name that's across the joint of two tables is seated at neither" {
