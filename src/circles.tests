@@ -1,7 +1,9 @@
 // These tests type evenly seated round tables in many ways. They know who is opposite whom by
 // counting chairs, and use none of the program's geometry.
+import server/scenarios { CommandResult, run_command }
 import ./geometry { Point, reverse_bearing }
 import ./halls { Stretch, Style, indent, typed_circle }
+import ./main { check_wishes, expect_all_met, with_tool }
 import ./neighbors { Neighbors }
 import ./plan { Plan, Seat }
 import ./printed { checked, names_in_swap, printed_in }
@@ -240,4 +242,161 @@ test "at an evenly seated circle, swapping names of any length keeps the wishes 
   expect promised.filter(wish => not wish.is_met(names)) == []
   expect not checked(plan_of(circle.draw(names)), promised.map(wish => wish.text()))
     .contains("NOT MET")
+}
+
+const underscored = `
+          Ann
+         _____
+    Hal /     \ Bob
+   Gus |   1   | Cy
+    Fay \_____/ Di
+          Ed
+  `
+
+test "eight guests at a circle typed with underscores are opposite in pairs" with scenarios {
+  with_tool(() => expect_all_met(underscored, [
+    "Ann opposite Ed",
+    "Bob opposite Fay",
+    "Cy opposite Gus",
+    "Di opposite Hal",
+    "Gus not opposite Bob",
+    "Hal not opposite Cy",
+  ]))
+}
+
+test "six guests at a taller circle are opposite in pairs" with scenarios {
+  sketch = `
+            Ann
+           ______
+          /      \
+     Fay |   1    | Bob
+      Ed |        | Cy
+          \______/
+            Di
+    `
+  with_tool(() => expect_all_met(sketch, [
+    "Ann opposite Di",
+    "Bob opposite Ed",
+    "Cy opposite Fay",
+    "Bob not opposite Fay",
+    "Cy not opposite Ed",
+  ]))
+}
+
+test "eight guests with long names at a taller circle are opposite in pairs" with scenarios {
+  sketch = `
+              Nana Rose
+                _____
+     Al Green  /     \  Bea Green
+              |       |
+     Ed Moss  |   1   |  Flo Moss
+              |       |
+     Ian Poe   \_____/  Jo Poe
+               Max Day
+    `
+  with_tool(() => expect_all_met(sketch, [
+    "Nana Rose opposite Max Day",
+    "Bea Green opposite Ian Poe",
+    "Ed Moss opposite Flo Moss",
+    "Al Green opposite Jo Poe",
+    "Ed Moss not opposite Bea Green",
+  ]))
+}
+
+test "ten guests at a taller circle are opposite in pairs" with scenarios {
+  sketch = `
+            Ann
+           ______
+      Jo  /      \  Bob
+     Ivy |   1    |  Cy
+     Hal |        |  Di
+      Gus \______/  Ed
+            Fay
+    `
+  with_tool(() => expect_all_met(sketch, [
+    "Ann opposite Fay",
+    "Bob opposite Gus",
+    "Cy opposite Hal",
+    "Di opposite Ivy",
+    "Ed opposite Jo",
+    "Cy not opposite Ivy",
+    "Bob not opposite Hal",
+  ]))
+}
+
+test "six guests with nobody over or under the circle are opposite in pairs" with scenarios {
+  sketch = `
+           _____
+      Hal /     \ Bob
+     Gus |   1   | Cy
+      Fay \_____/ Di
+    `
+  with_tool(() => expect_all_met(sketch, [
+    "Bob opposite Fay",
+    "Cy opposite Gus",
+    "Di opposite Hal",
+    "Gus not opposite Bob",
+  ]))
+}
+
+test "a swap at a circle typed with underscores keeps the guests who are opposite" with scenarios {
+  stdout = `
+    Wishes (2 of 3 met)
+      met      Gus opposite Cy
+      met      Hal stays
+      NOT MET  Hal opposite Bob  both at Table 1
+
+    Swaps that would help (take any or all)
+      Swap Bob (Table 1) and Di (Table 1)
+        grants: Hal opposite Bob
+
+    `
+  with_tool(() => {
+    outcome = check_wishes(underscored, "Gus opposite Cy\nHal stays\nHal opposite Bob")
+    expect outcome == CommandResult { exit_code: 1, stdout }
+  })
+}
+
+test "a guest is moved to the empty chair that's halfway around" with scenarios {
+  stdout = `
+    Wishes (1 of 2 met)
+      met      Bob stays
+      NOT MET  Gus opposite Bob  both at Table 1
+
+    Swaps that would help (take any or all)
+      Move Gus (Table 1) to the empty chair on line 5, column 1 (Table 1)
+        grants: Gus opposite Bob
+        redraw: these names won't fit as drawn, so make room and check again
+
+    `
+  with_tool(() => {
+    outcome = check_wishes(underscored.replace("  Fay", "empty"), "Bob stays\nGus opposite Bob")
+    expect outcome == CommandResult { exit_code: 1, stdout }
+  })
+}
+
+test "the guest over a circle's middle gets the first card, even if the name leans left"
+    with scenarios {
+  input = `
+             Ann
+           .-------.
+      Fay /         \ Bob
+         |     1     |
+      Ed  \         / Cy
+           '-------'
+              Di
+    `
+  stdout = `
+    Table 1 (round, 6 guests)
+      1.  Ann  faces south
+      2.  Bob  faces west
+      3.  Cy   faces west
+      4.  Di   faces north
+      5.  Ed   faces east
+      6.  Fay  faces east
+
+    `
+  with_tool(() => {
+    expect run_command("cards -", input: input) == CommandResult { stdout }
+  })
 }

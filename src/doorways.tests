@@ -1,4 +1,6 @@
 // These tests type doors into walls, and compare the result with the unbroken wall's.
+import server/scenarios { CommandResult, run_command }
+import ./main { with_tool }
 import ./report { seats }
 import ./room { read_room }
 import ./sketches { plan_of }
@@ -75,12 +77,12 @@ test "a door anywhere in a room's walls changes nobody's seat, and the rest of e
   expect is_read_as_unbroken(whole, with_gap(whole, door))
 }
 
-test "nor does a door in place of a corner" {
+test "a door in place of a corner changes nobody's seat, and the walls still stand" {
   broken = overtyped(one_room(), Point { x: each(0, 3, 40, 44), y: each(0, 12) }, "[Door]")
   expect is_read_as_unbroken(one_room(), broken)
 }
 
-test "nor do two doors, whatever the walls are drawn with" {
+test "two doors change nobody's seat, whatever the walls are drawn with" {
   (corner, across, down) = each(("+", "-", "|"), ("#", "#", "#"), ("*", "=", "!"))
   var whole = unbroken()
   for at in walls_of(whole) {
@@ -137,4 +139,29 @@ test "a door that's only near a table with a gap doesn't make it a wall" {
   )
 
   expect seating_of(sketch).contains("Al  line 2") and seating_of(sketch).contains("doesn't close")
+}
+
+test "an entrance that's typed into the wall unseats nobody" with scenarios {
+  input = `
+    +------------------------------+
+    |       Ann   Bob   Cy         |
+    |     +----------------+       |
+    |     |       1        |       |
+    |     +----------------+       |
+    |       Di    Ed    Flo        |
+    +---------[Entrance]-----------+
+    `
+  stdout = `
+    Table 1 (long, 6 guests)
+      Ann  faces south  beside Bob; opposite Di
+      Bob  faces south  beside Ann and Cy; opposite Ed
+      Cy   faces south  beside Bob; opposite Flo
+      Flo  faces north  beside Ed; opposite Cy
+      Ed   faces north  beside Flo and Di; opposite Bob
+      Di   faces north  beside Ed; opposite Ann
+
+    `
+  with_tool(() => {
+    expect run_command("seats -", input: input) == CommandResult { stdout }
+  })
 }

@@ -1,3 +1,5 @@
+import server/scenarios { CommandResult, run_command }
+import ./main { check_wishes, with_tool }
 import ./sketches { plan_of }
 
 // Every related pair, in alphabetical order.
@@ -279,4 +281,84 @@ test "a long name's closest match is the one that's nearest its middle, unless a
   alone = sketch.replace("B        C", "")
   expect related(alone, :back_to_back) == "ABartholomew Fox Jr."
   expect related(alone.replace("\n\n", "\n{"=".repeat(24)}\n"), :back_to_back) == ""
+}
+
+test "names that are lined up on the left are back to back, however long" with scenarios {
+  sketch = `
+    +------------------------------+
+    |              1               |
+    +------------------------------+
+      Jo                   Al
+      Great Aunt Margaret  Bob
+    +------------------------------+
+    |              2               |
+    +------------------------------+
+    `
+  wishes = `
+    Jo apart from Great Aunt Margaret
+    Jo apart from Bob
+    Jo, Al and Great Aunt Margaret stay
+    `
+  stdout = `
+    Wishes (4 of 5 met)
+      NOT MET  Jo apart from Great Aunt Margaret  at Table 1 and Table 2, back to back
+      met      Jo apart from Bob
+      met      Jo stay
+      met      Al stay
+      met      Great Aunt Margaret stay
+
+    No swap or group move helps without putting another wish at risk.
+
+    `
+  with_tool(() => {
+    expect check_wishes(sketch, wishes) == CommandResult { exit_code: 1, stdout }
+  })
+}
+
+test "names that are lined up on the right are back to back, even with a short one nearby"
+    with scenarios {
+  sketch = `
+    +---------------------------------------------------+
+    |                         1                         |
+    +---------------------------------------------------+
+      Alexandra Richardson                      Di  Ann
+
+                       Flo  Reverend Thomas Greene   Ed
+    +---------------------------------------------------+
+    |                         2                         |
+    +---------------------------------------------------+
+    `
+  wishes = `
+    Flo back to back with Alexandra Richardson
+    Di back to back with Reverend Thomas Greene
+    Ann back to back with Ed
+    Di apart from Ed
+    Flo apart from Di
+    `
+  stdout = `
+    Wishes (5 of 5 met)
+      met  Flo back to back with Alexandra Richardson
+      met  Di back to back with Reverend Thomas Greene
+      met  Ann back to back with Ed
+      met  Di apart from Ed
+      met  Flo apart from Di
+
+    `
+  with_tool(() => {
+    expect check_wishes(sketch, wishes) == CommandResult { stdout }
+  })
+}
+
+test "seats names a neighbor once for each way that they're related" with scenarios {
+  input = `
+       Annabel
+     _____
+    /     \
+    \_____/
+       Barnaby
+    `
+  with_tool(() => {
+    expect run_command("seats -", input: input).stdout
+      .contains("beside Barnaby; opposite Barnaby\n")
+  })
 }

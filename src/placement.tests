@@ -1,4 +1,6 @@
+import server/scenarios { CommandResult, run_command }
 import ./geometry { compass_point }
+import ./main { check_wishes, expect_all_met, with_tool }
 import ./room { read_room }
 
 // Each name with its table and the way that it faces, or else its doubt.
@@ -166,4 +168,109 @@ test "a name across a U's ends sits at the one that it leans to by a column, or 
     :seated(spot) => expect (spot.edge.x - 9).sign() == (half_columns_right / 2).sign()
     :ambiguous(_, _) => expect half_columns_right.abs() < 2
   }
+}
+
+test "nobody is seated through a wall" with scenarios {
+  sketch = `
+    +----------------+---------------+
+    |                |               |
+    |    +---+       | +---+         |
+    | Al | L |     Bo| | R | Cy      |
+    | Ed |   |       | |   | Di      |
+    |    +---+       | +---+         |
+    |                |               |
+    +----------------+---------------+
+    `
+  with_tool(() => expect_all_met(sketch, ["Bo with Al", "Bo apart from Cy"]))
+}
+
+test "the guest of a table that's labeled in brackets isn't put at the next one" with scenarios {
+  sketch = `
+    +--------+          +---+
+    | [Kids] | Bo       | R |
+    |        |       Cy |   |
+    +--------+          +---+
+    `
+  stdout = `
+    Wishes (0 of 1 met)
+      UNCLEAR  Bo with Cy  a name is ambiguous
+
+    Ambiguous names
+      Bo  line 2, column 12  is nearest to the landmark Kids: if that's a table, remove its brackets
+
+    `
+  with_tool(() => {
+    expect check_wishes(sketch, "Bo with Cy") == CommandResult { exit_code: 1, stdout }
+  })
+}
+
+test "the guest of a table with a drawn centerpiece isn't put at the next one" with scenarios {
+  sketch = `
+    +-----------------+
+    |                 |         +---+
+    |       +-+       | Bo      | R |
+    |       | |       |      Cy |   |
+    |       +-+       |         +---+
+    |                 |
+    +-----------------+
+    `
+  stdout = `
+    Wishes (0 of 1 met)
+      UNCLEAR  Bo with Cy  a name is ambiguous
+
+    Ambiguous names
+      Bo  line 3, column 21  is outside a shape that has another inside it, and so is read as a room
+
+    `
+  with_tool(() => {
+    expect check_wishes(sketch, "Bo with Cy") == CommandResult { exit_code: 1, stdout }
+  })
+}
+
+test "an ambiguous name is reported with its position and the reason" with scenarios {
+  input = `
+    Al         Great
+               Aunt
+       +---+  +------+    +---+
+    Bo | L |  | X  Y | Cy | R | Di & Ed
+       +---+  +------+    +---+
+        Bo
+
+    +--  --+
+    |      | Fi                        Our wedding
+    +------+
+    `
+  expected = `
+    Ambiguous names
+      Al           line 1, column 1   is at a corner of L, and could face two ways
+      Great        line 1, column 12  has another name between it and the table
+      Bo           line 4, column 1   is in the sketch more than once
+      X            line 4, column 13  is inside a table, which should hold just a one-line label
+      Y            line 4, column 16  is inside a table, which should hold just a one-line label
+      Cy           line 4, column 20  could be at Table at line 3, column 11 or R
+      Di & Ed      line 4, column 29  may be several guests: put just two spaces between names
+      Bo           line 6, column 5   is in the sketch more than once
+      Fi           line 9, column 10  is by an outline that doesn't close: see line 8, column 3
+      Our wedding  line 9, column 36  isn't near a table: if it's no guest, put it in [brackets]
+
+    `
+  with_tool(() => {
+    outcome = run_command("seats -", input: input)
+    expect outcome.exit_code == 1
+    expect outcome.stdout.last_bytes(expected.size) == expected
+  })
+}
+
+test "a name across both ends of a U is reported with that reason" with scenarios {
+  input = `
+    +---------+
+    |    U    |
+    | +-----+ |
+    | |     | |
+    +-+     +-+
+     Annabella
+    `
+  with_tool(() => {
+    expect run_command("cards -", input: input).stdout.ends_with("could be at either end of U\n")
+  })
 }

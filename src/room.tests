@@ -1,4 +1,6 @@
+import server/scenarios
 import ./halls { each_hall }
+import ./main { expect_all_met, with_tool }
 
 fn tables_of(sketch: Str) -> Text {
   read_room(sketch).tables
@@ -213,4 +215,32 @@ test "a line crosses a wall of any slope just if its ends are on different sides
       expect room.has_floor_between(start, end) == is_one_side
     }
   }
+}
+
+test "a wall is still a wall when a table stands against it" with scenarios {
+  sketch = `
+    +-----+-------+----------+------------------+
+    |     | Head  |          |                  |
+    |     +-------+          |                  |
+    |                        |                  |
+    |    +---+               |         +---+    |
+    |    | L | Al            |      Bo | R | Cy |
+    |    +---+               |         +---+    |
+    |                        |                  |
+    +------    --------------+------    --------+
+    `
+  with_tool(() => expect_all_met(sketch, ["Al apart from Bo", "Cy not sees L"]))
+}
+
+test "a star after a name isn't a wall, even in a closed room" with scenarios {
+  sketch = `
+    +-------------------------+
+    |                         |
+    |  +---+          +---+   |
+    |  | L | Jo*  Ray | R |   |
+    |  +---+          +---+   |
+    |                         |
+    +-------------------------+
+    `
+  with_tool(() => expect_all_met(sketch, ["Jo back to back with Ray"]))
 }

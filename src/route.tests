@@ -1,4 +1,6 @@
+import server/scenarios { CommandResult, run_command }
 import ./halls { Hall, each_hall, table_name }
+import ./main { four_guests, with_tool }
 import ./report { cards }
 import ./room { read_room }
 import ./sketches { plan_of }
@@ -90,4 +92,19 @@ test "the printed cards number each guest of a hall once, in the order that a wa
     .map(line => line.cut_text("  faces ").0.words().list().join(" "))
   hall.show_if(printed != expected)
   expect printed == expected
+}
+
+test "cards go clockwise, and an empty chair gets none" with scenarios {
+  stdout = `
+    Roses (long, 3 guests)
+      1.  Al       faces south
+       -  (empty)  faces south
+      2.  Di       faces north
+      3.  Cy       faces north
+
+    `
+  with_tool(() => {
+    expect run_command("cards -", input: four_guests.replace("Bo", "empty"))
+      == CommandResult { stdout }
+  })
 }

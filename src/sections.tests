@@ -1,5 +1,7 @@
 // These tests draw a block of boxes that share their sides, with a guest over or under each box.
+import server/scenarios
 import ./geometry { Bounds }
+import ./main { expect_all_met, with_tool }
 import ./neighbors { Neighbors, Relation }
 import ./sketches { plan_of }
 
@@ -119,4 +121,55 @@ test "a name that's across the joint of two tables is seated at neither" {
     +-----+-----+
     `)
   expect seating.ambiguities.map(found => found.reason) == [:position(:between_tables(0, 1))]
+}
+
+test "labeled tables that are butted against a top table are each their own" with scenarios {
+  sketch = `
+               Mia     Ana     Ben
+          +-----------------------------+
+          |          Top table          |
+          +-----+-----------------+-----+
+          |     |                 |     |
+          |  1  |                 |  2  |
+      Ann |     | Bob          Cy |     | Di
+       Ed |     | Flo         Gus |     | Hal
+          +-----+                 +-----+
+    `
+  with_tool(() => expect_all_met(sketch, [
+    "Bob not with Cy",
+    "Bob back to back with Cy",
+    "Ann apart from Di",
+    "Mia at Top table",
+    "Bob at Table 1",
+    "Mia not beside Ann",
+    "Ann opposite Bob",
+  ]))
+}
+
+test "a dance floor doesn't join the tables on its two sides" with scenarios {
+  sketch = `
+          +-----+---------------+-----+
+      Ann |     |               |     | Cy
+          |  1  | [Dance floor] |  2  |
+      Bob |     |               |     | Di
+          +-----+---------------+-----+
+    `
+  with_tool(() => expect_all_met(sketch, [
+    "Ann apart from Cy",
+    "Ann not opposite Cy",
+    "Ann beside Bob",
+    "Di at Table 2",
+    "Ann sees the dance floor",
+  ]))
+}
+
+test "tables that are pushed together under one label are one" with scenarios {
+  sketch = `
+       Ann   Bob    Cy    Di
+     +-----------+-----------+
+     |  Family   |           |
+     +-----------+-----------+
+       Ed    Flo    Gus   Hal
+    `
+  with_tool(() => expect_all_met(sketch, ["Bob beside Cy", "Ann with Hal", "Di at Family"]))
 }
