@@ -1,5 +1,5 @@
 // These tests type evenly seated round tables in many ways. They know who is opposite whom by
-// counting chairs, and use none of the program's geometry.
+// counting chairs, and use none of the program's geometry. The last few are drawn by hand.
 import server/scenarios { CommandResult, run_command }
 import ./geometry { Point, reverse_bearing }
 import ./halls { Stretch, Style, indent, typed_circle }

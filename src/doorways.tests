@@ -1,4 +1,4 @@
-// These tests type doors into walls, and compare the result with the unbroken wall's.
+// These tests type doors into walls. Most compare the result with the unbroken wall's.
 import server/scenarios { CommandResult, run_command }
 import ./main { with_tool }
 import ./report { seats }

@@ -93,3 +93,19 @@ test "however their lines end, a sketch and its wishes give the same answer" wit
       == check_wishes(sketch, wishes)
   })
 }
+
+test "a sketch from Windows is read with its tabs" with scenarios {
+  sketch = "\u{feff}\tAl\tBo\r\n      +-------------+\r\n      |      7      |\r\n"
+    + "      +-------------+\r\n\tCy\tDi\r\n"
+  stdout = `
+    Table 7 (long, 4 guests)
+      Al  faces south  beside Bo; opposite Cy
+      Bo  faces south  beside Al; opposite Di
+      Di  faces north  beside Cy; opposite Bo
+      Cy  faces north  beside Di; opposite Al
+
+    `
+  with_tool(() => {
+    expect run_command("seats -", input: sketch) == CommandResult { stdout }
+  })
+}

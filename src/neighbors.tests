@@ -1,5 +1,5 @@
 import server/scenarios { CommandResult, run_command }
-import ./main { check_wishes, with_tool }
+import ./main { check_wishes, expect_all_met, with_tool }
 import ./sketches { plan_of }
 
 // Every related pair, in alphabetical order.
@@ -360,5 +360,36 @@ test "seats names a neighbor once for each way that they're related" with scenar
   with_tool(() => {
     expect run_command("seats -", input: input).stdout
       .contains("beside Barnaby; opposite Barnaby\n")
+  })
+}
+
+test "of several names over a long one, only the nearest to its middle is back to back with it"
+    with scenarios {
+  sketch = `
+    +----------------------+
+    |          1           |
+    +----------------------+
+      Al      Bo       Cy
+      Bartholomew Fox Jr.
+    +----------------------+
+    |          2           |
+    +----------------------+
+    `
+  stdout = `
+    Table 1 (long, 3 guests)
+      Cy  faces north  beside Bo
+      Bo  faces north  beside Cy and Al; back to back with Bartholomew Fox Jr.
+      Al  faces north  beside Bo
+
+    Table 2 (long, 1 guest)
+      Bartholomew Fox Jr.  faces south  back to back with Bo
+
+    `
+  with_tool(() => {
+    expect run_command("seats -", input: sketch) == CommandResult { stdout }
+    expect_all_met(sketch, [
+      "Al apart from Bartholomew Fox Jr.",
+      "Bo not apart from Bartholomew Fox Jr.",
+    ])
   })
 }

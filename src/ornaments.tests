@@ -1,4 +1,4 @@
-// These tests type ornaments around a label, and compare the table with the same one left plain.
+// These tests type ornaments around a label. Most compare the table with the same one left plain.
 import random { Rng }
 import unicode
 import server/scenarios { CommandResult, run_command }
@@ -326,5 +326,26 @@ test "a label's underline, stars and emoji don't change its table" with scenario
     `
   with_tool(() => {
     expect run_command("seats -", input: input) == CommandResult { stdout }
+  })
+}
+
+test "a table with a ring of stars around its label still seats its guests" with scenarios {
+  sketch = `
+         +------------------+
+         |                  |
+         |   ************   |
+    (Jo) |   *  Lilies  *   | "Bo"
+         |   ************   |
+         |                  |
+         +------------------+
+    `
+  stdout = `
+    Lilies (long, 2 guests)
+      Bo  faces west  opposite Jo
+      Jo  faces east  opposite Bo
+
+    `
+  with_tool(() => {
+    expect run_command("seats -", input: sketch) == CommandResult { stdout }
   })
 }

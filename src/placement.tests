@@ -274,3 +274,55 @@ test "a name across both ends of a U is reported with that reason" with scenario
     expect run_command("cards -", input: input).stdout.ends_with("could be at either end of U\n")
   })
 }
+
+test "the cards show the places that are held for ambiguous names" with scenarios {
+  sketch = `
+    Our wedding
+
+
+
+
+         +---+    +---+
+      Bo | 1 | Cy | 2 | Di & Ed
+      Fi |   |    |   | Gus
+         +---+    +---+
+    `
+  stdout = `
+    Table 1 (long, 2 guests)
+       -  (Cy?)  faces west
+      1.  Fi     faces east
+      2.  Bo     faces east
+
+    Table 2 (long, 1 guest)
+       -  (Di & Ed?)  faces west
+      3.  Gus         faces west
+       -  (Cy?)       faces east
+
+    Ambiguous names
+      Our wedding  line 1, column 1   isn't near a table: if it's no guest, put it in [brackets]
+      Cy           line 7, column 12  could be at Table 1 or Table 2
+      Di & Ed      line 7, column 21  may be several guests: put just two spaces between names
+
+    `
+  with_tool(() => {
+    expect run_command("cards -", input: sketch) == CommandResult { exit_code: 1, stdout }
+  })
+}
+
+test "a sketch whose only outline has a gap says where, and that it has no table" with scenarios {
+  sketch = `
+    +--  --+
+    |      | Fi
+    +------+
+    `
+  stdout = `
+    Ambiguous names
+      Fi  line 2, column 10  is by an outline that doesn't close: see line 1, column 3
+
+    No tables were found. Draw each as a closed outline.
+
+    `
+  with_tool(() => {
+    expect run_command("seats -", input: sketch) == CommandResult { exit_code: 1, stdout }
+  })
+}

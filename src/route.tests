@@ -108,3 +108,39 @@ test "cards go clockwise, and an empty chair gets none" with scenarios {
       == CommandResult { stdout }
   })
 }
+
+test "the cards start at the table nearest the entrance, and go through the inside of a U"
+    with scenarios {
+  input = `
+          Ann     Bob
+       +---------------+
+       |    Friends    |
+       |  +---------+  |
+       |  |         |  |
+    Jo |  | Gus  Fi |  | Cy          +---+
+    Io |  | Hal  Ed |  | empty       | 2 | Kim
+       +--+         +--+             +---+
+
+                                    [Entrance]
+    `
+  stdout = `
+    Table 2 (long, 1 guest)
+       1.  Kim  faces west
+
+    Friends (U-shaped, 9 guests)
+       2.  Ann      faces south
+       3.  Bob      faces south
+       4.  Cy       faces west
+        -  (empty)  faces west
+       5.  Ed       faces east
+       6.  Fi       faces east
+       7.  Gus      faces west
+       8.  Hal      faces west
+       9.  Io       faces east
+      10.  Jo       faces east
+
+    `
+  with_tool(() => {
+    expect run_command("cards -", input: input) == CommandResult { stdout }
+  })
+}

@@ -1,4 +1,4 @@
-// These tests draw a block of boxes that share their sides, with a guest over or under each box.
+// Tests of shapes that share sides. The first draws any block of boxes, with a guest by each box.
 import server/scenarios
 import ./geometry { Bounds }
 import ./main { expect_all_met, with_tool }

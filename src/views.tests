@@ -1,5 +1,7 @@
+import server/scenarios { CommandResult }
 import ./geometry { Bounds, Point }
 import ./halls { Hall, each_hall, table_name }
+import ./main { check_wishes, with_tool }
 import ./sketches { plan_of }
 import ./wish_list { read_wishes }
 import ./wishes { Layout }
@@ -204,4 +206,48 @@ test "a side room of bracketed words hides nothing, unless its outer wall is lef
   seating = plan_of(if is_open { sketch.replace("]  |", "]") } else { sketch })
   band = seating.room.landmarks.find_where(found => found.name == "Band") else panic("it's typed")
   expect has_view(seating, seating.spot(seating.seats()[0]), :landmark(band)) == not is_open
+}
+
+test "check says where a guest with no view sits, and which way they face" with scenarios {
+  sketch = `
+                    +---+             +---+
+    [Band]      Ann | 1 | Bob         | 2 | Cy
+                    +---+             +---+
+
+
+
+               |
+               |                      +---+
+    [Bar]      |                      | 3 | Di
+               |                      +---+
+               |
+    `
+  wishes = `
+    # Nobody moves.
+    Ann, Bob, Cy and Di stay
+
+    Bob sees the band
+    Ann sees the band
+    Cy sees the band
+    Cy sees Table 1
+    Di sees the bar
+    `
+  stdout = `
+    Wishes (6 of 9 met)
+      met      Ann stay
+      met      Bob stay
+      met      Cy stay
+      met      Di stay
+      met      Bob sees the band
+      NOT MET  Ann sees the band  at Table 1, facing east
+      NOT MET  Cy sees the band   at Table 2, facing west
+      met      Cy sees Table 1
+      NOT MET  Di sees the bar    at Table 3, facing west
+
+    No swap or group move helps without putting another wish at risk.
+
+    `
+  with_tool(() => {
+    expect check_wishes(sketch, wishes) == CommandResult { exit_code: 1, stdout }
+  })
 }

@@ -51,3 +51,24 @@ test "check refuses a list with a misspelled name" with scenarios {
       == CommandResult { exit_code: 2, stderr }
   })
 }
+
+test "check lists every line that it can't read, and gives no verdict" with scenarios {
+  input = `
+       +---+
+    Al | 1 | Bo      [Band]
+       +---+
+    `
+  wishes = `
+    Al likes Bo
+    Al opposite Bo
+    Bo at Band
+    `
+  stderr = `
+    whosits: wishes, line 1: expected a name and then one of: beside, opposite, back to back with, with, apart from, at, sees, stays
+    whosits: wishes, line 3: nobody can sit at "Band", which is a landmark
+
+    `
+  with_tool(() => {
+    expect check_wishes(input, wishes) == CommandResult { exit_code: 2, stderr }
+  })
+}
