@@ -85,11 +85,13 @@ fn change_at(plan: Plan, move: Move, seat: Seat) -> Overtyping? {
 // The other names that the changes in `own` could hide or uncover, with any choice of the
 // `possible` ones.
 fn exposed_names(plan: Plan, own: [Overtyping], possible: [Overtyping]) -> List<Bounds> {
-  names = plan.room.names.map(name => name.bounds) + possible.map(change => change.after)
-  names.filter(name => {
-    own.any(change => could_sway(change, name))
-      and own.all(change => name != change.before and name != change.after)
-  })
+  plan.room.names.filter(name => is_exposed(own, name.bounds)).map(name => name.bounds)
+    + possible.filter(change => is_exposed(own, change.after)).map(change => change.after)
+}
+
+fn is_exposed(own: [Overtyping], name: Bounds) -> Bool {
+  own.any(change => could_sway(change, name))
+    and own.all(change => name != change.before and name != change.after)
 }
 
 // Whether a name has one placement, whichever of the changes the hosts make.
