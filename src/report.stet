@@ -77,6 +77,7 @@ pub fn check(plan: Plan, entries: [Entry]) -> Report {
     prove every wish in wishes {
       every taken: Set<Int> { is_promise_kept(layout, advice.moves, taken, wish) }
     } by {
+      // This lemma spells out what `are_safe` means for any choice of the moves.
       any_choice_is_safe(layout, wishes, advice.moves, taken, wish)
     }
 
