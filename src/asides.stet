@@ -83,7 +83,8 @@ fn change_of_depth(grid: Grid, at: Point, kind: Enclosure) -> Int {
   }
 }
 
-// An aside that was never closed mustn't run on through a table.
+// An aside that was never closed mustn't run on through a table. This doesn't go by `is_bar`, since
+// it has to stop at a box's corners and blocks too. It also differs in letting "¦" through.
 fn parts_names(grid: Grid, at: Point) -> Bool {
   match grid.glyph(at) {
     '\t' => true
